@@ -1,0 +1,14 @@
+# Notes
+
+## Open questions about the spec
+- **Does "between two bounds" include the bounds?** Here it includes both, which errs on the side of keeping an entry.
+- **What does a range mean if its first bound is the greater?** Here it's refused when the reference is made. Reading it as empty would silently free the entries that its author meant to hold.
+- **Do objects that only name each other survive?** "A surviving object names it" could be read that way, but the spec also says that tracing starts from the open reports. Here they're freed.
+
+## Rules that must always hold
+1. Nothing that an open report needs is freed: an object survives if a root or a surviving object names its key, or a range that contains it.
+2. Every other object is freed by the next collection.
+3. No object is scanned twice in one collection, however many references hold it.
+4. An entry that's inserted into a live range is protected, with no change to the reference.
+5. A collection never changes a survivor's key, value or references.
+6. A collection stays quick when a million references overlap heavily.

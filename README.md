@@ -1,0 +1,3 @@
+# rangegc
+
+A collector for keyed objects, in which one reference can hold every key between two bounds. SPEC.md describes it.
