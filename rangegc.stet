@@ -2,6 +2,8 @@
 
 pub module
 
+import sorted { Pairs, SortedMap }
+
 // Names every key from low to high, including both, whether or not an object has that key yet.
 pub type Reference<K: Key + Ordered + Copy + Owned> { pub readonly low: K, pub readonly high: K }
   where low <= high
@@ -33,3 +35,69 @@ pub fn Reference.between(take low: K, take high: K) -> Reference<K> fails Revers
 }
 
 pub fn Reference.contains(self, key: K) -> Bool { @low <= key <= @high }
+
+// A stored value, and the references by which it keeps other objects alive.
+pub data Object<K: Key + Ordered + Copy + Owned, V: Owned> {
+  value: V,
+  references: List<Reference<K>>,
+}
+
+pub type Collector<K: Key + Ordered + Copy + Owned, V: Owned> {
+  objects: SortedMap<K, Object<K, V>>,
+}
+  claim @objects.is_valid()
+
+pub fn Collector.new() -> Collector<K, V> {
+  claim every key: K { not result.has(key) }
+
+  Collector { objects: SortedMap.new() }
+}
+
+// Returns how many objects are stored.
+pub fn Collector.count(self) -> Size { @objects.size }
+
+pub fn Collector.has(self, key: K) -> Bool {
+  claim result == (@get(key) is not none)
+
+  @objects.has(key)
+}
+
+// Returns the object itself and not a copy, so "if edit collector.get(key) is some(object)" can
+// change its value or its references in place.
+pub fn Collector.get(self, key: K) -> edit Object<K, V>? { @objects.get(key) }
+
+// Returns an iterator over the keys and objects that a reference holds now, in key order.
+pub fn Collector.held_by(self, reference: Reference<K>) -> Pairs<K, Object<K, V>> {
+  from self
+
+  @objects.iter().at_least(reference.low).at_most(reference.high).pairs()
+}
+
+// Stores an object, and returns the one that it replaces, if any.
+pub fn Collector.put(
+  edit self,
+  take key: K,
+  take value: V,
+  take references: List<Reference<K>> = [],
+) -> ignorable Object<K, V>? {
+  claim @get(old key) is some(object)
+    and identical(object.value, old value)
+    and identical(object.references, old references)
+  claim identical(result, (old self).get(old key))
+  claim every other: K {
+    other == old key or identical(@get(other), (old self).get(other))
+  }
+
+  @objects.put(key, Object { value, references })
+}
+
+// Removes an object and returns it, even if a reference holds it. Such a reference still names the
+// key, so it will hold an object that's put there later.
+pub fn Collector.remove(edit self, key: K) -> ignorable Object<K, V>? {
+  claim not @has(key) and identical(result, (old self).get(key))
+  claim every other: K {
+    other == key or identical(@get(other), (old self).get(other))
+  }
+
+  @objects.remove(key)
+}
