@@ -42,15 +42,26 @@ pub data Object<K: Key + Ordered + Copy + Owned, V: Owned> {
   references: List<Reference<K>>,
 }
 
+// Stands for one holder outside the collector, such as an open report. Nothing ties it to one
+// collector, so use it only with the one that it came from.
+pub type Root { id: Int }
+
+Root is Equal
+
 pub type Collector<K: Key + Ordered + Copy + Owned, V: Owned> {
   objects: SortedMap<K, Object<K, V>>,
+  roots: Map<Root, List<Reference<K>>>,
+  // Ids are never reused, so removing a root twice can't remove someone else's.
+  next_root_id: Int,
 }
   claim @objects.is_valid()
+  claim every root, _ in @roots { root.id < @next_root_id }
 
 pub fn Collector.new() -> Collector<K, V> {
   claim every key: K { not result.has(key) }
+  claim result.roots.is_empty()
 
-  Collector { objects: SortedMap.new() }
+  Collector { objects: SortedMap.new(), roots: Map(), next_root_id: 0 }
 }
 
 // Returns how many objects are stored.
@@ -100,4 +111,28 @@ pub fn Collector.remove(edit self, key: K) -> ignorable Object<K, V>? {
   }
 
   @objects.remove(key)
+}
+
+// Keeps what these references hold alive, until the root that it returns is removed.
+pub fn Collector.add_root(edit self, take references: List<Reference<K>>) -> Root {
+  claim not (old @roots).has(result) and @roots.get(result) == old references
+  claim every other: Root {
+    other == result or @roots.get(other) == (old @roots).get(other)
+  }
+
+  root = Root { id: @next_root_id }
+  @next_root_id += 1
+  @roots[root] = references
+  root
+}
+
+// Removes a root, and returns false if it had already been removed. What it held stays until the
+// next collection.
+pub fn Collector.remove_root(edit self, root: Root) -> ignorable Bool {
+  claim result == (old @roots).has(root) and not @roots.has(root)
+  claim every other: Root {
+    other == root or @roots.get(other) == (old @roots).get(other)
+  }
+
+  @roots.swap_remove(root) is not none
 }

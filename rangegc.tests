@@ -45,3 +45,12 @@ test "held_by gives a range's objects in key order" {
   expect collector.held_by(Reference.between(3, 7)).map(pair => pair.1.value) == [30, 50, 70]
   expect collector.held_by(Reference.to(4)).count() == 0
 }
+
+test "removing a root twice doesn't remove a later one" {
+  var collector = Collector<Int, Int>.new()
+  first = collector.add_root([Reference.to(1)])
+  expect collector.remove_root(first)
+  second = collector.add_root([Reference.to(1)])
+  expect not collector.remove_root(first)
+  expect collector.remove_root(second)
+}
