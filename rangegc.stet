@@ -3,6 +3,8 @@
 pub module
 
 import sorted { Pairs, SortedMap }
+import ./coverage { Coverage }
+import ./tracer { Tracer }
 
 // Names every key from low to high, including both, whether or not an object has that key yet.
 pub type Reference<K: Key + Ordered + Copy + Owned> { pub readonly low: K, pub readonly high: K }
@@ -135,4 +137,40 @@ pub fn Collector.remove_root(edit self, root: Root) -> ignorable Bool {
   }
 
   @roots.swap_remove(root) is not none
+}
+
+// What one collection did, in numbers of objects. Scanning an object means following its
+// references.
+pub data Summary { kept: Int, freed: Int, scanned: Int }
+
+// Frees every object that can't be reached from a root, and leaves the others as they are.
+pub fn Collector.collect(edit self) -> ignorable Summary {
+  claim identical(@roots, old @roots)
+  claim result.kept == @count() and result.kept + result.freed == (old self).count()
+  tested claim result.scanned == result.kept
+
+  count_before = @count()
+  (coverage, scanned) = @mark()
+
+  // retain visits the objects in key order, which is the order of their positions.
+  var position = 0
+  @objects.retain((_, _) => {
+    position += 1
+    coverage.is_covered(position - 1)
+  })
+
+  Summary { kept: @count(), freed: count_before - @count(), scanned }
+}
+
+// Returns the positions of the objects that the roots reach, and how many objects were scanned.
+fn Collector.mark(self) -> (Coverage, Int) {
+  keys = @objects.keys()
+  var references = List<[Reference<K>]>()
+  references.reserve_exact(keys.size)
+  for entry in @objects.iter() { references.push(entry.value.references) }
+
+  var tracer = Tracer.new(keys, references)
+  for _, roots in @roots { tracer.trace(roots) }
+  scanned = tracer.scanned
+  (tracer.into_coverage(), scanned)
 }
