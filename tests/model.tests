@@ -1,0 +1,128 @@
+// Compares the collector with a plain version that's written from the spec's words.
+
+import random
+import rangegc { Collector, Reference, Root, Summary }
+
+type Span = (Int, Int)
+
+data Entry { value: Int, spans: List<Span> }
+
+type Model { entries: Map<Int, Entry> = Map(), roots: Map<Root, List<Span>> = Map() }
+
+// An object survives when a root or a surviving object names a span that contains its key.
+fn Model.survivors(self) -> Set<Int> {
+  var survivors = Set<Int>(), spans = @roots.values().flatten()
+  keys = @entries.keys()
+  while spans.pop() is some((low, high)) {
+    for key in keys {
+      if low <= key <= high and not survivors.has(key) {
+        survivors.add(key)
+        spans.extend(@entries.get(key)?.spans else panic("the key is one of the entries'"))
+      }
+    }
+  }
+
+  survivors
+}
+
+// Takes each step in both the collector and the model.
+type Both { collector: Collector<Int, Int> = Collector.new(), model: Model = Model {} }
+
+fn references_to(spans: [Span]) -> List<Reference<Int>> {
+  spans.map(((low, high)) => Reference.between(low, high))
+}
+
+fn Both.put(edit self, key: Int, value: Int, spans: List<Span>) {
+  @collector.put(key, value, references_to(spans))
+  @model.entries[key] = Entry { value, spans }
+}
+
+fn Both.remove(edit self, key: Int) {
+  expect @collector.remove(key)?.value == @model.entries.swap_remove(key)?.value
+}
+
+fn Both.add_reference(edit self, key: Int, span: Span) {
+  if edit @collector.get(key) is some(object) { object.references.append(references_to([span])) }
+  if edit @model.entries.get(key) is some(entry) { entry.spans.push(span) }
+}
+
+fn Both.add_root(edit self, spans: List<Span>) {
+  @model.roots[@collector.add_root(references_to(spans))] = spans
+}
+
+fn Both.remove_root(edit self, pick: Int) {
+  if @model.roots.is_empty() { return }
+  root = @model.roots.keys()[pick % @model.roots.size]
+  expect @collector.remove_root(root)
+  _ = @model.roots.swap_remove(root)
+}
+
+fn Both.collect(edit self) {
+  survivors = @model.survivors()
+  freed = @model.entries.size - survivors.size
+  @model.entries.retain((key, _) => survivors.has(key))
+
+  expect @collector.collect() == Summary { kept: survivors.size, freed, scanned: survivors.size }
+  for key, entry in @model.entries {
+    expect @collector.get(key) is some(object)
+      and object.value == entry.value
+      and object.references == references_to(entry.spans)
+  }
+}
+
+// With few keys, steps often name the same one.
+type SmallKey = Int where 0 <= it < 24
+type Width = Int where 0 <= it < 6
+
+type Step =
+  | put(SmallKey, u8, List<(SmallKey, Width)>)
+  | remove(SmallKey)
+  | add_reference(SmallKey, SmallKey, Width)
+  | add_root(List<(SmallKey, Width)>)
+  | remove_root(u8)
+  | collect
+
+fn spans_of(starts: [(SmallKey, Width)]) -> List<Span> {
+  starts.map(((low, width)) => (Int(low), low + width))
+}
+
+test "any steps leave the same objects as in the model" (steps: List<Step>) {
+  var both = Both {}
+  for step in steps {
+    match step {
+      :put(key, value, starts) => both.put(key, value, spans_of(starts))
+      :remove(key) => both.remove(key)
+      :add_reference(key, low, width) => both.add_reference(key, (low, low + width))
+      :add_root(starts) => both.add_root(spans_of(starts))
+      :remove_root(pick) => both.remove_root(pick)
+      :collect => both.collect()
+    }
+  }
+
+  both.collect()
+}
+
+// Returns a span that may start before the first key or end after the last.
+fn random_span(edit rng: random.Rng, key_limit: Int, max_width: Int) -> Span {
+  low = rng.below(key_limit + max_width) - max_width
+  (low, low + rng.below(max_width + 1))
+}
+
+// Generated steps seldom store more than a block of objects. Here an object's references hold about
+// one other object on average, so chains are long, and yet a good part of the store is freed.
+test "a large store agrees with the model while it changes" {
+  max_width = each(1, 8, 100, 600)
+  var rng = random.new(u64(max_width + each(0, 1, 2))), both = Both {}
+  key_limit = 4000
+  for _ in 0..3 {
+    for value in 0..1200 {
+      var spans = List<Span>()
+      if rng.below(max_width) < 6 { spans.push(random_span(edit rng, key_limit, max_width)) }
+      both.put(rng.below(key_limit), value, spans)
+    }
+
+    for _ in 0..1 + 200 / max_width { both.add_root([random_span(edit rng, key_limit, max_width)]) }
+    both.collect()
+    both.remove_root(rng.below(key_limit))
+  }
+}
