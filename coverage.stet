@@ -28,6 +28,8 @@ pub fn Coverage.is_covered(self, position: Size) -> Bool {
   (@uncovered[position / block_size] & bit_of(position)) == 0
 }
 
+pub fn Coverage.is_block_covered(self, block: Size) -> Bool { @uncovered[block] == 0 }
+
 pub fn Coverage.cover(edit self, position: Size) {
   require position < @size
 
