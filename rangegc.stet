@@ -147,18 +147,13 @@ pub data Summary { kept: Int, freed: Int, scanned: Int }
 pub fn Collector.collect(edit self) -> ignorable Summary {
   claim identical(@roots, old @roots)
   claim result.kept == @count() and result.kept + result.freed == (old self).count()
+  claim every key: K { not @has(key) or identical(@get(key), (old self).get(key)) }
+  tested claim every entry in (old @objects).entries() { @has(entry.key) == @is_named(entry.key) }
   tested claim result.scanned == result.kept
 
   count_before = @count()
   (coverage, scanned) = @mark()
-
-  // retain visits the objects in key order, which is the order of their positions.
-  var position = 0
-  @objects.retain((_, _) => {
-    position += 1
-    coverage.is_covered(position - 1)
-  })
-
+  @sweep(coverage)
   Summary { kept: @count(), freed: count_before - @count(), scanned }
 }
 
@@ -173,4 +168,26 @@ fn Collector.mark(self) -> (Coverage, Int) {
   for _, roots in @roots { tracer.trace(roots) }
   scanned = tracer.scanned
   (tracer.into_coverage(), scanned)
+}
+
+// Frees the objects whose positions aren't covered.
+fn Collector.sweep(edit self, coverage: Coverage) {
+  claim every key: K { not @has(key) or identical(@get(key), (old self).get(key)) }
+
+  // retain visits the objects in key order, which is the order of their positions.
+  var position = 0
+  @objects.retain((_, _) => {
+    position += 1
+    coverage.is_covered(position - 1)
+  })
+}
+
+// Whether a root or a stored object names this key, or a range that contains it.
+spec fn Collector.is_named(self, key: K) -> Bool {
+  (any _, references in @roots {
+    any reference in references { reference.contains(key) }
+  })
+    or any entry in @objects.entries() {
+      any reference in entry.value.references { reference.contains(key) }
+    }
 }
