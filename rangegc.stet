@@ -180,6 +180,11 @@ fn Collector.sweep(edit self, coverage: Coverage) {
     position += 1
     coverage.is_covered(position - 1)
   })
+
+  // Without this step, the claim takes a long search for keys such as dates.
+  prove every entry in @objects.entries() {
+    any earlier in (old @objects).entries() { identical(entry, earlier) }
+  }
 }
 
 // Whether a root or a stored object names this key, or a range that contains it.
