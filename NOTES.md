@@ -12,3 +12,9 @@
 4. An entry that's inserted into a live range is protected, with no change to the reference.
 5. A collection never changes a survivor's key, value or references.
 6. A collection stays quick when a million references overlap heavily.
+
+## Other rules
+- A reference to a key that has no object is allowed. It holds nothing until an object is put there.
+- Replacing an object with `put` replaces its references too.
+- An object that nothing holds can still be read until the next collection, and a reference that's added before then saves it.
+- A collector never issues the same root twice.
