@@ -28,6 +28,7 @@ A key can be of any ordered type that a Map accepts, such as an Int, a Text, a d
 |-|-|
 | `Reference.to(key)` | Names one key. |
 | `Reference.between(low, high)` | Names every key from low to high, including both. It fails with `ReversedRange` if low is the greater. |
+| `reference.contains(key)` | Says whether a reference names a key. |
 | `put(key, value, references)` | Stores an object, and returns the one that it replaces. The references can be left out. |
 | `get(key)` | Returns the object, whose `value` and `references` you can change in place. |
 | `has(key)`, `count()` | Say whether a key has an object, and how many objects there are. |
@@ -38,7 +39,7 @@ A key can be of any ordered type that a Map accepts, such as an Int, a Text, a d
 | `collect()` | Frees what no root reaches, and returns how many objects it `kept`, `freed` and `scanned`. Nothing is collected until you call it. |
 
 ## Speed
-A collection numbers the objects in key order (tracer.stet), and remembers which spans of them it has covered (coverage.stet). A reference costs at most one search, for its low bound, and then steps over the covered spans to the objects that it's the first to reach. So the time grows with the number of objects and references, and not with the ranges' lengths. While it runs, a collection holds a copy of the keys, and 16 to 32 bytes or so for each object.
+A collection numbers the objects in key order (tracer.stet), and remembers which spans of them it has covered (coverage.stet). A reference costs at most one search, for its low bound, and then steps over the covered spans to the objects that it's the first to reach. So the time grows with the number of objects and references, and not with the ranges' lengths. While it runs, a collection holds a copy of the keys, about 16 more bytes for each object, and a queue of the objects that are waiting to be scanned.
 
 test/million.stet times these collections, each of a million objects and about a million references, on one core. Keys are Ints unless it says otherwise.
 
@@ -52,7 +53,7 @@ test/million.stet times these collections, each of a million objects and about a
 | One chain of single keys in a random order | 500 ms |
 
 ## What's proved
-- A reference contains exactly its key, or the keys between its bounds, and only reversed bounds are refused.
+- A reference's `contains` is true for exactly its key, or the keys between its bounds, and only reversed bounds are refused.
 - `put` and `remove` store or take out the object at their key, return the one that was there, and change no other object.
 - `add_root` returns a root that isn't in use, and neither it nor `remove_root` changes another root.
 - A collection adds no object, and changes no root and no survivor. Its `kept` and `freed` counts are right.
