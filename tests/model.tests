@@ -46,6 +46,16 @@ fn Both.add_reference(edit self, key: Int, span: Span) {
   if edit @model.entries.get(key) is some(entry) { entry.spans.push(span) }
 }
 
+fn Both.read(self, span: Span) {
+  (low, high) = span
+  keys = @model.entries.keys().filter(key => low <= key <= high).sorted()
+  held = @collector.held_by(Reference.between(low, high))
+    .map(((key, object)) => (Int(key), object.value))
+  expect held == keys.map(key => (key, @model.entries[key].value))
+  expect @collector.has(low) == @model.entries.has(low)
+  expect @collector.count() == @model.entries.size
+}
+
 fn Both.add_root(edit self, spans: List<Span>) {
   @model.roots[@collector.add_root(references_to(spans))] = spans
 }
@@ -78,6 +88,7 @@ type Step =
   | put(SmallKey, u8, List<(SmallKey, Width)>)
   | remove(SmallKey)
   | add_reference(SmallKey, SmallKey, Width)
+  | read(SmallKey, SmallKey)
   | add_root(List<(SmallKey, Width)>)
   | remove_root(u8)
   | collect
@@ -93,6 +104,7 @@ test "any steps leave the same objects as in the model" (steps: List<Step>) {
       :put(key, value, starts) => both.put(key, value, spans_of(starts))
       :remove(key) => both.remove(key)
       :add_reference(key, low, width) => both.add_reference(key, (low, low + width))
+      :read(a, b) => both.read((min(a, b), max(a, b)))
       :add_root(starts) => both.add_root(spans_of(starts))
       :remove_root(pick) => both.remove_root(pick)
       :collect => both.collect()
@@ -119,10 +131,17 @@ test "a large store agrees with the model while it changes" {
       var spans = List<Span>()
       if rng.below(max_width) < 6 { spans.push(random_span(edit rng, key_limit, max_width)) }
       both.put(rng.below(key_limit), value, spans)
+      if value % 10 == 0 { both.remove(rng.below(key_limit)) }
+      if value % 50 == 0 {
+        both.add_reference(rng.below(key_limit), random_span(edit rng, key_limit, 1))
+      }
+
+      if value % 150 == 0 { both.read(random_span(edit rng, key_limit, key_limit)) }
     }
 
     for _ in 0..1 + 200 / max_width { both.add_root([random_span(edit rng, key_limit, max_width)]) }
     both.collect()
+    both.read((0, key_limit))
     both.remove_root(rng.below(key_limit))
   }
 }

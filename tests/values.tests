@@ -1,0 +1,50 @@
+// A collector can hold any value that borrows nothing, even one that can't be copied or that has
+// to stay on its thread. These mostly check that such callers compile.
+
+import io
+import rangegc { Collector, Reference }
+
+fn survivors<V: Owned>(take first: V, take second: V) -> Int {
+  var collector = Collector<Int, V>.new()
+  _ = collector.put(1, first)
+  _ = collector.put(2, second)
+  _ = collector.add_root([Reference.between(0, 1)])
+  collector.collect()
+  collector.held_by(Reference.between(0, 9)).count()
+}
+
+shared type Counter { count: Int }
+
+port Seats {
+  release(seat: Int) within 5s
+}
+
+type FakeSeats { released: List<Int> = [] }
+
+FakeSeats is Seats {
+  fn release(edit self, seat: Int) -> Seats.release {
+    @released.push(seat)
+    :ok
+  }
+}
+
+unique type Hold { seat: Int } cleanup Seats.release(seat)
+
+test "values can be shared, or can hold open files" {
+  expect survivors(Counter { count: 1 }, Counter { count: 2 }) == 1
+  expect survivors<io.File?>(none, none) == 1
+}
+
+test "a freed value's cleanup runs in the collection, and may wait" with Seats = FakeSeats {} {
+  var collector = Collector<Int, Hold>.new()
+  for seat in [3, 1, 4, 2] { _ = collector.put(seat, Hold { seat }) }
+  _ = collector.add_root([Reference.between(2, 3)])
+  collector.collect()
+  expect Seats.released.sorted() == [1, 4]
+}
+
+fn kept_without_effects() -> Int uses nothing { survivors(1, 2) }
+
+const kept_at_build_time = kept_without_effects()
+
+test "a collector needs no port, and can be used in a constant" { expect kept_at_build_time == 1 }
