@@ -9,8 +9,9 @@ const default_block_size = 512
 const min_batch = 16
 const max_batch = 1024
 
-// Fewer searches than this aren't worth handing to another core.
+// Less work than this isn't worth handing to another core.
 const searches_per_part = 128
+const blocks_per_part = 64
 
 // How many searches take turns, and so how many waits for memory overlap.
 const search_group = 32
@@ -151,4 +152,122 @@ fn Order.split(edit self, keys: Keys<K>, block: Int) {
 
   @fences.replace_range(block, block, pieces[1..].map(piece => copy keys.at(piece.slots[0])))
   @blocks.replace_range(block, block + 1, pieces)
+}
+
+// The places from start up to, but not including, end.
+pub data Span { start: Int, end: Int }
+
+// Returns the number of places, including the vacant ones.
+pub fn Order.size(self) -> Int { @blocks.size * @block_size }
+
+// Returns a search that's ready to run.
+pub fn Order.search(self, key: read K) -> Search<K> {
+  from key
+
+  Search { key, block: @block_of(key) }
+}
+
+// Returns the places of the keys from low to high, including both, given searches that have ended.
+pub fn Order.span_between(self, keys: Keys<K>, low: Search<K>, high: Search<K>) -> Span {
+  has_high = @blocks[high.block].slots.get(high.offset) is some(slot) and keys.at(slot) == high.key
+  Span {
+    start: low.block * @block_size + low.offset,
+    end: high.block * @block_size + high.offset + Int(has_high),
+  }
+}
+
+pub fn Order.span_of(self, keys: Keys<K>, low: K, high: K) -> Span {
+  var searches = [@search(low), @search(high)]
+  run_searches(keys, @blocks, 0, edit searches)
+  @span_between(keys, searches[0], searches[1])
+}
+
+// Returns the slots in the part of a span that's in its first block, and where that part ends.
+pub fn Order.first_run(self, span: Span) -> ([Int], Int) {
+  block = span.start / @block_size
+  base = block * @block_size
+  slots = @blocks[block].slots.first_items(span.end - base)
+  (slots[min(span.start - base, slots.size)..], min(span.end, base + @block_size))
+}
+
+// Removes a slot, and gives the last slot its number. Call it before the keys do the same.
+pub fn Order.swap_remove(edit self, keys: Keys<K>, slot: Int) {
+  if @unsorted.find(slot) is some(at) {
+    @unsorted.swap_remove(at)
+  } else {
+    (block, offset) = @locate(keys, slot)
+    @blocks[block].slots.remove(offset)
+    if block > 0 and @can_merge(block - 1) {
+      @merge(block - 1)
+    } else if block + 1 < @blocks.size and @can_merge(block) {
+      @merge(block)
+    }
+  }
+
+  last = keys.size - 1
+  if last == slot { return }
+  if @unsorted.find_last(last) is some(at) {
+    @unsorted[at] = slot
+  } else {
+    (block, offset) = @locate(keys, last)
+    @blocks[block].slots[offset] = slot
+  }
+}
+
+// Reading a block from its start is quicker than one search, which would wait for each key in turn.
+fn Order.locate(self, keys: Keys<K>, slot: Int) -> (Int, Int) {
+  block = @block_of(keys.at(slot))
+  (block, @blocks[block].slots.find(slot) else panic("a sorted slot is between its key's fences"))
+}
+
+// Gives each slot the number that the function returns, or drops it for a negative one. No slot may
+// be unsorted.
+pub fn Order.renumber(edit self, new_slot: pure fn(Int) -> Int) {
+  require @unsorted.is_empty()
+
+  @blocks.parallel_chunks(blocks_per_part, (_, edit blocks) => {
+    for edit block in blocks {
+      edit slots = block.slots[..]
+      var kept = 0
+      for at in 0..slots.size {
+        slot = new_slot(slots[at])
+        slots[kept] = slot
+        kept += Int(slot >= 0)
+      }
+
+      block.slots.truncate(kept)
+    }
+  })
+
+  // The blocks that stay move down over those that are merged into them.
+  var last = 0
+  for next in 1..@blocks.size {
+    slots = @blocks[next].slots.take()
+    if is_worth_merging(@blocks[last].slots.size, slots.size, @block_size) {
+      @blocks[last].slots.append(slots)
+    } else {
+      last += 1
+      @blocks.swap(last, next)
+      @blocks[last].slots = slots
+      @fences.swap(last - 1, next - 1)
+    }
+  }
+
+  @blocks.truncate(last + 1)
+  @fences.truncate(last)
+}
+
+fn is_worth_merging(first: Size, second: Size, block_size: BlockSize) -> Bool {
+  first == 0 or second == 0 or first + second <= block_size / 2
+}
+
+fn Order.can_merge(self, block: Int) -> Bool {
+  is_worth_merging(@blocks[block].slots.size, @blocks[block + 1].slots.size, @block_size)
+}
+
+// Joins a block and the next.
+fn Order.merge(edit self, block: Int) {
+  next = @blocks.remove(block + 1)
+  @blocks[block].slots.append(next.slots)
+  @fences.remove(block)
 }

@@ -7,6 +7,36 @@ fn Both.add(edit self, key: Int) {
   if @keys.find_or_add(key) is none { @order.add(@keys, @keys.size - 1) }
 }
 
+fn Both.remove(edit self, slot: Int) {
+  @order.swap_remove(@keys, slot)
+  @keys.swap_remove(slot)
+}
+
+// Keeps the keys outside a range, and reverses their slots.
+fn Both.cut(edit self, low: Int, high: Int) {
+  @order.sort(@keys)
+  var kept = Keys<Int>.new()
+  for slot in reverse 0..@keys.size {
+    if not (low <= @keys.at(slot) <= high) { _ = kept.find_or_add(@keys.at(slot)) }
+  }
+
+  keys = @keys
+  @order.renumber(slot => kept.slot_of(keys.at(slot)) else -1)
+  @keys = kept
+}
+
+fn Both.check_span(self, low: Int, high: Int) {
+  var span = @order.span_of(@keys, low, high), found = List<Int>()
+  while span.start < span.end {
+    (slots, end) = @order.first_run(span)
+    found.extend(slots)
+    span.start = end
+  }
+
+  slots = @order.blocks.flat_map(block => block.slots)
+  expect found == slots.filter(slot => low <= @keys.at(slot) <= high)
+}
+
 // Checks every rule of the order's fields, and that it has each slot once.
 fn Both.check(self) {
   slots = @order.blocks.flat_map(block => block.slots)
@@ -20,13 +50,20 @@ fn Both.check(self) {
   }
 }
 
-type Step = add(u8) | sort
+type Step = add(List<u8>) | sort | remove(u8) | cut(u8, u8) | read(u8, u8)
 
 test "any steps keep the slots in order" (steps: List<Step>) {
   var both = Both { order: Order.new(4) }
   for step in steps {
     match step {
-      :add(key) => both.add(key)
+      :add(keys) => {
+        for key in keys { both.add(key) }
+      }
+      :remove(pick) => {
+        if both.keys.size > 0 { both.remove(pick % both.keys.size) }
+      }
+      :cut(low, high) => both.cut(low, high)
+      :read(a, b) => both.check_span(min(a, b), max(a, b))
       :sort => both.order.sort(both.keys)
     }
 
@@ -47,5 +84,10 @@ test "a large store is in order, whichever way its keys arrive" {
 
   var both = Both { order: Order.new(each(4, 7, default_block_size)) }
   for key in keys { both.add(key) }
+  both.check()
+  both.cut(500, 1999)
+  both.check()
+  both.check_span(250, 2250)
+  while both.keys.size > 0 { both.remove(rng.below(both.keys.size)) }
   both.check()
 }
