@@ -73,3 +73,12 @@ pub fn Keys.shrink_to_fit(edit self) { @table(@overflow.size).shrink_to_fit() }
 fn Keys.table(self, number: Int) -> edit Set<K> {
   if number == 0 { @first } else { @overflow[number - 1] }
 }
+
+pub spec fn Keys.is_valid(self) -> Bool {
+  @first.size == min(@size, @table_size)
+    and @overflow.size == max(@size - 1, 0) / @table_size
+    and (every number in 0..@overflow.size {
+      @overflow[number].size == min(@size - (number + 1) * @table_size, @table_size)
+    })
+    and every slot in 0..@size { @slot_of(@at(slot)) == slot }
+}

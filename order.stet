@@ -41,7 +41,7 @@ pub fn Order.new(block_size: BlockSize = default_block_size) -> Order<K> {
 // slot is at the offset.
 pub data Search<K> { key: read K, block: Int, offset: Int = 0, left: Int = 0 }
 
-pub fn Order.block_of(self, key: K) -> Int { @fences.partition_point(fence => not (key < fence)) }
+pub fn Order.block_of(self, key: K) -> Int { @fences.partition_point(fence => fence <= key) }
 
 // Runs the searches to their ends. The blocks are numbered from first_block.
 pub fn run_searches<K: Key + Ordered + Copy + Owned>(
@@ -270,4 +270,21 @@ fn Order.merge(edit self, block: Int) {
   next = @blocks.remove(block + 1)
   @blocks[block].slots.append(next.slots)
   @fences.remove(block)
+}
+
+// Whether it has each of the keys' slots once, and keeps the rules of its fields.
+pub spec fn Order.is_valid(self, keys: Keys<K>) -> Bool {
+  sorted = @blocks.flat_map(block => block.slots)
+  (sorted + @unsorted).sorted() == List.filled_by(keys.size, slot => slot)
+    and (every at in 1..sorted.size { keys.at(sorted[at - 1]) < keys.at(sorted[at]) })
+    and @fences.size == @blocks.size - 1
+    and every number in 0..@blocks.size {
+      slots = @blocks[number].slots
+      slots.size < @block_size
+        and (@blocks.size == 1 or not slots.is_empty())
+        and every slot in slots {
+          (number == 0 or @fences[number - 1] <= keys.at(slot))
+            and (number == @fences.size or keys.at(slot) < @fences[number])
+        }
+    }
 }

@@ -2,8 +2,7 @@
 
 pub module
 
-import sorted { Pairs, SortedMap }
-import ./coverage { Coverage }
+import ./store { Store }
 import ./tracer { Tracer }
 
 // Names every key from low to high, including both, whether or not an object has that key yet.
@@ -51,39 +50,41 @@ pub type Root { id: Int }
 Root is Equal
 
 pub type Collector<K: Key + Ordered + Copy + Owned, V: Owned> {
-  objects: SortedMap<K, Object<K, V>>,
+  objects: Store<K, Object<K, V>>,
   roots: Map<Root, List<Reference<K>>>,
   // Ids are never reused, so removing a root twice can't remove someone else's.
   next_root_id: Int,
 }
-  claim @objects.is_valid()
   claim every root, _ in @roots { root.id < @next_root_id }
 
 pub fn Collector.new() -> Collector<K, V> {
-  claim every key: K { not result.has(key) }
+  tested claim every key: K { not result.has(key) }
   claim result.roots.is_empty()
 
-  Collector { objects: SortedMap.new(), roots: Map(), next_root_id: 0 }
+  Collector { objects: Store.new(), roots: Map(), next_root_id: 0 }
 }
 
 // Returns how many objects are stored.
-pub fn Collector.count(self) -> Size { @objects.size }
+pub fn Collector.count(self) -> Size { @objects.values.size }
 
 pub fn Collector.has(self, key: K) -> Bool {
-  claim result == (@get(key) is not none)
+  tested claim result == (@get(key) is not none)
 
-  @objects.has(key)
+  @objects.keys.slot_of(key) is not none
 }
 
 // Returns the object itself and not a copy, so "if edit collector.get(key) is some(object)" can
 // change its value or its references in place.
 pub fn Collector.get(self, key: K) -> edit Object<K, V>? { @objects.get(key) }
 
+// An iterator over keys and their objects.
+pub type Held<K: Key + Ordered + Copy + Owned, V: Owned> = store.Pairs<K, Object<K, V>>
+
 // Returns an iterator over the keys and objects that a reference holds now, in key order.
-pub fn Collector.held_by(self, reference: Reference<K>) -> Pairs<K, Object<K, V>> {
+pub fn Collector.held_by(self, reference: Reference<K>) -> Held<K, V> {
   from self
 
-  @objects.iter().at_least(reference.low).at_most(reference.high).pairs()
+  @objects.between(reference.low, reference.high)
 }
 
 // Stores an object, and returns the one that it replaces, if any.
@@ -93,11 +94,11 @@ pub fn Collector.put(
   take value: V,
   take references: List<Reference<K>> = [],
 ) -> ignorable Object<K, V>? {
-  claim @get(old key) is some(object)
+  tested claim @get(old key) is some(object)
     and identical(object.value, old value)
     and identical(object.references, old references)
-  claim identical(result, (old self).get(old key))
-  claim every other: K {
+  tested claim identical(result, (old self).get(old key))
+  tested claim every other: K {
     other == old key or identical(@get(other), (old self).get(other))
   }
 
@@ -107,8 +108,8 @@ pub fn Collector.put(
 // Removes an object and returns it, even if a reference holds it. Such a reference still names the
 // key, so it will hold an object that's put there later.
 pub fn Collector.remove(edit self, key: K) -> ignorable Object<K, V>? {
-  claim not @has(key) and identical(result, (old self).get(key))
-  claim every other: K {
+  tested claim not @has(key) and identical(result, (old self).get(key))
+  tested claim every other: K {
     other == key or identical(@get(other), (old self).get(other))
   }
 
@@ -146,45 +147,35 @@ pub data Summary { kept: Int, freed: Int, scanned: Int }
 // Frees every object that can't be reached from a root, and leaves the others as they are.
 pub fn Collector.collect(edit self) -> ignorable Summary {
   claim identical(@roots, old @roots)
-  claim result.kept == @count() and result.kept + result.freed == (old self).count()
-  claim every key: K { not @has(key) or identical(@get(key), (old self).get(key)) }
-  tested claim every entry in (old @objects).entries() { @has(entry.key) == @is_named(entry.key) }
+  tested claim result.kept == @count() and result.kept + result.freed == (old self).count()
+  tested claim every key: K { not @has(key) or identical(@get(key), (old self).get(key)) }
+  tested claim every slot in 0..(old self).count() {
+    @has((old @objects).keys.at(slot)) == @is_named((old @objects).keys.at(slot))
+  }
+
   tested claim result.scanned == result.kept
 
   count_before = @count()
-  (coverage, scanned) = @mark()
-  @sweep(coverage)
+  @objects.sort()
+  (is_reached, scanned) = @mark()
+  @objects.retain(slot => is_reached[slot])
   Summary { kept: @count(), freed: count_before - @count(), scanned }
 }
 
-// Returns the positions of the objects that the roots reach, and how many objects were scanned.
-fn Collector.mark(self) -> (Coverage, Int) {
-  keys = @objects.keys()
+// Returns whether the roots reach each slot, and how many objects were scanned.
+fn Collector.mark(self) -> (List<Bool>, Int) {
+  slots = @objects.order.blocks.flat_map(block => block.slots)
+  keys = slots.map(slot => copy @objects.keys.at(slot))
   var references = List<[Reference<K>]>()
-  references.reserve_exact(keys.size)
-  for entry in @objects.iter() { references.push(entry.value.references) }
+  for slot in slots { references.push(@objects.values[slot].references) }
 
   var tracer = Tracer.new(keys, references)
   for _, roots in @roots { tracer.trace(roots) }
   scanned = tracer.scanned
-  (tracer.into_coverage(), scanned)
-}
-
-// Frees the objects whose positions aren't covered.
-fn Collector.sweep(edit self, coverage: Coverage) {
-  claim every key: K { not @has(key) or identical(@get(key), (old self).get(key)) }
-
-  // retain visits the objects in key order, which is the order of their positions.
-  var position = 0
-  @objects.retain((_, _) => {
-    position += 1
-    coverage.is_covered(position - 1)
-  })
-
-  // Without this step, the claim takes a long search for keys such as dates.
-  prove every entry in @objects.entries() {
-    any earlier in (old @objects).entries() { identical(entry, earlier) }
-  }
+  coverage = tracer.into_coverage()
+  var is_reached = List.filled(slots.size, false)
+  for position, slot in slots { is_reached[slot] = coverage.is_covered(position) }
+  (is_reached, scanned)
 }
 
 // Whether a root or a stored object names this key, or a range that contains it.
@@ -192,7 +183,7 @@ spec fn Collector.is_named(self, key: K) -> Bool {
   (any _, references in @roots {
     any reference in references { reference.contains(key) }
   })
-    or any entry in @objects.entries() {
-      any reference in entry.value.references { reference.contains(key) }
+    or any object in @objects.values {
+      any reference in object.references { reference.contains(key) }
     }
 }

@@ -1,0 +1,156 @@
+// A map that can be read in key order. The values stay in the order that they arrived, which is
+// roughly that of the memory that they own, so a pass over all of them reads memory in sequence.
+
+import ./keys { Keys }
+import ./order { Order, Span }
+
+// How many values ahead of a range read are fetched into the cache.
+const read_ahead = 32
+
+pub type Store<K: Key + Ordered + Copy + Owned, V: Owned> {
+  pub readonly keys: Keys<K>,
+  // The value of the key in each slot.
+  pub readonly values: List<V>,
+  pub readonly order: Order<K>,
+  // The most values that it has had since it last gave memory back.
+  peak: Size,
+}
+  tested claim @values.size == @keys.size and @keys.is_valid() and @order.is_valid(@keys)
+
+// Tests pass an order with small blocks.
+pub fn Store.new(take order: Order<K> = Order.new()) -> Store<K, V> {
+  Store { keys: Keys.new(), values: [], order, peak: 0 }
+}
+
+pub fn Store.get(self, key: K) -> edit V? {
+  slot = try @keys.slot_of(key)
+  @values[slot]
+}
+
+// Stores a value, and returns the one that it replaces, if any.
+pub fn Store.put(edit self, take key: K, take value: V) -> ignorable V? {
+  if @keys.find_or_add(key) is some(slot) { return replace(edit @values[slot], value) }
+
+  @values.push(value)
+  @order.add(@keys, @values.size - 1)
+  none
+}
+
+pub fn Store.remove(edit self, key: K) -> ignorable V? {
+  slot = try @keys.slot_of(key)
+  @order.swap_remove(@keys, slot)
+  @keys.swap_remove(slot)
+  value = @values.swap_remove(slot)
+  @release_spare_memory(@values.size + 1)
+  value
+}
+
+// Gives every slot a place in the order.
+pub fn Store.sort(edit self) { @order.sort(@keys) }
+
+// Keeps the slots that pass a test. The last of them move into the gaps.
+pub fn Store.retain(edit self, is_kept: pure fn(Int) -> Bool) {
+  size = @values.size
+  var removals = List<Int>(), new_slots = List.filled(size, -1), end = size, slot = 0
+  while slot < end {
+    if is_kept(slot) {
+      new_slots[slot] = slot
+      slot += 1
+    } else if not is_kept(end - 1) {
+      end -= 1
+      removals.push(end)
+    } else {
+      end -= 1
+      removals.push(slot)
+      new_slots[end] = slot
+      slot += 1
+    }
+  }
+
+  @sort()
+  @order.renumber(old_slot => new_slots[old_slot])
+  for removed in removals { @keys.swap_remove(removed) }
+  for removed in removals { _ = @values.swap_remove(removed) }
+  @release_spare_memory(size)
+}
+
+fn Store.release_spare_memory(edit self, earlier_size: Size) {
+  @peak = max(@peak, earlier_size)
+  if @values.size >= @peak / 4 { return }
+
+  @keys.shrink_to_fit()
+  @values.shrink_to_fit()
+  @peak = @values.size
+}
+
+// An iterator over the keys in a range, and their values, in key order.
+pub type Pairs<K: Key + Ordered + Copy + Owned, V: Owned> {
+  // The slots that come next.
+  run: [Int],
+  values: [V],
+  store: read Store<K, V>,
+  // The places that are left after the run.
+  rest: Span,
+  // The range's unsorted slots, by their indexes among those. Only the least is searched for, in
+  // case the caller stops early.
+  late: Heap<Int>,
+  // The place that the least of those belongs before, or else the end of the range.
+  pause: Int,
+}
+
+// Returns an iterator over the keys from low to high, including both.
+pub fn Store.between(self, low: K, high: K) -> Pairs<K, V> {
+  from self
+
+  rest = @order.span_of(@keys, low, high)
+  var pairs = Pairs { run: [], values: @values, store: self, rest, late: Heap(), pause: 0 }
+  for at, slot in @order.unsorted {
+    key = @keys.at(slot)
+    if (low <= key) & (key <= high) { pairs.late.push(at, (a, b) => @is_late_before(a, b)) }
+  }
+
+  pairs.find_pause()
+  pairs
+}
+
+fn Store.is_late_before(self, a: Int, b: Int) -> Bool {
+  @keys.at(@order.unsorted[a]) < @keys.at(@order.unsorted[b])
+}
+
+pub Pairs<K, V> is Iterator {
+  inline fn next(edit self) -> (read K, read V)? {
+    if @run.is_empty() and not @start_run() { return none }
+
+    slot = @run[0]
+    if @run.size > read_ahead { @values.prefetch(@run[read_ahead]) }
+    @run = @run[1..]
+    (@store.keys.at(slot), @values[slot])
+  }
+}
+
+// Returns false if there are no slots left.
+fn Pairs.start_run(edit self) -> Bool {
+  store = @store
+  while @rest.start < @pause {
+    (run, end) = store.order.first_run(Span { start: @rest.start, end: @pause })
+    @rest.start = end
+    if not run.is_empty() {
+      for slot in run.first_items(read_ahead) { @values.prefetch(slot) }
+      @run = run
+      return true
+    }
+  }
+
+  at = @late.pop((a, b) => store.is_late_before(a, b)) else return false
+  @run = store.order.unsorted[at..at + 1]
+  @find_pause()
+  true
+}
+
+fn Pairs.find_pause(edit self) {
+  @pause = @rest.end
+  if @late.peek() is some(at) {
+    key = @store.keys.at(@store.order.unsorted[at])
+    @pause = @store.order.span_of(@store.keys, key, key).start
+  }
+}
