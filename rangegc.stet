@@ -2,6 +2,7 @@
 
 pub module
 
+import ./marks { Marks }
 import ./store { Store }
 import ./tracer { Tracer }
 
@@ -157,13 +158,13 @@ pub fn Collector.collect(edit self) -> ignorable Summary {
 
   count_before = @count()
   @objects.sort()
-  (is_reached, scanned) = @mark()
-  @objects.retain(slot => is_reached[slot])
+  (reached, scanned) = @mark()
+  @objects.retain(reached)
   Summary { kept: @count(), freed: count_before - @count(), scanned }
 }
 
-// Returns whether the roots reach each slot, and how many objects were scanned.
-fn Collector.mark(self) -> (List<Bool>, Int) {
+// Returns the slots that the roots reach, and how many objects were scanned.
+fn Collector.mark(self) -> (Marks, Int) {
   slots = @objects.order.blocks.flat_map(block => block.slots)
   keys = slots.map(slot => copy @objects.keys.at(slot))
   var references = List<[Reference<K>]>()
@@ -173,9 +174,12 @@ fn Collector.mark(self) -> (List<Bool>, Int) {
   for _, roots in @roots { tracer.trace(roots) }
   scanned = tracer.scanned
   coverage = tracer.into_coverage()
-  var is_reached = List.filled(slots.size, false)
-  for position, slot in slots { is_reached[slot] = coverage.is_covered(position) }
-  (is_reached, scanned)
+  var reached = Marks.new(slots.size)
+  for position, slot in slots {
+    if coverage.is_covered(position) { reached.add(slot) }
+  }
+
+  (reached, scanned)
 }
 
 // Whether a root or a stored object names this key, or a range that contains it.

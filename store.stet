@@ -2,6 +2,7 @@
 // roughly that of the memory that they own, so a pass over all of them reads memory in sequence.
 
 import ./keys { Keys }
+import ./marks { Marks }
 import ./order { Order, Span }
 
 // How many values ahead of a range read are fetched into the cache.
@@ -48,30 +49,36 @@ pub fn Store.remove(edit self, key: K) -> ignorable V? {
 // Gives every slot a place in the order.
 pub fn Store.sort(edit self) { @order.sort(@keys) }
 
-// Keeps the slots that pass a test. The last of them move into the gaps.
-pub fn Store.retain(edit self, is_kept: pure fn(Int) -> Bool) {
-  size = @values.size
-  var removals = List<Int>(), new_slots = List.filled(size, -1), end = size, slot = 0
-  while slot < end {
-    if is_kept(slot) {
-      new_slots[slot] = slot
-      slot += 1
-    } else if not is_kept(end - 1) {
-      end -= 1
-      removals.push(end)
+// Keeps only the marked slots. The last of them move into the gaps.
+pub fn Store.retain(edit self, kept: Marks) {
+  require kept.size == @values.size
+
+  var removals = List<Int>()
+  kept.complement().for_each(slot => removals.push(slot))
+  if removals.is_empty() { return }
+
+  // Each slot from the new size on is either removed once it's the last, or fills the first gap.
+  size = kept.size - removals.size
+  gaps = removals.take()
+  var moved_to = List.filled(gaps.size, -1), filled = 0
+  for slot in reverse size..kept.size {
+    if kept.has(slot) {
+      moved_to[slot - size] = gaps[filled]
+      removals.push(gaps[filled])
+      filled += 1
     } else {
-      end -= 1
       removals.push(slot)
-      new_slots[end] = slot
-      slot += 1
     }
   }
 
   @sort()
-  @order.renumber(old_slot => new_slots[old_slot])
-  for removed in removals { @keys.swap_remove(removed) }
-  for removed in removals { _ = @values.swap_remove(removed) }
-  @release_spare_memory(size)
+  @order.renumber(slot => {
+    if slot >= size { moved_to[slot - size] } else if kept.has(slot) { slot } else { -1 }
+  })
+
+  for slot in removals { @keys.swap_remove(slot) }
+  for slot in removals { _ = @values.swap_remove(slot) }
+  @release_spare_memory(kept.size)
 }
 
 fn Store.release_spare_memory(edit self, earlier_size: Size) {

@@ -15,8 +15,12 @@ test "it agrees with a sorted map" (steps: List<Step>) {
       }
       :remove(number) => expect store.remove(name(number)) == model.remove(name(number))
       :keep_unless(low, high) => {
-        keys = store.keys
-        store.retain(slot => not (name(low) <= keys.at(slot) <= name(high)))
+        var freed = Marks.new(store.values.size)
+        for slot in 0..freed.size {
+          if name(low) <= store.keys.at(slot) <= name(high) { freed.add(slot) }
+        }
+
+        store.retain(freed.complement())
         model.retain((key, _) => not (name(low) <= key <= name(high)))
       }
       :read(a, b) => {
