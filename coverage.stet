@@ -1,63 +1,73 @@
-// Remembers which objects a collection has reached, by their positions in key order, and steps over
-// a covered span in a few operations however long it is.
+// Remembers which places in the key order a collection's ranges have covered, and steps over a
+// covered span in a few operations however long it is.
 
-// Positions are grouped in blocks, each of which is the bits of one word.
-pub const block_size = 64
+import ./marks { word_size }
 
 pub type Coverage {
-  // A bit is set while its position is uncovered. The position just past the last object is never
-  // covered, so every search ends there at the latest.
+  // A bit is set while its place is uncovered. The place just past the last is never covered, so
+  // every search for an uncovered place ends there at the latest.
   uncovered: List<u64>,
-  // A block that has an uncovered position points to itself. Any other points to a later block, and
-  // all the blocks between the two are fully covered. These links are the remembered spans.
+  // A word that has an uncovered place points to itself. Any other points to a later word, and all
+  // the words between the two are fully covered. These links are the remembered spans.
   skip_to: List<Int>,
   size: Size,
 }
 
-// Returns the coverage of this many positions, with none of them covered.
+// Returns the coverage of this many places, with none of them covered.
 pub fn Coverage.new(size: Size) -> Coverage {
-  blocks = size / block_size + 1
+  words = size / word_size + 1
   Coverage {
-    uncovered: List.filled(blocks, u64.max_value()),
-    skip_to: List.filled_by(blocks, block => block),
+    uncovered: List.filled(words, u64.max_value()),
+    skip_to: List.filled_by(words, word => word),
     size,
   }
 }
 
-pub fn Coverage.is_covered(self, position: Size) -> Bool {
-  (@uncovered[position / block_size] & bit_of(position)) == 0
+// Covers the places from start up to, but not including, end.
+pub fn Coverage.cover(edit self, start: Size, end: Size) {
+  require start <= end <= @size
+
+  for word in start / word_size..end.ceil_div(word_size) {
+    base = word * word_size
+    from_start = u64.max_value() <<% max(start - base, 0)
+    before_end = u64.max_value() >> max(base + word_size - end, 0)
+    @uncovered[word] &= ~(from_start & before_end)
+    if @uncovered[word] == 0 { @skip_to[word] = max(@skip_to[word], word + 1) }
+  }
 }
 
-pub fn Coverage.is_block_covered(self, block: Size) -> Bool { @uncovered[block] == 0 }
+// Returns the first covered place from start on, or the limit if there's none before that.
+pub fn Coverage.first_covered(self, start: Size, limit: Size) -> Size {
+  require start <= limit <= @size
 
-pub fn Coverage.cover(edit self, position: Size) {
-  require position < @size
+  var word = start / word_size
+  var covered = ~@uncovered[word] & (u64.max_value() <<% (start % word_size))
+  while covered == 0 and word < limit / word_size {
+    word += 1
+    covered = ~@uncovered[word]
+  }
 
-  block = position / block_size
-  @uncovered[block] &= ~bit_of(position)
-  if @uncovered[block] == 0 { @skip_to[block] = block + 1 }
+  min(word * word_size + covered.trailing_zeros(), limit)
 }
 
-// Returns the first uncovered position from start on, or the size if they're all covered.
+// Returns the first uncovered place from start on, or the size if they're all covered.
 pub fn Coverage.first_uncovered(edit self, start: Size) -> Size {
   require start <= @size
 
-  ahead = @uncovered[start / block_size] >> (start % block_size)
+  ahead = @uncovered[start / word_size] >> (start % word_size)
   if ahead != 0 { return start + ahead.trailing_zeros() }
-  block = @first_open_block(start / block_size + 1)
-  block * block_size + @uncovered[block].trailing_zeros()
+  word = @first_open_word(start / word_size + 1)
+  word * word_size + @uncovered[word].trailing_zeros()
 }
 
-// Follows the links to a block that has an uncovered position. It halves the path as it goes, as
-// union-find does, or each reference into a long span would walk all of the span's blocks.
-fn Coverage.first_open_block(edit self, start: Size) -> Int {
-  var block: Int = start
-  while @skip_to[block] != block {
-    @skip_to[block] = @skip_to[@skip_to[block]]
-    block = @skip_to[block]
+// Follows the links to a word that has an uncovered place. It halves the path as it goes, as
+// union-find does, or each reference into a long span would walk all of the span's words.
+fn Coverage.first_open_word(edit self, start: Size) -> Int {
+  var word: Int = start
+  while @skip_to[word] != word {
+    @skip_to[word] = @skip_to[@skip_to[word]]
+    word = @skip_to[word]
   }
 
-  block
+  word
 }
-
-fn bit_of(position: Size) -> u64 { u64(1) << (position % block_size) }

@@ -2,9 +2,8 @@
 
 pub module
 
-import ./marks { Marks }
 import ./store { Store }
-import ./tracer { Tracer }
+import ./tracer
 
 // Names every key from low to high, including both, whether or not an object has that key yet.
 pub type Reference<K: Key + Ordered + Copy + Owned> { pub readonly low: K, pub readonly high: K }
@@ -158,28 +157,9 @@ pub fn Collector.collect(edit self) -> ignorable Summary {
 
   count_before = @count()
   @objects.sort()
-  (reached, scanned) = @mark()
+  (reached, scanned) = tracer.trace(@objects, @roots.map((_, references) => references[..]))
   @objects.retain(reached)
   Summary { kept: @count(), freed: count_before - @count(), scanned }
-}
-
-// Returns the slots that the roots reach, and how many objects were scanned.
-fn Collector.mark(self) -> (Marks, Int) {
-  slots = @objects.order.blocks.flat_map(block => block.slots)
-  keys = slots.map(slot => copy @objects.keys.at(slot))
-  var references = List<[Reference<K>]>()
-  for slot in slots { references.push(@objects.values[slot].references) }
-
-  var tracer = Tracer.new(keys, references)
-  for _, roots in @roots { tracer.trace(roots) }
-  scanned = tracer.scanned
-  coverage = tracer.into_coverage()
-  var reached = Marks.new(slots.size)
-  for position, slot in slots {
-    if coverage.is_covered(position) { reached.add(slot) }
-  }
-
-  (reached, scanned)
 }
 
 // Whether a root or a stored object names this key, or a range that contains it.

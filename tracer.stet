@@ -1,92 +1,121 @@
-// The marking half of a collection. It numbers the objects in key order, so that a range of keys
-// becomes a span of positions, and follows references until nothing more is reached.
+// The marking half of a collection. It follows references, a batch at a time, until nothing more is
+// reached. A range of keys becomes a span of places, and only its uncovered parts are visited.
 
-import ./coverage { Coverage, block_size }
-import ./rangegc { Reference }
+import parallel
+import ./coverage { Coverage }
+import ./marks { Marks }
+import ./order { Span }
+import ./rangegc { Object, Reference }
+import ./scanner { Findings, scan }
+import ./store { Store }
 
-// How many objects ahead of the scan their references are fetched into the cache.
+// A batch learns nothing from itself, so the first ones, which have the most to learn, are small.
+const first_batch = 256
+const max_batch = 32_768
+
+// A batch is shared among the cores in about this many parts, unless they'd be too small.
+const parts_per_batch = 16
+const min_part = 64
+
+// A longer list of references is cut into pieces, so that it can span parts and batches.
+const max_list = 16
+
+// How many objects ahead in the queue are fetched into the cache.
 const prefetch_distance = 16
 
-// This is right for keys of eight bytes. With any other size, only the speed changes.
-const keys_per_cache_line = 8
-
-// The positions from start up to, but not including, end.
-data Span { start: Size, end: Size }
-
-pub type Tracer<K: Key + Ordered + Copy + Owned> {
-  keys: [K],
-  // The last key of each whole block. There are few enough of these to stay in the cache.
-  block_ends: List<K>,
-  // The references of the object at each position.
-  references: [[Reference<K>]],
+pub type Tracer<K: Key + Ordered + Copy + Owned, V: Owned> {
+  store: read Store<K, Object<K, V>>,
   coverage: Coverage,
-  // The longest span that's known to be covered. When ranges overlap heavily, most of them start
-  // inside it, and need no search at all.
-  longest: Span,
-  // The references of the objects that are covered and not yet scanned. It's a queue and not the
-  // call stack, since a chain of objects can be as long as the store.
-  pending: Deque<[Reference<K>]>,
-  pub readonly scanned: Int,
+  // The objects that have been scanned, or are in the queue. None is marked twice.
+  reached: Marks,
+  // It's a queue and not the call stack, since a chain of objects can be as long as the store.
+  queue: Deque<Int> = Deque(),
+  // The references that are waiting to be followed. The other cores are given these and never the
+  // objects, since a value such as an open file has to stay on its thread.
+  batch: List<[Reference<K>]> = [],
+  batch_limit: Int = first_batch,
+  scanned: Int = 0,
 }
 
-// The keys have to be in ascending order.
-pub fn Tracer.new(keys: [K], references: [[Reference<K>]]) -> Tracer<K> {
-  require keys.size == references.size
+// Returns the slots that the roots reach, and how many objects were scanned. Every slot has to have
+// been sorted.
+pub fn trace<K: Key + Ordered + Copy + Owned, V: Owned>(
+  store: Store<K, Object<K, V>>,
+  roots: [[Reference<K>]],
+) -> (Marks, Int) {
+  require store.order.unsorted.is_empty()
 
-  Tracer {
-    keys,
-    block_ends: List.filled_by(keys.size / block_size, block => keys[(block + 1) * block_size - 1]),
-    references,
-    coverage: Coverage.new(keys.size),
-    longest: Span { start: 0, end: 0 },
-    pending: Deque(),
-    scanned: 0,
+  // Vacant places start out covered, so that spans can join across blocks.
+  block_size = store.order.block_size
+  var coverage = Coverage.new(store.order.size())
+  for number, block in store.order.blocks {
+    coverage.cover(number * block_size + block.slots.size, (number + 1) * block_size)
   }
+
+  var tracer = Tracer { store, coverage, reached: Marks.new(store.values.size) }
+  for references in roots { tracer.add_to_batch(references) }
+  tracer.scan_queue()
+  (take tracer.reached, tracer.scanned)
 }
 
-// Covers everything that these references hold, directly or through other objects.
-pub fn Tracer.trace(edit self, roots: [Reference<K>]) {
-  for reference in roots { @follow(reference) }
-  while @pending.pop_front() is some(references) {
-    if @pending.get(prefetch_distance) is some(later) { later.prefetch(0) }
-    @scanned += 1
-    for reference in references { @follow(reference) }
-  }
-}
+// Goes on until the queue and the batch are both empty.
+fn Tracer.scan_queue(edit self) {
+  objects = @store.values[..]
+  while not @queue.is_empty() or not @batch.is_empty() {
+    while @queue.pop_front() is some(slot) {
+      if @queue.get(prefetch_distance) is some(later) { objects.prefetch(later) }
+      @scanned += 1
+      @add_to_batch(objects[slot].references)
+    }
 
-pub fn Tracer.into_coverage(take self) -> Coverage { @coverage }
-
-// Covers the parts of a range that are still uncovered. Only the low bound is searched for, since
-// each comparison with the high bound either covers an object or ends the loop.
-fn Tracer.follow(edit self, reference: Reference<K>) {
-  known = @covered_span_at(reference.low)
-  var position = @coverage.first_uncovered(known.end)
-  while position < @keys.size and @keys[position] <= reference.high {
-    @coverage.cover(position)
-    @pending.push_back(@references[position])
-    position = @coverage.first_uncovered(position + 1)
-  }
-
-  if position - known.start > @longest.end - @longest.start {
-    @longest = Span { start: known.start, end: position }
+    @follow_batch()
   }
 }
 
-// Returns a covered span, which may be empty, such that the first position whose key is at least
-// low is inside it or at its end. The search for uncovered objects can then begin at that end.
-fn Tracer.covered_span_at(self, low: K) -> Span {
-  if @longest.start < @longest.end and @keys[@longest.start] <= low <= @keys[@longest.end - 1] {
-    return @longest
+fn Tracer.add_to_batch(edit self, references: [Reference<K>]) {
+  from references
+
+  for piece in references.chunks(max_list) {
+    @batch.push(piece)
+    if @batch.size >= @batch_limit {
+      @follow_batch()
+      @batch_limit = min(@batch_limit * 2, max_batch)
+    }
   }
+}
 
-  block = @block_ends.partition_point(key => key < low)
-  start = block * block_size
-  if @coverage.is_block_covered(block) { return Span { start, end: start + block_size } }
+fn Tracer.follow_batch(edit self) {
+  keys = @store.keys
+  order = @store.order
+  part_size = max(@batch.size.ceil_div(parts_per_batch), min_part)
+  all_findings = parallel.filled_by(@batch.size.ceil_div(part_size), part => {
+    scan(keys, order, @reached, @batch.chunk_up_to(part, part_size))
+  })
 
-  // Fetching the block at once costs one wait for memory, where its search would wait several
-  // times.
-  keys = @keys[start..].first_items(block_size)
-  for offset in 0..block_size by keys_per_cache_line { keys.prefetch(offset) }
-  position = start + keys.partition_point(key => key < low)
-  Span { start: position, end: position }
+  @batch.clear()
+  for findings in all_findings { @apply(findings) }
+}
+
+fn Tracer.apply(edit self, findings: Findings) {
+  for slot in findings.slots { @reach(slot) }
+  for span in findings.spans { @cover(span) }
+}
+
+// Covers the parts of a span that are still uncovered.
+fn Tracer.cover(edit self, span: Span) {
+  var start = @coverage.first_uncovered(span.start)
+  while start < span.end {
+    // Each block ends with a vacant place, so an uncovered part is all in one block.
+    end = @coverage.first_covered(start, span.end)
+    @coverage.cover(start, end)
+    (slots, _) = @store.order.first_run(Span { start, end })
+    for slot in slots { @reach(slot) }
+    start = @coverage.first_uncovered(end)
+  }
+}
+
+fn Tracer.reach(edit self, slot: Int) {
+  if @reached.has(slot) { return }
+  @reached.add(slot)
+  @queue.push_back(slot)
 }

@@ -1,8 +1,36 @@
-// Three whole blocks and a part of one, with a gap after each key.
-const test_keys: List<Int> = List.filled_by(3 * block_size + 10, position => position * 2)
+import random
+import ./order { Order }
+
+type Objects = Store<Int, Object<Int, ()>>
+
+fn empty_store(block_size: Int) -> Objects { Store.new(Order.new(block_size)) }
+
+fn add(edit store: Objects, key: Int, take references: List<Reference<Int>> = []) {
+  store.put(key, Object { value: (), references })
+}
+
+// Returns the keys that the roots reach, in order, and checks that each was scanned once.
+fn traced_keys(store: Objects, roots: [Reference<Int>]) -> List<Int> {
+  (reached, scanned) = trace(store, [roots])
+  var keys = List<Int>()
+  reached.for_each(slot => keys.push(store.keys.at(slot)))
+  expect scanned == keys.size
+  keys.sorted()
+}
+
+// Enough for three blocks, with a gap after each key.
+const test_keys: List<Int> = List.filled_by(3 * 64 + 10, position => position * 2)
 
 // The bounds fall on, just before and just after the keys at the blocks' edges.
 const edge_bounds: List<Int> = [-1, 0, 126, 127, 128, 254, 255, 256, 382, 383, 384, 402, 403]
+
+fn store_of_test_keys() -> Objects {
+  var store = empty_store(128)
+  for key in test_keys { add(edit store, key) }
+  store.sort()
+  expect store.order.blocks.map(block => block.slots.size) == [64, 64, 74]
+  store
+}
 
 test "any two ranges at the edges of blocks cover exactly their keys" {
   var ranges = List<Reference<Int>>()
@@ -10,23 +38,57 @@ test "any two ranges at the edges of blocks cover exactly their keys" {
     for high in edge_bounds[at..] { ranges.push(Reference.between(low, high)) }
   }
 
-  no_references = List<Reference<Int>>()
-  references = List.filled(test_keys.size, no_references[..])
+  store = store_of_test_keys()
   for first in ranges {
     for second in ranges {
-      var tracer = Tracer.new(test_keys, references)
-      tracer.trace([first, second])
-      expect test_keys.all(key => {
-        tracer.coverage.is_covered(key / 2) == (first.contains(key) or second.contains(key))
-      })
+      expect traced_keys(store, [first, second])
+        == test_keys.filter(key => first.contains(key) or second.contains(key))
     }
   }
 }
 
 test "a range that starts in a covered block, outside the longest span, is followed past it" {
-  no_references = List<Reference<Int>>()
-  references = List.filled(test_keys.size, no_references[..])
-  var tracer = Tracer.new(test_keys, references)
-  tracer.trace([Reference.between(200, 402), Reference.between(0, 126), Reference.between(50, 130)])
-  expect test_keys.all(key => tracer.coverage.is_covered(key / 2) == (key <= 130 or key >= 200))
+  roots = [Reference.between(200, 402), Reference.between(0, 126), Reference.between(50, 130)]
+  expect traced_keys(store_of_test_keys(), roots)
+    == test_keys.filter(key => key <= 130 or key >= 200)
+}
+
+// Walks every reference in full.
+fn plain_trace(store: Objects, roots: [Reference<Int>]) -> List<Int> {
+  var keys = Set<Int>(), pending = copy roots
+  while pending.pop() is some(reference) {
+    for key in reference.low..=reference.high {
+      if store.get(key) is some(object) and keys.add(key) { pending.extend(object.references) }
+    }
+  }
+
+  keys.into_list().sorted()
+}
+
+const key_limit = 1000
+
+// Ranges stay in the first part of each hundred keys, so that the covered spans don't all join.
+fn random_reference(edit rng: random.Rng, max_width: Int) -> Reference<Int> {
+  low = rng.below(key_limit)
+  room = max(80 - low % 100, 0)
+  Reference.between(low, low + min(rng.below(max_width), room))
+}
+
+// With small blocks, a few hundred objects are enough to take the paths that a million do.
+test "it agrees with a plain trace while the store changes" (seed: u64) {
+  var rng = random.new(seed), store = empty_store(4 + rng.below(13))
+  max_width = 1 + rng.below(60)
+  rarity = 1 + rng.below(12)
+  for _ in 0..3 {
+    for _ in 0..rng.below(500) {
+      count = if rng.below(rarity) > 0 { 0 } else if rng.below(40) > 0 { rng.below(4) } else { 40 }
+      references = List.filled_by(count, _ => random_reference(edit rng, max_width))
+      add(edit store, rng.below(key_limit), references)
+    }
+
+    store.sort()
+    roots = List.filled_by(rng.below(30), _ => random_reference(edit rng, max_width))
+    expect traced_keys(store, roots) == plain_trace(store, roots)
+    store.retain(trace(store, [roots]).0)
+  }
 }
