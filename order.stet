@@ -3,7 +3,7 @@
 
 import ./keys { Keys }
 
-const default_block_size = 512
+pub const default_block_size = 512
 
 // A range read has to look at each unsorted key, so a batch stays small beside the store.
 const min_batch = 16
@@ -16,7 +16,7 @@ const blocks_per_part = 64
 // How many searches take turns, and so how many waits for memory overlap.
 const search_group = 32
 
-type BlockSize = Int where 4 <= it <= default_block_size
+pub type BlockSize = Int where 4 <= it <= default_block_size
 
 pub data Block { slots: List<Int> }
 
@@ -32,8 +32,7 @@ pub type Order<K: Key + Ordered + Copy + Owned> {
   pub readonly block_size: BlockSize,
 }
 
-// Tests pass a small block size.
-pub fn Order.new(block_size: BlockSize = default_block_size) -> Order<K> {
+pub fn Order.new(block_size: BlockSize) -> Order<K> {
   Order { blocks: [Block { slots: [] }], fences: [], unsorted: [], block_size }
 }
 
@@ -159,6 +158,10 @@ pub data Span { start: Int, end: Int }
 
 // Returns the number of places, including the vacant ones.
 pub fn Order.size(self) -> Int { @blocks.size * @block_size }
+
+pub fn Order.slot_at(self, place: Int) -> Int {
+  @blocks[place / @block_size].slots[place % @block_size]
+}
 
 // Returns a search that's ready to run.
 pub fn Order.search(self, key: read K) -> Search<K> {

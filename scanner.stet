@@ -5,11 +5,12 @@ import ./keys { Keys }
 import ./marks { Marks }
 import ./order { Order, Search, Span, run_searches }
 import ./rangegc { Reference }
+import ./spans { Spans }
 
 // How many lists of references ahead of the scan are fetched into the cache.
 const prefetch_distance = 16
 
-// What some references name.
+// What some references name outside the long covered spans.
 pub data Findings {
   // The slots of single keys, apart from those that were already reached.
   slots: List<Int> = [],
@@ -20,6 +21,7 @@ pub data Findings {
 pub fn scan<K: Key + Ordered + Copy + Owned>(
   keys: Keys<K>,
   order: Order<K>,
+  spans: Spans<K>,
   reached: Marks,
   batch: [[Reference<K>]],
 ) -> Findings {
@@ -27,6 +29,7 @@ pub fn scan<K: Key + Ordered + Copy + Owned>(
   for at, references in batch {
     if batch.get(at + prefetch_distance) is some(later) { later.prefetch(0) }
     for reference in references {
+      if spans.find(reference) is not none { continue }
       if reference.low != reference.high {
         searches.push(order.search(reference.low))
         searches.push(order.search(reference.high))

@@ -3,7 +3,7 @@
 
 import ./keys { Keys }
 import ./marks { Marks }
-import ./order { Order, Span }
+import ./order { BlockSize, Order, Span, default_block_size }
 
 // How many values ahead of a range read are fetched into the cache.
 const read_ahead = 32
@@ -18,9 +18,9 @@ pub type Store<K: Key + Ordered + Copy + Owned, V: Owned> {
 }
   tested claim @values.size == @keys.size and @keys.is_valid() and @order.is_valid(@keys)
 
-// Tests pass an order with small blocks.
-pub fn Store.new(take order: Order<K> = Order.new()) -> Store<K, V> {
-  Store { keys: Keys.new(), values: [], order, peak: 0 }
+// Tests pass a small block size.
+pub fn Store.new(block_size: BlockSize = default_block_size) -> Store<K, V> {
+  Store { keys: Keys.new(), values: [], order: Order.new(block_size), peak: 0 }
 }
 
 pub fn Store.get(self, key: K) -> edit V? {

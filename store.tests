@@ -5,7 +5,7 @@ type Step = put(List<u8>) | remove(u8) | keep_unless(u8, u8) | read(u8, u8)
 fn name(number: u8) -> Text { "{number.zero_pad(3)}" }
 
 test "it agrees with a sorted map" (steps: List<Step>) {
-  var store = Store<Text, Int>.new(Order.new(4)), model = SortedMap<Text, Int>.new()
+  var store = Store<Text, Int>.new(4), model = SortedMap<Text, Int>.new()
   for value, step in steps {
     match step {
       :put(numbers) => {

@@ -4,9 +4,10 @@
 import parallel
 import ./coverage { Coverage }
 import ./marks { Marks }
-import ./order { Span }
+import ./order { Order, Span }
 import ./rangegc { Object, Reference }
 import ./scanner { Findings, scan }
+import ./spans { Spans }
 import ./store { Store }
 
 // A batch learns nothing from itself, so the first ones, which have the most to learn, are small.
@@ -23,13 +24,27 @@ const max_list = 16
 // How many objects ahead in the queue are fetched into the cache.
 const prefetch_distance = 16
 
+// When a range covers many objects, one in this many is scanned at once. Where ranges overlap
+// heavily, those cover nearly all that the others would, so the others need no search.
+const sample_spacing = 128
+
+// A pass over every slot is worth it if it scans one object in this many.
+const pass_fraction = 8
+
 pub type Tracer<K: Key + Ordered + Copy + Owned, V: Owned> {
   store: read Store<K, Object<K, V>>,
   coverage: Coverage,
+  spans: Spans<K> = Spans.none_yet(),
+  // Whether the coverage has grown since the spans were found, and how many lists of references
+  // have been followed since then.
+  has_grown: Bool = false,
+  followed: Int = 0,
   // The objects that have been scanned, or are in the queue. None is marked twice.
   reached: Marks,
   // It's a queue and not the call stack, since a chain of objects can be as long as the store.
   queue: Deque<Int> = Deque(),
+  // Runs of slots that are covered, and wait until the queue is empty.
+  backlog: List<[Int]> = [],
   // The references that are waiting to be followed. The other cores are given these and never the
   // objects, since a value such as an open file has to stay on its thread.
   batch: List<[Reference<K>]> = [],
@@ -55,6 +70,11 @@ pub fn trace<K: Key + Ordered + Copy + Owned, V: Owned>(
   var tracer = Tracer { store, coverage, reached: Marks.new(store.values.size) }
   for references in roots { tracer.add_to_batch(references) }
   tracer.scan_queue()
+  while not tracer.backlog.is_empty() {
+    tracer.scan_backlog()
+    tracer.scan_queue()
+  }
+
   (take tracer.reached, tracer.scanned)
 }
 
@@ -72,6 +92,36 @@ fn Tracer.scan_queue(edit self) {
   }
 }
 
+fn Tracer.scan_backlog(edit self) {
+  backlog = @backlog.take()
+  if backlog.sum(run => run.size) * pass_fraction >= @reached.size {
+    @scan_in_slot_order()
+    return
+  }
+
+  for run in backlog {
+    for slot in run { @reach(slot) }
+  }
+}
+
+// Scans every covered object that hasn't been reached, which reads memory nearly in sequence.
+fn Tracer.scan_in_slot_order(edit self) {
+  var waiting = @reached.complement()
+  var start = @coverage.first_uncovered(0)
+  while start < @store.order.size() {
+    (slots, end) = uncovered_run(@store.order, @coverage, Span { start, end: @store.order.size() })
+    for slot in slots { waiting.remove(slot) }
+    start = @coverage.first_uncovered(end)
+  }
+
+  @reached.add_all(waiting)
+  objects = @store.values[..]
+  waiting.for_each(slot => {
+    @scanned += 1
+    @add_to_batch(objects[slot].references)
+  })
+}
+
 fn Tracer.add_to_batch(edit self, references: [Reference<K>]) {
   from references
 
@@ -87,9 +137,15 @@ fn Tracer.add_to_batch(edit self, references: [Reference<K>]) {
 fn Tracer.follow_batch(edit self) {
   keys = @store.keys
   order = @store.order
+  @followed += @batch.size
+  if @has_grown and @followed >= @spans.cost {
+    @spans = Spans.of(edit @coverage, keys, order)
+    (@has_grown, @followed) = (false, 0)
+  }
+
   part_size = max(@batch.size.ceil_div(parts_per_batch), min_part)
   all_findings = parallel.filled_by(@batch.size.ceil_div(part_size), part => {
-    scan(keys, order, @reached, @batch.chunk_up_to(part, part_size))
+    scan(keys, order, @spans, @reached, @batch.chunk_up_to(part, part_size))
   })
 
   @batch.clear()
@@ -105,13 +161,26 @@ fn Tracer.apply(edit self, findings: Findings) {
 fn Tracer.cover(edit self, span: Span) {
   var start = @coverage.first_uncovered(span.start)
   while start < span.end {
-    // Each block ends with a vacant place, so an uncovered part is all in one block.
-    end = @coverage.first_covered(start, span.end)
+    (slots, end) = uncovered_run(@store.order, @coverage, Span { start, end: span.end })
     @coverage.cover(start, end)
-    (slots, _) = @store.order.first_run(Span { start, end })
-    for slot in slots { @reach(slot) }
+    @has_grown = true
+    for at in 0..slots.size by sample_spacing { @reach(slots[at]) }
+    if slots.size > 1 { @backlog.push(slots) }
     start = @coverage.first_uncovered(end)
   }
+}
+
+// Returns the uncovered slots at the start of a span, and the place after them. Each block ends
+// with a vacant place, so they're all in one block.
+fn uncovered_run<K: Key + Ordered + Copy + Owned>(
+  order: Order<K>,
+  coverage: Coverage,
+  span: Span,
+) -> ([Int], Int) {
+  from order
+
+  end = coverage.first_covered(span.start, span.end)
+  order.first_run(Span { start: span.start, end })
 }
 
 fn Tracer.reach(edit self, slot: Int) {

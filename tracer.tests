@@ -1,9 +1,6 @@
 import random
-import ./order { Order }
 
 type Objects = Store<Int, Object<Int, ()>>
-
-fn empty_store(block_size: Int) -> Objects { Store.new(Order.new(block_size)) }
 
 fn add(edit store: Objects, key: Int, take references: List<Reference<Int>> = []) {
   store.put(key, Object { value: (), references })
@@ -25,7 +22,7 @@ const test_keys: List<Int> = List.filled_by(3 * 64 + 10, position => position * 
 const edge_bounds: List<Int> = [-1, 0, 126, 127, 128, 254, 255, 256, 382, 383, 384, 402, 403]
 
 fn store_of_test_keys() -> Objects {
-  var store = empty_store(128)
+  var store = Objects.new(128)
   for key in test_keys { add(edit store, key) }
   store.sort()
   expect store.order.blocks.map(block => block.slots.size) == [64, 64, 74]
@@ -76,7 +73,7 @@ fn random_reference(edit rng: random.Rng, max_width: Int) -> Reference<Int> {
 
 // With small blocks, a few hundred objects are enough to take the paths that a million do.
 test "it agrees with a plain trace while the store changes" (seed: u64) {
-  var rng = random.new(seed), store = empty_store(4 + rng.below(13))
+  var rng = random.new(seed), store = Objects.new(4 + rng.below(13))
   max_width = 1 + rng.below(60)
   rarity = 1 + rng.below(12)
   for _ in 0..3 {
