@@ -18,7 +18,11 @@ const search_group = 32
 
 pub type BlockSize = Int where 4 <= it <= default_block_size
 
-pub data Block { slots: List<Int> }
+// A name for a block that lasts while others come and go. It's only for guesses, so in a very large
+// or very old store, two blocks may share one.
+pub type Label = u16
+
+pub data Block { slots: List<Int>, label: Label }
 
 // A *place* is a block's index times the block size, plus an offset in that block. So places are in
 // key order, and those after a block's last slot are vacant.
@@ -30,10 +34,17 @@ pub type Order<K: Key + Ordered + Copy + Owned> {
   // The slots that aren't in a block yet.
   pub readonly unsorted: List<Int>,
   pub readonly block_size: BlockSize,
+  labels_issued: Int,
 }
 
 pub fn Order.new(block_size: BlockSize) -> Order<K> {
-  Order { blocks: [Block { slots: [] }], fences: [], unsorted: [], block_size }
+  Order {
+    blocks: [Block { slots: [], label: 0 }],
+    fences: [],
+    unsorted: [],
+    block_size,
+    labels_issued: 1,
+  }
 }
 
 // A binary search in a block, for the first slot whose key is at least this one. When it ends, that
@@ -146,15 +157,22 @@ fn Order.split(edit self, keys: Keys<K>, block: Int) {
   slots = @blocks[block].slots.take()
   count = slots.size / (@block_size / 2)
   pieces = List.filled_by(count, piece => {
-    Block { slots: copy slots[slots.size * piece / count..slots.size * (piece + 1) / count] }
+    Block {
+      slots: copy slots[slots.size * piece / count..slots.size * (piece + 1) / count],
+      label: if piece == 0 { @blocks[block].label } else { Label.wrap(@labels_issued + piece - 1) },
+    }
   })
 
+  @labels_issued += count - 1
   @fences.replace_range(block, block, pieces[1..].map(piece => copy keys.at(piece.slots[0])))
   @blocks.replace_range(block, block + 1, pieces)
 }
 
 // The places from start up to, but not including, end.
 pub data Span { start: Int, end: Int }
+
+// Returns a number that's greater than every label that it has ever issued.
+pub fn Order.label_limit(self) -> Int { min(@labels_issued, Int(Label.max_value()) + 1) }
 
 // Returns the number of places, including the vacant ones.
 pub fn Order.size(self) -> Int { @blocks.size * @block_size }

@@ -2,6 +2,7 @@
 
 pub module
 
+import ./scanner { Guesses }
 import ./store { Store }
 import ./tracer
 
@@ -54,6 +55,8 @@ pub type Collector<K: Key + Ordered + Copy + Owned, V: Owned> {
   roots: Map<Root, List<Reference<K>>>,
   // Ids are never reused, so removing a root twice can't remove someone else's.
   next_root_id: Int,
+  // What the last collection learned about each slot's references. It only affects speed.
+  guesses: List<Guesses>,
 }
   claim every root, _ in @roots { root.id < @next_root_id }
 
@@ -61,7 +64,7 @@ pub fn Collector.new() -> Collector<K, V> {
   tested claim every key: K { not result.has(key) }
   claim result.roots.is_empty()
 
-  Collector { objects: Store.new(), roots: Map(), next_root_id: 0 }
+  Collector { objects: Store.new(), roots: Map(), next_root_id: 0, guesses: [] }
 }
 
 // Returns how many objects are stored.
@@ -157,8 +160,10 @@ pub fn Collector.collect(edit self) -> ignorable Summary {
 
   count_before = @count()
   @objects.sort()
-  (reached, scanned) = tracer.trace(@objects, @roots.map((_, references) => references[..]))
-  @objects.retain(reached)
+  roots = @roots.map((_, references) => references[..])
+  (reached, scanned) = tracer.trace(@objects, roots, edit @guesses)
+  @objects.retain(reached, (from, to) => { @guesses[to] = @guesses[from] })
+  @guesses.truncate(@count())
   Summary { kept: @count(), freed: count_before - @count(), scanned }
 }
 

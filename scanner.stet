@@ -3,12 +3,24 @@
 
 import ./keys { Keys }
 import ./marks { Marks }
-import ./order { Order, Search, Span, run_searches }
+import ./order { Label, Order, Search, Span, run_searches }
 import ./rangegc { Reference }
 import ./spans { Spans }
 
 // How many lists of references ahead of the scan are fetched into the cache.
 const prefetch_distance = 16
+
+// For each of an object's first few references, the label of a block that was in the same covered
+// span when it was last scanned. The last stands for any further references too. A caller can edit
+// references unseen, so a guess is always checked, and a wrong one costs only time.
+pub type Guesses = [Label; guesses_per_object]
+
+pub const guesses_per_object = 2
+
+// Some references, and the index of the guesses for them.
+pub data Task<K: Key + Ordered + Copy + Owned> { references: [Reference<K>], holder: Int }
+
+pub data Correction { holder: Int, guess: u8, label: Label }
 
 // What some references name outside the long covered spans.
 pub data Findings {
@@ -16,26 +28,46 @@ pub data Findings {
   slots: List<Int> = [],
   // The places of ranges.
   spans: List<Span> = [],
+  // Better guesses, for references that were inside a span after all.
+  corrections: List<Correction> = [],
 }
+
+data Miss<K: Key + Ordered + Copy + Owned> { reference: read Reference<K>, holder: Int, guess: u8 }
 
 pub fn scan<K: Key + Ordered + Copy + Owned>(
   keys: Keys<K>,
   order: Order<K>,
   spans: Spans<K>,
   reached: Marks,
-  batch: [[Reference<K>]],
+  guesses: [Guesses],
+  batch: [Task<K>],
 ) -> Findings {
-  var findings = Findings {}, searches = List<Search<K>>()
-  for at, references in batch {
-    if batch.get(at + prefetch_distance) is some(later) { later.prefetch(0) }
-    for reference in references {
-      if spans.find(reference) is not none { continue }
-      if reference.low != reference.high {
-        searches.push(order.search(reference.low))
-        searches.push(order.search(reference.high))
-      } else if keys.slot_of(reference.low) is some(slot) and not reached.has(slot) {
-        findings.slots.push(slot)
+  var misses = List<Miss<K>>()
+  for at, task in batch {
+    if batch.get(at + prefetch_distance) is some(later) {
+      later.references.prefetch(0)
+      later.references.prefetch(1)
+    }
+
+    labels = guesses[task.holder]
+    for number, reference in task.references {
+      guess = min(number, guesses_per_object - 1)
+      if not spans.is_good_guess(labels[guess], reference) {
+        misses.push(Miss { reference, holder: task.holder, guess: u8(guess) })
       }
+    }
+  }
+
+  var findings = Findings {}, searches = List<Search<K>>()
+  for miss in misses {
+    reference = miss.reference
+    if spans.find(reference) is some(label) {
+      findings.corrections.push(Correction { holder: miss.holder, guess: miss.guess, label })
+    } else if reference.low != reference.high {
+      searches.push(order.search(reference.low))
+      searches.push(order.search(reference.high))
+    } else if keys.slot_of(reference.low) is some(slot) and not reached.has(slot) {
+      findings.slots.push(slot)
     }
   }
 

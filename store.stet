@@ -49,8 +49,9 @@ pub fn Store.remove(edit self, key: K) -> ignorable V? {
 // Gives every slot a place in the order.
 pub fn Store.sort(edit self) { @order.sort(@keys) }
 
-// Keeps only the marked slots. The last of them move into the gaps.
-pub fn Store.retain(edit self, kept: Marks) {
+// Keeps only the marked slots. The last of them move into the gaps, and each such slot is passed
+// to on_move with its new number.
+pub fn Store.retain(edit self, kept: Marks, on_move: fn(Int, Int)) {
   require kept.size == @values.size
 
   var removals = List<Int>()
@@ -65,6 +66,7 @@ pub fn Store.retain(edit self, kept: Marks) {
     if kept.has(slot) {
       moved_to[slot - size] = gaps[filled]
       removals.push(gaps[filled])
+      on_move(slot, gaps[filled])
       filled += 1
     } else {
       removals.push(slot)

@@ -20,7 +20,7 @@ test "it agrees with a sorted map" (steps: List<Step>) {
           if name(low) <= store.keys.at(slot) <= name(high) { freed.add(slot) }
         }
 
-        store.retain(freed.complement())
+        store.retain(freed.complement(), (_, _) => {})
         model.retain((key, _) => not (name(low) <= key <= name(high)))
       }
       :read(a, b) => {

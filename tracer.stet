@@ -6,7 +6,7 @@ import ./coverage { Coverage }
 import ./marks { Marks }
 import ./order { Order, Span }
 import ./rangegc { Object, Reference }
-import ./scanner { Findings, scan }
+import ./scanner { Findings, Guesses, Task, guesses_per_object, scan }
 import ./spans { Spans }
 import ./store { Store }
 
@@ -47,16 +47,19 @@ pub type Tracer<K: Key + Ordered + Copy + Owned, V: Owned> {
   backlog: List<[Int]> = [],
   // The references that are waiting to be followed. The other cores are given these and never the
   // objects, since a value such as an open file has to stay on its thread.
-  batch: List<[Reference<K>]> = [],
+  batch: List<Task<K>> = [],
   batch_limit: Int = first_batch,
+  // The guesses for the object in each slot, and then one more that the roots share.
+  guesses: List<Guesses>,
   scanned: Int = 0,
 }
 
 // Returns the slots that the roots reach, and how many objects were scanned. Every slot has to have
-// been sorted.
+// been sorted. The guesses are for each slot's object, and there may be too few or too many.
 pub fn trace<K: Key + Ordered + Copy + Owned, V: Owned>(
   store: Store<K, Object<K, V>>,
   roots: [[Reference<K>]],
+  edit guesses: List<Guesses>,
 ) -> (Marks, Int) {
   require store.order.unsorted.is_empty()
 
@@ -67,14 +70,17 @@ pub fn trace<K: Key + Ordered + Copy + Owned, V: Owned>(
     coverage.cover(number * block_size + block.slots.size, (number + 1) * block_size)
   }
 
-  var tracer = Tracer { store, coverage, reached: Marks.new(store.values.size) }
-  for references in roots { tracer.add_to_batch(references) }
+  size = store.values.size
+  guesses.grow_to(size + 1, [0; guesses_per_object])
+  var tracer = Tracer { store, coverage, reached: Marks.new(size), guesses: guesses.take() }
+  for references in roots { tracer.add_to_batch(references, size) }
   tracer.scan_queue()
   while not tracer.backlog.is_empty() {
     tracer.scan_backlog()
     tracer.scan_queue()
   }
 
+  guesses = take tracer.guesses
   (take tracer.reached, tracer.scanned)
 }
 
@@ -85,7 +91,7 @@ fn Tracer.scan_queue(edit self) {
     while @queue.pop_front() is some(slot) {
       if @queue.get(prefetch_distance) is some(later) { objects.prefetch(later) }
       @scanned += 1
-      @add_to_batch(objects[slot].references)
+      @add_to_batch(objects[slot].references, slot)
     }
 
     @follow_batch()
@@ -118,15 +124,15 @@ fn Tracer.scan_in_slot_order(edit self) {
   objects = @store.values[..]
   waiting.for_each(slot => {
     @scanned += 1
-    @add_to_batch(objects[slot].references)
+    @add_to_batch(objects[slot].references, slot)
   })
 }
 
-fn Tracer.add_to_batch(edit self, references: [Reference<K>]) {
+fn Tracer.add_to_batch(edit self, references: [Reference<K>], holder: Int) {
   from references
 
   for piece in references.chunks(max_list) {
-    @batch.push(piece)
+    @batch.push(Task { references: piece, holder })
     if @batch.size >= @batch_limit {
       @follow_batch()
       @batch_limit = min(@batch_limit * 2, max_batch)
@@ -145,7 +151,7 @@ fn Tracer.follow_batch(edit self) {
 
   part_size = max(@batch.size.ceil_div(parts_per_batch), min_part)
   all_findings = parallel.filled_by(@batch.size.ceil_div(part_size), part => {
-    scan(keys, order, @spans, @reached, @batch.chunk_up_to(part, part_size))
+    scan(keys, order, @spans, @reached, @guesses, @batch.chunk_up_to(part, part_size))
   })
 
   @batch.clear()
@@ -155,6 +161,7 @@ fn Tracer.follow_batch(edit self) {
 fn Tracer.apply(edit self, findings: Findings) {
   for slot in findings.slots { @reach(slot) }
   for span in findings.spans { @cover(span) }
+  for better in findings.corrections { @guesses[better.holder][better.guess] = better.label }
 }
 
 // Covers the parts of a span that are still uncovered.

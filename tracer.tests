@@ -8,7 +8,16 @@ fn add(edit store: Objects, key: Int, take references: List<Reference<Int>> = []
 
 // Returns the keys that the roots reach, in order, and checks that each was scanned once.
 fn traced_keys(store: Objects, roots: [Reference<Int>]) -> List<Int> {
-  (reached, scanned) = trace(store, [roots])
+  var guesses = List<Guesses>()
+  traced_keys_by(store, roots, edit guesses)
+}
+
+fn traced_keys_by(
+  store: Objects,
+  roots: [Reference<Int>],
+  edit guesses: List<Guesses>,
+) -> List<Int> {
+  (reached, scanned) = trace(store, [roots], edit guesses)
   var keys = List<Int>()
   reached.for_each(slot => keys.push(store.keys.at(slot)))
   expect scanned == keys.size
@@ -76,6 +85,7 @@ test "it agrees with a plain trace while the store changes" (seed: u64) {
   var rng = random.new(seed), store = Objects.new(4 + rng.below(13))
   max_width = 1 + rng.below(60)
   rarity = 1 + rng.below(12)
+  var guesses = List<Guesses>()
   for _ in 0..3 {
     for _ in 0..rng.below(500) {
       count = if rng.below(rarity) > 0 { 0 } else if rng.below(40) > 0 { rng.below(4) } else { 40 }
@@ -85,7 +95,9 @@ test "it agrees with a plain trace while the store changes" (seed: u64) {
 
     store.sort()
     roots = List.filled_by(rng.below(30), _ => random_reference(edit rng, max_width))
-    expect traced_keys(store, roots) == plain_trace(store, roots)
-    store.retain(trace(store, [roots]).0)
+    expect traced_keys_by(store, roots, edit guesses) == plain_trace(store, roots)
+
+    // The guesses stay behind when their objects move, so that some are wrong.
+    store.retain(trace(store, [roots], edit guesses).0, (_, _) => {})
   }
 }
