@@ -2,6 +2,7 @@
 // memory, so new slots are sorted in batches, whose searches wait together and share the cores.
 
 import ./keys { Keys }
+import ./search { Search, run_searches }
 
 pub const default_block_size = 512
 
@@ -12,9 +13,6 @@ const max_batch = 1024
 // Less work than this isn't worth handing to another core.
 const searches_per_part = 128
 const blocks_per_part = 64
-
-// How many searches take turns, and so how many waits for memory overlap.
-const search_group = 32
 
 pub type BlockSize = Int where 4 <= it <= default_block_size
 
@@ -47,43 +45,7 @@ pub fn Order.new(block_size: BlockSize) -> Order<K> {
   }
 }
 
-// A binary search in a block, for the first slot whose key is at least this one. When it ends, that
-// slot is at the offset.
-pub data Search<K> { key: read K, block: Int, offset: Int = 0, left: Int = 0 }
-
 pub fn Order.block_of(self, key: K) -> Int { @fences.partition_point(fence => fence <= key) }
-
-// Runs the searches to their ends. The blocks are numbered from first_block.
-pub fn run_searches<K: Key + Ordered + Copy + Owned>(
-  keys: Keys<K>,
-  blocks: [Block],
-  first_block: Int,
-  edit searches: [Search<K>],
-) {
-  for start in 0..searches.size by search_group {
-    edit group = searches[start..min(start + search_group, searches.size)]
-    var longest = 0
-    for edit search in group {
-      slots = blocks[search.block - first_block].slots[..]
-      search.left = slots.size
-      slots.prefetch(slots.size / 2)
-      longest = max(longest, slots.size)
-    }
-
-    while longest > 0 {
-      longest >>= 1
-      for edit search in group {
-        if search.left == 0 { continue }
-        slots = blocks[search.block - first_block].slots[..]
-        half = search.left >> 1
-        is_before = keys.at(slots[search.offset + half]) < search.key
-        search.offset += Int(is_before) * (search.left - half)
-        search.left = half
-        slots.prefetch(search.offset + (half >> 1))
-      }
-    }
-  }
-}
 
 // Adds a slot, whose key has to be in the keys already.
 pub fn Order.add(edit self, keys: Keys<K>, slot: Int) {
@@ -127,9 +89,11 @@ fn insert_all<K: Key + Ordered + Copy + Owned>(
     count += Int((home >= first_block) & (home < first_block + blocks.size))
   }
 
-  var searches = mine[..count].map(at => Search { key: keys.at(slots[at]), block: homes[at] })
-  run_searches(keys, blocks, first_block, edit searches)
+  var searches = mine[..count].map(at => {
+    Search.new(keys.at(slots[at]), homes[at], blocks[homes[at] - first_block].slots)
+  })
 
+  run_searches(keys, edit searches)
   var arrivals = List.filled_by(count, at => {
     Arrival { block: searches[at].block, offset: searches[at].offset, slot: slots[mine[at]] }
   })
@@ -183,24 +147,22 @@ pub fn Order.slot_at(self, place: Int) -> Int {
 
 // Returns a search that's ready to run.
 pub fn Order.search(self, key: read K) -> Search<K> {
-  from key
-
-  Search { key, block: @block_of(key) }
+  block = @block_of(key)
+  Search.new(key, block, @blocks[block].slots)
 }
 
 // Returns the places of the keys from low to high, including both, given searches that have ended.
-pub fn Order.span_between(self, keys: Keys<K>, low: Search<K>, high: Search<K>) -> Span {
-  has_high = @blocks[high.block].slots.get(high.offset) is some(slot) and keys.at(slot) == high.key
+pub fn Order.span_between(self, low: Search<K>, high: Search<K>) -> Span {
   Span {
     start: low.block * @block_size + low.offset,
-    end: high.block * @block_size + high.offset + Int(has_high),
+    end: high.block * @block_size + high.offset + Int(high.is_found),
   }
 }
 
 pub fn Order.span_of(self, keys: Keys<K>, low: K, high: K) -> Span {
   var searches = [@search(low), @search(high)]
-  run_searches(keys, @blocks, 0, edit searches)
-  @span_between(keys, searches[0], searches[1])
+  run_searches(keys, edit searches)
+  @span_between(searches[0], searches[1])
 }
 
 // Returns the slots in the part of a span that's in its first block, and where that part ends.

@@ -3,8 +3,9 @@
 
 import ./keys { Keys }
 import ./marks { Marks }
-import ./order { Label, Order, Search, Span, run_searches }
+import ./order { Label, Order, Span }
 import ./rangegc { Reference }
+import ./search { Search, run_searches }
 import ./spans { Spans }
 
 // How many lists of references ahead of the scan are fetched into the cache.
@@ -71,9 +72,9 @@ pub fn scan<K: Key + Ordered + Copy + Owned>(
     }
   }
 
-  run_searches(keys, order.blocks, 0, edit searches)
+  run_searches(keys, edit searches)
   for at in 0..searches.size by 2 {
-    findings.spans.push(order.span_between(keys, searches[at], searches[at + 1]))
+    findings.spans.push(order.span_between(searches[at], searches[at + 1]))
   }
 
   findings
