@@ -11,6 +11,7 @@ test "marks and their complement divide the slots between them" (picks: List<u8>
   var marks = Marks.new(size)
   for slot in picked { marks.add(slot) }
   expect slots_of(marks) == picked and all.filter(slot => marks.has(slot)) == picked
+  expect marks.count() == picked.size
   expect slots_of(marks.complement()) == all.filter(slot => not picked.has(slot))
 
   marks.add_all(marks.complement())

@@ -8,8 +8,8 @@ import ./rangegc { Reference }
 import ./search { Search, run_searches }
 import ./spans { Spans }
 
-// How many lists of references ahead of the scan are fetched into the cache.
-const prefetch_distance = 16
+// How many tasks' references are fetched into the cache together.
+const group_size = 64
 
 // For each of an object's first few references, the label of a block that was in the same covered
 // span when it was last scanned. The last stands for any further references too. A caller can edit
@@ -29,6 +29,8 @@ pub data Findings {
   slots: List<Int> = [],
   // The places of ranges.
   spans: List<Span> = [],
+  // Nothing reads this, but it keeps the compiler from dropping the calls of fetch_bounds.
+  singles: Int,
   // Better guesses, for references that were inside a span after all.
   corrections: List<Correction> = [],
 }
@@ -43,23 +45,27 @@ pub fn scan<K: Key + Ordered + Copy + Owned>(
   guesses: [Guesses],
   batch: [Task<K>],
 ) -> Findings {
-  var misses = List<Miss<K>>()
-  for at, task in batch {
-    if batch.get(at + prefetch_distance) is some(later) {
-      later.references.prefetch(0)
-      later.references.prefetch(1)
-    }
+  var misses = List<Miss<K>>(), singles = 0
+  for start in 0..batch.size by group_size {
+    group = batch[start..].first_items(group_size)
+    for task in group { singles += fetch_bounds(task.references) }
+    for at, task in group {
+      if batch.get(start + group_size + at) is some(later) {
+        later.references.prefetch(0)
+        later.references.prefetch(1)
+      }
 
-    labels = guesses[task.holder]
-    for number, reference in task.references {
-      guess = min(number, guesses_per_object - 1)
-      if not spans.is_good_guess(labels[guess], reference) {
-        misses.push(Miss { reference, holder: task.holder, guess: u8(guess) })
+      labels = guesses[task.holder]
+      for number, reference in task.references {
+        guess = min(number, guesses_per_object - 1)
+        if not spans.is_good_guess(labels[guess], reference) {
+          misses.push(Miss { reference, holder: task.holder, guess: u8(guess) })
+        }
       }
     }
   }
 
-  var findings = Findings {}, searches = List<Search<K>>()
+  var findings = Findings { singles }, searches = List<Search<K>>()
   for miss in misses {
     reference = miss.reference
     if spans.find(reference) is some(label) {
@@ -78,4 +84,11 @@ pub fn scan<K: Key + Ordered + Copy + Owned>(
   }
 
   findings
+}
+
+// Brings whatever the bounds point to, such as their text, into the cache, and returns how many of
+// the references name single keys. Generic code can't prefetch that, but `==` reads it, and is
+// short enough that the waits of several calls overlap.
+pub inline fn fetch_bounds<K: Key + Ordered + Copy + Owned>(references: [Reference<K>]) -> Int {
+  references.count(reference => reference.low == reference.high)
 }

@@ -1,9 +1,10 @@
 // The marking half of a collection. It follows references, a batch at a time, until nothing more is
 // reached. A range of keys becomes a span of places, and only its uncovered parts are visited.
 
+import hint
 import parallel
 import ./coverage { Coverage }
-import ./marks { Marks }
+import ./marks { Marks, word_size }
 import ./order { Order, Span }
 import ./rangegc { Object, Reference }
 import ./scanner { Findings, Guesses, Task, guesses_per_object, scan }
@@ -12,7 +13,7 @@ import ./store { Store }
 
 // A batch learns nothing from itself, so the first ones, which have the most to learn, are small.
 const first_batch = 256
-const max_batch = 32_768
+const max_batch = 65_536
 
 // A batch is shared among the cores in about this many parts, unless they'd be too small.
 const parts_per_batch = 16
@@ -28,8 +29,10 @@ const prefetch_distance = 16
 // heavily, those cover nearly all that the others would, so the others need no search.
 const sample_spacing = 128
 
-// A pass over every slot is worth it if it scans one object in this many.
+// A pass over every slot is worth it if it scans one object in this many. It takes the slots in
+// stretches, each of which is a batch, and starts at a word of the marks.
 const pass_fraction = 8
+const first_stretch = 16_384
 
 pub type Tracer<K: Key + Ordered + Copy + Owned, V: Owned> {
   store: read Store<K, Object<K, V>>,
@@ -121,11 +124,50 @@ fn Tracer.scan_in_slot_order(edit self) {
   }
 
   @reached.add_all(waiting)
+  @scanned += waiting.count()
   objects = @store.values[..]
-  waiting.for_each(slot => {
-    @scanned += 1
-    @add_to_batch(objects[slot].references, slot)
-  })
+  var tasks = List.filled(min(objects.size, max_batch), Task<K> { references: [], holder: 0 })
+  var first = 0, stretch = first_stretch
+  while first < objects.size {
+    end = min(first + stretch, objects.size)
+    var long_lists = List<Int>()
+    count = gather(objects, waiting, first, end, edit tasks, edit long_lists)
+    @follow(tasks[..count])
+    for slot in long_lists { @add_to_batch(objects[slot].references, slot) }
+    (first, stretch) = (end, min(stretch * 2, max_batch))
+  }
+}
+
+// Makes a task of each waiting object from first up to end, and returns how many there are. Whether
+// an object has references is hard to predict, so there's no branch on that.
+fn gather<K: Key + Ordered + Copy + Owned, V: Owned>(
+  objects: [Object<K, V>],
+  waiting: Marks,
+  first: Int,
+  end: Int,
+  edit tasks: [Task<K>],
+  edit long_lists: List<Int>,
+) -> Int {
+  from objects
+
+  hint.no_inline()
+  var count = 0
+  for base in first..end by word_size {
+    var word = waiting.words[base / word_size]
+    for offset, object in objects[base..min(base + word_size, end)] {
+      size = object.references.size * Int(word & 1)
+      word >>= 1
+      if size > max_list {
+        long_lists.push(base + offset)
+        continue
+      }
+
+      tasks[count] = Task { references: object.references, holder: base + offset }
+      count += Int(size > 0)
+    }
+  }
+
+  count
 }
 
 fn Tracer.add_to_batch(edit self, references: [Reference<K>], holder: Int) {
@@ -141,20 +183,26 @@ fn Tracer.add_to_batch(edit self, references: [Reference<K>], holder: Int) {
 }
 
 fn Tracer.follow_batch(edit self) {
+  var batch = @batch.take()
+  @follow(batch)
+  batch.clear()
+  @batch = batch
+}
+
+fn Tracer.follow(edit self, batch: [Task<K>]) {
   keys = @store.keys
   order = @store.order
-  @followed += @batch.size
+  @followed += batch.size
   if @has_grown and @followed >= @spans.cost {
     @spans = Spans.of(edit @coverage, keys, order)
     (@has_grown, @followed) = (false, 0)
   }
 
-  part_size = max(@batch.size.ceil_div(parts_per_batch), min_part)
-  all_findings = parallel.filled_by(@batch.size.ceil_div(part_size), part => {
-    scan(keys, order, @spans, @reached, @guesses, @batch.chunk_up_to(part, part_size))
+  part_size = max(batch.size.ceil_div(parts_per_batch), min_part)
+  all_findings = parallel.filled_by(batch.size.ceil_div(part_size), part => {
+    scan(keys, order, @spans, @reached, @guesses, batch.chunk_up_to(part, part_size))
   })
 
-  @batch.clear()
   for findings in all_findings { @apply(findings) }
 }
 
