@@ -4,6 +4,7 @@ pub module
 
 import ./scanner { Guesses }
 import ./store { Store }
+import ./sweep { Sweep }
 import ./tracer
 
 // Names every key from low to high, including both, whether or not an object has that key yet.
@@ -162,9 +163,16 @@ pub fn Collector.collect(edit self) -> ignorable Summary {
   @objects.sort()
   roots = @roots.map((_, references) => references[..])
   (reached, scanned) = tracer.trace(@objects, roots, edit @guesses)
-  @objects.retain(reached, (from, to) => { @guesses[to] = @guesses[from] })
-  @guesses.truncate(@count())
+  @sweep(Sweep.new(reached))
   Summary { kept: @count(), freed: count_before - @count(), scanned }
+}
+
+fn Collector.sweep(edit self, sweep: Sweep) {
+  // The references can be freed while another core removes the keys. The values can't, since one
+  // may have a cleanup that waits.
+  var garbage = sweep.freed.map(slot => @objects.value_in(slot).references.take())
+  @objects.sweep(sweep, () => garbage.clear())
+  sweep.apply(edit @guesses)
 }
 
 // Whether a root or a stored object names this key, or a range that contains it.

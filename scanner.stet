@@ -89,6 +89,6 @@ pub fn scan<K: Key + Ordered + Copy + Owned>(
 // Brings whatever the bounds point to, such as their text, into the cache, and returns how many of
 // the references name single keys. Generic code can't prefetch that, but `==` reads it, and is
 // short enough that the waits of several calls overlap.
-pub inline fn fetch_bounds<K: Key + Ordered + Copy + Owned>(references: [Reference<K>]) -> Int {
+inline fn fetch_bounds<K: Key + Ordered + Copy + Owned>(references: [Reference<K>]) -> Int {
   references.count(reference => reference.low == reference.high)
 }

@@ -1,12 +1,16 @@
 // A map that can be read in key order. The values stay in the order that they arrived, which is
 // roughly that of the memory that they own, so a pass over all of them reads memory in sequence.
 
+import parallel
 import ./keys { Keys }
-import ./marks { Marks }
 import ./order { BlockSize, Order, Span, default_block_size }
+import ./sweep { Sweep }
 
 // How many values ahead of a range read are fetched into the cache.
 const read_ahead = 32
+
+// Removing one slot from the order takes about as long as renumbering this many blocks.
+const blocks_per_removal = 8
 
 pub type Store<K: Key + Ordered + Copy + Owned, V: Owned> {
   pub readonly keys: Keys<K>,
@@ -49,39 +53,30 @@ pub fn Store.remove(edit self, key: K) -> ignorable V? {
 // Gives every slot a place in the order.
 pub fn Store.sort(edit self) { @order.sort(@keys) }
 
-// Keeps only the marked slots. The last of them move into the gaps, and each such slot is passed
-// to on_move with its new number.
-pub fn Store.retain(edit self, kept: Marks, on_move: fn(Int, Int)) {
-  require kept.size == @values.size
-
-  var removals = List<Int>()
-  kept.complement().for_each(slot => removals.push(slot))
-  if removals.is_empty() { return }
-
-  // Each slot from the new size on is either removed once it's the last, or fills the first gap.
-  size = kept.size - removals.size
-  gaps = removals.take()
-  var moved_to = List.filled(gaps.size, -1), filled = 0
-  for slot in reverse size..kept.size {
-    if kept.has(slot) {
-      moved_to[slot - size] = gaps[filled]
-      removals.push(gaps[filled])
-      on_move(slot, gaps[filled])
-      filled += 1
-    } else {
-      removals.push(slot)
+// Carries out a sweep, and calls `meanwhile` once. In a large sweep, that's while another core
+// removes the keys.
+pub fn Store.sweep(edit self, sweep: Sweep, meanwhile: nonblocking fn()) {
+  earlier_size = @values.size
+  if sweep.freed.size * blocks_per_removal < @order.blocks.size {
+    meanwhile()
+    for slot in sweep.removals {
+      @order.swap_remove(@keys, slot)
+      @keys.swap_remove(slot)
     }
+  } else {
+    @sort()
+    @order.renumber(slot => sweep.new_slot(slot))
+    edit keys = @keys
+    _ = parallel.both_complete(meanwhile, () => {
+      for slot in sweep.removals { keys.swap_remove(slot) }
+    })
   }
 
-  @sort()
-  @order.renumber(slot => {
-    if slot >= size { moved_to[slot - size] } else if kept.has(slot) { slot } else { -1 }
-  })
-
-  for slot in removals { @keys.swap_remove(slot) }
-  for slot in removals { _ = @values.swap_remove(slot) }
-  @release_spare_memory(kept.size)
+  sweep.apply(edit @values)
+  @release_spare_memory(earlier_size)
 }
+
+pub fn Store.value_in(self, slot: Int) -> edit V { @values[slot] }
 
 fn Store.release_spare_memory(edit self, earlier_size: Size) {
   @peak = max(@peak, earlier_size)

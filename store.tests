@@ -1,4 +1,5 @@
 import sorted { SortedMap }
+import ./marks { Marks }
 
 type Step = put(List<u8>) | remove(u8) | keep_unless(u8, u8) | read(u8, u8)
 
@@ -20,7 +21,7 @@ test "it agrees with a sorted map" (steps: List<Step>) {
           if name(low) <= store.keys.at(slot) <= name(high) { freed.add(slot) }
         }
 
-        store.retain(freed.complement(), (_, _) => {})
+        store.sweep(Sweep.new(freed.complement()), () => {})
         model.retain((key, _) => not (name(low) <= key <= name(high)))
       }
       :read(a, b) => {

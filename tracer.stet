@@ -58,7 +58,7 @@ pub type Tracer<K: Key + Ordered + Copy + Owned, V: Owned> {
 }
 
 // Returns the slots that the roots reach, and how many objects were scanned. Every slot has to have
-// been sorted. The guesses are for each slot's object, and there may be too few or too many.
+// been sorted. The guesses are for each slot's object, and are first made as many as those.
 pub fn trace<K: Key + Ordered + Copy + Owned, V: Owned>(
   store: Store<K, Object<K, V>>,
   roots: [[Reference<K>]],
@@ -84,6 +84,7 @@ pub fn trace<K: Key + Ordered + Copy + Owned, V: Owned>(
   }
 
   guesses = take tracer.guesses
+  guesses.truncate(size)
   (take tracer.reached, tracer.scanned)
 }
 

@@ -1,4 +1,5 @@
 import random
+import ./sweep { Sweep }
 
 type Objects = Store<Int, Object<Int, ()>>
 
@@ -98,6 +99,6 @@ test "it agrees with a plain trace while the store changes" (seed: u64) {
     expect traced_keys_by(store, roots, edit guesses) == plain_trace(store, roots)
 
     // The guesses stay behind when their objects move, so that some are wrong.
-    store.retain(trace(store, [roots], edit guesses).0, (_, _) => {})
+    store.sweep(Sweep.new(trace(store, [roots], edit guesses).0), () => {})
   }
 }

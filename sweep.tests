@@ -1,0 +1,14 @@
+test "a sweep keeps exactly the marked slots, where it says that they'll be" (flags: List<Bool>) {
+  var kept = Marks.new(flags.size), items = List.filled_by(flags.size, slot => slot)
+  for slot, flag in flags {
+    if flag { kept.add(slot) }
+  }
+
+  sweep = Sweep.new(kept)
+  expect sweep.freed == items.filter(slot => not flags[slot])
+  sweep.apply(edit items)
+  expect items.size == sweep.size and sweep.size == flags.count(flag => flag)
+  for slot, flag in flags {
+    expect sweep.new_slot(slot) == (items.find(slot) else -1) and items.has(slot) == flag
+  }
+}
