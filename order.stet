@@ -7,8 +7,10 @@ import ./search { Search, run_searches }
 pub const default_block_size = 512
 
 // A range read has to look at each unsorted key, so a batch stays small beside the store.
-const min_batch = 16
 const max_batch = 1024
+
+// A store with fewer blocks than this stays in the cache, so batches would gain it nothing.
+const min_blocks_to_batch = 16
 
 // Less work than this isn't worth handing to another core.
 const searches_per_part = 128
@@ -49,8 +51,28 @@ pub fn Order.block_of(self, key: K) -> Int { @fences.partition_point(fence => fe
 
 // Adds a slot, whose key has to be in the keys already.
 pub fn Order.add(edit self, keys: Keys<K>, slot: Int) {
-  @unsorted.push(slot)
-  if @unsorted.size >= @blocks.size.clamp(min_batch, max_batch) { @sort(keys) }
+  // The last block is in the cache too, if keys arrive in ascending order.
+  key = keys.at(slot)
+  if @blocks.size < min_blocks_to_batch {
+    @insert(keys, @block_of(key), slot)
+  } else if @fences[@fences.size - 1] <= key {
+    @insert(keys, @fences.size, slot)
+  } else {
+    @unsorted.push(slot)
+    if @unsorted.size >= min(@blocks.size, max_batch) { @sort(keys) }
+  }
+}
+
+fn Order.insert(edit self, keys: Keys<K>, block: Int, slot: Int) {
+  key = keys.at(slot)
+  edit slots = @blocks[block].slots
+  if slots.last() is some(last) and key < keys.at(last) {
+    slots.insert(slots.partition_point(other => keys.at(other) < key), slot)
+  } else {
+    slots.push(slot)
+  }
+
+  if slots.size >= @block_size { @split(keys, block) }
 }
 
 // Moves each unsorted slot to its place in a block.

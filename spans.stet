@@ -6,6 +6,9 @@ import ./keys { Keys }
 import ./order { Label, Order }
 import ./rangegc { Reference }
 
+// What it takes to find the spans of the smallest store.
+const min_cost = 4
+
 // Every stored key that's greater than `below` and less than `above` is covered. Those two are the
 // uncovered neighbors, so a reference that only reaches into the empty space beside it is inside.
 data CoveredSpan<K> {
@@ -35,7 +38,7 @@ pub type Spans<K: Key + Ordered + Copy + Owned> {
   pub readonly cost: Int,
 }
 
-pub fn Spans.none_yet() -> Spans<K> { Spans { spans: [], by_label: [], cost: 0 } }
+pub fn Spans.none_yet() -> Spans<K> { Spans { spans: [], by_label: [], cost: min_cost } }
 
 // Returns the covered spans that are at least a block long.
 pub fn Spans.of(edit coverage: Coverage, keys: Keys<K>, order: Order<K>) -> Spans<K> {
@@ -64,7 +67,7 @@ pub fn Spans.of(edit coverage: Coverage, keys: Keys<K>, order: Order<K>) -> Span
     start = coverage.first_covered(end, size)
   }
 
-  found.cost = found.spans.size + (all_spans + order.blocks.size) / 16
+  found.cost += found.spans.size + (all_spans + order.blocks.size) / 16
   found
 }
 

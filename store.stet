@@ -12,6 +12,9 @@ const read_ahead = 32
 // Removing one slot from the order takes about as long as renumbering this many blocks.
 const blocks_per_removal = 8
 
+// This many removals are never worth starting another core for.
+const few_removals = 16
+
 pub type Store<K: Key + Ordered + Copy + Owned, V: Owned> {
   pub readonly keys: Keys<K>,
   // The value of the key in each slot.
@@ -57,7 +60,7 @@ pub fn Store.sort(edit self) { @order.sort(@keys) }
 // removes the keys.
 pub fn Store.sweep(edit self, sweep: Sweep, meanwhile: nonblocking fn()) {
   earlier_size = @values.size
-  if sweep.freed.size * blocks_per_removal < @order.blocks.size {
+  if sweep.freed.size <= few_removals + @order.blocks.size / blocks_per_removal {
     meanwhile()
     for slot in sweep.removals {
       @order.swap_remove(@keys, slot)

@@ -199,6 +199,11 @@ fn Tracer.follow(edit self, batch: [Task<K>]) {
     (@has_grown, @followed) = (false, 0)
   }
 
+  if batch.size <= min_part {
+    @apply(scan(keys, order, @spans, @reached, @guesses, batch))
+    return
+  }
+
   part_size = max(batch.size.ceil_div(parts_per_batch), min_part)
   all_findings = parallel.filled_by(batch.size.ceil_div(part_size), part => {
     scan(keys, order, @spans, @reached, @guesses, batch.chunk_up_to(part, part_size))
