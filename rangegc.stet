@@ -106,6 +106,8 @@ pub fn Collector.put(
     other == old key or identical(@get(other), (old self).get(other))
   }
 
+  // Even a list that's written out can have spare room, which would spread out each scan.
+  references.shrink_to_fit()
   @objects.put(key, Object { value, references })
 }
 
