@@ -7,7 +7,7 @@ import ./search { Search, run_searches }
 pub const default_block_size = 512
 
 // A range read has to look at each unsorted key, so a batch stays small beside the store.
-const max_batch = 1024
+pub const max_batch = 1024
 
 // A store with fewer blocks than this stays in the cache, so batches would gain it nothing.
 const min_blocks_to_batch = 16
@@ -31,7 +31,7 @@ pub type Order<K: Key + Ordered + Copy + Owned> {
   pub readonly blocks: List<Block>,
   // A fence is greater than every key in its own block, and no greater than any in the next.
   fences: List<K>,
-  // The slots that aren't in a block yet.
+  // The slots that aren't in a block yet, of which there are fewer than max_batch.
   pub readonly unsorted: List<Int>,
   pub readonly block_size: BlockSize,
   labels_issued: Int,

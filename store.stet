@@ -3,7 +3,7 @@
 
 import parallel
 import ./keys { Keys }
-import ./order { BlockSize, Order, Span, default_block_size }
+import ./order { BlockSize, Order, Span, default_block_size, max_batch }
 import ./sweep { Sweep }
 
 // How many values ahead of a range read are fetched into the cache.
@@ -90,7 +90,8 @@ fn Store.release_spare_memory(edit self, earlier_size: Size) {
   @peak = @values.size
 }
 
-// An iterator over the keys in a range, and their values, in key order.
+// An iterator over the keys in a range, and their values, in key order. It has to own nothing, or
+// a caller couldn't use one twice without writing `copy`.
 pub type Pairs<K: Key + Ordered + Copy + Owned, V: Owned> {
   // The slots that come next.
   run: [Int],
@@ -98,31 +99,49 @@ pub type Pairs<K: Key + Ordered + Copy + Owned, V: Owned> {
   store: read Store<K, V>,
   // The places that are left after the run.
   rest: Span,
-  // The range's unsorted slots, by their indexes among those. Only the least is searched for, in
-  // case the caller stops early.
-  late: Heap<Int>,
-  // The place that the least of those belongs before, or else the end of the range.
-  pause: Int,
+  // The range's unsorted slots that are left, by their indexes among those. The one with the least
+  // key is last. The others aren't sorted until they're needed, in case the caller stops early.
+  late: [u16; max_batch] = [0; max_batch],
+  late_count: Int = 0,
+  is_late_sorted: Bool = false,
+  // The place that the least of those belongs before, or else the end of the range. It's none when
+  // one has just been taken.
+  pause: Int? = none,
 }
 
 // Returns an iterator over the keys from low to high, including both.
 pub fn Store.between(self, low: K, high: K) -> Pairs<K, V> {
   from self
 
-  rest = @order.span_of(@keys, low, high)
-  var pairs = Pairs { run: [], values: @values, store: self, rest, late: Heap(), pause: 0 }
-  for at, slot in @order.unsorted {
-    key = @keys.at(slot)
-    if (low <= key) & (key <= high) { pairs.late.push(at, (a, b) => @is_late_before(a, b)) }
+  var pairs = Pairs {
+    run: [],
+    values: @values,
+    store: self,
+    rest: @order.span_of(@keys, low, high),
   }
 
-  pairs.find_pause()
+  var count = 0
+  for at, slot in @order.unsorted {
+    key = @keys.at(slot)
+    pairs.late[count] = u16(at)
+    count += Int((low <= key) & (key <= high))
+  }
+
+  pairs.late_count = count
+  if count > 0 {
+    var least = 0
+    for at in 1..count {
+      if @late_key(pairs.late[at]) < @late_key(pairs.late[least]) { least = at }
+    }
+
+    pairs.late.swap(least, count - 1)
+  }
+
+  pairs.pause = pairs.find_pause()
   pairs
 }
 
-fn Store.is_late_before(self, a: Int, b: Int) -> Bool {
-  @keys.at(@order.unsorted[a]) < @keys.at(@order.unsorted[b])
-}
+fn Store.late_key(self, at: u16) -> read K { @keys.at(@order.unsorted[at]) }
 
 pub Pairs<K, V> is Iterator {
   inline fn next(edit self) -> (read K, read V)? {
@@ -138,8 +157,15 @@ pub Pairs<K, V> is Iterator {
 // Returns false if there are no slots left.
 fn Pairs.start_run(edit self) -> Bool {
   store = @store
-  while @rest.start < @pause {
-    (run, end) = store.order.first_run(Span { start: @rest.start, end: @pause })
+  if @pause is none and not @is_late_sorted {
+    @late[..@late_count].sort_with((a, b) => store.late_key(b) < store.late_key(a))
+    @is_late_sorted = true
+  }
+
+  pause = @pause else @find_pause()
+  @pause = pause
+  while @rest.start < pause {
+    (run, end) = store.order.first_run(Span { start: @rest.start, end: pause })
     @rest.start = end
     if not run.is_empty() {
       for slot in run.first_items(read_ahead) { @values.prefetch(slot) }
@@ -148,16 +174,16 @@ fn Pairs.start_run(edit self) -> Bool {
     }
   }
 
-  at = @late.pop((a, b) => store.is_late_before(a, b)) else return false
+  if @late_count == 0 { return false }
+  @late_count -= 1
+  at = Int(@late[@late_count])
   @run = store.order.unsorted[at..at + 1]
-  @find_pause()
+  @pause = none
   true
 }
 
-fn Pairs.find_pause(edit self) {
-  @pause = @rest.end
-  if @late.peek() is some(at) {
-    key = @store.keys.at(@store.order.unsorted[at])
-    @pause = @store.order.span_of(@store.keys, key, key).start
-  }
+fn Pairs.find_pause(self) -> Int {
+  if @late_count == 0 { return @rest.end }
+  key = @store.late_key(@late[@late_count - 1])
+  @store.order.span_of(@store.keys, key, key).start
 }

@@ -7,6 +7,12 @@ fn name(number: u8) -> Text { "{number.zero_pad(3)}" }
 
 test "it agrees with a sorted map" (steps: List<Step>) {
   var store = Store<Text, Int>.new(4), model = SortedMap<Text, Int>.new()
+
+  // A store needs a few dozen keys before it leaves any unsorted.
+  for number in 0..each(0, 50) {
+    expect store.put(name(u8(number * 5)), 0) == model.put(name(u8(number * 5)), 0)
+  }
+
   for value, step in steps {
     match step {
       :put(numbers) => {

@@ -48,3 +48,14 @@ fn kept_without_effects() -> Int uses nothing { survivors(1, 2) }
 const kept_at_build_time = kept_without_effects()
 
 test "a collector needs no port, and can be used in a constant" { expect kept_at_build_time == 1 }
+
+test "an iterator can be used twice, and so can a collector's copy" {
+  var collector = Collector<Text, Int>.new()
+  collector.put("rent", 5)
+  before = collector
+  held = before.held_by(Reference<Text>.between("a", "z"))
+  expect collector.collect().freed == 1
+  expect held.count() == 1
+  for (key, object) in held { expect key == "rent" and object.value == 5 }
+  for (key, _) in held { expect before.has(key) }
+}
