@@ -91,3 +91,12 @@ test "a large store is in order, whichever way its keys arrive" {
   while both.keys.size > 0 { both.remove(rng.below(both.keys.size)) }
   both.check()
 }
+
+test "labels stay under their limit when they run out" {
+  var both = Both { order: Order.new(4) }
+  both.order.labels_issued = each(1, Int(Label.max_value()) - 5)
+  for key in 0..40 {
+    both.add(key)
+    expect both.order.blocks.all(block => block.label < both.order.label_limit())
+  }
+}

@@ -1,0 +1,116 @@
+// Compares the collector with a plain version, on stores that are large enough for it to use
+// several cores, which it never does in `stet test`.
+
+import random
+import rangegc { Collector, Object, Reference, Summary }
+import sorted { SortedMap }
+
+const key_limit = 300_000
+
+data Difference { shape: Text, problem: Text }
+
+Difference is Shown {
+  fn text(self) -> Text { "{@shape}: {@problem}" }
+}
+
+// Ranges are up to max_width keys wide, and stay in the first `spanned` keys of each region. One
+// object in `rarity` has references.
+data Shape { name: Text, region: Int, spanned: Int, max_width: Int, rarity: Int }
+
+const shapes: List<Shape> = [
+  Shape { name: "long spans", region: 10_000, spanned: 9000, max_width: 3000, rarity: 2 },
+  Shape { name: "many spans", region: 2000, spanned: 1500, max_width: 400, rarity: 10 },
+  Shape { name: "short ranges", region: 50, spanned: 40, max_width: 8, rarity: 2 },
+]
+
+type Objects<K: Key + Ordered + Copy + Owned> = SortedMap<K, Object<K, Int>>
+
+// Moves each object that's named to a new map, which then has the survivors.
+fn plain_collect<K: Key + Ordered + Copy + Owned>(
+  take unreached: Objects<K>,
+  roots: [Reference<K>],
+) -> Objects<K> {
+  var survivors = Objects<K>.new(), pending = copy roots
+  while pending.pop() is some(reference) {
+    named =
+      unreached.iter().at_least(reference.low).at_most(reference.high).map((key, _) => copy key)
+    for key in named {
+      object = unreached.remove(key) else panic("the key was just found")
+      pending.extend(object.references)
+      _ = survivors.put(key, object)
+    }
+  }
+
+  survivors
+}
+
+fn random_references<K: Key + Ordered + Copy + Owned>(
+  edit rng: random.Rng,
+  shape: Shape,
+  count: Int,
+  key: fn(Int) -> K,
+) -> List<Reference<K>> {
+  List.filled_by(count, _ => {
+    low = rng.below(key_limit)
+    room = max(shape.spanned - low % shape.region, 0)
+    width = if rng.below(2) == 0 { 0 } else { min(rng.below(shape.max_width), room) }
+    Reference.between(key(low), key(low + width))
+  })
+}
+
+fn compare<K: Key + Ordered + Copy + Owned>(shape: Shape, key: fn(Int) -> K) {
+  var rng = random.new(1), collector = Collector<K, Int>.new(), plain = Objects<K>.new()
+  for steps in [200_000, 30_000, 10, 30_000] {
+    for value in 0..steps {
+      chosen = key(rng.below(key_limit))
+      count = if rng.below(shape.rarity) > 0 {
+        0
+      } else if rng.below(1000) > 0 {
+        rng.below(4)
+      } else {
+        50
+      }
+
+      references = random_references(edit rng, shape, count, key)
+      is_same = match rng.below(20) {
+        0 => collector.remove(chosen) == plain.remove(chosen)
+        1 => {
+          if edit collector.get(chosen) is some(object) { object.references = references }
+          if edit plain.get(chosen) is some(object) { object.references = references }
+          collector.has(chosen) == plain.has(chosen)
+        }
+        else => collector.put(chosen, value, references)
+          == plain.put(chosen, Object { value, references })
+      }
+
+      if not is_same {
+        fail Difference { shape: shape.name, problem: "a step's answer differs" }
+      }
+    }
+
+    everything = Reference.between(key(0), key(key_limit))
+    if collector.held_by(everything).list() != plain.pairs().list() {
+      fail Difference { shape: shape.name, problem: "the objects differ before a collection" }
+    }
+
+    roots = random_references(edit rng, shape, 2000, key)
+    root = collector.add_root(roots)
+    count_before = plain.size
+    plain = plain_collect(plain, roots)
+    expected = Summary { kept: plain.size, freed: count_before - plain.size, scanned: plain.size }
+    if collector.collect() != expected
+        or collector.held_by(everything).list() != plain.pairs().list() {
+      fail Difference { shape: shape.name, problem: "a collection differs" }
+    }
+
+    collector.remove_root(root)
+    Console.print("{shape.name}: kept {expected.kept}, freed {expected.freed}")
+  }
+}
+
+fn main() {
+  for shape in shapes {
+    compare(shape, number => number)
+    compare(shape, number => (Text("account {(number / 100).zero_pad(4)}"), number % 100))
+  }
+}
