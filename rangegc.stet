@@ -59,10 +59,11 @@ pub type Collector<K: Key + Ordered + Copy + Owned, V: Owned> {
   // What the last collection learned about each slot's references. It only affects speed.
   guesses: List<Guesses>,
 }
+  tested claim @objects.is_valid()
   claim every root, _ in @roots { root.id < @next_root_id }
 
 pub fn Collector.new() -> Collector<K, V> {
-  tested claim every key: K { not result.has(key) }
+  claim every key: K { not result.has(key) }
   claim result.roots.is_empty()
 
   Collector { objects: Store.new(), roots: Map(), next_root_id: 0, guesses: [] }
@@ -101,7 +102,7 @@ pub fn Collector.put(
   tested claim @get(old key) is some(object)
     and identical(object.value, old value)
     and identical(object.references, old references)
-  tested claim identical(result, (old self).get(old key))
+  claim identical(result, (old self).get(old key))
   tested claim every other: K {
     other == old key or identical(@get(other), (old self).get(other))
   }
@@ -153,7 +154,7 @@ pub data Summary { kept: Int, freed: Int, scanned: Int }
 // Frees every object that can't be reached from a root, and leaves the others as they are.
 pub fn Collector.collect(edit self) -> ignorable Summary {
   claim identical(@roots, old @roots)
-  tested claim result.kept == @count() and result.kept + result.freed == (old self).count()
+  claim result.kept == @count() and result.kept + result.freed == (old self).count()
   tested claim every key: K { not @has(key) or identical(@get(key), (old self).get(key)) }
   tested claim every slot in 0..(old self).count() {
     @has((old @objects).keys.at(slot)) == @is_named((old @objects).keys.at(slot))

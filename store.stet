@@ -23,7 +23,10 @@ pub type Store<K: Key + Ordered + Copy + Owned, V: Owned> {
   // The most values that it has had since it last gave memory back.
   peak: Size,
 }
-  tested claim @values.size == @keys.size and @keys.is_valid() and @order.is_valid(@keys)
+
+pub spec fn Store.is_valid(self) -> Bool {
+  @values.size == @keys.size and @keys.is_valid() and @order.is_valid(@keys)
+}
 
 // Tests pass a small block size.
 pub fn Store.new(block_size: BlockSize = default_block_size) -> Store<K, V> {

@@ -37,6 +37,7 @@ test "it agrees with a sorted map" (steps: List<Step>) {
       }
     }
 
+    claim store.is_valid()
     expect store.between("", "999").list() == model.pairs().list()
     for (key, stored) in model.pairs() { expect store.get(key) == stored }
   }
