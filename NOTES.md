@@ -18,3 +18,5 @@
 - Replacing an object with `put` replaces its references too.
 - An object that nothing holds can still be read until the next collection, and a reference that's added before then saves it.
 - A collector never issues the same root twice.
+- A collection drops the values that it frees before it returns, on the caller's thread, in no particular order.
+- A value may be anything that borrows nothing, even an open file or one whose cleanup waits.

@@ -32,33 +32,46 @@ A key can be of any ordered type that a Map accepts, such as an Int, a Text, a d
 | `put(key, value, references)` | Stores an object, and returns the one that it replaces. The references can be left out. |
 | `get(key)` | Returns the object, whose `value` and `references` you can change in place. |
 | `has(key)`, `count()` | Say whether a key has an object, and how many objects there are. |
-| `held_by(reference)` | Iterates over the keys and objects that a reference holds now, in key order. |
+| `held_by(reference)` | Iterates over the keys and objects that a reference holds now, in key order. The iterator's type is `Held<K, V>`. |
 | `remove(key)` | Takes an object out at once, even if a reference holds it. |
 | `add_root(references)` | Keeps what the references hold alive, and returns a `Root`. Use that only with the collector that it came from. |
 | `remove_root(root)` | Lets go of a root, and returns false if it had already been removed. |
 | `collect()` | Frees what no root reaches, and returns how many objects it `kept`, `freed` and `scanned`. Nothing is collected until you call it. |
 
 ## Speed
-A collection numbers the objects in key order (tracer.stet), and remembers which spans of them it has covered (coverage.stet). A reference costs at most one search, for its low bound, and then steps over the covered spans to the objects that it's the first to reach. So the time grows with the number of objects and references, and not with the ranges' lengths. While it runs, a collection holds a copy of the keys, about 16 more bytes for each object, and a queue of the objects that are waiting to be scanned.
+Objects stay in the order that they arrived, and a hash table finds them (keys.stet). Their key order is kept beside them, and new keys join it in batches (order.stet). A collection remembers which spans of that order it has covered (coverage.stet). It scans a sample of the objects first, which finds nearly all of the long spans (spans.stet). It then scans the rest in memory order, and a reference that's inside a span usually costs two comparisons (scanner.stet). So the time grows with the number of objects and references, and not with the ranges' lengths. A large store sorts and collects on several cores, and gives the same answers on any number.
 
-test/million.stet times these collections, each of a million objects and about a million references, on one core. Keys are Ints unless it says otherwise.
+test/life.stet times the whole life of a reporting model: a million objects and a million references, and then 40 rounds of 20,000 puts, 20,000 gets, 100 range reads and a collection. These times are from a busy machine, where they vary by a third.
+
+| Keys | Four cores | One core | Peak memory |
+|-|-:|-:|-:|
+| Ints | 1.5 s | 1.7 s | 109 MB |
+| An account's name and a date | 3.3 s | 5.2 s | 281 MB |
+
+test/million.stet times these first collections, each of a million objects and about a million references. Keys are Ints unless it says otherwise.
 
 | References | Time |
 |-|-:|
-| Long random ranges, held by objects or by a million roots | 20 to 40 ms |
-| Each range one longer than the last | 60 ms |
-| Random ranges inside 100 separate spans | 60 ms |
-| Long random ranges of Text keys | 150 ms |
-| Single keys in a random order | 130 ms |
-| One chain of single keys in a random order | 500 ms |
+| Long random ranges, held by objects or by a million roots | 35 to 55 ms |
+| Random ranges inside 100 separate spans | 45 ms |
+| Long random ranges of Text keys | 60 ms |
+| Single keys in a random order | 120 ms |
+| One chain of single keys, or of ranges that are each one longer than the last | 800 ms |
+
+A chain is slow because each step waits for memory alone. `held_by` also looks at each key that's waiting for its batch, of which there are at most 1,023, and none just after a collection. test/uses.stet times that, tiny collectors and other uses.
 
 ## What's proved
 - A reference's `contains` is true for exactly its key, or the keys between its bounds, and only reversed bounds are refused.
-- `put` and `remove` store or take out the object at their key, return the one that was there, and change no other object.
+- A new collector has no objects and no roots.
+- `put` returns what `get` found at its key.
 - `add_root` returns a root that isn't in use, and neither it nor `remove_root` changes another root.
-- A collection adds no object, and changes no root and no survivor. Its `kept` and `freed` counts are right.
+- A collection changes no root. Its `kept` is what `count` then returns, and `kept` and `freed` add up to what that returned before.
 
-The proofs are checked for Int keys, and for the other key types that the demo and test/million.stet use, in the calls that they make.
+The proofs are checked for Int keys, and for the other key types that the demo and the scripts in test/ use, in the calls that they make.
 
 ## What's only tested
-**Which objects a collection keeps is tested, and not proved.** That covers keeping all that a root reaches, freeing all the rest, protecting an entry that's put in a live range, and scanning each object at most once. tests/model.tests compares those with a plain version, on generated steps and on stores of thousands of objects. `held_by`, edits through `get`, that a collection ends, and its speed are also only tested. Indexes and arithmetic that aren't proved safe are checked at run time.
+**Which objects a collection keeps is tested, and not proved.** That covers keeping all that a root reaches, freeing all the rest, protecting an entry that's put in a live range, and scanning each object at most once.
+
+**So is storing them.** That covers `put` and `remove` storing or taking out their object and changing no other, what `remove` returns, `has` agreeing with `get`, a collection adding no object and changing no survivor, and the hash table agreeing with the key order. These are `tested` claims in rangegc.stet.
+
+tests/model.tests compares the collector with a plain version, on generated steps and on stores of thousands of objects. test/agree.stet does so on stores of over 100,000, which use several cores. `held_by`, edits through `get`, that a collection ends, and its speed are also only tested. Indexes and arithmetic that aren't proved safe are checked at run time.
