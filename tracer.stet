@@ -1,7 +1,6 @@
 // The marking half of a collection. It follows references, a batch at a time, until nothing more is
 // reached. A range of keys becomes a span of places, and only its uncovered parts are visited.
 
-import hint
 import parallel
 import ./coverage { Coverage }
 import ./marks { Marks, word_size }
@@ -151,7 +150,6 @@ fn gather<K: Key + Ordered + Copy + Owned, V: Owned>(
 ) -> Int {
   from objects
 
-  hint.no_inline()
   var count = 0
   for base in first..end by word_size {
     var word = waiting.words[base / word_size]
