@@ -107,6 +107,8 @@ pub fn Collector.put(
     other == old key or identical(@get(other), (old self).get(other))
   }
 
+  claim identical(@roots, old @roots)
+
   // Even a list that's written out can have spare room, which would spread out each scan.
   references.shrink_to_fit()
   @objects.put(key, Object { value, references })
@@ -120,6 +122,8 @@ pub fn Collector.remove(edit self, key: K) -> ignorable Object<K, V>? {
     other == key or identical(@get(other), (old self).get(other))
   }
 
+  claim identical(@roots, old @roots)
+
   @objects.remove(key)
 }
 
@@ -129,6 +133,8 @@ pub fn Collector.add_root(edit self, take references: List<Reference<K>>) -> Roo
   claim every other: Root {
     other == result or @roots.get(other) == (old @roots).get(other)
   }
+
+  claim identical(@objects, old @objects)
 
   root = Root { id: @next_root_id }
   @next_root_id += 1
@@ -143,6 +149,8 @@ pub fn Collector.remove_root(edit self, root: Root) -> ignorable Bool {
   claim every other: Root {
     other == root or @roots.get(other) == (old @roots).get(other)
   }
+
+  claim identical(@objects, old @objects)
 
   @roots.swap_remove(root) is not none
 }
