@@ -7,31 +7,49 @@ const default_table_size = 1 << 31
 
 type TableSize = Int where 1 <= it <= default_table_size
 
+// A proof's list can hold texts of any length. In this record, a key keeps the limits of real ones.
+pub data Stored<K> { key: K }
+
 pub type Keys<K: Key + Ordered + Copy + Owned> {
   first: Set<K>,
   // These are used only while the first is full. All but the last are full too, and none is empty.
   overflow: List<Set<K>>,
   table_size: TableSize,
   pub readonly size: Size,
+  // The key in each slot, which is all that other modules' proofs know about the tables.
+  pub readonly list: ProofOnly<List<Stored<K>>>,
 }
+  claim @list.size == @size and are_distinct(@list)
+  claim tables_hold(@first, @overflow, @table_size, @list)
 
 // Tests pass a small table size.
 pub fn Keys.new(table_size: TableSize = default_table_size) -> Keys<K> {
-  Keys { first: Set(), overflow: [], table_size, size: 0 }
+  claim result.size == 0
+
+  Keys { first: Set(), overflow: [], table_size, size: 0, list: proof_only([]) }
 }
 
 pub inline fn Keys.at(self, slot: Int) -> read K {
+  claim 0 <= slot < @size and result == @list[slot].key
+
   if slot < @first.size { return @first.key_at(slot) }
   @overflow_at(slot)
 }
 
 fn Keys.overflow_at(self, slot: Int) -> read K {
+  proved require slot >= @first.size
+  claim slot < @size and result == @list[slot].key
+
   @overflow[slot / @table_size - 1].key_at(slot % @table_size)
 }
 
 pub fn Keys.slot_of(self, key: K) -> Int? {
+  claim is_slot_of(@list, key, result)
+
   if @first.position(key) is some(slot) { return slot }
   for number, table in @overflow {
+    invariant every slot in 0..min((number + 1) * @table_size, @size) { @list[slot].key != key }
+
     if table.position(key) is some(at) { return (number + 1) * @table_size + at }
   }
 
@@ -40,7 +58,11 @@ pub fn Keys.slot_of(self, key: K) -> Int? {
 
 // Returns the key's slot if it has one. Otherwise it gives the key the next slot, and returns none.
 pub fn Keys.find_or_add(edit self, take key: K) -> Int? {
+  claim is_slot_of(old @list, old key, result)
+  claim @list == if result is none { old @list + [Stored { key: old key }] } else { old @list }
+
   if @slot_of(key) is some(slot) { return slot }
+  @list = proof_only(@list + [Stored { key }])
   if @size < @table_size {
     @first.put(key)
   } else {
@@ -54,31 +76,112 @@ pub fn Keys.find_or_add(edit self, take key: K) -> Int? {
 
 // Removes the key in a slot, and moves the last key into that slot.
 pub fn Keys.swap_remove(edit self, slot: Int) {
-  key = copy @at(slot)
-  last_table = @overflow.size
-  if slot / @table_size < last_table {
-    // A Set fills the gap with its own last key, so the last key of all has to join it first.
-    last = copy @at(@size - 1)
-    @table(last_table).swap_remove(last)
-    @table(slot / @table_size).put(last)
+  claim 0 <= slot < old @size and @size == old @size - 1
+  claim every other in 0..@size {
+    @list[other] == (old @list)[if other == slot { @size } else { other }]
   }
 
-  @table(slot / @table_size).swap_remove(key)
-  if last_table > 0 and @overflow[last_table - 1].is_empty() { @overflow.pop() }
+  key = copy @at(slot)
+  spec after = @list.with_item_at(slot, @list[@size - 1])[..@size - 1]
+  spec last_start = @overflow.size * @table_size
+  proof unfold tables_hold(@first, @overflow, @table_size, @list)
+  home = slot / @table_size
+  spec start = home * @table_size
+  prove start <= slot < start + @table_size and 0 <= home <= @overflow.size
+  if home < @overflow.size {
+    prove start + @table_size <= last_start
+    last = copy @at(@size - 1)
+    remove_at(edit @overflow[@overflow.size - 1], last, proof_only(@size - 1 - last_start))
+    edit table = if home == 0 { @first } else { @overflow[home - 1] }
+
+    // A Set fills the gap with its own last key, so the last key of all has to join it first.
+    table.put(last)
+    remove_at(edit table, key, proof_only(slot - start))
+    prove table_holds(table, after, start, @table_size)
+  } else {
+    edit table = @last_table()
+    remove_at(edit table, key, proof_only(slot - start))
+    prove table_holds(table, after, start, @table_size)
+  }
+
+  prove table_holds(@first, after, 0, @table_size)
+  prove every number in 0..@overflow.size {
+    table_holds(@overflow[number], after, (number + 1) * @table_size, @table_size)
+  } by {
+    cases number + 1 == home, number + 1 == @overflow.size
+  }
+
+  if @overflow.last() is some(table) and table.is_empty() { @overflow.pop() }
   @size -= 1
+  @list = proof_only(after)
 }
 
-pub fn Keys.shrink_to_fit(edit self) { @table(@overflow.size).shrink_to_fit() }
+inline fn remove_at<K: Key + Ordered + Copy + Owned>(
+  edit table: Set<K>,
+  key: K,
+  at: ProofOnly<Int>,
+) {
+  proved require 0 <= at < table.size and table.key_at(at) == key
+  claim table.size == old table.size - 1
+  claim every other in 0..table.size {
+    table.key_at(other) == (old table).key_at(if other == at { table.size } else { other })
+  }
 
-fn Keys.table(self, number: Int) -> edit Set<K> {
-  if number == 0 { @first } else { @overflow[number - 1] }
+  table.swap_remove(key)
 }
 
-pub spec fn Keys.is_valid(self) -> Bool {
-  @first.size == min(@size, @table_size)
-    and @overflow.size == max(@size - 1, 0) / @table_size
-    and (every number in 0..@overflow.size {
-      @overflow[number].size == min(@size - (number + 1) * @table_size, @table_size)
-    })
-    and every slot in 0..@size { @slot_of(@at(slot)) == slot }
+pub fn Keys.shrink_to_fit(edit self) {
+  claim @list == old @list
+
+  @last_table().shrink_to_fit()
+}
+
+fn Keys.last_table(self) -> edit Set<K> {
+  if @overflow.is_empty() { @first } else { @overflow[@overflow.size - 1] }
+}
+
+pub spec fn are_distinct<K: Key + Ordered + Copy + Owned>(keys: [Stored<K>]) -> Bool {
+  every j in 0..keys.size {
+    every i in 0..j { keys[i].key != keys[j].key }
+  }
+}
+
+// Whether this is the key's slot, or is none and the key has no slot.
+pub spec fn is_slot_of<K: Key + Ordered + Copy + Owned>(
+  keys: [Stored<K>],
+  key: K,
+  slot: Int?,
+) -> Bool {
+  if slot is some(at) {
+    0 <= at < keys.size and keys[at].key == key
+  } else {
+    every stored in keys { stored.key != key }
+  }
+}
+
+// Whether the tables have these keys between them, in order.
+spec fn tables_hold<K: Key + Ordered + Copy + Owned>(
+  first: Set<K>,
+  overflow: [Set<K>],
+  table_size: TableSize,
+  keys: [Stored<K>],
+) -> Bool {
+  opaque
+  (overflow.size == 0 or overflow.size * table_size < keys.size)
+    and keys.size <= (overflow.size + 1) * table_size
+    and table_holds(first, keys, 0, table_size)
+    and every number in 0..overflow.size {
+      table_holds(overflow[number], keys, (number + 1) * table_size, table_size)
+    }
+}
+
+spec fn table_holds<K: Key + Ordered + Copy + Owned>(
+  table: Set<K>,
+  keys: [Stored<K>],
+  start: Int,
+  table_size: Int,
+) -> Bool {
+  start >= 0
+    and table.size == min(keys.size - start, table_size)
+    and every at in 0..table.size { table.key_at(at) == keys[start + at].key }
 }

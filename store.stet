@@ -24,9 +24,7 @@ pub type Store<K: Key + Ordered + Copy + Owned, V: Owned> {
   peak: Size,
 }
 
-pub spec fn Store.is_valid(self) -> Bool {
-  @values.size == @keys.size and @keys.is_valid() and @order.is_valid(@keys)
-}
+pub spec fn Store.is_valid(self) -> Bool { @order.is_valid(@keys) }
 
 // Tests pass a small block size.
 pub fn Store.new(block_size: BlockSize = default_block_size) -> Store<K, V> {
