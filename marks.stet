@@ -6,46 +6,140 @@ pub type Marks {
   // No bit is set from the size on.
   pub readonly words: List<u64>,
   pub readonly size: Size,
+  // Whether each slot is marked, which is all that most proofs need to know.
+  pub readonly flags: ProofOnly<List<Bool>>,
 }
+  claim @flags.size == @size and @words.size == @size.ceil_div(word_size)
+  claim are_bits_of(@flags, @words)
 
 // Returns the marks of this many slots, with none of them set.
 pub fn Marks.new(size: Size) -> Marks {
-  Marks { words: List.filled(size.ceil_div(word_size), 0), size }
+  claim result.size == size and every flag in result.flags { not flag }
+
+  Marks {
+    words: List.filled(size.ceil_div(word_size), 0),
+    size,
+    flags: proof_only(range_list(0, size).map(_ => false)),
+  }
 }
 
-pub fn Marks.has(self, slot: Size) -> Bool { (@words[slot / word_size] & bit_of(slot)) != 0 }
+pub fn Marks.has(self, slot: Size) -> Bool {
+  claim result == (slot < @size and @flags[slot])
+
+  (@words[slot / word_size] & bit_of(slot)) != 0
+}
 
 pub fn Marks.count(self) -> Int { @words.sum(word => Int(word.count_ones())) }
 
 pub fn Marks.add(edit self, slot: Size) {
   require slot < @size
+  claim @flags == (old @flags).with_item_at(slot, true)
 
-  @words[slot / word_size] |= bit_of(slot)
+  @words[slot / word_size] = with_bit(@words[slot / word_size], slot % word_size)
+  @flags = proof_only(@flags.with_item_at(slot, true))
 }
 
-pub fn Marks.remove(edit self, slot: Size) { @words[slot / word_size] &= ~bit_of(slot) }
+pub fn Marks.remove(edit self, slot: Size) {
+  require slot < @size
+  claim @flags == (old @flags).with_item_at(slot, false)
+
+  @words[slot / word_size] = without_bit(@words[slot / word_size], slot % word_size)
+  @flags = proof_only(@flags.with_item_at(slot, false))
+}
 
 pub fn Marks.add_all(edit self, other: Marks) {
   require other.size == @size
+  claim @size == old @size
+  claim every slot in 0..@size { @flags[slot] == ((old @flags)[slot] or other.flags[slot]) }
 
   for at, edit word in @words { word |= other.words[at] }
+  @flags = proof_only(range_list(0, @size).map(slot => @flags[slot] or other.flags[slot]))
 }
 
 pub fn Marks.complement(self) -> Marks {
+  claim result.size == @size and every slot in 0..@size { result.flags[slot] != @flags[slot] }
+
   var words = @words.map(word => ~word)
   if @size % word_size > 0 { words[words.size - 1] &= bit_of(@size) - 1 }
-  Marks { words, size: @size }
+  Marks { words, size: @size, flags: proof_only(@flags.map(flag => not flag)) }
 }
 
-// Visits the slots in ascending order.
-pub inline fn Marks.for_each(self, visit: fn(Int)) {
+// Returns the marked slots in ascending order.
+pub fn Marks.slots(self) -> List<Int> {
+  claim are_marked_up_to(result, @flags, @size)
+
+  var slots = List<Int>()
   for at, word in @words {
+    invariant are_marked_up_to(slots, @flags, at * word_size)
+
     var rest = word
+    spec var next = 0
     while rest != 0 {
-      visit(at * word_size + rest.trailing_zeros())
+      invariant 0 <= next <= word_size and are_marked_up_to(slots, @flags, at * word_size + next)
+      invariant every bit in 0..word_size {
+        is_set(rest, bit) == (bit >= next and is_set(word, bit))
+      }
+
+      proof lowest_bit(rest)
+      slots.push(at * word_size + rest.trailing_zeros())
+      spec next = rest.trailing_zeros() + 1
       rest &= rest - 1
     }
   }
+
+  slots
+}
+
+// Whether these are just the marked slots before the end, in ascending order.
+pub spec fn are_marked_up_to(slots: [Int], flags: [Bool], end: Int) -> Bool {
+  (every slot in slots { 0 <= slot < min(end, flags.size) and flags[slot] })
+    and (every slot in 0..min(end, flags.size) { not flags[slot] or slots.has(slot) })
+    and every j in 0..slots.size {
+      every i in 0..j { slots[j] - slots[i] >= j - i }
+    }
+}
+
+spec fn are_bits_of(flags: [Bool], words: [u64]) -> Bool {
+  opaque
+  every at in 0..words.size {
+    every bit in 0..word_size {
+      is_set(words[at], bit) == (at * word_size + bit < flags.size and flags[at * word_size + bit])
+    }
+  }
+}
+
+pub spec fn is_set(word: u64, bit: Int) -> Bool {
+  opaque
+  has_bit(word, bit)
+}
+
+pub proof fn lowest_bit(word: u64) {
+  require word != 0
+
+  spec lowest = word.trailing_zeros()
+  claim 0 <= lowest < word_size and is_set(word, lowest)
+  claim every bit in 0..lowest { not is_set(word, bit) }
+  claim every bit in 0..word_size {
+    is_set(word & (word - 1), bit) == (bit != lowest and is_set(word, bit))
+  }
+}
+
+inline fn with_bit(word: u64, bit: Size) -> u64 {
+  proved require bit < word_size
+  claim every other in 0..word_size {
+    is_set(result, other) == (other == bit or is_set(word, other))
+  }
+
+  word | bit_of(bit)
+}
+
+inline fn without_bit(word: u64, bit: Size) -> u64 {
+  proved require bit < word_size
+  claim every other in 0..word_size {
+    is_set(result, other) == (other != bit and is_set(word, other))
+  }
+
+  word & ~bit_of(bit)
 }
 
 fn bit_of(slot: Size) -> u64 { u64(1) << (slot % word_size) }

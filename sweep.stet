@@ -17,8 +17,7 @@ pub type Sweep {
 }
 
 pub fn Sweep.new(take kept: Marks) -> Sweep {
-  var freed = List<Int>()
-  kept.complement().for_each(slot => freed.push(slot))
+  freed = kept.complement().slots()
 
   // The last slot is either dropped where it is, or fills the first gap.
   size = kept.size - freed.size

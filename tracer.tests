@@ -19,8 +19,7 @@ fn traced_keys_by(
   edit guesses: List<Guesses>,
 ) -> List<Int> {
   (reached, scanned) = trace(store, [roots], edit guesses)
-  var keys = List<Int>()
-  reached.for_each(slot => keys.push(store.keys.at(slot)))
+  keys = reached.slots().map(slot => Int(store.keys.at(slot)))
   expect scanned == keys.size
   keys.sorted()
 }
