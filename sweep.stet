@@ -5,7 +5,7 @@ import ./marks { Marks }
 const prefetch_distance = 16
 
 pub type Sweep {
-  kept: Marks,
+  pub readonly kept: Marks,
   // How many slots there will be.
   pub readonly size: Size,
   // The slots to drop, in ascending order.
@@ -14,39 +14,156 @@ pub type Sweep {
   pub readonly removals: List<Int>,
   // The new number of each slot from the new size on, or -1 if it's dropped.
   moved_to: List<Int>,
+  // The slot that each new one comes from.
+  pub readonly origins: ProofOnly<List<Int>>,
 }
+  claim @size + @freed.size == @kept.size and @origins.size == @size
+  claim @removals.size == @freed.size and @moved_to.size == @freed.size
+  claim every slot in @freed { 0 <= slot < @kept.size and not @kept.flags[slot] }
+  claim is_planned(@kept.flags, @origins, @removals, @moved_to)
 
 pub fn Sweep.new(take kept: Marks) -> Sweep {
+  claim result.kept.flags == old kept.flags
+
   freed = kept.complement().slots()
 
   // The last slot is either dropped where it is, or fills the first gap.
   size = kept.size - freed.size
   var removals = List<Int>(), moved_to = List.filled(freed.size, -1), filled = 0
   removals.reserve_exact(freed.size)
+  spec var origins = range_list(0, size)
   for last in reverse size..kept.size {
+    // The freed slots that are left are those of the gaps, and then those from the new size on.
+    spec left_end = filled + last - size
+
+    invariant 0 <= filled and left_end <= freed.size and origins.size == size
+    invariant every at in 0..freed.size { (freed[at] < last) == (at < left_end) }
+    invariant every at in 0..filled { freed[at] < size }
+    invariant removals.size == kept.size - last and moved_to.size == freed.size
+    invariant every slot in 0..size {
+      if kept.flags[slot] or (filled < freed.size and slot >= freed[filled]) {
+        origins[slot] == slot
+      } else {
+        last <= origins[slot] < kept.size and moved_to[origins[slot] - size] == slot
+      }
+    }
+
+    invariant every slot in size..last { moved_to[slot - size] == -1 }
+    invariant every slot in last..kept.size {
+      gap = moved_to[slot - size]
+      if kept.flags[slot] {
+        0 <= gap < size and origins[gap] == slot and removals[kept.size - 1 - slot] == gap
+      } else {
+        gap == -1 and removals[kept.size - 1 - slot] == slot
+      }
+    }
+
     if kept.has(last) {
       moved_to[last - size] = freed[filled]
       removals.push(freed[filled])
+      prove freed[filled] < size by { prove freed[filled + last - size] < last }
+      spec origins = origins.with_item_at(freed[filled], last)
       filled += 1
     } else {
       removals.push(last)
     }
   }
 
-  Sweep { kept, size, freed, removals, moved_to }
+  Sweep { kept, size, freed, removals, moved_to, origins: proof_only(origins) }
 }
 
 // Returns the number that a slot will have, or -1 if it's dropped.
 pub inline fn Sweep.new_slot(self, slot: Size) -> Int {
+  claim slot < @kept.size and result == @destination(slot)
+
   if slot >= @size { @moved_to[slot - @size] } else if @kept.has(slot) { slot } else { -1 }
 }
 
 // Drops and moves a list's items as the slots are.
 pub fn Sweep.apply<T>(self, edit items: List<T>) {
   require items.size == @kept.size
+  claim items.size == @size
+  claim every slot in 0..@size { identical(items[slot], (old items)[@origins[slot]]) }
 
   for at, slot in @removals {
+    invariant items.size == @kept.size - at
+    invariant every other in 0..items.size {
+      identical(items[other], (old items)[@origin_after(at, other)])
+    }
+
+    proof @one_removal(at)
     if @removals.get(at + prefetch_distance) is some(later) { items.prefetch(later) }
     _ = items.swap_remove(slot)
   }
+}
+
+// The number that a slot will have, or -1 if it's dropped.
+pub spec fn Sweep.destination(self, slot: Int) -> Int {
+  opaque
+
+  require 0 <= slot < @kept.size
+  claim if @kept.flags[slot] {
+    0 <= result < @size and @origins[result] == slot
+  } else {
+    result == -1
+  }
+
+  if slot >= @size { @moved_to[slot - @size] } else if @kept.flags[slot] { slot } else { -1 }
+}
+
+// The slot whose item is in this one after some of the removals.
+pub spec fn Sweep.origin_after(self, removals: Int, slot: Int) -> Int {
+  opaque
+
+  require 0 <= removals <= @removals.size, 0 <= slot < @kept.size - removals
+  claim 0 <= result < @kept.size
+  claim if removals == 0 { result == slot }
+  claim if removals == @removals.size { result == @origins[slot] }
+
+  if slot < @size and @origins[slot] >= @kept.size - removals { @origins[slot] } else { slot }
+}
+
+// A removal moves the last item to its slot, and leaves the others where they are.
+pub proof fn Sweep.one_removal(self, at: Int) {
+  require 0 <= at < @removals.size
+
+  spec last = @kept.size - 1 - at
+  claim 0 <= @removals[at] <= last
+  claim every slot in 0..last {
+    @origin_after(at + 1, slot)
+      == @origin_after(at, if slot == @removals[at] { last } else { slot })
+  }
+}
+
+// The new slots come from just the kept ones.
+pub proof fn Sweep.origins_are_kept(self) {
+  claim every slot in 0..@size {
+    0 <= @origins[slot] < @kept.size
+      and @kept.flags[@origins[slot]]
+      and @destination(@origins[slot]) == slot
+  }
+}
+
+// Whether each kept slot stays where it is or fills a gap, and the removals do just that.
+spec fn is_planned(kept: [Bool], origins: [Int], removals: [Int], moved_to: [Int]) -> Bool {
+  opaque
+  size = origins.size
+  size + removals.size == kept.size
+    and moved_to.size == removals.size
+    and (every slot in 0..size {
+      origin = origins[slot]
+      if kept[slot] {
+        origin == slot
+      } else {
+        size <= origin < kept.size and moved_to[origin - size] == slot
+      }
+    })
+    and every slot in size..kept.size {
+      gap = moved_to[slot - size]
+      if kept[slot] {
+        0 <= gap < size and origins[gap] == slot and removals[kept.size - 1 - slot] == gap
+      } else {
+        gap == -1 and removals[kept.size - 1 - slot] == slot
+      }
+    }
 }
