@@ -73,7 +73,7 @@ pub fn Collector.new() -> Collector<K, V> {
 pub fn Collector.count(self) -> Size { @objects.values.size }
 
 pub fn Collector.has(self, key: K) -> Bool {
-  tested claim result == (@get(key) is not none)
+  claim result == (@get(key) is not none)
 
   @objects.keys.slot_of(key) is not none
 }
@@ -99,11 +99,11 @@ pub fn Collector.put(
   take value: V,
   take references: List<Reference<K>> = [],
 ) -> ignorable Object<K, V>? {
-  tested claim @get(old key) is some(object)
+  claim @get(old key) is some(object)
     and identical(object.value, old value)
     and identical(object.references, old references)
   claim identical(result, (old self).get(old key))
-  tested claim every other: K {
+  claim every other: K {
     other == old key or identical(@get(other), (old self).get(other))
   }
 
@@ -117,8 +117,8 @@ pub fn Collector.put(
 // Removes an object and returns it, even if a reference holds it. Such a reference still names the
 // key, so it will hold an object that's put there later.
 pub fn Collector.remove(edit self, key: K) -> ignorable Object<K, V>? {
-  tested claim not @has(key) and identical(result, (old self).get(key))
-  tested claim every other: K {
+  claim not @has(key) and identical(result, (old self).get(key))
+  claim every other: K {
     other == key or identical(@get(other), (old self).get(other))
   }
 
@@ -163,7 +163,7 @@ pub data Summary { kept: Int, freed: Int, scanned: Int }
 pub fn Collector.collect(edit self) -> ignorable Summary {
   claim identical(@roots, old @roots)
   claim result.kept == @count() and result.kept + result.freed == (old self).count()
-  tested claim every key: K { not @has(key) or identical(@get(key), (old self).get(key)) }
+  claim every key: K { not @has(key) or identical(@get(key), (old self).get(key)) }
   tested claim every slot in 0..(old self).count() {
     @has((old @objects).keys.at(slot)) == @is_named((old @objects).keys.at(slot))
   }
@@ -179,9 +179,27 @@ pub fn Collector.collect(edit self) -> ignorable Summary {
 }
 
 fn Collector.sweep(edit self, sweep: Sweep) {
+  require sweep.kept.size == @count()
+  claim identical(@roots, old @roots) and @count() == sweep.size
+  claim every key: K { not @has(key) or identical(@get(key), (old self).get(key)) }
+  claim every slot, stored in old @objects.keys.list { @has(stored.key) == sweep.kept.flags[slot] }
+
   // The references can be freed while another core removes the keys. The values can't, since one
   // may have a cleanup that waits.
-  var garbage = sweep.freed.map(slot => @objects.value_in(slot).references.take())
+  var garbage = sweep.freed.map(slot => {
+    invariant @objects.keys.list == old @objects.keys.list
+    invariant every other in 0..@count() {
+      not sweep.kept.flags[other] or identical(@objects.values[other], (old @objects.values)[other])
+    }
+
+    @objects.value_in(slot).references.take()
+  })
+
+  proof sweep.origins_are_kept()
+  prove every slot in 0..sweep.kept.size {
+    not sweep.kept.flags[slot] or sweep.origins[sweep.destination(slot)] == slot
+  }
+
   @objects.sweep(sweep, () => garbage.clear())
   sweep.apply(edit @guesses)
 }

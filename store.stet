@@ -23,6 +23,7 @@ pub type Store<K: Key + Ordered + Copy + Owned, V: Owned> {
   // The most values that it has had since it last gave memory back.
   peak: Size,
 }
+  claim @values.size == @keys.size
 
 pub spec fn Store.is_valid(self) -> Bool { @order.is_valid(@keys) }
 
@@ -60,10 +61,16 @@ pub fn Store.sort(edit self) { @order.sort(@keys) }
 // Carries out a sweep, and calls `meanwhile` once. In a large sweep, that's while another core
 // removes the keys.
 pub fn Store.sweep(edit self, sweep: Sweep, meanwhile: nonblocking fn()) {
+  require sweep.kept.size == @values.size
+  claim sweep.turns(old @keys.list, @keys.list) and sweep.turns(old @values, @values)
+
   earlier_size = @values.size
   if sweep.freed.size <= few_removals + @order.blocks.size / blocks_per_removal {
     meanwhile()
-    for slot in sweep.removals {
+    for at, slot in sweep.removals {
+      invariant sweep.has_begun(at, old @keys.list, @keys.list)
+
+      proof sweep.one_removal(at)
       @order.swap_remove(@keys, slot)
       @keys.swap_remove(slot)
     }
@@ -71,18 +78,30 @@ pub fn Store.sweep(edit self, sweep: Sweep, meanwhile: nonblocking fn()) {
     @sort()
     @order.renumber(slot => sweep.new_slot(slot))
     edit keys = @keys
-    _ = parallel.both_complete(meanwhile, () => {
-      for slot in sweep.removals { keys.swap_remove(slot) }
-    })
+    _ = parallel.both_complete(meanwhile, () => { remove_keys(edit keys, sweep) })
   }
 
   sweep.apply(edit @values)
   @release_spare_memory(earlier_size)
 }
 
+fn remove_keys<K: Key + Ordered + Copy + Owned>(edit keys: Keys<K>, sweep: Sweep) {
+  proved require keys.size == sweep.kept.size
+  claim sweep.turns(old keys.list, keys.list)
+
+  for at, slot in sweep.removals {
+    invariant sweep.has_begun(at, old keys.list, keys.list)
+
+    proof sweep.one_removal(at)
+    keys.swap_remove(slot)
+  }
+}
+
 pub fn Store.value_in(self, slot: Int) -> edit V { @values[slot] }
 
 fn Store.release_spare_memory(edit self, earlier_size: Size) {
+  claim identical(@values, old @values) and @keys.list == old @keys.list
+
   @peak = max(@peak, earlier_size)
   if @values.size >= @peak / 4 { return }
 

@@ -82,19 +82,32 @@ pub inline fn Sweep.new_slot(self, slot: Size) -> Int {
 // Drops and moves a list's items as the slots are.
 pub fn Sweep.apply<T>(self, edit items: List<T>) {
   require items.size == @kept.size
-  claim items.size == @size
-  claim every slot in 0..@size { identical(items[slot], (old items)[@origins[slot]]) }
+  claim @turns(old items, items)
 
   for at, slot in @removals {
-    invariant items.size == @kept.size - at
-    invariant every other in 0..items.size {
-      identical(items[other], (old items)[@origin_after(at, other)])
-    }
+    invariant @has_begun(at, old items, items)
 
     proof @one_removal(at)
     if @removals.get(at + prefetch_distance) is some(later) { items.prefetch(later) }
     _ = items.swap_remove(slot)
   }
+}
+
+// Whether carrying out the sweep turns one list into the other.
+pub spec fn Sweep.turns<T: Exact>(self, before: [T], after: [T]) -> Bool {
+  before.size == @kept.size and after.size == @size and every slot in 0..@size {
+    0 <= @origins[slot] < before.size and identical(after[slot], before[@origins[slot]])
+  }
+}
+
+// The same, for just the first few of its removals.
+pub spec fn Sweep.has_begun<T: Exact>(self, removals: Int, before: [T], after: [T]) -> Bool {
+  0 <= removals <= @removals.size
+    and before.size == @kept.size
+    and after.size == before.size - removals
+    and every slot in 0..after.size {
+      identical(after[slot], before[@origin_after(removals, slot)])
+    }
 }
 
 // The number that a slot will have, or -1 if it's dropped.
