@@ -146,6 +146,16 @@ pub spec fn are_distinct<K: Key + Ordered + Copy + Owned>(keys: [Stored<K>]) -> 
   }
 }
 
+// Whether each of these slots has a key, which is greater than those of the slots before it.
+pub spec fn are_ascending<K: Key + Ordered + Copy + Owned>(
+  keys: [Stored<K>],
+  slots: [Int],
+) -> Bool {
+  (every slot in slots { 0 <= slot < keys.size }) and every j in 0..slots.size {
+    every i in 0..j { keys[slots[i]].key < keys[slots[j]].key }
+  }
+}
+
 // Whether this is the key's slot, or is none and the key has no slot.
 pub spec fn is_slot_of<K: Key + Ordered + Copy + Owned>(
   keys: [Stored<K>],
