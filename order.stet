@@ -1,7 +1,10 @@
 // Keeps the slots in the order of their keys. A search in a large store is mostly waiting for
 // memory, so new slots are sorted in batches, whose searches wait together and share the cores.
 
-import ./keys { Keys }
+part proofs/order
+
+import ./arrivals { can_take_in, has_taken_in, insert_all }
+import ./keys { Keys, Stored, are_ascending, are_distinct }
 import ./search { Search, run_searches }
 
 pub const default_block_size = 512
@@ -38,6 +41,8 @@ pub type Order<K: Key + Ordered + Copy + Owned> {
 }
 
 pub fn Order.new(block_size: BlockSize) -> Order<K> {
+  claim result.is_valid([])
+
   Order {
     blocks: [Block { slots: [], label: 0 }],
     fences: [],
@@ -47,10 +52,17 @@ pub fn Order.new(block_size: BlockSize) -> Order<K> {
   }
 }
 
-pub fn Order.block_of(self, key: K) -> Int { @fences.partition_point(fence => fence <= key) }
+pub fn Order.block_of(self, key: K) -> Int {
+  claim if are_rising(@fences) { is_between(@fences, result, key) }
+
+  @fences.partition_point(fence => fence <= key)
+}
 
 // Adds a slot, whose key has to be in the keys already.
 pub fn Order.add(edit self, keys: Keys<K>, slot: Int) {
+  proved require @has_all_but(keys.list, slot) and @has_room() and 0 <= slot
+  claim @is_valid(keys.list)
+
   // The last block is in the cache too, if keys arrive in ascending order.
   key = keys.at(slot)
   if @blocks.size < min_blocks_to_batch {
@@ -64,94 +76,147 @@ pub fn Order.add(edit self, keys: Keys<K>, slot: Int) {
 }
 
 fn Order.insert(edit self, keys: Keys<K>, block: Int, slot: Int) {
+  proved require @has_all_but(keys.list, slot) and @has_room()
+  proved require 0 <= slot < keys.size and is_between(@fences, block, keys.list[slot].key)
+  claim @is_valid(keys.list)
+
+  insert_in_order(keys, edit @blocks[block].slots, slot)
+  prove are_in_order(@blocks, @fences, keys.list)
+  prove every other: Int {
+    is_in(@blocks, other) == (other == slot or is_in(old @blocks, other))
+  }
+
+  if @blocks[block].slots.size >= @block_size { @split(keys, block) }
+}
+
+inline fn insert_in_order<K: Key + Ordered + Copy + Owned>(
+  keys: Keys<K>,
+  edit slots: List<Int>,
+  slot: Int,
+) {
+  proved require are_ascending(keys.list, slots) and not slots.has(slot)
+  claim are_ascending(keys.list, slots) and slots.size == old slots.size + 1
+  claim every other: Int {
+    slots.has(other) == (other == slot or (old slots).has(other))
+  }
+
   key = keys.at(slot)
-  edit slots = @blocks[block].slots
   if slots.last() is some(last) and key < keys.at(last) {
     slots.insert(slots.partition_point(other => keys.at(other) < key), slot)
   } else {
     slots.push(slot)
   }
-
-  if slots.size >= @block_size { @split(keys, block) }
 }
 
 // Moves each unsorted slot to its place in a block.
 pub fn Order.sort(edit self, keys: Keys<K>) {
+  proved require @has_all_but(keys.list, -1) and are_sized(@blocks, @block_size)
+  claim @is_valid(keys.list) and @unsorted.is_empty()
+
   if @unsorted.is_empty() { return }
 
   parts = max(@unsorted.size / searches_per_part, 1)
+  var homes = @homes_of_unsorted(keys, parts)
+  unsorted = @unsorted[..]
+  prove can_take_in(keys.list, @blocks, unsorted)
+  @blocks.parallel_chunks(@blocks.size.ceil_div(parts), (first_block, edit blocks) => {
+    invariant every number, block in @blocks {
+      if number < first_block {
+        has_taken_in(keys.list, (old @blocks)[number].slots, block.slots, number, unsorted, homes)
+      } else {
+        block.slots == (old @blocks)[number].slots
+      }
+    }
+
+    insert_all(keys, edit blocks, first_block, unsorted, homes)
+  })
+
+  proof all_taken_in(old self, @blocks, keys.list, homes)
+  @unsorted.clear()
+  @split_full(keys, homes)
+}
+
+// Returns the block that each unsorted slot belongs in.
+fn Order.homes_of_unsorted(self, keys: Keys<K>, parts: Int) -> List<Int> {
+  proved require are_rising(@fences)
+  claim @are_homes(keys.list, result)
+
   var homes = List.filled(@unsorted.size, 0)
   homes.parallel_chunks(homes.size.ceil_div(parts), (start, edit chunk) => {
     for at, edit home in chunk { home = @block_of(keys.at(@unsorted[start + at])) }
   })
 
-  unsorted = @unsorted[..]
-  @blocks.parallel_chunks(@blocks.size.ceil_div(parts), (first_block, edit blocks) => {
-    insert_all(keys, edit blocks, first_block, unsorted, homes)
-  })
+  homes
+}
 
-  @unsorted.clear()
+// Splits those of these blocks that are full.
+fn Order.split_full(edit self, keys: Keys<K>, take homes: List<Int>) {
+  proved require are_in_order(@blocks, @fences, keys.list)
+  proved require every number, block in @blocks {
+    (block.slots.size < @block_size or homes.has(number))
+      and (@blocks.size == 1 or block.slots.size > 0)
+  }
+
+  claim are_in_order(@blocks, @fences, keys.list) and are_sized(@blocks, @block_size)
+  claim every slot: Int { is_in(@blocks, slot) == is_in(old @blocks, slot) }
+
   homes.retain(block => @blocks[block].slots.size >= @block_size)
   homes.sort()
   homes.dedup()
-  for block in reverse homes { @split(keys, block) }
-}
+  for at, block in reverse homes {
+    invariant are_in_order(@blocks, @fences, keys.list)
+    invariant every slot: Int { is_in(@blocks, slot) == is_in(old @blocks, slot) }
+    invariant every home in homes[..at] {
+      0 <= home < @blocks.size and @blocks[home].slots.size >= @block_size
+    }
 
-// Inserts those of the slots whose homes are among these blocks.
-fn insert_all<K: Key + Ordered + Copy + Owned>(
-  keys: Keys<K>,
-  edit blocks: [Block],
-  first_block: Int,
-  slots: [Int],
-  homes: [Int],
-) {
-  var mine = List.filled(slots.size + 1, 0), count = 0
-  for at, home in homes {
-    mine[count] = at
-    count += Int((home >= first_block) & (home < first_block + blocks.size))
-  }
+    invariant every number, each in @blocks {
+      (each.slots.size < @block_size or homes[..at].has(number))
+        and (@blocks.size == 1 or each.slots.size > 0)
+    }
 
-  var searches = mine[..count].map(at => {
-    Search.new(keys.at(slots[at]), homes[at], blocks[homes[at] - first_block].slots)
-  })
-
-  run_searches(keys, edit searches)
-  var arrivals = List.filled_by(count, at => {
-    Arrival { block: searches[at].block, offset: searches[at].offset, slot: slots[mine[at]] }
-  })
-
-  arrivals.sort_with((a, b) => {
-    (first, second) = (a.rank(), b.rank())
-    if first != second { first < second } else { keys.at(a.slot) < keys.at(b.slot) }
-  })
-
-  // Each offset is from before the insertions, so it's moved along by the earlier ones in its
-  // block.
-  var earlier = 0
-  for at, arrival in arrivals {
-    earlier = if at > 0 and arrivals[at - 1].block == arrival.block { earlier + 1 } else { 0 }
-    blocks[arrival.block - first_block].slots.insert(arrival.offset + earlier, arrival.slot)
+    @split(keys, block)
   }
 }
-
-data Arrival { block: Int, offset: Int, slot: Int }
-
-fn Arrival.rank(self) -> Int { @block * default_block_size + @offset }
 
 // Replaces a full block with several that are at least half full.
 fn Order.split(edit self, keys: Keys<K>, block: Int) {
+  proved require are_in_order(@blocks, @fences, keys.list)
+  proved require 0 <= block < @blocks.size and @blocks[block].slots.size >= @block_size
+  claim are_in_order(@blocks, @fences, keys.list) and @blocks.size > old @blocks.size
+  claim every slot: Int { is_in(@blocks, slot) == is_in(old @blocks, slot) }
+  claim every number, each in @blocks {
+    added = @blocks.size - old @blocks.size
+    if block <= number <= block + added {
+      0 < each.slots.size < @block_size
+    } else {
+      each.slots == (old @blocks)[if number < block { number } else { number - added }].slots
+    }
+  }
+
   slots = @blocks[block].slots.take()
   count = slots.size / (@block_size / 2)
+  proof cuts_are_even(slots.size, count, @block_size)
   pieces = List.filled_by(count, piece => {
     Block {
-      slots: copy slots[slots.size * piece / count..slots.size * (piece + 1) / count],
+      slots: copy slots[cut(slots.size, count, piece)..cut(slots.size, count, piece + 1)],
       label: if piece == 0 { @blocks[block].label } else { Label.wrap(@labels_issued + piece - 1) },
     }
   })
 
+  fences = pieces[1..].map(piece => copy keys.at(piece.slots[0]))
+  proof pieces_are_in_order(slots, pieces, fences, keys.list)
+  proof pieces_fit_in(old self, block, pieces, fences, keys.list)
   @labels_issued += count - 1
-  @fences.replace_range(block, block, pieces[1..].map(piece => copy keys.at(piece.slots[0])))
+  @fences.replace_range(block, block, fences)
   @blocks.replace_range(block, block + 1, pieces)
+}
+
+// Returns where a piece starts, when a list is cut into this many even ones.
+inline fn cut(size: Size, count: Int, piece: Int) -> Int {
+  claim result == cut_point(size, count, piece)
+
+  size * piece / count
 }
 
 // The places from start up to, but not including, end.
@@ -278,18 +343,65 @@ fn Order.merge(edit self, block: Int) {
 }
 
 // Whether it has each of the keys' slots once, and keeps the rules of its fields.
-pub spec fn Order.is_valid(self, keys: Keys<K>) -> Bool {
-  sorted = @blocks.flat_map(block => block.slots)
-  (sorted + @unsorted).sorted() == List.filled_by(keys.size, slot => slot)
-    and (every at in 1..sorted.size { keys.at(sorted[at - 1]) < keys.at(sorted[at]) })
-    and @fences.size == @blocks.size - 1
-    and every number in 0..@blocks.size {
-      slots = @blocks[number].slots
-      slots.size < @block_size
-        and (@blocks.size == 1 or not slots.is_empty())
-        and every slot in slots {
-          (number == 0 or @fences[number - 1] <= keys.at(slot))
-            and (number == @fences.size or keys.at(slot) < @fences[number])
-        }
+pub spec fn Order.is_valid(self, keys: [Stored<K>]) -> Bool {
+  opaque
+  @has_all_but(keys, -1) and @has_room()
+}
+
+// Whether it has every slot but one, either in order in a block or else unsorted, and none twice.
+pub spec fn Order.has_all_but(self, keys: [Stored<K>], missing: Int) -> Bool {
+  are_in_order(@blocks, @fences, keys)
+    and @unsorted.all_distinct(slot => slot)
+    and (every slot in @unsorted {
+      0 <= slot < keys.size and slot != missing and not is_in(@blocks, slot)
+    })
+    and not is_in(@blocks, missing)
+    and every slot in 0..keys.size {
+      slot == missing or @unsorted.has(slot) or is_in(@blocks, slot)
     }
+}
+
+pub spec fn Order.has_room(self) -> Bool {
+  are_sized(@blocks, @block_size) and @unsorted.size < max_batch
+}
+
+spec fn are_sized(blocks: [Block], block_size: Int) -> Bool {
+  every block in blocks {
+    block.slots.size < block_size and (blocks.size == 1 or block.slots.size > 0)
+  }
+}
+
+pub spec fn is_in(blocks: [Block], slot: Int) -> Bool {
+  any block in blocks { block.slots.has(slot) }
+}
+
+// Whether each block's keys ascend, and are between its fences.
+spec fn are_in_order<K: Key + Ordered + Copy + Owned>(
+  blocks: [Block],
+  fences: [K],
+  keys: [Stored<K>],
+) -> Bool {
+  fences.size == blocks.size - 1 and are_rising(fences) and every number, block in blocks {
+    are_ascending(keys, block.slots)
+      and every slot in block.slots { is_between(fences, number, keys[slot].key) }
+  }
+}
+
+spec fn are_rising<K: Key + Ordered + Copy + Owned>(fences: [K]) -> Bool {
+  every j in 0..fences.size {
+    every i in 0..j { fences[i] <= fences[j] }
+  }
+}
+
+// Whether the key belongs in this block.
+spec fn is_between<K: Key + Ordered + Copy + Owned>(fences: [K], block: Int, key: K) -> Bool {
+  0 <= block <= fences.size
+    and (block == 0 or fences[block - 1] <= key)
+    and (block == fences.size or key < fences[block])
+}
+
+spec fn Order.are_homes(self, keys: [Stored<K>], homes: [Int]) -> Bool {
+  homes.size == @unsorted.size and every at, slot in @unsorted {
+    0 <= slot < keys.size and is_between(@fences, homes[at], keys[slot].key)
+  }
 }

@@ -25,7 +25,7 @@ pub type Store<K: Key + Ordered + Copy + Owned, V: Owned> {
 }
   claim @values.size == @keys.size
 
-pub spec fn Store.is_valid(self) -> Bool { @order.is_valid(@keys) }
+pub spec fn Store.is_valid(self) -> Bool { @order.is_valid(@keys.list) }
 
 // Tests pass a small block size.
 pub fn Store.new(block_size: BlockSize = default_block_size) -> Store<K, V> {

@@ -1,0 +1,130 @@
+// Lemmas about the edits that keep the slots in order.
+
+part of order
+
+// Once each block has taken in the unsorted slots that belong there, the blocks have every slot.
+proof fn all_taken_in<K: Key + Ordered + Copy + Owned>(
+  order: Order<K>,
+  blocks: [Block],
+  keys: [Stored<K>],
+  homes: [Int],
+) {
+  require order.has_all_but(keys, -1),
+    are_sized(order.blocks, order.block_size),
+    order.are_homes(keys, homes)
+  require blocks.size == order.blocks.size
+  require every number, block in blocks {
+    has_taken_in(keys, order.blocks[number].slots, block.slots, number, order.unsorted, homes)
+  }
+
+  claim are_in_order(blocks, order.fences, keys)
+  claim every slot in 0..keys.size { is_in(blocks, slot) }
+  claim every number, block in blocks {
+    (block.slots.size < order.block_size or homes.has(number))
+      and (blocks.size == 1 or block.slots.size > 0)
+  }
+}
+
+spec fn cut_point(size: Int, count: Int, piece: Int) -> Int {
+  opaque
+  if count == 0 { 0 } else { size * piece / count }
+}
+
+proof fn cuts_are_even(size: Int, count: Int, block_size: Int) {
+  require 4 <= block_size <= size, count == size / (block_size / 2)
+  claim 2 <= count <= size
+  claim every piece in 0..count {
+    0 < cut_point(size, count, piece + 1) - cut_point(size, count, piece) < block_size
+  }
+
+  half = block_size / 2
+  prove 2 <= count and count * half <= size < count * half + half
+  prove size <= count * (block_size - 1)
+  prove every piece in 0..count {
+    0 < cut_point(size, count, piece + 1) - cut_point(size, count, piece) < block_size
+  } by {
+    piece_size(size, count, piece, block_size - 1)
+  }
+}
+
+proof fn piece_size(size: Int, count: Int, piece: Int, most: Int) {
+  require 0 <= piece < count <= size <= count * most
+  claim 0 < cut_point(size, count, piece + 1) - cut_point(size, count, piece) <= most
+}
+
+proof fn cuts_rise(size: Int, count: Int, first: Int, second: Int) {
+  require 0 <= first <= second <= count, 0 < count <= size
+  claim 0 <= cut_point(size, count, first) <= cut_point(size, count, second) <= size
+}
+
+// Each index before a cut is in one of the pieces before it.
+proof fn cuts_cover(size: Int, count: Int, end: Int, at: Int) {
+  require 0 <= end <= count, 0 < count, 0 <= at < cut_point(size, count, end)
+  claim any piece in 0..end {
+    cut_point(size, count, piece) <= at < cut_point(size, count, piece + 1)
+  }
+
+  decreases end
+
+  if end > 0 and at < cut_point(size, count, end - 1) { cuts_cover(size, count, end - 1, at) }
+}
+
+proof fn pieces_are_in_order<K: Key + Ordered + Copy + Owned>(
+  slots: [Int],
+  pieces: [Block],
+  fences: [K],
+  keys: [Stored<K>],
+) {
+  spec count = pieces.size
+
+  require are_ascending(keys, slots), 0 < count <= slots.size, fences.size == count - 1
+  require every at, piece in pieces {
+    (start, end) = (cut_point(slots.size, count, at), cut_point(slots.size, count, at + 1))
+    0 <= start < end <= slots.size
+      and piece.slots == slots[start..end]
+      and (at == 0 or fences[at - 1] == keys[slots[start]].key)
+  }
+
+  claim are_in_order(pieces, fences, keys)
+  claim every slot: Int { is_in(pieces, slot) == slots.has(slot) }
+  claim every fence in fences {
+    any slot in slots { keys[slot].key == fence }
+  }
+
+  prove cut_point(slots.size, count, count) == slots.size
+  prove every at in 0..slots.size { is_in(pieces, slots[at]) } by {
+    cuts_cover(slots.size, count, count, at)
+  }
+
+  prove every j in 0..fences.size {
+    every i in 0..j { fences[i] <= fences[j] }
+  } by {
+    cuts_rise(slots.size, count, i + 1, j + 1)
+  }
+}
+
+// Pieces that are in order can take the place of a block that has the same slots.
+proof fn pieces_fit_in<K: Key + Ordered + Copy + Owned>(
+  order: Order<K>,
+  block: Int,
+  pieces: [Block],
+  fences: [K],
+  keys: [Stored<K>],
+) {
+  spec blocks = order.blocks[..block] + pieces + order.blocks[block + 1..]
+
+  require 0 <= block < order.blocks.size,
+    are_in_order(order.blocks, order.fences, keys),
+    are_in_order(pieces, fences, keys)
+  require every slot: Int { is_in(pieces, slot) == order.blocks[block].slots.has(slot) }
+  require every fence in fences { is_between(order.fences, block, fence) }
+
+  claim are_in_order(blocks, order.fences[..block] + fences + order.fences[block..], keys)
+  claim every slot: Int { is_in(blocks, slot) == is_in(order.blocks, slot) }
+
+  prove every piece in pieces {
+    every slot in piece.slots { is_between(order.fences, block, keys[slot].key) }
+  } by {
+    prove is_in(pieces, slot)
+  }
+}
