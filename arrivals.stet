@@ -1,7 +1,7 @@
 // Inserts a batch of slots into the order's blocks. The searches all run first, so that their waits
 // for memory overlap.
 
-import ./keys { Keys, Stored, are_ascending }
+import ./keys { Keys, Stored, are_ascending, are_distinct }
 import ./order { Block, default_block_size }
 import ./search { Search, run_searches }
 
@@ -81,31 +81,48 @@ inline fn indexes_between(numbers: [Int], start: Int, end: Int) -> List<Int> {
 }
 
 fn sort_arrivals<K: Key + Ordered + Copy + Owned>(keys: Keys<K>, edit arrivals: [Arrival]) {
-  spec are_small = every arrival in old arrivals {
-    0 <= arrival.slot < keys.size
-      and 0 <= arrival.block <= 2 * Size.max_items()
-      and 0 <= arrival.offset < default_block_size
-  }
-
+  spec are_small = every arrival in old arrivals { arrival.is_small(keys.size) }
   proved require arrivals.all_distinct(arrival => arrival.slot)
   claim every arrival in arrivals { (old arrivals).has(arrival) }
   claim every arrival in old arrivals { arrivals.has(arrival) }
   claim if are_small { are_in_turn(arrivals, keys.list) }
 
+  proof if are_small { ranks_are_an_order(arrivals, keys.list) }
+  prove if are_small {
+    is_strict_weak_order(arrivals, (a, b) => a.goes_first(b, keys))
+  }
+
   arrivals.sort_with((a, b) => a.goes_first(b, keys))
+  prove arrivals.all_distinct(arrival => arrival.slot)
+  prove if are_small {
+    every arrival in arrivals { arrival.is_small(keys.size) }
+  }
+
+  prove if are_small { arrivals.sorted((a, b) => a.goes_first(b, keys)) }
+  prove if are_small {
+    every j in 0..arrivals.size {
+      every i in 0..j { not arrivals[j].ranks_before(arrivals[i], keys.list) }
+    }
+  }
+
+  proof if are_small { ranks_are_an_order(arrivals, keys.list) }
 }
 
-inline fn Arrival.goes_first<K: Key + Ordered + Copy + Owned>(
+fn Arrival.goes_first<K: Key + Ordered + Copy + Owned>(
   self,
   other: Arrival,
   keys: Keys<K>,
 ) -> Bool {
-  claim if 0 <= @slot < keys.size and 0 <= other.slot < keys.size {
+  claim if @is_small(keys.size) and other.is_small(keys.size) {
     result == @ranks_before(other, keys.list)
   }
 
   (first, second) = (@rank(), other.rank())
-  if first != second { first < second } else { keys.at(@slot) < keys.at(other.slot) }
+  if first != second { first < second } else { keys.is_less(@slot, other.slot) }
+}
+
+spec fn Arrival.is_small(self, slots: Int) -> Bool {
+  0 <= @slot < slots and 0 <= @block <= 2 * Size.max_items() and 0 <= @offset < default_block_size
 }
 
 fn insert_arrivals<K: Key + Ordered + Copy + Owned>(
@@ -291,6 +308,7 @@ spec fn Arrival.ranks_before<K: Key + Ordered + Copy + Owned>(
   other: Arrival,
   keys: [Stored<K>],
 ) -> Bool {
+  opaque
   first = @block * default_block_size + @offset
   second = other.block * default_block_size + other.offset
   0 <= @slot < keys.size
@@ -306,6 +324,19 @@ spec fn Arrival.is_before<K: Key + Ordered + Copy + Owned>(
   0 <= @slot < keys.size
     and 0 <= other.slot < keys.size
     and (@block < other.block or @block == other.block and keys[@slot].key < keys[other.slot].key)
+}
+
+proof fn ranks_are_an_order<K: Key + Ordered + Copy + Owned>(
+  arrivals: [Arrival],
+  keys: [Stored<K>],
+) {
+  require are_distinct(keys), every arrival in arrivals { 0 <= arrival.slot < keys.size }
+  claim is_strict_weak_order(arrivals, (a, b) => a.ranks_before(b, keys))
+  claim every a in arrivals {
+    every b in arrivals {
+      a.slot == b.slot or a.ranks_before(b, keys) or b.ranks_before(a, keys)
+    }
+  }
 }
 
 // Within a block, the order of the ranks is that of the keys.

@@ -43,6 +43,17 @@ fn Keys.overflow_at(self, slot: Int) -> read K {
   @overflow[slot / @table_size - 1].key_at(slot % @table_size)
 }
 
+// Whether the key in one slot is less than the key in another.
+pub fn Keys.is_less(self, first: Int, second: Int) -> Bool {
+  require 0 <= first < @size and 0 <= second < @size
+  claim result == (@list[first].key < @list[second].key)
+
+  // A sort is only proved to work if its comparison returns.
+  claim never panics
+
+  @at(first) < @at(second)
+}
+
 pub fn Keys.slot_of(self, key: K) -> Int? {
   claim is_slot_of(@list, key, result)
 
@@ -59,7 +70,10 @@ pub fn Keys.slot_of(self, key: K) -> Int? {
 // Returns the key's slot if it has one. Otherwise it gives the key the next slot, and returns none.
 pub fn Keys.find_or_add(edit self, take key: K) -> Int? {
   claim is_slot_of(old @list, old key, result)
-  claim @list == if result is none { old @list + [Stored { key: old key }] } else { old @list }
+  claim identical(
+    @list,
+    if result is none { old @list + [Stored { key: old key }] } else { old @list },
+  )
 
   if @slot_of(key) is some(slot) { return slot }
   @list = proof_only(@list + [Stored { key }])
@@ -76,13 +90,10 @@ pub fn Keys.find_or_add(edit self, take key: K) -> Int? {
 
 // Removes the key in a slot, and moves the last key into that slot.
 pub fn Keys.swap_remove(edit self, slot: Int) {
-  claim 0 <= slot < old @size and @size == old @size - 1
-  claim every other in 0..@size {
-    @list[other] == (old @list)[if other == slot { @size } else { other }]
-  }
+  claim 0 <= slot < old @size and identical(@list, swap_removed(old @list, slot))
 
   key = copy @at(slot)
-  spec after = @list.with_item_at(slot, @list[@size - 1])[..@size - 1]
+  spec after = swap_removed(@list, slot)
   spec last_start = @overflow.size * @table_size
   proof unfold tables_hold(@first, @overflow, @table_size, @list)
   home = slot / @table_size
@@ -131,13 +142,23 @@ inline fn remove_at<K: Key + Ordered + Copy + Owned>(
 }
 
 pub fn Keys.shrink_to_fit(edit self) {
-  claim @list == old @list
+  claim identical(@list, old @list)
 
   @last_table().shrink_to_fit()
 }
 
 fn Keys.last_table(self) -> edit Set<K> {
   if @overflow.is_empty() { @first } else { @overflow[@overflow.size - 1] }
+}
+
+// The keys after one is removed, and the last has taken its slot.
+pub spec fn swap_removed<K: Key + Ordered + Copy + Owned>(
+  keys: [Stored<K>],
+  slot: Int,
+) -> [Stored<K>] {
+  require 0 <= slot < keys.size
+
+  keys.with_item_at(slot, keys[keys.size - 1])[..keys.size - 1]
 }
 
 pub spec fn are_distinct<K: Key + Ordered + Copy + Owned>(keys: [Stored<K>]) -> Bool {

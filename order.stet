@@ -4,7 +4,7 @@
 part proofs/order
 
 import ./arrivals { can_take_in, has_taken_in, insert_all }
-import ./keys { Keys, Stored, are_ascending, are_distinct }
+import ./keys { Keys, Stored, are_ascending, swap_removed }
 import ./search { Search, run_searches }
 
 pub const default_block_size = 512
@@ -262,64 +262,152 @@ pub fn Order.first_run(self, span: Span) -> ([Int], Int) {
 
 // Removes a slot, and gives the last slot its number. Call it before the keys do the same.
 pub fn Order.swap_remove(edit self, keys: Keys<K>, slot: Int) {
-  if @unsorted.find(slot) is some(at) {
-    @unsorted.swap_remove(at)
-  } else {
-    (block, offset) = @locate(keys, slot)
-    @blocks[block].slots.remove(offset)
-    if block > 0 and @can_merge(block - 1) {
-      @merge(block - 1)
-    } else if block + 1 < @blocks.size and @can_merge(block) {
-      @merge(block)
-    }
+  proved require @is_valid(keys.list) and 0 <= slot < keys.size
+  claim @is_valid(swap_removed(keys.list, slot))
+
+  @take_out(keys, slot)
+  last = keys.size - 1
+  spec after = swap_removed(keys.list, slot)
+  if last == slot {
+    prove are_in_order(@blocks, @fences, after)
+    return
   }
 
-  last = keys.size - 1
-  if last == slot { return }
   if @unsorted.find_last(last) is some(at) {
     @unsorted[at] = slot
+    prove are_in_order(@blocks, @fences, after)
   } else {
     (block, offset) = @locate(keys, last)
+    proof renamed_in_order(@blocks, @fences, keys.list, block, offset, slot)
     @blocks[block].slots[offset] = slot
+  }
+}
+
+inline fn Order.take_out(edit self, keys: Keys<K>, slot: Int) {
+  proved require @is_valid(keys.list) and 0 <= slot < keys.size
+  claim @has_all_but(keys.list, slot) and @has_room()
+
+  if @unsorted.find(slot) is some(at) {
+    @unsorted.swap_remove(at)
+    return
+  }
+
+  (block, offset) = @locate(keys, slot)
+  proof removed_in_order(@blocks, @fences, keys.list, block, offset)
+  @blocks[block].slots.remove(offset)
+  prove are_in_order(@blocks, @fences, keys.list)
+  prove every other: Int {
+    is_in(@blocks, other) == (other != slot and is_in(old @blocks, other))
+  }
+
+  if block > 0 and @can_merge(block - 1) {
+    @merge(block - 1, proof_only(keys.list))
+  } else if block + 1 < @blocks.size and @can_merge(block) {
+    @merge(block, proof_only(keys.list))
   }
 }
 
 // Reading a block from its start is quicker than one search, which would wait for each key in turn.
 fn Order.locate(self, keys: Keys<K>, slot: Int) -> (Int, Int) {
+  claim 0 <= result.0 < @blocks.size and @blocks[result.0].slots.get(result.1) == slot
+
   block = @block_of(keys.at(slot))
   (block, @blocks[block].slots.find(slot) else panic("a sorted slot is between its key's fences"))
 }
 
 // Gives each slot the number that the function returns, or drops it for a negative one. No slot may
-// be unsorted.
-pub fn Order.renumber(edit self, new_slot: pure fn(Int) -> Int) {
+// be unsorted. The proof needs the keys from before and after.
+pub fn Order.renumber(
+  edit self,
+  new_slot: pure fn(Int) -> Int,
+  renumbering: ProofOnly<Renumbering<K>>,
+) {
   require @unsorted.is_empty()
+  proved require @is_valid(renumbering.before) and renumbering.is_valid()
+  proved require every slot, number in renumbering.new_slots { new_slot(slot) == number }
+  claim @is_valid(renumbering.after)
 
-  @blocks.parallel_chunks(blocks_per_part, (_, edit blocks) => {
-    for edit block in blocks {
-      edit slots = block.slots[..]
-      var kept = 0
-      for at in 0..slots.size {
-        slot = new_slot(slots[at])
-        slots[kept] = slot
-        kept += Int(slot >= 0)
+  @blocks.parallel_chunks(blocks_per_part, (first_block, edit blocks) => {
+    invariant every number, block in @blocks {
+      before = (old @blocks)[number].slots
+      if number < first_block {
+        renumbering.turns(before, block.slots)
+      } else {
+        block.slots == before
       }
-
-      block.slots.truncate(kept)
     }
+
+    for edit block in blocks { renumber_block(edit block.slots, new_slot, renumbering) }
   })
+
+  proof renumbered_in_order(old @blocks, @blocks, @fences, renumbering)
+  @merge_small_blocks(proof_only(renumbering.after))
+}
+
+inline fn renumber_block<K: Key + Ordered + Copy + Owned>(
+  edit block: List<Int>,
+  new_slot: pure fn(Int) -> Int,
+  renumbering: ProofOnly<Renumbering<K>>,
+) {
+  spec is_ready = are_ascending(renumbering.before, old block)
+  proved require renumbering.is_valid()
+  proved require every slot, number in renumbering.new_slots { new_slot(slot) == number }
+  claim if is_ready { renumbering.turns(old block, block) }
+
+  edit slots = block[..]
+  spec before = slots
+  var kept = 0
+  for at in 0..slots.size {
+    invariant 0 <= kept <= at and every later in at..slots.size { slots[later] == before[later] }
+    invariant if is_ready { renumbering.turns(before[..at], slots[..kept]) }
+
+    slot = new_slot(slots[at])
+    proof if is_ready { renumbering.turns_one_more(before, at, slots[..kept]) }
+    slots[kept] = slot
+    kept += Int(slot >= 0)
+  }
+
+  block.truncate(kept)
+}
+
+inline fn Order.merge_small_blocks(edit self, keys: ProofOnly<List<Stored<K>>>) {
+  proved require are_in_order(@blocks, @fences, keys)
+    and every block in @blocks { block.slots.size < @block_size }
+  claim are_in_order(@blocks, @fences, keys) and are_sized(@blocks, @block_size)
+  claim every slot: Int { is_in(@blocks, slot) == is_in(old @blocks, slot) }
 
   // The blocks that stay move down over those that are merged into them.
   var last = 0
   for next in 1..@blocks.size {
+    invariant 0 <= last < next
+      and @blocks.size == old @blocks.size
+      and @fences.size == old @fences.size
+    invariant every later in next..@blocks.size {
+      @blocks[later].slots == (old @blocks)[later].slots
+        and @fences[later - 1] == (old @fences)[later - 1]
+    }
+
+    invariant are_merged(old self, next, @blocks[..last + 1], @fences[..last], keys)
+
+    spec (blocks_before, fences_before) = (@blocks[..last + 1], @fences[..last])
     slots = @blocks[next].slots.take()
     if is_worth_merging(@blocks[last].slots.size, slots.size, @block_size) {
       @blocks[last].slots.append(slots)
+      proof joined_in_order(old self, next, blocks_before, fences_before, @blocks[..last + 1], keys)
     } else {
       last += 1
       @blocks.swap(last, next)
       @blocks[last].slots = slots
       @fences.swap(last - 1, next - 1)
+      proof followed_in_order(
+        old self,
+        next,
+        blocks_before,
+        fences_before,
+        @blocks[..last + 1],
+        @fences[..last],
+        keys,
+      )
     }
   }
 
@@ -336,7 +424,19 @@ fn Order.can_merge(self, block: Int) -> Bool {
 }
 
 // Joins a block and the next.
-fn Order.merge(edit self, block: Int) {
+fn Order.merge(edit self, block: Int, keys: ProofOnly<List<Stored<K>>>) {
+  proved require are_in_order(@blocks, @fences, keys) and 0 <= block < @fences.size
+  claim are_in_order(@blocks, @fences, keys) and @blocks.size == old @blocks.size - 1
+  claim every slot: Int { is_in(@blocks, slot) == is_in(old @blocks, slot) }
+  claim every number, each in @blocks {
+    each.slots
+      == if number == block {
+        (old @blocks)[block].slots + (old @blocks)[block + 1].slots
+      } else {
+        (old @blocks)[if number < block { number } else { number + 1 }].slots
+      }
+  }
+
   next = @blocks.remove(block + 1)
   @blocks[block].slots.append(next.slots)
   @fences.remove(block)
@@ -404,4 +504,33 @@ spec fn Order.are_homes(self, keys: [Stored<K>], homes: [Int]) -> Bool {
   homes.size == @unsorted.size and every at, slot in @unsorted {
     0 <= slot < keys.size and is_between(@fences, homes[at], keys[slot].key)
   }
+}
+
+// The keys before and after some are dropped, and the new slot of each, which is -1 if it has none.
+pub spec data Renumbering<K: Key + Ordered + Copy + Owned> {
+  before: List<Stored<K>>,
+  after: List<Stored<K>>,
+  new_slots: List<Int>,
+}
+
+// Whether each key that stays keeps its own slot, and every new slot has one of those.
+pub spec fn Renumbering.is_valid(self) -> Bool {
+  @new_slots.size == @before.size
+    and @before.size <= Int.max_value()
+    and (every slot, number in @new_slots {
+      number < 0 or number < @after.size and @after[number].key == @before[slot].key
+    })
+    and every number in 0..@after.size { @new_slots.has(number) }
+}
+
+// Whether a block has just the new numbers of its earlier slots, and is still in order.
+spec fn Renumbering.turns(self, before: [Int], after: [Int]) -> Bool {
+  after.size <= before.size
+    and are_ascending(@after, after)
+    and (every slot in before {
+      0 <= slot < @new_slots.size and (@new_slots[slot] < 0 or after.has(@new_slots[slot]))
+    })
+    and every number in after {
+      any slot in before { @new_slots.get(slot) == number }
+    }
 }

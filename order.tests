@@ -21,7 +21,10 @@ fn Both.cut(edit self, low: Int, high: Int) {
   }
 
   keys = @keys
-  @order.renumber(slot => kept.slot_of(keys.at(slot)) else -1)
+  @order.renumber(
+    slot => kept.slot_of(keys.at(slot)) else -1,
+    proof_only(Renumbering { before: [], after: [], new_slots: [] }),
+  )
   @keys = kept
 }
 

@@ -59,7 +59,6 @@ pub type Collector<K: Key + Ordered + Copy + Owned, V: Owned> {
   // What the last collection learned about each slot's references. It only affects speed.
   guesses: List<Guesses>,
 }
-  tested claim @objects.is_valid()
   claim every root, _ in @roots { root.id < @next_root_id }
 
 pub fn Collector.new() -> Collector<K, V> {
@@ -187,7 +186,8 @@ fn Collector.sweep(edit self, sweep: Sweep) {
   // The references can be freed while another core removes the keys. The values can't, since one
   // may have a cleanup that waits.
   var garbage = sweep.freed.map(slot => {
-    invariant @objects.keys.list == old @objects.keys.list
+    invariant identical(@objects.keys, old @objects.keys)
+      and identical(@objects.order, old @objects.order)
     invariant every other in 0..@count() {
       not sweep.kept.flags[other] or identical(@objects.values[other], (old @objects.values)[other])
     }

@@ -3,7 +3,7 @@
 
 import parallel
 import ./keys { Keys }
-import ./order { BlockSize, Order, Span, default_block_size, max_batch }
+import ./order { BlockSize, Order, Renumbering, Span, default_block_size, max_batch }
 import ./sweep { Sweep }
 
 // How many values ahead of a range read are fetched into the cache.
@@ -23,12 +23,12 @@ pub type Store<K: Key + Ordered + Copy + Owned, V: Owned> {
   // The most values that it has had since it last gave memory back.
   peak: Size,
 }
-  claim @values.size == @keys.size
-
-pub spec fn Store.is_valid(self) -> Bool { @order.is_valid(@keys.list) }
+  claim @values.size == @keys.size and @order.is_valid(@keys.list)
 
 // Tests pass a small block size.
 pub fn Store.new(block_size: BlockSize = default_block_size) -> Store<K, V> {
+  claim result.values.is_empty()
+
   Store { keys: Keys.new(), values: [], order: Order.new(block_size), peak: 0 }
 }
 
@@ -42,6 +42,7 @@ pub fn Store.put(edit self, take key: K, take value: V) -> ignorable V? {
   if @keys.find_or_add(key) is some(slot) { return replace(edit @values[slot], value) }
 
   @values.push(value)
+  proof @order.lacks_only_the_new(old @keys.list, @keys.list)
   @order.add(@keys, @values.size - 1)
   none
 }
@@ -56,7 +57,13 @@ pub fn Store.remove(edit self, key: K) -> ignorable V? {
 }
 
 // Gives every slot a place in the order.
-pub fn Store.sort(edit self) { @order.sort(@keys) }
+pub fn Store.sort(edit self) {
+  claim @order.unsorted.is_empty()
+    and identical(@keys, old @keys)
+    and identical(@values, old @values)
+
+  @order.sort(@keys)
+}
 
 // Carries out a sweep, and calls `meanwhile` once. In a large sweep, that's while another core
 // removes the keys.
@@ -68,7 +75,7 @@ pub fn Store.sweep(edit self, sweep: Sweep, meanwhile: nonblocking fn()) {
   if sweep.freed.size <= few_removals + @order.blocks.size / blocks_per_removal {
     meanwhile()
     for at, slot in sweep.removals {
-      invariant sweep.has_begun(at, old @keys.list, @keys.list)
+      invariant sweep.has_begun(at, old @keys.list, @keys.list) and @order.is_valid(@keys.list)
 
       proof sweep.one_removal(at)
       @order.swap_remove(@keys, slot)
@@ -76,9 +83,18 @@ pub fn Store.sweep(edit self, sweep: Sweep, meanwhile: nonblocking fn()) {
     }
   } else {
     @sort()
-    @order.renumber(slot => sweep.new_slot(slot))
+    proof sweep.origins_are_kept()
+    spec renumbering = Renumbering {
+      before: @keys.list,
+      after: sweep.origins.map(origin => @keys.list[origin]),
+      new_slots: range_list(0, @keys.size).map(slot => sweep.destination(slot)),
+    }
+
+    prove every slot in 0..sweep.size { renumbering.new_slots[sweep.origins[slot]] == slot }
+    @order.renumber(slot => sweep.new_slot(slot), proof_only(renumbering))
     edit keys = @keys
     _ = parallel.both_complete(meanwhile, () => { remove_keys(edit keys, sweep) })
+    prove identical(keys.list, renumbering.after)
   }
 
   sweep.apply(edit @values)
@@ -100,7 +116,7 @@ fn remove_keys<K: Key + Ordered + Copy + Owned>(edit keys: Keys<K>, sweep: Sweep
 pub fn Store.value_in(self, slot: Int) -> edit V { @values[slot] }
 
 fn Store.release_spare_memory(edit self, earlier_size: Size) {
-  claim identical(@values, old @values) and @keys.list == old @keys.list
+  claim identical(@values, old @values) and identical(@keys.list, old @keys.list)
 
   @peak = max(@peak, earlier_size)
   if @values.size >= @peak / 4 { return }

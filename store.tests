@@ -37,7 +37,6 @@ test "it agrees with a sorted map" (steps: List<Step>) {
       }
     }
 
-    claim store.is_valid()
     expect store.between("", "999").list() == model.pairs().list()
     for (key, stored) in model.pairs() { expect store.get(key) == stored }
   }

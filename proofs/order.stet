@@ -128,3 +128,181 @@ proof fn pieces_fit_in<K: Key + Ordered + Copy + Owned>(
     prove is_in(pieces, slot)
   }
 }
+
+proof fn removed_in_order<K: Key + Ordered + Copy + Owned>(
+  blocks: [Block],
+  fences: [K],
+  keys: [Stored<K>],
+  block: Int,
+  offset: Int,
+) {
+  require are_in_order(blocks, fences, keys),
+    0 <= block < blocks.size,
+    0 <= offset < blocks[block].slots.size
+
+  spec slot = blocks[block].slots[offset]
+  claim every number, each in blocks {
+    every at, other in each.slots { other != slot or number == block and at == offset }
+  }
+}
+
+// The last slot can take the number of one that has been taken out.
+proof fn renamed_in_order<K: Key + Ordered + Copy + Owned>(
+  blocks: [Block],
+  fences: [K],
+  keys: [Stored<K>],
+  block: Int,
+  offset: Int,
+  slot: Int,
+) {
+  require are_in_order(blocks, fences, keys),
+    0 <= block < blocks.size,
+    0 <= offset < blocks[block].slots.size
+  require blocks[block].slots[offset] == keys.size - 1,
+    0 <= slot < keys.size - 1,
+    not is_in(blocks, slot)
+  claim every number, each in blocks {
+    every at, other in each.slots {
+      new = if number == block and at == offset { slot } else { other }
+      0 <= new < keys.size - 1 and swap_removed(keys, slot)[new].key == keys[other].key
+    }
+  }
+
+  removed_in_order(blocks, fences, keys, block, offset)
+}
+
+proof fn Renumbering.turns_one_more(self, slots: [Int], at: Int, done: [Int]) {
+  require @is_valid(),
+    are_ascending(@before, slots),
+    0 <= at < slots.size,
+    @turns(slots[..at], done)
+
+  spec number = @new_slots[slots[at]]
+  claim @turns(slots[..at + 1], if number < 0 { done } else { done + [number] })
+}
+
+proof fn renumbered_in_order<K: Key + Ordered + Copy + Owned>(
+  before: [Block],
+  after: [Block],
+  fences: [K],
+  renumbering: Renumbering<K>,
+) {
+  require renumbering.is_valid(),
+    are_in_order(before, fences, renumbering.before),
+    after.size == before.size
+  require every slot in 0..renumbering.before.size { is_in(before, slot) }
+  require every number, block in after { renumbering.turns(before[number].slots, block.slots) }
+  claim are_in_order(after, fences, renumbering.after)
+  claim every slot in 0..renumbering.after.size { is_in(after, slot) }
+}
+
+// Whether these blocks and fences can stand for an order's first few.
+spec fn are_merged<K: Key + Ordered + Copy + Owned>(
+  order: Order<K>,
+  count: Int,
+  blocks: [Block],
+  fences: [K],
+  keys: [Stored<K>],
+) -> Bool {
+  opaque
+  0 < count <= order.blocks.size
+    and are_in_order(blocks, fences, keys)
+    and are_sized(blocks, order.block_size)
+    and (every slot: Int { is_in(blocks, slot) == is_in(order.blocks[..count], slot) })
+    and every fence in fences { order.fences[..min(count - 1, order.fences.size)].has(fence) }
+}
+
+proof fn is_before_fence<K: Key + Ordered + Copy + Owned>(
+  order: Order<K>,
+  next: Int,
+  blocks: [Block],
+  fences: [K],
+  keys: [Stored<K>],
+) {
+  require are_in_order(order.blocks, order.fences, keys),
+    0 < next < order.blocks.size,
+    are_merged(order, next, blocks, fences, keys)
+  claim every fence in fences { fence <= order.fences[next - 1] }
+  claim every block in blocks {
+    every slot in block.slots {
+      0 <= slot < keys.size and keys[slot].key < order.fences[next - 1]
+    }
+  }
+
+  unfold are_merged(order, next, blocks, fences, keys)
+  prove every block in blocks {
+    every slot in block.slots { is_in(order.blocks[..next], slot) }
+  } by {
+    prove is_in(blocks, slot)
+  }
+}
+
+// The next block's slots can join the last block's.
+proof fn joined_in_order<K: Key + Ordered + Copy + Owned>(
+  order: Order<K>,
+  next: Int,
+  blocks: [Block],
+  fences: [K],
+  after: [Block],
+  keys: [Stored<K>],
+) {
+  require are_in_order(order.blocks, order.fences, keys),
+    0 < next < order.blocks.size,
+    are_merged(order, next, blocks, fences, keys)
+  require after.size == blocks.size,
+    every number, block in after {
+      block.slots.size < order.block_size
+        and block.slots
+          == if number == blocks.size - 1 {
+            blocks[number].slots + order.blocks[next].slots
+          } else {
+            blocks[number].slots
+          }
+    }
+
+  claim are_merged(order, next + 1, after, fences, keys)
+
+  is_before_fence(order, next, blocks, fences, keys)
+  unfold are_merged(order, next, blocks, fences, keys)
+  prove are_in_order(after, fences, keys)
+  prove every slot: Int {
+    is_in(after, slot) == (is_in(blocks, slot) or order.blocks[next].slots.has(slot))
+  }
+}
+
+// Or they can follow it, as a block of their own.
+proof fn followed_in_order<K: Key + Ordered + Copy + Owned>(
+  order: Order<K>,
+  next: Int,
+  blocks: [Block],
+  fences: [K],
+  after: [Block],
+  fences_after: [K],
+  keys: [Stored<K>],
+) {
+  require are_in_order(order.blocks, order.fences, keys),
+    0 < next < order.blocks.size,
+    are_merged(order, next, blocks, fences, keys)
+  require fences_after == fences + [order.fences[next - 1]]
+  require after.size == blocks.size + 1,
+    every number, block in after {
+      0 < block.slots.size < order.block_size
+        and block.slots
+          == if number == blocks.size { order.blocks[next].slots } else { blocks[number].slots }
+    }
+
+  claim are_merged(order, next + 1, after, fences_after, keys)
+
+  is_before_fence(order, next, blocks, fences, keys)
+  unfold are_merged(order, next, blocks, fences, keys)
+  prove are_in_order(after, fences_after, keys)
+  prove every slot: Int {
+    is_in(after, slot) == (is_in(blocks, slot) or order.blocks[next].slots.has(slot))
+  }
+}
+
+// A valid order has every slot but that of a new key.
+pub proof fn Order.lacks_only_the_new(self, keys: [Stored<K>], more: [Stored<K>]) {
+  require @is_valid(keys), more.size == keys.size + 1, keys.is_prefix_of(more)
+  claim @has_all_but(more, keys.size) and @has_room()
+}
