@@ -1,7 +1,7 @@
 // Keeps the slots in the order of their keys. A search in a large store is mostly waiting for
 // memory, so new slots are sorted in batches, whose searches wait together and share the cores.
 
-part proofs/order
+part proofs/order, proofs/places
 
 import ./arrivals { can_take_in, has_taken_in, insert_all }
 import ./keys { Keys, Stored, are_ascending, swap_removed }
@@ -229,17 +229,36 @@ pub fn Order.label_limit(self) -> Int { min(@labels_issued, Int(Label.max_value(
 pub fn Order.size(self) -> Int { @blocks.size * @block_size }
 
 pub fn Order.slot_at(self, place: Int) -> Int {
+  claim if @has_places() { @place_of(result) == place and place >= 0 }
+
   @blocks[place / @block_size].slots[place % @block_size]
 }
 
 // Returns a search that's ready to run.
 pub fn Order.search(self, key: read K) -> Search<K> {
+  claim result.key == key and result.is_new()
+  claim if are_rising(@fences) { @is_home_of(result) }
+
   block = @block_of(key)
   Search.new(key, block, @blocks[block].slots)
 }
 
 // Returns the places of the keys from low to high, including both, given searches that have ended.
-pub fn Order.span_between(self, low: Search<K>, high: Search<K>) -> Span {
+pub fn Order.span_between(
+  self,
+  low: Search<K>,
+  high: Search<K>,
+  keys: ProofOnly<List<Stored<K>>>,
+) -> Span {
+  proved require @is_valid(keys)
+  proved require @is_home_of(low)
+    and low.has_answer(keys)
+    and @is_home_of(high)
+    and high.has_answer(keys)
+  claim @is_span_of(keys, result, low.key, high.key)
+
+  proof @search_finds_place(keys, low)
+  proof @search_finds_place(keys, high)
   Span {
     start: low.block * @block_size + low.offset,
     end: high.block * @block_size + high.offset + Int(high.is_found),
@@ -247,15 +266,22 @@ pub fn Order.span_between(self, low: Search<K>, high: Search<K>) -> Span {
 }
 
 pub fn Order.span_of(self, keys: Keys<K>, low: K, high: K) -> Span {
+  proved require @is_valid(keys.list)
+  claim @is_span_of(keys.list, result, low, high)
+
   var searches = [@search(low), @search(high)]
   run_searches(keys, edit searches)
-  @span_between(searches[0], searches[1])
+  @span_between(searches[0], searches[1], proof_only(keys.list))
 }
 
 // Returns the slots in the part of a span that's in its first block, and where that part ends.
 pub fn Order.first_run(self, span: Span) -> ([Int], Int) {
+  proved require @has_places() and 0 <= span.start <= span.end
+  claim span.start <= result.1 <= span.end and @is_run(result.0, span.start, result.1)
+
   block = span.start / @block_size
   base = block * @block_size
+  proof if block < @blocks.size { @places_in_block(block) }
   slots = @blocks[block].slots.first_items(span.end - base)
   (slots[min(span.start - base, slots.size)..], min(span.end, base + @block_size))
 }
@@ -504,6 +530,54 @@ spec fn Order.are_homes(self, keys: [Stored<K>], homes: [Int]) -> Bool {
   homes.size == @unsorted.size and every at, slot in @unsorted {
     0 <= slot < keys.size and is_between(@fences, homes[at], keys[slot].key)
   }
+}
+
+// A slot's place, or -1 if it isn't in a block.
+pub spec fn Order.place_of(self, slot: Int) -> Int {
+  opaque
+  block = @blocks.find_where(each => each.slots.has(slot)) else return -1
+  block * @block_size + (@blocks[block].slots.find(slot) else 0)
+}
+
+// Whether each slot in a block has just one place, and no two share one.
+pub spec fn Order.has_places(self) -> Bool {
+  opaque
+  every number, block in @blocks {
+    block.slots.size < @block_size
+      and every offset, slot in block.slots { @place_of(slot) == number * @block_size + offset }
+  }
+}
+
+// Whether the slots that have places are just those that are sorted.
+pub spec fn Order.is_laid_out(self, slots: Int) -> Bool {
+  @has_places() and every slot: Int {
+    @place_of(slot) < @blocks.size * @block_size
+      and (@place_of(slot) >= 0) == (0 <= slot < slots and not @unsorted.has(slot))
+  }
+}
+
+// Whether these are the slots at the places from start up to end, in order.
+pub spec fn Order.is_run(self, slots: [Int], start: Int, end: Int) -> Bool {
+  slots.size <= end - start
+    and (every at, slot in slots { @place_of(slot) == start + at })
+    and every slot: Int { not (start <= @place_of(slot) < end) or slots.has(slot) }
+}
+
+// Whether the span starts just after the keys that are less than low, and ends just after those
+// that are at most high.
+pub spec fn Order.is_span_of(self, keys: [Stored<K>], span: Span, low: K, high: K) -> Bool {
+  span.start >= 0 and every slot, stored in keys {
+    place = @place_of(slot)
+    place < 0
+      or (span.start <= place) == (low <= stored.key) and (place < span.end) == (stored.key <= high)
+  }
+}
+
+// Whether a search is in the block that its key belongs in.
+pub spec fn Order.is_home_of(self, search: Search<K>) -> Bool {
+  is_between(@fences, search.block, search.key)
+    and search.block < @blocks.size
+    and search.slots == @blocks[search.block].slots
 }
 
 // The keys before and after some are dropped, and the new slot of each, which is -1 if it has none.

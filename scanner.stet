@@ -80,7 +80,7 @@ pub fn scan<K: Key + Ordered + Copy + Owned>(
 
   run_searches(keys, edit searches)
   for at in 0..searches.size by 2 {
-    findings.spans.push(order.span_between(searches[at], searches[at + 1]))
+    findings.spans.push(order.span_between(searches[at], searches[at + 1], proof_only(keys.list)))
   }
 
   findings

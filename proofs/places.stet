@@ -1,0 +1,111 @@
+// Lemmas that tie the places to the keys.
+
+part of order
+
+// The block that has a slot, or -1.
+spec fn Order.home_of(self, slot: Int) -> Int {
+  opaque
+
+  claim -1 <= result < @blocks.size and (result >= 0) == is_in(@blocks, slot)
+  claim if result < 0 {
+    @place_of(slot) == -1
+  } else {
+    any offset, other in @blocks[result].slots {
+      other == slot and @place_of(slot) == result * @block_size + offset
+    }
+  }
+
+  @blocks.find_where(each => each.slots.has(slot)) else -1
+}
+
+pub proof fn Order.lays_out(self, keys: [Stored<K>]) {
+  require @is_valid(keys)
+  claim @is_laid_out(keys.size)
+
+  unfold @is_valid(keys)
+  prove every number, block in @blocks {
+    every offset, slot in block.slots { @place_of(slot) == number * @block_size + offset }
+  } by {
+    prove @home_of(slot) >= 0
+    removed_in_order(@blocks, @fences, keys, number, offset)
+  }
+
+  prove every slot: Int {
+    (@place_of(slot) >= 0) == is_in(@blocks, slot) and @place_of(slot) < @blocks.size * @block_size
+  } by {
+    prove @home_of(slot) < @blocks.size
+    multiples_rise(@home_of(slot), @blocks.size, @block_size)
+  }
+}
+
+// The places before a block's are those of the earlier blocks' slots, and so on.
+proof fn Order.places_in_block(self, block: Int) {
+  require @has_places(), 0 <= block < @blocks.size
+
+  spec base = block * @block_size
+  claim @blocks[block].slots.size < @block_size
+  claim every offset, slot in @blocks[block].slots { @place_of(slot) == base + offset }
+  claim every slot: Int {
+    (@place_of(slot) < base) == (@home_of(slot) < block)
+      and (@place_of(slot) < base + @block_size) == (@home_of(slot) <= block)
+      and (@home_of(slot) != block or @blocks[block].slots.get(@place_of(slot) - base) == slot)
+  } by {
+    unfold @has_places()
+    multiples_rise(@home_of(slot), block, @block_size)
+    multiples_rise(block, @home_of(slot), @block_size)
+  }
+}
+
+proof fn multiples_rise(first: Int, second: Int, step: Int) {
+  claim if first < second and step > 0 { first * step + step <= second * step }
+}
+
+proof fn Order.search_finds_place(self, keys: [Stored<K>], search: Search<K>) {
+  require @is_valid(keys), @is_home_of(search), search.has_answer(keys)
+
+  spec start = search.block * @block_size + search.offset
+  claim start >= 0
+  claim every slot, stored in keys {
+    place = @place_of(slot)
+    place < 0
+      or (place < start) == (stored.key < search.key)
+        and (place < start + Int(search.is_found)) == (stored.key <= search.key)
+  } by {
+    @lays_out(keys)
+    @places_in_block(search.block)
+    unfold @is_valid(keys)
+    unfold search.has_answer(keys)
+    prove @home_of(slot) >= 0 and is_between(@fences, @home_of(slot), stored.key)
+    cases @home_of(slot) < search.block, @home_of(slot) == search.block
+  }
+}
+
+// The places are in key order.
+pub proof fn Order.places_rise(self, keys: [Stored<K>], other: Int) {
+  require @is_valid(keys), 0 <= other < keys.size, @place_of(other) >= 0
+  claim every slot, stored in keys {
+    place = @place_of(slot)
+    place < 0
+      or (place < @place_of(other)) == (stored.key < keys[other].key)
+        and (place == @place_of(other)) == (slot == other)
+  } by {
+    @lays_out(keys)
+    @places_in_block(@home_of(other))
+    unfold @is_valid(keys)
+    prove is_between(@fences, @home_of(other), keys[other].key)
+    prove @home_of(slot) >= 0 and is_between(@fences, @home_of(slot), stored.key)
+    cases @home_of(slot) < @home_of(other), @home_of(slot) == @home_of(other)
+  }
+}
+
+// The places after a block's last slot are vacant.
+pub proof fn Order.ends_vacant(self, block: Int) {
+  require @has_places(), 0 <= block < @blocks.size
+  claim every slot: Int {
+    not (block * @block_size + @blocks[block].slots.size
+      <= @place_of(slot)
+      < (block + 1) * @block_size)
+  }
+
+  @places_in_block(block)
+}
