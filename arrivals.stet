@@ -184,7 +184,7 @@ fn insert_arrivals<K: Key + Ordered + Copy + Owned>(
 
     prove if is_ready and at > 0 { arrivals[at - 1].block <= arrival.block }
     edit slots = blocks[arrival.block - first_block].slots
-    insert_at<K>(edit slots, arrival.offset + earlier, arrival.slot, proof_only(keys.list))
+    insert_at(edit slots, arrival.offset + earlier, arrival.slot, keys.list)
   }
 }
 

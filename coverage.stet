@@ -135,6 +135,8 @@ fn Coverage.first_open_word(edit self, start: Size) -> Int {
   word
 }
 
+pub spec fn Coverage.has(self, place: Int) -> Bool { 0 <= place < @size and @flags[place] }
+
 // Whether a bit is set for just the places that aren't covered.
 spec fn are_gaps_in(flags: [Bool], words: [u64]) -> Bool {
   opaque

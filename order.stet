@@ -222,6 +222,8 @@ inline fn cut(size: Size, count: Int, piece: Int) -> Int {
 // The places from start up to, but not including, end.
 pub data Span { start: Int, end: Int }
 
+pub spec fn Span.has(self, place: Int) -> Bool { @start <= place < @end }
+
 // Returns a number that's greater than every label that it has ever issued.
 pub fn Order.label_limit(self) -> Int { min(@labels_issued, Int(Label.max_value()) + 1) }
 
@@ -271,7 +273,7 @@ pub fn Order.span_of(self, keys: Keys<K>, low: K, high: K) -> Span {
 
   var searches = [@search(low), @search(high)]
   run_searches(keys, edit searches)
-  @span_between(searches[0], searches[1], proof_only(keys.list))
+  @span_between(searches[0], searches[1], keys.list)
 }
 
 // Returns the slots in the part of a span that's in its first block, and where that part ends.
@@ -327,9 +329,9 @@ inline fn Order.take_out(edit self, keys: Keys<K>, slot: Int) {
   }
 
   if block > 0 and @can_merge(block - 1) {
-    @merge(block - 1, proof_only(keys.list))
+    @merge(block - 1, keys.list)
   } else if block + 1 < @blocks.size and @can_merge(block) {
-    @merge(block, proof_only(keys.list))
+    @merge(block, keys.list)
   }
 }
 

@@ -39,6 +39,11 @@ pub fn Reference.between(take low: K, take high: K) -> Reference<K> fails Revers
 
 pub fn Reference.contains(self, key: K) -> Bool { @low <= key <= @high }
 
+// Whether one of the references names this key, or a range that contains it.
+pub spec fn names<K: Key + Ordered + Copy + Owned>(references: [Reference<K>], key: K) -> Bool {
+  any reference in references { reference.contains(key) }
+}
+
 // A stored value, and the references by which it keeps other objects alive.
 pub data Object<K: Key + Ordered + Copy + Owned, V: Owned> {
   value: V,

@@ -1,10 +1,10 @@
 // Works out what a batch of references may add to a collection's coverage. It only reads, so the
 // cores can share a batch.
 
-import ./keys { Keys }
+import ./keys { Keys, Stored }
 import ./marks { Marks }
 import ./order { Label, Order, Span }
-import ./rangegc { Reference }
+import ./rangegc { Reference, names }
 import ./search { Search, run_searches }
 import ./spans { Spans }
 
@@ -45,45 +45,160 @@ pub fn scan<K: Key + Ordered + Copy + Owned>(
   guesses: [Guesses],
   batch: [Task<K>],
 ) -> Findings {
-  var misses = List<Miss<K>>(), singles = 0
-  for start in 0..batch.size by group_size {
-    group = batch[start..].first_items(group_size)
-    for task in group { singles += fetch_bounds(task.references) }
-    for at, task in group {
-      if batch.get(start + group_size + at) is some(later) {
-        later.references.prefetch(0)
-        later.references.prefetch(1)
-      }
+  proved require order.is_valid(keys.list) and order.unsorted.is_empty()
+  claim result.is_right(keys.list, order, spans, reached, batch)
 
-      labels = guesses[task.holder]
-      for number, reference in task.references {
-        guess = min(number, guesses_per_object - 1)
-        if not spans.is_good_guess(labels[guess], reference) {
-          misses.push(Miss { reference, holder: task.holder, guess: u8(guess) })
-        }
+  var findings = Findings { singles: 0 }
+  misses = find_misses(spans, guesses, batch, edit findings.singles)
+  var searches = List<Search<K>>()
+  spec var ranges = List<Reference<K>>()
+  for at, miss in misses {
+    invariant searches.size == 2 * ranges.size and findings.spans.is_empty()
+    invariant every search in searches { search.is_new() and order.is_home_of(search) }
+    invariant every number, range in ranges {
+      searches[2 * number].key == range.low and searches[2 * number + 1].key == range.high
+    }
+
+    invariant every slot in findings.slots { 0 <= slot < keys.size }
+    invariant every slot, stored in keys.list {
+      if findings.slots.has(slot) or names(ranges, stored.key) {
+        has_missed(misses, stored.key)
+      } else {
+        reached.flags.get(slot) == true
+          or spans.hold(stored.key)
+          or not has_missed(misses[..at], stored.key)
       }
     }
-  }
 
-  var findings = Findings { singles }, searches = List<Search<K>>()
-  for miss in misses {
     reference = miss.reference
     if spans.find(reference) is some(label) {
       findings.corrections.push(Correction { holder: miss.holder, guess: miss.guess, label })
     } else if reference.low != reference.high {
       searches.push(order.search(reference.low))
       searches.push(order.search(reference.high))
+      spec ranges = ranges + [reference]
     } else if keys.slot_of(reference.low) is some(slot) and not reached.has(slot) {
       findings.slots.push(slot)
     }
   }
 
-  run_searches(keys, edit searches)
-  for at in 0..searches.size by 2 {
-    findings.spans.push(order.span_between(searches[at], searches[at + 1], proof_only(keys.list)))
+  findings.spans = find_spans(keys, order, searches, proof_only(ranges))
+  findings
+}
+
+// Returns the references that aren't inside the span that their guess is for.
+inline fn find_misses<K: Key + Ordered + Copy + Owned>(
+  spans: Spans<K>,
+  guesses: [Guesses],
+  batch: [Task<K>],
+  edit singles: Int,
+) -> List<Miss<K>> {
+  from batch
+  claim every key: K {
+    if has_missed(result, key) {
+      any_names(batch, key)
+    } else {
+      spans.hold(key) or not any_names(batch, key)
+    }
   }
 
-  findings
+  var misses = List<Miss<K>>()
+  for start in 0..batch.size by group_size {
+    invariant every key: K {
+      if has_missed(misses, key) {
+        any_names(batch, key)
+      } else {
+        spans.hold(key) or not any_names(batch[..min(start, batch.size)], key)
+      }
+    }
+
+    group = batch[start..].first_items(group_size)
+    for task in group { singles += fetch_bounds(task.references) }
+    for at, task in group {
+      invariant every key: K {
+        if has_missed(misses, key) {
+          any_names(batch, key)
+        } else {
+          spans.hold(key) or not any_names(batch[..start + at], key)
+        }
+      }
+
+      if batch.get(start + group_size + at) is some(later) {
+        later.references.prefetch(0)
+        later.references.prefetch(1)
+      }
+
+      check_guesses(spans, guesses[task.holder], task, edit misses)
+    }
+  }
+
+  misses
+}
+
+inline fn check_guesses<K: Key + Ordered + Copy + Owned>(
+  spans: Spans<K>,
+  labels: Guesses,
+  task: Task<K>,
+  edit misses: List<Miss<K>>,
+) {
+  from task
+  claim every key: K {
+    is_owed = has_missed(old misses, key) or names(task.references, key)
+    if has_missed(misses, key) {
+      is_owed
+    } else {
+      not has_missed(old misses, key) and (spans.hold(key) or not is_owed)
+    }
+  }
+
+  for number, reference in task.references {
+    invariant every key: K {
+      is_owed = has_missed(old misses, key) or names(task.references[..number], key)
+      if has_missed(misses, key) {
+        is_owed
+      } else {
+        not has_missed(old misses, key) and (spans.hold(key) or not is_owed)
+      }
+    }
+
+    guess = min(number, guesses_per_object - 1)
+    if not spans.is_good_guess(labels[guess], reference) {
+      misses.push(Miss { reference, holder: task.holder, guess: u8(guess) })
+    }
+  }
+}
+
+// Returns the places of some ranges, given a new search for each of their bounds.
+inline fn find_spans<K: Key + Ordered + Copy + Owned>(
+  keys: Keys<K>,
+  order: Order<K>,
+  take searches: List<Search<K>>,
+  ranges: ProofOnly<List<Reference<K>>>,
+) -> List<Span> {
+  proved require order.is_valid(keys.list)
+    and order.unsorted.is_empty()
+    and searches.size == 2 * ranges.size
+  proved require every search in searches { search.is_new() and order.is_home_of(search) }
+  proved require every at, range in ranges {
+    searches[2 * at].key == range.low and searches[2 * at + 1].key == range.high
+  }
+
+  claim every slot, stored in keys.list {
+    any_has(result, order.place_of(slot)) == names(ranges, stored.key)
+  }
+
+  proof order.lays_out(keys.list)
+  run_searches(keys, edit searches)
+  prove every search in searches { order.is_home_of(search) and search.has_answer(keys.list) }
+  spans = List.filled_by(
+    searches.size / 2,
+    at => order.span_between(searches[2 * at], searches[2 * at + 1], keys.list),
+  )
+  prove every at, range in ranges {
+    order.is_span_of(keys.list, spans[at], range.low, range.high)
+  }
+
+  spans
 }
 
 // Brings whatever the bounds point to, such as their text, into the cache, and returns how many of
@@ -91,4 +206,43 @@ pub fn scan<K: Key + Ordered + Copy + Owned>(
 // short enough that the waits of several calls overlap.
 inline fn fetch_bounds<K: Key + Ordered + Copy + Owned>(references: [Reference<K>]) -> Int {
   references.count(reference => reference.low == reference.high)
+}
+
+pub spec fn any_names<K: Key + Ordered + Copy + Owned>(tasks: [Task<K>], key: K) -> Bool {
+  any task in tasks { names(task.references, key) }
+}
+
+spec fn has_missed<K: Key + Ordered + Copy + Owned>(misses: [Miss<K>], key: K) -> Bool {
+  any miss in misses { miss.reference.contains(key) }
+}
+
+pub spec fn any_has(spans: [Span], place: Int) -> Bool {
+  any span in spans { span.has(place) }
+}
+
+// Whether it has the slot, by itself or in a span.
+pub spec fn Findings.has<K: Key + Ordered + Copy + Owned>(
+  self,
+  order: Order<K>,
+  slot: Int,
+) -> Bool {
+  @slots.has(slot) or any_has(@spans, order.place_of(slot))
+}
+
+// Whether it has only slots that the batch names, and all of those that aren't held already.
+pub spec fn Findings.is_right<K: Key + Ordered + Copy + Owned>(
+  self,
+  keys: [Stored<K>],
+  order: Order<K>,
+  spans: Spans<K>,
+  reached: Marks,
+  batch: [Task<K>],
+) -> Bool {
+  every slot, stored in keys {
+    if @has(order, slot) {
+      any_names(batch, stored.key)
+    } else {
+      reached.flags.get(slot) == true or spans.hold(stored.key) or not any_names(batch, stored.key)
+    }
+  }
 }

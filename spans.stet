@@ -2,8 +2,8 @@
 // nearly every reference is inside one of these, and so needs no search of the store.
 
 import ./coverage { Coverage }
-import ./keys { Keys }
-import ./order { Label, Order }
+import ./keys { Keys, Stored }
+import ./order { Label, Order, Span }
 import ./rangegc { Reference }
 
 // What it takes to find the spans of the smallest store.
@@ -19,6 +19,27 @@ data CoveredSpan<K> {
   is_last: Bool,
   // The label of a block in its middle, which will probably be in a span next time too.
   label: Label,
+}
+
+// Returns the bounds of the keys in some places.
+fn CoveredSpan.of<K: Key + Ordered + Copy + Owned>(
+  keys: Keys<K>,
+  order: Order<K>,
+  places: Span,
+  label: Label,
+) -> CoveredSpan<K> {
+  proved require order.is_valid(keys.list) and order.unsorted.is_empty()
+  claim every slot, stored in keys.list {
+    not result.holds(stored.key) or places.has(order.place_of(slot))
+  }
+
+  (is_first, is_last) = (places.start == 0, places.end == order.size())
+  below = if is_first { 0 } else { order.slot_at(places.start - 1) }
+  above = if is_last { 0 } else { order.slot_at(places.end) }
+  proof order.lays_out(keys.list)
+  proof if not is_first { order.places_rise(keys.list, below) }
+  proof if not is_last { order.places_rise(keys.list, above) }
+  CoveredSpan { below: copy keys.at(below), above: copy keys.at(above), is_first, is_last, label }
 }
 
 inline fn CoveredSpan.contains<K: Key + Ordered + Copy + Owned>(
@@ -38,10 +59,23 @@ pub type Spans<K: Key + Ordered + Copy + Owned> {
   pub readonly cost: Int,
 }
 
-pub fn Spans.none_yet() -> Spans<K> { Spans { spans: [], by_label: [], cost: min_cost } }
+pub fn Spans.none_yet() -> Spans<K> {
+  claim every key: K { not result.hold(key) }
+
+  Spans { spans: [], by_label: [], cost: min_cost }
+}
 
 // Returns the covered spans that are at least a block long.
 pub fn Spans.of(edit coverage: Coverage, keys: Keys<K>, order: Order<K>) -> Spans<K> {
+  proved require order.is_valid(keys.list)
+    and order.unsorted.is_empty()
+    and coverage.size == order.blocks.size * order.block_size
+  claim coverage.flags == old coverage.flags
+  claim every slot, stored in keys.list {
+    not result.hold(stored.key) or coverage.has(order.place_of(slot))
+  }
+
+  proof order.lays_out(keys.list)
   var found = Spans<K>.none_yet()
   if keys.size == 0 { return found }
 
@@ -49,18 +83,16 @@ pub fn Spans.of(edit coverage: Coverage, keys: Keys<K>, order: Order<K>) -> Span
   found.by_label = List.filled(order.label_limit(), 0)
   var start = coverage.first_covered(0, size), all_spans = 0
   while start < size {
+    invariant coverage.flags == old coverage.flags
+    invariant every span in found.spans { span.is_covered(keys.list, order, coverage.flags) }
+
     end = coverage.first_uncovered(start)
     if end - start >= order.block_size {
       blocks = order.blocks[start / order.block_size..end.ceil_div(order.block_size)]
       for block in blocks { found.by_label[block.label] = u32(found.spans.size) }
-      (is_first, is_last) = (start == 0, end == size)
-      found.spans.push(CoveredSpan {
-        below: copy keys.at(if is_first { 0 } else { order.slot_at(start - 1) }),
-        above: copy keys.at(if is_last { 0 } else { order.slot_at(end) }),
-        is_first,
-        is_last,
-        label: blocks[blocks.size / 2].label,
-      })
+      found.spans.push(
+        CoveredSpan.of(keys, order, Span { start, end }, blocks[blocks.size / 2].label)
+      )
     }
 
     all_spans += 1
@@ -73,11 +105,40 @@ pub fn Spans.of(edit coverage: Coverage, keys: Keys<K>, order: Order<K>) -> Span
 
 // Whether the span around a block holds all that the reference names.
 pub inline fn Spans.is_good_guess(self, label: Label, reference: Reference<K>) -> Bool {
+  claim if result { @hold_all(reference) }
+
   not @spans.is_empty() and @spans[@by_label[label]].contains(reference)
 }
 
 // Returns the label of a span that holds all that the reference names.
 pub fn Spans.find(self, reference: Reference<K>) -> Label? {
+  claim if result is not none { @hold_all(reference) }
+
   at = @spans.partition_point(span => span.above <= reference.high and not span.is_last)
   if at < @spans.size and @spans[at].contains(reference) { @spans[at].label } else { none }
+}
+
+// Whether a key is inside one of the spans.
+pub spec fn Spans.hold(self, key: K) -> Bool {
+  opaque
+  any span in @spans { span.holds(key) }
+}
+
+pub spec fn Spans.hold_all(self, reference: Reference<K>) -> Bool {
+  every key: K { not reference.contains(key) or @hold(key) }
+}
+
+spec fn CoveredSpan.holds<K: Key + Ordered + Copy + Owned>(self, key: K) -> Bool {
+  (@is_first or @below < key) and (@is_last or key < @above)
+}
+
+spec fn CoveredSpan.is_covered<K: Key + Ordered + Copy + Owned>(
+  self,
+  keys: [Stored<K>],
+  order: Order<K>,
+  covered: [Bool],
+) -> Bool {
+  every slot, stored in keys {
+    not @holds(stored.key) or covered.get(order.place_of(slot)) == true
+  }
 }
