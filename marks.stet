@@ -29,8 +29,6 @@ pub fn Marks.has(self, slot: Size) -> Bool {
   (@words[slot / word_size] & bit_of(slot)) != 0
 }
 
-pub fn Marks.count(self) -> Int { @words.sum(word => Int(word.count_ones())) }
-
 pub fn Marks.add(edit self, slot: Size) {
   require slot < @size
   claim @flags == (old @flags).with_item_at(slot, true)

@@ -5,7 +5,6 @@ test "marks and their complement divide the slots between them" (picks: List<u8>
   var marks = Marks.new(size)
   for slot in picked { marks.add(slot) }
   expect marks.slots() == picked and all.filter(slot => marks.has(slot)) == picked
-  expect marks.count() == picked.size
   expect marks.complement().slots() == all.filter(slot => not picked.has(slot))
 
   marks.add_all(marks.complement())

@@ -5,7 +5,7 @@ pub module
 import ./scanner { Guesses }
 import ./store { Store }
 import ./sweep { Sweep }
-import ./tracer
+import ./tracer { Trace }
 
 // Names every key from low to high, including both, whether or not an object has that key yet.
 pub type Reference<K: Key + Ordered + Copy + Owned> { pub readonly low: K, pub readonly high: K }
@@ -177,7 +177,7 @@ pub fn Collector.collect(edit self) -> ignorable Summary {
   count_before = @count()
   @objects.sort()
   roots = @roots.map((_, references) => references[..])
-  (reached, scanned) = tracer.trace(@objects, roots, edit @guesses)
+  Trace { reached, scanned, .. } = tracer.trace(@objects, roots, edit @guesses)
   @sweep(Sweep.new(reached))
   Summary { kept: @count(), freed: count_before - @count(), scanned }
 }

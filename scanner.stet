@@ -30,7 +30,9 @@ pub data Findings {
   // The places of ranges.
   spans: List<Span> = [],
   // Nothing reads this, but it keeps the compiler from dropping the calls of fetch_bounds.
-  singles: Int,
+  singles: Int = 0,
+  // How many references were looked at.
+  references: Int = 0,
   // Better guesses, for references that were inside a span after all.
   corrections: List<Correction> = [],
 }
@@ -48,8 +50,8 @@ pub fn scan<K: Key + Ordered + Copy + Owned>(
   proved require order.is_valid(keys.list) and order.unsorted.is_empty()
   claim result.is_right(keys.list, order, spans, reached, batch)
 
-  var findings = Findings { singles: 0 }
-  misses = find_misses(spans, guesses, batch, edit findings.singles)
+  var findings = Findings {}
+  misses = find_misses(spans, guesses, batch, edit findings.singles, edit findings.references)
   var searches = List<Search<K>>()
   spec var ranges = List<Reference<K>>()
   for at, miss in misses {
@@ -92,6 +94,7 @@ inline fn find_misses<K: Key + Ordered + Copy + Owned>(
   guesses: [Guesses],
   batch: [Task<K>],
   edit singles: Int,
+  edit references: Int,
 ) -> List<Miss<K>> {
   from batch
   claim every key: K {
@@ -129,6 +132,7 @@ inline fn find_misses<K: Key + Ordered + Copy + Owned>(
       }
 
       check_guesses(spans, guesses[task.holder], task, edit misses)
+      references += task.references.size
     }
   }
 

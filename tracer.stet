@@ -53,16 +53,22 @@ pub type Tracer<K: Key + Ordered + Copy + Owned, V: Owned> {
   batch_limit: Int = first_batch,
   // The guesses for the object in each slot, and then one more that the roots share.
   guesses: List<Guesses>,
+  // These are counted where the work is done, and not from the marks, so that any repeat shows.
   scanned: Int = 0,
+  references: Int = 0,
 }
 
-// Returns the slots that the roots reach, and how many objects were scanned. Every slot has to have
-// been sorted. The guesses are for each slot's object, and are first made as many as those.
+// The slots that the roots reach, how many objects were scanned, and how many references were
+// followed, including the roots'.
+pub data Trace { reached: Marks, scanned: Int, references: Int }
+
+// Every slot has to have been sorted. The guesses are for each slot's object, and are first made as
+// many as those.
 pub fn trace<K: Key + Ordered + Copy + Owned, V: Owned>(
   store: Store<K, Object<K, V>>,
   roots: [[Reference<K>]],
   edit guesses: List<Guesses>,
-) -> (Marks, Int) {
+) -> Trace {
   require store.order.unsorted.is_empty()
 
   // Vacant places start out covered, so that spans can join across blocks.
@@ -84,7 +90,7 @@ pub fn trace<K: Key + Ordered + Copy + Owned, V: Owned>(
 
   guesses = take tracer.guesses
   guesses.truncate(size)
-  (take tracer.reached, tracer.scanned)
+  Trace { reached: take tracer.reached, scanned: tracer.scanned, references: tracer.references }
 }
 
 // Goes on until the queue and the batch are both empty.
@@ -124,22 +130,23 @@ fn Tracer.scan_in_slot_order(edit self) {
   }
 
   @reached.add_all(waiting)
-  @scanned += waiting.count()
   objects = @store.values[..]
   var tasks = List.filled(min(objects.size, max_batch), Task<K> { references: [], holder: 0 })
   var first = 0, stretch = first_stretch
   while first < objects.size {
     end = min(first + stretch, objects.size)
     var long_lists = List<Int>()
-    count = gather(objects, waiting, first, end, edit tasks, edit long_lists)
+    (count, scanned) = gather(objects, waiting, first, end, edit tasks, edit long_lists)
+    @scanned += scanned
     @follow(tasks[..count])
     for slot in long_lists { @add_to_batch(objects[slot].references, slot) }
     (first, stretch) = (end, min(stretch * 2, max_batch))
   }
 }
 
-// Makes a task of each waiting object from first up to end, and returns how many there are. Whether
-// an object has references is hard to predict, so there's no branch on that.
+// Makes a task of each waiting object from first up to end that has references, unless its list is
+// long. Returns how many tasks there are, and how many objects it scanned. Whether an object has
+// references is hard to predict, so there's no branch on that.
 fn gather<K: Key + Ordered + Copy + Owned, V: Owned>(
   objects: [Object<K, V>],
   waiting: Marks,
@@ -147,13 +154,14 @@ fn gather<K: Key + Ordered + Copy + Owned, V: Owned>(
   end: Int,
   edit tasks: [Task<K>],
   edit long_lists: List<Int>,
-) -> Int {
+) -> (Int, Int) {
   from objects
 
-  var count = 0
+  var count = 0, scanned = 0
   for base in first..end by word_size {
     var word = waiting.words[base / word_size]
     for offset, object in objects[base..min(base + word_size, end)] {
+      scanned += Int(word & 1)
       size = object.references.size * Int(word & 1)
       word >>= 1
       if size > max_list {
@@ -166,7 +174,7 @@ fn gather<K: Key + Ordered + Copy + Owned, V: Owned>(
     }
   }
 
-  count
+  (count, scanned)
 }
 
 fn Tracer.add_to_batch(edit self, references: [Reference<K>], holder: Int) {
@@ -211,6 +219,7 @@ fn Tracer.follow(edit self, batch: [Task<K>]) {
 }
 
 fn Tracer.apply(edit self, findings: Findings) {
+  @references += findings.references
   for slot in findings.slots { @reach(slot) }
   for span in findings.spans { @cover(span) }
   for better in findings.corrections { @guesses[better.holder][better.guess] = better.label }

@@ -18,9 +18,10 @@ fn traced_keys_by(
   roots: [Reference<Int>],
   edit guesses: List<Guesses>,
 ) -> List<Int> {
-  (reached, scanned) = trace(store, [roots], edit guesses)
+  Trace { reached, scanned, references } = trace(store, [roots], edit guesses)
   keys = reached.slots().map(slot => Int(store.keys.at(slot)))
   expect scanned == keys.size
+  expect references == roots.size + reached.slots().sum(slot => store.values[slot].references.size)
   keys.sorted()
 }
 
@@ -57,6 +58,19 @@ test "a range that starts in a covered block, outside the longest span, is follo
   roots = [Reference.between(200, 402), Reference.between(0, 126), Reference.between(50, 130)]
   expect traced_keys(store_of_test_keys(), roots)
     == test_keys.filter(key => key <= 130 or key >= 200)
+}
+
+// The pass in slot order takes this many objects in several stretches.
+test "a pass in slot order scans each object once, whatever the length of its list" {
+  var store = Objects.new()
+  for key in 0..first_stretch + 200 {
+    count = if key % 500 == 7 { 2 * max_list + 1 } else { key % 3 }
+    add(edit store, key, List.filled(count, Reference.to(key / 2)))
+  }
+
+  store.sort()
+  last = first_stretch + 150
+  expect traced_keys(store, [Reference.between(0, last)]) == List.filled_by(last + 1, key => key)
 }
 
 // Walks every reference in full.
@@ -98,6 +112,6 @@ test "it agrees with a plain trace while the store changes" (seed: u64) {
     expect traced_keys_by(store, roots, edit guesses) == plain_trace(store, roots)
 
     // The guesses stay behind when their objects move, so that some are wrong.
-    store.sweep(Sweep.new(trace(store, [roots], edit guesses).0), () => {})
+    store.sweep(Sweep.new(trace(store, [roots], edit guesses).reached), () => {})
   }
 }
