@@ -4,7 +4,7 @@ pub const word_size = 64
 
 pub type Marks {
   // No bit is set from the size on.
-  pub readonly words: List<u64>,
+  words: List<u64>,
   pub readonly size: Size,
   // Whether each slot is marked, which is all that most proofs need to know.
   pub readonly flags: ProofOnly<List<Bool>>,
@@ -27,6 +27,16 @@ pub fn Marks.has(self, slot: Size) -> Bool {
   claim result == (slot < @size and @flags[slot])
 
   (@words[slot / word_size] & bit_of(slot)) != 0
+}
+
+// Returns the marks of the 64 slots from this one on, which has to start a word.
+pub inline fn Marks.word_from(self, first: Int) -> u64 {
+  proved require 0 <= first and first % word_size == 0
+  claim every slot in first..min(first + word_size, @size) {
+    is_set(result, slot - first) == @flags[slot]
+  }
+
+  @words[first / word_size]
 }
 
 pub fn Marks.add(edit self, slot: Size) {
@@ -120,6 +130,14 @@ pub proof fn lowest_bit(word: u64) {
   claim every bit in 0..word_size {
     is_set(word & (word - 1), bit) == (bit != lowest and is_set(word, bit))
   }
+}
+
+// Returns one of a word's bits, as 0 or 1.
+pub inline fn bit_in(word: u64, bit: Int) -> Int {
+  proved require 0 <= bit < word_size
+  claim result == Int(is_set(word, bit))
+
+  Int((word >> bit) & 1)
 }
 
 inline fn with_bit(word: u64, bit: Size) -> u64 {

@@ -177,7 +177,8 @@ pub fn Collector.collect(edit self) -> ignorable Summary {
   count_before = @count()
   @objects.sort()
   roots = @roots.map((_, references) => references[..])
-  Trace { reached, scanned, .. } = tracer.trace(@objects, roots, edit @guesses)
+  Trace { reached, scanned, .. } =
+    tracer.trace(@objects, roots, edit @guesses, proof_only(@objects.values.map(_ => true)))
   @sweep(Sweep.new(reached))
   Summary { kept: @count(), freed: count_before - @count(), scanned }
 }

@@ -1,12 +1,15 @@
 // The marking half of a collection. It follows references, a batch at a time, until nothing more is
 // reached. A range of keys becomes a span of places, and only its uncovered parts are visited.
 
+part proofs/tracer
+
 import parallel
 import ./coverage { Coverage }
-import ./marks { Marks, word_size }
+import ./keys { Keys }
+import ./marks { Marks, bit_in, word_size }
 import ./order { Order, Span }
-import ./rangegc { Object, Reference }
-import ./scanner { Findings, Guesses, Task, guesses_per_object, scan }
+import ./rangegc { Object, Reference, names }
+import ./scanner { Findings, Guesses, Task, any_has, any_names, guesses_per_object, scan }
 import ./spans { Spans }
 import ./store { Store }
 
@@ -56,7 +59,21 @@ pub type Tracer<K: Key + Ordered + Copy + Owned, V: Owned> {
   // These are counted where the work is done, and not from the marks, so that any repeat shows.
   scanned: Int = 0,
   references: Int = 0,
+  // Some slots that have all that their objects name. The tracer never strays outside them.
+  live: ProofOnly<List<Bool>>,
 }
+  claim @store.order.unsorted.is_empty() and @store.order.is_laid_out(@store.values.size)
+  claim @coverage.size == @store.order.blocks.size * @store.order.block_size
+  claim @reached.size == @store.values.size and is_closed(@store, @live)
+  claim every slot, stored in @store.keys.list {
+    is_covered = @coverage.has(@store.order.place_of(slot))
+    (is_covered or not @spans.hold(stored.key))
+      and (@live[slot] or not (is_covered or @reached.flags[slot] or any_names(@batch, stored.key)))
+  }
+  claim every slot in @queue.items() { @live.get(slot) == true }
+  claim every run in @backlog {
+    every slot in run { @live.get(slot) == true }
+  }
 
 // The slots that the roots reach, how many objects were scanned, and how many references were
 // followed, including the roots'.
@@ -68,79 +85,206 @@ pub fn trace<K: Key + Ordered + Copy + Owned, V: Owned>(
   store: Store<K, Object<K, V>>,
   roots: [[Reference<K>]],
   edit guesses: List<Guesses>,
+  live: ProofOnly<List<Bool>>,
 ) -> Trace {
   require store.order.unsorted.is_empty()
 
-  // Vacant places start out covered, so that spans can join across blocks.
-  block_size = store.order.block_size
-  var coverage = Coverage.new(store.order.size())
-  for number, block in store.order.blocks {
-    coverage.cover(number * block_size + block.slots.size, (number + 1) * block_size)
-  }
+  // It reaches all that the roots and the reached objects name, and no more than any such set has.
+  proved require is_closed(store, live)
+    and every references in roots { has_named(store, live, references) }
+  claim is_closed(store, result.reached.flags)
+  claim every references in roots { has_named(store, result.reached.flags, references) }
+  claim every slot, flag in result.reached.flags { live[slot] or not flag }
 
+  proof store.order.lays_out(store.keys.list)
   size = store.values.size
   guesses.grow_to(size + 1, [0; guesses_per_object])
-  var tracer = Tracer { store, coverage, reached: Marks.new(size), guesses: guesses.take() }
-  for references in roots { tracer.add_to_batch(references, size) }
+  var tracer = Tracer {
+    store,
+    coverage: vacant_places(store.order),
+    reached: Marks.new(size),
+    guesses: guesses.take(),
+    live,
+  }
+
+  spec start = tracer
+  for at, references in roots {
+    invariant tracer.follows(start) and tracer.is_on_track()
+    invariant every root in roots[..at] { tracer.has_promised(root) }
+
+    tracer.add_to_batch(references, size)
+  }
+
   tracer.scan_queue()
   while not tracer.backlog.is_empty() {
+    invariant tracer.follows(start) and tracer.is_on_track() and tracer.is_idle()
+    invariant every root in roots { tracer.has_promised(root) }
+
     tracer.scan_backlog()
     tracer.scan_queue()
   }
 
+  prove every slot in 0..size { tracer.is_promised(slot) == tracer.reached.flags[slot] }
+  prove every slot in 0..size { tracer.is_scanned(slot) == tracer.reached.flags[slot] }
   guesses = take tracer.guesses
   guesses.truncate(size)
   Trace { reached: take tracer.reached, scanned: tracer.scanned, references: tracer.references }
 }
 
+// Vacant places start out covered, so that spans can join across blocks.
+fn vacant_places<K: Key + Ordered + Copy + Owned>(order: Order<K>) -> Coverage {
+  proved require order.has_places()
+  claim result.size == order.blocks.size * order.block_size
+  claim every slot: Int { not result.has(order.place_of(slot)) }
+
+  var coverage = Coverage.new(order.size())
+  for number, block in order.blocks {
+    invariant coverage.size == order.blocks.size * order.block_size
+    invariant every slot: Int { not coverage.has(order.place_of(slot)) }
+
+    proof order.ends_vacant(number)
+    coverage.cover(number * order.block_size + block.slots.size, (number + 1) * order.block_size)
+  }
+
+  coverage
+}
+
 // Goes on until the queue and the batch are both empty.
 fn Tracer.scan_queue(edit self) {
-  objects = @store.values[..]
+  proved require @is_on_track()
+  claim @follows(old self) and @is_on_track() and @is_idle()
+
   while not @queue.is_empty() or not @batch.is_empty() {
-    while @queue.pop_front() is some(slot) {
-      if @queue.get(prefetch_distance) is some(later) { objects.prefetch(later) }
-      @scanned += 1
-      @add_to_batch(objects[slot].references, slot)
+    invariant @follows(old self) and @is_on_track()
+
+    while not @queue.is_empty() {
+      invariant @follows(old self) and @is_on_track()
+
+      @scan_next()
     }
 
     @follow_batch()
   }
 }
 
+inline fn Tracer.scan_next(edit self) {
+  proved require @is_on_track()
+  claim @follows(old self) and @is_on_track()
+
+  slot = @queue.pop_front() else return
+  objects = @store.values[..]
+  if @queue.get(prefetch_distance) is some(later) { objects.prefetch(later) }
+  @scanned += 1
+  prove every other: Int {
+    other == slot or @queue.items().has(other) == (old @queue).items().has(other)
+  }
+
+  @add_to_batch(objects[slot].references, slot)
+}
+
 fn Tracer.scan_backlog(edit self) {
+  proved require @is_on_track()
+  claim @follows(old self) and @is_on_track()
+
   backlog = @backlog.take()
   if backlog.sum(run => run.size) * pass_fraction >= @reached.size {
     @scan_in_slot_order()
     return
   }
 
-  for run in backlog {
-    for slot in run { @reach(slot) }
+  spec start = self
+  for at, run in backlog {
+    invariant @only_finds(start) and @follows(start)
+    invariant every earlier in backlog[..at] {
+      every slot in earlier { @reached.flags[slot] }
+    }
+
+    @reach_all(run)
   }
 }
 
 // Scans every covered object that hasn't been reached, which reads memory nearly in sequence.
 fn Tracer.scan_in_slot_order(edit self) {
-  var waiting = @reached.complement()
-  var start = @coverage.first_uncovered(0)
-  while start < @store.order.size() {
-    (slots, end) = uncovered_run(@store.order, @coverage, Span { start, end: @store.order.size() })
-    for slot in slots { waiting.remove(slot) }
-    start = @coverage.first_uncovered(end)
-  }
+  proved require @has_followed_scanned()
+  claim @follows(old self) and @is_on_track()
 
+  waiting = @covered_but_not_reached()
   @reached.add_all(waiting)
   objects = @store.values[..]
   var tasks = List.filled(min(objects.size, max_batch), Task<K> { references: [], holder: 0 })
   var first = 0, stretch = first_stretch
+  spec start = self
   while first < objects.size {
+    invariant 0 <= first
+      and (first == objects.size or first % word_size == 0)
+      and stretch > 0
+      and stretch % word_size == 0
+    invariant @only_finds(start) and @follows(start)
+    invariant every slot in 0..min(first, objects.size) {
+      not waiting.flags[slot] or @has_promised(objects[slot].references)
+    }
+
     end = min(first + stretch, objects.size)
-    var long_lists = List<Int>()
-    (count, scanned) = gather(objects, waiting, first, end, edit tasks, edit long_lists)
-    @scanned += scanned
-    @follow(tasks[..count])
-    for slot in long_lists { @add_to_batch(objects[slot].references, slot) }
+    @scan_stretch(waiting, first, end, edit tasks)
     (first, stretch) = (end, min(stretch * 2, max_batch))
+  }
+}
+
+fn Tracer.covered_but_not_reached(edit self) -> Marks {
+  claim @coverage.flags == old @coverage.flags and result.size == @reached.size
+  claim every slot, flag in result.flags {
+    flag == (@is_covered(slot) and not @reached.flags[slot])
+  }
+
+  order = @store.order
+  var waiting = @reached.complement()
+  var start = @coverage.first_uncovered(0)
+  while start < order.size() {
+    invariant @coverage.flags == old @coverage.flags and waiting.size == @reached.size
+    invariant every slot, flag in waiting.flags {
+      flag == (not @reached.flags[slot] and (@is_covered(slot) or order.place_of(slot) >= start))
+    }
+
+    (slots, end) = uncovered_run(order, @coverage, Span { start, end: order.size() })
+    spec before = waiting.flags
+    for at, slot in slots {
+      invariant waiting.size == @reached.size
+      invariant every other, flag in waiting.flags {
+        flag == (before[other] and not slots[..at].has(other))
+      }
+
+      waiting.remove(slot)
+    }
+
+    start = @coverage.first_uncovered(end)
+  }
+
+  waiting
+}
+
+// Scans the waiting objects from first up to end. The tasks are only scratch space.
+fn Tracer.scan_stretch(edit self, waiting: Marks, first: Int, end: Int, edit tasks: [Task<K>]) {
+  from self
+  proved require 0 <= first <= end <= waiting.size
+    and first % word_size == 0
+    and waiting.size == @reached.size
+  proved require every slot, flag in waiting.flags { @live[slot] or not flag }
+  claim @only_finds(old self) and @follows(old self)
+  claim every slot in first..end {
+    not waiting.flags[slot] or @has_promised(@store.values[slot].references)
+  }
+
+  objects = @store.values[..]
+  var long_lists = List<Int>()
+  (count, scanned) = gather(objects, waiting, first, end, edit tasks, edit long_lists)
+  @scanned += scanned
+  @follow(tasks[..count])
+  spec start = self
+  for at, slot in long_lists {
+    invariant @only_finds(start) and @follows(start)
+    invariant every earlier in long_lists[..at] { @has_promised(objects[earlier].references) }
+
+    @add_to_batch(objects[slot].references, slot)
   }
 }
 
@@ -156,14 +300,26 @@ fn gather<K: Key + Ordered + Copy + Owned, V: Owned>(
   edit long_lists: List<Int>,
 ) -> (Int, Int) {
   from objects
+  proved require 0 <= first <= end <= waiting.size
+    and first % word_size == 0
+    and waiting.size == objects.size
+  proved require long_lists.is_empty()
+  claim 0 <= result.0 <= tasks.size
+    and are_gathered(objects, waiting.flags, first, end, tasks[..result.0], long_lists)
 
   var count = 0, scanned = 0
   for base in first..end by word_size {
-    var word = waiting.words[base / word_size]
+    invariant 0 <= count <= tasks.size
+      and are_gathered(objects, waiting.flags, first, min(base, end), tasks[..count], long_lists)
+
+    word = waiting.word_from(base)
     for offset, object in objects[base..min(base + word_size, end)] {
-      scanned += Int(word & 1)
-      size = object.references.size * Int(word & 1)
-      word >>= 1
+      invariant 0 <= count <= tasks.size
+        and are_gathered(objects, waiting.flags, first, base + offset, tasks[..count], long_lists)
+
+      is_waiting = bit_in(word, offset)
+      scanned += is_waiting
+      size = object.references.size * is_waiting
       if size > max_list {
         long_lists.push(base + offset)
         continue
@@ -179,17 +335,37 @@ fn gather<K: Key + Ordered + Copy + Owned, V: Owned>(
 
 fn Tracer.add_to_batch(edit self, references: [Reference<K>], holder: Int) {
   from references
+  proved require has_named(@store, @live, references)
+  claim @only_finds(old self) and @follows(old self) and @has_promised(references)
 
-  for piece in references.chunks(max_list) {
-    @batch.push(Task { references: piece, holder })
-    if @batch.size >= @batch_limit {
-      @follow_batch()
-      @batch_limit = min(@batch_limit * 2, max_batch)
-    }
+  for start in 0..references.size by max_list {
+    invariant @only_finds(old self)
+      and @follows(old self)
+      and @has_promised(references[..min(start, references.size)])
+
+    @add_task(Task { references: references[start..].first_items(max_list), holder })
+  }
+}
+
+inline fn Tracer.add_task(edit self, task: Task<K>) {
+  from task
+  proved require has_named(@store, @live, task.references)
+  claim @only_finds(old self) and @follows(old self) and @has_promised(task.references)
+
+  @batch.push(task)
+  prove every key: K {
+    any_names(@batch, key) == (any_names(old @batch, key) or names(task.references, key))
+  }
+
+  if @batch.size >= @batch_limit {
+    @follow_batch()
+    @batch_limit = min(@batch_limit * 2, max_batch)
   }
 }
 
 fn Tracer.follow_batch(edit self) {
+  claim @only_finds(old self) and @follows(old self) and @batch.is_empty()
+
   var batch = @batch.take()
   @follow(batch)
   batch.clear()
@@ -197,6 +373,15 @@ fn Tracer.follow_batch(edit self) {
 }
 
 fn Tracer.follow(edit self, batch: [Task<K>]) {
+  proved require every slot, stored in @store.keys.list {
+    @live[slot] or not any_names(batch, stored.key)
+  }
+
+  claim @only_finds(old self)
+  claim every slot, stored in @store.keys.list {
+    @is_held(slot) or not any_names(batch, stored.key)
+  }
+
   keys = @store.keys
   order = @store.order
   @followed += batch.size
@@ -210,31 +395,125 @@ fn Tracer.follow(edit self, batch: [Task<K>]) {
     return
   }
 
+  all_findings = scan_in_parts(keys, order, @spans, @reached, @guesses, batch)
+  spec start = self
+  for at, findings in all_findings {
+    invariant @only_finds(start)
+    invariant every earlier in all_findings[..at] { @holds_all(earlier) }
+
+    @apply(findings)
+  }
+}
+
+// Shares a batch among the cores.
+inline fn scan_in_parts<K: Key + Ordered + Copy + Owned>(
+  keys: Keys<K>,
+  order: Order<K>,
+  spans: Spans<K>,
+  reached: Marks,
+  guesses: [Guesses],
+  batch: [Task<K>],
+) -> List<Findings> {
+  proved require order.is_valid(keys.list) and order.unsorted.is_empty()
+  claim every findings in result {
+    every slot, stored in keys.list {
+      not findings.has(order, slot) or any_names(batch, stored.key)
+    }
+  }
+
+  claim every slot, stored in keys.list {
+    reached.flags.get(slot) == true
+      or spans.hold(stored.key)
+      or not any_names(batch, stored.key)
+      or any findings in result { findings.has(order, slot) }
+  }
+
   part_size = max(batch.size.ceil_div(parts_per_batch), min_part)
   all_findings = parallel.filled_by(batch.size.ceil_div(part_size), part => {
-    scan(keys, order, @spans, @reached, @guesses, batch.chunk_up_to(part, part_size))
+    scan(keys, order, spans, reached, guesses, part_of(batch, part, part_size))
   })
 
-  for findings in all_findings { @apply(findings) }
+  prove every part, findings in all_findings {
+    findings.is_right(keys.list, order, spans, reached, nth_part(batch, part, part_size))
+  }
+
+  proof parts_name_the_same(batch, part_size, all_findings.size)
+  all_findings
+}
+
+inline fn part_of<K: Key + Ordered + Copy + Owned>(
+  batch: [Task<K>],
+  part: Int,
+  part_size: Size,
+) -> [Task<K>] {
+  from batch
+  claim identical(result, nth_part(batch, part, part_size))
+
+  batch.chunk_up_to(part, part_size)
 }
 
 fn Tracer.apply(edit self, findings: Findings) {
+  proved require every slot in 0..@reached.size {
+    @live[slot] or not findings.has(@store.order, slot)
+  }
+
+  claim @only_finds(old self) and @holds_all(findings)
+
   @references += findings.references
-  for slot in findings.slots { @reach(slot) }
-  for span in findings.spans { @cover(span) }
+  @reach_all(findings.slots)
+  spec start = self
+  for at, span in findings.spans {
+    invariant @only_finds(start)
+    invariant every slot in 0..@reached.size {
+      @is_covered(slot) or not any_has(findings.spans[..at], @store.order.place_of(slot))
+    }
+
+    @cover(span)
+  }
+
   for better in findings.corrections { @guesses[better.holder][better.guess] = better.label }
 }
 
 // Covers the parts of a span that are still uncovered.
 fn Tracer.cover(edit self, span: Span) {
+  proved require every slot in 0..@reached.size {
+    @live[slot] or not span.has(@store.order.place_of(slot))
+  }
+
+  claim @only_finds(old self)
+  claim every slot in 0..@reached.size {
+    @is_covered(slot) or not span.has(@store.order.place_of(slot))
+  }
+
   var start = @coverage.first_uncovered(span.start)
   while start < span.end {
+    invariant @only_finds(old self) and span.start <= start
+    invariant every place in span.start..start { @coverage.has(place) }
+
     (slots, end) = uncovered_run(@store.order, @coverage, Span { start, end: span.end })
-    @coverage.cover(start, end)
-    @has_grown = true
-    for at in 0..slots.size by sample_spacing { @reach(slots[at]) }
-    if slots.size > 1 { @backlog.push(slots) }
+    @cover_run(slots, Span { start, end })
     start = @coverage.first_uncovered(end)
+  }
+}
+
+// Covers some places in one block. A sample of their slots is reached now, and the others later.
+inline fn Tracer.cover_run(edit self, slots: [Int], places: Span) {
+  from slots
+  proved require @store.order.is_run(slots, places.start, places.end)
+  proved require every slot in slots { @live.get(slot) == true }
+  claim @only_finds(old self)
+  claim every place in 0..@coverage.size {
+    @coverage.flags[place] == ((old @coverage).flags[place] or places.has(place))
+  }
+
+  @coverage.cover(places.start, places.end)
+  @has_grown = true
+  if slots.size > 1 { @backlog.push(slots) }
+  spec start = self
+  for at in 0..slots.size by sample_spacing {
+    invariant @only_finds(start) and (at == 0 or slots.is_empty() or @reached.flags[slots[0]])
+
+    @reach(slots[at])
   }
 }
 
@@ -246,13 +525,52 @@ fn uncovered_run<K: Key + Ordered + Copy + Owned>(
   span: Span,
 ) -> ([Int], Int) {
   from order
+  proved require order.has_places()
+  claim span.start <= result.1 <= span.end and order.is_run(result.0, span.start, result.1)
+  claim every place in span.start..result.1 { not coverage.has(place) }
 
   end = coverage.first_covered(span.start, span.end)
   order.first_run(Span { start: span.start, end })
 }
 
+inline fn Tracer.reach_all(edit self, slots: [Int]) {
+  proved require every slot in slots { not (0 <= slot < @reached.size) or @live[slot] }
+  claim @only_finds(old self) and every slot in slots { @reached.flags.get(slot) == true }
+
+  for at, slot in slots {
+    invariant @only_finds(old self)
+      and every earlier in slots[..at] { @reached.flags.get(earlier) == true }
+
+    @reach(slot)
+  }
+}
+
 fn Tracer.reach(edit self, slot: Int) {
+  proved require not (0 <= slot < @reached.size) or @live[slot]
+  claim @only_finds(old self) and @reached.flags.get(slot) == true
+
   if @reached.has(slot) { return }
   @reached.add(slot)
   @queue.push_back(slot)
+}
+
+// Whether these slots include every one that their own objects name.
+pub spec fn is_closed<K: Key + Ordered + Copy + Owned, V: Owned>(
+  store: Store<K, Object<K, V>>,
+  slots: [Bool],
+) -> Bool {
+  slots.size == store.values.size and every holder, object in store.values {
+    not slots[holder] or has_named(store, slots, object.references)
+  }
+}
+
+// Whether these slots include every one whose key the references name.
+pub spec fn has_named<K: Key + Ordered + Copy + Owned, V: Owned>(
+  store: Store<K, Object<K, V>>,
+  slots: [Bool],
+  references: [Reference<K>],
+) -> Bool {
+  every slot, stored in store.keys.list {
+    slots.get(slot) == true or not names(references, stored.key)
+  }
 }

@@ -7,6 +7,10 @@ fn add(edit store: Objects, key: Int, take references: List<Reference<Int>> = []
   store.put(key, Object { value: (), references })
 }
 
+fn trace_from(store: Objects, roots: [Reference<Int>], edit guesses: List<Guesses>) -> Trace {
+  trace(store, [roots], edit guesses, proof_only(store.values.map(_ => true)))
+}
+
 // Returns the keys that the roots reach, in order, and checks that each was scanned once.
 fn traced_keys(store: Objects, roots: [Reference<Int>]) -> List<Int> {
   var guesses = List<Guesses>()
@@ -18,7 +22,7 @@ fn traced_keys_by(
   roots: [Reference<Int>],
   edit guesses: List<Guesses>,
 ) -> List<Int> {
-  Trace { reached, scanned, references } = trace(store, [roots], edit guesses)
+  Trace { reached, scanned, references } = trace_from(store, roots, edit guesses)
   keys = reached.slots().map(slot => Int(store.keys.at(slot)))
   expect scanned == keys.size
   expect references == roots.size + reached.slots().sum(slot => store.values[slot].references.size)
@@ -112,6 +116,6 @@ test "it agrees with a plain trace while the store changes" (seed: u64) {
     expect traced_keys_by(store, roots, edit guesses) == plain_trace(store, roots)
 
     // The guesses stay behind when their objects move, so that some are wrong.
-    store.sweep(Sweep.new(trace(store, [roots], edit guesses).reached), () => {})
+    store.sweep(Sweep.new(trace_from(store, roots, edit guesses).reached), () => {})
   }
 }
