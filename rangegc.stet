@@ -2,10 +2,12 @@
 
 pub module
 
+part proofs/reach
+
 import ./scanner { Guesses }
 import ./store { Store }
 import ./sweep { Sweep }
-import ./tracer { Trace }
+import ./tracer { Trace, has_named, is_closed }
 
 // Names every key from low to high, including both, whether or not an object has that key yet.
 pub type Reference<K: Key + Ordered + Copy + Owned> { pub readonly low: K, pub readonly high: K }
@@ -40,7 +42,10 @@ pub fn Reference.between(take low: K, take high: K) -> Reference<K> fails Revers
 pub fn Reference.contains(self, key: K) -> Bool { @low <= key <= @high }
 
 // Whether one of the references names this key, or a range that contains it.
-pub spec fn names<K: Key + Ordered + Copy + Owned>(references: [Reference<K>], key: K) -> Bool {
+internal spec fn names<K: Key + Ordered + Copy + Owned>(
+  references: [Reference<K>],
+  key: K,
+) -> Bool {
   any reference in references { reference.contains(key) }
 }
 
@@ -168,18 +173,42 @@ pub fn Collector.collect(edit self) -> ignorable Summary {
   claim identical(@roots, old @roots)
   claim result.kept == @count() and result.kept + result.freed == (old self).count()
   claim every key: K { not @has(key) or identical(@get(key), (old self).get(key)) }
-  tested claim every slot in 0..(old self).count() {
-    @has((old @objects).keys.at(slot)) == @is_named((old @objects).keys.at(slot))
+  claim every key: K {
+    @has(key) == ((old self).has(key) and (old self).reaches(key))
+  }
+
+  // Nothing that's needed is freed, and nothing is kept that no root or survivor names.
+  claim every key: K { @has(key) == ((old self).has(key) and @is_named(key)) }
+
+  // Objects that only name each other don't keep each other.
+  claim every group: Set<K> {
+    if (old self).is_cut_off(group) {
+      every key in group { not @has(key) }
+    }
   }
 
   tested claim result.scanned == result.kept
 
+  spec before = self
   count_before = @count()
   @objects.sort()
+  spec live = @objects.keys.list.map(stored => before.reaches(stored.key))
+  proof before.reached_are_closed(@objects, live)
   roots = @roots.map((_, references) => references[..])
-  Trace { reached, scanned, .. } =
-    tracer.trace(@objects, roots, edit @guesses, proof_only(@objects.values.map(_ => true)))
+  Trace { reached, scanned, .. } = tracer.trace(@objects, roots, edit @guesses, proof_only(live))
+  prove every _, references in @roots { has_named(@objects, reached.flags, references) }
+  proof before.closed_have_reached(@objects, reached.flags)
+  prove every slot, flag in reached.flags { flag == live[slot] }
   @sweep(Sweep.new(reached))
+  proof before.survivors_are_named(self)
+  prove every group: Set<K> {
+    if (old self).is_cut_off(group) {
+      every key in group { not (old self).reaches(key) }
+    }
+  } by {
+    before.never_reaches(group)
+  }
+
   Summary { kept: @count(), freed: count_before - @count(), scanned }
 }
 
@@ -210,12 +239,40 @@ fn Collector.sweep(edit self, sweep: Sweep) {
   sweep.apply(edit @guesses)
 }
 
-// Whether a root or a stored object names this key, or a range that contains it.
-spec fn Collector.is_named(self, key: K) -> Bool {
-  (any _, references in @roots {
-    any reference in references { reference.contains(key) }
-  })
-    or any object in @objects.values {
-      any reference in object.references { reference.contains(key) }
+// Whether a chain of references leads from a root to this key, through stored objects.
+pub spec fn Collector.reaches(self, key: K) -> Bool {
+  opaque
+  any length: Length { @reaches_within(key, length.objects) }
+}
+
+// A chain's length, which has no limit.
+spec data Length { objects: Int }
+
+// The same, through at most this many objects.
+spec fn Collector.reaches_within(self, key: K, objects: Int) -> Bool {
+  decreases objects
+
+  @is_rooted(key)
+    or objects > 0 and any slot, holder in @objects.keys.list {
+      names(@objects.values[slot].references, key) and @reaches_within(holder.key, objects - 1)
     }
+}
+
+// Whether a root names this key, or a range that contains it.
+spec fn Collector.is_rooted(self, key: K) -> Bool {
+  any _, references in @roots { names(references, key) }
+}
+
+// Whether a root or a stored object does.
+spec fn Collector.is_named(self, key: K) -> Bool {
+  @is_rooted(key) or any object in @objects.values { names(object.references, key) }
+}
+
+// Whether no root names any of these keys, and nor does any object outside the group.
+spec fn Collector.is_cut_off(self, group: Set<K>) -> Bool {
+  every key in group {
+    not @is_rooted(key) and every slot, holder in @objects.keys.list {
+      group.has(holder.key) or not names(@objects.values[slot].references, key)
+    }
+  }
 }
