@@ -98,6 +98,11 @@ pub type Held<K: Key + Ordered + Copy + Owned, V: Owned> = store.Pairs<K, Object
 pub fn Collector.held_by(self, reference: Reference<K>) -> Held<K, V> {
   from self
 
+  // The iterator's `next` claims to take out the least key that's left, and no other.
+  claim every key: K {
+    identical(result.left_at(key), if reference.contains(key) { @get(key) } else { none })
+  }
+
   @objects.between(reference.low, reference.high)
 }
 

@@ -89,12 +89,29 @@ pub proof fn Order.places_rise(self, keys: [Stored<K>], other: Int) {
       or (place < @place_of(other)) == (stored.key < keys[other].key)
         and (place == @place_of(other)) == (slot == other)
   } by {
-    @lays_out(keys)
-    @places_in_block(@home_of(other))
-    unfold @is_valid(keys)
-    prove is_between(@fences, @home_of(other), keys[other].key)
-    prove @home_of(slot) >= 0 and is_between(@fences, @home_of(slot), stored.key)
-    cases @home_of(slot) < @home_of(other), @home_of(slot) == @home_of(other)
+    @is_in_key_order(keys, slot, other)
+    @is_in_key_order(keys, other, slot)
+  }
+}
+
+proof fn Order.is_in_key_order(self, keys: [Stored<K>], first: Int, second: Int) {
+  require @is_valid(keys), 0 <= first < keys.size, 0 <= second < keys.size
+  claim if 0 <= @place_of(first) <= @place_of(second) {
+    first == second or @place_of(first) < @place_of(second) and keys[first].key < keys[second].key
+  }
+
+  if not (0 <= @place_of(first) <= @place_of(second)) { return }
+  (low, high) = (@home_of(first), @home_of(second))
+  @lays_out(keys)
+  @places_in_block(high)
+  unfold @is_valid(keys)
+  prove 0 <= low <= high
+  if low < high {
+    prove keys[first].key < @fences[low]
+    prove @fences[low] <= @fences[high - 1]
+    prove @fences[high - 1] <= keys[second].key
+  } else {
+    prove are_ascending(keys, @blocks[high].slots)
   }
 }
 
