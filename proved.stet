@@ -44,3 +44,40 @@ pub fn read_all<K: Key + Ordered + Copy + Owned, V: Copy + Owned>(
 
   pairs
 }
+
+// An entry that's put in a live range is protected, with no change to the range or to its holder.
+pub fn put_late_and_collect<K: Key + Ordered + Copy + Owned, V: Owned>(
+  edit collector: Collector<K, V>,
+  holder: K,
+  key: K,
+  take value: V,
+) {
+  spec is_in_live_range = (old collector).reaches(holder)
+    and (old collector).get(holder) is some(object)
+    and any reference in object.references { reference.contains(key) }
+  claim if is_in_live_range and not (old collector).has(key) {
+    collector.get(key) is some(entry)
+      and identical(entry.value, old value)
+      and identical(collector.get(holder), (old collector).get(holder))
+  }
+
+  proof collector.reaches_through(holder, key)
+  _ = collector.put(key, value)
+  collector.collect()
+}
+
+// The same, when the range is a root's.
+pub fn put_under_root_and_collect<K: Key + Ordered + Copy + Owned, V: Owned>(
+  edit collector: Collector<K, V>,
+  range: Reference<K>,
+  key: K,
+  take value: V,
+) {
+  claim if range.contains(key) {
+    collector.get(key) is some(entry) and identical(entry.value, old value)
+  }
+
+  _ = collector.add_root([range])
+  _ = collector.put(key, value)
+  collector.collect()
+}

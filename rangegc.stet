@@ -123,9 +123,18 @@ pub fn Collector.put(
 
   claim identical(@roots, old @roots)
 
+  // A new object never cuts a chain of references.
+  claim if result is none {
+    every other: K { @reaches(other) or not (old self).reaches(other) }
+  }
+
+  spec before = self
+
   // Even a list that's written out can have spare room, which would spread out each scan.
   references.shrink_to_fit()
-  @objects.put(key, Object { value, references })
+  replaced = @objects.put(key, Object { value, references })
+  proof if replaced is none { before.keeps_reaching(self) }
+  replaced
 }
 
 // Removes an object and returns it, even if a reference holds it. Such a reference still names the
@@ -248,6 +257,15 @@ fn Collector.sweep(edit self, sweep: Sweep) {
 pub spec fn Collector.reaches(self, key: K) -> Bool {
   opaque
   any length: Length { @reaches_within(key, length.objects) }
+}
+
+// A key is reached if a reached object names it, whether or not it has an object of its own yet.
+pub proof fn Collector.reaches_through(self, holder: K, key: K) {
+  claim if @reaches(holder) and @get(holder) is some(object) and names(object.references, key) {
+    @reaches(key)
+  }
+
+  @reaches_by_a_step(key)
 }
 
 // A chain's length, which has no limit.

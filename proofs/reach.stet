@@ -95,6 +95,39 @@ proof fn Collector.closed_have_chains(
   if objects > 0 { @closed_have_chains(store, slots, objects - 1) }
 }
 
+// Whether the other has the same roots and objects, and perhaps some more objects.
+spec fn Collector.is_part_of(self, other: Collector<K, V>) -> Bool {
+  identical(other.roots, @roots)
+    and @objects.keys.size <= other.objects.keys.size
+    and every slot, stored in @objects.keys.list {
+      other.objects.keys.list[slot].key == stored.key
+        and identical(other.objects.values[slot], @objects.values[slot])
+    }
+}
+
+proof fn Collector.keeps_reaching(self, after: Collector<K, V>) {
+  require @is_part_of(after)
+  claim every key: K { after.reaches(key) or not @reaches(key) } by {
+    prove every length: Length {
+      if @reaches_within(key, length.objects) { after.reaches(key) }
+    } by {
+      @keeps_chains(after, length.objects)
+      after.has_chain(key, length.objects)
+    }
+  }
+}
+
+proof fn Collector.keeps_chains(self, after: Collector<K, V>, objects: Int) {
+  require @is_part_of(after)
+  claim every key: K {
+    after.reaches_within(key, objects) or not @reaches_within(key, objects)
+  }
+
+  decreases objects
+
+  if objects > 0 { @keeps_chains(after, objects - 1) }
+}
+
 // Once the rest are gone, the keys that were reached are those that are still named.
 proof fn Collector.survivors_are_named(self, after: Collector<K, V>) {
   require identical(after.roots, @roots)
