@@ -65,6 +65,7 @@ pub fn Marks.add_all(edit self, other: Marks) {
 }
 
 pub fn Marks.complement(self) -> Marks {
+  claim result.flags.count(flag => flag) == @size - @flags.count(flag => flag)
   claim result.size == @size and every slot in 0..@size { result.flags[slot] != @flags[slot] }
 
   var words = @words.map(word => ~word)
@@ -74,25 +75,33 @@ pub fn Marks.complement(self) -> Marks {
 
 // Returns the marked slots in ascending order.
 pub fn Marks.slots(self) -> List<Int> {
+  claim result.size == @flags.count(flag => flag)
   claim are_marked_up_to(result, @flags, @size)
 
   var slots = List<Int>()
   for at, word in @words {
+    invariant slots.size == marked_in(@flags, 0, at * word_size)
     invariant are_marked_up_to(slots, @flags, at * word_size)
 
     var rest = word
     spec var next = 0
     while rest != 0 {
+      invariant slots.size == marked_in(@flags, 0, at * word_size + next)
       invariant 0 <= next <= word_size and are_marked_up_to(slots, @flags, at * word_size + next)
       invariant every bit in 0..word_size {
         is_set(rest, bit) == (bit >= next and is_set(word, bit))
       }
 
       proof lowest_bit(rest)
+      spec found = at * word_size + rest.trailing_zeros()
+      proof counts_a_gap(@flags, at * word_size + next, found)
+      prove marked_in(@flags, 0, found + 1) == marked_in(@flags, 0, found) + 1
       slots.push(at * word_size + rest.trailing_zeros())
       spec next = rest.trailing_zeros() + 1
       rest &= rest - 1
     }
+
+    proof counts_a_gap(@flags, at * word_size + next, at * word_size + word_size)
   }
 
   slots
@@ -105,6 +114,20 @@ pub spec fn are_marked_up_to(slots: [Int], flags: [Bool], end: Int) -> Bool {
     and every j in 0..slots.size {
       every i in 0..j { slots[j] - slots[i] >= j - i }
     }
+}
+
+// How many of the slots from first up to end are marked.
+pub spec fn marked_in(flags: [Bool], first: Int, end: Int) -> Int {
+  if 0 <= first <= min(end, flags.size) {
+    flags[first..min(end, flags.size)].count(flag => flag)
+  } else {
+    0
+  }
+}
+
+proof fn counts_a_gap(flags: [Bool], first: Int, end: Int) {
+  require 0 <= first <= end, every slot in first..min(end, flags.size) { not flags[slot] }
+  claim marked_in(flags, 0, end) == marked_in(flags, 0, first)
 }
 
 spec fn are_bits_of(flags: [Bool], words: [u64]) -> Bool {

@@ -201,7 +201,7 @@ pub fn Collector.collect(edit self) -> ignorable Summary {
     }
   }
 
-  tested claim result.scanned == result.kept
+  claim result.scanned == result.kept
 
   spec before = self
   count_before = @count()

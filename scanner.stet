@@ -48,6 +48,7 @@ pub fn scan<K: Key + Ordered + Copy + Owned>(
   batch: [Task<K>],
 ) -> Findings {
   proved require order.is_valid(keys.list) and order.unsorted.is_empty()
+  claim result.references == references_in(batch)
   claim result.is_right(keys.list, order, spans, reached, batch)
 
   var findings = Findings {}
@@ -55,6 +56,7 @@ pub fn scan<K: Key + Ordered + Copy + Owned>(
   var searches = List<Search<K>>()
   spec var ranges = List<Reference<K>>()
   for at, miss in misses {
+    invariant findings.references == references_in(batch)
     invariant searches.size == 2 * ranges.size and findings.spans.is_empty()
     invariant every search in searches { search.is_new() and order.is_home_of(search) }
     invariant every number, range in ranges {
@@ -97,6 +99,7 @@ inline fn find_misses<K: Key + Ordered + Copy + Owned>(
   edit references: Int,
 ) -> List<Miss<K>> {
   from batch
+  claim references == old references + references_in(batch)
   claim every key: K {
     if has_missed(result, key) {
       any_names(batch, key)
@@ -107,6 +110,7 @@ inline fn find_misses<K: Key + Ordered + Copy + Owned>(
 
   var misses = List<Miss<K>>()
   for start in 0..batch.size by group_size {
+    invariant references == old references + references_in(batch[..min(start, batch.size)])
     invariant every key: K {
       if has_missed(misses, key) {
         any_names(batch, key)
@@ -118,6 +122,7 @@ inline fn find_misses<K: Key + Ordered + Copy + Owned>(
     group = batch[start..].first_items(group_size)
     for task in group { singles += fetch_bounds(task.references) }
     for at, task in group {
+      invariant references == old references + references_in(batch[..start + at])
       invariant every key: K {
         if has_missed(misses, key) {
           any_names(batch, key)
@@ -210,6 +215,10 @@ inline fn find_spans<K: Key + Ordered + Copy + Owned>(
 // short enough that the waits of several calls overlap.
 inline fn fetch_bounds<K: Key + Ordered + Copy + Owned>(references: [Reference<K>]) -> Int {
   references.count(reference => reference.low == reference.high)
+}
+
+pub spec fn references_in<K: Key + Ordered + Copy + Owned>(tasks: [Task<K>]) -> Int {
+  tasks.sum(task => task.references.size)
 }
 
 pub spec fn any_names<K: Key + Ordered + Copy + Owned>(tasks: [Task<K>], key: K) -> Bool {

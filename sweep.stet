@@ -23,6 +23,7 @@ pub type Sweep {
   claim is_planned(@kept.flags, @origins, @removals, @moved_to)
 
 pub fn Sweep.new(take kept: Marks) -> Sweep {
+  claim result.size == (old kept).flags.count(flag => flag)
   claim result.kept.flags == old kept.flags
 
   freed = kept.complement().slots()

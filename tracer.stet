@@ -6,10 +6,12 @@ part proofs/tracer
 import parallel
 import ./coverage { Coverage }
 import ./keys { Keys }
-import ./marks { Marks, bit_in, word_size }
+import ./marks { Marks, bit_in, marked_in, word_size }
 import ./order { Order, Span }
 import ./rangegc { Object, Reference, names }
-import ./scanner { Findings, Guesses, Task, any_has, any_names, guesses_per_object, scan }
+import ./scanner {
+  Findings, Guesses, Task, any_has, any_names, references_in, guesses_per_object, scan,
+}
 import ./spans { Spans }
 import ./store { Store }
 
@@ -96,6 +98,13 @@ pub fn trace<K: Key + Ordered + Copy + Owned, V: Owned>(
   claim every references in roots { has_named(store, result.reached.flags, references) }
   claim every slot, flag in result.reached.flags { live[slot] or not flag }
 
+  // It scans as many objects as it reaches, and follows as many references as those and the roots
+  // have, so nothing is done twice.
+  claim result.scanned == result.reached.flags.count(flag => flag)
+  claim result.references
+    == roots.sum(references => references.size)
+      + references_of(store.values, result.reached.flags, store.values.size)
+
   proof store.order.lays_out(store.keys.list)
   size = store.values.size
   guesses.grow_to(size + 1, [0; guesses_per_object])
@@ -108,7 +117,9 @@ pub fn trace<K: Key + Ordered + Copy + Owned, V: Owned>(
   }
 
   spec start = tracer
+  proof none_have_no_references(store.values, tracer.reached.flags, size)
   for at, references in roots {
+    invariant tracer.has_done(start, 0, roots[..at].sum(each => each.size))
     invariant tracer.follows(start) and tracer.is_on_track()
     invariant every root in roots[..at] { tracer.has_promised(root) }
 
@@ -117,6 +128,7 @@ pub fn trace<K: Key + Ordered + Copy + Owned, V: Owned>(
 
   tracer.scan_queue()
   while not tracer.backlog.is_empty() {
+    invariant tracer.has_done(start, 0, roots.sum(each => each.size))
     invariant tracer.follows(start) and tracer.is_on_track() and tracer.is_idle()
     invariant every root in roots { tracer.has_promised(root) }
 
@@ -152,12 +164,15 @@ fn vacant_places<K: Key + Ordered + Copy + Owned>(order: Order<K>) -> Coverage {
 // Goes on until the queue and the batch are both empty.
 fn Tracer.scan_queue(edit self) {
   proved require @is_on_track()
+  claim @has_done(old self, 0, 0)
   claim @follows(old self) and @is_on_track() and @is_idle()
 
   while not @queue.is_empty() or not @batch.is_empty() {
+    invariant @has_done(old self, 0, 0)
     invariant @follows(old self) and @is_on_track()
 
     while not @queue.is_empty() {
+      invariant @has_done(old self, 0, 0)
       invariant @follows(old self) and @is_on_track()
 
       @scan_next()
@@ -169,6 +184,7 @@ fn Tracer.scan_queue(edit self) {
 
 inline fn Tracer.scan_next(edit self) {
   proved require @is_on_track()
+  claim @has_done(old self, 0, 0)
   claim @follows(old self) and @is_on_track()
 
   slot = @queue.pop_front() else return
@@ -184,6 +200,7 @@ inline fn Tracer.scan_next(edit self) {
 
 fn Tracer.scan_backlog(edit self) {
   proved require @is_on_track()
+  claim @has_done(old self, 0, 0)
   claim @follows(old self) and @is_on_track()
 
   backlog = @backlog.take()
@@ -194,6 +211,7 @@ fn Tracer.scan_backlog(edit self) {
 
   spec start = self
   for at, run in backlog {
+    invariant @has_done(old self, 0, 0)
     invariant @only_finds(start) and @follows(start)
     invariant every earlier in backlog[..at] {
       every slot in earlier { @reached.flags[slot] }
@@ -206,15 +224,28 @@ fn Tracer.scan_backlog(edit self) {
 // Scans every covered object that hasn't been reached, which reads memory nearly in sequence.
 fn Tracer.scan_in_slot_order(edit self) {
   proved require @has_followed_scanned()
+  claim @has_done(old self, 0, 0)
   claim @follows(old self) and @is_on_track()
 
   waiting = @covered_but_not_reached()
   @reached.add_all(waiting)
+  proof totals_add_up(
+    @store.values,
+    (old @reached).flags,
+    waiting.flags,
+    @reached.flags,
+    @reached.size,
+  )
   objects = @store.values[..]
   var tasks = List.filled(min(objects.size, max_batch), Task<K> { references: [], holder: 0 })
   var first = 0, stretch = first_stretch
   spec start = self
   while first < objects.size {
+    invariant @has_done(
+      start,
+      marked_in(waiting.flags, 0, first),
+      references_of(objects, waiting.flags, first),
+    )
     invariant 0 <= first
       and (first == objects.size or first % word_size == 0)
       and stretch > 0
@@ -269,6 +300,12 @@ fn Tracer.scan_stretch(edit self, waiting: Marks, first: Int, end: Int, edit tas
     and first % word_size == 0
     and waiting.size == @reached.size
   proved require every slot, flag in waiting.flags { @live[slot] or not flag }
+  claim @has_done(
+    old self,
+    marked_in(waiting.flags, first, end),
+    references_of(@store.values, waiting.flags, end)
+      - references_of(@store.values, waiting.flags, first),
+  )
   claim @only_finds(old self) and @follows(old self)
   claim every slot in first..end {
     not waiting.flags[slot] or @has_promised(@store.values[slot].references)
@@ -281,6 +318,7 @@ fn Tracer.scan_stretch(edit self, waiting: Marks, first: Int, end: Int, edit tas
   @follow(tasks[..count])
   spec start = self
   for at, slot in long_lists {
+    invariant @has_done(start, 0, references_at(objects, long_lists[..at]))
     invariant @only_finds(start) and @follows(start)
     invariant every earlier in long_lists[..at] { @has_promised(objects[earlier].references) }
 
@@ -305,15 +343,37 @@ fn gather<K: Key + Ordered + Copy + Owned, V: Owned>(
     and waiting.size == objects.size
   proved require long_lists.is_empty()
   claim 0 <= result.0 <= tasks.size
+    and are_counted(objects, waiting.flags, first, end, tasks[..result.0], long_lists, result.1)
+  claim 0 <= result.0 <= tasks.size
     and are_gathered(objects, waiting.flags, first, end, tasks[..result.0], long_lists)
 
   var count = 0, scanned = 0
   for base in first..end by word_size {
     invariant 0 <= count <= tasks.size
+      and are_counted(
+        objects,
+        waiting.flags,
+        first,
+        min(base, end),
+        tasks[..count],
+        long_lists,
+        scanned,
+      )
+    invariant 0 <= count <= tasks.size
       and are_gathered(objects, waiting.flags, first, min(base, end), tasks[..count], long_lists)
 
     word = waiting.word_from(base)
     for offset, object in objects[base..min(base + word_size, end)] {
+      invariant 0 <= count <= tasks.size
+        and are_counted(
+          objects,
+          waiting.flags,
+          first,
+          base + offset,
+          tasks[..count],
+          long_lists,
+          scanned,
+        )
       invariant 0 <= count <= tasks.size
         and are_gathered(objects, waiting.flags, first, base + offset, tasks[..count], long_lists)
 
@@ -336,9 +396,11 @@ fn gather<K: Key + Ordered + Copy + Owned, V: Owned>(
 fn Tracer.add_to_batch(edit self, references: [Reference<K>], holder: Int) {
   from references
   proved require has_named(@store, @live, references)
+  claim @has_done(old self, 0, references.size)
   claim @only_finds(old self) and @follows(old self) and @has_promised(references)
 
   for start in 0..references.size by max_list {
+    invariant @has_done(old self, 0, min(start, references.size))
     invariant @only_finds(old self)
       and @follows(old self)
       and @has_promised(references[..min(start, references.size)])
@@ -350,6 +412,7 @@ fn Tracer.add_to_batch(edit self, references: [Reference<K>], holder: Int) {
 inline fn Tracer.add_task(edit self, task: Task<K>) {
   from task
   proved require has_named(@store, @live, task.references)
+  claim @has_done(old self, 0, task.references.size)
   claim @only_finds(old self) and @follows(old self) and @has_promised(task.references)
 
   @batch.push(task)
@@ -364,6 +427,7 @@ inline fn Tracer.add_task(edit self, task: Task<K>) {
 }
 
 fn Tracer.follow_batch(edit self) {
+  claim @has_done(old self, 0, 0)
   claim @only_finds(old self) and @follows(old self) and @batch.is_empty()
 
   var batch = @batch.take()
@@ -377,6 +441,7 @@ fn Tracer.follow(edit self, batch: [Task<K>]) {
     @live[slot] or not any_names(batch, stored.key)
   }
 
+  claim @has_done(old self, 0, references_in(batch))
   claim @only_finds(old self)
   claim every slot, stored in @store.keys.list {
     @is_held(slot) or not any_names(batch, stored.key)
@@ -398,6 +463,7 @@ fn Tracer.follow(edit self, batch: [Task<K>]) {
   all_findings = scan_in_parts(keys, order, @spans, @reached, @guesses, batch)
   spec start = self
   for at, findings in all_findings {
+    invariant @has_done(start, 0, all_findings[..at].sum(each => each.references))
     invariant @only_finds(start)
     invariant every earlier in all_findings[..at] { @holds_all(earlier) }
 
@@ -415,6 +481,7 @@ inline fn scan_in_parts<K: Key + Ordered + Copy + Owned>(
   batch: [Task<K>],
 ) -> List<Findings> {
   proved require order.is_valid(keys.list) and order.unsorted.is_empty()
+  claim result.sum(findings => findings.references) == references_in(batch)
   claim every findings in result {
     every slot, stored in keys.list {
       not findings.has(order, slot) or any_names(batch, stored.key)
@@ -437,6 +504,7 @@ inline fn scan_in_parts<K: Key + Ordered + Copy + Owned>(
     findings.is_right(keys.list, order, spans, reached, nth_part(batch, part, part_size))
   }
 
+  proof parts_have_the_same(batch, part_size, all_findings)
   proof parts_name_the_same(batch, part_size, all_findings.size)
   all_findings
 }
@@ -457,12 +525,14 @@ fn Tracer.apply(edit self, findings: Findings) {
     @live[slot] or not findings.has(@store.order, slot)
   }
 
+  claim @has_done(old self, 0, findings.references)
   claim @only_finds(old self) and @holds_all(findings)
 
   @references += findings.references
   @reach_all(findings.slots)
   spec start = self
   for at, span in findings.spans {
+    invariant @has_done(start, 0, 0)
     invariant @only_finds(start)
     invariant every slot in 0..@reached.size {
       @is_covered(slot) or not any_has(findings.spans[..at], @store.order.place_of(slot))
@@ -480,6 +550,7 @@ fn Tracer.cover(edit self, span: Span) {
     @live[slot] or not span.has(@store.order.place_of(slot))
   }
 
+  claim @has_done(old self, 0, 0)
   claim @only_finds(old self)
   claim every slot in 0..@reached.size {
     @is_covered(slot) or not span.has(@store.order.place_of(slot))
@@ -487,6 +558,7 @@ fn Tracer.cover(edit self, span: Span) {
 
   var start = @coverage.first_uncovered(span.start)
   while start < span.end {
+    invariant @has_done(old self, 0, 0)
     invariant @only_finds(old self) and span.start <= start
     invariant every place in span.start..start { @coverage.has(place) }
 
@@ -501,6 +573,7 @@ inline fn Tracer.cover_run(edit self, slots: [Int], places: Span) {
   from slots
   proved require @store.order.is_run(slots, places.start, places.end)
   proved require every slot in slots { @live.get(slot) == true }
+  claim @has_done(old self, 0, 0)
   claim @only_finds(old self)
   claim every place in 0..@coverage.size {
     @coverage.flags[place] == ((old @coverage).flags[place] or places.has(place))
@@ -511,6 +584,7 @@ inline fn Tracer.cover_run(edit self, slots: [Int], places: Span) {
   if slots.size > 1 { @backlog.push(slots) }
   spec start = self
   for at in 0..slots.size by sample_spacing {
+    invariant @has_done(old self, 0, 0)
     invariant @only_finds(start) and (at == 0 or slots.is_empty() or @reached.flags[slots[0]])
 
     @reach(slots[at])
@@ -535,9 +609,11 @@ fn uncovered_run<K: Key + Ordered + Copy + Owned>(
 
 inline fn Tracer.reach_all(edit self, slots: [Int]) {
   proved require every slot in slots { not (0 <= slot < @reached.size) or @live[slot] }
+  claim @has_done(old self, 0, 0)
   claim @only_finds(old self) and every slot in slots { @reached.flags.get(slot) == true }
 
   for at, slot in slots {
+    invariant @has_done(old self, 0, 0)
     invariant @only_finds(old self)
       and every earlier in slots[..at] { @reached.flags.get(earlier) == true }
 
@@ -547,11 +623,13 @@ inline fn Tracer.reach_all(edit self, slots: [Int]) {
 
 fn Tracer.reach(edit self, slot: Int) {
   proved require not (0 <= slot < @reached.size) or @live[slot]
+  claim @has_done(old self, 0, 0)
   claim @only_finds(old self) and @reached.flags.get(slot) == true
 
   if @reached.has(slot) { return }
   @reached.add(slot)
   @queue.push_back(slot)
+  proof one_more_adds_its_own(@store.values, (old @reached).flags, slot, @reached.size)
 }
 
 // Whether these slots include every one that their own objects name.
@@ -573,4 +651,22 @@ pub spec fn has_named<K: Key + Ordered + Copy + Owned, V: Owned>(
   every slot, stored in store.keys.list {
     slots.get(slot) == true or not names(references, stored.key)
   }
+}
+
+// How many references the marked objects before this end have.
+pub spec fn references_of<K: Key + Ordered + Copy + Owned, V: Owned>(
+  objects: [Object<K, V>],
+  marked: [Bool],
+  end: Int,
+) -> Int {
+  decreases end
+
+  if end <= 0 { return 0 }
+  own = if marked.get(end - 1) == true and objects.get(end - 1) is some(object) {
+    object.references.size
+  } else {
+    0
+  }
+
+  references_of(objects, marked, end - 1) + own
 }

@@ -118,3 +118,103 @@ proof fn parts_name_the_same<K: Key + Ordered + Copy + Owned>(
     unfold nth_part(batch, parts - 1, part_size)
   }
 }
+
+// Whether it has scanned this many objects and followed this many references since then, beyond
+// those that it owes for the slots that it has reached since. Work that's waiting counts as done.
+spec fn Tracer.has_done(self, before: Tracer<K, V>, objects: Int, references: Int) -> Bool {
+  @objects_owed() == before.objects_owed() - objects
+    and @references_owed() == before.references_owed() - references
+}
+
+spec fn Tracer.objects_owed(self) -> Int {
+  @reached.flags.count(flag => flag) - @scanned - @queue.items().size
+}
+
+spec fn Tracer.references_owed(self) -> Int {
+  references_of(@store.values, @reached.flags, @reached.size)
+    - @references
+    - references_in(@batch)
+    - references_at(@store.values, @queue.items())
+}
+
+// How many references the objects in these slots have.
+spec fn references_at<K: Key + Ordered + Copy + Owned, V: Owned>(
+  objects: [Object<K, V>],
+  slots: [Int],
+) -> Int {
+  slots.sum(slot => if objects.get(slot) is some(object) { object.references.size } else { 0 })
+}
+
+// Whether a gather has taken each waiting object from first up to end once.
+spec fn are_counted<K: Key + Ordered + Copy + Owned, V: Owned>(
+  objects: [Object<K, V>],
+  waiting: [Bool],
+  first: Int,
+  end: Int,
+  tasks: [Task<K>],
+  long_lists: [Int],
+  scanned: Int,
+) -> Bool {
+  scanned == marked_in(waiting, first, end)
+    and references_in(tasks) + references_at(objects, long_lists)
+      == references_of(objects, waiting, end) - references_of(objects, waiting, first)
+}
+
+proof fn none_have_no_references<K: Key + Ordered + Copy + Owned, V: Owned>(
+  objects: [Object<K, V>],
+  marked: [Bool],
+  end: Int,
+) {
+  require every flag in marked { not flag }
+  claim references_of(objects, marked, end) == 0
+}
+
+proof fn one_more_adds_its_own<K: Key + Ordered + Copy + Owned, V: Owned>(
+  objects: [Object<K, V>],
+  marked: [Bool],
+  slot: Int,
+  end: Int,
+) {
+  require 0 <= slot < min(marked.size, objects.size), not marked[slot]
+  claim references_of(objects, marked.with_item_at(slot, true), end)
+    == references_of(objects, marked, end)
+      + if slot < end { objects[slot].references.size } else { 0 }
+}
+
+// Two sets with no slot in common have as many slots and references as their union.
+proof fn totals_add_up<K: Key + Ordered + Copy + Owned, V: Owned>(
+  objects: [Object<K, V>],
+  first: [Bool],
+  second: [Bool],
+  both: [Bool],
+  end: Int,
+) {
+  require first.size == both.size, second.size == both.size, 0 <= end <= both.size
+  require every slot, flag in both { Int(flag) == Int(first[slot]) + Int(second[slot]) }
+  claim marked_in(both, 0, end) == marked_in(first, 0, end) + marked_in(second, 0, end)
+  claim references_of(objects, both, end)
+    == references_of(objects, first, end) + references_of(objects, second, end)
+  decreases end
+
+  if end > 0 { totals_add_up(objects, first, second, both, end - 1) }
+}
+
+proof fn parts_have_the_same<K: Key + Ordered + Copy + Owned>(
+  batch: [Task<K>],
+  part_size: Int,
+  parts: [Findings],
+) {
+  require part_size > 0,
+    every part, findings in parts {
+      findings.references == references_in(nth_part(batch, part, part_size))
+    }
+
+  claim parts.sum(findings => findings.references)
+    == references_in(batch[..min(parts.size * part_size, batch.size)])
+  decreases parts.size
+
+  if parts.size > 0 {
+    parts_have_the_same(batch, part_size, parts[..parts.size - 1])
+    unfold nth_part(batch, parts.size - 1, part_size)
+  }
+}
