@@ -73,7 +73,7 @@ pub type Collector<K: Key + Ordered + Copy + Owned, V: Owned> {
 
 pub fn Collector.new() -> Collector<K, V> {
   claim every key: K { not result.has(key) }
-  claim result.roots.is_empty()
+  claim result.count() == 0 and result.roots.is_empty()
 
   Collector { objects: Store.new(), roots: Map(), next_root_id: 0, guesses: [] }
 }
@@ -121,6 +121,7 @@ pub fn Collector.put(
     other == old key or identical(@get(other), (old self).get(other))
   }
 
+  claim @count() == (old self).count() + Int(result is none)
   claim identical(@roots, old @roots)
 
   // A new object never cuts a chain of references.
@@ -145,6 +146,7 @@ pub fn Collector.remove(edit self, key: K) -> ignorable Object<K, V>? {
     other == key or identical(@get(other), (old self).get(other))
   }
 
+  claim @count() == (old self).count() - Int(result is not none)
   claim identical(@roots, old @roots)
 
   @objects.remove(key)
