@@ -11,7 +11,7 @@ data Arrival { block: Int, offset: Int, slot: Int }
 fn Arrival.rank(self) -> Int { @block * default_block_size + @offset }
 
 // Inserts those of the slots whose homes are among these blocks.
-pub fn insert_all<K: Key + Ordered + Copy + Owned>(
+internal fn insert_all<K: Key + Ordered + Copy + Owned>(
   keys: Keys<K>,
   edit blocks: [Block],
   first_block: Int,

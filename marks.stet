@@ -30,7 +30,7 @@ pub fn Marks.has(self, slot: Size) -> Bool {
 }
 
 // Returns the marks of the 64 slots from this one on, which has to start a word.
-pub inline fn Marks.word_from(self, first: Int) -> u64 {
+internal inline fn Marks.word_from(self, first: Int) -> u64 {
   proved require 0 <= first and first % word_size == 0
   claim every slot in first..min(first + word_size, @size) {
     is_set(result, slot - first) == @flags[slot]
@@ -156,7 +156,7 @@ pub proof fn lowest_bit(word: u64) {
 }
 
 // Returns one of a word's bits, as 0 or 1.
-pub inline fn bit_in(word: u64, bit: Int) -> Int {
+internal inline fn bit_in(word: u64, bit: Int) -> Int {
   proved require 0 <= bit < word_size
   claim result == Int(is_set(word, bit))
 

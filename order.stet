@@ -59,7 +59,7 @@ pub fn Order.block_of(self, key: K) -> Int {
 }
 
 // Adds a slot, whose key has to be in the keys already.
-pub fn Order.add(edit self, keys: Keys<K>, slot: Int) {
+internal fn Order.add(edit self, keys: Keys<K>, slot: Int) {
   proved require @has_all_but(keys.list, slot) and @has_room() and 0 <= slot
   claim @is_valid(keys.list)
 
@@ -109,7 +109,7 @@ inline fn insert_in_order<K: Key + Ordered + Copy + Owned>(
 }
 
 // Moves each unsorted slot to its place in a block.
-pub fn Order.sort(edit self, keys: Keys<K>) {
+internal fn Order.sort(edit self, keys: Keys<K>) {
   proved require @has_all_but(keys.list, -1) and are_sized(@blocks, @block_size)
   claim @is_valid(keys.list) and @unsorted.is_empty()
 
@@ -246,7 +246,7 @@ pub fn Order.search(self, key: read K) -> Search<K> {
 }
 
 // Returns the places of the keys from low to high, including both, given searches that have ended.
-pub fn Order.span_between(
+internal fn Order.span_between(
   self,
   low: Search<K>,
   high: Search<K>,
@@ -267,7 +267,7 @@ pub fn Order.span_between(
   }
 }
 
-pub fn Order.span_of(self, keys: Keys<K>, low: K, high: K) -> Span {
+internal fn Order.span_of(self, keys: Keys<K>, low: K, high: K) -> Span {
   proved require @is_valid(keys.list)
   claim @is_span_of(keys.list, result, low, high)
 
@@ -277,7 +277,7 @@ pub fn Order.span_of(self, keys: Keys<K>, low: K, high: K) -> Span {
 }
 
 // Returns the slots in the part of a span that's in its first block, and where that part ends.
-pub fn Order.first_run(self, span: Span) -> ([Int], Int) {
+internal fn Order.first_run(self, span: Span) -> ([Int], Int) {
   proved require @has_places() and 0 <= span.start <= span.end
   claim span.start <= result.1 <= span.end and @is_run(result.0, span.start, result.1)
 
@@ -289,7 +289,7 @@ pub fn Order.first_run(self, span: Span) -> ([Int], Int) {
 }
 
 // Removes a slot, and gives the last slot its number. Call it before the keys do the same.
-pub fn Order.swap_remove(edit self, keys: Keys<K>, slot: Int) {
+internal fn Order.swap_remove(edit self, keys: Keys<K>, slot: Int) {
   proved require @is_valid(keys.list) and 0 <= slot < keys.size
   claim @is_valid(swap_removed(keys.list, slot))
 
@@ -345,7 +345,7 @@ fn Order.locate(self, keys: Keys<K>, slot: Int) -> (Int, Int) {
 
 // Gives each slot the number that the function returns, or drops it for a negative one. No slot may
 // be unsorted. The proof needs the keys from before and after.
-pub fn Order.renumber(
+internal fn Order.renumber(
   edit self,
   new_slot: pure fn(Int) -> Int,
   renumbering: ProofOnly<Renumbering<K>>,

@@ -39,7 +39,7 @@ pub data Findings {
 
 data Miss<K: Key + Ordered + Copy + Owned> { reference: read Reference<K>, holder: Int, guess: u8 }
 
-pub fn scan<K: Key + Ordered + Copy + Owned>(
+internal fn scan<K: Key + Ordered + Copy + Owned>(
   keys: Keys<K>,
   order: Order<K>,
   spans: Spans<K>,

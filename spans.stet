@@ -66,7 +66,7 @@ pub fn Spans.none_yet() -> Spans<K> {
 }
 
 // Returns the covered spans that are at least a block long.
-pub fn Spans.of(edit coverage: Coverage, keys: Keys<K>, order: Order<K>) -> Spans<K> {
+internal fn Spans.of(edit coverage: Coverage, keys: Keys<K>, order: Order<K>) -> Spans<K> {
   proved require order.is_valid(keys.list)
     and order.unsorted.is_empty()
     and coverage.size == order.blocks.size * order.block_size

@@ -83,7 +83,7 @@ pub data Trace { reached: Marks, scanned: Int, references: Int }
 
 // Every slot has to have been sorted. The guesses are for each slot's object, and are first made as
 // many as those.
-pub fn trace<K: Key + Ordered + Copy + Owned, V: Owned>(
+internal fn trace<K: Key + Ordered + Copy + Owned, V: Owned>(
   store: Store<K, Object<K, V>>,
   roots: [[Reference<K>]],
   edit guesses: List<Guesses>,
