@@ -1,7 +1,7 @@
 // Inserts a batch of slots into the order's blocks. The searches all run first, so that their waits
 // for memory overlap.
 
-import ./keys { Keys, Stored, are_ascending, are_distinct }
+import ./keys { Keys, Stored, are_ascending }
 import ./order { Block, default_block_size }
 import ./search { Search, run_searches }
 
@@ -40,12 +40,8 @@ internal fn insert_all<K: Key + Ordered + Copy + Owned>(
 
   prove every at in 0..arrivals.size {
     if is_ready { arrivals[at].is_right(keys.list, blocks, first_block) }
-  } by {
-    prove searches[at].has_answer(keys.list)
-    unfold searches[at].has_answer(keys.list)
   }
 
-  prove arrivals.all_distinct(arrival => arrival.slot)
   prove every arrival in arrivals { is_bound_for(arrival.block, arrival.slot, slots, homes) }
   prove every at, home in homes {
     not (first_block <= home < first_block + blocks.size) or arrives(arrivals, home, slots[at])
@@ -64,14 +60,6 @@ inline fn indexes_between(numbers: [Int], start: Int, end: Int) -> List<Int> {
 
   var indexes = List.filled(numbers.size + 1, 0), count = 0
   for at, number in numbers {
-    invariant 0 <= count <= at and indexes.size == numbers.size + 1
-    invariant every index in indexes[..count] { 0 <= index < at and start <= numbers[index] < end }
-    invariant every index in 0..at {
-      not (start <= numbers[index] < end) or indexes[..count].has(index)
-    }
-
-    invariant indexes[..count].all_distinct(index => index)
-
     indexes[count] = at
     count += Int((number >= start) & (number < end))
   }
@@ -87,25 +75,8 @@ fn sort_arrivals<K: Key + Ordered + Copy + Owned>(keys: Keys<K>, edit arrivals: 
   claim every arrival in old arrivals { arrivals.has(arrival) }
   claim if are_small { are_in_turn(arrivals, keys.list) }
 
-  proof if are_small { ranks_are_an_order(arrivals, keys.list) }
-  prove if are_small {
-    is_strict_weak_order(arrivals, (a, b) => a.goes_first(b, keys))
-  }
-
   arrivals.sort_with((a, b) => a.goes_first(b, keys))
-  prove arrivals.all_distinct(arrival => arrival.slot)
-  prove if are_small {
-    every arrival in arrivals { arrival.is_small(keys.size) }
-  }
-
   prove if are_small { arrivals.sorted((a, b) => a.goes_first(b, keys)) }
-  prove if are_small {
-    every j in 0..arrivals.size {
-      every i in 0..j { not arrivals[j].ranks_before(arrivals[i], keys.list) }
-    }
-  }
-
-  proof if are_small { ranks_are_an_order(arrivals, keys.list) }
 }
 
 fn Arrival.goes_first<K: Key + Ordered + Copy + Owned>(
@@ -324,19 +295,6 @@ spec fn Arrival.is_before<K: Key + Ordered + Copy + Owned>(
   0 <= @slot < keys.size
     and 0 <= other.slot < keys.size
     and (@block < other.block or @block == other.block and keys[@slot].key < keys[other.slot].key)
-}
-
-proof fn ranks_are_an_order<K: Key + Ordered + Copy + Owned>(
-  arrivals: [Arrival],
-  keys: [Stored<K>],
-) {
-  require are_distinct(keys), every arrival in arrivals { 0 <= arrival.slot < keys.size }
-  claim is_strict_weak_order(arrivals, (a, b) => a.ranks_before(b, keys))
-  claim every a in arrivals {
-    every b in arrivals {
-      a.slot == b.slot or a.ranks_before(b, keys) or b.ranks_before(a, keys)
-    }
-  }
 }
 
 // Within a block, the order of the ranks is that of the keys.

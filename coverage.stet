@@ -37,15 +37,6 @@ pub fn Coverage.cover(edit self, start: Size, end: Size) {
   claim every place, flag in @flags { flag == ((old @flags)[place] or start <= place < end) }
 
   for word in start / word_size..end.ceil_div(word_size) {
-    invariant @uncovered.size == old @uncovered.size and are_links_over(@skip_to, @uncovered)
-    invariant every at, bits in @uncovered {
-      every bit in 0..word_size {
-        is_set(bits, bit)
-          == (is_set((old @uncovered)[at], bit)
-            and not (at < word and start <= at * word_size + bit < end))
-      }
-    }
-
     base = word * word_size
     @uncovered[word] =
       without_bits(@uncovered[word], max(start - base, 0), min(end - base, word_size))
@@ -73,24 +64,19 @@ pub fn Coverage.first_covered(self, start: Size, limit: Size) -> Size {
   claim start <= result <= limit and (result == limit or @flags[result])
   claim every place in start..result { not @flags[place] }
 
-  proof unfold are_gaps_in(@flags, @uncovered)
   var word = start / word_size
   var covered = ~@uncovered[word] & (u64.max_value() <<% (start % word_size))
   while covered == 0 and word < limit / word_size {
-    invariant start / word_size <= word <= limit / word_size
     invariant every place in start..word * word_size { not @flags[place] }
     invariant every bit in 0..word_size {
       place = word * word_size + bit
       is_set(covered, bit) == (start <= place < @size and @flags[place])
     }
 
-    proof has_no_bits(covered)
     word += 1
     covered = ~@uncovered[word]
   }
 
-  proof has_no_bits(covered)
-  proof if covered != 0 { lowest_bit(covered) }
   min(word * word_size + covered.trailing_zeros(), limit)
 }
 
@@ -106,13 +92,10 @@ pub fn Coverage.first_uncovered(edit self, start: Size) -> Size {
   proof shifted_bits(@uncovered[start / word_size], start % word_size)
   if ahead != 0 {
     proof lowest_bit(ahead)
-    proof @is_first_gap(start, start + ahead.trailing_zeros())
     return start + ahead.trailing_zeros()
   }
 
   word = @first_open_word(start / word_size + 1)
-  proof has_no_bits(0)
-  proof lowest_bit(@uncovered[word])
   proof @is_first_gap(start, word * word_size + @uncovered[word].trailing_zeros())
   word * word_size + @uncovered[word].trailing_zeros()
 }
@@ -125,9 +108,6 @@ fn Coverage.first_open_word(edit self, start: Size) -> Int {
 
   var word: Int = start
   while @skip_to[word] != word {
-    invariant are_links_over(@skip_to, @uncovered) and start <= word
-    invariant every at in start..min(word, @uncovered.size) { @uncovered[at] == 0 }
-
     @skip_to[word] = @skip_to[@skip_to[word]]
     word = @skip_to[word]
   }
@@ -164,14 +144,6 @@ proof fn Coverage.is_first_gap(self, start: Int, gap: Int) {
   require every place in start..gap { not is_set(@uncovered[place / word_size], place % word_size) }
   claim gap <= @size and (gap == @size or not @flags[gap])
   claim every place in start..gap { @flags[place] }
-
-  prove is_set(@uncovered[@size / word_size], @size % word_size)
-}
-
-proof fn has_no_bits(word: u64) {
-  claim if word == 0 {
-    word.trailing_zeros() == word_size and every bit in 0..word_size { not is_set(word, bit) }
-  }
 }
 
 proof fn shifted_bits(word: u64, shift: Int) {

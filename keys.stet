@@ -115,11 +115,8 @@ pub fn Keys.swap_remove(edit self, slot: Int) {
     prove table_holds(table, after, start, @table_size)
   }
 
-  prove table_holds(@first, after, 0, @table_size)
   prove every number in 0..@overflow.size {
     table_holds(@overflow[number], after, (number + 1) * @table_size, @table_size)
-  } by {
-    cases number + 1 == home, number + 1 == @overflow.size
   }
 
   if @overflow.last() is some(table) and table.is_empty() { @overflow.pop() }
@@ -161,7 +158,7 @@ pub spec fn swap_removed<K: Key + Ordered + Copy + Owned>(
   keys.with_item_at(slot, keys[keys.size - 1])[..keys.size - 1]
 }
 
-pub spec fn are_distinct<K: Key + Ordered + Copy + Owned>(keys: [Stored<K>]) -> Bool {
+spec fn are_distinct<K: Key + Ordered + Copy + Owned>(keys: [Stored<K>]) -> Bool {
   every j in 0..keys.size {
     every i in 0..j { keys[i].key != keys[j].key }
   }

@@ -81,7 +81,6 @@ pub fn Marks.slots(self) -> List<Int> {
   var slots = List<Int>()
   for at, word in @words {
     invariant slots.size == marked_in(@flags, 0, at * word_size)
-    invariant are_marked_up_to(slots, @flags, at * word_size)
 
     var rest = word
     spec var next = 0

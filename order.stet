@@ -82,9 +82,6 @@ fn Order.insert(edit self, keys: Keys<K>, block: Int, slot: Int) {
 
   insert_in_order(keys, edit @blocks[block].slots, slot)
   prove are_in_order(@blocks, @fences, keys.list)
-  prove every other: Int {
-    is_in(@blocks, other) == (other == slot or is_in(old @blocks, other))
-  }
 
   if @blocks[block].slots.size >= @block_size { @split(keys, block) }
 }
@@ -118,7 +115,6 @@ internal fn Order.sort(edit self, keys: Keys<K>) {
   parts = max(@unsorted.size / searches_per_part, 1)
   var homes = @homes_of_unsorted(keys, parts)
   unsorted = @unsorted[..]
-  prove can_take_in(keys.list, @blocks, unsorted)
   @blocks.parallel_chunks(@blocks.size.ceil_div(parts), (first_block, edit blocks) => {
     invariant every number, block in @blocks {
       if number < first_block {
@@ -164,8 +160,6 @@ fn Order.split_full(edit self, keys: Keys<K>, take homes: List<Int>) {
   homes.sort()
   homes.dedup()
   for at, block in reverse homes {
-    invariant are_in_order(@blocks, @fences, keys.list)
-    invariant every slot: Int { is_in(@blocks, slot) == is_in(old @blocks, slot) }
     invariant every home in homes[..at] {
       0 <= home < @blocks.size and @blocks[home].slots.size >= @block_size
     }
@@ -283,7 +277,6 @@ internal fn Order.first_run(self, span: Span) -> ([Int], Int) {
 
   block = span.start / @block_size
   base = block * @block_size
-  proof if block < @blocks.size { @places_in_block(block) }
   slots = @blocks[block].slots.first_items(span.end - base)
   (slots[min(span.start - base, slots.size)..], min(span.end, base + @block_size))
 }
@@ -295,15 +288,9 @@ internal fn Order.swap_remove(edit self, keys: Keys<K>, slot: Int) {
 
   @take_out(keys, slot)
   last = keys.size - 1
-  spec after = swap_removed(keys.list, slot)
-  if last == slot {
-    prove are_in_order(@blocks, @fences, after)
-    return
-  }
-
+  if last == slot { return }
   if @unsorted.find_last(last) is some(at) {
     @unsorted[at] = slot
-    prove are_in_order(@blocks, @fences, after)
   } else {
     (block, offset) = @locate(keys, last)
     proof renamed_in_order(@blocks, @fences, keys.list, block, offset, slot)
@@ -323,7 +310,6 @@ inline fn Order.take_out(edit self, keys: Keys<K>, slot: Int) {
   (block, offset) = @locate(keys, slot)
   proof removed_in_order(@blocks, @fences, keys.list, block, offset)
   @blocks[block].slots.remove(offset)
-  prove are_in_order(@blocks, @fences, keys.list)
   prove every other: Int {
     is_in(@blocks, other) == (other != slot and is_in(old @blocks, other))
   }
@@ -390,7 +376,6 @@ inline fn renumber_block<K: Key + Ordered + Copy + Owned>(
     invariant if is_ready { renumbering.turns(before[..at], slots[..kept]) }
 
     slot = new_slot(slots[at])
-    proof if is_ready { renumbering.turns_one_more(before, at, slots[..kept]) }
     slots[kept] = slot
     kept += Int(slot >= 0)
   }
@@ -407,14 +392,12 @@ inline fn Order.merge_small_blocks(edit self, keys: ProofOnly<List<Stored<K>>>) 
   // The blocks that stay move down over those that are merged into them.
   var last = 0
   for next in 1..@blocks.size {
-    invariant 0 <= last < next
-      and @blocks.size == old @blocks.size
-      and @fences.size == old @fences.size
     invariant every later in next..@blocks.size {
       @blocks[later].slots == (old @blocks)[later].slots
         and @fences[later - 1] == (old @fences)[later - 1]
     }
 
+    // The blocks up to the last that stays have the slots of all those before the next.
     invariant are_merged(old self, next, @blocks[..last + 1], @fences[..last], keys)
 
     spec (blocks_before, fences_before) = (@blocks[..last + 1], @fences[..last])

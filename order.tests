@@ -21,6 +21,8 @@ fn Both.cut(edit self, low: Int, high: Int) {
   }
 
   keys = @keys
+
+  // Only a proof reads the second argument.
   @order.renumber(
     slot => kept.slot_of(keys.at(slot)) else -1,
     proof_only(Renumbering { before: [], after: [], new_slots: [] }),

@@ -35,10 +35,6 @@ pub fn read_all<K: Key + Ordered + Copy + Owned, V: Copy + Owned>(
         and every other: K { pair.0 < other or _rest.left_at(other) is none }
     }
 
-    invariant every j in 0..pairs.size {
-      every i in 0..j { pairs[i].0 < pairs[j].0 }
-    }
-
     pairs.push((key, object))
   }
 
@@ -61,6 +57,7 @@ pub fn put_late_and_collect<K: Key + Ordered + Copy + Owned, V: Owned>(
       and identical(collector.get(holder), (old collector).get(holder))
   }
 
+  // The key is reached before it has an object, and the put cuts no chain.
   proof collector.reaches_through(holder, key)
   _ = collector.put(key, value)
   collector.collect()

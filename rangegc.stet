@@ -189,6 +189,8 @@ pub fn Collector.collect(edit self) -> ignorable Summary {
   claim identical(@roots, old @roots)
   claim result.kept == @count() and result.kept + result.freed == (old self).count()
   claim every key: K { not @has(key) or identical(@get(key), (old self).get(key)) }
+
+  // An object survives just when a chain of references leads to it from a root.
   claim every key: K {
     @has(key) == ((old self).has(key) and (old self).reaches(key))
   }
@@ -209,11 +211,11 @@ pub fn Collector.collect(edit self) -> ignorable Summary {
   count_before = @count()
   @objects.sort()
   spec live = @objects.keys.list.map(stored => before.reaches(stored.key))
-  proof before.reached_are_closed(@objects, live)
   roots = @roots.map((_, references) => references[..])
   Trace { reached, scanned, .. } = tracer.trace(@objects, roots, edit @guesses, proof_only(live))
-  prove every _, references in @roots { has_named(@objects, reached.flags, references) }
   proof before.closed_have_reached(@objects, reached.flags)
+
+  // The trace stays inside the live slots, and being closed, it has all of them.
   prove every slot, flag in reached.flags { flag == live[slot] }
   @sweep(Sweep.new(reached))
   proof before.survivors_are_named(self)
@@ -237,8 +239,6 @@ fn Collector.sweep(edit self, sweep: Sweep) {
   // The references can be freed while another core removes the keys. The values can't, since one
   // may have a cleanup that waits.
   var garbage = sweep.freed.map(slot => {
-    invariant identical(@objects.keys, old @objects.keys)
-      and identical(@objects.order, old @objects.order)
     invariant every other in 0..@count() {
       not sweep.kept.flags[other] or identical(@objects.values[other], (old @objects.values)[other])
     }

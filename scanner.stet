@@ -56,14 +56,6 @@ internal fn scan<K: Key + Ordered + Copy + Owned>(
   var searches = List<Search<K>>()
   spec var ranges = List<Reference<K>>()
   for at, miss in misses {
-    invariant findings.references == references_in(batch)
-    invariant searches.size == 2 * ranges.size and findings.spans.is_empty()
-    invariant every search in searches { search.is_new() and order.is_home_of(search) }
-    invariant every number, range in ranges {
-      searches[2 * number].key == range.low and searches[2 * number + 1].key == range.high
-    }
-
-    invariant every slot in findings.slots { 0 <= slot < keys.size }
     invariant every slot, stored in keys.list {
       if findings.slots.has(slot) or names(ranges, stored.key) {
         has_missed(misses, stored.key)
@@ -110,15 +102,6 @@ inline fn find_misses<K: Key + Ordered + Copy + Owned>(
 
   var misses = List<Miss<K>>()
   for start in 0..batch.size by group_size {
-    invariant references == old references + references_in(batch[..min(start, batch.size)])
-    invariant every key: K {
-      if has_missed(misses, key) {
-        any_names(batch, key)
-      } else {
-        spans.hold(key) or not any_names(batch[..min(start, batch.size)], key)
-      }
-    }
-
     group = batch[start..].first_items(group_size)
     for task in group { singles += fetch_bounds(task.references) }
     for at, task in group {

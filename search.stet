@@ -35,14 +35,6 @@ pub fn run_searches<K: Key + Ordered + Copy + Owned>(keys: Keys<K>, edit searche
   claim every at, search in searches { search.answers((old searches)[at], keys.list) }
 
   for start in 0..searches.size by group_size {
-    invariant every at, search in searches {
-      if at < start {
-        search.answers((old searches)[at], keys.list)
-      } else {
-        identical(search, (old searches)[at])
-      }
-    }
-
     run_group(keys, edit searches[start..min(start + group_size, searches.size)])
   }
 }
@@ -60,11 +52,6 @@ inline fn run_group<K: Key + Ordered + Copy + Owned>(keys: Keys<K>, edit group: 
 
     step(keys, edit group)
     longest /= 2
-  }
-
-  prove every at in 0..group.size { group[at].answers((old group)[at], keys.list) } by {
-    group[at].ends_with_answer(keys.list)
-    (old group)[at].starts_on_track(keys.list)
   }
 }
 
@@ -144,10 +131,6 @@ spec fn Search.is_on_track(self, keys: [Stored<K>]) -> Bool {
     and (not @is_found or any slot in @slots { keys[slot].key == @key })
 }
 
-proof fn Search.starts_on_track(self, keys: [Stored<K>]) {
-  claim if @is_new() and are_ascending(keys, @slots) { @is_on_track(keys) }
-}
-
 proof fn Search.stays_on_track(self, next: Search<K>, keys: [Stored<K>]) {
   spec half = @window.size / 2
   spec skipped = if next.probe < @key { @window.size - half } else { 0 }
@@ -159,8 +142,4 @@ proof fn Search.stays_on_track(self, next: Search<K>, keys: [Stored<K>]) {
   require next.offset == @offset + skipped, next.window == @window[skipped..skipped + half]
 
   claim next.is_on_track(keys)
-}
-
-proof fn Search.ends_with_answer(self, keys: [Stored<K>]) {
-  claim if @is_on_track(keys) and @window.size == 0 { @has_answer(keys) }
 }

@@ -75,7 +75,6 @@ internal fn Spans.of(edit coverage: Coverage, keys: Keys<K>, order: Order<K>) ->
     not result.hold(stored.key) or coverage.has(order.place_of(slot))
   }
 
-  proof order.lays_out(keys.list)
   var found = Spans<K>.none_yet()
   if keys.size == 0 { return found }
 
@@ -83,7 +82,6 @@ internal fn Spans.of(edit coverage: Coverage, keys: Keys<K>, order: Order<K>) ->
   found.by_label = List.filled(order.label_limit(), 0)
   var start = coverage.first_covered(0, size), all_spans = 0
   while start < size {
-    invariant coverage.flags == old coverage.flags
     invariant every span in found.spans { span.is_covered(keys.list, order, coverage.flags) }
 
     end = coverage.first_uncovered(start)

@@ -85,18 +85,15 @@ pub fn Store.sweep(edit self, sweep: Sweep, meanwhile: nonblocking fn()) {
     }
   } else {
     @sort()
-    proof sweep.origins_are_kept()
     spec renumbering = Renumbering {
       before: @keys.list,
       after: sweep.origins.map(origin => @keys.list[origin]),
       new_slots: range_list(0, @keys.size).map(slot => sweep.destination(slot)),
     }
 
-    prove every slot in 0..sweep.size { renumbering.new_slots[sweep.origins[slot]] == slot }
     @order.renumber(slot => sweep.new_slot(slot), proof_only(renumbering))
     edit keys = @keys
     _ = parallel.both_complete(meanwhile, () => { remove_keys(edit keys, sweep) })
-    prove identical(keys.list, renumbering.after)
   }
 
   sweep.apply(edit @values)
@@ -159,7 +156,6 @@ pub fn Store.between(self, low: K, high: K) -> Pairs<K, V> {
     identical(result.left_at(key), if low <= key <= high { @get(key) } else { none })
   }
 
-  proof @order.lays_out(@keys.list)
   var pairs = Pairs {
     run: [],
     values: @values,
@@ -184,7 +180,6 @@ inline fn Store.find_late(self, low: K, high: K, edit late: [u16; max_batch]) ->
   var count = 0
   for at, slot in @order.unsorted {
     invariant 0 <= count <= min(at, max_batch) and late[..count].all_distinct(index => index)
-    invariant every index in late[..count] { index < at }
     invariant every other, stored in @keys.list {
       @is_late(late[..count], other)
         == (@order.unsorted[..at].has(other) and low <= stored.key <= high)
@@ -294,7 +289,6 @@ fn Pairs.start_run(edit self) -> Bool {
   pause = @next_pause()
   while @rest.start < pause {
     invariant @run.is_empty() and @rest.start >= 0 and @rest.end == old @rest.end
-    invariant every slot in 0..store.keys.size { @has_left(slot) == (old self).has_left(slot) }
 
     (run, end) = store.order.first_run(Span { start: @rest.start, end: pause })
     proof store.run_comes_first(run, @rest, end, @late[..@late_count], pause)

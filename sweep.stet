@@ -39,7 +39,6 @@ pub fn Sweep.new(take kept: Marks) -> Sweep {
 
     invariant 0 <= filled and left_end <= freed.size and origins.size == size
     invariant every at in 0..freed.size { (freed[at] < last) == (at < left_end) }
-    invariant every at in 0..filled { freed[at] < size }
     invariant removals.size == kept.size - last and moved_to.size == freed.size
     invariant every slot in 0..size {
       if kept.flags[slot] or (filled < freed.size and slot >= freed[filled]) {
@@ -49,7 +48,6 @@ pub fn Sweep.new(take kept: Marks) -> Sweep {
       }
     }
 
-    invariant every slot in size..last { moved_to[slot - size] == -1 }
     invariant every slot in last..kept.size {
       gap = moved_to[slot - size]
       if kept.flags[slot] {
@@ -88,7 +86,6 @@ pub fn Sweep.apply<T>(self, edit items: List<T>) {
   for at, slot in @removals {
     invariant @has_begun(at, old items, items)
 
-    proof @one_removal(at)
     if @removals.get(at + prefetch_distance) is some(later) { items.prefetch(later) }
     _ = items.swap_remove(slot)
   }

@@ -10,7 +10,7 @@ import ./marks { Marks, bit_in, marked_in, word_size }
 import ./order { Order, Span }
 import ./rangegc { Object, Reference, names }
 import ./scanner {
-  Findings, Guesses, Task, any_has, any_names, references_in, guesses_per_object, scan,
+  Findings, Guesses, Task, any_has, any_names, guesses_per_object, references_in, scan,
 }
 import ./spans { Spans }
 import ./store { Store }
@@ -90,10 +90,11 @@ internal fn trace<K: Key + Ordered + Copy + Owned, V: Owned>(
   live: ProofOnly<List<Bool>>,
 ) -> Trace {
   require store.order.unsorted.is_empty()
-
-  // It reaches all that the roots and the reached objects name, and no more than any such set has.
   proved require is_closed(store, live)
     and every references in roots { has_named(store, live, references) }
+
+  // It reaches all that the roots and the reached objects name. It stays inside the live slots,
+  // which can be any that have all of those.
   claim is_closed(store, result.reached.flags)
   claim every references in roots { has_named(store, result.reached.flags, references) }
   claim every slot, flag in result.reached.flags { live[slot] or not flag }
@@ -151,10 +152,6 @@ fn vacant_places<K: Key + Ordered + Copy + Owned>(order: Order<K>) -> Coverage {
 
   var coverage = Coverage.new(order.size())
   for number, block in order.blocks {
-    invariant coverage.size == order.blocks.size * order.block_size
-    invariant every slot: Int { not coverage.has(order.place_of(slot)) }
-
-    proof order.ends_vacant(number)
     coverage.cover(number * order.block_size + block.slots.size, (number + 1) * order.block_size)
   }
 
@@ -168,11 +165,9 @@ fn Tracer.scan_queue(edit self) {
   claim @follows(old self) and @is_on_track() and @is_idle()
 
   while not @queue.is_empty() or not @batch.is_empty() {
-    invariant @has_done(old self, 0, 0)
     invariant @follows(old self) and @is_on_track()
 
     while not @queue.is_empty() {
-      invariant @has_done(old self, 0, 0)
       invariant @follows(old self) and @is_on_track()
 
       @scan_next()
@@ -271,7 +266,6 @@ fn Tracer.covered_but_not_reached(edit self) -> Marks {
   var waiting = @reached.complement()
   var start = @coverage.first_uncovered(0)
   while start < order.size() {
-    invariant @coverage.flags == old @coverage.flags and waiting.size == @reached.size
     invariant every slot, flag in waiting.flags {
       flag == (not @reached.flags[slot] and (@is_covered(slot) or order.place_of(slot) >= start))
     }
@@ -279,7 +273,6 @@ fn Tracer.covered_but_not_reached(edit self) -> Marks {
     (slots, end) = uncovered_run(order, @coverage, Span { start, end: order.size() })
     spec before = waiting.flags
     for at, slot in slots {
-      invariant waiting.size == @reached.size
       invariant every other, flag in waiting.flags {
         flag == (before[other] and not slots[..at].has(other))
       }
@@ -344,7 +337,6 @@ fn gather<K: Key + Ordered + Copy + Owned, V: Owned>(
   proved require long_lists.is_empty()
   claim 0 <= result.0 <= tasks.size
     and are_counted(objects, waiting.flags, first, end, tasks[..result.0], long_lists, result.1)
-  claim 0 <= result.0 <= tasks.size
     and are_gathered(objects, waiting.flags, first, end, tasks[..result.0], long_lists)
 
   var count = 0, scanned = 0
@@ -359,8 +351,6 @@ fn gather<K: Key + Ordered + Copy + Owned, V: Owned>(
         long_lists,
         scanned,
       )
-    invariant 0 <= count <= tasks.size
-      and are_gathered(objects, waiting.flags, first, min(base, end), tasks[..count], long_lists)
 
     word = waiting.word_from(base)
     for offset, object in objects[base..min(base + word_size, end)] {
@@ -374,7 +364,6 @@ fn gather<K: Key + Ordered + Copy + Owned, V: Owned>(
           long_lists,
           scanned,
         )
-      invariant 0 <= count <= tasks.size
         and are_gathered(objects, waiting.flags, first, base + offset, tasks[..count], long_lists)
 
       is_waiting = bit_in(word, offset)
@@ -400,11 +389,6 @@ fn Tracer.add_to_batch(edit self, references: [Reference<K>], holder: Int) {
   claim @only_finds(old self) and @follows(old self) and @has_promised(references)
 
   for start in 0..references.size by max_list {
-    invariant @has_done(old self, 0, min(start, references.size))
-    invariant @only_finds(old self)
-      and @follows(old self)
-      and @has_promised(references[..min(start, references.size)])
-
     @add_task(Task { references: references[start..].first_items(max_list), holder })
   }
 }
@@ -416,9 +400,6 @@ inline fn Tracer.add_task(edit self, task: Task<K>) {
   claim @only_finds(old self) and @follows(old self) and @has_promised(task.references)
 
   @batch.push(task)
-  prove every key: K {
-    any_names(@batch, key) == (any_names(old @batch, key) or names(task.references, key))
-  }
 
   if @batch.size >= @batch_limit {
     @follow_batch()
@@ -464,7 +445,6 @@ fn Tracer.follow(edit self, batch: [Task<K>]) {
   spec start = self
   for at, findings in all_findings {
     invariant @has_done(start, 0, all_findings[..at].sum(each => each.references))
-    invariant @only_finds(start)
     invariant every earlier in all_findings[..at] { @holds_all(earlier) }
 
     @apply(findings)
@@ -532,7 +512,6 @@ fn Tracer.apply(edit self, findings: Findings) {
   @reach_all(findings.slots)
   spec start = self
   for at, span in findings.spans {
-    invariant @has_done(start, 0, 0)
     invariant @only_finds(start)
     invariant every slot in 0..@reached.size {
       @is_covered(slot) or not any_has(findings.spans[..at], @store.order.place_of(slot))
@@ -613,7 +592,6 @@ inline fn Tracer.reach_all(edit self, slots: [Int]) {
   claim @only_finds(old self) and every slot in slots { @reached.flags.get(slot) == true }
 
   for at, slot in slots {
-    invariant @has_done(old self, 0, 0)
     invariant @only_finds(old self)
       and every earlier in slots[..at] { @reached.flags.get(earlier) == true }
 

@@ -36,20 +36,6 @@ proof fn cuts_are_even(size: Int, count: Int, block_size: Int) {
   claim every piece in 0..count {
     0 < cut_point(size, count, piece + 1) - cut_point(size, count, piece) < block_size
   }
-
-  half = block_size / 2
-  prove 2 <= count and count * half <= size < count * half + half
-  prove size <= count * (block_size - 1)
-  prove every piece in 0..count {
-    0 < cut_point(size, count, piece + 1) - cut_point(size, count, piece) < block_size
-  } by {
-    piece_size(size, count, piece, block_size - 1)
-  }
-}
-
-proof fn piece_size(size: Int, count: Int, piece: Int, most: Int) {
-  require 0 <= piece < count <= size <= count * most
-  claim 0 < cut_point(size, count, piece + 1) - cut_point(size, count, piece) <= most
 }
 
 proof fn cuts_rise(size: Int, count: Int, first: Int, second: Int) {
@@ -91,7 +77,6 @@ proof fn pieces_are_in_order<K: Key + Ordered + Copy + Owned>(
     any slot in slots { keys[slot].key == fence }
   }
 
-  prove cut_point(slots.size, count, count) == slots.size
   prove every at in 0..slots.size { is_in(pieces, slots[at]) } by {
     cuts_cover(slots.size, count, count, at)
   }
@@ -167,18 +152,6 @@ proof fn renamed_in_order<K: Key + Ordered + Copy + Owned>(
       0 <= new < keys.size - 1 and swap_removed(keys, slot)[new].key == keys[other].key
     }
   }
-
-  removed_in_order(blocks, fences, keys, block, offset)
-}
-
-proof fn Renumbering.turns_one_more(self, slots: [Int], at: Int, done: [Int]) {
-  require @is_valid(),
-    are_ascending(@before, slots),
-    0 <= at < slots.size,
-    @turns(slots[..at], done)
-
-  spec number = @new_slots[slots[at]]
-  claim @turns(slots[..at + 1], if number < 0 { done } else { done + [number] })
 }
 
 proof fn renumbered_in_order<K: Key + Ordered + Copy + Owned>(
@@ -229,11 +202,8 @@ proof fn is_before_fence<K: Key + Ordered + Copy + Owned>(
     }
   }
 
-  unfold are_merged(order, next, blocks, fences, keys)
   prove every block in blocks {
     every slot in block.slots { is_in(order.blocks[..next], slot) }
-  } by {
-    prove is_in(blocks, slot)
   }
 }
 
@@ -263,11 +233,7 @@ proof fn joined_in_order<K: Key + Ordered + Copy + Owned>(
   claim are_merged(order, next + 1, after, fences, keys)
 
   is_before_fence(order, next, blocks, fences, keys)
-  unfold are_merged(order, next, blocks, fences, keys)
   prove are_in_order(after, fences, keys)
-  prove every slot: Int {
-    is_in(after, slot) == (is_in(blocks, slot) or order.blocks[next].slots.has(slot))
-  }
 }
 
 // Or they can follow it, as a block of their own.
@@ -294,11 +260,6 @@ proof fn followed_in_order<K: Key + Ordered + Copy + Owned>(
   claim are_merged(order, next + 1, after, fences_after, keys)
 
   is_before_fence(order, next, blocks, fences, keys)
-  unfold are_merged(order, next, blocks, fences, keys)
-  prove are_in_order(after, fences_after, keys)
-  prove every slot: Int {
-    is_in(after, slot) == (is_in(blocks, slot) or order.blocks[next].slots.has(slot))
-  }
 }
 
 // A valid order has every slot but that of a new key.

@@ -62,19 +62,10 @@ spec fn Store.comes_first(self, run: [Int], rest: Span, late: [u16]) -> Bool {
   }
 }
 
-proof fn Store.unsorted_have_keys(self) {
-  claim @order.unsorted.all_distinct(slot => slot)
-    and every slot in @order.unsorted { 0 <= slot < @keys.size }
-
-  unfold @order.is_valid(@keys.list)
-}
-
 proof fn Store.late_keys_are_an_order(self, late: [u16]) {
   require @are_late(late)
   claim is_strict_weak_order(late, (a, b) => @is_less(b, a))
   claim every slot in @order.unsorted { 0 <= slot < @keys.size }
-
-  @unsorted_have_keys()
 }
 
 // The places before the pause come next.
@@ -84,8 +75,6 @@ proof fn Store.run_comes_first(self, run: [Int], rest: Span, end: Int, late: [u1
   claim @comes_first(run, Span { start: end, end: rest.end }, late)
   claim every slot in run { @order.place_of(slot) < rest.end }
 
-  @order.lays_out(@keys.list)
-  @unsorted_have_keys()
   prove every slot in run {
     0 <= slot < @keys.size and every other in 0..@keys.size {
       @order.place_of(other) <= @order.place_of(slot) or @is_before(slot, other)
@@ -102,7 +91,4 @@ proof fn Store.least_comes_first(self, rest: Span, late: [u16], pause: Int) {
     @is_pause(late, rest.end, pause),
     max(pause, 0) <= rest.start
   claim @comes_first([@order.unsorted[late[late.size - 1]]], rest, late[..late.size - 1])
-
-  @order.lays_out(@keys.list)
-  @unsorted_have_keys()
 }

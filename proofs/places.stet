@@ -49,10 +49,6 @@ proof fn Order.places_in_block(self, block: Int) {
     (@place_of(slot) < base) == (@home_of(slot) < block)
       and (@place_of(slot) < base + @block_size) == (@home_of(slot) <= block)
       and (@home_of(slot) != block or @blocks[block].slots.get(@place_of(slot) - base) == slot)
-  } by {
-    unfold @has_places()
-    multiples_rise(@home_of(slot), block, @block_size)
-    multiples_rise(block, @home_of(slot), @block_size)
   }
 }
 
@@ -71,12 +67,7 @@ proof fn Order.search_finds_place(self, keys: [Stored<K>], search: Search<K>) {
       or (place < start) == (stored.key < search.key)
         and (place < start + Int(search.is_found)) == (stored.key <= search.key)
   } by {
-    @lays_out(keys)
-    @places_in_block(search.block)
-    unfold @is_valid(keys)
-    unfold search.has_answer(keys)
     prove @home_of(slot) >= 0 and is_between(@fences, @home_of(slot), stored.key)
-    cases @home_of(slot) < search.block, @home_of(slot) == search.block
   }
 }
 
@@ -105,24 +96,8 @@ proof fn Order.is_in_key_order(self, keys: [Stored<K>], first: Int, second: Int)
   @lays_out(keys)
   @places_in_block(high)
   unfold @is_valid(keys)
-  prove 0 <= low <= high
   if low < high {
     prove keys[first].key < @fences[low]
-    prove @fences[low] <= @fences[high - 1]
     prove @fences[high - 1] <= keys[second].key
-  } else {
-    prove are_ascending(keys, @blocks[high].slots)
   }
-}
-
-// The places after a block's last slot are vacant.
-pub proof fn Order.ends_vacant(self, block: Int) {
-  require @has_places(), 0 <= block < @blocks.size
-  claim every slot: Int {
-    not (block * @block_size + @blocks[block].slots.size
-      <= @place_of(slot)
-      < (block + 1) * @block_size)
-  }
-
-  @places_in_block(block)
 }

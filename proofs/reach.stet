@@ -14,7 +14,6 @@ proof fn Collector.reaches_by_a_step(self, key: K) {
       names(@objects.values[slot].references, key) and @reaches(holder.key)
     })
 
-  if @is_rooted(key) { @has_chain(key, 0) }
   prove every slot, holder in @objects.keys.list {
     if names(@objects.values[slot].references, key) and @reaches(holder.key) { @reaches(key) }
   } by {
@@ -24,43 +23,10 @@ proof fn Collector.reaches_by_a_step(self, key: K) {
       @has_chain(key, max(length.objects, 0) + 1)
     }
   }
-
-  prove every length: Length {
-    if @reaches_within(key, length.objects) and not @is_rooted(key) {
-      any slot, holder in @objects.keys.list {
-        names(@objects.values[slot].references, key) and @reaches(holder.key)
-      }
-    }
-  } by {
-    prove every holder in @objects.keys.list {
-      if @reaches_within(holder.key, length.objects - 1) { @reaches(holder.key) }
-    } by {
-      @has_chain(holder.key, length.objects - 1)
-    }
-  }
 }
 
 proof fn Collector.has_chain(self, key: K, objects: Int) {
   claim if @reaches_within(key, objects) { @reaches(key) }
-
-  length = Length { objects }
-  prove @reaches_within(key, length.objects) == @reaches_within(key, objects)
-}
-
-proof fn Collector.reached_are_closed(self, store: Store<K, Object<K, V>>, live: [Bool]) {
-  require @has_objects_of(store), live.size == store.values.size
-  require every slot, stored in store.keys.list { live[slot] == @reaches(stored.key) }
-  claim is_closed(store, live)
-    and every _, references in @roots { has_named(store, live, references) }
-
-  prove every slot, stored in store.keys.list {
-    live[slot]
-      or not @is_rooted(stored.key) and every holder, object in store.values {
-        not live[holder] or not names(object.references, stored.key)
-      }
-  } by {
-    @reaches_by_a_step(stored.key)
-  }
 }
 
 // Any closed set that has what the roots name has all that they reach.
@@ -112,7 +78,6 @@ proof fn Collector.keeps_reaching(self, after: Collector<K, V>) {
       if @reaches_within(key, length.objects) { after.reaches(key) }
     } by {
       @keeps_chains(after, length.objects)
-      after.has_chain(key, length.objects)
     }
   }
 }

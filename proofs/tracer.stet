@@ -113,10 +113,7 @@ proof fn parts_name_the_same<K: Key + Ordered + Copy + Owned>(
 
   decreases parts
 
-  if parts > 0 {
-    parts_name_the_same(batch, part_size, parts - 1)
-    unfold nth_part(batch, parts - 1, part_size)
-  }
+  if parts > 0 { parts_name_the_same(batch, part_size, parts - 1) }
 }
 
 // Whether it has scanned this many objects and followed this many references since then, beyond
@@ -215,6 +212,5 @@ proof fn parts_have_the_same<K: Key + Ordered + Copy + Owned>(
 
   if parts.size > 0 {
     parts_have_the_same(batch, part_size, parts[..parts.size - 1])
-    unfold nth_part(batch, parts.size - 1, part_size)
   }
 }
