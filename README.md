@@ -61,17 +61,31 @@ test/million.stet times these first collections, each of a million objects and a
 A chain is slow because each step waits for memory alone. `held_by` also looks at each key that's waiting for its batch, of which there are at most 1,023, and none just after a collection. test/uses.stet times that, tiny collectors and other uses.
 
 ## What's proved
-- A reference's `contains` is true for exactly its key, or the keys between its bounds, and only reversed bounds are refused.
-- A new collector has no objects and no roots.
-- `put` returns what `get` found at its key.
-- `add_root` returns a root that isn't in use, and neither it nor `remove_root` changes another root.
-- A collection changes no root. Its `kept` is what `count` then returns, and `kept` and `freed` add up to what that returned before.
+**Collecting**
+- A collection keeps exactly the objects that a chain of references reaches from a root, through single keys and through ranges. It frees all the rest, including objects that only name each other. That holds whatever was put, removed or edited through `get` before it.
+- An entry that's put in a live range survives the next collection, with no change to the reference.
+- A collection adds no object, changes no survivor and changes no root.
+- Its `kept` is what `count` then returns, and `kept` and `freed` add up to what that returned before.
+- It scans as many objects as it keeps, and follows as many references as those objects and the roots have. Both are counted where the work is done, so scanning an object or following a reference twice would break the proof.
 
-The proofs are checked for Int keys, and for the other key types that the demo and the scripts in test/ use, in the calls that they make.
+**Storing and reading**
+- A new collector has no objects and no roots.
+- `put` stores its object and returns the one that it replaces. `remove` takes out its object and returns it. Neither changes another object or any root, and `count` goes up by one for a new key and down by one for a removed object.
+- `has` agrees with `get`.
+- `held_by` gives exactly the stored keys that the reference names, once each and in key order, each with its own object. That includes keys that are still waiting for their batch.
+- `add_root` stores its references under a root that isn't in use, and `remove_root` removes its root and says whether it was there. Neither changes another root or any object.
+- A reference's `contains` is true for exactly its key, or the keys between its bounds, and only reversed bounds are refused.
+- Every store is valid: each key has one slot and one value, and is either in its place in the key order or waiting for its batch.
+
+The claims are in rangegc.stet, and those that take several calls are in proved.stet. proofs/ has most of the lemmas.
+
+### Where the proofs stop
+- They're about calls that return. They don't show that a call ends, or that it never panics.
+- They're checked for Int keys, and for the key types of the demo and the scripts in test/ (a Date, a Text, and a Text paired with an Int or a Date), in the calls that those make. The rules in proved.stet, which are the late entry and a whole loop over `held_by`, are checked for Ints alone. If a claim of yours relies on one of ours, your `stet prove` checks it again for your own types.
+- They assume the claims of Stet's standard library, such as those on its Set and its sorts, and that work on several cores gives a plain loop's result.
 
 ## What's only tested
-**Which objects a collection keeps is tested, and not proved.** That covers keeping all that a root reaches, freeing all the rest, protecting an entry that's put in a live range, and scanning each object at most once.
-
-**So is storing them.** That covers `put` and `remove` storing or taking out their object and changing no other, what `remove` returns, `has` agreeing with `get`, a collection adding no object and changing no survivor, and the hash table agreeing with the key order. These are `tested` claims in rangegc.stet.
-
-tests/model.tests compares the collector with a plain version, on generated steps and on stores of thousands of objects. test/agree.stet does so on stores of over 100,000, which use several cores. `held_by`, edits through `get`, that a collection ends, and its speed are also only tested. Indexes and arithmetic that aren't proved safe are checked at run time.
+- **That calls end and don't panic.** Indexes and arithmetic that aren't proved safe are checked at run time. tests/model.tests compares the collector with a plain version, on generated steps and on stores of thousands of objects. test/agree.stet does so on stores of over 100,000, which use several cores.
+- **Speed.** test/million.stet fails if a collection of a million references takes more than 10 seconds. The remembered spans and guesses are proved never to give a wrong answer, but not to save any time.
+- **That an edit through `get` changes the stored object,** and that a freed value's cleanup runs during the collection (tests/values.tests).
+- **That a root is never issued again after it's removed.** It's only proved not to be in use.
