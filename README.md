@@ -39,7 +39,7 @@ A key can be of any ordered type that a Map accepts, such as an Int, a Text, a d
 | `collect()` | Frees what no root reaches, and returns how many objects it `kept`, `freed` and `scanned`. Nothing is collected until you call it. |
 
 ## Speed
-Objects stay in the order that they arrived, and a hash table finds them (keys.stet). Their key order is kept beside them, and new keys join it in batches (order.stet). A collection remembers which spans of that order it has covered (coverage.stet). It scans a sample of the objects first, which finds nearly all of the long spans (spans.stet). It then scans the rest in memory order, and a reference that's inside a span usually costs two comparisons (scanner.stet). So the time grows with the number of objects and references, and not with the ranges' lengths. A large store sorts and collects on several cores, and gives the same answers on any number.
+Objects stay in the order that they arrived, and a hash table finds them (keys.stet). Their key order is kept beside them, and new keys join it in batches (order.stet and arrivals.stet). A collection remembers which spans of that order it has covered (coverage.stet). It scans a sample of the objects first, which finds nearly all of the long spans (spans.stet). It then scans the rest in memory order, and a reference that's inside a span usually costs two comparisons (scanner.stet). So the time grows with the number of objects and references, and not with the ranges' lengths. A large store sorts and collects on several cores, and gives the same answers on any number.
 
 test/life.stet times the whole life of a reporting model: a million objects and a million references, and then 40 rounds of 20,000 puts, 20,000 gets, 100 range reads and a collection. These times are from a busy machine, where they vary by a third.
 
@@ -71,21 +71,20 @@ A chain is slow because each step waits for memory alone. `held_by` also looks a
 **Storing and reading**
 - A new collector has no objects and no roots.
 - `put` stores its object and returns the one that it replaces. `remove` takes out its object and returns it. Neither changes another object or any root, and `count` goes up by one for a new key and down by one for a removed object.
-- `has` agrees with `get`.
+- `has` agrees with `get`, and adding a reference through `get` changes that stored object and no other.
 - `held_by` gives exactly the stored keys that the reference names, once each and in key order, each with its own object. That includes keys that are still waiting for their batch.
-- `add_root` stores its references under a root that isn't in use, and `remove_root` removes its root and says whether it was there. Neither changes another root or any object.
+- `add_root` stores its references under a root that the collector has never issued before, and `remove_root` removes its root and says whether it was there. Neither changes another root or any object.
 - A reference's `contains` is true for exactly its key, or the keys between its bounds, and only reversed bounds are refused.
 - Every store is valid: each key has one slot and one value, and is either in its place in the key order or waiting for its batch.
 
-The claims are in rangegc.stet, and those that take several calls are in proved.stet. proofs/ has most of the lemmas.
+The claims are in rangegc.stet, and those that take several calls are in proved.stet. The count of references is claimed in tracer.stet, and a store's validity in store.stet. proofs/ has most of the lemmas.
 
 ### Where the proofs stop
 - They're about calls that return. They don't show that a call ends, or that it never panics.
-- They're checked for Int keys, and for the key types of the demo and the scripts in test/ (a Date, a Text, and a Text paired with an Int or a Date), in the calls that those make. The rules in proved.stet, which are the late entry and a whole loop over `held_by`, are checked for Ints alone. If a claim of yours relies on one of ours, your `stet prove` checks it again for your own types.
+- They're checked for Int keys, and for the key types of the demo and the scripts in test/ (a Date, a Text, and a Text paired with an Int or a Date), in the calls that those make. The rules in proved.stet, which are the late entry, a whole loop over `held_by` and the edit through `get`, are checked for Ints alone. If a claim of yours relies on one of ours, your `stet prove` checks it again for your own types.
 - They assume the claims of Stet's standard library, such as those on its Set and its sorts, and that work on several cores gives a plain loop's result.
 
 ## What's only tested
 - **That calls end and don't panic.** Indexes and arithmetic that aren't proved safe are checked at run time. tests/model.tests compares the collector with a plain version, on generated steps and on stores of thousands of objects. test/agree.stet does so on stores of over 100,000, which use several cores.
 - **Speed.** test/million.stet fails if a collection of a million references takes more than 10 seconds. The remembered spans and guesses are proved never to give a wrong answer, but not to save any time.
-- **That an edit through `get` changes the stored object,** and that a freed value's cleanup runs during the collection (tests/values.tests).
-- **That a root is never issued again after it's removed.** It's only proved not to be in use.
+- **That a freed value's cleanup runs during the collection** (tests/values.tests).

@@ -78,3 +78,22 @@ pub fn put_under_root_and_collect<K: Key + Ordered + Copy + Owned, V: Owned>(
   _ = collector.put(key, value)
   collector.collect()
 }
+
+// An edit through `get` changes the stored object, and no other.
+pub fn add_reference<K: Key + Ordered + Copy + Owned, V: Owned>(
+  edit collector: Collector<K, V>,
+  key: K,
+  reference: Reference<K>,
+) {
+  claim if (old collector).get(key) is some(before) {
+    collector.get(key) is some(after)
+      and after.references == before.references + [reference]
+      and identical(after.value, before.value)
+  }
+
+  claim every other: K {
+    other == key or identical(collector.get(other), (old collector).get(other))
+  }
+
+  if edit collector.get(key) is some(object) { object.references.push(reference) }
+}

@@ -70,6 +70,7 @@ pub type Collector<K: Key + Ordered + Copy + Owned, V: Owned> {
   guesses: List<Guesses>,
 }
   claim every root, _ in @roots { root.id < @next_root_id }
+  claim every pub method except [get] { @next_root_id >= old @next_root_id }
 
 pub fn Collector.new() -> Collector<K, V> {
   claim every key: K { not result.has(key) }
@@ -154,6 +155,7 @@ pub fn Collector.remove(edit self, key: K) -> ignorable Object<K, V>? {
 
 // Keeps what these references hold alive, until the root that it returns is removed.
 pub fn Collector.add_root(edit self, take references: List<Reference<K>>) -> Root {
+  claim old @next_root_id <= result.id < @next_root_id
   claim not (old @roots).has(result) and @roots.get(result) == old references
   claim every other: Root {
     other == result or @roots.get(other) == (old @roots).get(other)
