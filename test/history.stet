@@ -1,35 +1,65 @@
-// Checks that a collection's time depends on what the collector holds now, and not on its past.
+// Checks that a collection's time depends on what the collector holds now, and not on its past. It
+// puts the same objects in a used collector and a new one, and times both.
 
-import rangegc { Collector, Reference }
+import rangegc { Collector, Reference, Root }
 
 type Model = Collector<Int, Int>
 
+const million = 1_000_000
+
 // A busy machine only ever adds time, so each collector is judged by its best of many turns.
-const turns = 200
+const turns = 100
 const max_slowdown = 3
 
-data TooSlow { used: Duration, fresh: Duration }
+// A tiny collection takes about as long as reading the clock.
+const clock_noise = 1us
 
-TooSlow is Shown {
-  fn text(self) -> Text {
-    "a collection takes {@used}, and {@fresh} in a new collector"
-  }
-}
+// What a collector has been through. Each of these leaves it empty.
+type Past = turnover | many_collected | many_removed | many_roots
 
-// Returns an empty collector that has had 20 million objects, and never more than 2,000 at once.
-fn after_turnover() -> Model {
+fn used_model(past: Past) -> Model {
   var model = Model.new()
-  for _ in 0..10_000 {
-    for key in 0..2000 { model.put(key, 0) }
-    model.collect()
+  match past {
+    // This is enough to use every label.
+    :turnover => {
+      for _ in 0..10_000 {
+        for key in 0..2000 { model.put(key, 0) }
+        model.collect()
+      }
+    }
+    :many_collected => {
+      for key in 0..million { model.put(key, 0) }
+    }
+    :many_removed => {
+      for key in 0..million { model.put(key, 0) }
+      for key in 0..million { model.remove(key) }
+    }
+    :many_roots => {
+      roots = List.filled_by(million, key => model.add_root([Reference.to(key)]))
+      for root in roots { model.remove_root(root) }
+    }
   }
 
+  model.collect()
   model
 }
 
-fn fill(edit model: Model) {
-  for key in 0..1000 { model.put(key, 0, [Reference.between(0, key + 1)]) }
-  _ = model.add_root([Reference.to(0)])
+// In each of these, the object with key 0 leads to all the others.
+type Shape = single_keys | growing_ranges | sliding_ranges | whole_store
+
+fn Shape.reference(self, key: Int, size: Int) -> Reference<Int> {
+  match self {
+    :single_keys => Reference.to(key + 1)
+    :growing_ranges => Reference.between(0, key + 1)
+    :sliding_ranges => Reference.between(key, key + 3)
+    :whole_store => Reference.between(0, size)
+  }
+}
+
+// Fills an empty collector, and returns the root that holds its objects.
+fn fill(edit model: Model, shape: Shape, size: Int) -> Root {
+  for key in 0..size { model.put(key, 0, [shape.reference(key, size)]) }
+  model.add_root([Reference.to(0)])
 }
 
 fn time_to_collect(edit model: Model) -> Duration {
@@ -38,15 +68,35 @@ fn time_to_collect(edit model: Model) -> Duration {
   Clock.monotonic() - start
 }
 
-fn main() {
-  var used = after_turnover(), fresh = Model.new()
-  fill(edit used)
-  fill(edit fresh)
-  var best_used = 1h, best_fresh = 1h
+// Returns the times of the used collector and of a new one, and leaves the used one empty again.
+fn compare(edit used: Model, shape: Shape, size: Int) -> (Duration, Duration) {
+  var fresh = Model.new(), best_used = 1h, best_fresh = 1h
+  root = fill(edit used, shape, size)
+  _ = fill(edit fresh, shape, size)
   for _ in 0..turns {
     best_used = min(best_used, time_to_collect(edit used))
     best_fresh = min(best_fresh, time_to_collect(edit fresh))
   }
 
-  if best_used > best_fresh * max_slowdown { fail TooSlow { used: best_used, fresh: best_fresh } }
+  used.remove_root(root)
+  used.collect()
+  (best_used, best_fresh)
+}
+
+fn main() -> u8 {
+  var code: u8 = 0
+  for past in Past.all {
+    var model = used_model(past)
+    for size in [10, 100, 1000, 10_000] {
+      for shape in Shape.all {
+        (used, fresh) = compare(edit model, shape, size)
+        if used > fresh * max_slowdown + clock_noise {
+          Log.line("{past}, then {size} objects with {shape}: {used}, and {fresh} when new")
+          code = 1
+        }
+      }
+    }
+  }
+
+  code
 }
