@@ -9,6 +9,9 @@ import ./rangegc { Reference }
 // What it takes to find the spans of the smallest store.
 const min_cost = 4
 
+// With this many entries for each block, few blocks' labels share one.
+const entries_per_block = 16
+
 // Every stored key that's greater than `below` and less than `above` is covered. Those two are the
 // uncovered neighbors, so a reference that only reaches into the empty space beside it is inside.
 data CoveredSpan<K> {
@@ -53,7 +56,8 @@ inline fn CoveredSpan.contains<K: Key + Ordered + Copy + Owned>(
 pub type Spans<K: Key + Ordered + Copy + Owned> {
   // In key order.
   spans: List<CoveredSpan<K>>,
-  // The index of the span that has each label's block, or else of any span.
+  // The index of the span that has each label's block, or else of any span. Labels with the same
+  // low bits share an entry, so an old store's table is no larger than its blocks need.
   by_label: List<u32>,
   // What it took to find them, in units of about one search.
   pub readonly cost: Int,
@@ -79,7 +83,8 @@ internal fn Spans.of(edit coverage: Coverage, keys: Keys<K>, order: Order<K>) ->
   if keys.size == 0 { return found }
 
   size = order.size()
-  found.by_label = List.filled(order.label_limit(), 0)
+  entries = min(order.label_limit(), order.blocks.size * entries_per_block)
+  found.by_label = List.filled(1 << u64(entries - 1).bit_width(), 0)
   var start = coverage.first_covered(0, size), all_spans = 0
   while start < size {
     invariant every span in found.spans { span.is_covered(keys.list, order, coverage.flags) }
@@ -87,7 +92,10 @@ internal fn Spans.of(edit coverage: Coverage, keys: Keys<K>, order: Order<K>) ->
     end = coverage.first_uncovered(start)
     if end - start >= order.block_size {
       blocks = order.blocks[start / order.block_size..end.ceil_div(order.block_size)]
-      for block in blocks { found.by_label[block.label] = u32(found.spans.size) }
+      for block in blocks {
+        found.by_label[found.entry_of(block.label)] = u32(found.spans.size)
+      }
+
       found.spans.push(
         CoveredSpan.of(keys, order, Span { start, end }, blocks[blocks.size / 2].label)
       )
@@ -101,11 +109,14 @@ internal fn Spans.of(edit coverage: Coverage, keys: Keys<K>, order: Order<K>) ->
   found
 }
 
+// The table's size is a power of two.
+inline fn Spans.entry_of(self, label: Label) -> Int { Int(label) & (@by_label.size - 1) }
+
 // Whether the span around a block holds all that the reference names.
 pub inline fn Spans.is_good_guess(self, label: Label, reference: Reference<K>) -> Bool {
   claim if result { @hold_all(reference) }
 
-  not @spans.is_empty() and @spans[@by_label[label]].contains(reference)
+  not @spans.is_empty() and @spans[@by_label[@entry_of(label)]].contains(reference)
 }
 
 // Returns the label of a span that holds all that the reference names.

@@ -22,7 +22,7 @@ fn used_model(past: Past) -> Model {
   match past {
     // This is enough to use every label.
     :turnover => {
-      for _ in 0..10_000 {
+      for _ in 0..12_000 {
         for key in 0..2000 { model.put(key, 0) }
         model.collect()
       }
