@@ -121,6 +121,14 @@ fn overlapping_text_ranges(edit rng: random.Rng) {
   check("every object holds a long random range of text keys", collector, 900_000)
 }
 
+// Each range adds a few objects, of which only the last leads any further. So the work comes in
+// hundreds of thousands of small rounds, and none of them can afford to look at the whole store.
+fn sliding_ranges(edit rng: random.Rng) {
+  var collector = filled(edit rng, key => [Reference.between(key - 1000, key / 3 * 3 + 3)])
+  _ = collector.add_root([Reference.to(0)])
+  check("ranges of a thousand keys advance three keys at a time", collector, million)
+}
+
 fn main() {
   var rng = random.new(1)
   overlapping_ranges(edit rng)
@@ -130,4 +138,5 @@ fn main() {
   scattered_keys(edit rng)
   random_chain(edit rng)
   overlapping_text_ranges(edit rng)
+  sliding_ranges(edit rng)
 }
