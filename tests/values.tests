@@ -43,6 +43,18 @@ test "a freed value's cleanup runs in the collection, and may wait" with Seats =
   expect Seats.released.sorted() == [1, 4]
 }
 
+// A sweep of more than a few objects takes another path, and moves survivors into the gaps.
+test "a large collection cleans up each freed value once, and no survivor"
+    with Seats = FakeSeats {} {
+  var collector = Collector<Int, Hold>.new()
+  seats = List.filled_by(200, n => n * 7 % 200)
+  for seat in seats { _ = collector.put(seat, Hold { seat }) }
+  _ = collector.add_root([Reference.between(50, 149)])
+  collector.collect()
+  expect Seats.released.sorted() == seats.filter(seat => not (50 <= seat <= 149)).sorted()
+  expect collector.count() == 100
+}
+
 fn kept_without_effects() -> Int uses nothing { survivors(1, 2) }
 
 const kept_at_build_time = kept_without_effects()
