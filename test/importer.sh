@@ -1,0 +1,33 @@
+#!/bin/sh
+# Uses the package from another project, as README.md says to. Its example has to print what its
+# comments say, and an importer with no claims of its own mustn't have to prove any of ours.
+set -eu
+
+package=$PWD
+folder=$(mktemp -d)
+trap 'rm -rf "$folder"' EXIT
+
+stet new "$folder/importer" tool empty
+cd "$folder/importer"
+stet add "$package" local/rangegc
+rm -f src/main.tests
+
+expect_no_proofs() {
+  stet prove > "$folder/verdict" 2>&1 || { cat "$folder/verdict"; exit 1; }
+  if grep '^Proved.*claim' "$folder/verdict"; then
+    echo "$1 has to prove the package's claims. Is there a proved require on a pub function?"
+    exit 1
+  fi
+}
+
+awk '/^```/ { is_code = ($0 == "```stet"); next } is_code' "$package/README.md" > src/main.stet
+output=$(stet run src/main.stet)
+if [ "$output" != "$(printf '1\n3')" ]; then
+  echo "README.md's example printed: $output"
+  exit 1
+fi
+expect_no_proofs "README.md's example"
+
+# The demo also reads objects and ranges.
+sed 's|^import rangegc|import local/rangegc|' "$package/demo/main.stet" > src/main.stet
+expect_no_proofs "The demo"
