@@ -19,4 +19,5 @@
 - An object that nothing holds can still be read until the next collection, and a reference that's added before then saves it.
 - A collector never issues the same root twice.
 - A collection drops the values that it frees before it returns, on the caller's thread, in no particular order.
-- A value may be anything that borrows nothing, even an open file or one whose cleanup waits.
+- A value may be anything that borrows nothing and can be dropped, even an open file or one whose cleanup waits. A `must finish` type doesn't compile.
+- A collector gives back most of its objects' memory once it's down to a quarter of its peak. It keeps about 50 bytes for each root that it has had open at one time, and a few for each object.

@@ -22,7 +22,7 @@ fn main() {
 }
 ```
 
-A key can be of any ordered type that a Map accepts, such as an Int, a Text, a date or a tuple of those. demo/main.stet is a longer example, with dates. To run it: `stet build demo/main.stet -o tmp/demo && tmp/demo`.
+A key can be of any ordered type that a Map accepts and that borrows nothing, such as an Int, a Text, a date or a tuple of those. demo/main.stet is a longer example, with dates. To run it: `stet build demo/main.stet -o tmp/demo && tmp/demo`.
 
 | Call | What it does |
 |-|-|
@@ -56,17 +56,17 @@ test/million.stet times these first collections, each of a million objects and a
 | Random ranges inside 100 separate spans | 45 ms |
 | Long random ranges of Text keys | 60 ms |
 | Single keys in a random order | 120 ms |
-| One chain of single keys, or of ranges that are each one longer than the last | 800 ms |
+| One chain of single keys, or of ranges that each reach a little further than the last | 800 ms |
 
 A chain is slow because each step waits for memory alone. `held_by` also looks at each key that's waiting for its batch, of which there are at most 1,023, and none just after a collection. test/uses.stet times that, tiny collectors and other uses.
 
 ## What's proved
 **Collecting**
 - A collection keeps exactly the objects that a chain of references reaches from a root, through single keys and through ranges. It frees all the rest, including objects that only name each other. That holds whatever was put, removed or edited through `get` before it.
-- An entry that's put in a live range survives the next collection, with no change to the reference.
+- An entry that's put in a live range survives a collection that comes straight after it, with no change to the reference. After other changes, the rule above decides.
 - A collection adds no object, changes no survivor and changes no root.
 - Its `kept` is what `count` then returns, and `kept` and `freed` add up to what that returned before.
-- It scans as many objects as it keeps, and follows as many references as those objects and the roots have. Both are counted where the work is done, so scanning an object or following a reference twice would break the proof.
+- It scans as many objects as it keeps, and follows as many references as those objects and the roots have. These are counts that the code keeps as it works, so queueing an object or a reference twice would break the proof. Work that's repeated without being counted wouldn't.
 
 **Storing and reading**
 - A new collector has no objects and no roots.
@@ -86,5 +86,5 @@ The claims are in rangegc.stet, and those that take several calls are in proved.
 
 ## What's only tested
 - **That calls end and don't panic.** Indexes and arithmetic that aren't proved safe are checked at run time. tests/model.tests compares the collector with a plain version, on generated steps and on stores of thousands of objects. test/agree.stet does so on stores of over 100,000, which use several cores.
-- **Speed.** test/million.stet fails if a collection of a million references takes more than 10 seconds. The remembered spans and guesses are proved never to give a wrong answer, but not to save any time.
+- **Speed, and that a reference scans only the parts of its range that haven't been seen.** test/million.stet fails if a collection of a million references takes more than 10 seconds, so it would miss a slowdown of ten times. test/history.stet fails if a much-used collector takes three times as long as a new one. The remembered spans and guesses are proved never to give a wrong answer, but not to save any time.
 - **That a freed value's cleanup runs during the collection** (tests/values.tests).

@@ -58,7 +58,8 @@ pub type Tracer<K: Key + Ordered + Copy + Owned, V: Owned> {
   batch_limit: Int = first_batch,
   // The guesses for the object in each slot, and then one more that the roots share.
   guesses: List<Guesses>,
-  // These are counted where the work is done, and not from the marks, so that any repeat shows.
+  // These are counted as the work is done, and not from the marks, so work that's queued twice
+  // shows.
   scanned: Int = 0,
   references: Int = 0,
   // Some slots that have all that their objects name. The tracer never strays outside them.
@@ -100,7 +101,7 @@ internal fn trace<K: Key + Ordered + Copy + Owned, V: Owned>(
   claim every slot, flag in result.reached.flags { live[slot] or not flag }
 
   // It scans as many objects as it reaches, and follows as many references as those and the roots
-  // have, so nothing is done twice.
+  // have, so nothing is queued twice.
   claim result.scanned == result.reached.flags.count(flag => flag)
   claim result.references
     == roots.sum(references => references.size)

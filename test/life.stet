@@ -1,4 +1,4 @@
-// Times the whole life of a reporting model, as TICKET.md describes it, once with Int keys and once
+// Times the whole life of a reporting model, as README.md describes it, once with Int keys and once
 // with keys that are an account's name and a date. Pass "ints" or "accounts" to run just one.
 
 import random
