@@ -56,7 +56,8 @@ pub data Object<K: Key + Ordered + Copy + Owned, V: Owned> {
 }
 
 // Stands for one holder outside the collector, such as an open report. Nothing ties it to one
-// collector, so use it only with the one that it came from.
+// collector, so use it only with the one that it came from, or a copy that was made afterward. An
+// earlier copy can issue an equal root for some other holder.
 pub type Root { id: Int }
 
 Root is Equal
