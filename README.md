@@ -12,12 +12,12 @@ fn main() {
   model.put(15, "January's rent")
   model.put(200, "July's rent")
   model.put(1000, "first quarter's total", [Reference.between(1, 90)])
-  report = model.add_root([Reference.to(1000)])
+  model.add_root("first quarter", [Reference.to(1000)])
 
   model.put(45, "a late entry")  // The total's range holds this too.
   Console.print("{model.collect().freed}")  // 1, which is July's rent
 
-  model.remove_root(report)
+  model.remove_root("first quarter")
   Console.print("{model.collect().freed}")  // 3
 }
 ```
@@ -34,11 +34,11 @@ A key can be of any ordered type that a Map accepts and that borrows nothing, su
 | `has(key)`, `count()` | Say whether a key has an object, and how many objects there are. |
 | `held_by(reference)` | Iterates over the keys and objects that a reference holds now, in key order. The iterator's type is `Held<K, V>`. |
 | `remove(key)` | Takes an object out at once, even if a reference holds it. |
-| `add_root(references)` | Keeps what the references hold alive, and returns a `Root`. Use that only with the collector that it came from, or a copy that was made afterward. |
-| `remove_root(root)` | Lets go of a root, and returns false if it had already been removed. |
+| `add_root(name, references)` | Opens a root, such as a report, which keeps what the references hold alive. If a root of that name is open, it fails with `RootAlreadyOpen`, which gives the name, and changes nothing. |
+| `remove_root(name)` | Closes the root of that name, and returns whether it was open. What it held stays until the next collection. |
 | `collect()` | Frees what no root reaches, and returns how many objects it `kept`, `freed` and `scanned`. Nothing is collected until you call it. |
 
-**Nothing checks where a root came from.** Another collector's root may equal one of this one's, and removing it then lets go of that one. So if you go back to a saved copy of a collector, as for an undo, forget the roots that were added since the copy was made.
+A root's name is any text, even an empty one. Names are compared exactly, and have nothing to do with keys, even where keys are texts. **Once a root is closed, its name can be used again, and then means the new root.** Each collector has its own roots. A copy starts with the same ones open, and after that neither affects the other.
 
 ## Speed
 Objects stay in the order that they arrived, and a hash table finds them (keys.stet). Their key order is kept beside them, and new keys join it in batches (order.stet and arrivals.stet). A collection remembers which spans of that order it has covered (coverage.stet). It scans a sample of the objects first, which finds nearly all of the long spans (spans.stet). It then scans the rest in memory order, and a reference that's inside a span usually costs two comparisons (scanner.stet). So the time grows with the number of objects and references, and not with the ranges' lengths. A large store sorts and collects on several cores, and gives the same answers on any number.
@@ -75,7 +75,7 @@ A chain is slow because each step waits for memory alone. `held_by` also looks a
 - `put` stores its object and returns the one that it replaces. `remove` takes out its object and returns it. Neither changes another object or any root, and `count` goes up by one for a new key and down by one for a removed object.
 - `has` agrees with `get`, and adding a reference through `get` changes that stored object and no other.
 - `held_by` gives exactly the stored keys that the reference names, once each and in key order, each with its own object. That includes keys that are still waiting for their batch.
-- `add_root` stores its references under a root that the collector has never issued before, and `remove_root` removes its root and says whether it was there. Neither changes another root or any object. Two collectors can issue the same root, and so can a collector and its copy.
+- `add_root` fails just when a root of that name is open, and then gives the name and changes nothing. Otherwise it stores its references under that name. `remove_root` closes the root of its name, and says whether it was open. Neither changes another root or any object.
 - A reference's `contains` is true for exactly its key, or the keys between its bounds, and only reversed bounds are refused.
 - Every store is valid: each key has one slot and one value, and is either in its place in the key order or waiting for its batch.
 

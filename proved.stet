@@ -66,15 +66,17 @@ pub fn put_late_and_collect<K: Key + Ordered + Copy + Owned, V: Owned>(
 // The same, when the range is a root's.
 pub fn put_under_root_and_collect<K: Key + Ordered + Copy + Owned, V: Owned>(
   edit collector: Collector<K, V>,
+  name: Text,
   range: Reference<K>,
   key: K,
   take value: V,
 ) {
-  claim if range.contains(key) {
+  claim fails == (old collector).has_root(name)
+  claim if succeeds and range.contains(key) {
     collector.get(key) is some(entry) and identical(entry.value, old value)
   }
 
-  _ = collector.add_root([range])
+  collector.add_root(name, [range])
   _ = collector.put(key, value)
   collector.collect()
 }

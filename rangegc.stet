@@ -55,29 +55,26 @@ pub data Object<K: Key + Ordered + Copy + Owned, V: Owned> {
   references: List<Reference<K>>,
 }
 
-// Stands for one holder outside the collector, such as an open report. Nothing ties it to one
-// collector, so use it only with the one that it came from, or a copy that was made afterward. An
-// earlier copy can issue an equal root for some other holder.
-pub type Root { id: Int }
+// A root of this name was open already.
+pub data RootAlreadyOpen { name: Text }
 
-Root is Equal
+RootAlreadyOpen is Shown {
+  fn text(self) -> Text { "a root named \"{@name}\" is already open" }
+}
 
 pub type Collector<K: Key + Ordered + Copy + Owned, V: Owned> {
   objects: Store<K, Object<K, V>>,
-  roots: Map<Root, List<Reference<K>>>,
-  // Ids are never reused, so removing a root twice can't remove someone else's.
-  next_root_id: Int,
+  // The holders outside the collector, such as open reports, by the names that their callers gave.
+  roots: Map<Text, List<Reference<K>>>,
   // What the last collection learned about each slot's references. It only affects speed.
   guesses: List<Guesses>,
 }
-  claim every root, _ in @roots { root.id < @next_root_id }
-  claim every pub method except [get] { @next_root_id >= old @next_root_id }
 
 pub fn Collector.new() -> Collector<K, V> {
   claim every key: K { not result.has(key) }
   claim result.count() == 0 and result.roots.is_empty()
 
-  Collector { objects: Store.new(), roots: Map(), next_root_id: 0, guesses: [] }
+  Collector { objects: Store.new(), roots: Map(), guesses: [] }
 }
 
 // Returns how many objects are stored.
@@ -154,34 +151,39 @@ pub fn Collector.remove(edit self, key: K) -> ignorable Object<K, V>? {
   @objects.remove(key)
 }
 
-// Keeps what these references hold alive, until the root that it returns is removed.
-pub fn Collector.add_root(edit self, take references: List<Reference<K>>) -> Root {
-  claim old @next_root_id <= result.id < @next_root_id
-  claim not (old @roots).has(result) and @roots.get(result) == old references
-  claim every other: Root {
-    other == result or @roots.get(other) == (old @roots).get(other)
+// Opens a root, which keeps what these references hold alive until it's closed. A name is any text,
+// and has nothing to do with keys. One that's open already is refused, since replacing its root
+// would free what that holds.
+pub fn Collector.add_root(edit self, take name: Text, take references: List<Reference<K>>)
+    fails RootAlreadyOpen {
+  claim fails == (old self).has_root(old name)
+  claim if fails RootAlreadyOpen(error) { error.name == old name and identical(self, old self) }
+  claim if succeeds { @roots.get(old name) == old references }
+  claim every other: Text {
+    other == old name or @roots.get(other) == (old @roots).get(other)
   }
 
   claim identical(@objects, old @objects)
 
-  root = Root { id: @next_root_id }
-  @next_root_id += 1
-  @roots[root] = references
-  root
+  if @roots.has(name) { fail RootAlreadyOpen { name } }
+  @roots.put(name, references)
 }
 
-// Removes a root, and returns false if it had already been removed. What it held stays until the
-// next collection.
-pub fn Collector.remove_root(edit self, root: Root) -> ignorable Bool {
-  claim result == (old @roots).has(root) and not @roots.has(root)
-  claim every other: Root {
-    other == root or @roots.get(other) == (old @roots).get(other)
+// Closes the root of this name, and returns whether it was open. What it held stays until the next
+// collection, and its name can be used again.
+pub fn Collector.remove_root(edit self, name: Str) -> ignorable Bool {
+  claim result == (old self).has_root(name) and not @has_root(name)
+  claim every other: Text {
+    other == name or @roots.get(other) == (old @roots).get(other)
   }
 
   claim identical(@objects, old @objects)
 
-  @roots.swap_remove(root) is not none
+  @roots.swap_remove(name) is not none
 }
+
+// Whether a root of this name is open.
+pub spec fn Collector.has_root(self, name: Str) -> Bool { @roots.has(name) }
 
 // What one collection did, in numbers of objects. Scanning an object means following its
 // references.

@@ -46,11 +46,11 @@ test "held_by gives a range's objects in key order" {
   expect collector.held_by(Reference.to(4)).count() == 0
 }
 
-test "removing a root twice doesn't remove a later one" {
+test "removing a root twice doesn't remove a later one of another name" {
   var collector = Collector<Int, Int>.new()
-  first = collector.add_root([Reference.to(1)])
-  expect collector.remove_root(first)
-  second = collector.add_root([Reference.to(1)])
-  expect not collector.remove_root(first)
-  expect collector.remove_root(second)
+  collector.add_root("first", [Reference.to(1)])
+  expect collector.remove_root("first")
+  collector.add_root("second", [Reference.to(1)])
+  expect not collector.remove_root("first")
+  expect collector.remove_root("second")
 }

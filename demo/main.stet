@@ -36,7 +36,7 @@ fn main() {
   first_quarter = Reference.between(date("2027-01-01"), date("2027-03-31"))
   total_key = date("2027-04-01")
   model.put(total_key, :total, [first_quarter])
-  report = model.add_root([Reference.to(total_key)])
+  model.add_root("first quarter", [Reference.to(total_key)])
   collect(edit model, "With the report open")
   Console.print("The quarter's total is {total_at(model, total_key)}")
 
@@ -45,6 +45,6 @@ fn main() {
   collect(edit model, "After a late entry")
   Console.print("The quarter's total is {total_at(model, total_key)}")
 
-  model.remove_root(report)
+  model.remove_root("first quarter")
   collect(edit model, "With the report closed")
 }

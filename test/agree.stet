@@ -94,7 +94,7 @@ fn compare<K: Key + Ordered + Copy + Owned>(shape: Shape, key: fn(Int) -> K) {
     }
 
     roots = random_references(edit rng, shape, 2000, key)
-    root = collector.add_root(roots)
+    collector.add_root("report", roots)
     count_before = plain.size
     plain = plain_collect(plain, roots)
     expected = Summary { kept: plain.size, freed: count_before - plain.size, scanned: plain.size }
@@ -103,7 +103,7 @@ fn compare<K: Key + Ordered + Copy + Owned>(shape: Shape, key: fn(Int) -> K) {
       fail Difference { shape: shape.name, problem: "a collection differs" }
     }
 
-    collector.remove_root(root)
+    collector.remove_root("report")
     Console.print("{shape.name}: kept {expected.kept}, freed {expected.freed}")
   }
 }

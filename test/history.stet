@@ -1,7 +1,7 @@
 // Checks that a collection's time depends on what the collector holds now, and not on its past. It
 // puts the same objects in a used collector and a new one, and times both.
 
-import rangegc { Collector, Reference, Root }
+import rangegc { Collector, Reference }
 
 type Model = Collector<Int, Int>
 
@@ -35,8 +35,8 @@ fn used_model(past: Past) -> Model {
       for key in 0..million { model.remove(key) }
     }
     :many_roots => {
-      roots = List.filled_by(million, key => model.add_root([Reference.to(key)]))
-      for root in roots { model.remove_root(root) }
+      for key in 0..million { model.add_root("report {key}", [Reference.to(key)]) }
+      for key in 0..million { model.remove_root("report {key}") }
     }
   }
 
@@ -56,10 +56,10 @@ fn Shape.reference(self, key: Int, size: Int) -> Reference<Int> {
   }
 }
 
-// Fills an empty collector, and returns the root that holds its objects.
-fn fill(edit model: Model, shape: Shape, size: Int) -> Root {
+// Fills an empty collector, and opens a report that holds its objects.
+fn fill(edit model: Model, shape: Shape, size: Int) {
   for key in 0..size { model.put(key, 0, [shape.reference(key, size)]) }
-  model.add_root([Reference.to(0)])
+  model.add_root("report", [Reference.to(0)])
 }
 
 fn time_to_collect(edit model: Model) -> Duration {
@@ -71,14 +71,14 @@ fn time_to_collect(edit model: Model) -> Duration {
 // Returns the times of the used collector and of a new one, and leaves the used one empty again.
 fn compare(edit used: Model, shape: Shape, size: Int) -> (Duration, Duration) {
   var fresh = Model.new(), best_used = 1h, best_fresh = 1h
-  root = fill(edit used, shape, size)
-  _ = fill(edit fresh, shape, size)
+  fill(edit used, shape, size)
+  fill(edit fresh, shape, size)
   for _ in 0..turns {
     best_used = min(best_used, time_to_collect(edit used))
     best_fresh = min(best_fresh, time_to_collect(edit fresh))
   }
 
-  used.remove_root(root)
+  used.remove_root("report")
   used.collect()
   (best_used, best_fresh)
 }

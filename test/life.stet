@@ -2,7 +2,7 @@
 // with keys that are an account's name and a date. Pass "ints" or "accounts" to run just one.
 
 import random
-import rangegc { Collector, Reference, Root }
+import rangegc { Collector, Reference }
 import time { Date }
 
 const periods = 40
@@ -64,13 +64,13 @@ fn put_object<K: Key + Ordered + Copy + Owned>(
 fn live<K: Key + Ordered + Copy + Owned>(title: Str, key: fn(Int) -> K) {
   var rng = random.new(1), numbers = List.filled_by(first_objects, n => n * spacing)
   rng.shuffle(edit numbers)
-  var model = Collector<K, Int>.new(), reports = List<Root>(), totals = Totals {}
+  var model = Collector<K, Int>.new(), totals = Totals {}
   var putting = 0s, getting = 0s, reading = 0s, collecting = 0s
 
   start = Clock.monotonic()
   for number in take numbers { put_object(edit model, edit rng, number, periods, key) }
   for period in 0..periods {
-    reports.push(model.add_root([random_range(edit rng, period, key)]))
+    model.add_root("report {period}", [random_range(edit rng, period, key)])
   }
 
   filling = Clock.monotonic() - start
@@ -99,8 +99,9 @@ fn live<K: Key + Ordered + Copy + Owned>(title: Str, key: fn(Int) -> K) {
 
     // Every other round, the oldest period's report gives way to a new period's.
     period = oldest + if round % 2 == 0 { rng.below(periods) } else { periods }
-    model.remove_root(reports[period % periods])
-    reports[period % periods] = model.add_root([random_range(edit rng, period, key)])
+    report = "report {period % periods}"
+    model.remove_root(report)
+    model.add_root(report, [random_range(edit rng, period, key)])
     summary = model.collect()
     totals.kept += summary.kept
     totals.freed += summary.freed

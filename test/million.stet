@@ -57,21 +57,24 @@ fn check<K: Key + Ordered + Copy + Owned>(
 fn overlapping_ranges(edit rng: random.Rng) {
   ranges = List.filled_by(million, _ => random_range(edit rng, 900_000))
   var collector = filled(edit rng, key => [ranges[key]])
-  _ = collector.add_root([Reference.between(0, 899_999)])
+  collector.add_root("report", [Reference.between(0, 899_999)])
   check("every object holds a long random range", collector, 900_000)
 }
 
 fn overlapping_roots(edit rng: random.Rng) {
   var collector = filled(edit rng, _ => [])
-  for _ in 1..million { _ = collector.add_root([random_range(edit rng, 900_000)]) }
-  _ = collector.add_root([Reference.between(0, 899_999)])
+  for n in 1..million {
+    collector.add_root("report {n}", [random_range(edit rng, 900_000)])
+  }
+
+  collector.add_root("report", [Reference.between(0, 899_999)])
   check("a million roots hold long random ranges", collector, 900_000)
 }
 
 // Each range adds just one object to a span that's already covered.
 fn growing_ranges(edit rng: random.Rng) {
   var collector = filled(edit rng, key => [Reference.between(0, key + 1)])
-  _ = collector.add_root([Reference.to(0)])
+  collector.add_root("report", [Reference.to(0)])
   check("every range is one longer than the last", collector, million)
 }
 
@@ -85,7 +88,7 @@ fn separate_spans(edit rng: random.Rng) {
 
   var collector = filled(edit rng, key => [ranges[key]])
   for start in 0..million by 10_000 {
-    _ = collector.add_root([Reference.between(start, start + 8999)])
+    collector.add_root("report {start}", [Reference.between(start, start + 8999)])
   }
 
   check("every object holds a random part of one of 100 spans", collector, 900_000)
@@ -94,7 +97,7 @@ fn separate_spans(edit rng: random.Rng) {
 // The covered spans never merge, and there are half a million of them.
 fn scattered_keys(edit rng: random.Rng) {
   var collector = filled(edit rng, _ => [])
-  _ = collector.add_root(shuffled(edit rng).map(key => Reference.to(key / 2 * 2)))
+  collector.add_root("report", shuffled(edit rng).map(key => Reference.to(key / 2 * 2)))
   check("a root holds every other key, in a random order", collector, million / 2)
 }
 
@@ -104,7 +107,7 @@ fn random_chain(edit rng: random.Rng) {
   var next = List.filled(million, order[0])
   for i in 1..million { next[order[i - 1]] = order[i] }
   var collector = filled(edit rng, key => [Reference.to(next[key])])
-  _ = collector.add_root([Reference.to(order[0])])
+  collector.add_root("report", [Reference.to(order[0])])
   check("one chain of single keys, in a random order", collector, million)
 }
 
@@ -117,7 +120,7 @@ fn overlapping_text_ranges(edit rng: random.Rng) {
     collector.put(text_key(n), n, [Reference.between(text_key(range.low), text_key(range.high))])
   }
 
-  _ = collector.add_root([Reference.between(text_key(0), text_key(899_999))])
+  collector.add_root("report", [Reference.between(text_key(0), text_key(899_999))])
   check("every object holds a long random range of text keys", collector, 900_000)
 }
 
@@ -125,7 +128,7 @@ fn overlapping_text_ranges(edit rng: random.Rng) {
 // hundreds of thousands of small rounds, and none of them can afford to look at the whole store.
 fn sliding_ranges(edit rng: random.Rng) {
   var collector = filled(edit rng, key => [Reference.between(key - 1000, key / 3 * 3 + 3)])
-  _ = collector.add_root([Reference.to(0)])
+  collector.add_root("report", [Reference.to(0)])
   check("ranges of a thousand keys advance three keys at a time", collector, million)
 }
 

@@ -22,7 +22,7 @@ fn tiny_life() -> Int {
   var collector = Collector<Int, Int>.new()
   for key in 0..10 { collector.put(key * 7 % 10, key) }
   collector.put(20, 0, [Reference.between(2, 5)])
-  _ = collector.add_root([Reference.to(20)])
+  collector.add_root("report", [Reference.to(20)])
   collector.collect().kept + collector.held_by(Reference.between(0, 3)).count()
 }
 

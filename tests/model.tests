@@ -1,13 +1,13 @@
 // Compares the collector with a plain version that's written from the spec's words.
 
 import random
-import rangegc { Collector, Reference, Root, Summary }
+import rangegc { Collector, Reference, RootAlreadyOpen, Summary }
 
 type Span = (Int, Int)
 
 data Entry { value: Int, spans: List<Span> }
 
-type Model { entries: Map<Int, Entry> = Map(), roots: Map<Root, List<Span>> = Map() }
+type Model { entries: Map<Int, Entry> = Map(), roots: Map<Text, List<Span>> = Map() }
 
 // An object survives when a root or a surviving object names a span that contains its key.
 fn Model.survivors(self) -> Set<Int> {
@@ -56,15 +56,21 @@ fn Both.read(self, span: Span) {
   expect @collector.count() == @model.entries.size
 }
 
-fn Both.add_root(edit self, spans: List<Span>) {
-  @model.roots[@collector.add_root(references_to(spans))] = spans
+fn Both.add_root(edit self, name: Text, spans: List<Span>) {
+  if @model.roots.has(name) {
+    expect @collector.add_root(name, references_to(spans)) fails RootAlreadyOpen { name }
+  } else {
+    @collector.add_root(name, references_to(spans))
+    @model.roots[name] = spans
+  }
 }
 
-fn Both.remove_root(edit self, pick: Int) {
-  if @model.roots.is_empty() { return }
-  root = @model.roots.keys()[pick % @model.roots.size]
-  expect @collector.remove_root(root)
-  _ = @model.roots.swap_remove(root)
+fn Both.remove_root(edit self, name: Text) {
+  expect @collector.remove_root(name) == (@model.roots.swap_remove(name) is not none)
+}
+
+fn Both.remove_open_root(edit self, pick: Int) {
+  if not @model.roots.is_empty() { @remove_root(@model.roots.keys()[pick % @model.roots.size]) }
 }
 
 fn Both.collect(edit self) {
@@ -89,8 +95,9 @@ type Step =
   | remove(SmallKey)
   | add_reference(SmallKey, SmallKey, Width)
   | read(SmallKey, SmallKey)
-  | add_root(List<(SmallKey, Width)>)
+  | add_root(u8, List<(SmallKey, Width)>)
   | remove_root(u8)
+  | remove_open_root(u8)
   | collect
 
 fn spans_of(starts: [(SmallKey, Width)]) -> List<Span> {
@@ -105,8 +112,9 @@ test "any steps leave the same objects as in the model" (steps: List<Step>) {
       :remove(key) => both.remove(key)
       :add_reference(key, low, width) => both.add_reference(key, (low, low + width))
       :read(a, b) => both.read((min(a, b), max(a, b)))
-      :add_root(starts) => both.add_root(spans_of(starts))
-      :remove_root(pick) => both.remove_root(pick)
+      :add_root(number, starts) => both.add_root("report {number}", spans_of(starts))
+      :remove_root(number) => both.remove_root("report {number}")
+      :remove_open_root(pick) => both.remove_open_root(pick)
       :collect => both.collect()
     }
   }
@@ -126,7 +134,7 @@ test "a large store agrees with the model while it changes" {
   max_width = each(1, 8, 100, 600)
   var rng = random.new(u64(max_width + each(0, 1, 2))), both = Both {}
   key_limit = 4000
-  for _ in 0..3 {
+  for round in 0..3 {
     for value in 0..1200 {
       var spans = List<Span>()
       if rng.below(max_width) < 6 { spans.push(random_span(edit rng, key_limit, max_width)) }
@@ -139,9 +147,12 @@ test "a large store agrees with the model while it changes" {
       if value % 150 == 0 { both.read(random_span(edit rng, key_limit, key_limit)) }
     }
 
-    for _ in 0..1 + 200 / max_width { both.add_root([random_span(edit rng, key_limit, max_width)]) }
+    for number in 0..1 + 200 / max_width {
+      both.add_root("report {round}.{number}", [random_span(edit rng, key_limit, max_width)])
+    }
+
     both.collect()
     both.read((0, key_limit))
-    both.remove_root(rng.below(key_limit))
+    both.remove_open_root(rng.below(key_limit))
   }
 }

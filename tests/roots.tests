@@ -1,6 +1,6 @@
 // Opening and closing reports, in one collector and in several.
 
-import rangegc { Collector, Reference, Root, Summary }
+import rangegc { Collector, Reference, RootAlreadyOpen, Summary }
 
 type Model = Collector<Int, Int>
 
@@ -16,20 +16,20 @@ fn keys_of(model: Model) -> List<Int> {
 
 test "closing another collector's report closes none here" {
   var first = with_keys([]), second = with_keys([100])
-  first_quarter = first.add_root([Reference.between(1, 90)])
-  _ = second.add_root([Reference.between(91, 181)])
-  expect not second.remove_root(first_quarter)
+  first.add_root("first quarter", [Reference.between(1, 90)])
+  second.add_root("second quarter", [Reference.between(91, 181)])
+  expect not second.remove_root("first quarter")
   expect second.collect() == Summary { kept: 1, freed: 0, scanned: 1 }
-  expect first.remove_root(first_quarter)
+  expect first.remove_root("first quarter")
 }
 
 test "closing a report whose opening was undone closes no later one" {
   var model = with_keys([15, 100])
   saved = model
-  first_quarter = model.add_root([Reference.between(1, 90)])
+  model.add_root("first quarter", [Reference.between(1, 90)])
   model = copy saved
-  _ = model.add_root([Reference.between(91, 181)])
-  expect not model.remove_root(first_quarter)
+  model.add_root("second quarter", [Reference.between(91, 181)])
+  expect not model.remove_root("first quarter")
   model.collect()
   expect keys_of(model) == [100]
 }
@@ -37,13 +37,32 @@ test "closing a report whose opening was undone closes no later one" {
 // With so few of each, steps often name the same one.
 type Which = Int where 0 <= it < 3
 type SmallKey = Int where 0 <= it < 4
+type Name = Int where 0 <= it < 4
 
 const small_keys: List<Int> = [0, 1, 2, 3]
+const names: List<Text> = ["sales", "Sales", "sales ", ""]
 
-type Step = open(Which, SmallKey) | close(Which, u8) | copy_over(Which, Which) | start_again(Which)
+type Step =
+  | open(Which, Name, SmallKey)
+  | close(Which, Name)
+  | copy_over(Which, Which)
+  | start_again(Which)
 
 // A collector, and the key that each report which should be open in it holds.
-data Tracked { model: Model = with_keys(small_keys), reports: Map<Int, Int> = Map() }
+data Tracked { model: Model = with_keys(small_keys), reports: Map<Name, Int> = Map() }
+
+fn Tracked.open(edit self, name: Name, key: Int) {
+  if @reports.has(name) {
+    expect @model.add_root(names[name], [Reference.to(key)]) fails RootAlreadyOpen { .. }
+  } else {
+    @model.add_root(names[name], [Reference.to(key)])
+    @reports[name] = key
+  }
+}
+
+fn Tracked.close(edit self, name: Name) {
+  expect @model.remove_root(names[name]) == (@reports.swap_remove(name) is not none)
+}
 
 // It collects a copy, so that later reports still have entries to hold.
 fn Tracked.survivors(self) -> List<Int> {
@@ -53,18 +72,11 @@ fn Tracked.survivors(self) -> List<Int> {
 }
 
 test "each collector keeps just what its own open reports hold" (steps: List<Step>) {
-  var all = List.filled(3, Tracked {}), roots = List<Root>()
+  var all = List.filled(3, Tracked {})
   for step in steps {
     match step {
-      :open(which, key) => {
-        all[which].reports[roots.size] = key
-        roots.push(all[which].model.add_root([Reference<Int>.to(key)]))
-      }
-      :close(which, pick) => if not roots.is_empty() {
-        report = pick % roots.size
-        was_open = all[which].reports.swap_remove(report) is not none
-        expect all[which].model.remove_root(roots[report]) == was_open
-      }
+      :open(which, name, key) => all[which].open(name, key)
+      :close(which, name) => all[which].close(name)
       :copy_over(source, target) => all[target] = copy all[source]
       :start_again(which) => all[which] = Tracked {}
     }

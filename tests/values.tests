@@ -8,7 +8,7 @@ fn survivors<V: Owned>(take first: V, take second: V) -> Int {
   var collector = Collector<Int, V>.new()
   _ = collector.put(1, first)
   _ = collector.put(2, second)
-  _ = collector.add_root([Reference.between(0, 1)])
+  collector.add_root("report", [Reference.between(0, 1)])
   collector.collect()
   collector.held_by(Reference.between(0, 9)).count()
 }
@@ -38,7 +38,7 @@ test "values can be shared, or can hold open files" {
 test "a freed value's cleanup runs in the collection, and may wait" with Seats = FakeSeats {} {
   var collector = Collector<Int, Hold>.new()
   for seat in [3, 1, 4, 2] { _ = collector.put(seat, Hold { seat }) }
-  _ = collector.add_root([Reference.between(2, 3)])
+  collector.add_root("report", [Reference.between(2, 3)])
   collector.collect()
   expect Seats.released.sorted() == [1, 4]
 }
@@ -49,7 +49,7 @@ test "a large collection cleans up each freed value once, and no survivor"
   var collector = Collector<Int, Hold>.new()
   seats = List.filled_by(200, n => n * 7 % 200)
   for seat in seats { _ = collector.put(seat, Hold { seat }) }
-  _ = collector.add_root([Reference.between(50, 149)])
+  collector.add_root("report", [Reference.between(50, 149)])
   collector.collect()
   expect Seats.released.sorted() == seats.filter(seat => not (50 <= seat <= 149)).sorted()
   expect collector.count() == 100
