@@ -216,8 +216,7 @@ pub fn Collector.collect(edit self) -> ignorable Summary {
   count_before = @count()
   @objects.sort()
   spec live = @objects.keys.list.map(stored => before.reaches(stored.key))
-  roots = @roots.map((_, references) => references[..])
-  Trace { reached, scanned, .. } = tracer.trace(@objects, roots, edit @guesses, proof_only(live))
+  Trace { reached, scanned, .. } = tracer.trace(@objects, @roots, edit @guesses, proof_only(live))
   proof before.closed_have_reached(@objects, reached.flags)
 
   // The trace stays inside the live slots, and being closed, it has all of them.

@@ -86,25 +86,25 @@ pub data Trace { reached: Marks, scanned: Int, references: Int }
 // many as those.
 internal fn trace<K: Key + Ordered + Copy + Owned, V: Owned>(
   store: Store<K, Object<K, V>>,
-  roots: [[Reference<K>]],
+  roots: Map<Text, List<Reference<K>>>,
   edit guesses: List<Guesses>,
   live: ProofOnly<List<Bool>>,
 ) -> Trace {
   require store.order.unsorted.is_empty()
   proved require is_closed(store, live)
-    and every references in roots { has_named(store, live, references) }
+    and every _, references in roots { has_named(store, live, references) }
 
   // It reaches all that the roots and the reached objects name. It stays inside the live slots,
   // which can be any that have all of those.
   claim is_closed(store, result.reached.flags)
-  claim every references in roots { has_named(store, result.reached.flags, references) }
+  claim every _, references in roots { has_named(store, result.reached.flags, references) }
   claim every slot, flag in result.reached.flags { live[slot] or not flag }
 
   // It scans as many objects as it reaches, and follows as many references as those and the roots
   // have, so nothing is queued twice.
   claim result.scanned == result.reached.flags.count(flag => flag)
   claim result.references
-    == roots.sum(references => references.size)
+    == roots.values().sum(references => references.size)
       + references_of(store.values, result.reached.flags, store.values.size)
 
   proof store.order.lays_out(store.keys.list)
@@ -120,19 +120,19 @@ internal fn trace<K: Key + Ordered + Copy + Owned, V: Owned>(
 
   spec start = tracer
   proof none_have_no_references(store.values, tracer.reached.flags, size)
-  for at, references in roots {
-    invariant tracer.has_done(start, 0, roots[..at].sum(each => each.size))
+  for at in 0..roots.size {
+    invariant tracer.has_done(start, 0, roots.values()[..at].sum(each => each.size))
     invariant tracer.follows(start) and tracer.is_on_track()
-    invariant every root in roots[..at] { tracer.has_promised(root) }
+    invariant every root in roots.values()[..at] { tracer.has_promised(root) }
 
-    tracer.add_to_batch(references, size)
+    tracer.add_to_batch(roots.value_at(at), size)
   }
 
   tracer.scan_queue()
   while not tracer.backlog.is_empty() {
-    invariant tracer.has_done(start, 0, roots.sum(each => each.size))
+    invariant tracer.has_done(start, 0, roots.values().sum(each => each.size))
     invariant tracer.follows(start) and tracer.is_on_track() and tracer.is_idle()
-    invariant every root in roots { tracer.has_promised(root) }
+    invariant every _, root in roots { tracer.has_promised(root) }
 
     tracer.scan_backlog()
     tracer.scan_queue()

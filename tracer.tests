@@ -8,7 +8,8 @@ fn add(edit store: Objects, key: Int, take references: List<Reference<Int>> = []
 }
 
 fn trace_from(store: Objects, roots: [Reference<Int>], edit guesses: List<Guesses>) -> Trace {
-  trace(store, [roots], edit guesses, proof_only(store.values.map(_ => true)))
+  named = Map.of_pairs([(Text("report"), copy roots)])
+  trace(store, named, edit guesses, proof_only(store.values.map(_ => true)))
 }
 
 // Returns the keys that the roots reach, in order, and checks that each was scanned once.
