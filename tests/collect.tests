@@ -76,17 +76,6 @@ test "an object stays until the last root that holds it is removed" {
   expect keys_of(collector) == []
 }
 
-test "a root works in a copy that's made afterward, and each is removed separately" {
-  var collector = with_keys([1, 2])
-  collector.add_root("first", [Reference.to(1)])
-  collector.add_root("second", [Reference.to(2)])
-  var saved = copy collector
-  expect collector.remove_root("first") and saved.remove_root("second")
-  collector.collect()
-  saved.collect()
-  expect keys_of(collector) == [2] and keys_of(saved) == [1]
-}
-
 test "an object is scanned once, however many ranges hold it" {
   var collector = with_keys([])
   for key in 0..300 {

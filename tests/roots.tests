@@ -34,6 +34,53 @@ test "closing a report whose opening was undone closes no later one" {
   expect keys_of(model) == [100]
 }
 
+test "opening a name that's open fails, and leaves its report as it was" {
+  var model = with_keys([15, 100]), message = ""
+  model.add_root("sales", [Reference.between(1, 90)])
+  second_range = Reference.between(91, 181)
+  model.add_root("sales", [second_range]) catch e { message = "{e}" }
+  expect message == `a root named "sales" is already open`
+  model.collect()
+  expect keys_of(model) == [15]
+  expect model.remove_root("sales")
+  expect not model.remove_root("sales")
+}
+
+test "a closed name can be used again, and then means the new root" {
+  var model = with_keys([15, 100])
+  model.add_root("sales", [Reference.between(1, 90)])
+  expect model.remove_root("sales") and model.has(15)
+  model.add_root("sales", [Reference.between(91, 181)])
+  model.collect()
+  expect keys_of(model) == [100]
+  expect model.remove_root("sales") and model.collect().freed == 1
+}
+
+test "names are compared exactly, may be empty, and have nothing to do with keys" {
+  var model = Collector<Text, Int>.new()
+  for key in ["a", "b", "c"] { model.put(key, 0) }
+  model.add_root("a", [Reference<Text>.to("b")])
+  model.add_root("A", [Reference<Text>.to("c")])
+  model.add_root("", [])
+  model.collect()
+  expect model.has("b") and model.has("c") and not model.has("a")
+  expect not model.remove_root("a ")
+  expect model.remove_root("") and model.remove_root("A")
+  model.collect()
+  expect model.has("b") and not model.has("c")
+}
+
+test "a copy starts with the same open roots, and each is closed separately" {
+  var model = with_keys([1, 2])
+  model.add_root("one", [Reference.to(1)])
+  model.add_root("two", [Reference.to(2)])
+  var saved = copy model
+  expect model.remove_root("one") and saved.remove_root("two")
+  model.collect()
+  saved.collect()
+  expect keys_of(model) == [2] and keys_of(saved) == [1]
+}
+
 // With so few of each, steps often name the same one.
 type Which = Int where 0 <= it < 3
 type SmallKey = Int where 0 <= it < 4
