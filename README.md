@@ -76,6 +76,7 @@ A chain is slow because each step waits for memory alone. `held_by` also looks a
 - `has` agrees with `get`, and adding a reference through `get` changes that stored object and no other.
 - `held_by` gives exactly the stored keys that the reference names, once each and in key order, each with its own object. That includes keys that are still waiting for their batch.
 - `add_root` fails just when a root of that name is open, and then gives the name and changes nothing. Otherwise it stores its references under that name. `remove_root` closes the root of its name, and says whether it was open. Neither changes another root or any object.
+- What a newly opened root's range holds survives a collection that follows another `add_root`, even of the same name, and a `remove_root` of any other name.
 - A reference's `contains` is true for exactly its key, or the keys between its bounds, and only reversed bounds are refused.
 - Every store is valid: each key has one slot and one value, and is either in its place in the key order or waiting for its batch.
 
@@ -83,7 +84,7 @@ The claims are in rangegc.stet, and those that take several calls are in proved.
 
 ### Where the proofs stop
 - They're about calls that return. They don't show that a call ends, or that it never panics.
-- They're checked for Int keys, and for the key types of the demo and the scripts in test/ (a Date, a Text, and a Text paired with an Int or a Date), in the calls that those make. The rules in proved.stet, which are the late entry, a whole loop over `held_by` and the edit through `get`, are checked for Ints alone. If a claim of yours relies on one of ours, your `stet prove` checks it again for your own types.
+- They're checked for Int keys, and for the key types of the demo and the scripts in test/ (a Date, a Text, and a Text paired with an Int or a Date), in the calls that those make. The rules in proved.stet, which are the late entry, a root's range surviving other roots' changes, a whole loop over `held_by` and the edit through `get`, are checked for Ints alone. If a claim of yours relies on one of ours, your `stet prove` checks it again for your own types.
 - They assume the claims of Stet's standard library, such as those on its Set and its sorts, and that work on several cores gives a plain loop's result.
 
 ## What's only tested

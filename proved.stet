@@ -81,6 +81,29 @@ pub fn put_under_root_and_collect<K: Key + Ordered + Copy + Owned, V: Owned>(
   collector.collect()
 }
 
+// An open report keeps its entries when another is opened, even under the same name, and when any
+// other name is closed.
+pub fn open_and_close_others<K: Key + Ordered + Copy + Owned, V: Owned>(
+  edit collector: Collector<K, V>,
+  name: Text,
+  range: Reference<K>,
+  opened: Text,
+  references: List<Reference<K>>,
+  closed: Text,
+) {
+  claim fails == (old collector).has_root(name)
+  claim if succeeds and closed != name {
+    every key: K {
+      not range.contains(key) or collector.has(key) == (old collector).has(key)
+    }
+  }
+
+  collector.add_root(name, [range])
+  collector.add_root(opened, references) catch _ {}
+  collector.remove_root(closed)
+  collector.collect()
+}
+
 // An edit through `get` changes the stored object, and no other.
 pub fn add_reference<K: Key + Ordered + Copy + Owned, V: Owned>(
   edit collector: Collector<K, V>,
