@@ -89,7 +89,8 @@ The claims are in rangegc.stet, and those that take several calls are in proved.
 
 ## What's only tested
 - **That calls end and don't panic.** Indexes and arithmetic that aren't proved safe are checked at run time. tests/model.tests compares the collector with a plain version, on generated steps and on stores of thousands of objects. test/agree.stet does so on stores of over 100,000, which use several cores.
-- **Speed, and that a reference scans only the parts of its range that haven't been seen.** test/million.stet fails if a collection of a million references takes more than 10 seconds, so it would miss a slowdown of ten times. test/history.stet fails if a much-used collector takes three times as long as a new one. The remembered spans and guesses are proved never to give a wrong answer, but not to save any time.
+- **Speed, and that a reference scans only the parts of its range that haven't been seen.** test/million.stet fails if a collection of a million references takes more than 10 seconds, so by itself it would miss a slowdown of ten times. test/history.stet fails if a much-used collector takes three times as long as a new one. The remembered spans and guesses are proved never to give a wrong answer, but not to save any time.
+- **That a collection doesn't work out its covered spans too often.** tracer.tests counts those steps and doesn't time them, so a slow or busy machine gives the same result. It fails above 32 steps for each reference, on a million ranges that each reach one key further, on ranges that advance three keys at a time, and on thousands of short spans that never join. The first takes 16. Without the line in spans.stet that adds to `found.cost`, it takes over 1,000 and runs about six times slower, and all three fail. A slowdown in other work isn't counted.
 - **That opening or closing a root doesn't slow down as more are open.** test/roots.stet fails if reopening some roots takes three times as long among a million as it does alone. Names are in a hash table, so in a large one a name that the cache doesn't hold also costs a wait for memory.
 - **That a copy's roots are its own,** which the language ensures, and no claim repeats. tests/roots.tests opens, closes and copies at random in three collectors.
 - **That a freed value's cleanup runs during the collection** (tests/values.tests).

@@ -61,12 +61,15 @@ pub type Spans<K: Key + Ordered + Copy + Owned> {
   by_label: List<u32>,
   // What it took to find them, in units of about one search.
   pub readonly cost: Int,
+  // How many blocks and covered spans, long or short, there were to go through. It's kept apart
+  // from the cost, so that a test can tell if that's too low.
+  pub readonly steps: Int,
 }
 
 pub fn Spans.none_yet() -> Spans<K> {
   claim every key: K { not result.hold(key) }
 
-  Spans { spans: [], by_label: [], cost: min_cost }
+  Spans { spans: [], by_label: [], cost: min_cost, steps: 0 }
 }
 
 // Returns the covered spans that are at least a block long.
@@ -105,6 +108,7 @@ internal fn Spans.of(edit coverage: Coverage, keys: Keys<K>, order: Order<K>) ->
     start = coverage.first_covered(end, size)
   }
 
+  found.steps = all_spans + order.blocks.size
   found.cost += found.spans.size + (all_spans + order.blocks.size) / 16
   found
 }

@@ -62,6 +62,7 @@ pub type Tracer<K: Key + Ordered + Copy + Owned, V: Owned> {
   // shows.
   scanned: Int = 0,
   references: Int = 0,
+  span_steps: Int = 0,
   // Some slots that have all that their objects name. The tracer never strays outside them.
   live: ProofOnly<List<Bool>>,
 }
@@ -78,9 +79,9 @@ pub type Tracer<K: Key + Ordered + Copy + Owned, V: Owned> {
     every slot in run { @live.get(slot) == true }
   }
 
-// The slots that the roots reach, how many objects were scanned, and how many references were
-// followed, including the roots'.
-pub data Trace { reached: Marks, scanned: Int, references: Int }
+// The slots that the roots reach, how many objects were scanned, how many references were followed,
+// including the roots', and how many steps it took to find the spans each time, in all.
+pub data Trace { reached: Marks, scanned: Int, references: Int, span_steps: Int }
 
 // Every slot has to have been sorted. The guesses are for each slot's object, and are first made as
 // many as those.
@@ -142,7 +143,12 @@ internal fn trace<K: Key + Ordered + Copy + Owned, V: Owned>(
   prove every slot in 0..size { tracer.is_scanned(slot) == tracer.reached.flags[slot] }
   guesses = take tracer.guesses
   guesses.truncate(size)
-  Trace { reached: take tracer.reached, scanned: tracer.scanned, references: tracer.references }
+  Trace {
+    reached: take tracer.reached,
+    scanned: tracer.scanned,
+    references: tracer.references,
+    span_steps: tracer.span_steps,
+  }
 }
 
 // Vacant places start out covered, so that spans can join across blocks.
@@ -434,6 +440,7 @@ fn Tracer.follow(edit self, batch: [Task<K>]) {
   @followed += batch.size
   if @has_grown and @followed >= @spans.cost {
     @spans = Spans.of(edit @coverage, keys, order)
+    @span_steps += @spans.steps
     (@has_grown, @followed) = (false, 0)
   }
 

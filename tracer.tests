@@ -23,7 +23,7 @@ fn traced_keys_by(
   roots: [Reference<Int>],
   edit guesses: List<Guesses>,
 ) -> List<Int> {
-  Trace { reached, scanned, references } = trace_from(store, roots, edit guesses)
+  Trace { reached, scanned, references, .. } = trace_from(store, roots, edit guesses)
   keys = reached.slots().map(slot => Int(store.keys.at(slot)))
   expect scanned == keys.size
   expect references == roots.size + reached.slots().sum(slot => store.values[slot].references.size)
@@ -119,4 +119,35 @@ test "it agrees with a plain trace while the store changes" (seed: u64) {
     // The guesses stay behind when their objects move, so that some are wrong.
     store.sweep(Sweep.new(trace_from(store, roots, edit guesses).reached), () => {})
   }
+}
+
+// Finding the spans takes about 16 steps for each reference. If it's done too often, that grows
+// with the store, to hundreds. Steps are counted and not timed, so any machine gives the same.
+const max_span_steps = 32
+
+// Stores objects in a random order, and traces from key 0.
+fn expect_few_span_steps<E>(size: Size, kept: Int, reference: fn(Int) -> Reference<Int> fails E) {
+  var rng = random.new(1), keys = List.filled_by(size, key => key), store = Objects.new()
+  rng.shuffle(edit keys)
+  for key in keys { add(edit store, key, [reference(key)]) }
+  store.sort()
+
+  var guesses = List<Guesses>()
+  Trace { scanned, references, span_steps, .. } = trace_from(store, [Reference.to(0)], edit guesses)
+  expect scanned == kept
+  expect 0 < span_steps <= max_span_steps * references
+}
+
+test "the spans are found seldom when each of a million ranges is one longer than the last" {
+  set_time_limit(10m)
+  expect_few_span_steps(1_000_000, 1_000_000, key => Reference.between(0, key + 1))
+}
+
+test "the spans are found seldom when ranges advance three keys at a time" {
+  set_time_limit(120s)
+  expect_few_span_steps(200_000, 200_000, key => Reference.between(key - 1000, key / 3 * 3 + 3))
+}
+
+test "the spans are found seldom when thousands of short ones never join" {
+  expect_few_span_steps(9000, 5999, key => Reference.between(key / 3 * 3 + 3, key / 3 * 3 + 4))
 }
