@@ -1,9 +1,7 @@
 # Notes
 
 ## Open questions about the spec
-- **Does "between two bounds" include the bounds?** Here it includes both, which errs on the side of keeping an entry.
-- **What does a range mean if its first bound is the greater?** Here it's refused when the reference is made. Reading it as empty would silently free the entries that its author meant to hold.
-- **Do objects that only name each other survive?** "A surviving object names it" could be read that way, but the spec also says that tracing starts from the open reports. Here they're freed.
+None.
 
 ## Rules that must always hold
 1. Nothing that an open report needs is freed: an object survives if a root or a surviving object names its key, or a range that contains it.
@@ -14,6 +12,9 @@
 6. A collection stays quick when a million references overlap heavily.
 7. Closing a report lets go of the root with that name in that collector, and of no other, whatever copies or other collectors there are.
 8. Opening a report never changes or closes one that's already open.
+9. A range includes both of its bounds.
+10. Reversed bounds are refused.
+11. Objects that only name each other, and that no root reaches, are freed.
 
 ## Other rules
 - A reference to a key that has no object is allowed. It holds nothing until an object is put there.
@@ -21,4 +22,4 @@
 - An object that nothing holds can still be read until the next collection, and a reference that's added before then saves it.
 - A collection drops the values that it frees before it returns, on the caller's thread, in no particular order.
 - A value may be anything that borrows nothing and can be dropped, even an open file or one whose cleanup waits. A `must finish` type doesn't compile.
-- A collector gives back most of its objects' memory once it's down to a quarter of its peak. It keeps about 50 bytes for each root that it has had open at one time, and a few for each object.
+- A collector gives back most of its objects' memory once it's down to a quarter of its peak. It keeps about 80 bytes for each root that it has had open at one time, and a few for each object.
