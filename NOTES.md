@@ -15,11 +15,16 @@ None.
 9. A range includes both of its bounds.
 10. Reversed bounds are refused.
 11. Objects that only name each other, and that no root reaches, are freed.
+12. What a caller is told is what happens. Closing the listed reports and collecting frees exactly the keys that were said to go, and those are exactly the stored keys that had no reason to stay.
+13. Every chain that a caller is given is real, link by link.
+14. Collecting and handing back loses nothing: each object is either still stored or returned once, unchanged.
+15. Asking what would go, or why a key stays, only reads the collector. If a listed report isn't open, the question fails.
+16. Both questions and handing back stay quick when a million references overlap heavily, and with a million reports open. Their time doesn't grow with the ranges' lengths.
 
 ## Other rules
 - A reference to a key that has no object is allowed. It holds nothing until an object is put there.
 - Replacing an object with `put` replaces its references too.
 - An object that nothing holds can still be read until the next collection, and a reference that's added before then saves it.
-- A collection drops the values that it frees before it returns, on the caller's thread, in no particular order.
+- A plain collection drops the values that it frees before it returns, on the caller's thread, in no particular order. One that hands them back drops none.
 - A value may be anything that borrows nothing and can be dropped, even an open file or one whose cleanup waits. A `must finish` type doesn't compile.
 - A collector gives back most of its objects' memory once it's down to a quarter of its peak. It keeps about 80 bytes for each root that it has had open at one time, and a few for each object.
