@@ -5,7 +5,7 @@ pub module
 part proofs/reach
 
 import ./scanner { Guesses }
-import ./store { Store }
+import ./store { Store, View }
 import ./sweep { Sweep }
 import ./tracer { Trace, has_named, is_closed }
 
@@ -215,12 +215,9 @@ pub fn Collector.collect(edit self) -> ignorable Summary {
   spec before = self
   count_before = @count()
   @objects.sort()
-  spec live = @objects.keys.list.map(stored => before.reaches(stored.key))
-  Trace { reached, scanned, .. } = tracer.trace(@objects, @roots, edit @guesses, proof_only(live))
-  proof before.closed_have_reached(@objects, reached.flags)
-
-  // The trace stays inside the live slots, and being closed, it has all of them.
-  prove every slot, flag in reached.flags { flag == live[slot] }
+  var guesses = @guesses.take()
+  Trace { reached, scanned, .. } = @objects.with_view(view => @trace(view, edit guesses))
+  @guesses = guesses
   @sweep(Sweep.new(reached))
   proof before.survivors_are_named(self)
   prove every group: Set<K> {
@@ -232,6 +229,24 @@ pub fn Collector.collect(edit self) -> ignorable Summary {
   }
 
   Summary { kept: @count(), freed: count_before - @count(), scanned }
+}
+
+// Finds the slots that the roots reach.
+fn Collector.trace(self, view: View<K, Object<K, V>>, edit guesses: List<Guesses>) -> Trace {
+  proved require @has_objects_of(view)
+  claim result.reached.size == @count()
+  claim every slot, stored in @objects.keys.list {
+    result.reached.flags[slot] == @reaches(stored.key)
+  }
+
+  claim result.scanned == result.reached.flags.count(flag => flag)
+
+  spec live = @objects.keys.list.map(stored => @reaches(stored.key))
+  found = tracer.trace(view, @roots, edit guesses, proof_only(live))
+
+  // The trace stays inside the live slots, and being closed, it has all of them.
+  proof @closed_have_reached(view, found.reached.flags)
+  found
 }
 
 fn Collector.sweep(edit self, sweep: Sweep) {

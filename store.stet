@@ -67,6 +67,26 @@ pub fn Store.sort(edit self) {
   @order.sort(@keys)
 }
 
+// What a store has, with every slot in its place in the order.
+pub type View<K: Key + Ordered + Copy + Owned, V: Owned> {
+  pub readonly keys: read Keys<K>,
+  pub readonly values: [V],
+  pub readonly order: read Order<K>,
+}
+  claim @values.size == @keys.size and @order.is_valid(@keys.list) and @order.unsorted.is_empty()
+
+// Calls a function with a view of the store. A reader can't sort the store's own order, so if any
+// slots are waiting for their batch, it sorts a copy.
+pub inline fn Store.with_view<K, V, R: Owned>(self, use: fn(View<K, V>) -> R) -> R {
+  if @order.unsorted.is_empty() {
+    return use(View { keys: @keys, values: @values, order: @order })
+  }
+
+  var order = copy @order
+  order.sort(@keys)
+  use(View { keys: @keys, values: @values, order })
+}
+
 // Carries out a sweep, and calls `meanwhile` once. In a large sweep, that's while another core
 // removes the keys.
 pub fn Store.sweep(edit self, sweep: Sweep, meanwhile: nonblocking fn()) {

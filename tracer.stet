@@ -13,7 +13,7 @@ import ./scanner {
   Findings, Guesses, Task, any_has, any_names, guesses_per_object, references_in, scan,
 }
 import ./spans { Spans }
-import ./store { Store }
+import ./store { View }
 
 // A batch learns nothing from itself, so the first ones, which have the most to learn, are small.
 const first_batch = 256
@@ -39,7 +39,7 @@ const pass_fraction = 8
 const first_stretch = 16_384
 
 pub type Tracer<K: Key + Ordered + Copy + Owned, V: Owned> {
-  store: read Store<K, Object<K, V>>,
+  store: View<K, Object<K, V>>,
   coverage: Coverage,
   spans: Spans<K> = Spans.none_yet(),
   // Whether the coverage has grown since the spans were found, and how many lists of references
@@ -66,7 +66,7 @@ pub type Tracer<K: Key + Ordered + Copy + Owned, V: Owned> {
   // Some slots that have all that their objects name. The tracer never strays outside them.
   live: ProofOnly<List<Bool>>,
 }
-  claim @store.order.unsorted.is_empty() and @store.order.is_laid_out(@store.values.size)
+  claim @store.order.is_laid_out(@store.values.size)
   claim @coverage.size == @store.order.blocks.size * @store.order.block_size
   claim @reached.size == @store.values.size and is_closed(@store, @live)
   claim every slot, stored in @store.keys.list {
@@ -83,15 +83,13 @@ pub type Tracer<K: Key + Ordered + Copy + Owned, V: Owned> {
 // including the roots', and how many steps it took to find the spans each time, in all.
 pub data Trace { reached: Marks, scanned: Int, references: Int, span_steps: Int }
 
-// Every slot has to have been sorted. The guesses are for each slot's object, and are first made as
-// many as those.
+// The guesses are for each slot's object, and are first made as many as those.
 internal fn trace<K: Key + Ordered + Copy + Owned, V: Owned>(
-  store: Store<K, Object<K, V>>,
+  store: View<K, Object<K, V>>,
   roots: Map<Text, List<Reference<K>>>,
   edit guesses: List<Guesses>,
   live: ProofOnly<List<Bool>>,
 ) -> Trace {
-  require store.order.unsorted.is_empty()
   proved require is_closed(store, live)
     and every _, references in roots { has_named(store, live, references) }
 
@@ -620,7 +618,7 @@ fn Tracer.reach(edit self, slot: Int) {
 
 // Whether these slots include every one that their own objects name.
 pub spec fn is_closed<K: Key + Ordered + Copy + Owned, V: Owned>(
-  store: Store<K, Object<K, V>>,
+  store: View<K, Object<K, V>>,
   slots: [Bool],
 ) -> Bool {
   slots.size == store.values.size and every holder, object in store.values {
@@ -630,7 +628,7 @@ pub spec fn is_closed<K: Key + Ordered + Copy + Owned, V: Owned>(
 
 // Whether these slots include every one whose key the references name.
 pub spec fn has_named<K: Key + Ordered + Copy + Owned, V: Owned>(
-  store: Store<K, Object<K, V>>,
+  store: View<K, Object<K, V>>,
   slots: [Bool],
   references: [Reference<K>],
 ) -> Bool {

@@ -1,4 +1,5 @@
 import random
+import ./store { Store }
 import ./sweep { Sweep }
 
 type Objects = Store<Int, Object<Int, ()>>
@@ -9,7 +10,8 @@ fn add(edit store: Objects, key: Int, take references: List<Reference<Int>> = []
 
 fn trace_from(store: Objects, roots: [Reference<Int>], edit guesses: List<Guesses>) -> Trace {
   named = Map.of_pairs([(Text("report"), copy roots)])
-  trace(store, named, edit guesses, proof_only(store.values.map(_ => true)))
+  live: ProofOnly<List<Bool>> = proof_only(store.values.map(_ => true))
+  store.with_view(view => trace(view, named, edit guesses, live))
 }
 
 // Returns the keys that the roots reach, in order, and checks that each was scanned once.
@@ -112,11 +114,12 @@ test "it agrees with a plain trace while the store changes" (seed: u64) {
       add(edit store, rng.below(key_limit), references)
     }
 
-    store.sort()
+    // Some slots may still be waiting for their batch.
     roots = List.filled_by(rng.below(30), _ => random_reference(edit rng, max_width))
     expect traced_keys_by(store, roots, edit guesses) == plain_trace(store, roots)
 
     // The guesses stay behind when their objects move, so that some are wrong.
+    store.sort()
     store.sweep(Sweep.new(trace_from(store, roots, edit guesses).reached), () => {})
   }
 }

@@ -2,9 +2,9 @@
 
 part of rangegc
 
-// Whether the store has the same objects in the same slots, though its order may differ.
-spec fn Collector.has_objects_of(self, store: Store<K, Object<K, V>>) -> Bool {
-  identical(store.keys, @objects.keys) and identical(store.values, @objects.values)
+// Whether the view has the same objects in the same slots, though its order may differ.
+spec fn Collector.has_objects_of(self, store: View<K, Object<K, V>>) -> Bool {
+  identical(store.keys, @objects.keys) and identical(store.values, @objects.values[..])
 }
 
 // A key is reached just when a root or a reached object names it.
@@ -30,7 +30,7 @@ proof fn Collector.has_chain(self, key: K, objects: Int) {
 }
 
 // Any closed set that has what the roots name has all that they reach.
-proof fn Collector.closed_have_reached(self, store: Store<K, Object<K, V>>, slots: [Bool]) {
+proof fn Collector.closed_have_reached(self, store: View<K, Object<K, V>>, slots: [Bool]) {
   require @has_objects_of(store), is_closed(store, slots)
   require every _, references in @roots { has_named(store, slots, references) }
   claim every slot, stored in store.keys.list { slots[slot] or not @reaches(stored.key) }
@@ -46,7 +46,7 @@ proof fn Collector.closed_have_reached(self, store: Store<K, Object<K, V>>, slot
 
 proof fn Collector.closed_have_chains(
   self,
-  store: Store<K, Object<K, V>>,
+  store: View<K, Object<K, V>>,
   slots: [Bool],
   objects: Int,
 ) {
