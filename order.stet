@@ -5,6 +5,7 @@ part proofs/order, proofs/places
 
 import ./arrivals { can_take_in, has_taken_in, insert_all }
 import ./keys { Keys, Stored, are_ascending, swap_removed }
+import ./marks { Marks }
 import ./search { Search, run_searches }
 
 pub const default_block_size = 512
@@ -279,6 +280,18 @@ internal fn Order.first_run(self, span: Span) -> ([Int], Int) {
   base = block * @block_size
   slots = @blocks[block].slots.first_items(span.end - base)
   (slots[min(span.start - base, slots.size)..], min(span.end, base + @block_size))
+}
+
+// Returns the slots in the blocks that aren't marked, in key order.
+pub fn Order.unmarked(self, marks: Marks) -> List<Int> {
+  var slots = List<Int>()
+  for block in @blocks {
+    for slot in block.slots {
+      if not marks.has(slot) { slots.push(slot) }
+    }
+  }
+
+  slots
 }
 
 // Removes a slot, and gives the last slot its number. Call it before the keys do the same.

@@ -62,6 +62,13 @@ RootAlreadyOpen is Shown {
   fn text(self) -> Text { "a root named \"{@name}\" is already open" }
 }
 
+// A question listed a root of this name, and none was open.
+pub data RootNotOpen { name: Text }
+
+RootNotOpen is Shown {
+  fn text(self) -> Text { "no root named \"{@name}\" is open" }
+}
+
 pub type Collector<K: Key + Ordered + Copy + Owned, V: Owned> {
   objects: Store<K, Object<K, V>>,
   // The holders outside the collector, such as open reports, by the names that their callers gave.
@@ -185,6 +192,28 @@ pub fn Collector.remove_root(edit self, name: Str) -> ignorable Bool {
 // Whether a root of this name is open.
 pub spec fn Collector.has_root(self, name: Str) -> Bool { @roots.has(name) }
 
+// Returns the keys, in key order, that a collection would free if these roots were closed first.
+pub fn Collector.would_free(self, closing: [Text] = []) -> List<K> fails RootNotOpen {
+  closed = @positions_of(closing)
+  var guesses = copy @guesses
+  @objects.with_view(view => {
+    reached = @trace(view, closed, edit guesses).reached
+    view.order.unmarked(reached).map(slot => copy view.keys.at(slot))
+  })
+}
+
+// Returns whether the root at each position is listed. A name that isn't open is refused, since a
+// mistyped one would make it seem that nothing would go.
+fn Collector.positions_of(self, listed: [Text]) -> List<Bool> fails RootNotOpen {
+  var is_listed = List.filled(@roots.size, false)
+  for name in listed {
+    at = @roots.position(name) else fail RootNotOpen { name }
+    is_listed[at] = true
+  }
+
+  is_listed
+}
+
 // What one collection did, in numbers of objects. Scanning an object means following its
 // references.
 pub data Summary { kept: Int, freed: Int, scanned: Int }
@@ -216,7 +245,7 @@ pub fn Collector.collect(edit self) -> ignorable Summary {
   count_before = @count()
   @objects.sort()
   var guesses = @guesses.take()
-  Trace { reached, scanned, .. } = @objects.with_view(view => @trace(view, edit guesses))
+  Trace { reached, scanned, .. } = @objects.with_view(view => @trace(view, [], edit guesses))
   @guesses = guesses
   @sweep(Sweep.new(reached))
   proof before.survivors_are_named(self)
@@ -231,8 +260,13 @@ pub fn Collector.collect(edit self) -> ignorable Summary {
   Summary { kept: @count(), freed: count_before - @count(), scanned }
 }
 
-// Finds the slots that the roots reach.
-fn Collector.trace(self, view: View<K, Object<K, V>>, edit guesses: List<Guesses>) -> Trace {
+// Finds the slots that the roots reach, apart from the roots whose positions are true in `closed`.
+fn Collector.trace(
+  self,
+  view: View<K, Object<K, V>>,
+  closed: [Bool],
+  edit guesses: List<Guesses>,
+) -> Trace {
   proved require @has_objects_of(view)
   claim result.reached.size == @count()
   claim every slot, stored in @objects.keys.list {
@@ -242,7 +276,7 @@ fn Collector.trace(self, view: View<K, Object<K, V>>, edit guesses: List<Guesses
   claim result.scanned == result.reached.flags.count(flag => flag)
 
   spec live = @objects.keys.list.map(stored => @reaches(stored.key))
-  found = tracer.trace(view, @roots, edit guesses, proof_only(live))
+  found = tracer.trace(view, @roots, closed, edit guesses, proof_only(live))
 
   // The trace stays inside the live slots, and being closed, it has all of them.
   proof @closed_have_reached(view, found.reached.flags)

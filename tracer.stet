@@ -83,10 +83,12 @@ pub type Tracer<K: Key + Ordered + Copy + Owned, V: Owned> {
 // including the roots', and how many steps it took to find the spans each time, in all.
 pub data Trace { reached: Marks, scanned: Int, references: Int, span_steps: Int }
 
+// It leaves out each root whose position is true in `closed`, which may be shorter than the roots.
 // The guesses are for each slot's object, and are first made as many as those.
 internal fn trace<K: Key + Ordered + Copy + Owned, V: Owned>(
   store: View<K, Object<K, V>>,
   roots: Map<Text, List<Reference<K>>>,
+  closed: [Bool],
   edit guesses: List<Guesses>,
   live: ProofOnly<List<Bool>>,
 ) -> Trace {
@@ -124,7 +126,7 @@ internal fn trace<K: Key + Ordered + Copy + Owned, V: Owned>(
     invariant tracer.follows(start) and tracer.is_on_track()
     invariant every root in roots.values()[..at] { tracer.has_promised(root) }
 
-    tracer.add_to_batch(roots.value_at(at), size)
+    if closed.get(at) != true { tracer.add_to_batch(roots.value_at(at), size) }
   }
 
   tracer.scan_queue()

@@ -11,7 +11,7 @@ fn add(edit store: Objects, key: Int, take references: List<Reference<Int>> = []
 fn trace_from(store: Objects, roots: [Reference<Int>], edit guesses: List<Guesses>) -> Trace {
   named = Map.of_pairs([(Text("report"), copy roots)])
   live: ProofOnly<List<Bool>> = proof_only(store.values.map(_ => true))
-  store.with_view(view => trace(view, named, edit guesses, live))
+  store.with_view(view => trace(view, named, [], edit guesses, live))
 }
 
 // Returns the keys that the roots reach, in order, and checks that each was scanned once.

@@ -10,8 +10,9 @@ data Entry { value: Int, spans: List<Span> }
 type Model { entries: Map<Int, Entry> = Map(), roots: Map<Text, List<Span>> = Map() }
 
 // An object survives when a root or a surviving object names a span that contains its key.
-fn Model.survivors(self) -> Set<Int> {
-  var survivors = Set<Int>(), spans = @roots.values().flatten()
+fn Model.survivors(self, closing: [Text] = []) -> Set<Int> {
+  var survivors = Set<Int>()
+  var spans = @roots.filter((name, _) => not closing.has(name)).values().flatten()
   keys = @entries.keys()
   while spans.pop() is some((low, high)) {
     for key in keys {
@@ -73,6 +74,18 @@ fn Both.remove_open_root(edit self, pick: Int) {
   if not @model.roots.is_empty() { @remove_root(@model.roots.keys()[pick % @model.roots.size]) }
 }
 
+// Returns the names of some open roots, which may repeat.
+fn Both.open_roots(self, picks: [u8]) -> List<Text> {
+  names = @model.roots.keys()
+  if names.is_empty() { [] } else { picks.map(pick => names[Int(pick) % names.size]) }
+}
+
+fn Both.ask_what_would_go(self, closing: [Text]) {
+  survivors = @model.survivors(closing)
+  expect @collector.would_free(closing)
+    == @model.entries.keys().filter(key => not survivors.has(key)).sorted()
+}
+
 fn Both.collect(edit self) {
   survivors = @model.survivors()
   freed = @model.entries.size - survivors.size
@@ -98,6 +111,7 @@ type Step =
   | add_root(u8, List<(SmallKey, Width)>)
   | remove_root(u8)
   | remove_open_root(u8)
+  | ask_what_would_go(List<u8>)
   | collect
 
 fn spans_of(starts: [(SmallKey, Width)]) -> List<Span> {
@@ -115,6 +129,7 @@ test "any steps leave the same objects as in the model" (steps: List<Step>) {
       :add_root(number, starts) => both.add_root("report {number}", spans_of(starts))
       :remove_root(number) => both.remove_root("report {number}")
       :remove_open_root(pick) => both.remove_open_root(pick)
+      :ask_what_would_go(picks) => both.ask_what_would_go(both.open_roots(picks))
       :collect => both.collect()
     }
   }
@@ -151,6 +166,7 @@ test "a large store agrees with the model while it changes" {
       both.add_root("report {round}.{number}", [random_span(edit rng, key_limit, max_width)])
     }
 
+    both.ask_what_would_go(both.open_roots([0, 3, 7]))
     both.collect()
     both.read((0, key_limit))
     both.remove_open_root(rng.below(key_limit))
