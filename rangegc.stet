@@ -4,6 +4,7 @@ pub module
 
 part proofs/reach
 
+import ./chains { best_chain }
 import ./scanner { Guesses }
 import ./store { Store, View }
 import ./sweep { Sweep }
@@ -200,6 +201,18 @@ pub fn Collector.would_free(self, closing: [Text] = []) -> List<K> fails RootNot
     reached = @trace(view, closed, edit guesses).reached
     view.order.unmarked(reached).map(slot => copy view.keys.at(slot))
   })
+}
+
+// Why a key stays. The root holds the chain's first object, each holds the next, and the last holds
+// the key. If the root holds the key itself, the chain is empty.
+pub data Reason<K> { root: Text, chain: List<K> }
+
+// Returns why a key would stay if these roots were closed, or none if nothing would hold it. The
+// key needn't have an object. The chain is the shortest. A tie goes to the root whose name sorts
+// first, and then to the chain with the lesser key where they first differ.
+pub fn Collector.why_kept(self, key: K, closing: [Text] = []) -> Reason<K>? fails RootNotOpen {
+  closed = @positions_of(closing)
+  @objects.with_view(view => best_chain(view, @roots, closed, key))
 }
 
 // Returns whether the root at each position is listed. A name that isn't open is refused, since a

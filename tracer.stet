@@ -152,7 +152,7 @@ internal fn trace<K: Key + Ordered + Copy + Owned, V: Owned>(
 }
 
 // Vacant places start out covered, so that spans can join across blocks.
-fn vacant_places<K: Key + Ordered + Copy + Owned>(order: Order<K>) -> Coverage {
+internal fn vacant_places<K: Key + Ordered + Copy + Owned>(order: Order<K>) -> Coverage {
   proved require order.has_places()
   claim result.size == order.blocks.size * order.block_size
   claim every slot: Int { not result.has(order.place_of(slot)) }

@@ -1,7 +1,7 @@
 // Compares the collector with a plain version that's written from the spec's words.
 
 import random
-import rangegc { Collector, Reference, RootAlreadyOpen, Summary }
+import rangegc { Collector, Reason, Reference, RootAlreadyOpen, Summary }
 
 type Span = (Int, Int)
 
@@ -24,6 +24,38 @@ fn Model.survivors(self, closing: [Text] = []) -> Set<Int> {
   }
 
   survivors
+}
+
+fn holds(spans: [Span], key: Int) -> Bool { spans.any(((low, high)) => low <= key <= high) }
+
+fn rank(reason: Reason<Int>) -> (Int, Text, List<Int>) {
+  (reason.chain.size, reason.root, reason.chain)
+}
+
+// Returns the best reason for each of the stored keys and one more. It tries every holder of every
+// key, again and again, until no reason gets better.
+fn Model.reasons(self, extra_key: Int, closing: [Text]) -> Map<Int, Reason<Int>> {
+  var best = Map<Int, Reason<Int>>()
+  loop {
+    var holders = @roots
+      .filter((name, _) => not closing.has(name))
+      .map((root, spans) => (Reason<Int> { root, chain: [] }, copy spans))
+    for key, reason in best {
+      if @entries.get(key) is some(entry) and not entry.spans.is_empty() {
+        holders.push((Reason { root: reason.root, chain: reason.chain + [key] }, entry.spans))
+      }
+    }
+
+    var better = Map<Int, Reason<Int>>()
+    for key in @entries.keys() + [extra_key] {
+      reasons =
+        holders.filter_map(((reason, spans)) => if holds(spans, key) { copy reason } else { none })
+      if reasons.min_by(rank) is some(reason) { better[key] = reason }
+    }
+
+    if better == best { return best }
+    best = better
+  }
 }
 
 // Takes each step in both the collector and the model.
@@ -86,6 +118,13 @@ fn Both.ask_what_would_go(self, closing: [Text]) {
     == @model.entries.keys().filter(key => not survivors.has(key)).sorted()
 }
 
+fn Both.ask_why(self, extra_key: Int, closing: [Text]) {
+  reasons = @model.reasons(extra_key, closing)
+  for key in @model.entries.keys() + [extra_key] {
+    expect @collector.why_kept(key, closing) == reasons.get(key)
+  }
+}
+
 fn Both.collect(edit self) {
   survivors = @model.survivors()
   freed = @model.entries.size - survivors.size
@@ -112,6 +151,7 @@ type Step =
   | remove_root(u8)
   | remove_open_root(u8)
   | ask_what_would_go(List<u8>)
+  | ask_why(SmallKey, List<u8>)
   | collect
 
 fn spans_of(starts: [(SmallKey, Width)]) -> List<Span> {
@@ -130,6 +170,7 @@ test "any steps leave the same objects as in the model" (steps: List<Step>) {
       :remove_root(number) => both.remove_root("report {number}")
       :remove_open_root(pick) => both.remove_open_root(pick)
       :ask_what_would_go(picks) => both.ask_what_would_go(both.open_roots(picks))
+      :ask_why(key, picks) => both.ask_why(key, both.open_roots(picks))
       :collect => both.collect()
     }
   }
@@ -141,6 +182,27 @@ test "any steps leave the same objects as in the model" (steps: List<Step>) {
 fn random_span(edit rng: random.Rng, key_limit: Int, max_width: Int) -> Span {
   low = rng.below(key_limit + max_width) - max_width
   (low, low + rng.below(max_width + 1))
+}
+
+// Generated steps seldom make long chains, or ties between them. Here objects hold keys near their
+// own, so both are common.
+test "each reason is the best one" (seed: u64) {
+  var rng = random.new(seed), both = Both {}
+  for _ in 0..40 {
+    key = rng.below(40)
+    spans = List.filled_by(rng.below(4), _ => {
+      (low, high) = random_span(edit rng, 12, 3)
+      (key + low - 5, key + high - 5)
+    })
+
+    both.put(key, 0, spans)
+  }
+
+  for _ in 0..4 {
+    both.add_root("{rng.below(20)}", [random_span(edit rng, 40, 3)])
+  }
+
+  both.ask_why(rng.below(40), both.open_roots(List.filled_by(rng.below(3), _ => u8(rng.below(4)))))
 }
 
 // Generated steps seldom store more than a block of objects. Here an object's references hold about
