@@ -256,10 +256,7 @@ pub fn Collector.collect(edit self) -> ignorable Summary {
 
   spec before = self
   count_before = @count()
-  @objects.sort()
-  var guesses = @guesses.take()
-  Trace { reached, scanned, .. } = @objects.with_view(view => @trace(view, [], edit guesses))
-  @guesses = guesses
+  Trace { reached, scanned, .. } = @mark()
   @sweep(Sweep.new(reached))
   proof before.survivors_are_named(self)
   prove every group: Set<K> {
@@ -271,6 +268,30 @@ pub fn Collector.collect(edit self) -> ignorable Summary {
   }
 
   Summary { kept: @count(), freed: count_before - @count(), scanned }
+}
+
+// What a collection did, and each key that it freed with its object, in key order.
+pub data Collected<K: Key + Ordered + Copy + Owned, V: Owned> {
+  summary: Summary,
+  objects: List<(K, Object<K, V>)>,
+}
+
+// Collects just as `collect` does, but hands the freed objects to the caller and drops none.
+pub fn Collector.collect_and_return(edit self) -> Collected<K, V> {
+  Trace { reached, scanned, .. } = @mark()
+  sweep = Sweep.new(reached)
+  objects = @objects.take_out(sweep)
+  sweep.apply(edit @guesses)
+  Collected { summary: Summary { kept: @count(), freed: objects.size, scanned }, objects }
+}
+
+// Starts a collection, by finding the slots that the roots reach.
+fn Collector.mark(edit self) -> Trace {
+  @objects.sort()
+  var guesses = @guesses.take()
+  found = @objects.with_view(view => @trace(view, [], edit guesses))
+  @guesses = guesses
+  found
 }
 
 // Finds the slots that the roots reach, apart from the roots whose positions are true in `closed`.

@@ -93,31 +93,56 @@ pub fn Store.sweep(edit self, sweep: Sweep, meanwhile: nonblocking fn()) {
   require sweep.kept.size == @values.size
   claim sweep.turns(old @keys.list, @keys.list) and sweep.turns(old @values, @values)
 
-  earlier_size = @values.size
-  if sweep.freed.size <= few_removals + @order.blocks.size / blocks_per_removal {
-    meanwhile()
-    for at, slot in sweep.removals {
-      invariant sweep.has_begun(at, old @keys.list, @keys.list) and @order.is_valid(@keys.list)
+  sweep_keys(edit @keys, edit @order, sweep, meanwhile)
+  sweep.apply(edit @values)
+  @release_spare_memory(sweep.kept.size)
+}
 
-      proof sweep.one_removal(at)
-      @order.swap_remove(@keys, slot)
-      @keys.swap_remove(slot)
-    }
-  } else {
-    @sort()
-    spec renumbering = Renumbering {
-      before: @keys.list,
-      after: sweep.origins.map(origin => @keys.list[origin]),
-      new_slots: range_list(0, @keys.size).map(slot => sweep.destination(slot)),
-    }
+// Carries out a sweep, and returns the keys and values that it takes out, in key order.
+pub fn Store.take_out(edit self, sweep: Sweep) -> List<(K, V)> {
+  require sweep.kept.size == @values.size
 
-    @order.renumber(slot => sweep.new_slot(slot), proof_only(renumbering))
-    edit keys = @keys
-    _ = parallel.both_complete(meanwhile, () => { remove_keys(edit keys, sweep) })
+  var pairs = List<(K, V)>()
+  pairs.reserve_exact(sweep.removals.size)
+  for at, value in take sweep.take_out(edit @values) {
+    pairs.push((@keys.at(sweep.removals[at]), value))
   }
 
-  sweep.apply(edit @values)
-  @release_spare_memory(earlier_size)
+  sweep_keys(edit @keys, edit @order, sweep, () => {})
+  @release_spare_memory(sweep.kept.size)
+  pairs.sort_by(pair => pair.0)
+  pairs
+}
+
+fn sweep_keys<K: Key + Ordered + Copy + Owned>(
+  edit keys: Keys<K>,
+  edit order: Order<K>,
+  sweep: Sweep,
+  meanwhile: nonblocking fn(),
+) {
+  proved require keys.size == sweep.kept.size and order.is_valid(keys.list)
+  claim sweep.turns(old keys.list, keys.list) and order.is_valid(keys.list)
+
+  if sweep.freed.size <= few_removals + order.blocks.size / blocks_per_removal {
+    meanwhile()
+    for at, slot in sweep.removals {
+      invariant sweep.has_begun(at, old keys.list, keys.list) and order.is_valid(keys.list)
+
+      proof sweep.one_removal(at)
+      order.swap_remove(keys, slot)
+      keys.swap_remove(slot)
+    }
+  } else {
+    order.sort(keys)
+    spec renumbering = Renumbering {
+      before: keys.list,
+      after: sweep.origins.map(origin => keys.list[origin]),
+      new_slots: range_list(0, keys.size).map(slot => sweep.destination(slot)),
+    }
+
+    order.renumber(slot => sweep.new_slot(slot), proof_only(renumbering))
+    _ = parallel.both_complete(meanwhile, () => { remove_keys(edit keys, sweep) })
+  }
 }
 
 fn remove_keys<K: Key + Ordered + Copy + Owned>(edit keys: Keys<K>, sweep: Sweep) {

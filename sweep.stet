@@ -91,6 +91,21 @@ pub fn Sweep.apply<T>(self, edit items: List<T>) {
   }
 }
 
+// The same, but it returns the items in place of dropping them. Each comes from the slot that's at
+// its index among the removals.
+pub fn Sweep.take_out<T>(self, edit items: List<T>) -> List<T> {
+  require items.size == @kept.size
+
+  var taken = List<T>()
+  taken.reserve_exact(@removals.size)
+  for at, slot in @removals {
+    if @removals.get(at + prefetch_distance) is some(later) { items.prefetch(later) }
+    taken.push(items.swap_remove(slot))
+  }
+
+  taken
+}
+
 // Whether carrying out the sweep turns one list into the other.
 pub spec fn Sweep.turns<T: Exact>(self, before: [T], after: [T]) -> Bool {
   before.size == @kept.size and after.size == @size and every slot in 0..@size {

@@ -6,7 +6,10 @@ test "a sweep keeps exactly the marked slots, where it says that they'll be" (fl
 
   sweep = Sweep.new(kept)
   expect sweep.freed == items.filter(slot => not flags[slot])
+  var others = copy items
+  taken = sweep.take_out(edit others)
   sweep.apply(edit items)
+  expect others == items and taken == sweep.removals and taken.sorted() == sweep.freed
   expect items.size == sweep.size and sweep.size == flags.count(flag => flag)
   for slot, flag in flags {
     expect sweep.new_slot(slot) == (items.find(slot) else -1) and items.has(slot) == flag

@@ -1,6 +1,6 @@
-// Asking what closing some reports would free, and why a key would stay.
+// Asking what closing some reports would free and why a key would stay, and getting it back.
 
-import rangegc { Collector, Reason, Reference, RootNotOpen, Summary }
+import rangegc { Collector, Object, Reason, Reference, RootNotOpen, Summary }
 
 type Model = Collector<Int, Text>
 
@@ -107,4 +107,21 @@ test "the answers include keys that were only just put in a large store" {
   expect model.would_free() == [0, 1]
   expect model.would_free(["low"]) == [0, 1, 11, 13, 7001]
   expect model.why_kept(7001) == Reason { root: "low", chain: [11] }
+}
+
+test "what's handed back can be put back" {
+  var model = two_quarters()
+  model.remove_root("Q1")
+  collected = model.collect_and_return()
+  expect collected.summary == Summary { kept: 4, freed: 3, scanned: 4 }
+  expect collected.objects == [
+    (10, Object { value: "entry 10", references: [] }),
+    (50, Object { value: "entry 50", references: [] }),
+    (100, Object { value: "first total", references: [Reference.between(1, 25)] }),
+  ]
+  expect model.collect_and_return().objects.is_empty()
+
+  for (key, object) in collected.objects { model.put(key, object.value, object.references) }
+  model.add_root("Q1", [Reference.to(100)])
+  expect model.would_free() == [50]
 }

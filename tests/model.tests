@@ -1,7 +1,7 @@
 // Compares the collector with a plain version that's written from the spec's words.
 
 import random
-import rangegc { Collector, Reason, Reference, RootAlreadyOpen, Summary }
+import rangegc { Collected, Collector, Object, Reason, Reference, RootAlreadyOpen, Summary }
 
 type Span = (Int, Int)
 
@@ -125,17 +125,35 @@ fn Both.ask_why(self, extra_key: Int, closing: [Text]) {
   }
 }
 
-fn Both.collect(edit self) {
+fn Both.collect(edit self, hands_back: Bool) {
   survivors = @model.survivors()
-  freed = @model.entries.size - survivors.size
+  freed = @model.entries
+    .filter((key, _) => not survivors.has(key))
+    .map(
+      (key, entry) => (key, Object { value: entry.value, references: references_to(entry.spans) })
+    )
+    .sorted_by(pair => pair.0)
   @model.entries.retain((key, _) => survivors.has(key))
 
-  expect @collector.collect() == Summary { kept: survivors.size, freed, scanned: survivors.size }
+  summary = Summary { kept: survivors.size, freed: freed.size, scanned: survivors.size }
+  if hands_back {
+    expect @collector.collect_and_return() == Collected { summary, objects: freed }
+  } else {
+    expect @collector.collect() == summary
+  }
+
   for key, entry in @model.entries {
     expect @collector.get(key) is some(object)
       and object.value == entry.value
       and object.references == references_to(entry.spans)
   }
+}
+
+// A copy hands its objects back, and then this one drops them.
+fn Both.collect_both_ways(edit self) {
+  var other = copy self
+  other.collect(hands_back: true)
+  @collect(hands_back: false)
 }
 
 // With few keys, steps often name the same one.
@@ -153,6 +171,7 @@ type Step =
   | ask_what_would_go(List<u8>)
   | ask_why(SmallKey, List<u8>)
   | collect
+  | collect_and_return
 
 fn spans_of(starts: [(SmallKey, Width)]) -> List<Span> {
   starts.map(((low, width)) => (Int(low), low + width))
@@ -171,11 +190,12 @@ test "any steps leave the same objects as in the model" (steps: List<Step>) {
       :remove_open_root(pick) => both.remove_open_root(pick)
       :ask_what_would_go(picks) => both.ask_what_would_go(both.open_roots(picks))
       :ask_why(key, picks) => both.ask_why(key, both.open_roots(picks))
-      :collect => both.collect()
+      :collect => both.collect(hands_back: false)
+      :collect_and_return => both.collect(hands_back: true)
     }
   }
 
-  both.collect()
+  both.collect_both_ways()
 }
 
 // Returns a span that may start before the first key or end after the last.
@@ -229,7 +249,7 @@ test "a large store agrees with the model while it changes" {
     }
 
     both.ask_what_would_go(both.open_roots([0, 3, 7]))
-    both.collect()
+    both.collect_both_ways()
     both.read((0, key_limit))
     both.remove_open_root(rng.below(key_limit))
   }

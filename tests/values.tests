@@ -2,14 +2,16 @@
 // to stay on its thread. These mostly check that such callers compile.
 
 import io
-import rangegc { Collector, Reference }
+import rangegc { Collector, Reason, Reference }
 
 fn survivors<V: Owned>(take first: V, take second: V) -> Int {
   var collector = Collector<Int, V>.new()
   _ = collector.put(1, first)
   _ = collector.put(2, second)
   collector.add_root("report", [Reference.between(0, 1)])
+  _ = (collector.would_free(), collector.why_kept(2))
   collector.collect()
+  _ = collector.collect_and_return()
   collector.held_by(Reference.between(0, 9)).count()
 }
 
@@ -52,6 +54,37 @@ test "a large collection cleans up each freed value once, and no survivor"
   collector.add_root("report", [Reference.between(50, 149)])
   collector.collect()
   expect Seats.released.sorted() == seats.filter(seat => not (50 <= seat <= 149)).sorted()
+  expect collector.count() == 100
+}
+
+test "a value that's handed back is cleaned up only when the caller lets go"
+    with Seats = FakeSeats {} {
+  var collector = Collector<Int, Hold>.new()
+  for seat in [3, 1, 2] { _ = collector.put(seat, Hold { seat }) }
+  collector.add_root("keep", [Reference.to(2)])
+  expect collector.would_free() == [1, 3]
+  expect collector.why_kept(2) == Reason { root: "keep", chain: [] }
+
+  var objects = collector.collect_and_return().objects
+  expect objects.map(((key, object)) => (key, object.value.seat)) == [(1, 1), (3, 3)]
+  expect Seats.released.is_empty()
+  objects.clear()
+  expect Seats.released.sorted() == [1, 3]
+  expect collector.count() == 1
+}
+
+test "a large collection hands back each freed value once, and cleans up none"
+    with Seats = FakeSeats {} {
+  var collector = Collector<Int, Hold>.new()
+  seats = List.filled_by(200, n => n * 7 % 200)
+  for seat in seats { _ = collector.put(seat, Hold { seat }) }
+  collector.add_root("report", [Reference.between(50, 149)])
+  freed = seats.filter(seat => not (50 <= seat <= 149)).sorted()
+
+  var objects = collector.collect_and_return().objects
+  expect objects.map(pair => pair.1.value.seat) == freed and Seats.released.is_empty()
+  objects.clear()
+  expect Seats.released.sorted() == freed
   expect collector.count() == 100
 }
 
