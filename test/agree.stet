@@ -2,7 +2,7 @@
 // several cores, which it never does in `stet test`.
 
 import random
-import rangegc { Collector, Object, Reference, Summary }
+import rangegc { Collected, Collector, Object, Reason, Reference, Summary }
 import sorted { SortedMap }
 
 const key_limit = 300_000
@@ -42,6 +42,23 @@ fn plain_collect<K: Key + Ordered + Copy + Owned>(
   }
 
   survivors
+}
+
+// Whether the root holds the chain's first object, each holds the next, and the last holds the key.
+fn is_real<K: Key + Ordered + Copy + Owned>(
+  reason: Reason<K>,
+  objects: Objects<K>,
+  roots: [Reference<K>],
+  key: K,
+) -> Bool {
+  var references = roots
+  for link in reason.chain {
+    if not references.any(reference => reference.contains(link)) { return false }
+    object = objects.get(link) else return false
+    references = object.references
+  }
+
+  references.any(reference => reference.contains(key))
 }
 
 fn random_references<K: Key + Ordered + Copy + Owned>(
@@ -95,9 +112,34 @@ fn compare<K: Key + Ordered + Copy + Owned>(shape: Shape, key: fn(Int) -> K) {
 
     roots = random_references(edit rng, shape, 2000, key)
     collector.add_root("report", roots)
-    count_before = plain.size
+    before = copy plain
     plain = plain_collect(plain, roots)
-    expected = Summary { kept: plain.size, freed: count_before - plain.size, scanned: plain.size }
+    freed = before.iter()
+      .filter_map((gone, object) => if plain.has(gone) { none } else { (copy gone, copy object) })
+    expected = Summary { kept: plain.size, freed: freed.size, scanned: plain.size }
+    if collector.would_free() != freed.map(pair => pair.0) {
+      fail Difference { shape: shape.name, problem: "what would go differs" }
+    }
+
+    for number in 0..key_limit by key_limit / 7 {
+      asked = key(number)
+      is_right = if collector.why_kept(asked) is some(reason) {
+        is_real(reason, plain, roots, asked)
+      } else {
+        not plain.has(asked)
+      }
+
+      if not is_right {
+        fail Difference { shape: shape.name, problem: "a reason is wrong" }
+      }
+    }
+
+    var other = copy collector
+    if other.collect_and_return() != Collected { summary: expected, objects: freed }
+        or other.held_by(everything).list() != plain.pairs().list() {
+      fail Difference { shape: shape.name, problem: "what's handed back differs" }
+    }
+
     if collector.collect() != expected
         or collector.held_by(everything).list() != plain.pairs().list() {
       fail Difference { shape: shape.name, problem: "a collection differs" }

@@ -1,0 +1,144 @@
+// Asks what closing some reports would free and why a key stays, and then closes them and takes the
+// objects back, among a million objects. It checks each answer and prints how long it took.
+
+import random
+import rangegc { Collector, Reason, Reference, Summary }
+
+const million = 1_000_000
+
+// No call needs more than a few seconds. Walking every range in full would take many minutes.
+const time_limit = 10s
+
+data Mistake { call: Text, problem: Text }
+
+Mistake is Shown {
+  fn text(self) -> Text { "{@call}: {@problem}" }
+}
+
+fn timed<R: Owned, E>(call: Str, work: fn() -> R fails E) -> R {
+  start = Clock.monotonic()
+  answer = work()
+  elapsed = Clock.monotonic() - start
+  Console.print("  {call}: {elapsed.ms()} ms")
+  if elapsed > time_limit {
+    fail Mistake { call, problem: "took more than {time_limit}" }
+  }
+
+  answer
+}
+
+fn check<R: Owned + Equal, E>(call: Str, expected: R, work: fn() -> R fails E) {
+  if timed(call, work) != expected { fail Mistake { call, problem: "the answer is wrong" } }
+}
+
+fn numbers(start: Int, end: Int) -> List<Int> { List.filled_by(end - start, n => start + n) }
+
+fn shuffled(edit rng: random.Rng) -> List<Int> {
+  var all = numbers(0, million)
+  rng.shuffle(edit all)
+  all
+}
+
+fn random_bounds(edit rng: random.Rng, limit: Int) -> (Int, Int) {
+  (a, b) = (rng.below(limit), rng.below(limit))
+  (min(a, b), max(a, b))
+}
+
+// Each object's value is the number of its key. Closing the roots has to free those from `kept` on.
+fn close<K: Key + Ordered + Copy + Owned>(
+  take collector: Collector<K, Int>,
+  closing: [Text],
+  kept: Int,
+  key: fn(Int) -> K,
+) {
+  freed = numbers(kept, million)
+  check(
+    "would_free, closing {closing.size}",
+    freed.map(n => key(n)),
+    () => collector.would_free(closing),
+  )
+  for name in closing { collector.remove_root(name) }
+
+  collected = timed("collect_and_return", () => collector.collect_and_return())
+  if collected.summary != Summary { kept, freed: freed.size, scanned: kept }
+      or collected.objects.map(pair => pair.1.value) != freed
+      or collected.objects.any(pair => pair.0 != key(pair.1.value)) {
+    fail Mistake { call: "collect_and_return", problem: "the answer is wrong" }
+  }
+}
+
+fn growing_ranges(edit rng: random.Rng) {
+  Console.print("every range is one longer than the last")
+  var collector = Collector<Int, Int>.new()
+  for key in shuffled(edit rng) { collector.put(key, key, [Reference.between(0, key + 1)]) }
+  collector.add_root("all", [Reference.to(0)])
+
+  check("would_free", List<Int>(), () => collector.would_free())
+  reason: Reason<Int>? = Reason { root: "all", chain: numbers(0, million - 1) }
+  check("why_kept, by a chain of 999,999", reason, () => collector.why_kept(million - 1))
+  close(collector, ["all"], 0, n => n)
+}
+
+// No search can start until the one before it has ended, and none is near the last.
+fn random_chain(edit rng: random.Rng) {
+  Console.print("one chain of single keys, in a random order")
+  order = shuffled(edit rng)
+  var next = List.filled(million, order[0])
+  for i in 1..million { next[order[i - 1]] = order[i] }
+  var collector = Collector<Int, Int>.new()
+  for key in shuffled(edit rng) { collector.put(key, key, [Reference.to(next[key])]) }
+  collector.add_root("all", [Reference.to(order[0])])
+
+  check("would_free", List<Int>(), () => collector.would_free())
+  reason: Reason<Int>? = Reason { root: "all", chain: order[..million - 1] }
+  check("why_kept, by a chain of 999,999", reason, () => collector.why_kept(order[million - 1]))
+  close(collector, ["all"], 0, n => n)
+}
+
+fn overlapping_ranges<K: Key + Ordered + Copy + Owned>(
+  edit rng: random.Rng,
+  kind: Str,
+  key: fn(Int) -> K,
+) {
+  Console.print("every object holds a long random range of {kind} keys")
+  var collector = Collector<K, Int>.new()
+  for n in shuffled(edit rng) {
+    (low, high) = random_bounds(edit rng, 900_000)
+    collector.put(key(n), n, [Reference.between(key(low), key(high))])
+  }
+
+  collector.add_root("report", [Reference.between(key(0), key(899_999))])
+  check("would_free", numbers(900_000, million).map(n => key(n)), () => collector.would_free())
+
+  // To find no reason, it has to follow every reference.
+  check<Reason<K>?>("why_kept, with no reason", none, () => collector.why_kept(key(900_000)))
+  close(collector, ["report"], 0, key)
+}
+
+fn overlapping_roots(edit rng: random.Rng) {
+  Console.print("a million roots hold long random ranges")
+  var collector = Collector<Int, Int>.new()
+  for key in shuffled(edit rng) { collector.put(key, key) }
+  names = shuffled(edit rng).map(n => "the report with the number {n}")
+  for name in names {
+    (low, high) = random_bounds(edit rng, 900_000)
+    collector.add_root(name, [Reference.between(low, high)])
+  }
+
+  collector.add_root("wide", [Reference.between(0, 899_999), Reference.to(-1)])
+  collector.add_root("narrow", [Reference.between(0, 99)])
+  check("would_free", numbers(900_000, million), () => collector.would_free())
+  reason: Reason<Int>? = Reason { root: "wide", chain: [] }
+  check("why_kept, by the last root", reason, () => collector.why_kept(-1))
+  check<Reason<Int>?>("why_kept, with no reason", none, () => collector.why_kept(900_000))
+  close(collector, names + ["wide"], 100, n => n)
+}
+
+fn main() {
+  var rng = random.new(1)
+  growing_ranges(edit rng)
+  random_chain(edit rng)
+  overlapping_ranges(edit rng, "Int", n => n)
+  overlapping_ranges(edit rng, "Text", n => Text("entry/{n.zero_pad(7)}"))
+  overlapping_roots(edit rng)
+}
