@@ -3,6 +3,7 @@
 
 import ./coverage { Coverage }
 import ./rangegc { Object, Reason, Reference }
+import ./spans { Spans }
 import ./store { View }
 import ./tracer { vacant_places }
 
@@ -19,6 +20,10 @@ type Walk<K: Key + Ordered + Copy + Owned, V: Owned> {
   store: View<K, Object<K, V>>,
   // The places of the objects that have been found.
   coverage: Coverage,
+  // A reference that's inside one of these has nothing to add, and so needs no search.
+  spans: Spans<K> = Spans.none_yet(),
+  // How many searches have added nothing since the spans were found.
+  wasted: Int = 0,
   // The roots in the order of their names, and then the objects that each holder was the first to
   // name, in key order. So a holder has a better chain than any that comes after it.
   holders: List<Holder<K>>,
@@ -68,20 +73,30 @@ fn open_roots<K: Key + Ordered + Copy + Owned>(
 fn Walk.follow(edit self, parent: Int) {
   store = @store
   var places = List<Int>()
-  for reference in @holders[parent].references {
-    span = store.order.span_of(store.keys, reference.low, reference.high)
-    var place = @coverage.first_uncovered(span.start)
-    while place < span.end {
-      @coverage.cover(place, place + 1)
-      places.push(place)
-      place = @coverage.first_uncovered(place + 1)
-    }
-  }
-
+  for reference in @holders[parent].references { @cover(reference, edit places) }
   places.sort()
   for place in places {
     slot = store.order.slot_at(place)
     @holders.push(Holder { references: store.values[slot].references, source: slot, parent })
+  }
+}
+
+// Covers the places that a reference names, and adds those that weren't covered to the list.
+fn Walk.cover(edit self, reference: Reference<K>, edit places: List<Int>) {
+  store = @store
+  if @wasted >= @spans.cost {
+    @spans = Spans.of(edit @coverage, store.keys, store.order)
+    @wasted = 0
+  }
+
+  if @spans.find(reference) is not none { return }
+  span = store.order.span_of(store.keys, reference.low, reference.high)
+  var place = @coverage.first_uncovered(span.start)
+  if place >= span.end { @wasted += 1 }
+  while place < span.end {
+    @coverage.cover(place, place + 1)
+    places.push(place)
+    place = @coverage.first_uncovered(place + 1)
   }
 }
 
