@@ -1,11 +1,9 @@
 // Finds the best chain of references from a root to a key. The tracer takes objects in whatever
 // order is quickest, so this is a search of its own, which takes them breadth first.
 
-import ./coverage { Coverage }
+import ./finder { Finder }
 import ./rangegc { Object, Reason, Reference }
-import ./spans { Spans }
 import ./store { View }
-import ./tracer { vacant_places }
 
 // A root, or an object that the search has found.
 data Holder<K: Key + Ordered + Copy + Owned> {
@@ -18,12 +16,7 @@ data Holder<K: Key + Ordered + Copy + Owned> {
 
 type Walk<K: Key + Ordered + Copy + Owned, V: Owned> {
   store: View<K, Object<K, V>>,
-  // The places of the objects that have been found.
-  coverage: Coverage,
-  // A reference that's inside one of these has nothing to add, and so needs no search.
-  spans: Spans<K> = Spans.none_yet(),
-  // How many searches have added nothing since the spans were found.
-  wasted: Int = 0,
+  finder: Finder<K>,
   // The roots in the order of their names, and then the objects that each holder was the first to
   // name, in key order. So a holder has a better chain than any that comes after it.
   holders: List<Holder<K>>,
@@ -36,11 +29,7 @@ internal fn best_chain<K: Key + Ordered + Copy + Owned, V: Owned>(
   closed: [Bool],
   key: K,
 ) -> Reason<K>? {
-  var walk = Walk {
-    store,
-    coverage: vacant_places(store.order),
-    holders: open_roots(roots, closed),
-  }
+  var walk = Walk { store, finder: Finder.new(store), holders: open_roots(roots, closed) }
 
   var next = 0
   while next < walk.holders.size {
@@ -72,31 +61,10 @@ fn open_roots<K: Key + Ordered + Copy + Owned>(
 // Adds the objects that a holder is the first to name.
 fn Walk.follow(edit self, parent: Int) {
   store = @store
-  var places = List<Int>()
-  for reference in @holders[parent].references { @cover(reference, edit places) }
-  places.sort()
-  for place in places {
-    slot = store.order.slot_at(place)
+  var slots = @finder.find_new(@holders[parent].references)
+  slots.sort_by(slot => store.keys.at(slot))
+  for slot in slots {
     @holders.push(Holder { references: store.values[slot].references, source: slot, parent })
-  }
-}
-
-// Covers the places that a reference names, and adds those that weren't covered to the list.
-fn Walk.cover(edit self, reference: Reference<K>, edit places: List<Int>) {
-  store = @store
-  if @wasted >= @spans.cost {
-    @spans = Spans.of(edit @coverage, store.keys, store.order)
-    @wasted = 0
-  }
-
-  if @spans.find(reference) is not none { return }
-  span = store.order.span_of(store.keys, reference.low, reference.high)
-  var place = @coverage.first_uncovered(span.start)
-  if place >= span.end { @wasted += 1 }
-  while place < span.end {
-    @coverage.cover(place, place + 1)
-    places.push(place)
-    place = @coverage.first_uncovered(place + 1)
   }
 }
 
