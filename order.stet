@@ -282,11 +282,35 @@ internal fn Order.first_run(self, span: Span) -> ([Int], Int) {
   (slots[min(span.start - base, slots.size)..], min(span.end, base + @block_size))
 }
 
-// Returns the slots in the blocks that aren't marked, in key order.
-pub fn Order.unmarked(self, marks: Marks) -> List<Int> {
+// Returns the slots that aren't marked, in key order.
+internal fn Order.unmarked(self, marks: Marks, keys: ProofOnly<List<Stored<K>>>) -> List<Int> {
+  proved require @is_valid(keys) and @unsorted.is_empty() and marks.size == keys.size
+  claim are_ascending(keys, result)
+  claim every slot, flag in marks.flags { result.has(slot) == not flag }
+
+  proof unfold @is_valid(keys)
   var slots = List<Int>()
-  for block in @blocks {
-    for slot in block.slots {
+  for number, block in @blocks {
+    invariant are_ascending(keys, slots)
+    invariant every slot in slots {
+      number > 0 and (number > @fences.size or keys[slot].key < @fences[number - 1])
+    }
+
+    invariant every slot, flag in marks.flags {
+      slots.has(slot) == (not flag and is_in(@blocks[..number], slot))
+    }
+
+    for at, slot in block.slots {
+      invariant are_ascending(keys, slots)
+      invariant every other in slots {
+        number > 0 and keys[other].key < @fences[number - 1] or block.slots[..at].has(other)
+      }
+
+      invariant every other, flag in marks.flags {
+        slots.has(other)
+          == (not flag and (is_in(@blocks[..number], other) or block.slots[..at].has(other)))
+      }
+
       if not marks.has(slot) { slots.push(slot) }
     }
   }

@@ -8,7 +8,7 @@ import ./chains { best_chain }
 import ./scanner { Guesses }
 import ./store { Store, View }
 import ./sweep { Sweep }
-import ./tracer { Trace, has_named, is_closed }
+import ./tracer { Trace, has_named, have_rooted, is_closed }
 
 // Names every key from low to high, including both, whether or not an object has that key yet.
 pub type Reference<K: Key + Ordered + Copy + Owned> { pub readonly low: K, pub readonly high: K }
@@ -141,7 +141,7 @@ pub fn Collector.put(
   // Even a list that's written out can have spare room, which would spread out each scan.
   references.shrink_to_fit()
   replaced = @objects.put(key, Object { value, references })
-  proof if replaced is none { before.keeps_reaching(self) }
+  proof if replaced is none { before.keeps_reaching(self, [], []) }
   replaced
 }
 
@@ -193,14 +193,51 @@ pub fn Collector.remove_root(edit self, name: Str) -> ignorable Bool {
 // Whether a root of this name is open.
 pub spec fn Collector.has_root(self, name: Str) -> Bool { @roots.has(name) }
 
+// The first of these names that no open root has.
+pub spec fn Collector.first_not_open(self, listed: [Text]) -> Text? {
+  at = try listed.find_where(name => not @has_root(name))
+  listed[at]
+}
+
 // Returns the keys, in key order, that a collection would free if these roots were closed first.
 pub fn Collector.would_free(self, closing: [Text] = []) -> List<K> fails RootNotOpen {
+  claim fails == (@first_not_open(closing) is not none)
+  claim if fails RootNotOpen(error) { error.name == @first_not_open(closing) }
+  claim if succeeds {
+    every key: K {
+      result.has(key) == (@has(key) and not @reaches_without(key, closing))
+    }
+  }
+
+  claim if succeeds {
+    every j in 0..result.size {
+      every i in 0..j { result[i] < result[j] }
+    }
+  }
+
   closed = @positions_of(closing)
+  listed: ProofOnly<List<Text>> = proof_only(closing)
+  @objects.with_view(view => @unreached(view, closed, listed))
+}
+
+fn Collector.unreached(
+  self,
+  view: View<K, Object<K, V>>,
+  closed: [Bool],
+  closing: ProofOnly<List<Text>>,
+) -> List<K> {
+  proved require @has_objects_of(view) and @are_positions_of(closed, closing)
+  claim every key: K {
+    result.has(key) == (@has(key) and not @reaches_without(key, closing))
+  }
+
+  claim every j in 0..result.size {
+    every i in 0..j { result[i] < result[j] }
+  }
+
   var guesses = copy @guesses
-  @objects.with_view(view => {
-    reached = @trace(view, closed, edit guesses).reached
-    view.order.unmarked(reached).map(slot => copy view.keys.at(slot))
-  })
+  reached = @trace(view, closed, edit guesses, closing).reached
+  view.order.unmarked(reached, view.keys.list).map(slot => copy view.keys.at(slot))
 }
 
 // Why a key stays. The root holds the chain's first object, each holds the next, and the last holds
@@ -218,8 +255,17 @@ pub fn Collector.why_kept(self, key: K, closing: [Text] = []) -> Reason<K>? fail
 // Returns whether the root at each position is listed. A name that isn't open is refused, since a
 // mistyped one would make it seem that nothing would go.
 fn Collector.positions_of(self, listed: [Text]) -> List<Bool> fails RootNotOpen {
+  claim fails == (@first_not_open(listed) is not none)
+  claim if fails RootNotOpen(error) { error.name == @first_not_open(listed) }
+  claim if succeeds {
+    result.size == @roots.size and @are_positions_of(result, listed)
+  }
+
   var is_listed = List.filled(@roots.size, false)
-  for name in listed {
+  for done, name in listed {
+    invariant is_listed.size == @roots.size and @are_positions_of(is_listed, listed[..done])
+    invariant every earlier in listed[..done] { @has_root(earlier) }
+
     at = @roots.position(name) else fail RootNotOpen { name }
     is_listed[at] = true
   }
@@ -287,9 +333,23 @@ pub fn Collector.collect_and_return(edit self) -> Collected<K, V> {
 
 // Starts a collection, by finding the slots that the roots reach.
 fn Collector.mark(edit self) -> Trace {
+  claim identical(@roots, old @roots)
+    and identical(@objects.keys, old @objects.keys)
+    and identical(@objects.values, old @objects.values)
+  claim result.reached.size == @count()
+  claim every slot, stored in @objects.keys.list {
+    result.reached.flags[slot] == (old self).reaches(stored.key)
+  }
+
+  claim result.scanned == result.reached.flags.count(flag => flag)
+
+  spec before = self
   @objects.sort()
   var guesses = @guesses.take()
-  found = @objects.with_view(view => @trace(view, [], edit guesses))
+  proof before.keeps_reaching(self, [], [])
+  proof @keeps_reaching(before, [], [])
+  no_names: ProofOnly<List<Text>> = proof_only([])
+  found = @objects.with_view(view => @trace(view, [], edit guesses, no_names))
   @guesses = guesses
   found
 }
@@ -300,20 +360,27 @@ fn Collector.trace(
   view: View<K, Object<K, V>>,
   closed: [Bool],
   edit guesses: List<Guesses>,
+  closing: ProofOnly<List<Text>>,
 ) -> Trace {
-  proved require @has_objects_of(view)
+  proved require @has_objects_of(view) and @are_positions_of(closed, closing)
   claim result.reached.size == @count()
   claim every slot, stored in @objects.keys.list {
-    result.reached.flags[slot] == @reaches(stored.key)
+    result.reached.flags[slot] == @reaches_without(stored.key, closing)
   }
 
   claim result.scanned == result.reached.flags.count(flag => flag)
 
-  spec live = @objects.keys.list.map(stored => @reaches(stored.key))
+  spec live = @objects.keys.list.map(stored => @reaches_without(stored.key, closing))
+  prove every key: K {
+    @reaches_without(key, closing) == @is_one_step_on(key, closing)
+  } by {
+    @reaches_by_a_step(key, closing)
+  }
+
   found = tracer.trace(view, @roots, closed, edit guesses, proof_only(live))
 
   // The trace stays inside the live slots, and being closed, it has all of them.
-  proof @closed_have_reached(view, found.reached.flags)
+  proof @closed_have_reached(view, found.reached.flags, closing)
   found
 }
 
@@ -343,9 +410,12 @@ fn Collector.sweep(edit self, sweep: Sweep) {
 }
 
 // Whether a chain of references leads from a root to this key, through stored objects.
-pub spec fn Collector.reaches(self, key: K) -> Bool {
+pub spec fn Collector.reaches(self, key: K) -> Bool { @reaches_without(key, []) }
+
+// The same, from a root that isn't listed.
+pub spec fn Collector.reaches_without(self, key: K, closing: [Text]) -> Bool {
   opaque
-  any length: Length { @reaches_within(key, length.objects) }
+  any length: Length { @reaches_within(key, length.objects, closing) }
 }
 
 // A key is reached if a reached object names it, whether or not it has an object of its own yet.
@@ -354,36 +424,37 @@ pub proof fn Collector.reaches_through(self, holder: K, key: K) {
     @reaches(key)
   }
 
-  @reaches_by_a_step(key)
+  @reaches_by_a_step(key, [])
 }
 
 // A chain's length, which has no limit.
 spec data Length { objects: Int }
 
 // The same, through at most this many objects.
-spec fn Collector.reaches_within(self, key: K, objects: Int) -> Bool {
+spec fn Collector.reaches_within(self, key: K, objects: Int, closing: [Text]) -> Bool {
   decreases objects
 
-  @is_rooted(key)
+  @is_rooted(key, closing)
     or objects > 0 and any slot, holder in @objects.keys.list {
-      names(@objects.values[slot].references, key) and @reaches_within(holder.key, objects - 1)
+      names(@objects.values[slot].references, key)
+        and @reaches_within(holder.key, objects - 1, closing)
     }
 }
 
-// Whether a root names this key, or a range that contains it.
-spec fn Collector.is_rooted(self, key: K) -> Bool {
-  any _, references in @roots { names(references, key) }
+// Whether a root that isn't listed names this key, or a range that contains it.
+spec fn Collector.is_rooted(self, key: K, closing: [Text]) -> Bool {
+  any name, references in @roots { not closing.has(name) and names(references, key) }
 }
 
-// Whether a root or a stored object does.
+// Whether any root or a stored object does.
 spec fn Collector.is_named(self, key: K) -> Bool {
-  @is_rooted(key) or any object in @objects.values { names(object.references, key) }
+  @is_rooted(key, []) or any object in @objects.values { names(object.references, key) }
 }
 
 // Whether no root names any of these keys, and nor does any object outside the group.
 spec fn Collector.is_cut_off(self, group: Set<K>) -> Bool {
   every key in group {
-    not @is_rooted(key) and every slot, holder in @objects.keys.list {
+    not @is_rooted(key, []) and every slot, holder in @objects.keys.list {
       group.has(holder.key) or not names(@objects.values[slot].references, key)
     }
   }

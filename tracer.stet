@@ -92,20 +92,19 @@ internal fn trace<K: Key + Ordered + Copy + Owned, V: Owned>(
   edit guesses: List<Guesses>,
   live: ProofOnly<List<Bool>>,
 ) -> Trace {
-  proved require is_closed(store, live)
-    and every _, references in roots { has_named(store, live, references) }
+  proved require is_closed(store, live) and have_rooted(store, live, roots, closed)
 
   // It reaches all that the roots and the reached objects name. It stays inside the live slots,
   // which can be any that have all of those.
   claim is_closed(store, result.reached.flags)
-  claim every _, references in roots { has_named(store, result.reached.flags, references) }
+  claim have_rooted(store, result.reached.flags, roots, closed)
   claim every slot, flag in result.reached.flags { live[slot] or not flag }
 
   // It scans as many objects as it reaches, and follows as many references as those and the roots
   // have, so nothing is queued twice.
   claim result.scanned == result.reached.flags.count(flag => flag)
   claim result.references
-    == roots.values().sum(references => references.size)
+    == open_references(roots, closed, roots.size)
       + references_of(store.values, result.reached.flags, store.values.size)
 
   proof store.order.lays_out(store.keys.list)
@@ -122,18 +121,22 @@ internal fn trace<K: Key + Ordered + Copy + Owned, V: Owned>(
   spec start = tracer
   proof none_have_no_references(store.values, tracer.reached.flags, size)
   for at in 0..roots.size {
-    invariant tracer.has_done(start, 0, roots.values()[..at].sum(each => each.size))
+    invariant tracer.has_done(start, 0, open_references(roots, closed, at))
     invariant tracer.follows(start) and tracer.is_on_track()
-    invariant every root in roots.values()[..at] { tracer.has_promised(root) }
+    invariant every earlier, root in roots.values()[..at] {
+      closed.get(earlier) == true or tracer.has_promised(root)
+    }
 
     if closed.get(at) != true { tracer.add_to_batch(roots.value_at(at), size) }
   }
 
   tracer.scan_queue()
   while not tracer.backlog.is_empty() {
-    invariant tracer.has_done(start, 0, roots.values().sum(each => each.size))
+    invariant tracer.has_done(start, 0, open_references(roots, closed, roots.size))
     invariant tracer.follows(start) and tracer.is_on_track() and tracer.is_idle()
-    invariant every _, root in roots { tracer.has_promised(root) }
+    invariant every at, root in roots.values() {
+      closed.get(at) == true or tracer.has_promised(root)
+    }
 
     tracer.scan_backlog()
     tracer.scan_queue()
@@ -637,6 +640,36 @@ pub spec fn has_named<K: Key + Ordered + Copy + Owned, V: Owned>(
   every slot, stored in store.keys.list {
     slots.get(slot) == true or not names(references, stored.key)
   }
+}
+
+// Whether they include every one that a root names, unless that root is closed.
+pub spec fn have_rooted<K: Key + Ordered + Copy + Owned, V: Owned>(
+  store: View<K, Object<K, V>>,
+  slots: [Bool],
+  roots: Map<Text, List<Reference<K>>>,
+  closed: [Bool],
+) -> Bool {
+  every at, references in roots.values() {
+    closed.get(at) == true or has_named(store, slots, references)
+  }
+}
+
+// How many references the roots before this end have, unless they're closed.
+pub spec fn open_references<K: Key + Ordered + Copy + Owned>(
+  roots: Map<Text, List<Reference<K>>>,
+  closed: [Bool],
+  end: Int,
+) -> Int {
+  decreases end
+
+  if end <= 0 { return 0 }
+  own = if closed.get(end - 1) != true and roots.values().get(end - 1) is some(references) {
+    references.size
+  } else {
+    0
+  }
+
+  open_references(roots, closed, end - 1) + own
 }
 
 // How many references the marked objects before this end have.
