@@ -4,15 +4,15 @@ import ./coverage { Coverage }
 import ./keys { Keys }
 import ./marks { Marks }
 import ./order { Order }
-import ./rangegc { Reference }
+import ./rangegc { Reference, names }
 import ./spans { Spans }
 import ./store { View }
 import ./tracer { vacant_places }
 
 pub type Finder<K: Key + Ordered + Copy + Owned> {
-  keys: read Keys<K>,
+  pub readonly keys: read Keys<K>,
   order: read Order<K>,
-  found: Marks,
+  pub readonly found: Marks,
   // The places that ranges have named, so that no later range visits them again.
   coverage: Coverage,
   // A range that's inside one of these has nothing to add, and so needs no search.
@@ -20,10 +20,23 @@ pub type Finder<K: Key + Ordered + Copy + Owned> {
   // How many searches have covered nothing since the spans were found.
   wasted: Int = 0,
 }
+  claim @order.is_valid(@keys.list)
+    and @order.unsorted.is_empty()
+    and @order.is_laid_out(@keys.size)
+  claim @found.size == @keys.size and @coverage.size == @order.blocks.size * @order.block_size
+  claim every slot, stored in @keys.list {
+    if @coverage.has(@order.place_of(slot)) {
+      @found.flags[slot]
+    } else {
+      not @spans.hold(stored.key)
+    }
+  }
 
 pub fn Finder.new<K, V: Owned>(store: View<K, V>) -> Finder<K> {
   from store
+  claim identical(result.keys, store.keys) and every flag in result.found.flags { not flag }
 
+  proof store.order.lays_out(store.keys.list)
   Finder {
     keys: store.keys,
     order: store.order,
@@ -34,10 +47,21 @@ pub fn Finder.new<K, V: Owned>(store: View<K, V>) -> Finder<K> {
 
 // Returns the slots that these references name and no earlier ones did, in no particular order.
 pub fn Finder.find_new(edit self, references: [Reference<K>]) -> List<Int> {
+  claim identical(@keys, old @keys) and are_new(result, (old @found).flags, @found.flags)
+  claim every slot, stored in @keys.list {
+    @found.flags[slot] == ((old @found).flags[slot] or names(references, stored.key))
+  }
+
+  spec start = @found.flags
   var slots = List<Int>()
-  for reference in references {
+  for at, reference in references {
+    invariant identical(@keys, old @keys) and are_new(slots, (old @found).flags, @found.flags)
+    invariant every slot, stored in @keys.list {
+      @found.flags[slot] == ((old @found).flags[slot] or names(references[..at], stored.key))
+    }
+
     if reference.low != reference.high {
-      @add_range(reference, edit slots)
+      @add_range(reference, edit slots, proof_only(start))
     } else if @keys.slot_of(reference.low) is some(slot) {
       @add(slot, edit slots)
     }
@@ -46,7 +70,18 @@ pub fn Finder.find_new(edit self, references: [Reference<K>]) -> List<Int> {
   slots
 }
 
-fn Finder.add_range(edit self, range: Reference<K>, edit slots: List<Int>) {
+fn Finder.add_range(
+  edit self,
+  range: Reference<K>,
+  edit slots: List<Int>,
+  start: ProofOnly<List<Bool>>,
+) {
+  proved require are_new(slots, start, @found.flags)
+  claim identical(@keys, old @keys) and are_new(slots, start, @found.flags)
+  claim every slot, stored in @keys.list {
+    @found.flags[slot] == ((old @found).flags[slot] or range.contains(stored.key))
+  }
+
   if @wasted >= @spans.cost {
     @spans = Spans.of(edit @coverage, @keys, @order)
     @wasted = 0
@@ -57,7 +92,19 @@ fn Finder.add_range(edit self, range: Reference<K>, edit slots: List<Int>) {
   var place = @coverage.first_uncovered(span.start)
   if place >= span.end { @wasted += 1 }
   while place < span.end {
-    @add(@order.slot_at(place), edit slots)
+    invariant identical(@keys, old @keys) and identical(@order, old @order) and span.start <= place
+    invariant are_new(slots, start, @found.flags)
+    invariant every other in 0..@keys.size {
+      at = @order.place_of(other)
+      @found.flags[other] == ((old @found).flags[other] or span.has(at) and at < place)
+    }
+
+    slot = @order.slot_at(place)
+    prove every other in 0..@keys.size { (@order.place_of(other) == place) == (other == slot) } by {
+      @order.places_rise(@keys.list, slot)
+    }
+
+    @add(slot, edit slots)
     @coverage.cover(place, place + 1)
     place = @coverage.first_uncovered(place + 1)
   }
@@ -67,4 +114,14 @@ fn Finder.add(edit self, slot: Int, edit slots: List<Int>) {
   if @found.has(slot) { return }
   @found.add(slot)
   slots.push(slot)
+}
+
+// Whether these are just the slots that have been found since the start, once each.
+pub spec fn are_new(slots: [Int], start: [Bool], found: [Bool]) -> Bool {
+  start.size == found.size
+    and slots.all_distinct(slot => slot)
+    and (every slot in slots { 0 <= slot < found.size })
+    and every slot, flag in found {
+      if slots.has(slot) { flag and not start[slot] } else { flag == start[slot] }
+    }
 }

@@ -2,9 +2,10 @@
 
 pub module
 
-part proofs/reach
+part chains, proofs/chains, proofs/reach
 
-import ./chains { best_chain }
+import ./finder { Finder }
+import ./keys { are_ascending }
 import ./scanner { Guesses }
 import ./store { Store, View }
 import ./sweep { Sweep }
@@ -248,8 +249,59 @@ pub data Reason<K> { root: Text, chain: List<K> }
 // key needn't have an object. The chain is the shortest. A tie goes to the root whose name sorts
 // first, and then to the chain with the lesser key where they first differ.
 pub fn Collector.why_kept(self, key: K, closing: [Text] = []) -> Reason<K>? fails RootNotOpen {
+  claim fails == (@first_not_open(closing) is not none)
+  claim if fails RootNotOpen(error) { error.name == @first_not_open(closing) }
+  claim if succeeds { (result is not none) == @reaches_without(key, closing) }
+  claim if succeeds and result is some(reason) { @is_best(reason.root, reason.chain, key, closing) }
+
   closed = @positions_of(closing)
-  @objects.with_view(view => best_chain(view, @roots, closed, key))
+  listed: ProofOnly<List<Text>> = proof_only(closing)
+  @objects.with_view(view => @best_chain(view, closed, key, listed))
+}
+
+// Whether the root holds the chain's first object, each holds the next, and the last holds the key.
+pub spec fn Collector.is_chain(self, root: Str, chain: [K], key: K) -> Bool {
+  decreases chain.size
+
+  last = chain.last() else return @roots.get(root) is some(references) and names(references, key)
+  @get(last) is some(object)
+    and names(object.references, key)
+    and @is_chain(root, chain[..chain.size - 1], last)
+}
+
+// Whether it's a chain from a root that isn't listed, and is better than any other.
+pub spec fn Collector.is_best(self, root: Str, chain: [K], key: K, closing: [Text]) -> Bool {
+  not closing.has(root) and @is_chain(root, chain, key) and every other_root: Text {
+    every other: List<K> {
+      if not closing.has(other_root) and @is_chain(other_root, other, key) {
+        is_at_least_as_good(root, chain, other_root, other)
+      }
+    }
+  }
+}
+
+spec fn is_at_least_as_good<K: Key + Ordered + Copy + Owned>(
+  root: Str,
+  chain: [K],
+  other_root: Str,
+  other: [K],
+) -> Bool {
+  root == other_root and chain == other or is_better(root, chain, other_root, other)
+}
+
+// Whether it's shorter, or else has the lesser name, or else the lesser key where they first
+// differ.
+spec fn is_better<K: Key + Ordered + Copy + Owned>(
+  root: Str,
+  chain: [K],
+  other_root: Str,
+  other: [K],
+) -> Bool {
+  if chain.size != other.size { return chain.size < other.size }
+  if root != other_root { return root < other_root }
+  any at in 0..chain.size {
+    chain[at] < other[at] and every same in 0..at { chain[same] == other[same] }
+  }
 }
 
 // Returns whether the root at each position is listed. A name that isn't open is refused, since a
