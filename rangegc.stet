@@ -7,7 +7,7 @@ part chains, proofs/chains, proofs/reach
 import ./finder { Finder }
 import ./keys { are_ascending }
 import ./scanner { Guesses }
-import ./store { Store, View }
+import ./store { Store, View, are_pairs_of }
 import ./sweep { Sweep }
 import ./tracer { Trace, has_named, have_rooted, is_closed }
 
@@ -350,7 +350,7 @@ pub fn Collector.collect(edit self) -> ignorable Summary {
     }
   }
 
-  claim result.scanned == result.kept
+  claim result.scanned == result.kept and result.kept == (old self).count_reached()
 
   spec before = self
   count_before = @count()
@@ -376,10 +376,30 @@ pub data Collected<K: Key + Ordered + Copy + Owned, V: Owned> {
 
 // Collects just as `collect` does, but hands the freed objects to the caller and drops none.
 pub fn Collector.collect_and_return(edit self) -> Collected<K, V> {
+  claim identical(@roots, old @roots)
+  claim result.summary.kept == @count() and result.summary.kept == (old self).count_reached()
+  claim result.summary.kept + result.summary.freed == (old self).count()
+  claim result.summary.scanned == result.summary.kept
+    and result.summary.freed == result.objects.size
+  claim every key: K {
+    @has(key) == ((old self).has(key) and (old self).reaches(key))
+  }
+
+  // Each object is either still stored or returned, and is unchanged.
+  claim every key: K { not @has(key) or identical(@get(key), (old self).get(key)) }
+  claim every key: K {
+    (any pair in result.objects { pair.0 == key }) == ((old self).has(key) and not @has(key))
+  }
+
+  claim every pair in result.objects { identical((old self).get(pair.0), some(pair.1)) }
+
+  // They're in key order, and so none is returned twice.
+  claim every j in 0..result.objects.size {
+    every i in 0..j { result.objects[i].0 < result.objects[j].0 }
+  }
+
   Trace { reached, scanned, .. } = @mark()
-  sweep = Sweep.new(reached)
-  objects = @objects.take_out(sweep)
-  sweep.apply(edit @guesses)
+  objects = @take_out(Sweep.new(reached))
   Collected { summary: Summary { kept: @count(), freed: objects.size, scanned }, objects }
 }
 
@@ -394,6 +414,7 @@ fn Collector.mark(edit self) -> Trace {
   }
 
   claim result.scanned == result.reached.flags.count(flag => flag)
+  claim result.scanned == (old self).count_reached()
 
   spec before = self
   @objects.sort()
@@ -459,6 +480,30 @@ fn Collector.sweep(edit self, sweep: Sweep) {
 
   @objects.sweep(sweep, () => garbage.clear())
   sweep.apply(edit @guesses)
+}
+
+fn Collector.take_out(edit self, sweep: Sweep) -> List<(K, Object<K, V>)> {
+  require sweep.kept.size == @count()
+  claim identical(@roots, old @roots) and @count() == sweep.size and result.size == sweep.freed.size
+  claim every key: K { not @has(key) or identical(@get(key), (old self).get(key)) }
+  claim every slot, stored in old @objects.keys.list { @has(stored.key) == sweep.kept.flags[slot] }
+  claim are_pairs_of(result, old @objects.keys.list, old @objects.values, sweep.kept.flags)
+  claim every j in 0..result.size {
+    every i in 0..j { result[i].0 < result[j].0 }
+  }
+
+  proof sweep.origins_are_kept()
+  prove every slot in 0..sweep.kept.size {
+    not sweep.kept.flags[slot] or sweep.origins[sweep.destination(slot)] == slot
+  }
+
+  sweep.apply(edit @guesses)
+  @objects.take_out(sweep)
+}
+
+// How many objects the roots reach.
+pub spec fn Collector.count_reached(self) -> Int {
+  @objects.keys.list.count(stored => @reaches(stored.key))
 }
 
 // Whether a chain of references leads from a root to this key, through stored objects.

@@ -4,7 +4,7 @@
 part proofs/pairs
 
 import parallel
-import ./keys { Keys, are_ascending }
+import ./keys { Keys, Stored, are_ascending }
 import ./order { BlockSize, Order, Renumbering, Span, default_block_size, max_batch }
 import ./sweep { Sweep }
 
@@ -101,17 +101,50 @@ pub fn Store.sweep(edit self, sweep: Sweep, meanwhile: nonblocking fn()) {
 // Carries out a sweep, and returns the keys and values that it takes out, in key order.
 pub fn Store.take_out(edit self, sweep: Sweep) -> List<(K, V)> {
   require sweep.kept.size == @values.size
+  claim sweep.turns(old @keys.list, @keys.list) and sweep.turns(old @values, @values)
+  claim result.size == sweep.freed.size
+  claim are_pairs_of(result, old @keys.list, old @values, sweep.kept.flags)
+  claim every j in 0..result.size {
+    every i in 0..j { result[i].0 < result[j].0 }
+  }
 
+  proof sweep.removals_are_freed()
   var pairs = List<(K, V)>()
   pairs.reserve_exact(sweep.removals.size)
   for at, value in take sweep.take_out(edit @values) {
+    invariant pairs.size == at and every earlier, pair in pairs {
+      slot = sweep.removals[earlier]
+      pair.0 == @keys.list[slot].key and identical(pair.1, (old @values)[slot])
+    }
+
     pairs.push((@keys.at(sweep.removals[at]), value))
   }
 
+  prove pairs.all_distinct(pair => pair.0)
+  prove are_pairs_of(pairs, old @keys.list, old @values, sweep.kept.flags)
   sweep_keys(edit @keys, edit @order, sweep, () => {})
   @release_spare_memory(sweep.kept.size)
   pairs.sort_by(pair => pair.0)
   pairs
+}
+
+// Whether these are the keys and values of just the slots that aren't kept.
+pub spec fn are_pairs_of<K: Key + Ordered + Copy + Owned, V: Owned>(
+  pairs: [(K, V)],
+  keys: [Stored<K>],
+  values: [V],
+  kept: [Bool],
+) -> Bool {
+  keys.size == kept.size
+    and values.size == kept.size
+    and (every slot, flag in kept {
+      flag or any pair in pairs { pair.0 == keys[slot].key }
+    })
+    and every pair in pairs {
+      any slot, flag in kept {
+        not flag and pair.0 == keys[slot].key and identical(pair.1, values[slot])
+      }
+    }
 }
 
 fn sweep_keys<K: Key + Ordered + Copy + Owned>(

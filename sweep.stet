@@ -95,10 +95,20 @@ pub fn Sweep.apply<T>(self, edit items: List<T>) {
 // its index among the removals.
 pub fn Sweep.take_out<T>(self, edit items: List<T>) -> List<T> {
   require items.size == @kept.size
+  claim @turns(old items, items) and result.size == @removals.size
+  claim every at, slot in @removals {
+    0 <= slot < @kept.size and identical(result[at], (old items)[slot])
+  }
 
+  proof @removals_are_freed()
   var taken = List<T>()
   taken.reserve_exact(@removals.size)
   for at, slot in @removals {
+    invariant @has_begun(at, old items, items) and taken.size == at
+    invariant every earlier in 0..at { identical(taken[earlier], (old items)[@removals[earlier]]) }
+
+    proof @one_removal(at)
+    prove @origin_after(at, slot) == slot
     if @removals.get(at + prefetch_distance) is some(later) { items.prefetch(later) }
     taken.push(items.swap_remove(slot))
   }
@@ -158,6 +168,23 @@ pub proof fn Sweep.one_removal(self, at: Int) {
   claim every slot in 0..last {
     @origin_after(at + 1, slot)
       == @origin_after(at, if slot == @removals[at] { last } else { slot })
+  }
+}
+
+// The removals are just the slots that aren't kept, once each.
+pub proof fn Sweep.removals_are_freed(self) {
+  claim @removals.all_distinct(slot => slot)
+  claim every slot in @removals { 0 <= slot < @kept.size and not @kept.flags[slot] }
+  claim every slot, flag in @kept.flags { flag or @removals.has(slot) }
+
+  unfold is_planned(@kept.flags, @origins, @removals, @moved_to)
+  prove every at, slot in @removals {
+    last = @kept.size - 1 - at
+    if @kept.flags[last] { 0 <= slot < @size and @origins[slot] == last } else { slot == last }
+  }
+
+  prove every slot, flag in @kept.flags {
+    flag or @removals.get(@kept.size - 1 - if slot < @size { @origins[slot] } else { slot }) == slot
   }
 }
 
