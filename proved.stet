@@ -1,7 +1,7 @@
 // Rules that take several calls. Each function makes the calls as a user would, and exists only to
 // be proved.
 
-import ./rangegc { Collector, Object, Reference }
+import ./rangegc { Collector, Object, Reason, Reference, Summary }
 
 // A loop over `held_by` sees just the stored keys that the reference names, once each and in key
 // order, and each with its own object.
@@ -121,4 +121,47 @@ pub fn add_reference<K: Key + Ordered + Copy + Owned, V: Owned>(
   }
 
   if edit collector.get(key) is some(object) { object.references.push(reference) }
+}
+
+// What a caller is told is what happens. Closing the listed reports and collecting frees just the
+// keys that were said to go, and a stored key is one of those just when it had no reason to stay.
+pub fn ask_and_close<K: Key + Ordered + Copy + Owned, V: Owned>(
+  edit collector: Collector<K, V>,
+  closing: [Text],
+  asked: K,
+) -> (List<K>, Reason<K>?) {
+  claim fails == any name in closing { not (old collector).has_root(name) }
+  claim if succeeds {
+    every key: K {
+      result.0.has(key) == ((old collector).has(key) and not collector.has(key))
+    }
+  }
+
+  claim if succeeds {
+    result.0.has(asked) == ((old collector).has(asked) and result.1 is none)
+  }
+
+  spec before = collector
+  answers = (collector.would_free(closing), collector.why_kept(asked, closing))
+  for at, name in closing {
+    invariant collector.has_closed(before, closing[..at])
+
+    collector.remove_root(name)
+  }
+
+  proof collector.reaches_after_closing(before, closing)
+  collector.collect()
+  answers
+}
+
+// The two ways to collect give the same counts, and leave the same objects.
+pub fn collect_both_ways<K: Key + Ordered + Copy + Owned, V: Owned>(
+  edit first: Collector<K, V>,
+  edit second: Collector<K, V>,
+) -> (Summary, Summary) {
+  claim if identical(old first, old second) {
+    result.0 == result.1 and every key: K { identical(first.get(key), second.get(key)) }
+  }
+
+  (first.collect(), second.collect_and_return().summary)
 }

@@ -524,6 +524,25 @@ pub proof fn Collector.reaches_through(self, holder: K, key: K) {
   @reaches_by_a_step(key, [])
 }
 
+// Whether it's the other collector, with just the listed roots closed.
+pub spec fn Collector.has_closed(self, before: Collector<K, V>, closing: [Text]) -> Bool {
+  identical(@objects, before.objects) and every name: Text {
+    @roots.get(name) == if closing.has(name) { none } else { before.roots.get(name) }
+  }
+}
+
+// Closing some roots leaves just what the others reach.
+pub proof fn Collector.reaches_after_closing(self, before: Collector<K, V>, closing: [Text]) {
+  claim if @has_closed(before, closing) {
+    every key: K { @reaches(key) == before.reaches_without(key, closing) }
+  }
+
+  if not @has_closed(before, closing) { return }
+  prove every key: K { @is_rooted(key, []) == before.is_rooted(key, closing) }
+  @keeps_reaching(before, [], closing)
+  before.keeps_reaching(self, closing, [])
+}
+
 // A chain's length, which has no limit.
 spec data Length { objects: Int }
 
