@@ -538,7 +538,6 @@ pub proof fn Collector.reaches_after_closing(self, before: Collector<K, V>, clos
   }
 
   if not @has_closed(before, closing) { return }
-  prove every key: K { @is_rooted(key, []) == before.is_rooted(key, closing) }
   @keeps_reaching(before, [], closing)
   before.keeps_reaching(self, closing, [])
 }

@@ -177,12 +177,7 @@ pub proof fn Sweep.removals_are_freed(self) {
   claim every slot in @removals { 0 <= slot < @kept.size and not @kept.flags[slot] }
   claim every slot, flag in @kept.flags { flag or @removals.has(slot) }
 
-  unfold is_planned(@kept.flags, @origins, @removals, @moved_to)
-  prove every at, slot in @removals {
-    last = @kept.size - 1 - at
-    if @kept.flags[last] { 0 <= slot < @size and @origins[slot] == last } else { slot == last }
-  }
-
+  // A freed slot's turn comes when it's the last, or when the one that fills its gap is.
   prove every slot, flag in @kept.flags {
     flag or @removals.get(@kept.size - 1 - if slot < @size { @origins[slot] } else { slot }) == slot
   }

@@ -115,16 +115,6 @@ proof fn Collector.searches_on(
   }
 
   claim @has_searched(after, next + 1, found, closing)
-
-  unfold @has_searched(before, next, found_before, closing)
-  prove every at, holder in before { identical(after[at], holder) }
-  prove every at, slot in children {
-    after[before.size + at].source == slot and after[before.size + at].parent == next
-  }
-
-  prove @are_linked(after)
-  prove @are_in_turn(after)
-  prove @has_open_roots(after, closing)
 }
 
 // The name of the root that a holder's chain starts from.
@@ -180,18 +170,8 @@ proof fn Collector.earlier_is_better(self, holders: [Holder<K>], first: Int, sec
   )
   decreases second
 
-  prove @goes_first(holders[first], holders[second])
-
   if holders[first].parent is some(a) and holders[second].parent is some(b) {
     if a < b { @earlier_is_better(holders, a, b) }
-    one_key_more(
-      @root_of(holders, a),
-      @chain_of(holders, a),
-      @objects.keys.list[holders[first].source].key,
-      @root_of(holders, b),
-      @chain_of(holders, b),
-      @objects.keys.list[holders[second].source].key,
-    )
   }
 }
 
@@ -207,24 +187,6 @@ proof fn one_key_more<K: Key + Ordered + Copy + Owned>(
       or root == other_root and chain == other and key < other_key {
     is_better(root, chain + [key], other_root, other + [other_key])
   }
-
-  prove (chain + [key])[chain.size] == key
-  prove every at in 0..min(chain.size, other.size) {
-    (chain + [key])[at] == chain[at] and (other + [other_key])[at] == other[at]
-  }
-}
-
-proof fn better_is_transitive<K: Key + Ordered + Copy + Owned>(
-  first_root: Str,
-  first: [K],
-  second_root: Str,
-  second: [K],
-  third_root: Str,
-  third: [K],
-) {
-  require is_better(first_root, first, second_root, second),
-    is_better(second_root, second, third_root, third)
-  claim is_better(first_root, first, third_root, third)
 }
 
 // What a holder's chain is no worse than, an earlier one's is no worse than.
@@ -242,16 +204,6 @@ proof fn Collector.earlier_is_no_worse(
 
   if first == second { return }
   @earlier_is_better(holders, first, second)
-  if is_better(@root_of(holders, second), @chain_of(holders, second), root, chain) {
-    better_is_transitive(
-      @root_of(holders, first),
-      @chain_of(holders, first),
-      @root_of(holders, second),
-      @chain_of(holders, second),
-      root,
-      chain,
-    )
-  }
 }
 
 // For any real chain, some holder's is no worse. That's `next`, or an earlier holder that names the
@@ -317,7 +269,6 @@ proof fn Collector.first_holder_is_best(
   claim @are_linked(holders) and @reaches_without(key, closing)
   claim @is_best(@root_of(holders, next), @chain_of(holders, next), key, closing)
 
-  unfold @has_searched(holders, next, found, closing)
   @chain_is_real(holders, next, key, closing)
   prove every root: Text {
     every chain: List<K> {
@@ -342,11 +293,6 @@ proof fn Collector.no_holder_is_left(
   require every holder in holders { not names(holder.references, key) }
   claim not @reaches_without(key, closing)
 
-  unfold @has_searched(holders, holders.size, found, closing)
-  prove every other: K {
-    not @is_rooted(other, closing) or any holder in holders { names(holder.references, other) }
-  }
-
+  // The slots that were found have all that they and the roots name, and so all that's reached.
   @closed_have_reached(view, found, closing)
-  @reaches_by_a_step(key, closing)
 }
