@@ -73,6 +73,7 @@ fn Collector.in_key_order(self, take slots: List<Int>) -> List<Int> {
   slots
 }
 
+// Adds the objects in these slots, which the parent is the first to name.
 fn Collector.add_children(self, edit holders: List<Holder<K>>, parent: Int, slots: [Int]) {
   from self
   claim @has_added(old holders, holders, parent, slots)

@@ -221,6 +221,7 @@ pub fn Collector.would_free(self, closing: [Text] = []) -> List<K> fails RootNot
   @objects.with_view(view => @unreached(view, closed, listed))
 }
 
+// Returns the keys that a trace doesn't reach, in key order.
 fn Collector.unreached(
   self,
   view: View<K, Object<K, V>>,
@@ -482,6 +483,7 @@ fn Collector.sweep(edit self, sweep: Sweep) {
   sweep.apply(edit @guesses)
 }
 
+// Carries out a sweep, and returns the keys and objects that it takes out, in key order.
 fn Collector.take_out(edit self, sweep: Sweep) -> List<(K, Object<K, V>)> {
   require sweep.kept.size == @count()
   claim identical(@roots, old @roots) and @count() == sweep.size and result.size == sweep.freed.size
