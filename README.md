@@ -37,8 +37,42 @@ A key can be of any ordered type that a Map accepts and that borrows nothing, su
 | `add_root(name, references)` | Opens a root, such as a report, which keeps what the references hold alive. If a root of that name is open, it fails with `RootAlreadyOpen`, which gives the name, and changes nothing. |
 | `remove_root(name)` | Closes the root of that name, and returns whether it was open. What it held stays until the next collection. |
 | `collect()` | Frees what no root reaches, and returns how many objects it `kept`, `freed` and `scanned`. Nothing is collected until you call it. |
+| `would_free(closing)` | Returns the keys, in key order, that a collection would free if the listed roots were closed first. That includes objects that nothing holds already. |
+| `why_kept(key, closing)` | Returns a `Reason`, which is a `root` that would still hold the key and the `chain` by which it does, or none if no root would. |
+| `collect_and_return()` | Collects as `collect` does, and returns a `Collected`. Its `summary` has the same counts, and its `objects` are each freed key with its object, in key order. No value is copied, and none is cleaned up until you let go of it. |
 
 A root's name is any text, even an empty one. Names are compared exactly, and have nothing to do with keys, even where keys are texts. **Once a root is closed, its name can be used again, and then means the new root.** Each collector has its own roots. A copy starts with the same ones open, and after that neither affects the other.
+
+## A quarter's end
+```stet
+import local/rangegc { Collector, Reference }
+
+fn main() {
+  var model = Collector<Int, Text>.new()
+  model.put(10, "January's rent")
+  model.put(20, "a deposit")
+  model.put(100, "first total", [Reference.between(1, 25)])
+  model.put(200, "second total", [Reference.between(15, 45)])
+  model.add_root("Q1", [Reference.to(100)])
+  model.add_root("Q2", [Reference.to(200)])
+
+  Console.print("{model.would_free(["Q1"])}")  // [10, 100]
+
+  // The deposit is in the first total, so why wouldn't it go?
+  if model.why_kept(20, ["Q1"]) is some(reason) {
+    Console.print("{reason.root} holds it by {reason.chain}")  // Q2 holds it by [200]
+  }
+
+  model.remove_root("Q1")
+  for (key, object) in model.collect_and_return().objects {
+    Console.print("archived {key}: {object.value}")  // January's rent, and then the first total
+  }
+}
+```
+
+Both questions only read the collector, and answer for it as it is now. Their list can be left out, and a name that's listed twice counts once. If a listed name isn't open, they fail with `RootNotOpen`, which gives the first such name.
+
+A chain is the keys of stored objects. The root holds the first, each holds the next, and the last holds the key that you asked about. It's empty if the root holds that key itself. You get the shortest chain. A tie goes to the root whose name sorts first by code points, so "B" comes before "a", and then to the chain with the lesser key where they first differ. You can ask about a key that has no object, to learn whether a late entry there would be safe.
 
 ## Speed
 Objects stay in the order that they arrived, and a hash table finds them (keys.stet). Their key order is kept beside them, and new keys join it in batches (order.stet and arrivals.stet). A collection remembers which spans of that order it has covered (coverage.stet). It scans a sample of the objects first, which finds nearly all of the long spans (spans.stet). It then scans the rest in memory order, and a reference that's inside a span usually costs two comparisons (scanner.stet). So the time grows with the number of objects and references, and not with the ranges' lengths. A large store sorts and collects on several cores, and gives the same answers on any number.
@@ -62,6 +96,17 @@ test/million.stet times these first collections, each of a million objects and a
 
 A chain is slow because each step waits for memory alone. `held_by` also looks at each key that's waiting for its batch, of which there are at most 1,023, and none just after a collection. test/uses.stet times that, tiny collectors and other uses.
 
+`would_free` is a collection's trace without its sweep. `why_kept` has a search of its own, which goes breadth first on one core, and stops when it finds the key (chains.stet and finder.stet). If keys are waiting for their batch, both first sort a copy of the key order. test/closing.stet times these on a million objects. There `why_kept` has to follow every reference, and `collect_and_return` hands back all or nearly all of the objects.
+
+| References | `would_free` | `why_kept` | `collect_and_return` |
+|-|-:|-:|-:|
+| Long random ranges | 10 ms | 60 ms | 110 ms |
+| Long random ranges of Text keys | 20 to 90 ms | 280 ms | 220 ms |
+| Long random ranges, held by a million roots | 20 ms, or 70 with a million listed | 180 ms | 100 ms |
+| One chain of single keys, or of ranges that each reach one key further | 700 ms | 500 to 650 ms | 110 ms |
+
+The slowest case that we know of is a million short ranges in a random order, since each needs a search of the store. `why_kept` then takes 2 to 2.5 s, or about 4 s with keys of a Text and an Int. If those ranges form one chain, a collection and `would_free` take about as long.
+
 ## What's proved
 **Collecting**
 - A collection keeps exactly the objects that a chain of references reaches from a root, through single keys and through ranges. It frees all the rest, including objects that only name each other. That holds whatever was put, removed or edited through `get` before it.
@@ -69,6 +114,12 @@ A chain is slow because each step waits for memory alone. `held_by` also looks a
 - A collection adds no object, changes no survivor and changes no root.
 - Its `kept` is what `count` then returns, and `kept` and `freed` add up to what that returned before.
 - It scans as many objects as it keeps, and follows as many references as those objects and the roots have. These are counts that the code keeps as it works, so queueing an object or a reference twice would break the proof. Work that's repeated without being counted wouldn't.
+
+**Asking, and handing back**
+- What you're told is what happens. If you close the listed roots and collect, the keys that are freed are exactly those that `would_free` gave, and it gives them once each and in key order. A stored key is one of those just when `why_kept` gives no reason for it.
+- `why_kept` gives a reason just when a root that isn't listed reaches the key, whether or not the key has an object. That root is open and isn't listed, and the chain is real, link by link. No other chain from such a root is shorter, or wins a tie by the rules above.
+- Both questions fail just when a listed name isn't open, and give the first such name.
+- `collect_and_return` keeps the same objects as `collect`, gives the same counts and changes no root. Each object is either still stored or returned once, unchanged, and they're returned in key order.
 
 **Storing and reading**
 - A new collector has no objects and no roots.
@@ -84,7 +135,7 @@ The claims are in rangegc.stet, and those that take several calls are in proved.
 
 ### Where the proofs stop
 - They're about calls that return. They don't show that a call ends, or that it never panics.
-- They're checked for Int keys, and for the key types of the demo and the scripts in test/ (a Date, a Text, and a Text paired with an Int or a Date), in the calls that those make. The rules in proved.stet, which are the late entry, a root's range surviving other roots' changes, a whole loop over `held_by` and the edit through `get`, are checked for Ints alone. If a claim of yours relies on one of ours, your `stet prove` checks it again for your own types.
+- They're checked for Int keys, and for the key types of the demo and the scripts in test/ (a Date, a Text, and a Text paired with an Int or a Date), in the calls that those make. The rules in proved.stet, which are the late entry, a root's range surviving other roots' changes, a whole loop over `held_by`, the edit through `get`, closing the roots that a question listed and comparing the two ways to collect, are checked for Ints alone. If a claim of yours relies on one of ours, your `stet prove` checks it again for your own types.
 - They assume the claims of Stet's standard library, such as those on its Set and its sorts, and that work on several cores gives a plain loop's result.
 
 ## What's only tested
@@ -93,4 +144,6 @@ The claims are in rangegc.stet, and those that take several calls are in proved.
 - **That a collection doesn't work out its covered spans too often.** tracer.tests counts those steps and doesn't time them, so a slow or busy machine gives the same result. It fails above 32 steps for each reference, on a million ranges that each reach one key further, on ranges that advance three keys at a time, and on thousands of short spans that never join. The first takes 16. Without the line in spans.stet that adds to `found.cost`, it takes over 1,000 and runs about six times slower, and all three fail. A slowdown in other work isn't counted.
 - **That opening or closing a root doesn't slow down as more are open.** test/roots.stet fails if reopening some roots takes three times as long among a million as it does alone. Names are in a hash table, so in a large one a name that the cache doesn't hold also costs a wait for memory.
 - **That a copy's roots are its own,** which the language ensures, and no claim repeats. tests/roots.tests opens, closes and copies at random in three collectors.
-- **That a freed value's cleanup runs during the collection** (tests/values.tests).
+- **That a freed value's cleanup runs during `collect`,** and that one which is handed back isn't copied, or cleaned up until the caller lets go of it (tests/values.tests).
+- **The speed of the two questions and of handing back.** test/closing.stet fails only if a call takes more than 10 seconds.
+- **That names sort by code points, and that a key's reason is the same once it's put** (tests/closing.tests). The proof of ties uses the language's own order of texts.

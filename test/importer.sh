@@ -1,5 +1,5 @@
 #!/bin/sh
-# Uses the package from another project, as README.md says to. Its example has to print what its
+# Uses the package from another project, as README.md says to. Its examples have to print what their
 # comments say, and an importer with no claims of its own mustn't have to prove any of ours.
 set -eu
 
@@ -20,13 +20,23 @@ expect_no_proofs() {
   fi
 }
 
-awk '/^```/ { is_code = ($0 == "```stet"); next } is_code' "$package/README.md" > src/main.stet
-output=$(stet run src/main.stet)
-if [ "$output" != "$(printf '1\n3')" ]; then
-  echo "README.md's example printed: $output"
-  exit 1
-fi
-expect_no_proofs "README.md's example"
+# Runs the example with this number, counting from 1, which has to print these lines.
+expect_example() {
+  number=$1
+  shift
+  awk -v wanted="$number" '/^```/ { is_code = ($0 == "```stet" && ++seen == wanted); next } is_code' \
+    "$package/README.md" > src/main.stet
+  output=$(stet run src/main.stet)
+  if [ "$output" != "$(printf '%s\n' "$@")" ]; then
+    echo "README.md's example $number printed: $output"
+    exit 1
+  fi
+  expect_no_proofs "README.md's example $number"
+}
+
+expect_example 1 1 3
+expect_example 2 "[10, 100]" "Q2 holds it by [200]" \
+  "archived 10: January's rent" "archived 100: first total"
 
 # The demo also reads objects and ranges.
 sed 's|^import rangegc|import local/rangegc|' "$package/demo/main.stet" > src/main.stet
