@@ -1,11 +1,11 @@
 # Notes
 
 ## Open questions about the spec
-None.
+**When you collect within a span, should an object outside it that no report needs still keep what it holds inside?** Today it does. The ticket asks to free whatever in the span no open report needs, but it also has that outside object survive, and SPEC.md and rule 1 say that whatever a surviving object names survives too. Otherwise a new quarter's total would lose its old entries before any report held it. The cost is that a closed report's entries stay while its total is stored outside the span. Widen the span or remove the total to free them. None of the ticket's cases depends on the answer.
 
 ## Rules that must always hold
 1. Nothing that an open report needs is freed: an object survives if a root or a surviving object names its key, or a range that contains it.
-2. Every other object is freed by the next collection.
+2. Every other object is freed by the next collection of the whole model, or of a span that contains its key.
 3. No object is scanned twice in one collection, however many references hold it.
 4. An entry that's inserted into a live range is protected, with no change to the reference.
 5. A collection never changes a survivor's key, value or references.
@@ -14,17 +14,19 @@ None.
 8. Opening a report never changes or closes one that's already open.
 9. A range includes both of its bounds.
 10. Reversed bounds are refused.
-11. Objects that only name each other, and that no root reaches, are freed.
-12. What a caller is told is what happens. Closing the listed reports and collecting frees exactly the keys that were said to go, and those are exactly the stored keys that had no reason to stay.
+11. Objects that only name each other, and that no root reaches, are freed. A collection within a span frees them if they're all inside it.
+12. What a caller is told is what happens. Closing the listed reports and collecting the whole model frees exactly the keys that were said to go, and those are exactly the stored keys that had no reason to stay.
 13. Every chain that a caller is given is real, link by link.
-14. Collecting and handing back loses nothing: each object is either still stored or returned once, unchanged.
+14. Collecting and handing back loses nothing, with or without a span: each object is either still stored or returned once, unchanged.
 15. Asking what would go, or why a key stays, only reads the collector. If a listed report isn't open, the question fails.
 16. Both questions and handing back stay quick when a million references overlap heavily, and with a million reports open. Their time doesn't grow with the ranges' lengths.
+17. A collection within a span frees and changes nothing outside it. Those objects survive, so by rule 1 they keep what they hold.
+18. A collection within a span stays quick when a million references overlap heavily, however long the span is.
 
 ## Other rules
 - A reference to a key that has no object is allowed. It holds nothing until an object is put there.
 - Replacing an object with `put` replaces its references too.
-- An object that nothing holds can still be read until the next collection, and a reference that's added before then saves it.
+- An object that nothing holds can still be read until a collection frees it, and a reference that's added before then saves it.
 - A plain collection drops the values that it frees before it returns, on the caller's thread, in no particular order. One that hands them back drops none.
 - A value may be anything that borrows nothing and can be dropped, even an open file or one whose cleanup waits. A `must finish` type doesn't compile.
 - A collector gives back most of its objects' memory once it's down to a quarter of its peak. It keeps about 80 bytes for each root that it has had open at one time, and a few for each object.
