@@ -238,7 +238,7 @@ fn Collector.unreached(
   }
 
   var guesses = copy @guesses
-  reached = @trace(view, closed, edit guesses, closing).reached
+  reached = @trace(view, closed, none, edit guesses, closing).reached
   view.order.unmarked(reached, view.keys.list).map(slot => copy view.keys.at(slot))
 }
 
@@ -423,16 +423,18 @@ fn Collector.mark(edit self) -> Trace {
   proof before.keeps_reaching(self, [], [])
   proof @keeps_reaching(before, [], [])
   no_names: ProofOnly<List<Text>> = proof_only([])
-  found = @objects.with_view(view => @trace(view, [], edit guesses, no_names))
+  found = @objects.with_view(view => @trace(view, [], none, edit guesses, no_names))
   @guesses = guesses
   found
 }
 
 // Finds the slots that the roots reach, apart from the roots whose positions are true in `closed`.
+// Given a span, it also finds those outside it, and all that they reach.
 fn Collector.trace(
   self,
   view: View<K, Object<K, V>>,
   closed: [Bool],
+  within: Reference<K>?,
   edit guesses: List<Guesses>,
   closing: ProofOnly<List<Text>>,
 ) -> Trace {
@@ -451,7 +453,7 @@ fn Collector.trace(
     @reaches_by_a_step(key, closing)
   }
 
-  found = tracer.trace(view, @roots, closed, edit guesses, proof_only(live))
+  found = tracer.trace(view, @roots, closed, within, edit guesses, proof_only(live))
 
   // The trace stays inside the live slots, and being closed, it has all of them.
   proof @closed_have_reached(view, found.reached.flags, closing)

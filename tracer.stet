@@ -84,11 +84,13 @@ pub type Tracer<K: Key + Ordered + Copy + Owned, V: Owned> {
 pub data Trace { reached: Marks, scanned: Int, references: Int, span_steps: Int }
 
 // It leaves out each root whose position is true in `closed`, which may be shorter than the roots.
+// If it's given a span to collect within, it also starts from every object outside that.
 // The guesses are for each slot's object, and are first made as many as those.
 internal fn trace<K: Key + Ordered + Copy + Owned, V: Owned>(
   store: View<K, Object<K, V>>,
   roots: Map<Text, List<Reference<K>>>,
   closed: [Bool],
+  within: Reference<K>?,
   edit guesses: List<Guesses>,
   live: ProofOnly<List<Bool>>,
 ) -> Trace {
@@ -120,6 +122,7 @@ internal fn trace<K: Key + Ordered + Copy + Owned, V: Owned>(
 
   spec start = tracer
   proof none_have_no_references(store.values, tracer.reached.flags, size)
+  if within is some(span) { tracer.cover_outside(span) }
   for at in 0..roots.size {
     invariant tracer.has_done(start, 0, open_references(roots, closed, at))
     invariant tracer.follows(start) and tracer.is_on_track()
@@ -166,6 +169,13 @@ internal fn vacant_places<K: Key + Ordered + Copy + Owned>(order: Order<K>) -> C
   }
 
   coverage
+}
+
+// Covers the places before and after a span of keys, as if a root held those two ranges.
+fn Tracer.cover_outside(edit self, span: Reference<K>) {
+  inside = @store.order.span_of(@store.keys, span.low, span.high)
+  @cover(Span { start: 0, end: inside.start })
+  @cover(Span { start: inside.end, end: @coverage.size })
 }
 
 // Goes on until the queue and the batch are both empty.

@@ -8,10 +8,15 @@ fn add(edit store: Objects, key: Int, take references: List<Reference<Int>> = []
   store.put(key, Object { value: (), references })
 }
 
-fn trace_from(store: Objects, roots: [Reference<Int>], edit guesses: List<Guesses>) -> Trace {
+fn trace_from(
+  store: Objects,
+  roots: [Reference<Int>],
+  edit guesses: List<Guesses>,
+  within: Reference<Int>? = none,
+) -> Trace {
   named = Map.of_pairs([(Text("report"), copy roots)])
   live: ProofOnly<List<Bool>> = proof_only(store.values.map(_ => true))
-  store.with_view(view => trace(view, named, [], edit guesses, live))
+  store.with_view(view => trace(view, named, [], within, edit guesses, live))
 }
 
 // Returns the keys that the roots reach, in order, and checks that each was scanned once.
@@ -24,8 +29,9 @@ fn traced_keys_by(
   store: Objects,
   roots: [Reference<Int>],
   edit guesses: List<Guesses>,
+  within: Reference<Int>? = none,
 ) -> List<Int> {
-  Trace { reached, scanned, references, .. } = trace_from(store, roots, edit guesses)
+  Trace { reached, scanned, references, .. } = trace_from(store, roots, edit guesses, within)
   keys = reached.slots().map(slot => Int(store.keys.at(slot)))
   expect scanned == keys.size
   expect references == roots.size + reached.slots().sum(slot => store.values[slot].references.size)
@@ -57,6 +63,17 @@ test "any two ranges at the edges of blocks cover exactly their keys" {
     for second in ranges {
       expect traced_keys(store, [first, second])
         == test_keys.filter(key => first.contains(key) or second.contains(key))
+    }
+  }
+}
+
+test "a span at the edges of blocks leaves out exactly its keys" {
+  store = store_of_test_keys()
+  var guesses = List<Guesses>()
+  for at, low in edge_bounds {
+    for high in edge_bounds[at..] {
+      expect traced_keys_by(store, [], edit guesses, Reference.between(low, high))
+        == test_keys.filter(key => key < low or key > high)
     }
   }
 }
@@ -117,6 +134,12 @@ test "it agrees with a plain trace while the store changes" (seed: u64) {
     // Some slots may still be waiting for their batch.
     roots = List.filled_by(rng.below(30), _ => random_reference(edit rng, max_width))
     expect traced_keys_by(store, roots, edit guesses) == plain_trace(store, roots)
+
+    // Within a span, it's as if a root held the keys on either side.
+    (a, b) = (rng.below(key_limit), rng.below(key_limit))
+    span = Reference.between(min(a, b), max(a, b))
+    outside = [Reference.between(-1, span.low - 1), Reference.between(span.high + 1, key_limit)]
+    expect traced_keys_by(store, roots, edit guesses, span) == plain_trace(store, roots + outside)
 
     // The guesses stay behind when their objects move, so that some are wrong.
     store.sort()
