@@ -355,7 +355,7 @@ pub fn Collector.collect(edit self) -> ignorable Summary {
 
   spec before = self
   count_before = @count()
-  Trace { reached, scanned, .. } = @mark()
+  Trace { reached, scanned, .. } = @mark(none)
   @sweep(Sweep.new(reached))
   proof before.survivors_are_named(self)
   prove every group: Set<K> {
@@ -399,13 +399,24 @@ pub fn Collector.collect_and_return(edit self) -> Collected<K, V> {
     every i in 0..j { result.objects[i].0 < result.objects[j].0 }
   }
 
-  Trace { reached, scanned, .. } = @mark()
+  @hand_back(none)
+}
+
+// Collects and hands back just the objects whose keys are in a span. Every object outside it stays,
+// and like any survivor, keeps what it holds.
+pub fn Collector.collect_within(edit self, span: Reference<K>) -> Collected<K, V> {
+  @hand_back(span)
+}
+
+// Collects within a span, or else the whole model, and returns what it frees.
+inline fn Collector.hand_back(edit self, within: Reference<K>?) -> Collected<K, V> {
+  Trace { reached, scanned, .. } = @mark(within)
   objects = @take_out(Sweep.new(reached))
   Collected { summary: Summary { kept: @count(), freed: objects.size, scanned }, objects }
 }
 
-// Starts a collection, by finding the slots that the roots reach.
-fn Collector.mark(edit self) -> Trace {
+// Starts a collection, by finding the slots that survive it.
+fn Collector.mark(edit self, within: Reference<K>?) -> Trace {
   claim identical(@roots, old @roots)
     and identical(@objects.keys, old @objects.keys)
     and identical(@objects.values, old @objects.values)
@@ -423,7 +434,7 @@ fn Collector.mark(edit self) -> Trace {
   proof before.keeps_reaching(self, [], [])
   proof @keeps_reaching(before, [], [])
   no_names: ProofOnly<List<Text>> = proof_only([])
-  found = @objects.with_view(view => @trace(view, [], none, edit guesses, no_names))
+  found = @objects.with_view(view => @trace(view, [], within, edit guesses, no_names))
   @guesses = guesses
   found
 }

@@ -2,10 +2,10 @@
 
 import rangegc { Collector, Object, Reason, Reference, RootNotOpen, Summary }
 
-type Model = Collector<Int, Text>
+pub type Model = Collector<Int, Text>
 
 // Two reports, whose totals share the entry at 20. Nothing holds the one at 50.
-fn two_quarters() -> Model {
+pub fn two_quarters() -> Model {
   var model = Model.new()
   for key in [10, 20, 30, 40, 50] { model.put(key, "entry {key}") }
   model.put(100, "first total", [Reference.between(1, 25)])

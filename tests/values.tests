@@ -12,6 +12,7 @@ fn survivors<V: Owned>(take first: V, take second: V) -> Int {
   _ = (collector.would_free(), collector.why_kept(2))
   collector.collect()
   _ = collector.collect_and_return()
+  _ = collector.collect_within(Reference.between(0, 9))
   collector.held_by(Reference.between(0, 9)).count()
 }
 
@@ -86,6 +87,19 @@ test "a large collection hands back each freed value once, and cleans up none"
   objects.clear()
   expect Seats.released.sorted() == freed
   expect collector.count() == 100
+}
+
+test "a collection within a span copies no value, and cleans up none" with Seats = FakeSeats {} {
+  var collector = Collector<Int, Hold>.new()
+  for seat in [3, 1, 4, 2] { _ = collector.put(seat, Hold { seat }) }
+  collector.add_root("keep", [Reference.to(2)])
+
+  var objects = collector.collect_within(Reference.between(1, 3)).objects
+  expect objects.map(((key, object)) => (key, object.value.seat)) == [(1, 1), (3, 3)]
+  expect Seats.released.is_empty()
+  objects.clear()
+  expect Seats.released.sorted() == [1, 3]
+  expect collector.has(2) and collector.has(4)
 }
 
 fn kept_without_effects() -> Int uses nothing { survivors(1, 2) }
