@@ -44,6 +44,14 @@ fn plain_collect<K: Key + Ordered + Copy + Owned>(
   survivors
 }
 
+fn freed_between<K: Key + Ordered + Copy + Owned>(
+  before: Objects<K>,
+  after: Objects<K>,
+) -> List<(K, Object<K, Int>)> {
+  before.iter()
+    .filter_map((gone, object) => if after.has(gone) { none } else { (copy gone, copy object) })
+}
+
 // Whether the root holds the chain's first object, each holds the next, and the last holds the key.
 fn is_real<K: Key + Ordered + Copy + Owned>(
   reason: Reason<K>,
@@ -59,6 +67,23 @@ fn is_real<K: Key + Ordered + Copy + Owned>(
   }
 
   references.any(reference => reference.contains(key))
+}
+
+// Checks a collection within a span, which is as if a root held each object outside it.
+fn agrees_within<K: Key + Ordered + Copy + Owned>(
+  take collector: Collector<K, Int>,
+  before: Objects<K>,
+  roots: [Reference<K>],
+  span: Reference<K>,
+) -> Bool {
+  outside =
+    before.iter().filter_map((key, _) => if span.contains(key) { none } else { Reference.to(key) })
+  after = plain_collect(before, outside + roots)
+  freed = freed_between(before, after)
+  summary = Summary { kept: after.size, freed: freed.size, scanned: after.size }
+  collector.collect_within(span) == Collected { summary, objects: freed }
+    and collector.count() == after.size
+    and after.iter().all((key, object) => collector.get(key) == object)
 }
 
 fn random_references<K: Key + Ordered + Copy + Owned>(
@@ -114,8 +139,7 @@ fn compare<K: Key + Ordered + Copy + Owned>(shape: Shape, key: fn(Int) -> K) {
     collector.add_root("report", roots)
     before = copy plain
     plain = plain_collect(plain, roots)
-    freed = before.iter()
-      .filter_map((gone, object) => if plain.has(gone) { none } else { (copy gone, copy object) })
+    freed = freed_between(before, plain)
     expected = Summary { kept: plain.size, freed: freed.size, scanned: plain.size }
     if collector.would_free() != freed.map(pair => pair.0) {
       fail Difference { shape: shape.name, problem: "what would go differs" }
@@ -132,6 +156,12 @@ fn compare<K: Key + Ordered + Copy + Owned>(shape: Shape, key: fn(Int) -> K) {
       if not is_right {
         fail Difference { shape: shape.name, problem: "a reason is wrong" }
       }
+    }
+
+    // Both bounds are inside a region, so that references cross them.
+    span = Reference.between(key(61_020), key(201_020))
+    if not agrees_within(copy collector, before, roots, span) {
+      fail Difference { shape: shape.name, problem: "a collection within a span differs" }
     }
 
     var other = copy collector

@@ -9,10 +9,18 @@ data Entry { value: Int, spans: List<Span> }
 
 type Model { entries: Map<Int, Entry> = Map(), roots: Map<Text, List<Span>> = Map() }
 
-// An object survives when a root or a surviving object names a span that contains its key.
-fn Model.survivors(self, closing: [Text] = []) -> Set<Int> {
+// An object survives when a root or a surviving object names a span that contains its key. If
+// the collection is within a span, so does every object outside that.
+fn Model.survivors(self, closing: [Text] = [], within: Span? = none) -> Set<Int> {
   var survivors = Set<Int>()
   var spans = @roots.filter((name, _) => not closing.has(name)).values().flatten()
+  for key, entry in @entries {
+    if within is some(span) and not holds([span], key) {
+      survivors.add(key)
+      spans.extend(entry.spans)
+    }
+  }
+
   keys = @entries.keys()
   while spans.pop() is some((low, high)) {
     for key in keys {
@@ -125,8 +133,8 @@ fn Both.ask_why(self, extra_key: Int, closing: [Text]) {
   }
 }
 
-fn Both.collect(edit self, hands_back: Bool) {
-  survivors = @model.survivors()
+fn Both.collect(edit self, hands_back: Bool, within: Span? = none) {
+  survivors = @model.survivors(within: within)
   freed = @model.entries
     .filter((key, _) => not survivors.has(key))
     .map(
@@ -136,7 +144,10 @@ fn Both.collect(edit self, hands_back: Bool) {
   @model.entries.retain((key, _) => survivors.has(key))
 
   summary = Summary { kept: survivors.size, freed: freed.size, scanned: survivors.size }
-  if hands_back {
+  if within is some((low, high)) {
+    expect @collector.collect_within(Reference.between(low, high))
+      == Collected { summary, objects: freed }
+  } else if hands_back {
     expect @collector.collect_and_return() == Collected { summary, objects: freed }
   } else {
     expect @collector.collect() == summary
@@ -172,6 +183,7 @@ type Step =
   | ask_why(SmallKey, List<u8>)
   | collect
   | collect_and_return
+  | collect_within(SmallKey, SmallKey)
 
 fn spans_of(starts: [(SmallKey, Width)]) -> List<Span> {
   starts.map(((low, width)) => (Int(low), low + width))
@@ -192,6 +204,7 @@ test "any steps leave the same objects as in the model" (steps: List<Step>) {
       :ask_why(key, picks) => both.ask_why(key, both.open_roots(picks))
       :collect => both.collect(hands_back: false)
       :collect_and_return => both.collect(hands_back: true)
+      :collect_within(a, b) => both.collect(hands_back: true, within: (min(a, b), max(a, b)))
     }
   }
 
@@ -249,6 +262,9 @@ test "a large store agrees with the model while it changes" {
     }
 
     both.ask_what_would_go(both.open_roots([0, 3, 7]))
+    var other = copy both
+    other.collect(hands_back: true, within: (round * 1000, round * 1000 + 1999))
+    other.read((0, key_limit))
     both.collect_both_ways()
     both.read((0, key_limit))
     both.remove_open_root(rng.below(key_limit))
