@@ -1,5 +1,6 @@
 // Asks what closing some reports would free and why a key stays, and then closes them and takes the
-// objects back, among a million objects. It checks each answer and prints how long it took.
+// objects back, among a million objects. It also collects within spans. It checks each answer and
+// prints how long it took.
 
 import random
 import rangegc { Collector, Reason, Reference, Summary }
@@ -67,6 +68,37 @@ fn close<K: Key + Ordered + Copy + Owned>(
   }
 }
 
+// Collects a copy within the keys from low to high, which has to free those from `first_freed` on.
+fn collect_within<K: Key + Ordered + Copy + Owned>(
+  original: Collector<K, Int>,
+  low: Int,
+  high: Int,
+  first_freed: Int,
+  key: fn(Int) -> K,
+) {
+  var collector = copy original
+  call = "collect_within {low} to {high}"
+  collected = timed(call, () => collector.collect_within(Reference.between(key(low), key(high))))
+  freed = numbers(first_freed, high + 1)
+  kept = million - freed.size
+  if collected.summary != Summary { kept, freed: freed.size, scanned: kept }
+      or collected.objects.map(pair => pair.1.value) != freed
+      or collected.objects.any(pair => pair.0 != key(pair.1.value)) {
+    fail Mistake { call, problem: "the answer is wrong" }
+  }
+}
+
+fn two_periods(edit rng: random.Rng) {
+  Console.print("every object holds its own half, up to itself")
+  var collector = Collector<Int, Int>.new()
+  for key in shuffled(edit rng) {
+    collector.put(key, key, [Reference.between(if key < 500_000 { 0 } else { 500_000 }, key)])
+  }
+
+  collector.add_root("early", [Reference.to(99_999)])
+  collect_within(collector, 0, 499_999, 100_000, n => n)
+}
+
 fn growing_ranges(edit rng: random.Rng) {
   Console.print("every range is one longer than the last")
   var collector = Collector<Int, Int>.new()
@@ -76,6 +108,7 @@ fn growing_ranges(edit rng: random.Rng) {
   check("would_free", List<Int>(), () => collector.would_free())
   reason: Reason<Int>? = Reason { root: "all", chain: numbers(0, million - 1) }
   check("why_kept, by a chain of 999,999", reason, () => collector.why_kept(million - 1))
+  collect_within(collector, 1, million - 1, million, n => n)
   close(collector, ["all"], 0, n => n)
 }
 
@@ -92,6 +125,7 @@ fn random_chain(edit rng: random.Rng) {
   check("would_free", List<Int>(), () => collector.would_free())
   reason: Reason<Int>? = Reason { root: "all", chain: order[..million - 1] }
   check("why_kept, by a chain of 999,999", reason, () => collector.why_kept(order[million - 1]))
+  collect_within(collector, 1, million - 1, million, n => n)
   close(collector, ["all"], 0, n => n)
 }
 
@@ -112,6 +146,8 @@ fn overlapping_ranges<K: Key + Ordered + Copy + Owned>(
 
   // To find no reason, it has to follow every reference.
   check<Reason<K>?>("why_kept, with no reason", none, () => collector.why_kept(key(900_000)))
+  collect_within(collector, 900_000, 900_000, 900_000, key)
+  collect_within(collector, 10, million - 10, 900_000, key)
   close(collector, ["report"], 0, key)
 }
 
@@ -131,6 +167,7 @@ fn overlapping_roots(edit rng: random.Rng) {
   reason: Reason<Int>? = Reason { root: "wide", chain: [] }
   check("why_kept, by the last root", reason, () => collector.why_kept(-1))
   check<Reason<Int>?>("why_kept, with no reason", none, () => collector.why_kept(900_000))
+  collect_within(collector, 450_000, 949_999, 900_000, n => n)
   close(collector, names + ["wide"], 100, n => n)
 }
 
@@ -141,4 +178,5 @@ fn main() {
   overlapping_ranges(edit rng, "Int", n => n)
   overlapping_ranges(edit rng, "Text", n => Text("entry/{n.zero_pad(7)}"))
   overlapping_roots(edit rng)
+  two_periods(edit rng)
 }
