@@ -142,7 +142,7 @@ pub fn Collector.put(
   // Even a list that's written out can have spare room, which would spread out each scan.
   references.shrink_to_fit()
   replaced = @objects.put(key, Object { value, references })
-  proof if replaced is none { before.keeps_reaching(self, [], []) }
+  proof if replaced is none { before.keeps_reaching(self, Start {}, Start {}) }
   replaced
 }
 
@@ -357,13 +357,13 @@ pub fn Collector.collect(edit self) -> ignorable Summary {
   count_before = @count()
   Trace { reached, scanned, .. } = @mark(none)
   @sweep(Sweep.new(reached))
-  proof before.survivors_are_named(self)
+  proof before.survivors_are_named(self, none)
   prove every group: Set<K> {
     if (old self).is_cut_off(group) {
       every key in group { not (old self).reaches(key) }
     }
   } by {
-    before.never_reaches(group)
+    before.never_reaches(group, Start {})
   }
 
   Summary { kept: @count(), freed: count_before - @count(), scanned }
@@ -405,7 +405,60 @@ pub fn Collector.collect_and_return(edit self) -> Collected<K, V> {
 // Collects and hands back just the objects whose keys are in a span. Every object outside it stays,
 // and like any survivor, keeps what it holds.
 pub fn Collector.collect_within(edit self, span: Reference<K>) -> Collected<K, V> {
-  @hand_back(span)
+  claim identical(@roots, old @roots)
+  claim result.summary.kept == @count() and result.summary.scanned == result.summary.kept
+  claim result.summary.kept + result.summary.freed == (old self).count()
+  claim result.summary.freed == result.objects.size
+  claim every key: K {
+    @has(key) == ((old self).has(key) and (old self).spares(key, span))
+  }
+
+  // Nothing outside the span is freed or changed, and nor is anything that an open report needs.
+  claim every key: K {
+    if not span.contains(key) or (old self).reaches(key) {
+      identical(@get(key), (old self).get(key))
+    }
+  }
+
+  // No survivor loses what it holds, and nothing is kept in the span that no root or survivor
+  // names.
+  claim every key: K {
+    @has(key) == ((old self).has(key) and (not span.contains(key) or @is_named(key)))
+  }
+
+  // Objects in the span that only name each other don't keep each other.
+  claim every group: Set<K> {
+    if (old self).is_cut_off(group) and every key in group { span.contains(key) } {
+      every key in group { not @has(key) }
+    }
+  }
+
+  // Each object is either still stored or returned, and is unchanged.
+  claim every key: K { not @has(key) or identical(@get(key), (old self).get(key)) }
+  claim every key: K {
+    (any pair in result.objects { pair.0 == key }) == ((old self).has(key) and not @has(key))
+  }
+
+  claim every pair in result.objects { identical((old self).get(pair.0), some(pair.1)) }
+
+  // They're in key order, and so none is returned twice.
+  claim every j in 0..result.objects.size {
+    every i in 0..j { result.objects[i].0 < result.objects[j].0 }
+  }
+
+  spec before = self
+  collected = @hand_back(span)
+  proof before.keeps_reaching(before, Start {}, Start { within: span })
+  proof before.survivors_are_named(self, span)
+  prove every group: Set<K> {
+    if (old self).is_cut_off(group) and every key in group { span.contains(key) } {
+      every key in group { not (old self).spares(key, span) }
+    }
+  } by {
+    before.never_reaches(group, Start { within: span })
+  }
+
+  collected
 }
 
 // Collects within a span, or else the whole model, and returns what it frees.
@@ -422,17 +475,17 @@ fn Collector.mark(edit self, within: Reference<K>?) -> Trace {
     and identical(@objects.values, old @objects.values)
   claim result.reached.size == @count()
   claim every slot, stored in @objects.keys.list {
-    result.reached.flags[slot] == (old self).reaches(stored.key)
+    result.reached.flags[slot] == (old self).reaches_from(stored.key, Start { within })
   }
 
   claim result.scanned == result.reached.flags.count(flag => flag)
-  claim result.scanned == (old self).count_reached()
+  claim if within is none { result.scanned == (old self).count_reached() }
 
   spec before = self
   @objects.sort()
   var guesses = @guesses.take()
-  proof before.keeps_reaching(self, [], [])
-  proof @keeps_reaching(before, [], [])
+  proof before.keeps_reaching(self, Start { within }, Start { within })
+  proof @keeps_reaching(before, Start { within }, Start { within })
   no_names: ProofOnly<List<Text>> = proof_only([])
   found = @objects.with_view(view => @trace(view, [], within, edit guesses, no_names))
   @guesses = guesses
@@ -449,25 +502,24 @@ fn Collector.trace(
   edit guesses: List<Guesses>,
   closing: ProofOnly<List<Text>>,
 ) -> Trace {
+  spec start = Start { closing, within }
   proved require @has_objects_of(view) and @are_positions_of(closed, closing)
   claim result.reached.size == @count()
   claim every slot, stored in @objects.keys.list {
-    result.reached.flags[slot] == @reaches_without(stored.key, closing)
+    result.reached.flags[slot] == @reaches_from(stored.key, start)
   }
 
   claim result.scanned == result.reached.flags.count(flag => flag)
 
-  spec live = @objects.keys.list.map(stored => @reaches_without(stored.key, closing))
-  prove every key: K {
-    @reaches_without(key, closing) == @is_one_step_on(key, closing)
-  } by {
-    @reaches_by_a_step(key, closing)
+  spec live = @objects.keys.list.map(stored => @reaches_from(stored.key, start))
+  prove every key: K { @reaches_from(key, start) == @is_one_step_on(key, start) } by {
+    @reaches_by_a_step(key, start)
   }
 
   found = tracer.trace(view, @roots, closed, within, edit guesses, proof_only(live))
 
   // The trace stays inside the live slots, and being closed, it has all of them.
-  proof @closed_have_reached(view, found.reached.flags, closing)
+  proof @closed_have_reached(view, found.reached.flags, start)
   found
 }
 
@@ -526,8 +578,31 @@ pub spec fn Collector.reaches(self, key: K) -> Bool { @reaches_without(key, []) 
 
 // The same, from a root that isn't listed.
 pub spec fn Collector.reaches_without(self, key: K, closing: [Text]) -> Bool {
+  @reaches_from(key, Start { closing })
+}
+
+// Whether a collection within the span spares this key. It does if the key has an object outside
+// the span, or a chain of references leads to it from one of those or from a root.
+pub spec fn Collector.spares(self, key: K, span: Reference<K>) -> Bool {
+  @reaches_from(key, Start { within: span })
+}
+
+// Where chains start: at the roots that aren't listed, and at the objects outside the span, if any.
+spec data Start<K: Key + Ordered + Copy + Owned> {
+  closing: List<Text> = [],
+  within: Reference<K>? = none,
+}
+
+spec fn Collector.starts_at(self, key: K, start: Start<K>) -> Bool {
+  @is_rooted(key, start.closing)
+    or start.within is some(span)
+      and not span.contains(key)
+      and any stored in @objects.keys.list { stored.key == key }
+}
+
+spec fn Collector.reaches_from(self, key: K, start: Start<K>) -> Bool {
   opaque
-  any length: Length { @reaches_within(key, length.objects, closing) }
+  any length: Length { @reaches_within(key, length.objects, start) }
 }
 
 // A key is reached if a reached object names it, whether or not it has an object of its own yet.
@@ -536,7 +611,7 @@ pub proof fn Collector.reaches_through(self, holder: K, key: K) {
     @reaches(key)
   }
 
-  @reaches_by_a_step(key, [])
+  @reaches_by_a_step(key, Start {})
 }
 
 // Whether it's the other collector, with just the listed roots closed.
@@ -553,21 +628,21 @@ pub proof fn Collector.reaches_after_closing(self, before: Collector<K, V>, clos
   }
 
   if not @has_closed(before, closing) { return }
-  @keeps_reaching(before, [], closing)
-  before.keeps_reaching(self, closing, [])
+  @keeps_reaching(before, Start {}, Start { closing })
+  before.keeps_reaching(self, Start { closing }, Start {})
 }
 
 // A chain's length, which has no limit.
 spec data Length { objects: Int }
 
-// The same, through at most this many objects.
-spec fn Collector.reaches_within(self, key: K, objects: Int, closing: [Text]) -> Bool {
+// Whether a chain leads to the key through at most this many objects.
+spec fn Collector.reaches_within(self, key: K, objects: Int, start: Start<K>) -> Bool {
   decreases objects
 
-  @is_rooted(key, closing)
+  @starts_at(key, start)
     or objects > 0 and any slot, holder in @objects.keys.list {
       names(@objects.values[slot].references, key)
-        and @reaches_within(holder.key, objects - 1, closing)
+        and @reaches_within(holder.key, objects - 1, start)
     }
 }
 

@@ -95,11 +95,13 @@ internal fn trace<K: Key + Ordered + Copy + Owned, V: Owned>(
   live: ProofOnly<List<Bool>>,
 ) -> Trace {
   proved require is_closed(store, live) and have_rooted(store, live, roots, closed)
+  proved require have_outside(store, live, within)
 
-  // It reaches all that the roots and the reached objects name. It stays inside the live slots,
-  // which can be any that have all of those.
+  // It reaches all that the roots and the reached objects name, and all that's outside the span. It
+  // stays inside the live slots, which can be any that have all of those.
   claim is_closed(store, result.reached.flags)
   claim have_rooted(store, result.reached.flags, roots, closed)
+  claim have_outside(store, result.reached.flags, within)
   claim every slot, flag in result.reached.flags { live[slot] or not flag }
 
   // It scans as many objects as it reaches, and follows as many references as those and the roots
@@ -123,9 +125,10 @@ internal fn trace<K: Key + Ordered + Copy + Owned, V: Owned>(
   spec start = tracer
   proof none_have_no_references(store.values, tracer.reached.flags, size)
   if within is some(span) { tracer.cover_outside(span) }
+  spec covered = tracer
   for at in 0..roots.size {
     invariant tracer.has_done(start, 0, open_references(roots, closed, at))
-    invariant tracer.follows(start) and tracer.is_on_track()
+    invariant tracer.follows(covered) and tracer.is_on_track()
     invariant every earlier, root in roots.values()[..at] {
       closed.get(earlier) == true or tracer.has_promised(root)
     }
@@ -136,7 +139,7 @@ internal fn trace<K: Key + Ordered + Copy + Owned, V: Owned>(
   tracer.scan_queue()
   while not tracer.backlog.is_empty() {
     invariant tracer.has_done(start, 0, open_references(roots, closed, roots.size))
-    invariant tracer.follows(start) and tracer.is_on_track() and tracer.is_idle()
+    invariant tracer.follows(covered) and tracer.is_on_track() and tracer.is_idle()
     invariant every at, root in roots.values() {
       closed.get(at) == true or tracer.has_promised(root)
     }
@@ -173,6 +176,11 @@ internal fn vacant_places<K: Key + Ordered + Copy + Owned>(order: Order<K>) -> C
 
 // Covers the places before and after a span of keys, as if a root held those two ranges.
 fn Tracer.cover_outside(edit self, span: Reference<K>) {
+  proved require have_outside(@store, @live, span)
+  claim @has_done(old self, 0, 0)
+  claim @only_finds(old self)
+  claim every slot, stored in @store.keys.list { @is_covered(slot) or span.contains(stored.key) }
+
   inside = @store.order.span_of(@store.keys, span.low, span.high)
   @cover(Span { start: 0, end: inside.start })
   @cover(Span { start: inside.end, end: @coverage.size })
@@ -662,6 +670,16 @@ pub spec fn have_rooted<K: Key + Ordered + Copy + Owned, V: Owned>(
   every at, references in roots.values() {
     closed.get(at) == true or has_named(store, slots, references)
   }
+}
+
+// Whether they include every one whose key is outside the span, if there is one.
+pub spec fn have_outside<K: Key + Ordered + Copy + Owned, V: Owned>(
+  store: View<K, Object<K, V>>,
+  slots: [Bool],
+  within: Reference<K>?,
+) -> Bool {
+  span = within else return true
+  every slot, stored in store.keys.list { slots.get(slot) == true or span.contains(stored.key) }
 }
 
 // How many references the roots before this end have, unless they're closed.

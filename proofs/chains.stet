@@ -157,7 +157,7 @@ proof fn Collector.chain_is_real(self, holders: [Holder<K>], at: Int, key: K, cl
     @chain_is_real(holders, parent, @objects.keys.list[holders[at].source].key, closing)
   }
 
-  @reaches_by_a_step(key, closing)
+  @reaches_by_a_step(key, Start { closing })
 }
 
 proof fn Collector.earlier_is_better(self, holders: [Holder<K>], first: Int, second: Int) {
@@ -294,5 +294,5 @@ proof fn Collector.no_holder_is_left(
   claim not @reaches_without(key, closing)
 
   // The slots that were found have all that they and the roots name, and so all that's reached.
-  @closed_have_reached(view, found, closing)
+  @closed_have_reached(view, found, Start { closing })
 }

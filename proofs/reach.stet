@@ -12,56 +12,54 @@ spec fn Collector.are_positions_of(self, closed: [Bool], listed: [Text]) -> Bool
   every at, name in @roots.keys() { (closed.get(at) == true) == listed.has(name) }
 }
 
-// Whether a root or a reached object names the key.
-spec fn Collector.is_one_step_on(self, key: K, closing: [Text]) -> Bool {
-  @is_rooted(key, closing) or any slot, holder in @objects.keys.list {
-    names(@objects.values[slot].references, key) and @reaches_without(holder.key, closing)
+// Whether chains start at the key, or a reached object names it.
+spec fn Collector.is_one_step_on(self, key: K, start: Start<K>) -> Bool {
+  @starts_at(key, start) or any slot, holder in @objects.keys.list {
+    names(@objects.values[slot].references, key) and @reaches_from(holder.key, start)
   }
 }
 
-// A key is reached just when one does.
-proof fn Collector.reaches_by_a_step(self, key: K, closing: [Text]) {
-  claim @reaches_without(key, closing) == @is_one_step_on(key, closing)
+// A key is reached just when that's so.
+proof fn Collector.reaches_by_a_step(self, key: K, start: Start<K>) {
+  claim @reaches_from(key, start) == @is_one_step_on(key, start)
 
   prove every slot, holder in @objects.keys.list {
-    if names(@objects.values[slot].references, key) and @reaches_without(holder.key, closing) {
-      @reaches_without(key, closing)
+    if names(@objects.values[slot].references, key) and @reaches_from(holder.key, start) {
+      @reaches_from(key, start)
     }
   } by {
     prove every length: Length {
-      if @reaches_within(holder.key, length.objects, closing) { @reaches_without(key, closing) }
+      if @reaches_within(holder.key, length.objects, start) { @reaches_from(key, start) }
     } by {
-      @has_chain(key, max(length.objects, 0) + 1, closing)
+      @has_chain(key, max(length.objects, 0) + 1, start)
     }
   }
 }
 
-proof fn Collector.has_chain(self, key: K, objects: Int, closing: [Text]) {
-  claim if @reaches_within(key, objects, closing) { @reaches_without(key, closing) }
+proof fn Collector.has_chain(self, key: K, objects: Int, start: Start<K>) {
+  claim if @reaches_within(key, objects, start) { @reaches_from(key, start) }
 }
 
-// Any closed set that has what the roots name has all that they reach.
+// Any closed set that has where chains start has all that they reach.
 proof fn Collector.closed_have_reached(
   self,
   store: View<K, Object<K, V>>,
   slots: [Bool],
-  closing: [Text],
+  start: Start<K>,
 ) {
   require @has_objects_of(store), is_closed(store, slots)
-  require every slot, stored in store.keys.list {
-    slots[slot] or not @is_rooted(stored.key, closing)
-  }
+  require every slot, stored in store.keys.list { slots[slot] or not @starts_at(stored.key, start) }
 
   claim every slot, stored in store.keys.list {
-    slots[slot] or not @reaches_without(stored.key, closing)
+    slots[slot] or not @reaches_from(stored.key, start)
   }
 
   prove every length: Length {
     every slot, stored in store.keys.list {
-      slots[slot] or not @reaches_within(stored.key, length.objects, closing)
+      slots[slot] or not @reaches_within(stored.key, length.objects, start)
     }
   } by {
-    @closed_have_chains(store, slots, length.objects, closing)
+    @closed_have_chains(store, slots, length.objects, start)
   }
 }
 
@@ -70,32 +68,30 @@ proof fn Collector.closed_have_chains(
   store: View<K, Object<K, V>>,
   slots: [Bool],
   objects: Int,
-  closing: [Text],
+  start: Start<K>,
 ) {
   require @has_objects_of(store), is_closed(store, slots)
-  require every slot, stored in store.keys.list {
-    slots[slot] or not @is_rooted(stored.key, closing)
-  }
+  require every slot, stored in store.keys.list { slots[slot] or not @starts_at(stored.key, start) }
 
   claim every slot, stored in store.keys.list {
-    slots[slot] or not @reaches_within(stored.key, objects, closing)
+    slots[slot] or not @reaches_within(stored.key, objects, start)
   }
 
   decreases objects
 
-  if objects > 0 { @closed_have_chains(store, slots, objects - 1, closing) }
+  if objects > 0 { @closed_have_chains(store, slots, objects - 1, start) }
 }
 
-// Whether the other has the same objects, and perhaps some more, and its roots name all that these
-// do. Each leaves out the roots in its own list.
+// Whether the other has the same objects, and perhaps some more, and its chains start wherever
+// these do.
 spec fn Collector.is_part_of(
   self,
   other: Collector<K, V>,
-  closing: [Text],
-  others_closing: [Text],
+  start: Start<K>,
+  others_start: Start<K>,
 ) -> Bool {
   (every key: K {
-    other.is_rooted(key, others_closing) or not @is_rooted(key, closing)
+    other.starts_at(key, others_start) or not @starts_at(key, start)
   })
     and @objects.keys.size <= other.objects.keys.size
     and every slot, stored in @objects.keys.list {
@@ -107,19 +103,17 @@ spec fn Collector.is_part_of(
 proof fn Collector.keeps_reaching(
   self,
   other: Collector<K, V>,
-  closing: [Text],
-  others_closing: [Text],
+  start: Start<K>,
+  others_start: Start<K>,
 ) {
-  require @is_part_of(other, closing, others_closing)
+  require @is_part_of(other, start, others_start)
   claim every key: K {
-    other.reaches_without(key, others_closing) or not @reaches_without(key, closing)
+    other.reaches_from(key, others_start) or not @reaches_from(key, start)
   } by {
     prove every length: Length {
-      if @reaches_within(key, length.objects, closing) {
-        other.reaches_without(key, others_closing)
-      }
+      if @reaches_within(key, length.objects, start) { other.reaches_from(key, others_start) }
     } by {
-      @keeps_chains(other, length.objects, closing, others_closing)
+      @keeps_chains(other, length.objects, start, others_start)
     }
   }
 }
@@ -128,52 +122,59 @@ proof fn Collector.keeps_chains(
   self,
   other: Collector<K, V>,
   objects: Int,
-  closing: [Text],
-  others_closing: [Text],
+  start: Start<K>,
+  others_start: Start<K>,
 ) {
-  require @is_part_of(other, closing, others_closing)
+  require @is_part_of(other, start, others_start)
   claim every key: K {
-    other.reaches_within(key, objects, others_closing) or not @reaches_within(key, objects, closing)
+    other.reaches_within(key, objects, others_start) or not @reaches_within(key, objects, start)
   }
 
   decreases objects
 
-  if objects > 0 { @keeps_chains(other, objects - 1, closing, others_closing) }
+  if objects > 0 { @keeps_chains(other, objects - 1, start, others_start) }
 }
 
-// Once the rest are gone, the keys that were reached are those that are still named.
-proof fn Collector.survivors_are_named(self, after: Collector<K, V>) {
+// Once the rest are gone, the keys that were reached are those that chains start at, or that are
+// still named.
+proof fn Collector.survivors_are_named(self, after: Collector<K, V>, within: Reference<K>?) {
+  spec start = Start { within }
+
   require identical(after.roots, @roots)
   require every slot, stored in @objects.keys.list {
-    not @reaches(stored.key) or any later, kept in after.objects.keys.list {
+    not @reaches_from(stored.key, start) or any later, kept in after.objects.keys.list {
       kept.key == stored.key and identical(after.objects.values[later], @objects.values[slot])
     }
   }
 
   require every later, kept in after.objects.keys.list {
-    @reaches(kept.key) and any slot, stored in @objects.keys.list {
+    @reaches_from(kept.key, start) and any slot, stored in @objects.keys.list {
       kept.key == stored.key and identical(after.objects.values[later], @objects.values[slot])
     }
   }
 
-  claim every key: K { @reaches(key) == after.is_named(key) } by { @reaches_by_a_step(key, []) }
-}
-
-proof fn Collector.never_reaches(self, group: Set<K>) {
-  require @is_cut_off(group)
-  claim every key in group { not @reaches(key) }
-
-  prove every length: Length {
-    every key in group { not @reaches_within(key, length.objects, []) }
+  claim every key: K {
+    @reaches_from(key, start) == (@starts_at(key, start) or after.is_named(key))
   } by {
-    @has_no_chain(group, length.objects)
+    @reaches_by_a_step(key, start)
   }
 }
 
-proof fn Collector.has_no_chain(self, group: Set<K>, objects: Int) {
-  require @is_cut_off(group)
-  claim every key in group { not @reaches_within(key, objects, []) }
+proof fn Collector.never_reaches(self, group: Set<K>, start: Start<K>) {
+  require @is_cut_off(group), every key in group { not @starts_at(key, start) }
+  claim every key in group { not @reaches_from(key, start) }
+
+  prove every length: Length {
+    every key in group { not @reaches_within(key, length.objects, start) }
+  } by {
+    @has_no_chain(group, length.objects, start)
+  }
+}
+
+proof fn Collector.has_no_chain(self, group: Set<K>, objects: Int, start: Start<K>) {
+  require @is_cut_off(group), every key in group { not @starts_at(key, start) }
+  claim every key in group { not @reaches_within(key, objects, start) }
   decreases objects
 
-  if objects > 0 { @has_no_chain(group, objects - 1) }
+  if objects > 0 { @has_no_chain(group, objects - 1, start) }
 }
