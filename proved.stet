@@ -1,7 +1,7 @@
 // Rules that take several calls. Each function makes the calls as a user would, and exists only to
 // be proved.
 
-import ./rangegc { Collector, Object, Reason, Reference, Summary }
+import ./rangegc { Collected, Collector, Object, Reason, Reference, Summary }
 
 // A loop over `held_by` sees just the stored keys that the reference names, once each and in key
 // order, and each with its own object.
@@ -164,4 +164,24 @@ pub fn collect_both_ways<K: Key + Ordered + Copy + Owned, V: Owned>(
   }
 
   (first.collect(), second.collect_and_return().summary)
+}
+
+// A span that contains every stored key gives just what collecting and handing back does.
+pub fn collect_within_everything<K: Key + Ordered + Copy + Owned, V: Owned>(
+  edit first: Collector<K, V>,
+  edit second: Collector<K, V>,
+  span: Reference<K>,
+) -> (Collected<K, V>, Collected<K, V>) {
+  spec has_every_key = every key: K { span.contains(key) or not (old first).has(key) }
+  claim if identical(old first, old second) and has_every_key {
+    identical(result.0, result.1) and every key: K { identical(first.get(key), second.get(key)) }
+  }
+
+  proof first.spares_only_reached(span)
+  (within, whole) = (first.collect_within(span), second.collect_and_return())
+  proof if identical(old first, old second) and has_every_key {
+    same_members_sorted(within.objects, whole.objects, (a, b) => a.0 < b.0)
+  }
+
+  (within, whole)
 }

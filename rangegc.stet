@@ -632,6 +632,19 @@ pub proof fn Collector.reaches_after_closing(self, before: Collector<K, V>, clos
   before.keeps_reaching(self, Start { closing }, Start {})
 }
 
+// A span that contains every stored key spares just what the roots reach.
+pub proof fn Collector.spares_only_reached(self, span: Reference<K>) {
+  claim if every key: K { span.contains(key) or not @has(key) } {
+    every key: K { @spares(key, span) == @reaches(key) }
+  }
+
+  prove every stored in @objects.keys.list { @has(stored.key) }
+
+  if any stored in @objects.keys.list { not span.contains(stored.key) } { return }
+  @keeps_reaching(self, Start {}, Start { within: span })
+  @keeps_reaching(self, Start { within: span }, Start {})
+}
+
 // A chain's length, which has no limit.
 spec data Length { objects: Int }
 
