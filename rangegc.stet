@@ -638,7 +638,7 @@ pub proof fn Collector.spares_only_reached(self, span: Reference<K>) {
     every key: K { @spares(key, span) == @reaches(key) }
   }
 
-  prove every stored in @objects.keys.list { @has(stored.key) }
+  @gets_each_slot()
 
   if any stored in @objects.keys.list { not span.contains(stored.key) } { return }
   @keeps_reaching(self, Start {}, Start { within: span })

@@ -141,22 +141,22 @@ proof fn Collector.survivors_are_named(self, after: Collector<K, V>, within: Ref
   spec start = Start { within }
 
   require identical(after.roots, @roots)
-  require every slot, stored in @objects.keys.list {
-    not @reaches_from(stored.key, start) or any later, kept in after.objects.keys.list {
-      kept.key == stored.key and identical(after.objects.values[later], @objects.values[slot])
-    }
-  }
-
-  require every later, kept in after.objects.keys.list {
-    @reaches_from(kept.key, start) and any slot, stored in @objects.keys.list {
-      kept.key == stored.key and identical(after.objects.values[later], @objects.values[slot])
-    }
+  require every key: K {
+    identical(after.get(key), if @reaches_from(key, start) { @get(key) } else { none })
   }
 
   claim every key: K {
     @reaches_from(key, start) == (@starts_at(key, start) or after.is_named(key))
   } by {
     @reaches_by_a_step(key, start)
+    @gets_each_slot()
+    after.gets_each_slot()
+  }
+}
+
+proof fn Collector.gets_each_slot(self) {
+  claim every slot, stored in @objects.keys.list {
+    identical(@get(stored.key), some(@objects.values[slot]))
   }
 }
 
