@@ -628,6 +628,8 @@ pub proof fn Collector.reaches_after_closing(self, before: Collector<K, V>, clos
   }
 
   if not @has_closed(before, closing) { return }
+
+  // Each reaches all that the other does.
   @keeps_reaching(before, Start {}, Start { closing })
   before.keeps_reaching(self, Start { closing }, Start {})
 }

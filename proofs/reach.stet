@@ -149,7 +149,6 @@ proof fn Collector.survivors_are_named(self, after: Collector<K, V>, within: Ref
     @reaches_from(key, start) == (@starts_at(key, start) or after.is_named(key))
   } by {
     @reaches_by_a_step(key, start)
-    @gets_each_slot()
     after.gets_each_slot()
   }
 }
