@@ -37,9 +37,10 @@ A key can be of any ordered type that a Map accepts and that borrows nothing, su
 | `add_root(name, references)` | Opens a root, such as a report, which keeps what the references hold alive. If a root of that name is open, it fails with `RootAlreadyOpen`, which gives the name, and changes nothing. |
 | `remove_root(name)` | Closes the root of that name, and returns whether it was open. What it held stays until the next collection. |
 | `collect()` | Frees what no root reaches, and returns how many objects it `kept`, `freed` and `scanned`. Nothing is collected until you call it. |
-| `would_free(closing)` | Returns the keys, in key order, that a collection would free if the listed roots were closed first. That includes objects that nothing holds already. |
+| `would_free(closing)` | Returns the keys, in key order, that a collection of the whole model would free if the listed roots were closed first. That includes objects that nothing holds already. |
 | `why_kept(key, closing)` | Returns a `Reason`, which is a `root` that would still hold the key and the `chain` by which it does, or none if no root would. |
 | `collect_and_return()` | Collects as `collect` does, and returns a `Collected`. Its `summary` has the same counts, and its `objects` are each freed key with its object, in key order. No value is copied, and none is cleaned up until you let go of it. |
+| `collect_within(span)` | Collects and hands back only the objects that the span, which is any `Reference`, names. Every object outside it stays, and keeps what it holds. It returns a `Collected`, whose `kept` and `scanned` count all that's still stored, inside the span or outside. |
 
 A root's name is any text, even an empty one. Names are compared exactly, and have nothing to do with keys, even where keys are texts. **Once a root is closed, its name can be used again, and then means the new root.** Each collector has its own roots. A copy starts with the same ones open, and after that neither affects the other.
 
@@ -74,6 +75,32 @@ Both questions only read the collector, and answer for it as it is now. Their li
 
 A chain is the keys of stored objects. The root holds the first, each holds the next, and the last holds the key that you asked about. It's empty if the root holds that key itself. You get the shortest chain. A tie goes to the root whose name sorts first by code points, so "B" comes before "a", and then to the chain with the lesser key where they first differ. You can ask about a key that has no object, to learn whether a late entry there would be safe.
 
+## One period at a time
+```stet
+import local/rangegc { Collector, Reference }
+
+fn main() {
+  var model = Collector<Int, Text>.new()
+  model.put(10, "January's rent")
+  model.put(20, "a deposit")
+  model.put(90, "first total", [Reference.between(1, 89)])
+
+  // No report holds the new quarter yet.
+  model.put(100, "April's rent")
+  model.put(110, "the deposit's refund", [Reference.to(20)])
+
+  for (key, object) in model.collect_within(Reference.between(1, 90)).objects {
+    Console.print("archived {key}: {object.value}")  // January's rent, and then the first total
+  }
+
+  Console.print("{model.would_free()}")  // [20, 100, 110]
+}
+```
+
+**An object outside the span keeps what it holds inside, even if no open report needs either.** Here the deposit stays because its refund does, so nothing that's still stored loses an entry. In the same way, a closed report's entries stay while its total is stored outside the span. To free them, include the total in the span, or `remove` it first.
+
+A span with no objects in it frees nothing. `would_free` and `why_kept` always speak of a collection of the whole model, which can still free what a span left.
+
 ## Speed
 Objects stay in the order that they arrived, and a hash table finds them (keys.stet). Their key order is kept beside them, and new keys join it in batches (order.stet and arrivals.stet). A collection remembers which spans of that order it has covered (coverage.stet). It scans a sample of the objects first, which finds nearly all of the long spans (spans.stet). It then scans the rest in memory order, and a reference that's inside a span usually costs two comparisons (scanner.stet). So the time grows with the number of objects and references, and not with the ranges' lengths. A large store sorts and collects on several cores, and gives the same answers on any number.
 
@@ -107,8 +134,10 @@ A chain is slow because each step waits for memory alone. `held_by` also looks a
 
 The slowest case that we know of is a million short ranges in a random order, since each needs a search of the store. `why_kept` then takes 2 to 2.5 s, or about 4 s with keys of a Text and an Int. If those ranges form one chain, a collection and `would_free` take about as long.
 
+`collect_within` has to scan every object outside its span, so a short span costs about as much as a whole collection's trace. In test/closing.stet it takes 5 to 60 ms where a million ranges overlap heavily, for a span of one key or of nearly all, and 450 to 700 ms where the span holds one long chain.
+
 ## What's proved
-**Collecting**
+**Collecting the whole model**
 - A collection keeps exactly the objects that a chain of references reaches from a root, through single keys and through ranges. It frees all the rest, including objects that only name each other. That holds whatever was put, removed or edited through `get` before it.
 - An entry that's put in a live range survives a collection that comes straight after it, with no change to the reference. After other changes, the rule above decides.
 - A collection adds no object, changes no survivor and changes no root.
@@ -120,6 +149,13 @@ The slowest case that we know of is a million short ranges in a random order, si
 - `why_kept` gives a reason just when a root that isn't listed reaches the key, whether or not the key has an object. That root is open and isn't listed, and the chain is real, link by link. No other chain from such a root is shorter, or wins a tie by the rules above.
 - Both questions fail just when a listed name isn't open, and give the first such name.
 - `collect_and_return` keeps the same objects as `collect`, gives the same counts and changes no root. Each object is either still stored or returned once, unchanged, and they're returned in key order.
+
+**Collecting within a span**
+- Nothing outside the span is freed or changed, and nor is anything that an open root reaches. No root changes.
+- Inside the span, it keeps exactly the objects that a chain of references reaches from a root or from an object outside. So no survivor loses anything that it holds, and objects in the span that only name each other are freed.
+- Each object is either still stored or returned once, unchanged, and they're returned in key order.
+- Its `kept` and `scanned` are what `count` then returns, and `freed` is how many objects it returns.
+- A span that contains every stored key gives the same counts and objects as `collect_and_return`, and leaves the same ones stored.
 
 **Storing and reading**
 - A new collector has no objects and no roots.
@@ -135,7 +171,7 @@ The claims are in rangegc.stet, and those that take several calls are in proved.
 
 ### Where the proofs stop
 - They're about calls that return. They don't show that a call ends, or that it never panics.
-- They're checked for Int keys, and for the key types of the demo and the scripts in test/ (a Date, a Text, and a Text paired with an Int or a Date), in the calls that those make. The rules in proved.stet, which are the late entry, a root's range surviving other roots' changes, a whole loop over `held_by`, the edit through `get`, closing the roots that a question listed and comparing the two ways to collect, are checked for Ints alone. If a claim of yours relies on one of ours, your `stet prove` checks it again for your own types.
+- They're checked for Int keys, and for the key types of the demo and the scripts in test/ (a Date, a Text, and a Text paired with an Int or a Date), in the calls that those make. The rules in proved.stet, which are the late entry, a root's range surviving other roots' changes, a whole loop over `held_by`, the edit through `get`, closing the roots that a question listed and comparing the ways to collect, are checked for Ints alone. If a claim of yours relies on one of ours, your `stet prove` checks it again for your own types.
 - They assume the claims of Stet's standard library, such as those on its Set and its sorts, and that work on several cores gives a plain loop's result.
 
 ## What's only tested
@@ -145,5 +181,5 @@ The claims are in rangegc.stet, and those that take several calls are in proved.
 - **That opening or closing a root doesn't slow down as more are open.** test/roots.stet fails if reopening some roots takes three times as long among a million as it does alone. Names are in a hash table, so in a large one a name that the cache doesn't hold also costs a wait for memory.
 - **That a copy's roots are its own,** which the language ensures, and no claim repeats. tests/roots.tests opens, closes and copies at random in three collectors.
 - **That a freed value's cleanup runs during `collect`,** and that one which is handed back isn't copied, or cleaned up until the caller lets go of it (tests/values.tests).
-- **The speed of the two questions and of handing back.** test/closing.stet fails only if a call takes more than 10 seconds.
+- **The speed of the two questions and of handing back, with or without a span.** test/closing.stet fails only if a call takes more than 10 seconds.
 - **That names sort by code points, and that a key's reason is the same once it's put** (tests/closing.tests). The proof of ties uses the language's own order of texts.

@@ -37,6 +37,7 @@ expect_example() {
 expect_example 1 1 3
 expect_example 2 "[10, 100]" "Q2 holds it by [200]" \
   "archived 10: January's rent" "archived 100: first total"
+expect_example 3 "archived 10: January's rent" "archived 90: first total" "[20, 100, 110]"
 
 # The demo also reads objects and ranges.
 sed 's|^import rangegc|import local/rangegc|' "$package/demo/main.stet" > src/main.stet
