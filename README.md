@@ -141,20 +141,20 @@ The slowest case that we know of is a million short ranges in a random order, si
 - A collection keeps exactly the objects that a chain of references reaches from a root, through single keys and through ranges. It frees all the rest, including objects that only name each other. That holds whatever was put, removed or edited through `get` before it.
 - An entry that's put in a live range survives a collection that comes straight after it, with no change to the reference. After other changes, the rule above decides.
 - A collection adds no object, changes no survivor and changes no root.
-- Its `kept` is what `count` then returns, and `kept` and `freed` add up to what that returned before.
+- Its `kept` is how many objects are still stored, and `freed` is how many went.
 - It scans as many objects as it keeps, and follows as many references as those objects and the roots have. These are counts that the code keeps as it works, so queueing an object or a reference twice would break the proof. Work that's repeated without being counted wouldn't.
 
 **Asking, and handing back**
-- What you're told is what happens. If you close the listed roots and collect, the keys that are freed are exactly those that `would_free` gave, and it gives them once each and in key order. A stored key is one of those just when `why_kept` gives no reason for it.
+- What you're told is what happens. If you close the listed roots and collect the whole model, the keys that are freed are exactly those that `would_free` gave, and it gives them once each and in key order. A stored key is one of those just when `why_kept` gives no reason for it.
 - `why_kept` gives a reason just when a root that isn't listed reaches the key, whether or not the key has an object. That root is open and isn't listed, and the chain is real, link by link. No other chain from such a root is shorter, or wins a tie by the rules above.
 - Both questions fail just when a listed name isn't open, and give the first such name.
 - `collect_and_return` keeps the same objects as `collect`, gives the same counts and changes no root. Each object is either still stored or returned once, unchanged, and they're returned in key order.
 
 **Collecting within a span**
 - Nothing outside the span is freed or changed, and nor is anything that an open root reaches. No root changes.
-- Inside the span, it keeps exactly the objects that a chain of references reaches from a root or from an object outside. So no survivor loses anything that it holds, and objects in the span that only name each other are freed.
+- Inside the span, it keeps exactly the objects that a chain of references reaches from a root or from an object outside. So no survivor loses anything that it holds. Objects that only name each other are freed if they're all in the span, but a cycle that crosses its edge stays.
 - Each object is either still stored or returned once, unchanged, and they're returned in key order.
-- Its `kept` and `scanned` are what `count` then returns, and `freed` is how many objects it returns.
+- Its `kept` and `scanned` are both how many objects are still stored, and `freed` is how many objects it returns.
 - A span that contains every stored key gives the same counts and objects as `collect_and_return`, and leaves the same ones stored.
 
 **Storing and reading**
@@ -165,13 +165,14 @@ The slowest case that we know of is a million short ranges in a random order, si
 - `add_root` fails just when a root of that name is open, and then gives the name and changes nothing. Otherwise it stores its references under that name. `remove_root` closes the root of its name, and says whether it was open. Neither changes another root or any object.
 - What a newly opened root's range holds survives a collection that follows another `add_root`, even of the same name, and a `remove_root` of any other name.
 - A reference's `contains` is true for exactly its key, or the keys between its bounds, and only reversed bounds are refused.
-- Every store is valid: each key has one slot and one value, and is either in its place in the key order or waiting for its batch.
+- Each stored key has just one object, and is either in its place in the key order or waiting for its batch.
 
 The claims are in rangegc.stet, and those that take several calls are in proved.stet. The count of references is claimed in tracer.stet, and a store's validity in store.stet. proofs/ has most of the lemmas.
 
 ### Where the proofs stop
 - They're about calls that return. They don't show that a call ends, or that it never panics.
-- They're checked for Int keys, and for the key types of the demo and the scripts in test/ (a Date, a Text, and a Text paired with an Int or a Date), in the calls that those make. The rules in proved.stet, which are the late entry, a root's range surviving other roots' changes, a whole loop over `held_by`, the edit through `get`, closing the roots that a question listed and comparing the ways to collect, are checked for Ints alone. If a claim of yours relies on one of ours, your `stet prove` checks it again for your own types.
+- They're checked for each key type separately, and only Int keys have them all. With Text keys, or a Text paired with an Int, they cover the two questions and all three ways to collect. **With dates, they cover `collect`, but not the two questions, `collect_and_return` or `collect_within`.** The code is the same for every type. If a claim of yours relies on one of ours, your `stet prove` checks it again for your own types.
+- The rules that take several calls are checked for Int keys alone. Those are the late entry, a root's range surviving other roots' changes, a whole loop over `held_by`, the edit through `get`, closing the roots that a question listed, and comparing the ways to collect.
 - They assume the claims of Stet's standard library, such as those on its Set and its sorts, and that work on several cores gives a plain loop's result.
 
 ## What's only tested
