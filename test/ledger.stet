@@ -1,0 +1,90 @@
+// Checks the answers and times of a ledger's reads, before and after late entries. The ledger has
+// 1,000 accounts, each with an entry on each of 1,000 days.
+
+import rangegc { Collector, Reference }
+import time { Date }
+
+type Ledger = Collector<(Text, Date), Int>
+
+// A busy machine only ever adds time, so each time is the best of several turns.
+const turns = 5
+const max_slowdown = 3
+
+const accounts: List<Text> = List.filled_by(1000, n => "account {n.zero_pad(3)}")
+
+// These start at 2025-01-01.
+const days: List<Date> = List.filled_by(1004, n => Date.from_day_number(20_089 + n))
+
+data Mistake { problem: Text }
+
+Mistake is Shown {
+  fn text(self) -> Text { @problem }
+}
+
+fn key(name: Str, day: Int) -> (Text, Date) { (name, days[day]) }
+
+fn new_ledger() -> Ledger {
+  var ledger = Ledger.new()
+  for day in 0..1000 {
+    for account in accounts { ledger.put(key(account, day), day) }
+  }
+
+  ledger
+}
+
+// Returns a ledger whose report holds each entry itself.
+fn held_directly() -> Ledger {
+  var ledger = new_ledger()
+  ledger.add_root("all", [Reference.between(key(accounts[0], 0), key(accounts[999], 1000))])
+  ledger.collect()
+  ledger
+}
+
+fn timed<E>(work: fn() fails E) -> Duration {
+  start = Clock.monotonic()
+  work()
+  Clock.monotonic() - start
+}
+
+// Does some work in a ledger and in one with late entries, which mustn't be much slower.
+fn compare<E>(title: Str, plain: Ledger, late: Ledger, work: fn(Ledger) fails E) {
+  var before = 1h, after = 1h
+  for _ in 0..turns {
+    before = min(before, timed(() => work(plain)))
+    after = min(after, timed(() => work(late)))
+  }
+
+  Console.print("{title}: {before}, and {after} after late entries")
+  if after > before * max_slowdown { fail Mistake { problem: "late entries slow down {title}" } }
+}
+
+// Reads five days from each day on, in each account. Each entry's value is its day.
+fn read_all(ledger: Ledger) {
+  var total = 0
+  for account in accounts {
+    for first in 0..1000 {
+      var next = first
+      for (_, entry) in ledger.held_by(
+        Reference.between(key(account, first), key(account, first + 4))
+      ) {
+        if entry.value != next { fail Mistake { problem: "a read is out of order" } }
+        next += 1
+      }
+
+      total += next - first
+    }
+  }
+
+  if total != (if ledger.count() == 1_000_000 { 4_990_000 } else { 4_994_000 }) {
+    fail Mistake { problem: "the reads gave {total} keys" }
+  }
+}
+
+fn short_reads() {
+  plain = held_directly()
+  var late = held_directly()
+  for account in accounts { late.put(key(account, 1000), 1000) }
+  compare("a million short reads", plain, late, ledger => read_all(ledger))
+}
+
+fn main() { short_reads() }
