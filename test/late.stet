@@ -1,0 +1,84 @@
+// Checks that late entries don't slow down short reads, however many there are, wherever they fall
+// and in whatever order they come. Each case is timed against the same objects, once collected.
+
+import random
+import rangegc { Collector, Reference }
+
+// The first entries have the even numbers below this, and late ones have odd numbers.
+const number_limit = 1_000_000
+
+// A busy machine only ever adds time, so each collector is judged by its best of many turns.
+const turns = 30
+const max_slowdown = 3
+
+type Arrangement = shuffled | ascending | descending
+
+// Returns the numbers of some late entries, from start up to end.
+fn late_numbers(edit rng: random.Rng, count: Int, start: Int, end: Int) -> List<Int> {
+  var numbers = List.filled_by(count, _ => (start + rng.below(end - start)) | 1)
+  match Arrangement.all[rng.below(Arrangement.all.size)] {
+    :shuffled => {}
+    :ascending => numbers.sort()
+    :descending => numbers.sort_by(number => -number)
+  }
+
+  numbers
+}
+
+// Returns how long the reads took, and how many keys they gave.
+fn read<K: Key + Ordered + Copy + Owned>(
+  model: Collector<K, Int>,
+  ranges: [Reference<K>],
+) -> (Duration, Int) {
+  start = Clock.monotonic()
+  count = ranges.sum(range => model.held_by(range).count())
+  (Clock.monotonic() - start, count)
+}
+
+// Returns whether every case passed.
+fn try_cases<K: Key + Ordered + Copy + Owned>(kind: Str, key: fn(Int) -> K) -> Bool {
+  var rng = random.new(1), model = Collector<K, Int>.new(), has_passed = true
+  for number in 0..number_limit by 2 { model.put(key(number), 0) }
+  model.add_root("all", [Reference.between(key(0), key(number_limit))])
+
+  // The late entries and the reads are all in one stretch of the keys, which is the worst case.
+  for width in [number_limit, 200_000, 50_000] {
+    for count in [1, 100, 1000, 1001 + rng.below(2000), 1001 + rng.below(2000)] {
+      start = rng.below(number_limit - width + 1)
+      for number in late_numbers(edit rng, count, start, start + width) {
+        model.put(key(number), 0)
+      }
+
+      var collected = copy model
+      collected.collect()
+      ranges = List.filled_by(2000, _ => {
+        low = start + rng.below(width - 8)
+        Reference.between(key(low), key(low + 8))
+      })
+
+      var best_late = 1h, best_collected = 1h
+      for _ in 0..turns {
+        (late_time, late_count) = read(model, ranges)
+        (time, expected) = read(collected, ranges)
+        if late_count != expected { panic("a collection that frees nothing changed a read") }
+        (best_late, best_collected) = (min(best_late, late_time), min(best_collected, time))
+      }
+
+      Console.print(
+        "{kind}, {count} more in {width}: {best_late}, and {best_collected} once collected"
+      )
+      if best_late > best_collected * max_slowdown { has_passed = false }
+    }
+  }
+
+  has_passed
+}
+
+fn main() -> u8 {
+  results = [
+    try_cases("Ints", number => number),
+    try_cases("Texts", number => Text("entry/{number.zero_pad(7)}")),
+  ]
+
+  if results.has(false) { 1 } else { 0 }
+}
