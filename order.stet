@@ -4,13 +4,14 @@
 part proofs/order, proofs/places
 
 import ./arrivals { can_take_in, has_taken_in, insert_all }
+import ./groups { Groups }
 import ./keys { Keys, Stored, are_ascending, swap_removed }
 import ./marks { Marks }
 import ./search { Search, run_searches }
 
 pub const default_block_size = 512
 
-// A range read has to look at each unsorted key, so a batch stays small beside the store.
+// A long range read has to sort the unsorted keys in it, so a batch stays small beside the store.
 pub const max_batch = 1024
 
 // A store with fewer blocks than this stays in the cache, so batches would gain it nothing.
@@ -37,6 +38,7 @@ pub type Order<K: Key + Ordered + Copy + Owned> {
   fences: List<K>,
   // The slots that aren't in a block yet, of which there are fewer than max_batch.
   pub readonly unsorted: List<Int>,
+  pub readonly groups: Groups<K>,
   pub readonly block_size: BlockSize,
   labels_issued: Int,
 }
@@ -48,6 +50,7 @@ pub fn Order.new(block_size: BlockSize) -> Order<K> {
     blocks: [Block { slots: [], label: 0 }],
     fences: [],
     unsorted: [],
+    groups: Groups.new(),
     block_size,
     labels_issued: 1,
   }
@@ -72,6 +75,7 @@ internal fn Order.add(edit self, keys: Keys<K>, slot: Int) {
     @insert(keys, @fences.size, slot)
   } else {
     @unsorted.push(slot)
+    @groups.add(keys, @unsorted)
     if @unsorted.size >= min(@blocks.size, max_batch) { @sort(keys) }
   }
 }
@@ -130,6 +134,7 @@ internal fn Order.sort(edit self, keys: Keys<K>) {
 
   proof all_taken_in(old self, @blocks, keys.list, homes)
   @unsorted.clear()
+  @groups.clear()
   @split_full(keys, homes)
 }
 
@@ -340,6 +345,7 @@ inline fn Order.take_out(edit self, keys: Keys<K>, slot: Int) {
   claim @has_all_but(keys.list, slot) and @has_room()
 
   if @unsorted.find(slot) is some(at) {
+    @groups.swap_remove(keys, @unsorted, at)
     @unsorted.swap_remove(at)
     return
   }
@@ -500,6 +506,7 @@ pub spec fn Order.is_valid(self, keys: [Stored<K>]) -> Bool {
 pub spec fn Order.has_all_but(self, keys: [Stored<K>], missing: Int) -> Bool {
   are_in_order(@blocks, @fences, keys)
     and @unsorted.all_distinct(slot => slot)
+    and @groups.are_of(keys, @unsorted)
     and (every slot in @unsorted {
       0 <= slot < keys.size and slot != missing and not is_in(@blocks, slot)
     })
@@ -535,14 +542,14 @@ spec fn are_in_order<K: Key + Ordered + Copy + Owned>(
   }
 }
 
-spec fn are_rising<K: Key + Ordered + Copy + Owned>(fences: [K]) -> Bool {
+pub spec fn are_rising<K: Key + Ordered + Copy + Owned>(fences: [K]) -> Bool {
   every j in 0..fences.size {
     every i in 0..j { fences[i] <= fences[j] }
   }
 }
 
 // Whether the key belongs in this block.
-spec fn is_between<K: Key + Ordered + Copy + Owned>(fences: [K], block: Int, key: K) -> Bool {
+pub spec fn is_between<K: Key + Ordered + Copy + Owned>(fences: [K], block: Int, key: K) -> Bool {
   0 <= block <= fences.size
     and (block == 0 or fences[block - 1] <= key)
     and (block == fences.size or key < fences[block])

@@ -255,20 +255,7 @@ inline fn Store.find_late(self, low: K, high: K, edit late: [u16; max_batch]) ->
     @is_late(late[..result], slot) == (@order.unsorted.has(slot) and low <= stored.key <= high)
   }
 
-  var count = 0
-  for at, slot in @order.unsorted {
-    invariant 0 <= count <= min(at, max_batch) and late[..count].all_distinct(index => index)
-    invariant every other, stored in @keys.list {
-      @is_late(late[..count], other)
-        == (@order.unsorted[..at].has(other) and low <= stored.key <= high)
-    }
-
-    key = @keys.at(slot)
-    late[count] = u16(at)
-    count += Int((low <= key) & (key <= high))
-  }
-
-  count
+  @order.groups.find(@keys, @order.unsorted, low, high, edit late)
 }
 
 inline fn Store.move_least_last(self, edit late: [u16]) {
