@@ -1,7 +1,7 @@
-// Checks the answers and times of a ledger's reads, before and after late entries. The ledger has
-// 1,000 accounts, each with an entry on each of 1,000 days.
+// Checks the answers and times of a ledger's reads and questions, before and after late entries.
+// The ledger has 1,000 accounts, each with an entry on each of 1,000 days.
 
-import rangegc { Collector, Reference }
+import rangegc { Collector, Reason, Reference }
 import time { Date }
 
 type Ledger = Collector<(Text, Date), Int>
@@ -9,6 +9,9 @@ type Ledger = Collector<(Text, Date), Int>
 // A busy machine only ever adds time, so each time is the best of several turns.
 const turns = 5
 const max_slowdown = 3
+
+// This is for one question about each account.
+const time_limit = 2s
 
 const accounts: List<Text> = List.filled_by(1000, n => "account {n.zero_pad(3)}")
 
@@ -87,4 +90,64 @@ fn short_reads() {
   compare("a million short reads", plain, late, ledger => read_all(ledger))
 }
 
-fn main() { short_reads() }
+fn ask(ledger: Ledger, asked: (Text, Date), root: Str, chain: [(Text, Date)]) {
+  if ledger.why_kept(asked) != Reason { root, chain } {
+    fail Mistake { problem: "the reason for {asked} is wrong" }
+  }
+}
+
+fn keys_that_a_report_holds() {
+  plain = held_directly()
+  var late = held_directly()
+  late.put(key(accounts[0], 1000), 1000)
+  compare("10,000 questions with no chain", plain, late, ledger => {
+    for account in accounts {
+      for day in 0..10 { ask(ledger, key(account, day), "all", []) }
+    }
+  })
+}
+
+// Asks about each account's first entry, which the total on some day has to hold.
+fn ask_about_each_account(title: Str, ledger: Ledger, day_of_total: fn(Int) -> Int) {
+  var best = 1h
+  for _ in 0..turns {
+    elapsed = timed(() => {
+      for number, account in accounts {
+        ask(ledger, key(account, 0), "totals", [key("total", day_of_total(number))])
+      }
+    })
+
+    best = min(best, elapsed)
+  }
+
+  Console.print("1,000 questions {title}: {best}")
+  if best > time_limit {
+    fail Mistake { problem: "the questions {title} are too slow" }
+  }
+}
+
+fn keys_that_totals_hold() {
+  var ledger = new_ledger()
+  for number, account in accounts {
+    ledger.put(key("total", number + 1), 0, [
+      Reference.between(key(account, 0), key(account, 1000)),
+    ])
+  }
+
+  ledger.add_root("totals", [Reference.between(key("total", 0), key("total", 1000))])
+  if ledger.collect().kept != 1_001_000 { fail Mistake { problem: "an object was freed" } }
+  ask_about_each_account("through totals", ledger, number => number + 1)
+
+  day_of_total = List.filled_by(1000, number => if number == 500 { 0 } else { number + 1 })
+  ledger.put(key("total", 0), 0, [Reference.to(key("account 500", 0))])
+  ask_about_each_account("with a late total", ledger, number => day_of_total[number])
+
+  for account in accounts { ledger.put(key(account, 1000), 1000) }
+  ask_about_each_account("with 1,000 late entries", ledger, number => day_of_total[number])
+}
+
+fn main() {
+  short_reads()
+  keys_that_a_report_holds()
+  keys_that_totals_hold()
+}
