@@ -3,6 +3,9 @@
 
 part of rangegc
 
+// How many holders ahead have their references fetched into the cache.
+const prefetch_distance = 16
+
 // A root, or an object that the search has found.
 data Holder<K: Key + Ordered + Copy + Owned> {
   references: [Reference<K>],
@@ -15,38 +18,72 @@ data Holder<K: Key + Ordered + Copy + Owned> {
 // It leaves out each root whose position is true in `closed`.
 fn Collector.best_chain(
   self,
-  view: View<K, Object<K, V>>,
   closed: [Bool],
   key: K,
   closing: ProofOnly<List<Text>>,
 ) -> Reason<K>? {
-  proved require @has_objects_of(view) and @are_positions_of(closed, closing)
+  proved require @are_positions_of(closed, closing)
   claim (result is not none) == @reaches_without(key, closing)
   claim if result is some(reason) { @is_best(reason.root, reason.chain, key, closing) }
 
   // The roots in the order of their names, and then the objects that each holder was the first to
   // name, in key order. So a holder has a better chain than any that comes after it.
   var holders = @open_roots(closed, closing)
-  var finder = Finder.new(view), next = 0
+  if first_to_name(holders, 0, key) is some(best) {
+    proof @first_holder_is_best(
+      holders,
+      0,
+      best,
+      range_list(0, @count()).map(_ => false),
+      key,
+      closing,
+    )
+    return @chain_to(holders, best)
+  }
+
+  var finder = Finder.new(@objects), next = 0
   while next < holders.size {
     invariant identical(finder.keys, @objects.keys)
     invariant @has_searched(holders, next, finder.found.flags, closing)
-    invariant every holder in holders[..next] { not names(holder.references, key) }
-
-    references = holders[next].references
-    if references.any(reference => reference.contains(key)) {
-      proof @first_holder_is_best(holders, next, finder.found.flags, key, closing)
-      return @chain_to(holders, next)
-    }
+    invariant every holder in holders { not names(holder.references, key) }
 
     spec (before, found_before) = (holders, finder.found.flags)
-    children = @in_key_order(finder.find_new(references))
+    if holders.get(next + prefetch_distance) is some(later) { later.references.prefetch(0) }
+    first_child = holders.size
+    children = @objects.keys.in_key_order(finder.find_new(holders[next].references))
     @add_children(edit holders, next, children)
     proof @searches_on(before, holders, next, children, found_before, finder.found.flags, closing)
     next += 1
+
+    // Each is tested as soon as it's found. By its own turn, the search would have visited all that
+    // the holders before it name.
+    if first_to_name(holders, first_child, key) is some(best) {
+      proof @first_holder_is_best(holders, next, best, finder.found.flags, key, closing)
+      return @chain_to(holders, best)
+    }
   }
 
-  proof @no_holder_is_left(view, holders, finder.found.flags, key, closing)
+  proof @no_holder_is_left(holders, finder.found.flags, key, closing)
+  none
+}
+
+// Returns the index of the first holder from start on that names the key.
+inline fn first_to_name<K: Key + Ordered + Copy + Owned>(
+  holders: [Holder<K>],
+  start: Size,
+  key: K,
+) -> Int? {
+  claim if result is some(at) {
+    start <= at < holders.size and names(holders[at].references, key)
+  }
+
+  claim every at in start..(result else holders.size) { not names(holders[at].references, key) }
+
+  for at in start..holders.size {
+    if holders.get(at + prefetch_distance) is some(later) { later.references.prefetch(0) }
+    if holders[at].references.any(reference => reference.contains(key)) { return at }
+  }
+
   none
 }
 
@@ -62,15 +99,6 @@ fn Collector.open_roots(self, closed: [Bool], closing: ProofOnly<List<Text>>) ->
   positions.retain(at => not closed[at])
   positions.sort_by(at => @roots.key_at(at)[..])
   positions.map(at => Holder { references: @roots.value_at(at), source: at, parent: none })
-}
-
-fn Collector.in_key_order(self, take slots: List<Int>) -> List<Int> {
-  proved require slots.all_distinct(slot => slot) and every slot in slots { 0 <= slot < @count() }
-  claim are_ascending(@objects.keys.list, result)
-  claim every slot: Int { result.has(slot) == (old slots).has(slot) }
-
-  slots.sort_by(slot => @objects.keys.at(slot))
-  slots
 }
 
 // Adds the objects in these slots, which the parent is the first to name.

@@ -1,7 +1,8 @@
 import random
 import ./store { Store }
 
-// With small blocks, a few hundred keys are enough for many long spans.
+// With small blocks, a few hundred keys are enough for many long spans, and for some unsorted
+// slots.
 test "each slot is given once, when it's first named" (seed: u64) {
   var rng = random.new(seed), store = Store<Int, ()>.new(4 + rng.below(13))
   for _ in 0..rng.below(300) { store.put(rng.below(500), ()) }
@@ -13,12 +14,10 @@ test "each slot is given once, when it's first named" (seed: u64) {
     })
   })
 
-  store.with_view(view => {
-    var finder = Finder.new(view), left = List.filled_by(view.keys.size, slot => slot)
-    for references in holders {
-      named = left.filter(slot => references.any(each => each.contains(view.keys.at(slot))))
-      expect finder.find_new(references).sorted() == named
-      left.retain(slot => not named.has(slot))
-    }
-  })
+  var finder = Finder.new(store), left = List.filled_by(store.keys.size, slot => slot)
+  for references in holders {
+    named = left.filter(slot => references.any(each => each.contains(store.keys.at(slot))))
+    expect finder.find_new(references).sorted() == named
+    left.retain(slot => not named.has(slot))
+  }
 }

@@ -54,6 +54,15 @@ pub fn Keys.is_less(self, first: Int, second: Int) -> Bool {
   @at(first) < @at(second)
 }
 
+internal fn Keys.in_key_order(self, take slots: List<Int>) -> List<Int> {
+  proved require slots.all_distinct(slot => slot) and every slot in slots { 0 <= slot < @size }
+  claim are_ascending(@list, result)
+  claim every slot: Int { result.has(slot) == (old slots).has(slot) }
+
+  slots.sort_by(slot => @at(slot))
+  slots
+}
+
 pub fn Keys.slot_of(self, key: K) -> Int? {
   claim is_slot_of(@list, key, result)
 

@@ -255,9 +255,7 @@ pub fn Collector.why_kept(self, key: K, closing: [Text] = []) -> Reason<K>? fail
   claim if succeeds { (result is not none) == @reaches_without(key, closing) }
   claim if succeeds and result is some(reason) { @is_best(reason.root, reason.chain, key, closing) }
 
-  closed = @positions_of(closing)
-  listed: ProofOnly<List<Text>> = proof_only(closing)
-  @objects.with_view(view => @best_chain(view, closed, key, listed))
+  @best_chain(@positions_of(closing), key, proof_only(closing))
 }
 
 // Whether the root holds the chain's first object, each holds the next, and the last holds the key.
@@ -519,7 +517,7 @@ fn Collector.trace(
   found = tracer.trace(view, @roots, closed, within, edit guesses, proof_only(live))
 
   // The trace stays inside the live slots, and being closed, it has all of them.
-  proof @closed_have_reached(view, found.reached.flags, start)
+  proof @closed_have_reached(found.reached.flags, start)
   found
 }
 

@@ -2,7 +2,7 @@
 // nearly every reference is inside one of these, and so needs no search of the store.
 
 import ./coverage { Coverage }
-import ./keys { Keys, Stored }
+import ./keys { Keys, Stored, are_ascending }
 import ./order { Label, Order, Span }
 import ./rangegc { Reference }
 
@@ -12,7 +12,7 @@ const min_cost = 4
 // With this many entries for each block, few blocks' labels share one.
 const entries_per_block = 16
 
-// Every stored key that's greater than `below` and less than `above` is covered. Those two are the
+// Every sorted key that's greater than `below` and less than `above` is covered. Those two are the
 // uncovered neighbors, so a reference that only reaches into the empty space beside it is inside.
 data CoveredSpan<K> {
   below: K,
@@ -31,9 +31,9 @@ fn CoveredSpan.of<K: Key + Ordered + Copy + Owned>(
   places: Span,
   label: Label,
 ) -> CoveredSpan<K> {
-  proved require order.is_valid(keys.list) and order.unsorted.is_empty()
+  proved require order.is_valid(keys.list)
   claim every slot, stored in keys.list {
-    not result.holds(stored.key) or places.has(order.place_of(slot))
+    not result.holds(stored.key) or order.place_of(slot) < 0 or places.has(order.place_of(slot))
   }
 
   (is_first, is_last) = (places.start == 0, places.end == order.size())
@@ -74,12 +74,10 @@ pub fn Spans.none_yet() -> Spans<K> {
 
 // Returns the covered spans that are at least a block long.
 internal fn Spans.of(edit coverage: Coverage, keys: Keys<K>, order: Order<K>) -> Spans<K> {
-  proved require order.is_valid(keys.list)
-    and order.unsorted.is_empty()
-    and coverage.size == order.blocks.size * order.block_size
+  proved require order.is_valid(keys.list) and coverage.size == order.blocks.size * order.block_size
   claim coverage.flags == old coverage.flags
   claim every slot, stored in keys.list {
-    not result.hold(stored.key) or coverage.has(order.place_of(slot))
+    not result.hold(stored.key) or order.place_of(slot) < 0 or coverage.has(order.place_of(slot))
   }
 
   var found = Spans<K>.none_yet()
@@ -111,6 +109,61 @@ internal fn Spans.of(edit coverage: Coverage, keys: Keys<K>, order: Order<K>) ->
   found.steps = all_spans + order.blocks.size
   found.cost += found.spans.size + (all_spans + order.blocks.size) / 16
   found
+}
+
+// Returns the same spans, but cut in two at each of these slots' keys. Guesses about them may then
+// be wrong more often.
+internal fn Spans.without(take self, keys: Keys<K>, slots: [Int]) -> Spans<K> {
+  proved require are_ascending(keys.list, slots)
+  claim every key: K { not result.hold(key) or (old self).hold(key) }
+  claim every slot in slots { not result.hold(keys.list[slot].key) }
+
+  var pieces = List<CoveredSpan<K>>()
+  for span in @spans {
+    invariant every piece in pieces {
+      piece.is_clear_of(keys.list, slots) and any whole in @spans { piece.is_inside(whole) }
+    }
+
+    pieces.append(span.cut(keys, slots))
+  }
+
+  Spans { ..self, cost: @cost + pieces.size - @spans.size, spans: pieces }
+}
+
+// Returns the pieces of the span that lie between the slots' keys.
+fn CoveredSpan.cut<K: Key + Ordered + Copy + Owned>(
+  self,
+  keys: Keys<K>,
+  slots: [Int],
+) -> List<CoveredSpan<K>> {
+  proved require are_ascending(keys.list, slots)
+  claim every piece in result {
+    piece.is_clear_of(keys.list, slots) and piece.is_inside(self)
+  }
+
+  var pieces = List<CoveredSpan<K>>(), rest = copy self
+  var at = slots.partition_point(slot => not @is_first and keys.at(slot) <= @below)
+  while at < slots.size and (@is_last or keys.at(slots[at]) < @above) {
+    invariant every piece in pieces {
+      piece.is_clear_of(keys.list, slots) and piece.is_inside(self)
+    }
+
+    invariant 0 <= at <= slots.size
+      and rest.above == @above
+      and rest.is_last == @is_last
+      and rest.is_inside(self)
+    invariant every index, slot in slots {
+      (index < at) == (not rest.is_first and keys.list[slot].key <= rest.below)
+    }
+
+    key = keys.at(slots[at])
+    pieces.push(CoveredSpan { ..rest, above: key, is_last: false })
+    (rest.below, rest.is_first) = (key, false)
+    at += 1
+  }
+
+  pieces.push(rest)
+  pieces
 }
 
 // The table's size is a power of two.
@@ -145,6 +198,22 @@ spec fn CoveredSpan.holds<K: Key + Ordered + Copy + Owned>(self, key: K) -> Bool
   (@is_first or @below < key) and (@is_last or key < @above)
 }
 
+spec fn CoveredSpan.is_inside<K: Key + Ordered + Copy + Owned>(
+  self,
+  other: CoveredSpan<K>,
+) -> Bool {
+  (other.is_first or not @is_first and other.below <= @below)
+    and (other.is_last or not @is_last and @above <= other.above)
+}
+
+spec fn CoveredSpan.is_clear_of<K: Key + Ordered + Copy + Owned>(
+  self,
+  keys: [Stored<K>],
+  slots: [Int],
+) -> Bool {
+  every slot in slots { 0 <= slot < keys.size and not @holds(keys[slot].key) }
+}
+
 spec fn CoveredSpan.is_covered<K: Key + Ordered + Copy + Owned>(
   self,
   keys: [Stored<K>],
@@ -152,6 +221,6 @@ spec fn CoveredSpan.is_covered<K: Key + Ordered + Copy + Owned>(
   covered: [Bool],
 ) -> Bool {
   every slot, stored in keys {
-    not @holds(stored.key) or covered.get(order.place_of(slot)) == true
+    not @holds(stored.key) or order.place_of(slot) < 0 or covered.get(order.place_of(slot)) == true
   }
 }

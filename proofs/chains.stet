@@ -206,21 +206,22 @@ proof fn Collector.earlier_is_no_worse(
   @earlier_is_better(holders, first, second)
 }
 
-// For any real chain, some holder's is no worse. That's `next`, or an earlier holder that names the
+// For any real chain, some holder's is no worse. That's `best`, or an earlier holder that names the
 // key.
 proof fn Collector.matches_chain(
   self,
   holders: [Holder<K>],
   next: Int,
+  best: Int,
   found: [Bool],
   closing: [Text],
   root: Str,
   chain: [K],
   key: K,
 ) {
-  require @has_searched(holders, next, found, closing), 0 <= next < holders.size
+  require @has_searched(holders, next, found, closing), 0 <= best < holders.size
   require not closing.has(root), @is_chain(root, chain, key)
-  claim @is_no_worse(holders, next, root, chain) or any at in 0..next {
+  claim @is_no_worse(holders, best, root, chain) or any at in 0..best {
     names(holders[at].references, key) and @is_no_worse(holders, at, root, chain)
   }
 
@@ -230,12 +231,17 @@ proof fn Collector.matches_chain(
   if chain.last() is some(last) {
     start = chain[..chain.size - 1]
     prove start + [last] == chain
-    @matches_chain(holders, next, found, closing, root, start, last)
-    if @is_no_worse(holders, next, root, start) { return }
+    @matches_chain(holders, next, best, found, closing, root, start, last)
+    if @is_no_worse(holders, best, root, start) { return }
     slot = @objects.keys.list.find_where(stored => stored.key == last) else return
-    earlier = range_list(0, next).find_where(
+    earlier = range_list(0, best).find_where(
       at => names(holders[at].references, last) and @is_no_worse(holders, at, root, start)
     ) else return
+    if next <= earlier {
+      @found_is_better(holders, best, earlier, root, start, last)
+      return
+    }
+
     prove found[slot]
     own = holders.find_where(holder => holder.parent is not none and holder.source == slot)
       else return
@@ -244,55 +250,77 @@ proof fn Collector.matches_chain(
     one_key_more(@root_of(holders, parent), @chain_of(holders, parent), last, root, start, last)
     prove @is_no_worse(holders, own, root, chain)
     prove names(holders[own].references, key)
-    if next <= own { @earlier_is_no_worse(holders, next, own, root, chain) }
+    if best <= own { @earlier_is_no_worse(holders, best, own, root, chain) }
   } else {
     position = @roots.keys().find_where(name => name == root) else return
     own = holders.find_where(holder => holder.parent is none and holder.source == position)
       else return
     prove @is_no_worse(holders, own, root, chain)
     prove names(holders[own].references, key)
-    if next <= own { @earlier_is_no_worse(holders, next, own, root, chain) }
+    if best <= own { @earlier_is_no_worse(holders, best, own, root, chain) }
   }
+}
+
+// A holder's chain is better than any that goes on from a holder after its parent.
+proof fn Collector.found_is_better(
+  self,
+  holders: [Holder<K>],
+  at: Int,
+  later: Int,
+  root: Str,
+  chain: [K],
+  key: K,
+) {
+  require @are_linked(holders), @are_in_turn(holders), 0 <= at < holders.size
+  require (holders[at].parent else -1) < later < holders.size
+  require @is_no_worse(holders, later, root, chain)
+  claim @is_no_worse(holders, at, root, chain + [key])
+
+  parent = holders[at].parent else return
+  @earlier_is_better(holders, parent, later)
+  prove is_better(@root_of(holders, parent), @chain_of(holders, parent), root, chain)
+  own_key = @objects.keys.list[holders[at].source].key
+  one_key_more(@root_of(holders, parent), @chain_of(holders, parent), own_key, root, chain, key)
 }
 
 proof fn Collector.first_holder_is_best(
   self,
   holders: [Holder<K>],
   next: Int,
+  best: Int,
   found: [Bool],
   key: K,
   closing: [Text],
 ) {
-  require @has_searched(holders, next, found, closing), 0 <= next < holders.size
-  require names(holders[next].references, key),
-    every holder in holders[..next] { not names(holder.references, key) }
+  require @has_searched(holders, next, found, closing), 0 <= best < holders.size
+  require names(holders[best].references, key),
+    every holder in holders[..best] { not names(holder.references, key) }
   claim @are_linked(holders) and @reaches_without(key, closing)
-  claim @is_best(@root_of(holders, next), @chain_of(holders, next), key, closing)
+  claim @is_best(@root_of(holders, best), @chain_of(holders, best), key, closing)
 
-  @chain_is_real(holders, next, key, closing)
+  @chain_is_real(holders, best, key, closing)
   prove every root: Text {
     every chain: List<K> {
       if not closing.has(root) and @is_chain(root, chain, key) {
-        @is_no_worse(holders, next, root, chain)
+        @is_no_worse(holders, best, root, chain)
       }
     }
   } by {
-    @matches_chain(holders, next, found, closing, root, chain, key)
+    @matches_chain(holders, next, best, found, closing, root, chain, key)
   }
 }
 
 proof fn Collector.no_holder_is_left(
   self,
-  view: View<K, Object<K, V>>,
   holders: [Holder<K>],
   found: [Bool],
   key: K,
   closing: [Text],
 ) {
-  require @has_objects_of(view), @has_searched(holders, holders.size, found, closing)
+  require @has_searched(holders, holders.size, found, closing)
   require every holder in holders { not names(holder.references, key) }
   claim not @reaches_without(key, closing)
 
   // The slots that were found have all that they and the roots name, and so all that's reached.
-  @closed_have_reached(view, found, Start { closing })
+  @closed_have_reached(found, Start { closing })
 }

@@ -40,46 +40,48 @@ proof fn Collector.has_chain(self, key: K, objects: Int, start: Start<K>) {
   claim if @reaches_within(key, objects, start) { @reaches_from(key, start) }
 }
 
-// Any closed set that has where chains start has all that they reach.
-proof fn Collector.closed_have_reached(
-  self,
-  store: View<K, Object<K, V>>,
-  slots: [Bool],
-  start: Start<K>,
-) {
-  require @has_objects_of(store), is_closed(store, slots)
-  require every slot, stored in store.keys.list { slots[slot] or not @starts_at(stored.key, start) }
+// Whether these slots include every one that their own objects name.
+spec fn Collector.are_closed(self, slots: [Bool]) -> Bool {
+  slots.size == @count() and every holder, object in @objects.values {
+    not slots[holder] or every slot, stored in @objects.keys.list {
+      slots[slot] or not names(object.references, stored.key)
+    }
+  }
+}
 
-  claim every slot, stored in store.keys.list {
+// Any closed set that has where chains start has all that they reach.
+proof fn Collector.closed_have_reached(self, slots: [Bool], start: Start<K>) {
+  require @are_closed(slots)
+  require every slot, stored in @objects.keys.list {
+    slots[slot] or not @starts_at(stored.key, start)
+  }
+
+  claim every slot, stored in @objects.keys.list {
     slots[slot] or not @reaches_from(stored.key, start)
   }
 
   prove every length: Length {
-    every slot, stored in store.keys.list {
+    every slot, stored in @objects.keys.list {
       slots[slot] or not @reaches_within(stored.key, length.objects, start)
     }
   } by {
-    @closed_have_chains(store, slots, length.objects, start)
+    @closed_have_chains(slots, length.objects, start)
   }
 }
 
-proof fn Collector.closed_have_chains(
-  self,
-  store: View<K, Object<K, V>>,
-  slots: [Bool],
-  objects: Int,
-  start: Start<K>,
-) {
-  require @has_objects_of(store), is_closed(store, slots)
-  require every slot, stored in store.keys.list { slots[slot] or not @starts_at(stored.key, start) }
+proof fn Collector.closed_have_chains(self, slots: [Bool], objects: Int, start: Start<K>) {
+  require @are_closed(slots)
+  require every slot, stored in @objects.keys.list {
+    slots[slot] or not @starts_at(stored.key, start)
+  }
 
-  claim every slot, stored in store.keys.list {
+  claim every slot, stored in @objects.keys.list {
     slots[slot] or not @reaches_within(stored.key, objects, start)
   }
 
   decreases objects
 
-  if objects > 0 { @closed_have_chains(store, slots, objects - 1, start) }
+  if objects > 0 { @closed_have_chains(slots, objects - 1, start) }
 }
 
 // Whether the other has the same objects, and perhaps some more, and its chains start wherever
