@@ -5,6 +5,12 @@ import random
 import rangegc { Collector, Reference }
 import unix { Process }
 
+// What a collection may use for its own work, for each stored object.
+const work_per_object = 100
+
+// An Int key, and a list of references.
+const key_and_references = 32
+
 data Mistake { problem: Text }
 
 Mistake is Shown {
@@ -31,10 +37,22 @@ fn hand_back<size>(count: Int, kept: Int, is_within: Bool) {
   }
 
   if kept > 0 { model.add_root("report", [Reference.between(0, kept - 1)]) }
+  before = peak_bytes()
   collected = if is_within {
     model.collect_within(Reference.between(0, count - 1))
   } else {
     model.collect_and_return()
+  }
+
+  // Like any collection, one that leaves under a quarter moves the survivors to a smaller list.
+  moved = count - kept + if kept < count / 4 { kept } else { 0 }
+  room = moved * (size + key_and_references)
+  peak = peak_bytes()
+  Console.print(
+    "{count - kept} of {count} values of {size} bytes: {before / 1_000_000} MB, and then {peak / 1_000_000} MB"
+  )
+  if peak - before > room + room / 10 + count * work_per_object {
+    fail Mistake { problem: "it took room for the values more than once" }
   }
 
   if collected.objects.size != count - kept { fail Mistake { problem: "some values are missing" } }
@@ -48,7 +66,15 @@ fn hand_back<size>(count: Int, kept: Int, is_within: Bool) {
 }
 
 fn main() {
-  hand_back<1024>(1_000_000, 0, Env.args().any(arg => arg == "within"))
-  Console.print("peak: {peak_bytes() / 1_000_000} MB")
+  [size, percent_kept, call] = Env.args() else panic("usage: memory SIZE PERCENT_KEPT whole|within")
+  percent = percent_kept.to_int() else panic("the percentage is a number")
+  is_within = call == "within"
+  match size.to_int() {
+    some(200) => hand_back<200>(1_000_000, percent * 10_000, is_within)
+    some(1024) => hand_back<1024>(1_000_000, percent * 10_000, is_within)
+    some(16_384) => hand_back<16_384>(20_000, percent * 200, is_within)
+    else => panic("the size is 200, 1024 or 16384")
+  }
+
   if peak_bytes() >= 2_400_000_000 { fail Mistake { problem: "the peak is over 2.4 GB" } }
 }
