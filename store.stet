@@ -109,17 +109,7 @@ pub fn Store.take_out(edit self, sweep: Sweep) -> List<(K, V)> {
   }
 
   proof sweep.removals_are_freed()
-  var pairs = List<(K, V)>()
-  pairs.reserve_exact(sweep.removals.size)
-  for at, value in take sweep.take_out(edit @values) {
-    invariant pairs.size == at and every earlier, pair in pairs {
-      slot = sweep.removals[earlier]
-      pair.0 == @keys.list[slot].key and identical(pair.1, (old @values)[slot])
-    }
-
-    pairs.push((@keys.at(sweep.removals[at]), value))
-  }
-
+  var pairs = sweep.take_out(@keys, edit @values)
   prove pairs.all_distinct(pair => pair.0)
   prove are_pairs_of(pairs, old @keys.list, old @values, sweep.kept.flags)
   sweep_keys(edit @keys, edit @order, sweep, () => {})

@@ -1,5 +1,6 @@
 // Plans how to close the gaps that a collection leaves among the slots.
 
+import ./keys { Keys }
 import ./marks { Marks }
 
 const prefetch_distance = 16
@@ -91,29 +92,41 @@ pub fn Sweep.apply<T>(self, edit items: List<T>) {
   }
 }
 
-// The same, but it returns the items in place of dropping them. Each comes from the slot that's at
-// its index among the removals.
-pub fn Sweep.take_out<T>(self, edit items: List<T>) -> List<T> {
+// The same, but it returns the items with their slots' keys, in place of dropping them. Each comes
+// from the slot that's at its index among the removals. An item may be large, so it's moved
+// straight into its pair, and never waits in another list.
+pub fn Sweep.take_out<K: Key + Ordered + Copy + Owned, T>(
+  self,
+  keys: Keys<K>,
+  edit items: List<T>,
+) -> List<(K, T)> {
   require items.size == @kept.size
   claim @turns(old items, items) and result.size == @removals.size
   claim every at, slot in @removals {
-    0 <= slot < @kept.size and identical(result[at], (old items)[slot])
+    0 <= slot < min(@kept.size, keys.size)
+      and result[at].0 == keys.list[slot].key
+      and identical(result[at].1, (old items)[slot])
   }
 
   proof @removals_are_freed()
-  var taken = List<T>()
-  taken.reserve_exact(@removals.size)
+  var pairs = List<(K, T)>()
+  pairs.reserve_exact(@removals.size)
   for at, slot in @removals {
-    invariant @has_begun(at, old items, items) and taken.size == at
-    invariant every earlier in 0..at { identical(taken[earlier], (old items)[@removals[earlier]]) }
+    invariant @has_begun(at, old items, items) and pairs.size == at
+    invariant every earlier, pair in pairs {
+      origin = @removals[earlier]
+      origin < keys.size
+        and pair.0 == keys.list[origin].key
+        and identical(pair.1, (old items)[origin])
+    }
 
     proof @one_removal(at)
     prove @origin_after(at, slot) == slot
     if @removals.get(at + prefetch_distance) is some(later) { items.prefetch(later) }
-    taken.push(items.swap_remove(slot))
+    pairs.push((keys.at(slot), items.swap_remove(slot)))
   }
 
-  taken
+  pairs
 }
 
 // Whether carrying out the sweep turns one list into the other.

@@ -6,8 +6,11 @@ test "a sweep keeps exactly the marked slots, where it says that they'll be" (fl
 
   sweep = Sweep.new(kept)
   expect sweep.freed == items.filter(slot => not flags[slot])
-  var others = copy items
-  taken = sweep.take_out(edit others)
+  var others = copy items, keys = Keys<Int>.new()
+  for slot in items { _ = keys.find_or_add(-slot) }
+  pairs = sweep.take_out(keys, edit others)
+  expect pairs.all(((key, item)) => key == -item)
+  taken = pairs.map(pair => pair.1)
   sweep.apply(edit items)
   expect others == items and taken == sweep.removals and taken.sorted() == sweep.freed
   expect items.size == sweep.size and sweep.size == flags.count(flag => flag)
