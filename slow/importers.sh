@@ -1,0 +1,53 @@
+#!/bin/sh
+# Proves, releases and runs programs that import the package and rely on its claims, with several
+# types of key. An importer gets none of proofs/found, so this takes some minutes. Run it from the
+# package's folder.
+set -eu
+
+package=$PWD
+folder=$(mktemp -d)
+trap 'rm -rf "$folder"' EXIT
+
+stet new "$folder/importer" tool empty > /dev/null
+cd "$folder/importer"
+stet add "$package" local/rangegc > /dev/null
+
+# Takes a title and what the program has to print, and reads the program from standard input.
+expect_release() {
+  echo "$1"
+  cat > src/main.stet
+  rm -rf proofs out
+  { stet check --fix && stet prove && stet release; } > "$folder/verdict" 2>&1 \
+    || { cat "$folder/verdict"; exit 1; }
+  output=$(out/main)
+  if [ "$output" != "$2" ]; then
+    echo "It printed: $output"
+    exit 1
+  fi
+}
+
+# Takes a type of key, and one such key.
+expect_safe() {
+  expect_release "A claim about why_kept, with keys of $1" true <<END
+import local/rangegc { Collector, Reference, RootNotOpen }
+import time { Date }
+
+type Id = $1
+
+fn is_safe(model: Collector<Id, Int>, key: Id) -> Bool fails RootNotOpen {
+  claim if succeeds { result == model.reaches(key) }
+
+  model.why_kept(key) is not none
+}
+
+fn main() {
+  var model = Collector<Id, Int>.new()
+  key: Id = $2
+  model.add_root("Q1", [Reference<Id>.to(key)])
+  Console.print("{is_safe(model, key)}")
+}
+END
+}
+
+expect_safe 'Date' 'Date.from_day_number(20_089)'
+expect_safe '(Text, Date)' '("rent", Date.from_day_number(20_089))'
