@@ -1,6 +1,7 @@
 // Rules that take several calls. Each function makes the calls as a user would, and exists only to
-// be proved.
+// be proved. The last ones choose the types of key that all of the claims are proved for.
 
+import time { Date }
 import ./rangegc { Collected, Collector, Object, Reason, Reference, Summary }
 
 // A loop over `held_by` sees just the stored keys that the reference names, once each and in key
@@ -184,4 +185,43 @@ pub fn collect_within_everything<K: Key + Ordered + Copy + Owned, V: Owned>(
   }
 
   (within, whole)
+}
+
+// A claim is proved for each type on its own, and a proof that works for one can fail for another.
+// An importer who relied on it couldn't then release. So this makes every call, and uses every
+// rule.
+fn make_every_call<K: Key + Ordered + Copy + Owned>(
+  edit collector: Collector<K, Int>,
+  range: Reference<K>,
+) {
+  (low, high) = (range.low, range.high)
+  var other = Collector<K, Int>.new()
+  _ = (
+    collector.has(low),
+    collector.remove(low),
+    read_all(collector, Reference.to(low)),
+    Reference.between(high, low),
+  )
+  put_late_and_collect(edit collector, low, high, 0)
+  put_under_root_and_collect(edit collector, "first", range, low, 0)
+  open_and_close_others(edit collector, "second", range, "third", [], "first")
+  add_reference(edit collector, low, range)
+  _ = ask_and_close(edit collector, ["first", "second"], low)
+  _ = collect_both_ways(edit collector, edit other)
+  _ = collect_within_everything(edit collector, edit other, range)
+}
+
+pub fn with_ints(edit collector: Collector<Int, Int>, range: Reference<Int>) {
+  make_every_call(edit collector, range)
+}
+
+pub fn with_dates(edit collector: Collector<Date, Int>, range: Reference<Date>) {
+  make_every_call(edit collector, range)
+}
+
+pub fn with_names_and_dates(
+  edit collector: Collector<(Text, Date), Int>,
+  range: Reference<(Text, Date)>,
+) {
+  make_every_call(edit collector, range)
 }
