@@ -19,7 +19,7 @@ pub type Finder<K: Key + Ordered + Copy + Owned> {
   coverage: Coverage,
   // A range that's inside one of these has nothing to add, and so needs no search.
   spans: Spans<K> = Spans.none_yet(),
-  // How many searches have covered nothing since the spans were found.
+  // How many searches have found nothing since the spans were found.
   wasted: Int = 0,
 }
   claim @order.is_valid(@keys.list) and @order.is_laid_out(@keys.size)
@@ -91,11 +91,14 @@ fn Finder.add_range(
   }
 
   if @spans.find(range) is not none { return }
+  size_before = slots.size
   @add_late(range, edit slots, start)
-  @add_sorted(range, edit slots, start)
+  @add_sorted(range.low, range.high, edit slots, start)
+  if slots.size == size_before { @wasted += 1 }
 }
 
-// Adds the range's unsorted slots.
+// Adds the range's unsorted slots, each after the sorted ones before it. A range's slots then come
+// in key order, which makes them much quicker to sort.
 fn Finder.add_late(
   edit self,
   range: Reference<K>,
@@ -103,48 +106,45 @@ fn Finder.add_late(
   start: ProofOnly<List<Bool>>,
 ) {
   proved require are_new(slots, start, @found.flags)
-  claim identical(@keys, old @keys) and identical(@order, old @order)
-  claim are_new(slots, start, @found.flags)
-  claim every slot, stored in @keys.list {
-    @found.flags[slot]
-      == ((old @found).flags[slot] or (old @late).has(slot) and range.contains(stored.key))
+  claim @has_added_within(old self, range) and are_new(slots, start, @found.flags)
+  claim every slot in old @late {
+    @found.flags[slot] or not range.contains(@keys.list[slot].key)
   }
 
-  first = @late.partition_point(slot => @keys.at(slot) < range.low)
+  keys = @keys
+  first = @late.partition_point(slot => keys.at(slot) < range.low)
   var end = first
-  while end < @late.size and @keys.at(@late[end]) <= range.high {
-    invariant identical(@keys, old @keys) and identical(@order, old @order) and @late == old @late
+  while @late.get(end) is some(slot) and keys.at(slot) <= range.high {
+    invariant @has_added_within(old self, range) and @late == old @late
     invariant first <= end <= @late.size and are_new(slots, start, @found.flags)
-    invariant every slot in @late[first..end] { range.contains(@keys.list[slot].key) }
-    invariant every slot in 0..@keys.size {
-      @found.flags[slot] == ((old @found).flags[slot] or @late[first..end].has(slot))
-    }
+    invariant every at in first..end { @found.flags[@late[at]] }
 
-    @add(@late[end], edit slots)
+    @add_sorted(range.low, keys.at(slot), edit slots, start)
+    @add(slot, edit slots)
     end += 1
   }
 
   if end > first { @late.remove_range(first, end) }
 }
 
-// Adds the range's slots that have places.
+// Adds the slots that have places, from low to high.
 fn Finder.add_sorted(
   edit self,
-  range: Reference<K>,
+  low: K,
+  high: K,
   edit slots: List<Int>,
   start: ProofOnly<List<Bool>>,
 ) {
   proved require are_new(slots, start, @found.flags)
-  claim identical(@keys, old @keys) and identical(@order, old @order)
+  claim identical(@keys, old @keys) and identical(@order, old @order) and @late == old @late
   claim are_new(slots, start, @found.flags)
   claim every slot, stored in @keys.list {
     @found.flags[slot]
-      == ((old @found).flags[slot] or @order.place_of(slot) >= 0 and range.contains(stored.key))
+      == ((old @found).flags[slot] or @order.place_of(slot) >= 0 and low <= stored.key <= high)
   }
 
-  span = @order.span_of(@keys, range.low, range.high)
+  span = @order.span_of(@keys, low, high)
   var place = @coverage.first_uncovered(span.start)
-  if place >= span.end { @wasted += 1 }
   while place < span.end {
     invariant identical(@keys, old @keys) and identical(@order, old @order) and span.start <= place
     invariant are_new(slots, start, @found.flags)
@@ -165,9 +165,24 @@ fn Finder.add_sorted(
 }
 
 fn Finder.add(edit self, slot: Int, edit slots: List<Int>) {
+  require 0 <= slot < @found.size
+  claim identical(self, Finder { ..old self, found: @found })
+  claim @found.flags == (old @found).flags.with_item_at(slot, true)
+  claim slots == if (old @found).flags[slot] { old slots } else { old slots + [slot] }
+
   if @found.has(slot) { return }
   @found.add(slot)
   slots.push(slot)
+}
+
+// Whether it's the other finder, and has found no more since then than some of the range's slots.
+spec fn Finder.has_added_within(self, before: Finder<K>, range: Reference<K>) -> Bool {
+  identical(@keys, before.keys)
+    and identical(@order, before.order)
+    and every slot, stored in @keys.list {
+      @found.flags[slot] == before.found.flags[slot]
+        or @found.flags[slot] and range.contains(stored.key)
+    }
 }
 
 // Whether these are just the slots that have been found since the start, once each.
