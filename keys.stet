@@ -59,8 +59,22 @@ internal fn Keys.in_key_order(self, take slots: List<Int>) -> List<Int> {
   claim are_ascending(@list, result)
   claim every slot: Int { result.has(slot) == (old slots).has(slot) }
 
-  slots.sort_by(slot => @at(slot))
-  slots
+  if slots.size < 2 { return slots }
+
+  // Sorting by `@at(slot)` can't be proved for a key that has a `where`, such as a date, since a
+  // sort's key function has to be known to return. Comparing with `is_less` is up to 3 times
+  // slower.
+  var pairs = List<(read K, Int)>()
+  pairs.reserve_exact(slots.size)
+  for at, slot in slots {
+    invariant pairs.size == at
+      and every earlier, pair in pairs { pair.1 == slots[earlier] and pair.0 == @list[pair.1].key }
+
+    pairs.push((@at(slot), slot))
+  }
+
+  pairs.sort_by(pair => pair.0)
+  pairs.map(pair => pair.1)
 }
 
 pub fn Keys.slot_of(self, key: K) -> Int? {
