@@ -1,7 +1,9 @@
 // Divides the unsorted slots into small groups by key, so that a range read only looks at those
 // near its range. Keeping them fully sorted would make a put up to half as slow again.
 
-import ./keys { Keys, Stored, swap_removed }
+part proofs/groups
+
+import ./keys { Keys, Stored, is_transitive, swap_removed }
 import ./order { are_rising, is_between, max_batch }
 
 // A group is split when it has this many members.
@@ -35,9 +37,12 @@ pub fn Groups.clear(edit self) {
 }
 
 fn Groups.group_of(self, key: K) -> Int {
-  claim is_between(@fences, result, key)
+  claim 0 <= result <= @fences.size
+  claim every at, fence in @fences { (fence <= key) == (at < result) }
 
-  @fences.partition_point(fence => fence <= key)
+  group = @fences.partition_point(fence => fence <= key)
+  proof has_one_group(@fences, group, key)
+  group
 }
 
 // Adds the last of the slots.
@@ -57,28 +62,41 @@ fn Groups.split(edit self, keys: Keys<K>, slots: [Int], group: Int) {
   proved require @are_of(keys.list, slots)
   claim identical(@list, old @list)
 
-  members = @members[group].take()
+  members = @members[group]
   var sample = [members[0], members[members.size / 2], members[members.size - 1]]
   sample.sort_with((a, b) => keys.is_less(slots[a], slots[b]))
-  fence = keys.at(slots[sample[1]])
+  middle = sample[1]
+  prove members.has(middle) and is_group(members, @fences, group, @list)
+  fence = keys.at(slots[middle])
+  prove is_between(@fences, group, fence)
+  (lower, upper) = @parts_of(members, keys, slots, fence)
+  @members[group] = lower
+  @members.insert(group + 1, upper)
+  @fences.insert(group, fence)
+  proof parts_fit_in(old @members, old @fences, @list, group, fence, @members, @fences)
+}
+
+// Returns the indexes whose keys are less than the fence, and the others.
+inline fn Groups.parts_of(
+  self,
+  indexes: [Int],
+  keys: Keys<K>,
+  slots: [Int],
+  fence: K,
+) -> (List<Int>, List<Int>) {
+  proved require @are_of(keys.list, slots) and indexes.all_distinct(index => index)
+  claim are_parts_of(indexes, result.0, result.1, @list, fence)
 
   var lower = List<Int>(), upper = List<Int>()
   lower.reserve(full_group)
   upper.reserve(full_group)
-  for at, index in members {
-    invariant lower.all_distinct(other => other) and upper.all_distinct(other => other)
-    invariant every other: Int {
-      is_done = members[..at].has(other)
-      lower.has(other) == (is_done and @list[other].key < fence)
-        and upper.has(other) == (is_done and fence <= @list[other].key)
-    }
+  for at, index in indexes {
+    invariant are_parts_of(indexes[..at], lower, upper, @list, fence)
 
     if keys.at(slots[index]) < fence { lower.push(index) } else { upper.push(index) }
   }
 
-  @members[group] = lower
-  @members.insert(group + 1, upper)
-  @fences.insert(group, fence)
+  (lower, upper)
 }
 
 // Removes an index, and gives the last slot that index. Call it before the slots do the same.
@@ -88,13 +106,30 @@ internal fn Groups.swap_remove(edit self, keys: Keys<K>, slots: [Int], index: In
 
   last = slots.size - 1
   (group, last_group) = (@group_of(keys.at(slots[index])), @group_of(keys.at(slots[last])))
-  @members[group].retain(other => other != index)
-  if @members[last_group].find(last) is some(at) { @members[last_group][at] = index }
+  proof @has_once(index, group)
+  proof @has_once(last, last_group)
+  remove_and_rename(edit @members, group, index, last_group, last)
+  proof renamed_stay_grouped(old @members, @members, @fences, @list, index)
   @list = proof_only(swap_removed(@list, index))
   if @members[group].is_empty() and @members.size > 1 {
+    proof gap_closes(@members, @fences, @list, group)
     @members.remove(group)
     @fences.remove(max(group - 1, 0))
   }
+}
+
+inline fn remove_and_rename(
+  edit members: [List<Int>],
+  group: Int,
+  index: Int,
+  last_group: Int,
+  last: Int,
+) {
+  proved require is_only_in(members, group, index) and is_only_in(members, last_group, last)
+  claim every at, indexes in members { is_renamed((old members)[at], indexes, index, last) }
+
+  members[group].retain(other => other != index)
+  if members[last_group].find(last) is some(at) { members[last_group][at] = index }
 }
 
 // Writes the indexes of the keys from low to high, including both, and returns their number.
@@ -113,16 +148,35 @@ internal inline fn Groups.find(
     not (low <= stored.key <= high) or any other in found[..result] { other == index }
   }
 
+  (first, last) = (@group_of(low), @group_of(high))
+  prove every stored in @list {
+    first == 0 or stored.key < low or @fences[first - 1] <= stored.key
+  } by {
+    if first > 0 { is_transitive(@fences[first - 1], low, stored.key) }
+  }
+
   var count = 0
-  for group in @group_of(low)..@group_of(high) + 1 {
+  for group in first..last + 1 {
     invariant 0 <= count <= max_batch and @has_found(found[..count], group, [], low, high)
 
+    prove is_group(@members[group], @fences, group, @list)
     for at, index in @members[group] {
       invariant 0 <= count <= max_batch
         and @has_found(found[..count], group, @members[group][..at], low, high)
 
       found[count] = u16(index)
       count += Int(low <= keys.at(slots[index]) <= high)
+    }
+  }
+
+  prove every stored in @list {
+    not (low <= stored.key <= high)
+      or first <= last and (last == @fences.size or stored.key < @fences[last])
+  } by {
+    if last < @fences.size {
+      is_transitive(low, stored.key, high)
+      is_transitive(low, high, @fences[last])
+      is_transitive(stored.key, high, @fences[last])
     }
   }
 
@@ -152,9 +206,19 @@ spec fn are_grouped<K: Key + Ordered + Copy + Owned>(
   fences: [K],
   keys: [Stored<K>],
 ) -> Bool {
-  fences.size == members.size - 1 and are_rising(fences) and every group, indexes in members {
-    indexes.all_distinct(index => index) and every index: Int {
-      indexes.has(index) == (0 <= index < keys.size and is_between(fences, group, keys[index].key))
-    }
+  fences.size == members.size - 1
+    and are_rising(fences)
+    and every group, indexes in members { is_group(indexes, fences, group, keys) }
+}
+
+spec fn is_group<K: Key + Ordered + Copy + Owned>(
+  indexes: [Int],
+  fences: [K],
+  group: Int,
+  keys: [Stored<K>],
+) -> Bool {
+  opaque
+  indexes.all_distinct(index => index) and every index: Int {
+    indexes.has(index) == (0 <= index < keys.size and is_between(fences, group, keys[index].key))
   }
 }

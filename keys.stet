@@ -197,6 +197,11 @@ pub spec fn are_ascending<K: Key + Ordered + Copy + Owned>(
   }
 }
 
+// The prover knows this, but with keys that are lists, it seldom finds where to use it.
+pub proof fn is_transitive<K: Key + Ordered + Copy + Owned>(a: K, b: K, c: K) {
+  claim if a <= b <= c { a <= c and (a < c) == (a < b or b < c) }
+}
+
 // Whether this is the key's slot, or is none and the key has no slot.
 pub spec fn is_slot_of<K: Key + Ordered + Copy + Owned>(
   keys: [Stored<K>],

@@ -49,5 +49,14 @@ fn main() {
 END
 }
 
+# Takes a type of key, and the key that has the number n.
+expect_every_claim() {
+  sed -e 's|^import rangegc|import local/rangegc|' -e "s|^type Id = .*|type Id = $1|" \
+    -e "s|^fn id(.*|fn id(n: Int) -> Id { $2 }|" "$package/slow/claims.stet" \
+    | expect_release "A claim about each call, with keys of $1" true
+}
+
 expect_safe 'Date' 'Date.from_day_number(20_089)'
 expect_safe '(Text, Date)' '("rent", Date.from_day_number(20_089))'
+expect_every_claim 'Date' 'Date.from_day_number(20_089 + n)'
+expect_every_claim '(Text, Date)' '("rent", Date.from_day_number(20_089 + n))'

@@ -1,0 +1,139 @@
+// Lemmas about the edits that keep each index in its key's group.
+
+part of groups
+
+// A key belongs in just one group, and those before it are for lesser keys.
+proof fn has_one_group<K: Key + Ordered + Copy + Owned>(fences: [K], group: Int, key: K) {
+  require are_rising(fences), is_between(fences, group, key)
+  claim every at, fence in fences { (fence <= key) == (at < group) } by {
+    if at < group {
+      is_transitive(fence, fences[group - 1], key)
+    } else {
+      is_transitive(key, fences[group], fence)
+    }
+  }
+}
+
+// A group's two parts can take its place.
+proof fn parts_fit_in<K: Key + Ordered + Copy + Owned>(
+  members: [List<Int>],
+  fences: [K],
+  keys: [Stored<K>],
+  group: Int,
+  fence: K,
+  members_after: [List<Int>],
+  fences_after: [K],
+) {
+  require are_grouped(members, fences, keys), is_between(fences, group, fence)
+  require fences_after == fences[..group] + [fence] + fences[group..]
+  require members_after.size == members.size + 1,
+    are_parts_of(members[group], members_after[group], members_after[group + 1], keys, fence)
+  require every at, indexes in members {
+    at == group or members_after[if at < group { at } else { at + 1 }] == indexes
+  }
+
+  claim are_grouped(members_after, fences_after, keys)
+
+  has_one_group(fences, group, fence)
+  prove are_rising(fences_after)
+  prove every at, indexes in members_after { is_group(indexes, fences_after, at, keys) } by {
+    before = if at <= group { at } else { at - 1 }
+    prove is_group(members[before], fences, before, keys)
+    prove every stored in keys {
+      is_between(fences_after, at, stored.key)
+        == (is_between(fences, before, stored.key)
+          and (before != group or (stored.key < fence) == (at == group)))
+    } by {
+      if group > 0 { is_transitive(fences[group - 1], fence, stored.key) }
+      if group < fences.size { is_transitive(stored.key, fence, fences[group]) }
+    }
+  }
+}
+
+proof fn Groups.has_once(self, index: Int, group: Int) {
+  require 0 <= index < @list.size, is_between(@fences, group, @list[index].key)
+  claim is_only_in(@members, group, index)
+
+  has_one_group(@fences, group, @list[index].key)
+  prove every at, indexes in @members {
+    indexes.all_distinct(other => other) and indexes.has(index) == (at == group)
+  } by {
+    unfold is_group(indexes, @fences, at, @list)
+  }
+}
+
+// The last key can take the index of one that has been taken out.
+proof fn renamed_stay_grouped<K: Key + Ordered + Copy + Owned>(
+  before: [List<Int>],
+  after: [List<Int>],
+  fences: [K],
+  keys: [Stored<K>],
+  index: Int,
+) {
+  require are_grouped(before, fences, keys), 0 <= index < keys.size, after.size == before.size
+  require every at, indexes in after { is_renamed(before[at], indexes, index, keys.size - 1) }
+  claim are_grouped(after, fences, swap_removed(keys, index))
+
+  prove every at, indexes in after { is_group(indexes, fences, at, swap_removed(keys, index)) } by {
+    unfold is_group(before[at], fences, at, keys)
+  }
+}
+
+// An empty group can go, along with one of its fences.
+proof fn gap_closes<K: Key + Ordered + Copy + Owned>(
+  members: [List<Int>],
+  fences: [K],
+  keys: [Stored<K>],
+  group: Int,
+) {
+  spec fences_after = fences.without(max(group - 1, 0))
+
+  require are_grouped(members, fences, keys), members.size > 1
+  require 0 <= group < members.size, members[group].is_empty()
+
+  claim are_grouped(members.without(group), fences_after, keys)
+
+  prove is_group(members[group], fences, group, keys)
+  prove are_rising(fences_after)
+  prove every at, indexes in members.without(group) {
+    is_group(indexes, fences_after, at, keys)
+  } by {
+    before = if at < group { at } else { at + 1 }
+    prove is_group(members[before], fences, before, keys)
+    prove every index, stored in keys {
+      is_between(fences_after, at, stored.key) == is_between(fences, before, stored.key)
+    } by {
+      prove not members[group].has(index)
+      if 0 < group < fences.size { is_transitive(stored.key, fences[group - 1], fences[group]) }
+    }
+  }
+}
+
+// Whether these are a group's indexes whose keys are less than the fence, and all its others.
+spec fn are_parts_of<K: Key + Ordered + Copy + Owned>(
+  indexes: [Int],
+  lower: [Int],
+  upper: [Int],
+  keys: [Stored<K>],
+  fence: K,
+) -> Bool {
+  lower.all_distinct(index => index) and upper.all_distinct(index => index) and every index: Int {
+    is_member = indexes.has(index) and 0 <= index < keys.size
+    lower.has(index) == (is_member and keys[index].key < fence)
+      and upper.has(index) == (is_member and fence <= keys[index].key)
+  }
+}
+
+// Whether no group repeats an index, and just this group has this one.
+spec fn is_only_in(members: [List<Int>], group: Int, index: Int) -> Bool {
+  every at, indexes in members {
+    indexes.all_distinct(other => other) and indexes.has(index) == (at == group)
+  }
+}
+
+// Whether a group has lost an index, and has that in place of the last, if it had the last.
+spec fn is_renamed(before: [Int], after: [Int], index: Int, last: Int) -> Bool {
+  after.all_distinct(other => other) and every other: Int {
+    after.has(other) == (other != last and before.has(if other == index { last } else { other }))
+  }
+}
