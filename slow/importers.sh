@@ -49,6 +49,29 @@ fn main() {
 END
 }
 
+expect_tidy_paths() {
+  expect_release "A claim about collect, with keys of List<Text>" 1 <<END
+import local/rangegc { Collector, Reference }
+
+type Account = List<Text>
+
+fn tidy(edit model: Collector<Account, Int>) {
+  claim every key: Account { model.has(key) == ((old model).has(key) and (old model).reaches(key)) }
+
+  model.collect()
+}
+
+fn main() {
+  var model = Collector<Account, Int>.new()
+  model.put(["assets", "cash"], 1)
+  model.put(["costs", "rent"], 2)
+  model.add_root("Q1", [Reference<Account>.to(["assets", "cash"])])
+  tidy(edit model)
+  Console.print("{model.count()}")
+}
+END
+}
+
 # Takes a type of key, and the key that has the number n.
 expect_every_claim() {
   sed -e 's|^import rangegc|import local/rangegc|' -e "s|^type Id = .*|type Id = $1|" \
@@ -58,5 +81,7 @@ expect_every_claim() {
 
 expect_safe 'Date' 'Date.from_day_number(20_089)'
 expect_safe '(Text, Date)' '("rent", Date.from_day_number(20_089))'
+expect_safe 'Int where 1 <= it <= 366' '90'
+expect_tidy_paths
 expect_every_claim 'Date' 'Date.from_day_number(20_089 + n)'
 expect_every_claim '(Text, Date)' '("rent", Date.from_day_number(20_089 + n))'
