@@ -225,3 +225,13 @@ pub fn with_names_and_dates(
 ) {
   make_every_call(edit collector, range)
 }
+
+pub type DayOfYear = Int where 1 <= it <= 366
+
+pub fn with_limited_ints(edit collector: Collector<DayOfYear, Int>, range: Reference<DayOfYear>) {
+  make_every_call(edit collector, range)
+}
+
+pub fn with_paths(edit collector: Collector<List<Text>, Int>, range: Reference<List<Text>>) {
+  make_every_call(edit collector, range)
+}

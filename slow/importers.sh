@@ -85,3 +85,5 @@ expect_safe 'Int where 1 <= it <= 366' '90'
 expect_tidy_paths
 expect_every_claim 'Date' 'Date.from_day_number(20_089 + n)'
 expect_every_claim '(Text, Date)' '("rent", Date.from_day_number(20_089 + n))'
+expect_every_claim 'Int where 1 <= it <= 366' 'n'
+expect_every_claim 'List<Text>' '["costs", "{n}"]'
