@@ -1,7 +1,7 @@
 // Finds the slots that some references name, and gives each only the first time that it's named.
 
 import ./coverage { Coverage }
-import ./keys { Keys, are_ascending }
+import ./keys { Keys, are_ascending, is_transitive, lesser_come_first }
 import ./marks { Marks }
 import ./order { Order }
 import ./rangegc { Reference, names }
@@ -112,18 +112,29 @@ fn Finder.add_late(
   }
 
   keys = @keys
+  proof lesser_come_first(keys.list, @late, range.low)
+  proof lesser_come_first(keys.list, @late, range.high)
   first = @late.partition_point(slot => keys.at(slot) < range.low)
+  prove every at, slot in @late { (at < first) == (keys.list[slot].key < range.low) }
   var end = first
   while @late.get(end) is some(slot) and keys.at(slot) <= range.high {
     invariant @has_added_within(old self, range) and @late == old @late
     invariant first <= end <= @late.size and are_new(slots, start, @found.flags)
     invariant every at in first..end { @found.flags[@late[at]] }
 
+    prove range.contains(keys.list[slot].key)
+    prove every stored in keys.list {
+      stored.key > keys.list[slot].key or stored.key <= range.high
+    } by {
+      is_transitive(stored.key, keys.list[slot].key, range.high)
+    }
+
     @add_sorted(range.low, keys.at(slot), edit slots, start)
     @add(slot, edit slots)
     end += 1
   }
 
+  prove every at in end..@late.size { range.high < keys.list[@late[at]].key }
   if end > first { @late.remove_range(first, end) }
 }
 

@@ -73,7 +73,14 @@ internal fn Keys.in_key_order(self, take slots: List<Int>) -> List<Int> {
     pairs.push((@at(slot), slot))
   }
 
+  prove pairs.all_distinct(pair => pair.0)
+  proof can_be_sorted(pairs)
   pairs.sort_by(pair => pair.0)
+  prove every pair in pairs { 0 <= pair.1 < @size and pair.0 == @list[pair.1].key }
+  prove every j in 0..pairs.size {
+    every i in 0..j { pairs[i].0 < pairs[j].0 }
+  }
+
   pairs.map(pair => pair.1)
 }
 
@@ -198,8 +205,35 @@ pub spec fn are_ascending<K: Key + Ordered + Copy + Owned>(
 }
 
 // The prover knows this, but with keys that are lists, it seldom finds where to use it.
-pub proof fn is_transitive<K: Key + Ordered + Copy + Owned>(a: K, b: K, c: K) {
+pub proof fn is_transitive<K: Exact + Ordered>(a: K, b: K, c: K) {
   claim if a <= b <= c { a <= c and (a < c) == (a < b or b < c) }
+}
+
+// A sort by keys needs this.
+pub proof fn can_be_sorted<K: Exact + Ordered, V: Exact>(pairs: [(K, V)]) {
+  claim is_strict_weak_order(pairs, (a, b) => a.0 < b.0)
+
+  prove every a in pairs {
+    every b in pairs {
+      every c in pairs { c.0 <= a.0 or a.0 < b.0 or b.0 < c.0 }
+    }
+  } by {
+    is_transitive(c.0, b.0, a.0)
+  }
+}
+
+// Among ascending slots, those whose keys are less than any one key come first.
+pub proof fn lesser_come_first<K: Key + Ordered + Copy + Owned>(
+  keys: [Stored<K>],
+  slots: [Int],
+  key: K,
+) {
+  require are_ascending(keys, slots)
+  claim every j in 0..slots.size {
+    every i in 0..j { keys[slots[i]].key < key or key < keys[slots[j]].key }
+  } by {
+    is_transitive(key, keys[slots[i]].key, keys[slots[j]].key)
+  }
 }
 
 // Whether this is the key's slot, or is none and the key has no slot.

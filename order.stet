@@ -5,7 +5,7 @@ part proofs/order, proofs/places
 
 import ./arrivals { can_take_in, has_taken_in, insert_all }
 import ./groups { Groups }
-import ./keys { Keys, Stored, are_ascending, swap_removed }
+import ./keys { Keys, Stored, are_ascending, is_transitive, lesser_come_first, swap_removed }
 import ./marks { Marks }
 import ./search { Search, run_searches }
 
@@ -103,6 +103,7 @@ inline fn insert_in_order<K: Key + Ordered + Copy + Owned>(
   }
 
   key = keys.at(slot)
+  proof lesser_come_first(keys.list, slots, key)
   if slots.last() is some(last) and key < keys.at(last) {
     slots.insert(slots.partition_point(other => keys.at(other) < key), slot)
   } else {

@@ -4,7 +4,7 @@
 part proofs/pairs
 
 import parallel
-import ./keys { Keys, Stored, are_ascending }
+import ./keys { Keys, Stored, are_ascending, can_be_sorted, is_transitive }
 import ./order { BlockSize, Order, Renumbering, Span, default_block_size, max_batch }
 import ./sweep { Sweep }
 
@@ -114,6 +114,7 @@ pub fn Store.take_out(edit self, sweep: Sweep) -> List<(K, V)> {
   prove are_pairs_of(pairs, old @keys.list, old @values, sweep.kept.flags)
   sweep_keys(edit @keys, edit @order, sweep, () => {})
   @release_spare_memory(sweep.kept.size)
+  proof can_be_sorted(pairs)
   pairs.sort_by(pair => pair.0)
   pairs
 }
@@ -232,6 +233,7 @@ pub fn Store.between(self, low: K, high: K) -> Pairs<K, V> {
   }
 
   pairs.late_count = @find_late(low, high, edit pairs.late)
+  proof @range_can_merge(pairs.late[..pairs.late_count], pairs.rest, low, high)
   @move_least_last(edit pairs.late[..pairs.late_count])
   pairs.pause = @find_pause(pairs.late[..pairs.late_count], pairs.rest.end)
   prove every slot, stored in @keys.list { pairs.has_left(slot) == (low <= stored.key <= high) }

@@ -68,6 +68,19 @@ proof fn Store.late_keys_are_an_order(self, late: [u16]) {
   claim every slot in @order.unsorted { 0 <= slot < @keys.size }
 }
 
+// A range's unsorted slots belong before the end of its places.
+proof fn Store.range_can_merge(self, late: [u16], span: Span, low: K, high: K) {
+  require @are_late(late), @order.is_span_of(@keys.list, span, low, high)
+  require every slot, stored in @keys.list { not @is_late(late, slot) or stored.key <= high }
+  claim @can_merge(late, span.end)
+
+  prove every own in @keys.list {
+    every stored in @keys.list { own.key > high or stored.key <= high or own.key < stored.key }
+  } by {
+    is_transitive(own.key, high, stored.key)
+  }
+}
+
 // The places before the pause come next.
 proof fn Store.run_comes_first(self, run: [Int], rest: Span, end: Int, late: [u16], pause: Int) {
   require @can_merge(late, rest.end), @is_pause(late, rest.end, pause)

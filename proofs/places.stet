@@ -56,6 +56,26 @@ proof fn multiples_rise(first: Int, second: Int, step: Int) {
   claim if first < second and step > 0 { first * step + step <= second * step }
 }
 
+// A key that belongs in an earlier block is less.
+proof fn blocks_rise<K: Key + Ordered + Copy + Owned>(
+  fences: [K],
+  block: Int,
+  key: K,
+  other_block: Int,
+  other: K,
+) {
+  require are_rising(fences)
+  claim if is_between(fences, block, key)
+      and is_between(fences, other_block, other)
+      and block < other_block {
+    key < other
+  }
+
+  if not (0 <= block < other_block <= fences.size) { return }
+  is_transitive(key, fences[block], fences[other_block - 1])
+  is_transitive(key, fences[other_block - 1], other)
+}
+
 proof fn Order.search_finds_place(self, keys: [Stored<K>], search: Search<K>) {
   require @is_valid(keys), @is_home_of(search), search.has_answer(keys)
 
@@ -68,6 +88,8 @@ proof fn Order.search_finds_place(self, keys: [Stored<K>], search: Search<K>) {
         and (place < start + Int(search.is_found)) == (stored.key <= search.key)
   } by {
     prove @home_of(slot) >= 0 and is_between(@fences, @home_of(slot), stored.key)
+    blocks_rise(@fences, @home_of(slot), stored.key, search.block, search.key)
+    blocks_rise(@fences, search.block, search.key, @home_of(slot), stored.key)
   }
 }
 
@@ -96,8 +118,5 @@ proof fn Order.is_in_key_order(self, keys: [Stored<K>], first: Int, second: Int)
   @lays_out(keys)
   @places_in_block(high)
   unfold @is_valid(keys)
-  if low < high {
-    prove keys[first].key < @fences[low]
-    prove @fences[high - 1] <= keys[second].key
-  }
+  blocks_rise(@fences, low, keys[first].key, high, keys[second].key)
 }
