@@ -1,7 +1,7 @@
 // Inserts a batch of slots into the order's blocks. The searches all run first, so that their waits
 // for memory overlap.
 
-import ./keys { Keys, Stored, are_ascending }
+import ./keys { Keys, Stored, are_ascending, is_transitive }
 import ./order { Block, default_block_size }
 import ./search { Search, run_searches }
 
@@ -74,6 +74,15 @@ fn sort_arrivals<K: Key + Ordered + Copy + Owned>(keys: Keys<K>, edit arrivals: 
   claim every arrival in arrivals { (old arrivals).has(arrival) }
   claim every arrival in old arrivals { arrivals.has(arrival) }
   claim if are_small { are_in_turn(arrivals, keys.list) }
+
+  prove if are_small {
+    is_strict_weak_order(arrivals, (a, b) => a.goes_first(b, keys))
+  } by {
+    ranks_are_an_order(arrivals, keys.list)
+    prove every a in arrivals {
+      every b in arrivals { a.goes_first(b, keys) == a.ranks_before(b, keys.list) }
+    }
+  }
 
   arrivals.sort_with((a, b) => a.goes_first(b, keys))
   prove if are_small { arrivals.sorted((a, b) => a.goes_first(b, keys)) }
@@ -295,6 +304,24 @@ spec fn Arrival.is_before<K: Key + Ordered + Copy + Owned>(
   0 <= @slot < keys.size
     and 0 <= other.slot < keys.size
     and (@block < other.block or @block == other.block and keys[@slot].key < keys[other.slot].key)
+}
+
+proof fn ranks_are_an_order<K: Key + Ordered + Copy + Owned>(
+  arrivals: [Arrival],
+  keys: [Stored<K>],
+) {
+  require every arrival in arrivals { arrival.is_small(keys.size) }
+  claim is_strict_weak_order(arrivals, (a, b) => a.ranks_before(b, keys))
+
+  prove every a in arrivals {
+    every b in arrivals {
+      every c in arrivals {
+        not a.ranks_before(c, keys) or a.ranks_before(b, keys) or b.ranks_before(c, keys)
+      }
+    }
+  } by {
+    is_transitive(keys[c.slot].key, keys[b.slot].key, keys[a.slot].key)
+  }
 }
 
 // Within a block, the order of the ranks is that of the keys.

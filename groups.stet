@@ -4,7 +4,7 @@
 part proofs/groups
 
 import ./keys { Keys, Stored, is_transitive, swap_removed }
-import ./order { are_rising, is_between, max_batch }
+import ./order { are_rising, blocks_rise, is_between, max_batch }
 
 // A group is split when it has this many members.
 const full_group = 48
@@ -149,37 +149,21 @@ internal inline fn Groups.find(
   }
 
   (first, last) = (@group_of(low), @group_of(high))
-  prove every stored in @list {
-    first == 0 or stored.key < low or @fences[first - 1] <= stored.key
-  } by {
-    if first > 0 { is_transitive(@fences[first - 1], low, stored.key) }
-  }
-
   var count = 0
   for group in first..last + 1 {
-    invariant 0 <= count <= max_batch and @has_found(found[..count], group, [], low, high)
+    invariant 0 <= count <= max_batch and @has_found(found[..count], first, group, [], low, high)
 
-    prove is_group(@members[group], @fences, group, @list)
+    proof @are_apart(group)
     for at, index in @members[group] {
       invariant 0 <= count <= max_batch
-        and @has_found(found[..count], group, @members[group][..at], low, high)
+        and @has_found(found[..count], first, group, @members[group][..at], low, high)
 
       found[count] = u16(index)
       count += Int(low <= keys.at(slots[index]) <= high)
     }
   }
 
-  prove every stored in @list {
-    not (low <= stored.key <= high)
-      or first <= last and (last == @fences.size or stored.key < @fences[last])
-  } by {
-    if last < @fences.size {
-      is_transitive(low, stored.key, high)
-      is_transitive(low, high, @fences[last])
-      is_transitive(stored.key, high, @fences[last])
-    }
-  }
-
+  proof @range_is_in(first, last, low, high)
   count
 }
 
@@ -189,15 +173,33 @@ pub spec fn Groups.are_of(self, keys: [Stored<K>], slots: [Int]) -> Bool {
     and every index, slot in slots { 0 <= slot < keys.size and @list[index].key == keys[slot].key }
 }
 
-// Whether these are just the range's indexes among those before a group and some in it, once each.
-spec fn Groups.has_found(self, found: [u16], group: Int, done: [Int], low: K, high: K) -> Bool {
+// Whether these are just the range's indexes in the groups from the first up to this one, and among
+// some in that, once each.
+spec fn Groups.has_found(
+  self,
+  found: [u16],
+  first: Int,
+  group: Int,
+  done: [Int],
+  low: K,
+  high: K,
+) -> Bool {
   found.all_distinct(index => index)
-    and (every index in found { index < @list.size })
+    and (every index in found {
+      index < @list.size
+        and low <= @list[index].key <= high
+        and (@is_in(index, first, group) or done.has(index))
+    })
     and every index, stored in @list {
-      is_earlier = group > @fences.size or group > 0 and stored.key < @fences[group - 1]
-      (any other in found { other == index })
-        == (low <= stored.key <= high and (is_earlier or done.has(index)))
+      if low <= stored.key <= high and (@is_in(index, first, group) or done.has(index)) {
+        any other in found { other == index }
+      }
     }
+}
+
+// Whether an index is in one of the groups from start up to end.
+spec fn Groups.is_in(self, index: Int, start: Int, end: Int) -> Bool {
+  any at, indexes in @members { start <= at < end and indexes.has(index) }
 }
 
 // Whether each group has just the indexes of the keys between its fences, once each.
@@ -218,7 +220,11 @@ spec fn is_group<K: Key + Ordered + Copy + Owned>(
   keys: [Stored<K>],
 ) -> Bool {
   opaque
-  indexes.all_distinct(index => index) and every index: Int {
-    indexes.has(index) == (0 <= index < keys.size and is_between(fences, group, keys[index].key))
-  }
+  indexes.all_distinct(index => index)
+    and (every index in indexes {
+      0 <= index < keys.size and is_between(fences, group, keys[index].key)
+    })
+    and every index, stored in keys {
+      indexes.has(index) or not is_between(fences, group, stored.key)
+    }
 }

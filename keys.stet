@@ -77,10 +77,7 @@ internal fn Keys.in_key_order(self, take slots: List<Int>) -> List<Int> {
   proof can_be_sorted(pairs)
   pairs.sort_by(pair => pair.0)
   prove every pair in pairs { 0 <= pair.1 < @size and pair.0 == @list[pair.1].key }
-  prove every j in 0..pairs.size {
-    every i in 0..j { pairs[i].0 < pairs[j].0 }
-  }
-
+  proof are_strictly_sorted(pairs)
   pairs.map(pair => pair.1)
 }
 
@@ -219,6 +216,14 @@ pub proof fn can_be_sorted<K: Exact + Ordered, V: Exact>(pairs: [(K, V)]) {
     }
   } by {
     is_transitive(c.0, b.0, a.0)
+  }
+}
+
+// After one, different keys ascend.
+pub proof fn are_strictly_sorted<K: Exact + Ordered, V: Exact>(pairs: [(K, V)]) {
+  require pairs.sorted((a, b) => a.0 < b.0), pairs.all_distinct(pair => pair.0)
+  claim every j in 0..pairs.size {
+    every i in 0..j { pairs[i].0 < pairs[j].0 }
   }
 }
 

@@ -105,8 +105,14 @@ inline fn insert_in_order<K: Key + Ordered + Copy + Owned>(
   key = keys.at(slot)
   proof lesser_come_first(keys.list, slots, key)
   if slots.last() is some(last) and key < keys.at(last) {
-    slots.insert(slots.partition_point(other => keys.at(other) < key), slot)
+    at = slots.partition_point(other => keys.at(other) < key)
+    prove every index, other in slots {
+      if index < at { keys.list[other].key < key } else { key < keys.list[other].key }
+    }
+
+    slots.insert(at, slot)
   } else {
+    prove every other in slots { keys.list[other].key < key }
     slots.push(slot)
   }
 }
@@ -315,6 +321,12 @@ internal fn Order.unmarked(self, marks: Marks, keys: ProofOnly<List<Stored<K>>>)
       invariant every other, flag in marks.flags {
         slots.has(other)
           == (not flag and (is_in(@blocks[..number], other) or block.slots[..at].has(other)))
+      }
+
+      prove every other in slots { keys[other].key < keys[slot].key } by {
+        if number > 0 {
+          is_transitive(keys[other].key, @fences[number - 1], keys[slot].key)
+        }
       }
 
       if not marks.has(slot) { slots.push(slot) }

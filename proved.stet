@@ -235,3 +235,17 @@ pub fn with_limited_ints(edit collector: Collector<DayOfYear, Int>, range: Refer
 pub fn with_paths(edit collector: Collector<List<Text>, Int>, range: Reference<List<Text>>) {
   make_every_call(edit collector, range)
 }
+
+pub fn with_paths_and_dates(
+  edit collector: Collector<(List<Text>, Date), Int>,
+  range: Reference<(List<Text>, Date)>,
+) {
+  make_every_call(edit collector, range)
+}
+
+pub fn with_lists_of_dates(
+  edit collector: Collector<List<Date>, Int>,
+  range: Reference<List<Date>>,
+) {
+  make_every_call(edit collector, range)
+}

@@ -4,7 +4,7 @@
 part proofs/pairs
 
 import parallel
-import ./keys { Keys, Stored, are_ascending, can_be_sorted, is_transitive }
+import ./keys { Keys, Stored, are_ascending, are_strictly_sorted, can_be_sorted, is_transitive }
 import ./order { BlockSize, Order, Renumbering, Span, default_block_size, max_batch }
 import ./sweep { Sweep }
 
@@ -116,6 +116,7 @@ pub fn Store.take_out(edit self, sweep: Sweep) -> List<(K, V)> {
   @release_spare_memory(sweep.kept.size)
   proof can_be_sorted(pairs)
   pairs.sort_by(pair => pair.0)
+  proof are_strictly_sorted(pairs)
   pairs
 }
 

@@ -62,6 +62,32 @@ proof fn Groups.has_once(self, index: Int, group: Int) {
   }
 }
 
+// A group repeats no index, and shares none with another.
+proof fn Groups.are_apart(self, group: Int) {
+  require 0 <= group < @members.size
+  claim @members[group].all_distinct(index => index)
+  claim every index in @members[group] {
+    0 <= index < @list.size and is_only_in(@members, group, index)
+  } by {
+    unfold is_group(@members[group], @fences, group, @list)
+    @has_once(index, group)
+  }
+}
+
+// A range's keys are in the groups from that of its low bound to that of its high one.
+proof fn Groups.range_is_in(self, first: Int, last: Int, low: K, high: K) {
+  require is_between(@fences, first, low), is_between(@fences, last, high)
+  claim every index, stored in @list {
+    if low <= stored.key <= high { @is_in(index, first, last + 1) }
+  } by {
+    home = @fences.find_where(fence => stored.key < fence) else @fences.size
+    prove is_between(@fences, home, stored.key)
+    @has_once(index, home)
+    blocks_rise(@fences, home, stored.key, first, low)
+    blocks_rise(@fences, last, high, home, stored.key)
+  }
+}
+
 // The last key can take the index of one that has been taken out.
 proof fn renamed_stay_grouped<K: Key + Ordered + Copy + Owned>(
   before: [List<Int>],

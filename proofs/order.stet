@@ -233,6 +233,21 @@ proof fn joined_in_order<K: Key + Ordered + Copy + Owned>(
   claim are_merged(order, next + 1, after, fences, keys)
 
   is_before_fence(order, next, blocks, fences, keys)
+  (last, joining) = (blocks[blocks.size - 1].slots, order.blocks[next].slots)
+  fence = order.fences[next - 1]
+  prove every slot in joining { is_between(fences, fences.size, keys[slot].key) } by {
+    if fences.size > 0 {
+      is_transitive(fences[fences.size - 1], fence, keys[slot].key)
+    }
+  }
+
+  prove every slot in last {
+    every other in joining { keys[slot].key < keys[other].key }
+  } by {
+    is_transitive(keys[slot].key, fence, keys[other].key)
+  }
+
+  prove are_ascending(keys, last + joining)
   prove are_in_order(after, fences, keys)
 }
 

@@ -57,7 +57,7 @@ proof fn multiples_rise(first: Int, second: Int, step: Int) {
 }
 
 // A key that belongs in an earlier block is less.
-proof fn blocks_rise<K: Key + Ordered + Copy + Owned>(
+pub proof fn blocks_rise<K: Key + Ordered + Copy + Owned>(
   fences: [K],
   block: Int,
   key: K,

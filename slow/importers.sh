@@ -87,3 +87,5 @@ expect_every_claim 'Date' 'Date.from_day_number(20_089 + n)'
 expect_every_claim '(Text, Date)' '("rent", Date.from_day_number(20_089 + n))'
 expect_every_claim 'Int where 1 <= it <= 366' 'n'
 expect_every_claim 'List<Text>' '["costs", "{n}"]'
+expect_every_claim '(List<Text>, Date)' '(["costs", "rent"], Date.from_day_number(20_089 + n))'
+expect_every_claim 'List<Date>' '[Date.from_day_number(20_089 + n)]'
