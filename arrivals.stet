@@ -85,7 +85,19 @@ fn sort_arrivals<K: Key + Ordered + Copy + Owned>(keys: Keys<K>, edit arrivals: 
   }
 
   arrivals.sort_with((a, b) => a.goes_first(b, keys))
+  prove if are_small {
+    every arrival in arrivals { arrival.is_small(keys.size) }
+  }
+
   prove if are_small { arrivals.sorted((a, b) => a.goes_first(b, keys)) }
+  prove every j in 0..arrivals.size {
+    every i in 0..j {
+      if are_small { arrivals[i].ranks_before(arrivals[j], keys.list) }
+    }
+  } by {
+    prove not arrivals[j].goes_first(arrivals[i], keys)
+    arrivals[i].never_ties(arrivals[j], keys)
+  }
 }
 
 fn Arrival.goes_first<K: Key + Ordered + Copy + Owned>(
@@ -312,16 +324,11 @@ proof fn ranks_are_an_order<K: Key + Ordered + Copy + Owned>(
 ) {
   require every arrival in arrivals { arrival.is_small(keys.size) }
   claim is_strict_weak_order(arrivals, (a, b) => a.ranks_before(b, keys))
+}
 
-  prove every a in arrivals {
-    every b in arrivals {
-      every c in arrivals {
-        not a.ranks_before(c, keys) or a.ranks_before(b, keys) or b.ranks_before(c, keys)
-      }
-    }
-  } by {
-    is_transitive(keys[c.slot].key, keys[b.slot].key, keys[a.slot].key)
-  }
+proof fn Arrival.never_ties<K: Key + Ordered + Copy + Owned>(self, other: Arrival, keys: Keys<K>) {
+  require @is_small(keys.size), other.is_small(keys.size), @slot != other.slot
+  claim @ranks_before(other, keys.list) or other.ranks_before(self, keys.list)
 }
 
 // Within a block, the order of the ranks is that of the keys.

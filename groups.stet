@@ -40,9 +40,7 @@ fn Groups.group_of(self, key: K) -> Int {
   claim 0 <= result <= @fences.size
   claim every at, fence in @fences { (fence <= key) == (at < result) }
 
-  group = @fences.partition_point(fence => fence <= key)
-  proof has_one_group(@fences, group, key)
-  group
+  @fences.partition_point(fence => fence <= key)
 }
 
 // Adds the last of the slots.
@@ -65,10 +63,7 @@ fn Groups.split(edit self, keys: Keys<K>, slots: [Int], group: Int) {
   members = @members[group]
   var sample = [members[0], members[members.size / 2], members[members.size - 1]]
   sample.sort_with((a, b) => keys.is_less(slots[a], slots[b]))
-  middle = sample[1]
-  prove members.has(middle) and is_group(members, @fences, group, @list)
-  fence = keys.at(slots[middle])
-  prove is_between(@fences, group, fence)
+  fence = keys.at(slots[sample[1]])
   (lower, upper) = @parts_of(members, keys, slots, fence)
   @members[group] = lower
   @members.insert(group + 1, upper)
@@ -106,8 +101,6 @@ internal fn Groups.swap_remove(edit self, keys: Keys<K>, slots: [Int], index: In
 
   last = slots.size - 1
   (group, last_group) = (@group_of(keys.at(slots[index])), @group_of(keys.at(slots[last])))
-  proof @has_once(index, group)
-  proof @has_once(last, last_group)
   remove_and_rename(edit @members, group, index, last_group, last)
   proof renamed_stay_grouped(old @members, @members, @fences, @list, index)
   @list = proof_only(swap_removed(@list, index))

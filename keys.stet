@@ -139,7 +139,6 @@ pub fn Keys.swap_remove(edit self, slot: Int) {
   } else {
     edit table = @last_table()
     remove_at(edit table, key, proof_only(slot - start))
-    prove table_holds(table, after, start, @table_size)
   }
 
   prove every number in 0..@overflow.size {
@@ -206,20 +205,12 @@ pub proof fn is_transitive<K: Exact + Ordered>(a: K, b: K, c: K) {
   claim if a <= b <= c { a <= c and (a < c) == (a < b or b < c) }
 }
 
-// A sort by keys needs this.
+// Keys have the kind of order that a sort needs.
 pub proof fn can_be_sorted<K: Exact + Ordered, V: Exact>(pairs: [(K, V)]) {
   claim is_strict_weak_order(pairs, (a, b) => a.0 < b.0)
-
-  prove every a in pairs {
-    every b in pairs {
-      every c in pairs { c.0 <= a.0 or a.0 < b.0 or b.0 < c.0 }
-    }
-  } by {
-    is_transitive(c.0, b.0, a.0)
-  }
 }
 
-// After one, different keys ascend.
+// Sorted keys ascend if none is repeated.
 pub proof fn are_strictly_sorted<K: Exact + Ordered, V: Exact>(pairs: [(K, V)]) {
   require pairs.sorted((a, b) => a.0 < b.0), pairs.all_distinct(pair => pair.0)
   claim every j in 0..pairs.size {
@@ -236,8 +227,6 @@ pub proof fn lesser_come_first<K: Key + Ordered + Copy + Owned>(
   require are_ascending(keys, slots)
   claim every j in 0..slots.size {
     every i in 0..j { keys[slots[i]].key < key or key < keys[slots[j]].key }
-  } by {
-    is_transitive(key, keys[slots[i]].key, keys[slots[j]].key)
   }
 }
 

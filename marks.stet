@@ -80,8 +80,6 @@ pub fn Marks.slots(self) -> List<Int> {
 
   var slots = List<Int>()
   for at, word in @words {
-    invariant slots.size == marked_in(@flags, 0, at * word_size)
-
     var rest = word
     spec var next = 0
     while rest != 0 {

@@ -195,11 +195,7 @@ fn Tracer.scan_queue(edit self) {
   while not @queue.is_empty() or not @batch.is_empty() {
     invariant @follows(old self) and @is_on_track()
 
-    while not @queue.is_empty() {
-      invariant @follows(old self) and @is_on_track()
-
-      @scan_next()
-    }
+    while not @queue.is_empty() { @scan_next() }
 
     @follow_batch()
   }
@@ -369,17 +365,6 @@ fn gather<K: Key + Ordered + Copy + Owned, V: Owned>(
 
   var count = 0, scanned = 0
   for base in first..end by word_size {
-    invariant 0 <= count <= tasks.size
-      and are_counted(
-        objects,
-        waiting.flags,
-        first,
-        min(base, end),
-        tasks[..count],
-        long_lists,
-        scanned,
-      )
-
     word = waiting.word_from(base)
     for offset, object in objects[base..min(base + word_size, end)] {
       invariant 0 <= count <= tasks.size
@@ -566,7 +551,6 @@ fn Tracer.cover(edit self, span: Span) {
 
   var start = @coverage.first_uncovered(span.start)
   while start < span.end {
-    invariant @has_done(old self, 0, 0)
     invariant @only_finds(old self) and span.start <= start
     invariant every place in span.start..start { @coverage.has(place) }
 

@@ -5,13 +5,7 @@ part of groups
 // A key belongs in just one group, and those before it are for lesser keys.
 proof fn has_one_group<K: Key + Ordered + Copy + Owned>(fences: [K], group: Int, key: K) {
   require are_rising(fences), is_between(fences, group, key)
-  claim every at, fence in fences { (fence <= key) == (at < group) } by {
-    if at < group {
-      is_transitive(fence, fences[group - 1], key)
-    } else {
-      is_transitive(key, fences[group], fence)
-    }
-  }
+  claim every at, fence in fences { (fence <= key) == (at < group) }
 }
 
 // A group's two parts can take its place.
@@ -37,17 +31,57 @@ proof fn parts_fit_in<K: Key + Ordered + Copy + Owned>(
   has_one_group(fences, group, fence)
   prove are_rising(fences_after)
   prove every at, indexes in members_after { is_group(indexes, fences_after, at, keys) } by {
-    before = if at <= group { at } else { at - 1 }
-    prove is_group(members[before], fences, before, keys)
-    prove every stored in keys {
-      is_between(fences_after, at, stored.key)
-        == (is_between(fences, before, stored.key)
-          and (before != group or (stored.key < fence) == (at == group)))
-    } by {
-      if group > 0 { is_transitive(fences[group - 1], fence, stored.key) }
-      if group < fences.size { is_transitive(stored.key, fence, fences[group]) }
+    if at == group or at == group + 1 {
+      part_is_group(members[group], indexes, fences, fences_after, group, at, keys)
+    } else {
+      before = if at < group { at } else { at - 1 }
+      same_bounds_same_group(members[before], fences, before, fences_after, at, keys)
     }
   }
+}
+
+// Each part is the group between the new fence and one of the old ones.
+proof fn part_is_group<K: Key + Ordered + Copy + Owned>(
+  whole: [Int],
+  part: [Int],
+  fences: [K],
+  after: [K],
+  group: Int,
+  at: Int,
+  keys: [Stored<K>],
+) {
+  require is_group(whole, fences, group, keys), 0 <= group <= at <= group + 1, group <= fences.size
+  require after.size == fences.size + 1, is_between(fences, group, after[group])
+  require after == fences[..group] + [after[group]] + fences[group..]
+  require is_part_of(whole, part, keys, after[group], at == group)
+  claim is_group(part, after, at, keys)
+
+  unfold is_group(whole, fences, group, keys)
+  prove every index in part {
+    0 <= index < keys.size and is_between(after, at, keys[index].key)
+  }
+
+  prove every stored in keys {
+    is_between(fences, group, stored.key) or not is_between(after, at, stored.key)
+  } by {
+    if group > 0 { is_transitive(fences[group - 1], after[group], stored.key) }
+    if group < fences.size { is_transitive(stored.key, after[group], fences[group]) }
+  }
+}
+
+// A group only depends on the fences on either side of it.
+proof fn same_bounds_same_group<K: Key + Ordered + Copy + Owned>(
+  indexes: [Int],
+  fences: [K],
+  group: Int,
+  after: [K],
+  at: Int,
+  keys: [Stored<K>],
+) {
+  require is_group(indexes, fences, group, keys), 0 <= group <= fences.size, 0 <= at <= after.size
+  require identical(fences.get(group - 1), after.get(at - 1)),
+    identical(fences.get(group), after.get(at))
+  claim is_group(indexes, after, at, keys)
 }
 
 proof fn Groups.has_once(self, index: Int, group: Int) {
@@ -99,10 +133,6 @@ proof fn renamed_stay_grouped<K: Key + Ordered + Copy + Owned>(
   require are_grouped(before, fences, keys), 0 <= index < keys.size, after.size == before.size
   require every at, indexes in after { is_renamed(before[at], indexes, index, keys.size - 1) }
   claim are_grouped(after, fences, swap_removed(keys, index))
-
-  prove every at, indexes in after { is_group(indexes, fences, at, swap_removed(keys, index)) } by {
-    unfold is_group(before[at], fences, at, keys)
-  }
 }
 
 // An empty group can go, along with one of its fences.
@@ -143,11 +173,23 @@ spec fn are_parts_of<K: Key + Ordered + Copy + Owned>(
   keys: [Stored<K>],
   fence: K,
 ) -> Bool {
-  lower.all_distinct(index => index) and upper.all_distinct(index => index) and every index: Int {
-    is_member = indexes.has(index) and 0 <= index < keys.size
-    lower.has(index) == (is_member and keys[index].key < fence)
-      and upper.has(index) == (is_member and fence <= keys[index].key)
-  }
+  is_part_of(indexes, lower, keys, fence, true) and is_part_of(indexes, upper, keys, fence, false)
+}
+
+spec fn is_part_of<K: Key + Ordered + Copy + Owned>(
+  whole: [Int],
+  part: [Int],
+  keys: [Stored<K>],
+  fence: K,
+  is_lower: Bool,
+) -> Bool {
+  part.all_distinct(index => index)
+    and (every index in part {
+      whole.has(index) and 0 <= index < keys.size and (keys[index].key < fence) == is_lower
+    })
+    and every index in whole {
+      0 <= index < keys.size and (part.has(index) or (keys[index].key < fence) != is_lower)
+    }
 }
 
 // Whether no group repeats an index, and just this group has this one.

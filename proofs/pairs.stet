@@ -73,12 +73,6 @@ proof fn Store.range_can_merge(self, late: [u16], span: Span, low: K, high: K) {
   require @are_late(late), @order.is_span_of(@keys.list, span, low, high)
   require every slot, stored in @keys.list { not @is_late(late, slot) or stored.key <= high }
   claim @can_merge(late, span.end)
-
-  prove every own in @keys.list {
-    every stored in @keys.list { own.key > high or stored.key <= high or own.key < stored.key }
-  } by {
-    is_transitive(own.key, high, stored.key)
-  }
 }
 
 // The places before the pause come next.

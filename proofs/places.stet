@@ -38,20 +38,6 @@ pub proof fn Order.lays_out(self, keys: [Stored<K>]) {
   }
 }
 
-// The places before a block's are those of the earlier blocks' slots, and so on.
-proof fn Order.places_in_block(self, block: Int) {
-  require @has_places(), 0 <= block < @blocks.size
-
-  spec base = block * @block_size
-  claim @blocks[block].slots.size < @block_size
-  claim every offset, slot in @blocks[block].slots { @place_of(slot) == base + offset }
-  claim every slot: Int {
-    (@place_of(slot) < base) == (@home_of(slot) < block)
-      and (@place_of(slot) < base + @block_size) == (@home_of(slot) <= block)
-      and (@home_of(slot) != block or @blocks[block].slots.get(@place_of(slot) - base) == slot)
-  }
-}
-
 proof fn multiples_rise(first: Int, second: Int, step: Int) {
   claim if first < second and step > 0 { first * step + step <= second * step }
 }
@@ -72,8 +58,6 @@ pub proof fn blocks_rise<K: Key + Ordered + Copy + Owned>(
   }
 
   if not (0 <= block < other_block <= fences.size) { return }
-  is_transitive(key, fences[block], fences[other_block - 1])
-  is_transitive(key, fences[other_block - 1], other)
 }
 
 proof fn Order.search_finds_place(self, keys: [Stored<K>], search: Search<K>) {
@@ -115,8 +99,5 @@ proof fn Order.is_in_key_order(self, keys: [Stored<K>], first: Int, second: Int)
 
   if not (0 <= @place_of(first) <= @place_of(second)) { return }
   (low, high) = (@home_of(first), @home_of(second))
-  @lays_out(keys)
-  @places_in_block(high)
-  unfold @is_valid(keys)
   blocks_rise(@fences, low, keys[first].key, high, keys[second].key)
 }

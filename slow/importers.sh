@@ -1,7 +1,7 @@
 #!/bin/sh
 # Proves, releases and runs programs that import the package and rely on its claims, with several
-# types of key. An importer gets none of proofs/found, so this takes some minutes. Run it from the
-# package's folder.
+# types of key. An importer has to find each proof again, and may miss one that only just passes
+# here, so this uses no cache, and takes about 20 minutes. Run it from the package's folder.
 set -eu
 
 package=$PWD
@@ -17,7 +17,7 @@ expect_release() {
   echo "$1"
   cat > src/main.stet
   rm -rf proofs out
-  { stet check --fix && stet prove && stet release; } > "$folder/verdict" 2>&1 \
+  { stet check --fix && stet prove --fresh && stet release; } > "$folder/verdict" 2>&1 \
     || { cat "$folder/verdict"; exit 1; }
   output=$(out/main)
   if [ "$output" != "$2" ]; then
