@@ -1,7 +1,7 @@
 # Notes
 
 ## Open questions about the spec
-**When you collect within a span, should an object outside it that no report needs still keep what it holds inside?** Today it does. The ticket asks to free whatever in the span no open report needs, but it also has that outside object survive, and SPEC.md and rule 1 say that whatever a surviving object names survives too. Otherwise a new quarter's total would lose its old entries before any report held it. The cost is that a closed report's entries stay while its total is stored outside the span. Widen the span or remove the total to free them. None of the ticket's cases depends on the answer.
+None.
 
 ## Rules that must always hold
 1. Nothing that an open report needs is freed: an object survives if a root or a surviving object names its key, or a range that contains it.
@@ -18,10 +18,14 @@
 12. What a caller is told is what happens. Closing the listed reports and collecting the whole model frees exactly the keys that were said to go, and those are exactly the stored keys that had no reason to stay.
 13. Every chain that a caller is given is real, link by link.
 14. Collecting and handing back loses nothing, with or without a span: each object is either still stored or returned once, unchanged.
-15. Asking what would go, or why a key stays, only reads the collector. If a listed report isn't open, the question fails.
+15. Reading a range, and asking what would go or why a key stays, only read the collector. If a listed report isn't open, the question fails.
 16. Both questions and handing back stay quick when a million references overlap heavily, and with a million reports open. Their time doesn't grow with the ranges' lengths.
-17. A collection within a span frees and changes nothing outside it. Those objects survive, so by rule 1 they keep what they hold.
-18. A collection within a span stays quick when a million references overlap heavily, however long the span is.
+17. A collection within a span frees and changes nothing outside it. Those objects survive, so by rule 1 they keep what they hold, even if no report needs them.
+18. A collection within a span stays quick when a million references overlap heavily, however long the span is. A short span may cost a whole trace.
+19. Asking why a key stays doesn't visit objects that are further from a root than the key's holder is, with or without late entries. It may take longer as more reports are open.
+20. Late entries make short reads, and questions that a report answers itself, take three times as long at most, with no need to collect.
+21. Handing back needs room for what's handed back once, and not twice.
+22. With dates, or a name and a date, an importer can rely on whatever is proved of a single call for whole numbers. README.md names any kind of key that's known to stop a release, and says what to do instead.
 
 ## Other rules
 - A reference to a key that has no object is allowed. It holds nothing until an object is put there.

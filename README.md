@@ -39,7 +39,7 @@ A key can be of any ordered type that a Map accepts and that borrows nothing, su
 | `collect()` | Frees what no root reaches, and returns how many objects it `kept`, `freed` and `scanned`. Nothing is collected until you call it. |
 | `would_free(closing)` | Returns the keys, in key order, that a collection of the whole model would free if the listed roots were closed first. That includes objects that nothing holds already. |
 | `why_kept(key, closing)` | Returns a `Reason`, which is a `root` that would still hold the key and the `chain` by which it does, or none if no root would. |
-| `collect_and_return()` | Collects as `collect` does, and returns a `Collected`. Its `summary` has the same counts, and its `objects` are each freed key with its object, in key order. No value is copied, and none is cleaned up until you let go of it. |
+| `collect_and_return()` | Collects as `collect` does, and returns a `Collected`. Its `summary` has the same counts, and its `objects` are each freed key with its object, in key order. Values are moved and never duplicated, and none is cleaned up until you let go of it. The list needs room of its own (see Memory). |
 | `collect_within(span)` | Collects and hands back only the objects that the span, which is any `Reference`, names. Every object outside it stays, and keeps what it holds. It returns a `Collected`, whose `kept` and `scanned` count all that's still stored, inside the span or outside. |
 
 A root's name is any text, even an empty one. Names are compared exactly, and have nothing to do with keys, even where keys are texts. **Once a root is closed, its name can be used again, and then means the new root.** Each collector has its own roots. A copy starts with the same ones open, and after that neither affects the other.
@@ -121,9 +121,21 @@ test/million.stet times these first collections, each of a million objects and a
 | Single keys in a random order | 120 ms |
 | One chain of single keys, or of ranges that each reach a little further than the last | 800 ms |
 
-A chain is slow because each step waits for memory alone. `held_by` also looks at each key that's waiting for its batch, of which there are at most 1,023, and none just after a collection. test/uses.stet times that, tiny collectors and other uses.
+A chain is slow because each step waits for memory alone. test/uses.stet times tiny collectors and other uses.
 
-`would_free` is a collection's trace without its sweep. `why_kept` has a search of its own, which goes breadth first on one core, and stops when it finds the key (chains.stet and finder.stet). If keys are waiting for their batch, both first sort a copy of the key order. test/closing.stet times these on a million objects. There `why_kept` has to follow every reference, and `collect_and_return` hands back all or nearly all of the objects.
+Up to 1,023 late entries can be waiting for their batch. They're kept in small groups by key (groups.stet), so `held_by` only looks at those near its range, and you needn't collect to read quickly.
+
+`would_free` is a collection's trace without its sweep. `why_kept` has a search of its own, which goes breadth first on one core, and stops as soon as it comes to something that holds the key (chains.stet and finder.stet). So it pays for the open roots, and for the objects whose chains are no longer than that holder's. If keys are waiting for their batch, `would_free` first sorts a copy of the key order, and `why_kept` sorts just those keys, unless a root holds the key itself.
+
+test/ledger.stet times a ledger of a million entries, keyed by an account's name and a date.
+
+| Calls | Just after a collection | After late entries |
+|-|-:|-:|
+| A million `held_by` reads of five entries | 0.45 s | 0.65 s |
+| 10,000 `why_kept` questions that a root answers | 0.5 ms | 0.5 ms |
+| 1,000 `why_kept` questions, each through one of 1,000 totals | 40 ms | 65 ms |
+
+test/closing.stet times the worst cases, on a million objects. There `why_kept` has to follow every reference, and `collect_and_return` hands back all or nearly all of the objects.
 
 | References | `would_free` | `why_kept` | `collect_and_return` |
 |-|-:|-:|-:|
@@ -135,6 +147,18 @@ A chain is slow because each step waits for memory alone. `held_by` also looks a
 The slowest case that we know of is a million short ranges in a random order, since each needs a search of the store. `why_kept` then takes 2 to 2.5 s, or about 4 s with keys of a Text and an Int. If those ranges form one chain, a collection and `would_free` take about as long.
 
 `collect_within` has to scan every object outside its span, so a short span costs about as much as a whole collection's trace. In test/closing.stet it takes 5 to 60 ms where a million ranges overlap heavily, for a span of one key or of nearly all, and 450 to 700 ms where the span holds one long chain.
+
+## Memory
+**Handing back needs room for what's handed back, once,** on top of what `collect` needs. Each freed object is moved into the returned list while the collector still has the space that it was in. That list takes the size of a key, a value and 24 bytes for each object. What a value only points to, such as a Text's bytes or a List's items, isn't moved and needs no more room. Keys are copied.
+
+| A million values, each an array of 1 KB | Peak memory |
+|-|-:|
+| Stored, and then freed by `collect` | 1.2 GB |
+| A tenth handed back | 1.3 GB |
+| Half handed back | 1.7 GB |
+| All handed back, with or without a span | 2.3 GB |
+
+To need less, hand back one span at a time, or keep each large value in a `Box`. Any collection also uses up to about 100 bytes for each stored object as it works. One that leaves under a quarter of the most objects that there have been moves the survivors to a smaller list, and briefly needs room for those too.
 
 ## What's proved
 **Collecting the whole model**
@@ -171,9 +195,20 @@ The claims are in rangegc.stet, and those that take several calls are in proved.
 
 ### Where the proofs stop
 - They're about calls that return. They don't show that a call ends, or that it never panics.
-- They're checked for each key type separately, and only Int keys have them all. With Text keys, or a Text paired with an Int, they cover the two questions and all three ways to collect. **With dates, they cover `collect`, but not the two questions, `collect_and_return` or `collect_within`.** The code is the same for every type. If a claim of yours relies on one of ours, your `stet prove` checks it again for your own types.
-- The rules that take several calls are checked for Int keys alone. Those are the late entry, a root's range surviving other roots' changes, a whole loop over `held_by`, the edit through `get`, closing the roots that a question listed, and comparing the ways to collect.
+- They're checked for each key type separately. The next section says which.
 - They assume the claims of Stet's standard library, such as those on its Set and its sorts, and that work on several cores gives a plain loop's result.
+
+### Relying on a claim with your own keys
+If a claim of yours relies on one of ours, your `stet prove` and `stet release` prove ours again for your types. All that's listed above, including the rules that take several calls, is proved here for these keys:
+- whole numbers, and those with limits, such as `Int where 1 <= it <= 366`
+- dates, and a text paired with a date
+- lists of texts, lists of dates, and a list of texts paired with a date
+
+slow/importers.sh releases programs that rely on each call's claims with those keys.
+
+**With lists inside lists, such as `List<List<Text>>`, the proof fails inside this package, and the release is refused.** That can happen with another type that isn't named here too, most likely one that has a list in it. The calls still work, since the code is the same for every type. You can do either of these:
+- Use one of the keys above. A list of lists can be one list, with an empty text after each inner list, if none of its own texts is empty.
+- Write `tested claim` in place of your `claim`. It's then only tested, and a program that has no claim which relies on ours is released with any type of key.
 
 ## What's only tested
 - **That calls end and don't panic.** Indexes and arithmetic that aren't proved safe are checked at run time. tests/model.tests compares the collector with a plain version, on generated steps and on stores of thousands of objects. test/agree.stet does so on stores of over 100,000, which use several cores.
@@ -182,5 +217,7 @@ The claims are in rangegc.stet, and those that take several calls are in proved.
 - **That opening or closing a root doesn't slow down as more are open.** test/roots.stet fails if reopening some roots takes three times as long among a million as it does alone. Names are in a hash table, so in a large one a name that the cache doesn't hold also costs a wait for memory.
 - **That a copy's roots are its own,** which the language ensures, and no claim repeats. tests/roots.tests opens, closes and copies at random in three collectors.
 - **That a freed value's cleanup runs during `collect`,** and that one which is handed back isn't copied, or cleaned up until the caller lets go of it (tests/values.tests).
-- **The speed of the two questions and of handing back, with or without a span.** test/closing.stet fails only if a call takes more than 10 seconds.
+- **The speed of the two questions and of handing back, with or without a span.** test/closing.stet fails only if a call takes more than 10 seconds. test/reasons.stet fails if a question through a tree of totals takes over a twentieth as long as a search of the whole model.
+- **That late entries don't slow down short reads, or questions that a root answers.** test/ledger.stet, test/late.stet and test/reasons.stet fail if those take three times as long.
+- **The memory that handing back needs.** test/memory.sh measures it for three sizes of value.
 - **That names sort by code points, and that a key's reason is the same once it's put** (tests/closing.tests). The proof of ties uses the language's own order of texts.
