@@ -204,11 +204,11 @@ If a claim of yours relies on one of ours, your `stet prove` and `stet release` 
 - dates, and a text paired with a date
 - lists of texts, lists of dates, and a list of texts paired with a date
 
-slow/importers.sh releases programs that rely on each call's claims with those keys.
+slow/importers.sh releases programs that rely on each call's claims with those keys. The same program was also proved once with texts, a text paired with an Int, `List<Int>`, and a record that has a `where`.
 
-**With lists inside lists, such as `List<List<Text>>`, the proof fails inside this package, and the release is refused.** That can happen with another type that isn't named here too, most likely one that has a list in it. The calls still work, since the code is the same for every type. You can do either of these:
+**With other keys the proof can still fail inside this package, and your release is then refused.** The only such kind that we know of is lists inside lists: with `List<List<Text>>`, one program that we tried was proved, and another wasn't. The calls still work, since the code is the same for every type. If it happens, do either of these:
 - Use one of the keys above. A list of lists can be one list, with an empty text after each inner list, if none of its own texts is empty.
-- Write `tested claim` in place of your `claim`. It's then only tested, and a program that has no claim which relies on ours is released with any type of key.
+- Write `tested claim` in place of your `claim`. It's then only tested, and none of ours has to be proved for it.
 
 ## What's only tested
 - **That calls end and don't panic.** Indexes and arithmetic that aren't proved safe are checked at run time. tests/model.tests compares the collector with a plain version, on generated steps and on stores of thousands of objects. test/agree.stet does so on stores of over 100,000, which use several cores.

@@ -205,6 +205,13 @@ proof fn is_before_fence<K: Key + Ordered + Copy + Owned>(
   prove every block in blocks {
     every slot in block.slots { is_in(order.blocks[..next], slot) }
   }
+
+  // Keys that are lists inside lists need this step.
+  prove every number, block in order.blocks[..next] {
+    every slot in block.slots { keys[slot].key < order.fences[next - 1] }
+  } by {
+    is_transitive(keys[slot].key, order.fences[number], order.fences[next - 1])
+  }
 }
 
 // The next block's slots can join the last block's.

@@ -89,6 +89,14 @@ proof fn Store.run_comes_first(self, run: [Int], rest: Span, end: Int, late: [u1
   } by {
     @order.places_rise(@keys.list, slot)
   }
+
+  // Keys that are lists inside lists need this step.
+  prove every slot in run {
+    every index in late { @is_before(slot, @order.unsorted[index]) }
+  } by {
+    (least, other) = (@order.unsorted[late[late.size - 1]], @order.unsorted[index])
+    is_transitive(@keys.list[slot].key, @keys.list[least].key, @keys.list[other].key)
+  }
 }
 
 // Once there are none of those, the least unsorted slot does.
