@@ -23,7 +23,7 @@ None.
 17. A collection within a span frees and changes nothing outside it. Those objects survive, so by rule 1 they keep what they hold, even if no report needs them.
 18. A collection within a span stays quick when a million references overlap heavily, however long the span is. A short span may cost a whole trace.
 19. Asking why a key stays doesn't visit objects that are further from a root than the key's holder is, with or without late entries. It may take longer as more reports are open.
-20. Late entries make short reads, and questions that a report answers itself, take three times as long at most, with no need to collect.
+20. Late entries make a pass of short reads, and questions that a report answers itself, take three times as long at most, with no need to collect.
 21. Handing back needs room for what's handed back once, and not twice.
 22. With dates, or a name and a date, an importer can rely on whatever is proved of a single call for whole numbers. README.md names any kind of key that's known to stop a release, and says what to do instead.
 

@@ -123,7 +123,7 @@ test/million.stet times these first collections, each of a million objects and a
 
 A chain is slow because each step waits for memory alone. test/uses.stet times tiny collectors and other uses.
 
-Up to 1,023 late entries can be waiting for their batch. They're kept in small groups by key (groups.stet), so `held_by` only looks at those near its range, and you needn't collect to read quickly.
+Up to 1,023 late entries can be waiting for their batch. They're kept in small groups by key (groups.stet), so `held_by` only looks at those near its range, and you needn't collect to read quickly. Each waiting entry that a read gives costs one more search of the store.
 
 `would_free` is a collection's trace without its sweep. `why_kept` has a search of its own, which goes breadth first on one core, and stops as soon as it comes to something that holds the key (chains.stet and finder.stet). So it pays for the open roots, and for the objects whose chains are no longer than that holder's. If keys are waiting for their batch, `would_free` first sorts a copy of the key order, and `why_kept` sorts just those keys, unless a root holds the key itself.
 
@@ -139,9 +139,9 @@ test/closing.stet times the worst cases, on a million objects. There `why_kept` 
 
 | References | `would_free` | `why_kept` | `collect_and_return` |
 |-|-:|-:|-:|
-| Long random ranges | 10 ms | 60 ms | 110 ms |
-| Long random ranges of Text keys | 20 to 90 ms | 280 ms | 220 ms |
-| Long random ranges, held by a million roots | 20 ms, or 70 with a million listed | 180 ms | 100 ms |
+| Long random ranges | 10 ms | 40 ms | 100 ms |
+| Long random ranges of Text keys | 20 to 90 ms | 230 ms | 220 ms |
+| Long random ranges, held by a million roots | 20 ms, or 70 with a million listed | 130 ms | 100 ms |
 | One chain of single keys, or of ranges that each reach one key further | 700 ms | 500 to 650 ms | 110 ms |
 
 The slowest case that we know of is a million short ranges in a random order, since each needs a search of the store. `why_kept` then takes 2 to 2.5 s, or about 4 s with keys of a Text and an Int. If those ranges form one chain, a collection and `would_free` take about as long.
@@ -208,7 +208,7 @@ slow/importers.sh releases programs that rely on each call's claims with those k
 
 **With other keys the proof can still fail inside this package, and your release is then refused.** The only such kind that we know of is lists inside lists: with `List<List<Text>>`, one program that we tried was proved, and another wasn't. The calls still work, since the code is the same for every type. If it happens, do either of these:
 - Use one of the keys above. A list of lists can be one list, with an empty text after each inner list, if none of its own texts is empty.
-- Write `tested claim` in place of your `claim`. It's then only tested, and none of ours has to be proved for it.
+- Replace your claim with a test. A program whose claims don't rely on ours doesn't have to prove any of them. A `tested claim` also lets the release through, but tests can't check one that uses `reaches`.
 
 ## What's only tested
 - **That calls end and don't panic.** Indexes and arithmetic that aren't proved safe are checked at run time. tests/model.tests compares the collector with a plain version, on generated steps and on stores of thousands of objects. test/agree.stet does so on stores of over 100,000, which use several cores.
