@@ -4,28 +4,20 @@
 None.
 
 ## Rules that must always hold
-1. Nothing that an open report needs is freed: an object survives if a root or a surviving object names its key, or a range that contains it.
-2. Every other object is freed by the next collection of the whole model, or of a span that contains its key.
-3. No object is scanned twice in one collection, however many references hold it.
-4. An entry that's inserted into a live range is protected, with no change to the reference.
-5. A collection never changes a survivor's key, value or references.
-6. A collection stays quick when a million references overlap heavily.
-7. Closing a report lets go of the root with that name in that collector, and of no other, whatever copies or other collectors there are.
-8. Opening a report never changes or closes one that's already open.
-9. A range includes both of its bounds.
-10. Reversed bounds are refused.
-11. Objects that only name each other, and that no root reaches, are freed. A collection within a span frees them if they're all inside it.
-12. What a caller is told is what happens. Closing the listed reports and collecting the whole model frees exactly the keys that were said to go, and those are exactly the stored keys that had no reason to stay.
-13. Every chain that a caller is given is real, link by link.
-14. Collecting and handing back loses nothing, with or without a span: each object is either still stored or returned once, unchanged.
-15. Reading a range, and asking what would go or why a key stays, only read the collector. If a listed report isn't open, the question fails.
-16. Both questions and handing back stay quick when a million references overlap heavily, and with a million reports open. Their time doesn't grow with the ranges' lengths.
-17. A collection within a span frees and changes nothing outside it. Those objects survive, so by rule 1 they keep what they hold, even if no report needs them.
-18. A collection within a span stays quick when a million references overlap heavily, however long the span is. A short span may cost a whole trace.
-19. Asking why a key stays doesn't visit objects that are further from a root than the key's holder is, with or without late entries. It may take longer as more reports are open.
-20. Late entries make a pass of short reads, and questions that a report answers itself, take three times as long at most, with no need to collect.
-21. Handing back needs room for what's handed back once, and not twice.
-22. With dates, or a name and a date, an importer can rely on whatever is proved of a single call for whole numbers. README.md names any kind of key that's known to stop a release, and says what to do instead.
+1. Nothing that's needed is freed. An object survives if a root or a surviving object names its key, or a range that contains it. That protects a late entry, which is one that's put into a live range, with no change to the reference.
+2. Every other object is freed by the next collection of the whole model, or of a span that contains its key. Objects that only name each other don't keep each other, but rule 3 can still keep them.
+3. A collection within a span frees and changes nothing outside it. Those objects survive, so by rule 1 they keep what they hold, even if no report needs them. So a cycle that's all inside the span stays if an object outside holds it, and a cycle that crosses the span's edge always stays.
+4. No object is scanned twice in one collection, however many references hold it.
+5. A collection never changes a survivor's key, value or references. One that hands objects back loses nothing, with or without a span: each object is either still stored or returned once, unchanged.
+6. Opening or closing a report affects the root with that name in that collector, and no other, whatever copies or other collectors there are. Opening one never changes or closes one that's already open.
+7. A range includes both of its bounds, and reversed bounds are refused.
+8. What a caller is told is what happens. Closing the listed reports and collecting the whole model frees exactly the keys that were said to go, and those are exactly the stored keys that had no reason to stay. Every chain that a caller is given is real, link by link.
+9. Reading a range, and asking what would go or why a key stays, only read the collector. If a listed report isn't open, the question fails.
+10. Every kind of collection, and both questions, stay quick when a million references overlap heavily, and with a million reports open. Their time doesn't grow with the lengths of the ranges or of the span, though a short span may cost a whole trace.
+11. Asking why a key stays doesn't visit objects that are further from a root than the key's holder is, with or without late entries. It may take longer as more reports are open.
+12. With no need to collect, late entries make a question that a report answers itself take three times as long at most. The same goes for a pass of short reads that give few late entries, which is up to about one in five. Each late entry that a read gives adds to its time, so a read of five entries that are all late takes about six times as long.
+13. Handing back needs room for what's handed back once, and not twice.
+14. With dates, or a name and a date, an importer can rely on whatever is proved of a single call for whole numbers. README.md names any kind of key that's known to stop a release, and says what to do instead.
 
 ## Other rules
 - A reference to a key that has no object is allowed. It holds nothing until an object is put there.
