@@ -1,19 +1,7 @@
 // Asking what closing some reports would free and why a key would stay, and getting it back.
 
-import rangegc { Collector, Object, Reason, Reference, RootNotOpen, Summary }
-
-pub type Model = Collector<Int, Text>
-
-// Two reports, whose totals share the entry at 20. Nothing holds the one at 50.
-pub fn two_quarters() -> Model {
-  var model = Model.new()
-  for key in [10, 20, 30, 40, 50] { model.put(key, "entry {key}") }
-  model.put(100, "first total", [Reference.between(1, 25)])
-  model.put(200, "second total", [Reference.between(15, 45)])
-  model.add_root("Q1", [Reference.to(100)])
-  model.add_root("Q2", [Reference.to(200)])
-  model
-}
+import rangegc { Object, Reason, Reference, RootNotOpen, Summary }
+import ./helpers { Model, two_quarters }
 
 test "what would go includes what nothing holds already, and asking changes nothing" {
   var model = two_quarters()

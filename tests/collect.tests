@@ -1,14 +1,7 @@
+// What a collection of the whole model keeps and frees.
+
 import rangegc { Collector, Reference, Summary }
-
-fn with_keys(keys: [Int]) -> Collector<Int, Int> {
-  var collector = Collector<Int, Int>.new()
-  for key in keys { collector.put(key, 0) }
-  collector
-}
-
-fn keys_of(collector: Collector<Int, Int>) -> List<Int> {
-  collector.held_by(Reference.between(Int.min_value(), Int.max_value())).map(pair => pair.0)
-}
+import ./helpers { keys_of, with_keys }
 
 test "an empty collector has nothing to collect" {
   var collector = with_keys([])

@@ -1,18 +1,7 @@
 // Opening and closing reports, in one collector and in several.
 
 import rangegc { Collector, Reference, RootAlreadyOpen, Summary }
-
-type Model = Collector<Int, Int>
-
-fn with_keys(keys: [Int]) -> Model {
-  var model = Model.new()
-  for key in keys { model.put(key, 0) }
-  model
-}
-
-fn keys_of(model: Model) -> List<Int> {
-  model.held_by(Reference.between(Int.min_value(), Int.max_value())).map(pair => pair.0)
-}
+import ./helpers { keys_of, with_keys }
 
 test "closing another collector's report closes none here" {
   var first = with_keys([]), second = with_keys([100])
@@ -96,7 +85,7 @@ type Step =
   | start_again(Which)
 
 // A collector, and the key that each report which should be open in it holds.
-data Tracked { model: Model = with_keys(small_keys), reports: Map<Name, Int> = Map() }
+data Tracked { model: Collector<Int, Int> = with_keys(small_keys), reports: Map<Name, Int> = Map() }
 
 fn Tracked.open(edit self, name: Name, key: Int) {
   if @reports.has(name) {

@@ -1,7 +1,7 @@
 // Collecting and handing back within one span of keys.
 
 import rangegc { Collected, Object, Reference, Summary }
-import ./closing { Model, two_quarters }
+import ./helpers { Model, two_quarters }
 
 // Returns the keys that are freed, and how many objects are kept.
 fn collect_between(edit model: Model, low: Int, high: Int) -> (List<Int>, Int) {
