@@ -18,6 +18,12 @@ test "reversed bounds are refused, and equal ones aren't" {
   expect Reference.between(5, 5) == Reference.to(5)
 }
 
+test "the refusal of reversed bounds says what's wrong" {
+  var message = ""
+  _ = Reference.between(5, 4) catch e { message = "{e}" }
+  expect message == "the range's low bound is greater than its high bound"
+}
+
 test "put stores an object, and returns the one that it replaces" {
   var collector = Collector<Int, Text>.new()
   expect collector.put(1, "rent", [Reference.to(2)]) is none

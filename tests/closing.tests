@@ -21,6 +21,12 @@ test "a question fails with the first listed name that isn't open" {
   expect model.why_kept(20, ["Q1"]) fails RootNotOpen { name: "Q1" }
 }
 
+test "a question's failure names the root" {
+  var message = ""
+  _ = Model.new().would_free(["Q3"]) catch e { message = "{e}" }
+  expect message == `no root named "Q3" is open`
+}
+
 test "an empty collector has nothing that would go or stay" {
   var model = Model.new()
   expect model.would_free().is_empty() and model.why_kept(1) is none
@@ -43,6 +49,19 @@ test "the answers follow each removal and edit" {
   if edit model.get(5) is some(object) { object.references.push(Reference.between(2, 7)) }
   expect model.would_free().is_empty()
   expect model.why_kept(1) == Reason { root: "", chain: [5, 2] }
+}
+
+test "putting a key again replaces what it holds" {
+  var model = Model.new()
+  for key in [10, 20, 30] { model.put(key, "") }
+  model.put(100, "", [Reference.between(1, 25)])
+  model.add_root("Q1", [Reference.to(100)])
+  expect model.would_free() == [30]
+
+  model.put(100, "", [Reference.between(20, 30)])
+  expect model.would_free() == [10]
+  expect model.why_kept(30) == Reason { root: "Q1", chain: [100] }
+  expect model.collect() == Summary { kept: 3, freed: 1, scanned: 3 }
 }
 
 test "a key stays because of a report that isn't listed" {

@@ -99,3 +99,22 @@ test "keys can be tuples with texts in them" {
   expect collector.collect().kept == 2
   expect collector.has(("sales", 2)) and collector.has(("sales", 3))
 }
+
+test "keys can be lists of texts, in which a list comes before those that it starts" {
+  var collector = Collector<List<Text>, Int>.new()
+  keys: List<List<Text>> = [
+    ["costs"],
+    ["assets", "stock"],
+    ["assets", "cash", "petty"],
+    ["assets", "cash"],
+    ["assets"],
+    [],
+  ]
+  for key in keys { collector.put(key, 0) }
+  collector.add_root("report", [Reference<List<Text>>.between(["assets"], ["assets", "cash"])])
+
+  collected = collector.collect_and_return()
+  expect collected.summary.kept == 2
+  expect collected.objects.map(pair => pair.0)
+    == [[], ["assets", "cash", "petty"], ["assets", "stock"], ["costs"]]
+}

@@ -88,6 +88,14 @@ test "a closed report's entries stay while its total is stored outside the span"
   expect collect_between(edit model, 1, 55) == ([10], 4)
 }
 
+test "a cycle inside the span stays while an object outside holds it" {
+  var model = Model.new()
+  for (key, held) in [(1, 2), (2, 1), (9, 1)] { model.put(key, "", [Reference.to(held)]) }
+  expect collect_between(edit model, 1, 5) == ([], 3)
+  model.remove(9)
+  expect collect_between(edit model, 1, 5) == ([1, 2], 0)
+}
+
 test "objects that hold each other across a bound both stay" {
   var model = Model.new()
   for (key, held) in [(1, 2), (2, 1)] { model.put(key, "", [Reference.to(held)]) }
