@@ -4,14 +4,9 @@
 import random
 import rangegc { Collected, Collector, Object, Reason, Reference, Summary }
 import sorted { SortedMap }
+import /support/checks { Mistake }
 
 const key_limit = 300_000
-
-data Difference { shape: Text, problem: Text }
-
-Difference is Shown {
-  fn text(self) -> Text { "{@shape}: {@problem}" }
-}
 
 // Ranges are up to max_width keys wide, and stay in the first `spanned` keys of each region. One
 // object in `rarity` has references.
@@ -126,13 +121,13 @@ fn compare<K: Key + Ordered + Copy + Owned>(shape: Shape, key: fn(Int) -> K) {
       }
 
       if not is_same {
-        fail Difference { shape: shape.name, problem: "a step's answer differs" }
+        fail Mistake { problem: "{shape.name}: a step's answer differs" }
       }
     }
 
     everything = Reference.between(key(0), key(key_limit))
     if collector.held_by(everything).list() != plain.pairs().list() {
-      fail Difference { shape: shape.name, problem: "the objects differ before a collection" }
+      fail Mistake { problem: "{shape.name}: the objects differ before a collection" }
     }
 
     roots = random_references(edit rng, shape, 2000, key)
@@ -142,7 +137,7 @@ fn compare<K: Key + Ordered + Copy + Owned>(shape: Shape, key: fn(Int) -> K) {
     freed = freed_between(before, plain)
     expected = Summary { kept: plain.size, freed: freed.size, scanned: plain.size }
     if collector.would_free() != freed.map(pair => pair.0) {
-      fail Difference { shape: shape.name, problem: "what would go differs" }
+      fail Mistake { problem: "{shape.name}: what would go differs" }
     }
 
     for number in 0..key_limit by key_limit / 7 {
@@ -153,26 +148,24 @@ fn compare<K: Key + Ordered + Copy + Owned>(shape: Shape, key: fn(Int) -> K) {
         not plain.has(asked)
       }
 
-      if not is_right {
-        fail Difference { shape: shape.name, problem: "a reason is wrong" }
-      }
+      if not is_right { fail Mistake { problem: "{shape.name}: a reason is wrong" } }
     }
 
     // Both bounds are inside a region, so that references cross them.
     span = Reference.between(key(61_020), key(201_020))
     if not agrees_within(copy collector, before, roots, span) {
-      fail Difference { shape: shape.name, problem: "a collection within a span differs" }
+      fail Mistake { problem: "{shape.name}: a collection within a span differs" }
     }
 
     var other = copy collector
     if other.collect_and_return() != Collected { summary: expected, objects: freed }
         or other.held_by(everything).list() != plain.pairs().list() {
-      fail Difference { shape: shape.name, problem: "what's handed back differs" }
+      fail Mistake { problem: "{shape.name}: what's handed back differs" }
     }
 
     if collector.collect() != expected
         or collector.held_by(everything).list() != plain.pairs().list() {
-      fail Difference { shape: shape.name, problem: "a collection differs" }
+      fail Mistake { problem: "{shape.name}: a collection differs" }
     }
 
     collector.remove_root("report")

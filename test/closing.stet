@@ -4,33 +4,9 @@
 
 import random
 import rangegc { Collector, Reason, Reference, Summary }
+import /support/checks { Mistake, check, in_time }
 
 const million = 1_000_000
-
-// No call needs more than a few seconds. Walking every range in full would take many minutes.
-const time_limit = 10s
-
-data Mistake { call: Text, problem: Text }
-
-Mistake is Shown {
-  fn text(self) -> Text { "{@call}: {@problem}" }
-}
-
-fn timed<R: Owned, E>(call: Str, work: fn() -> R fails E) -> R {
-  start = Clock.monotonic()
-  answer = work()
-  elapsed = Clock.monotonic() - start
-  Console.print("  {call}: {elapsed.ms()} ms")
-  if elapsed > time_limit {
-    fail Mistake { call, problem: "took more than {time_limit}" }
-  }
-
-  answer
-}
-
-fn check<R: Owned + Equal, E>(call: Str, expected: R, work: fn() -> R fails E) {
-  if timed(call, work) != expected { fail Mistake { call, problem: "the answer is wrong" } }
-}
 
 fn numbers(start: Int, end: Int) -> List<Int> { List.filled_by(end - start, n => start + n) }
 
@@ -60,11 +36,11 @@ fn close<K: Key + Ordered + Copy + Owned>(
   )
   for name in closing { collector.remove_root(name) }
 
-  collected = timed("collect_and_return", () => collector.collect_and_return())
+  collected = in_time("collect_and_return", () => collector.collect_and_return())
   if collected.summary != Summary { kept, freed: freed.size, scanned: kept }
       or collected.objects.map(pair => pair.1.value) != freed
       or collected.objects.any(pair => pair.0 != key(pair.1.value)) {
-    fail Mistake { call: "collect_and_return", problem: "the answer is wrong" }
+    fail Mistake { problem: "collect_and_return: the answer is wrong" }
   }
 }
 
@@ -78,18 +54,18 @@ fn collect_within<K: Key + Ordered + Copy + Owned>(
 ) {
   var collector = copy original
   call = "collect_within {low} to {high}"
-  collected = timed(call, () => collector.collect_within(Reference.between(key(low), key(high))))
+  collected = in_time(call, () => collector.collect_within(Reference.between(key(low), key(high))))
   freed = numbers(first_freed, high + 1)
   kept = million - freed.size
   if collected.summary != Summary { kept, freed: freed.size, scanned: kept }
       or collected.objects.map(pair => pair.1.value) != freed
       or collected.objects.any(pair => pair.0 != key(pair.1.value)) {
-    fail Mistake { call, problem: "the answer is wrong" }
+    fail Mistake { problem: "{call}: the answer is wrong" }
   }
 }
 
 fn two_periods(edit rng: random.Rng) {
-  Console.print("every object holds its own half, up to itself")
+  Console.print("Where every object holds its own half, up to itself:")
   var collector = Collector<Int, Int>.new()
   for key in shuffled(edit rng) {
     collector.put(key, key, [Reference.between(if key < 500_000 { 0 } else { 500_000 }, key)])
@@ -100,7 +76,7 @@ fn two_periods(edit rng: random.Rng) {
 }
 
 fn growing_ranges(edit rng: random.Rng) {
-  Console.print("every range is one longer than the last")
+  Console.print("Where every range is one longer than the last:")
   var collector = Collector<Int, Int>.new()
   for key in shuffled(edit rng) { collector.put(key, key, [Reference.between(0, key + 1)]) }
   collector.add_root("all", [Reference.to(0)])
@@ -114,7 +90,7 @@ fn growing_ranges(edit rng: random.Rng) {
 
 // No search can start until the one before it has ended, and none is near the last.
 fn random_chain(edit rng: random.Rng) {
-  Console.print("one chain of single keys, in a random order")
+  Console.print("Where one chain of single keys, in a random order:")
   order = shuffled(edit rng)
   var next = List.filled(million, order[0])
   for i in 1..million { next[order[i - 1]] = order[i] }
@@ -134,7 +110,7 @@ fn overlapping_ranges<K: Key + Ordered + Copy + Owned>(
   kind: Str,
   key: fn(Int) -> K,
 ) {
-  Console.print("every object holds a long random range of {kind} keys")
+  Console.print("Where every object holds a long random range of {kind} keys:")
   var collector = Collector<K, Int>.new()
   for n in shuffled(edit rng) {
     (low, high) = random_bounds(edit rng, 900_000)
@@ -152,7 +128,7 @@ fn overlapping_ranges<K: Key + Ordered + Copy + Owned>(
 }
 
 fn overlapping_roots(edit rng: random.Rng) {
-  Console.print("a million roots hold long random ranges")
+  Console.print("Where a million roots hold long random ranges:")
   var collector = Collector<Int, Int>.new()
   for key in shuffled(edit rng) { collector.put(key, key) }
   names = shuffled(edit rng).map(n => "the report with the number {n}")

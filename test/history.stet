@@ -2,12 +2,12 @@
 // puts the same objects in a used collector and a new one, and times both.
 
 import rangegc { Collector, Reference }
+import /support/checks { best_of_both, time_of }
 
 type Model = Collector<Int, Int>
 
 const million = 1_000_000
 
-// A busy machine only ever adds time, so each collector is judged by its best of many turns.
 const turns = 100
 const max_slowdown = 3
 
@@ -63,24 +63,18 @@ fn fill(edit model: Model, shape: Shape, size: Int) {
 }
 
 fn time_to_collect(edit model: Model) -> Duration {
-  start = Clock.monotonic()
-  model.collect()
-  Clock.monotonic() - start
+  time_of(() => { model.collect() })
 }
 
 // Returns the times of the used collector and of a new one, and leaves the used one empty again.
 fn compare(edit used: Model, shape: Shape, size: Int) -> (Duration, Duration) {
-  var fresh = Model.new(), best_used = 1h, best_fresh = 1h
+  var fresh = Model.new()
   fill(edit used, shape, size)
   fill(edit fresh, shape, size)
-  for _ in 0..turns {
-    best_used = min(best_used, time_to_collect(edit used))
-    best_fresh = min(best_fresh, time_to_collect(edit fresh))
-  }
-
+  times = best_of_both(turns, () => time_to_collect(edit used), () => time_to_collect(edit fresh))
   used.remove_root("report")
   used.collect()
-  (best_used, best_fresh)
+  times
 }
 
 fn main() -> u8 {

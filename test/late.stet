@@ -3,11 +3,11 @@
 
 import random
 import rangegc { Collector, Reference }
+import /support/checks { Mistake, best_of_both, timed }
 
 // The first entries have the even numbers below this, and late ones have odd numbers.
 const number_limit = 1_000_000
 
-// A busy machine only ever adds time, so each collector is judged by its best of many turns.
 const turns = 30
 const max_slowdown = 3
 
@@ -25,14 +25,22 @@ fn late_numbers(edit rng: random.Rng, count: Int, start: Int, end: Int) -> List<
   numbers
 }
 
-// Returns how long the reads took, and how many keys they gave.
-fn read<K: Key + Ordered + Copy + Owned>(
+// Returns how many keys the reads give.
+fn read<K: Key + Ordered + Copy + Owned>(model: Collector<K, Int>, ranges: [Reference<K>]) -> Int {
+  ranges.sum(range => model.held_by(range).count())
+}
+
+fn time_to_read<K: Key + Ordered + Copy + Owned>(
   model: Collector<K, Int>,
   ranges: [Reference<K>],
-) -> (Duration, Int) {
-  start = Clock.monotonic()
-  count = ranges.sum(range => model.held_by(range).count())
-  (Clock.monotonic() - start, count)
+  expected: Int,
+) -> Duration {
+  (count, elapsed) = timed(() => read(model, ranges))
+  if count != expected {
+    fail Mistake { problem: "a collection that frees nothing changed a read" }
+  }
+
+  elapsed
 }
 
 // Returns whether every case passed.
@@ -56,13 +64,12 @@ fn try_cases<K: Key + Ordered + Copy + Owned>(kind: Str, key: fn(Int) -> K) -> B
         Reference.between(key(low), key(low + 8))
       })
 
-      var best_late = 1h, best_collected = 1h
-      for _ in 0..turns {
-        (late_time, late_count) = read(model, ranges)
-        (time, expected) = read(collected, ranges)
-        if late_count != expected { panic("a collection that frees nothing changed a read") }
-        (best_late, best_collected) = (min(best_late, late_time), min(best_collected, time))
-      }
+      expected = read(collected, ranges)
+      (best_late, best_collected) = best_of_both(
+        turns,
+        () => time_to_read(model, ranges, expected),
+        () => time_to_read(collected, ranges, expected),
+      )
 
       Console.print(
         "{kind}, {count} more in {width}: {best_late}, and {best_collected} once collected"

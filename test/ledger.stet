@@ -3,10 +3,10 @@
 
 import rangegc { Collector, Reason, Reference }
 import time { Date }
+import /support/checks { Mistake, best_of, best_of_both, time_of }
 
 type Ledger = Collector<(Text, Date), Int>
 
-// A busy machine only ever adds time, so each time is the best of several turns.
 const turns = 5
 const max_slowdown = 3
 
@@ -17,12 +17,6 @@ const accounts: List<Text> = List.filled_by(1000, n => "account {n.zero_pad(3)}"
 
 // These start at 2025-01-01.
 const days: List<Date> = List.filled_by(1004, n => Date.from_day_number(20_089 + n))
-
-data Mistake { problem: Text }
-
-Mistake is Shown {
-  fn text(self) -> Text { @problem }
-}
 
 fn key(name: Str, day: Int) -> (Text, Date) { (name, days[day]) }
 
@@ -43,20 +37,10 @@ fn held_directly() -> Ledger {
   ledger
 }
 
-fn timed<E>(work: fn() fails E) -> Duration {
-  start = Clock.monotonic()
-  work()
-  Clock.monotonic() - start
-}
-
 // Does some work in a ledger and in one with late entries, which mustn't be much slower.
-fn compare<E>(title: Str, plain: Ledger, late: Ledger, work: fn(Ledger) fails E) {
-  var before = 1h, after = 1h
-  for _ in 0..turns {
-    before = min(before, timed(() => work(plain)))
-    after = min(after, timed(() => work(late)))
-  }
-
+fn compare<E>(title: Str, plain: Ledger, late: Ledger, work: readonly fn(Ledger) fails E) {
+  (before, after) =
+    best_of_both(turns, () => time_of(() => work(plain)), () => time_of(() => work(late)))
   Console.print("{title}: {before}, and {after} after late entries")
   if after > before * max_slowdown { fail Mistake { problem: "late entries slow down {title}" } }
 }
@@ -109,16 +93,13 @@ fn keys_that_a_report_holds() {
 
 // Asks about each account's first entry, which the total on some day has to hold.
 fn ask_about_each_account(title: Str, ledger: Ledger, day_of_total: fn(Int) -> Int) {
-  var best = 1h
-  for _ in 0..turns {
-    elapsed = timed(() => {
+  best = best_of(turns, () => {
+    time_of(() => {
       for number, account in accounts {
         ask(ledger, key(account, 0), "totals", [key("total", day_of_total(number))])
       }
     })
-
-    best = min(best, elapsed)
-  }
+  })
 
   Console.print("1,000 questions {title}: {best}")
   if best > time_limit {

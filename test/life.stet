@@ -4,6 +4,7 @@
 import random
 import rangegc { Collector, Reference }
 import time { Date }
+import /support/checks { Mistake }
 
 const periods = 40
 const rounds = 40
@@ -18,12 +19,6 @@ const days_per_account = 1000
 data Totals { got: Int = 0, read: Int = 0, kept: Int = 0, freed: Int = 0 }
 
 const expected = Totals { got: 1531945932220, read: 42656643738377, kept: 40167255, freed: 647532 }
-
-data WrongTotals { totals: Totals }
-
-WrongTotals is Shown {
-  fn text(self) -> Text { "the totals are {@totals}, and not {expected}" }
-}
 
 // Returns a range in a period, which holds 2,000 to 6,000 of the first objects.
 fn random_range<K: Key + Ordered + Copy + Owned>(
@@ -115,7 +110,9 @@ fn live<K: Key + Ordered + Copy + Owned>(title: Str, key: fn(Int) -> K) {
   Console.print("{title}: {(Clock.monotonic() - start).ms()} ms")
   Console.print("  first puts {filling.ms()}, late puts {putting.ms()}, gets {getting.ms()}")
   Console.print("  ranges {reading.ms()}, collections {collecting.ms()}")
-  if totals != expected { fail WrongTotals { totals } }
+  if totals != expected {
+    fail Mistake { problem: "the totals are {totals}, and not {expected}" }
+  }
 }
 
 fn main() {

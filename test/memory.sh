@@ -5,7 +5,7 @@ set -eu
 
 folder=$(mktemp -d)
 trap 'rm -rf "$folder"' EXIT
-stet build bench/memory.stet -o "$folder/memory"
+stet build support/memory.stet -o "$folder/memory"
 
 for size in 200 1024 16384; do
   for percent_kept in 0 20 50 90; do

@@ -2,17 +2,9 @@
 
 import random
 import rangegc { Collector, Reference, Summary }
+import /support/checks { Mistake, in_time }
 
 const million = 1_000_000
-
-// Each shape needs a fraction of a second. Walking every range in full would take minutes.
-const time_limit = 10s
-
-data Mistake { shape: Text, problem: Text }
-
-Mistake is Shown {
-  fn text(self) -> Text { "{@shape}: {@problem}" }
-}
 
 // Returns 0 to a million in a random order, which scatters the objects' memory as real use does.
 fn shuffled(edit rng: random.Rng) -> List<Int> {
@@ -40,17 +32,11 @@ fn check<K: Key + Ordered + Copy + Owned>(
   take collector: Collector<K, Int>,
   kept: Int,
 ) {
-  start = Clock.monotonic()
-  summary = collector.collect()
-  elapsed = Clock.monotonic() - start
-  Console.print("{shape}: {elapsed.ms()} ms")
-
+  summary = in_time(shape, () => collector.collect())
   if summary != Summary { kept, freed: million - kept, scanned: kept } {
-    fail Mistake { shape, problem: "kept {summary.kept} and scanned {summary.scanned}, not {kept}" }
-  }
-
-  if elapsed > time_limit {
-    fail Mistake { shape, problem: "took more than {time_limit}" }
+    fail Mistake {
+      problem: "{shape}: kept {summary.kept} and scanned {summary.scanned}, not {kept}",
+    }
   }
 }
 

@@ -3,13 +3,13 @@
 
 import random
 import rangegc { Collector, Reason, Reference }
+import /support/checks { Mistake, best_of, timed }
 
 type Model = Collector<Int, Int>
 
 // The first entries have the even keys below this, and late ones have odd keys. Totals come after.
 const key_limit = 2_000_000
 
-// A busy machine only ever adds time, so each question is judged by its best of several turns.
 const turns = 5
 
 // At most one object in 200 is a total, so a question has to be this much quicker than a search of
@@ -18,12 +18,6 @@ const min_speedup = 20
 
 // A question that a root answers takes about as long as reading the clock.
 const clock_noise = 1us
-
-data Mistake { problem: Text }
-
-Mistake is Shown {
-  fn text(self) -> Text { @problem }
-}
 
 // Returns the key of the total on a level that holds an entry. The levels' widths are how many keys
 // each of their totals covers, from the root's level down.
@@ -53,15 +47,11 @@ fn new_model(widths: [Int]) -> Model {
 }
 
 fn time_to_ask(model: Model, key: Int, expected: Reason<Int>?) -> Duration {
-  var best = 1h
-  for _ in 0..turns {
-    start = Clock.monotonic()
-    reason = model.why_kept(key)
-    best = min(best, Clock.monotonic() - start)
+  best_of(turns, () => {
+    (reason, elapsed) = timed(() => model.why_kept(key))
     if reason != expected { fail Mistake { problem: "the reason for {key} is wrong" } }
-  }
-
-  best
+    elapsed
+  })
 }
 
 // Returns the time of the slowest of some questions about entries.

@@ -2,23 +2,17 @@
 // another takes no longer among them than in a new collector.
 
 import rangegc { Collector, Reference, Summary }
+import /support/checks { Mistake, best_of_both, time_of }
 
 type Model = Collector<Int, Int>
 
 const million = 1_000_000
 
-// A busy machine only ever adds time, so each collector is judged by its best of many turns.
 const turns = 100
 const max_slowdown = 3
 
 // A turn uses few enough names that the cache holds them, however many other roots are open.
 const names_per_turn = 500
-
-data Mistake { problem: Text }
-
-Mistake is Shown {
-  fn text(self) -> Text { @problem }
-}
 
 fn open(edit model: Model, n: Int) {
   model.add_root("report {n}", [Reference.between(n, n + 1000)])
@@ -29,19 +23,17 @@ fn close(edit model: Model, n: Int) {
 }
 
 fn time_to_reopen(edit model: Model) -> Duration {
-  start = Clock.monotonic()
-  for n in 0..names_per_turn { close(edit model, n) }
-  for n in 0..names_per_turn { open(edit model, n) }
-  Clock.monotonic() - start
+  time_of(() => {
+    for n in 0..names_per_turn { close(edit model, n) }
+    for n in 0..names_per_turn { open(edit model, n) }
+  })
 }
 
 fn compare_with_few_roots(edit many: Model) {
-  var few = Model.new(), best_many = 1h, best_few = 1h
+  var few = Model.new()
   for n in 0..names_per_turn { open(edit few, n) }
-  for _ in 0..turns {
-    best_many = min(best_many, time_to_reopen(edit many))
-    best_few = min(best_few, time_to_reopen(edit few))
-  }
+  (best_many, best_few) =
+    best_of_both(turns, () => time_to_reopen(edit many), () => time_to_reopen(edit few))
 
   times = "reopening {names_per_turn} roots took {best_many} among a million, and {best_few} alone"
   Console.print(times)

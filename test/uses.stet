@@ -2,21 +2,9 @@
 
 import random
 import rangegc { Collector, Reference }
+import /support/checks { check }
 
 const million = 1_000_000
-
-data WrongAnswer { title: Text, answer: Int }
-
-WrongAnswer is Shown {
-  fn text(self) -> Text { "{@title}: {@answer} is wrong" }
-}
-
-fn timed<E>(title: Str, expected: Int, work: fn() -> Int fails E) {
-  start = Clock.monotonic()
-  answer = work()
-  Console.print("{title}: {(Clock.monotonic() - start).ms()} ms")
-  if answer != expected { fail WrongAnswer { title, answer } }
-}
 
 fn tiny_life() -> Int {
   var collector = Collector<Int, Int>.new()
@@ -38,16 +26,16 @@ fn main() {
   rng.shuffle(edit shuffled)
   some_keys = shuffled[..100_000]
 
-  timed("100,000 collectors of 11 objects", 700_000, () => some_keys.sum(_ => tiny_life()))
-  timed("a million puts in ascending order", million, () => put_all(edit collector, ascending))
-  timed(
+  check("100,000 collectors of 11 objects", 700_000, () => some_keys.sum(_ => tiny_life()))
+  check("a million puts in ascending order", million, () => put_all(edit collector, ascending))
+  check(
     "a million gets in ascending order",
     million,
     () => ascending.count(key => collector.has(key)),
   )
-  timed("freeing a million objects", million, () => collector.collect().freed)
-  timed("a million puts in a random order", million, () => put_all(edit collector, shuffled))
-  timed("100,000 puts, each followed by a read of 3 keys", 300_000, () => {
+  check("freeing a million objects", million, () => collector.collect().freed)
+  check("a million puts in a random order", million, () => put_all(edit collector, shuffled))
+  check("100,000 puts, each followed by a read of 3 keys", 300_000, () => {
     some_keys.sum(key => {
       low = min(key, 2 * million - 4)
       collector.put(low + 1, 0)
@@ -55,14 +43,14 @@ fn main() {
     })
   })
 
-  timed("100,000 puts, each followed by a read of the first key from there on", 100_000, () => {
+  check("100,000 puts, each followed by a read of the first key from there on", 100_000, () => {
     some_keys.count(key => {
       collector.put(-key - 1, 0)
       collector.held_by(Reference.between(-key - 1, million)).first()?.0 == -key - 1
     })
   })
 
-  timed("a million removes in a random order", million, () => {
+  check("a million removes in a random order", million, () => {
     shuffled.count(key => collector.remove(key) is not none)
   })
 }

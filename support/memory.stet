@@ -4,18 +4,13 @@
 import random
 import rangegc { Collector, Reference }
 import unix { Process }
+import ./checks { Mistake }
 
 // What a collection may use for its own work, for each stored object.
 const work_per_object = 100
 
 // An Int key, and a list of references.
 const key_and_references = 32
-
-data Mistake { problem: Text }
-
-Mistake is Shown {
-  fn text(self) -> Text { @problem }
-}
 
 fn peak_bytes() -> Int {
   :ok(_, _, bytes) = Process.resource_usage() else panic("the host can't measure memory")
