@@ -5,23 +5,9 @@
 import random
 import rangegc { Collector, Reason, Reference, Summary }
 import /support/checks { Mistake, check, in_time }
+import /support/shapes { filled, million, numbers, range_limit, shuffled, text_key }
 
-const million = 1_000_000
-
-fn numbers(start: Int, end: Int) -> List<Int> { List.filled_by(end - start, n => start + n) }
-
-fn shuffled(edit rng: random.Rng) -> List<Int> {
-  var all = numbers(0, million)
-  rng.shuffle(edit all)
-  all
-}
-
-fn random_bounds(edit rng: random.Rng, limit: Int) -> (Int, Int) {
-  (a, b) = (rng.below(limit), rng.below(limit))
-  (min(a, b), max(a, b))
-}
-
-// Each object's value is the number of its key. Closing the roots has to free those from `kept` on.
+// Closing the roots has to free those from `kept` on.
 fn close<K: Key + Ordered + Copy + Owned>(
   take collector: Collector<K, Int>,
   closing: [Text],
@@ -65,44 +51,30 @@ fn collect_within<K: Key + Ordered + Copy + Owned>(
 }
 
 fn two_periods(edit rng: random.Rng) {
-  Console.print("Where every object holds its own half, up to itself:")
-  var collector = Collector<Int, Int>.new()
-  for key in shuffled(edit rng) {
-    collector.put(key, key, [Reference.between(if key < 500_000 { 0 } else { 500_000 }, key)])
-  }
-
+  Console.print("# every object holds its own half, up to itself")
+  var collector = filled(edit rng, key => [Reference.between(key / 500_000 * 500_000, key)])
   collector.add_root("early", [Reference.to(99_999)])
   collect_within(collector, 0, 499_999, 100_000, n => n)
 }
 
 fn growing_ranges(edit rng: random.Rng) {
-  Console.print("Where every range is one longer than the last:")
-  var collector = Collector<Int, Int>.new()
-  for key in shuffled(edit rng) { collector.put(key, key, [Reference.between(0, key + 1)]) }
-  collector.add_root("all", [Reference.to(0)])
-
+  Console.print("# every range is one longer than the last")
+  collector = shapes.growing_ranges(edit rng)
   check("would_free", List<Int>(), () => collector.would_free())
-  reason: Reason<Int>? = Reason { root: "all", chain: numbers(0, million - 1) }
+  reason: Reason<Int>? = Reason { root: "report", chain: numbers(0, million - 1) }
   check("why_kept, by a chain of 999,999", reason, () => collector.why_kept(million - 1))
   collect_within(collector, 1, million - 1, million, n => n)
-  close(collector, ["all"], 0, n => n)
+  close(collector, ["report"], 0, n => n)
 }
 
-// No search can start until the one before it has ended, and none is near the last.
 fn random_chain(edit rng: random.Rng) {
-  Console.print("Where one chain of single keys, in a random order:")
-  order = shuffled(edit rng)
-  var next = List.filled(million, order[0])
-  for i in 1..million { next[order[i - 1]] = order[i] }
-  var collector = Collector<Int, Int>.new()
-  for key in shuffled(edit rng) { collector.put(key, key, [Reference.to(next[key])]) }
-  collector.add_root("all", [Reference.to(order[0])])
-
+  Console.print("# one chain of single keys, in a random order")
+  (collector, order) = shapes.random_chain(edit rng)
   check("would_free", List<Int>(), () => collector.would_free())
-  reason: Reason<Int>? = Reason { root: "all", chain: order[..million - 1] }
+  reason: Reason<Int>? = Reason { root: "report", chain: order[..million - 1] }
   check("why_kept, by a chain of 999,999", reason, () => collector.why_kept(order[million - 1]))
   collect_within(collector, 1, million - 1, million, n => n)
-  close(collector, ["all"], 0, n => n)
+  close(collector, ["report"], 0, n => n)
 }
 
 fn overlapping_ranges<K: Key + Ordered + Copy + Owned>(
@@ -110,40 +82,28 @@ fn overlapping_ranges<K: Key + Ordered + Copy + Owned>(
   kind: Str,
   key: fn(Int) -> K,
 ) {
-  Console.print("Where every object holds a long random range of {kind} keys:")
-  var collector = Collector<K, Int>.new()
-  for n in shuffled(edit rng) {
-    (low, high) = random_bounds(edit rng, 900_000)
-    collector.put(key(n), n, [Reference.between(key(low), key(high))])
-  }
-
-  collector.add_root("report", [Reference.between(key(0), key(899_999))])
-  check("would_free", numbers(900_000, million).map(n => key(n)), () => collector.would_free())
+  Console.print("# every object holds a long random range of {kind} keys")
+  collector = shapes.overlapping_ranges(edit rng, key)
+  check("would_free", numbers(range_limit, million).map(n => key(n)), () => collector.would_free())
 
   // To find no reason, it has to follow every reference.
-  check<Reason<K>?>("why_kept, with no reason", none, () => collector.why_kept(key(900_000)))
-  collect_within(collector, 900_000, 900_000, 900_000, key)
-  collect_within(collector, 10, million - 10, 900_000, key)
+  check<Reason<K>?>("why_kept, with no reason", none, () => collector.why_kept(key(range_limit)))
+  collect_within(collector, range_limit, range_limit, range_limit, key)
+  collect_within(collector, 10, million - 10, range_limit, key)
   close(collector, ["report"], 0, key)
 }
 
 fn overlapping_roots(edit rng: random.Rng) {
-  Console.print("Where a million roots hold long random ranges:")
-  var collector = Collector<Int, Int>.new()
-  for key in shuffled(edit rng) { collector.put(key, key) }
+  Console.print("# a million roots hold long random ranges")
   names = shuffled(edit rng).map(n => "the report with the number {n}")
-  for name in names {
-    (low, high) = random_bounds(edit rng, 900_000)
-    collector.add_root(name, [Reference.between(low, high)])
-  }
-
-  collector.add_root("wide", [Reference.between(0, 899_999), Reference.to(-1)])
+  var collector = shapes.overlapping_roots(edit rng, names)
+  collector.add_root("wide", [Reference.between(0, range_limit - 1), Reference.to(-1)])
   collector.add_root("narrow", [Reference.between(0, 99)])
-  check("would_free", numbers(900_000, million), () => collector.would_free())
+  check("would_free", numbers(range_limit, million), () => collector.would_free())
   reason: Reason<Int>? = Reason { root: "wide", chain: [] }
   check("why_kept, by the last root", reason, () => collector.why_kept(-1))
-  check<Reason<Int>?>("why_kept, with no reason", none, () => collector.why_kept(900_000))
-  collect_within(collector, 450_000, 949_999, 900_000, n => n)
+  check<Reason<Int>?>("why_kept, with no reason", none, () => collector.why_kept(range_limit))
+  collect_within(collector, 450_000, 949_999, range_limit, n => n)
   close(collector, names + ["wide"], 100, n => n)
 }
 
@@ -152,7 +112,7 @@ fn main() {
   growing_ranges(edit rng)
   random_chain(edit rng)
   overlapping_ranges(edit rng, "Int", n => n)
-  overlapping_ranges(edit rng, "Text", n => Text("entry/{n.zero_pad(7)}"))
+  overlapping_ranges(edit rng, "Text", text_key)
   overlapping_roots(edit rng)
   two_periods(edit rng)
 }

@@ -4,6 +4,7 @@
 import random
 import rangegc { Collector, Reference }
 import /support/checks { Mistake, best_of_both, timed }
+import /support/shapes { text_key }
 
 // The first entries have the even numbers below this, and late ones have odd numbers.
 const number_limit = 1_000_000
@@ -82,10 +83,7 @@ fn try_cases<K: Key + Ordered + Copy + Owned>(kind: Str, key: fn(Int) -> K) -> B
 }
 
 fn main() -> u8 {
-  results = [
-    try_cases("Ints", number => number),
-    try_cases("Texts", number => Text("entry/{number.zero_pad(7)}")),
-  ]
+  results = [try_cases("Ints", number => number), try_cases("Texts", text_key)]
 
   if results.has(false) { 1 } else { 0 }
 }
