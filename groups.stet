@@ -4,7 +4,7 @@
 part proofs/groups
 
 import ./keys { Keys, Stored, is_transitive, swap_removed }
-import ./order { are_rising, blocks_rise, is_between, max_batch }
+import ./order { are_rising, blocks_rise, is_between, max_unsorted }
 
 // A group is split when it has this many members.
 const full_group = 48
@@ -132,10 +132,10 @@ internal inline fn Groups.find(
   slots: [Int],
   low: K,
   high: K,
-  edit found: [u16; max_batch],
+  edit found: [u16; max_unsorted],
 ) -> Int {
   proved require @are_of(keys.list, slots)
-  claim 0 <= result <= max_batch and found[..result].all_distinct(index => index)
+  claim 0 <= result <= max_unsorted and found[..result].all_distinct(index => index)
   claim every index in found[..result] { index < @list.size and low <= @list[index].key <= high }
   claim every index, stored in @list {
     not (low <= stored.key <= high) or any other in found[..result] { other == index }
@@ -144,11 +144,11 @@ internal inline fn Groups.find(
   (first, last) = (@group_of(low), @group_of(high))
   var count = 0
   for group in first..last + 1 {
-    invariant 0 <= count <= max_batch and @has_found(found[..count], first, group, [], low, high)
+    invariant 0 <= count <= max_unsorted and @has_found(found[..count], first, group, [], low, high)
 
     proof @are_apart(group)
     for at, index in @members[group] {
-      invariant 0 <= count <= max_batch
+      invariant 0 <= count <= max_unsorted
         and @has_found(found[..count], first, group, @members[group][..at], low, high)
 
       found[count] = u16(index)

@@ -20,7 +20,7 @@ fn Unsorted.remove(edit self, index: Int) {
 }
 
 fn Unsorted.check_range(self, low: Int, high: Int) {
-  var found: [u16; max_batch] = [0; max_batch]
+  var found: [u16; max_unsorted] = [0; max_unsorted]
   count = @groups.find(@keys, @slots, low, high, edit found)
   expect found[..count].map(index => @slots[index]).sorted()
     == @slots.filter(slot => low <= @keys.at(slot) <= high).sorted()

@@ -12,7 +12,7 @@ import ./search { Search, run_searches }
 pub const default_block_size = 512
 
 // A long range read has to sort the unsorted keys in it, so a batch stays small beside the store.
-pub const max_batch = 1024
+pub const max_unsorted = 1024
 
 // A store with fewer blocks than this stays in the cache, so batches would gain it nothing.
 const min_blocks_to_batch = 16
@@ -36,7 +36,7 @@ pub type Order<K: Key + Ordered + Copy + Owned> {
   pub readonly blocks: List<Block>,
   // A fence is greater than every key in its own block, and no greater than any in the next.
   fences: List<K>,
-  // The slots that aren't in a block yet, of which there are fewer than max_batch.
+  // The slots that aren't in a block yet, of which there are fewer than max_unsorted.
   pub readonly unsorted: List<Int>,
   pub readonly groups: Groups<K>,
   pub readonly block_size: BlockSize,
@@ -76,7 +76,7 @@ internal fn Order.add(edit self, keys: Keys<K>, slot: Int) {
   } else {
     @unsorted.push(slot)
     @groups.add(keys, @unsorted)
-    if @unsorted.size >= min(@blocks.size, max_batch) { @sort(keys) }
+    if @unsorted.size >= min(@blocks.size, max_unsorted) { @sort(keys) }
   }
 }
 
@@ -341,7 +341,7 @@ internal fn Order.swap_remove(edit self, keys: Keys<K>, slot: Int) {
   proved require @is_valid(keys.list) and 0 <= slot < keys.size
   claim @is_valid(swap_removed(keys.list, slot))
 
-  @take_out(keys, slot)
+  @remove(keys, slot)
   last = keys.size - 1
   if last == slot { return }
   if @unsorted.find_last(last) is some(at) {
@@ -353,7 +353,8 @@ internal fn Order.swap_remove(edit self, keys: Keys<K>, slot: Int) {
   }
 }
 
-inline fn Order.take_out(edit self, keys: Keys<K>, slot: Int) {
+// Takes a slot out of the order, and leaves the others with their numbers.
+inline fn Order.remove(edit self, keys: Keys<K>, slot: Int) {
   proved require @is_valid(keys.list) and 0 <= slot < keys.size
   claim @has_all_but(keys.list, slot) and @has_room()
 
@@ -530,7 +531,7 @@ pub spec fn Order.has_all_but(self, keys: [Stored<K>], missing: Int) -> Bool {
 }
 
 pub spec fn Order.has_room(self) -> Bool {
-  are_sized(@blocks, @block_size) and @unsorted.size < max_batch
+  are_sized(@blocks, @block_size) and @unsorted.size < max_unsorted
 }
 
 spec fn are_sized(blocks: [Block], block_size: Int) -> Bool {

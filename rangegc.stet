@@ -9,7 +9,7 @@ import ./keys { are_ascending }
 import ./scanner { Guesses }
 import ./store { Store, View, are_pairs_of }
 import ./sweep { Sweep }
-import ./tracer { Trace, has_named, have_rooted, is_closed }
+import ./tracer { Trace, has_named, have_rooted, is_self_contained }
 
 // Names every key from low to high, including both, whether or not an object has that key yet.
 pub type Reference<K: Key + Ordered + Copy + Owned> { pub readonly low: K, pub readonly high: K }
@@ -516,8 +516,8 @@ fn Collector.trace(
 
   found = tracer.trace(view, @roots, closed, within, edit guesses, proof_only(live))
 
-  // The trace stays inside the live slots, and being closed, it has all of them.
-  proof @closed_have_reached(found.reached.flags, start)
+  // The trace stays inside the live slots, and being self-contained, it has all of them.
+  proof @self_contained_have_reached(found.reached.flags, start)
   found
 }
 

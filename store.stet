@@ -5,7 +5,7 @@ part proofs/pairs
 
 import parallel
 import ./keys { Keys, Stored, are_ascending, are_strictly_sorted, can_be_sorted, is_transitive }
-import ./order { BlockSize, Order, Renumbering, Span, default_block_size, max_batch }
+import ./order { BlockSize, Order, Renumbering, Span, default_block_size, max_unsorted }
 import ./sweep { Sweep }
 
 // How many values ahead of a range read are fetched into the cache.
@@ -206,14 +206,16 @@ pub type Pairs<K: Key + Ordered + Copy + Owned, V: Owned> {
   rest: Span,
   // The range's unsorted slots that are left, by their indexes among those. The one with the least
   // key is last. The others aren't sorted until they're needed, in case the caller stops early.
-  late: [u16; max_batch] = [0; max_batch],
+  late: [u16; max_unsorted] = [0; max_unsorted],
   late_count: Int = 0,
   is_late_sorted: Bool = false,
   // The place that the least of those belongs before, or else the end of the range. It's none when
   // one has just been taken.
   pause: Int? = none,
 }
-  claim identical(@values, @store.values[..]) and @rest.start >= 0 and 0 <= @late_count <= max_batch
+  claim identical(@values, @store.values[..])
+    and @rest.start >= 0
+    and 0 <= @late_count <= max_unsorted
   claim @store.can_merge(@late[..@late_count], @rest.end)
   claim if @is_late_sorted { @store.are_descending(@late[..@late_count]) }
   claim if @pause is some(pause) { @store.is_pause(@late[..@late_count], @rest.end, pause) }
@@ -242,8 +244,8 @@ pub fn Store.between(self, low: K, high: K) -> Pairs<K, V> {
 }
 
 // Writes the indexes of the unsorted slots whose keys are in the range, and returns their number.
-inline fn Store.find_late(self, low: K, high: K, edit late: [u16; max_batch]) -> Int {
-  claim 0 <= result <= max_batch and @are_late(late[..result])
+inline fn Store.find_late(self, low: K, high: K, edit late: [u16; max_unsorted]) -> Int {
+  claim 0 <= result <= max_unsorted and @are_late(late[..result])
   claim every slot, stored in @keys.list {
     @is_late(late[..result], slot) == (@order.unsorted.has(slot) and low <= stored.key <= high)
   }

@@ -68,7 +68,7 @@ pub type Tracer<K: Key + Ordered + Copy + Owned, V: Owned> {
 }
   claim @store.order.is_laid_out(@store.values.size)
   claim @coverage.size == @store.order.blocks.size * @store.order.block_size
-  claim @reached.size == @store.values.size and is_closed(@store, @live)
+  claim @reached.size == @store.values.size and is_self_contained(@store, @live)
   claim every slot, stored in @store.keys.list {
     is_covered = @coverage.has(@store.order.place_of(slot))
     (is_covered or not @spans.hold(stored.key))
@@ -94,12 +94,12 @@ internal fn trace<K: Key + Ordered + Copy + Owned, V: Owned>(
   edit guesses: List<Guesses>,
   live: ProofOnly<List<Bool>>,
 ) -> Trace {
-  proved require is_closed(store, live) and have_rooted(store, live, roots, closed)
+  proved require is_self_contained(store, live) and have_rooted(store, live, roots, closed)
   proved require have_outside(store, live, within)
 
   // It reaches all that the roots and the reached objects name, and all that's outside the span. It
   // stays inside the live slots, which can be any that have all of those.
-  claim is_closed(store, result.reached.flags)
+  claim is_self_contained(store, result.reached.flags)
   claim have_rooted(store, result.reached.flags, roots, closed)
   claim have_outside(store, result.reached.flags, within)
   claim every slot, flag in result.reached.flags { live[slot] or not flag }
@@ -624,7 +624,7 @@ fn Tracer.reach(edit self, slot: Int) {
 }
 
 // Whether these slots include every one that their own objects name.
-pub spec fn is_closed<K: Key + Ordered + Copy + Owned, V: Owned>(
+pub spec fn is_self_contained<K: Key + Ordered + Copy + Owned, V: Owned>(
   store: View<K, Object<K, V>>,
   slots: [Bool],
 ) -> Bool {

@@ -322,5 +322,5 @@ proof fn Collector.no_holder_is_left(
   claim not @reaches_without(key, closing)
 
   // The slots that were found have all that they and the roots name, and so all that's reached.
-  @closed_have_reached(found, Start { closing })
+  @self_contained_have_reached(found, Start { closing })
 }

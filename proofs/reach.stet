@@ -41,7 +41,7 @@ proof fn Collector.has_chain(self, key: K, objects: Int, start: Start<K>) {
 }
 
 // Whether these slots include every one that their own objects name.
-spec fn Collector.are_closed(self, slots: [Bool]) -> Bool {
+spec fn Collector.are_self_contained(self, slots: [Bool]) -> Bool {
   slots.size == @count() and every holder, object in @objects.values {
     not slots[holder] or every slot, stored in @objects.keys.list {
       slots[slot] or not names(object.references, stored.key)
@@ -49,9 +49,9 @@ spec fn Collector.are_closed(self, slots: [Bool]) -> Bool {
   }
 }
 
-// Any closed set that has where chains start has all that they reach.
-proof fn Collector.closed_have_reached(self, slots: [Bool], start: Start<K>) {
-  require @are_closed(slots)
+// Any self-contained set that has where chains start has all that they reach.
+proof fn Collector.self_contained_have_reached(self, slots: [Bool], start: Start<K>) {
+  require @are_self_contained(slots)
   require every slot, stored in @objects.keys.list {
     slots[slot] or not @starts_at(stored.key, start)
   }
@@ -65,12 +65,12 @@ proof fn Collector.closed_have_reached(self, slots: [Bool], start: Start<K>) {
       slots[slot] or not @reaches_within(stored.key, length.objects, start)
     }
   } by {
-    @closed_have_chains(slots, length.objects, start)
+    @self_contained_have_chains(slots, length.objects, start)
   }
 }
 
-proof fn Collector.closed_have_chains(self, slots: [Bool], objects: Int, start: Start<K>) {
-  require @are_closed(slots)
+proof fn Collector.self_contained_have_chains(self, slots: [Bool], objects: Int, start: Start<K>) {
+  require @are_self_contained(slots)
   require every slot, stored in @objects.keys.list {
     slots[slot] or not @starts_at(stored.key, start)
   }
@@ -81,7 +81,7 @@ proof fn Collector.closed_have_chains(self, slots: [Bool], objects: Int, start: 
 
   decreases objects
 
-  if objects > 0 { @closed_have_chains(slots, objects - 1, start) }
+  if objects > 0 { @self_contained_have_chains(slots, objects - 1, start) }
 }
 
 // Whether the other has the same objects, and perhaps some more, and its chains start wherever
