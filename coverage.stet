@@ -1,5 +1,5 @@
-// Remembers which places in the key order a collection's ranges have covered, and steps over a
-// covered span in a few operations however long it is.
+// Remembers which places in the key order a collection's ranges have covered, and steps over
+// covered places in a few operations however many there are.
 
 import ./marks { is_set, lowest_bit, word_size }
 
@@ -8,7 +8,7 @@ pub type Coverage {
   // every search for an uncovered place ends there at the latest.
   uncovered: List<u64>,
   // A word that has an uncovered place points to itself. Any other points to a later word, and all
-  // the words between the two are fully covered. These links are the remembered spans.
+  // the words between the two are fully covered.
   skip_to: List<Int>,
   pub readonly size: Size,
   // Whether each place is covered, which is all that other modules' proofs know about the bits.
@@ -101,7 +101,7 @@ pub fn Coverage.first_uncovered(edit self, start: Size) -> Size {
 }
 
 // Follows the links to a word that has an uncovered place. It halves the path as it goes, as
-// union-find does, or each reference into a long span would walk all of the span's words.
+// union-find does, or each reference to covered places would walk all of their words.
 fn Coverage.first_open_word(edit self, start: Size) -> Int {
   claim start <= result < @uncovered.size and @uncovered[result] != 0
   claim every word in start..result { @uncovered[word] == 0 }

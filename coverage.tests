@@ -38,7 +38,7 @@ test "it agrees with a list of flags" (steps: List<(Position, Position, Position
   }
 }
 
-test "repeated searches shorten the way over a long span to one link" {
+test "repeated searches shorten the way over many covered words to one link" {
   var coverage = Coverage.new(1024 * word_size)
   coverage.cover(0, coverage.size)
   for _ in 0..10 { _ = coverage.first_open_word(0) }

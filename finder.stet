@@ -154,14 +154,16 @@ fn Finder.add_sorted(
       == ((old @found).flags[slot] or @order.place_of(slot) >= 0 and low <= stored.key <= high)
   }
 
-  span = @order.span_of(@keys, low, high)
-  var place = @coverage.first_uncovered(span.start)
-  while place < span.end {
-    invariant identical(@keys, old @keys) and identical(@order, old @order) and span.start <= place
+  places = @order.places_between(@keys, low, high)
+  var place = @coverage.first_uncovered(places.start)
+  while place < places.end {
+    invariant identical(@keys, old @keys)
+      and identical(@order, old @order)
+      and places.start <= place
     invariant are_new(slots, start, @found.flags)
     invariant every other in 0..@keys.size {
       at = @order.place_of(other)
-      @found.flags[other] == ((old @found).flags[other] or span.has(at) and at < place)
+      @found.flags[other] == ((old @found).flags[other] or places.has(at) and at < place)
     }
 
     slot = @order.slot_at(place)

@@ -227,9 +227,9 @@ inline fn cut(size: Size, count: Int, piece: Int) -> Int {
 }
 
 // The places from start up to, but not including, end.
-pub data Span { start: Int, end: Int }
+pub data Places { start: Int, end: Int }
 
-pub spec fn Span.has(self, place: Int) -> Bool { @start <= place < @end }
+pub spec fn Places.has(self, place: Int) -> Bool { @start <= place < @end }
 
 // Returns a number that's greater than every label that it has ever issued.
 pub fn Order.label_limit(self) -> Int { min(@labels_issued, Int(Label.max_value()) + 1) }
@@ -253,45 +253,45 @@ pub fn Order.search(self, key: read K) -> Search<K> {
 }
 
 // Returns the places of the keys from low to high, including both, given searches that have ended.
-internal fn Order.span_between(
+internal fn Order.places_found(
   self,
   low: Search<K>,
   high: Search<K>,
   keys: ProofOnly<List<Stored<K>>>,
-) -> Span {
+) -> Places {
   proved require @is_valid(keys)
   proved require @is_home_of(low)
     and low.has_answer(keys)
     and @is_home_of(high)
     and high.has_answer(keys)
-  claim @is_span_of(keys, result, low.key, high.key)
+  claim @are_places_between(keys, result, low.key, high.key)
 
   proof @search_finds_place(keys, low)
   proof @search_finds_place(keys, high)
-  Span {
+  Places {
     start: low.block * @block_size + low.offset,
     end: high.block * @block_size + high.offset + Int(high.is_found),
   }
 }
 
-internal fn Order.span_of(self, keys: Keys<K>, low: K, high: K) -> Span {
+internal fn Order.places_between(self, keys: Keys<K>, low: K, high: K) -> Places {
   proved require @is_valid(keys.list)
-  claim @is_span_of(keys.list, result, low, high)
+  claim @are_places_between(keys.list, result, low, high)
 
   var searches = [@search(low), @search(high)]
   run_searches(keys, edit searches)
-  @span_between(searches[0], searches[1], keys.list)
+  @places_found(searches[0], searches[1], keys.list)
 }
 
-// Returns the slots in the part of a span that's in its first block, and where that part ends.
-internal fn Order.first_run(self, span: Span) -> ([Int], Int) {
-  proved require @has_places() and 0 <= span.start <= span.end
-  claim span.start <= result.1 <= span.end and @is_run(result.0, span.start, result.1)
+// Returns the slots at those of the places that are in the first one's block, and where those end.
+internal fn Order.first_run(self, places: Places) -> ([Int], Int) {
+  proved require @has_places() and 0 <= places.start <= places.end
+  claim places.start <= result.1 <= places.end and @is_run(result.0, places.start, result.1)
 
-  block = span.start / @block_size
+  block = places.start / @block_size
   base = block * @block_size
-  slots = @blocks[block].slots.first_items(span.end - base)
-  (slots[min(span.start - base, slots.size)..], min(span.end, base + @block_size))
+  slots = @blocks[block].slots.first_items(places.end - base)
+  (slots[min(places.start - base, slots.size)..], min(places.end, base + @block_size))
 }
 
 // Returns the slots that aren't marked, in key order.
@@ -606,13 +606,20 @@ pub spec fn Order.is_run(self, slots: [Int], start: Int, end: Int) -> Bool {
     and every slot: Int { not (start <= @place_of(slot) < end) or slots.has(slot) }
 }
 
-// Whether the span starts just after the keys that are less than low, and ends just after those
+// Whether the places start just after the keys that are less than low, and end just after those
 // that are at most high.
-pub spec fn Order.is_span_of(self, keys: [Stored<K>], span: Span, low: K, high: K) -> Bool {
-  span.start >= 0 and every slot, stored in keys {
+pub spec fn Order.are_places_between(
+  self,
+  keys: [Stored<K>],
+  places: Places,
+  low: K,
+  high: K,
+) -> Bool {
+  places.start >= 0 and every slot, stored in keys {
     place = @place_of(slot)
     place < 0
-      or (span.start <= place) == (low <= stored.key) and (place < span.end) == (stored.key <= high)
+      or (places.start <= place) == (low <= stored.key)
+        and (place < places.end) == (stored.key <= high)
   }
 }
 

@@ -30,12 +30,12 @@ fn Both.cut(edit self, low: Int, high: Int) {
   @keys = kept
 }
 
-fn Both.check_span(self, low: Int, high: Int) {
-  var span = @order.span_of(@keys, low, high), found = List<Int>()
-  while span.start < span.end {
-    (slots, end) = @order.first_run(span)
+fn Both.check_range(self, low: Int, high: Int) {
+  var places = @order.places_between(@keys, low, high), found = List<Int>()
+  while places.start < places.end {
+    (slots, end) = @order.first_run(places)
     found.extend(slots)
-    span.start = end
+    places.start = end
   }
 
   slots = @order.blocks.flat_map(block => block.slots)
@@ -68,7 +68,7 @@ test "any steps keep the slots in order" (steps: List<Step>) {
         if both.keys.size > 0 { both.remove(pick % both.keys.size) }
       }
       :cut(low, high) => both.cut(low, high)
-      :read(a, b) => both.check_span(min(a, b), max(a, b))
+      :read(a, b) => both.check_range(min(a, b), max(a, b))
       :sort => both.order.sort(both.keys)
     }
 
@@ -92,7 +92,7 @@ test "a large store is in order, whichever way its keys arrive" {
   both.check()
   both.cut(500, 1999)
   both.check()
-  both.check_span(250, 2250)
+  both.check_range(250, 2250)
   while both.keys.size > 0 { both.remove(rng.below(both.keys.size)) }
   both.check()
 }

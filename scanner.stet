@@ -3,7 +3,7 @@
 
 import ./keys { Keys, Stored }
 import ./marks { Marks }
-import ./order { Label, Order, Span }
+import ./order { Label, Order, Places }
 import ./rangegc { Reference, names }
 import ./search { Search, run_searches }
 import ./spans { Spans }
@@ -28,7 +28,7 @@ pub data Findings {
   // The slots of single keys, apart from those that were already reached.
   slots: List<Int> = [],
   // The places of ranges.
-  spans: List<Span> = [],
+  places: List<Places> = [],
   // Nothing reads this, but it keeps the compiler from dropping the calls of fetch_bounds.
   singles: Int = 0,
   // How many references were looked at.
@@ -78,7 +78,7 @@ internal fn scan<K: Key + Ordered + Copy + Owned>(
     }
   }
 
-  findings.spans = find_spans(keys, order, searches, proof_only(ranges))
+  findings.places = find_places(keys, order, searches, proof_only(ranges))
   findings
 }
 
@@ -161,12 +161,12 @@ inline fn check_guesses<K: Key + Ordered + Copy + Owned>(
 }
 
 // Returns the places of some ranges, given a new search for each of their bounds.
-inline fn find_spans<K: Key + Ordered + Copy + Owned>(
+inline fn find_places<K: Key + Ordered + Copy + Owned>(
   keys: Keys<K>,
   order: Order<K>,
   take searches: List<Search<K>>,
   ranges: ProofOnly<List<Reference<K>>>,
-) -> List<Span> {
+) -> List<Places> {
   proved require order.is_valid(keys.list)
     and order.unsorted.is_empty()
     and searches.size == 2 * ranges.size
@@ -182,15 +182,15 @@ inline fn find_spans<K: Key + Ordered + Copy + Owned>(
   proof order.lays_out(keys.list)
   run_searches(keys, edit searches)
   prove every search in searches { order.is_home_of(search) and search.has_answer(keys.list) }
-  spans = List.filled_by(
+  places = List.filled_by(
     searches.size / 2,
-    at => order.span_between(searches[2 * at], searches[2 * at + 1], keys.list),
+    at => order.places_found(searches[2 * at], searches[2 * at + 1], keys.list),
   )
   prove every at, range in ranges {
-    order.is_span_of(keys.list, spans[at], range.low, range.high)
+    order.are_places_between(keys.list, places[at], range.low, range.high)
   }
 
-  spans
+  places
 }
 
 // Brings whatever the bounds point to, such as their text, into the cache, and returns how many of
@@ -212,17 +212,17 @@ spec fn has_missed<K: Key + Ordered + Copy + Owned>(misses: [Miss<K>], key: K) -
   any miss in misses { miss.reference.contains(key) }
 }
 
-pub spec fn any_has(spans: [Span], place: Int) -> Bool {
-  any span in spans { span.has(place) }
+pub spec fn any_has(all: [Places], place: Int) -> Bool {
+  any places in all { places.has(place) }
 }
 
-// Whether it has the slot, by itself or in a span.
+// Whether it has the slot, by itself or by its place.
 pub spec fn Findings.has<K: Key + Ordered + Copy + Owned>(
   self,
   order: Order<K>,
   slot: Int,
 ) -> Bool {
-  @slots.has(slot) or any_has(@spans, order.place_of(slot))
+  @slots.has(slot) or any_has(@places, order.place_of(slot))
 }
 
 // Whether it has only slots that the batch names, and all of those that aren't held already.

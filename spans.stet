@@ -3,7 +3,7 @@
 
 import ./coverage { Coverage }
 import ./keys { Keys, Stored, are_ascending }
-import ./order { Label, Order, Span }
+import ./order { Label, Order, Places }
 import ./rangegc { Reference }
 
 // What it takes to find the spans of the smallest store.
@@ -28,7 +28,7 @@ data CoveredSpan<K> {
 fn CoveredSpan.of<K: Key + Ordered + Copy + Owned>(
   keys: Keys<K>,
   order: Order<K>,
-  places: Span,
+  places: Places,
   label: Label,
 ) -> CoveredSpan<K> {
   proved require order.is_valid(keys.list)
@@ -98,7 +98,7 @@ internal fn Spans.of(edit coverage: Coverage, keys: Keys<K>, order: Order<K>) ->
       }
 
       found.spans.push(
-        CoveredSpan.of(keys, order, Span { start, end }, blocks[blocks.size / 2].label)
+        CoveredSpan.of(keys, order, Places { start, end }, blocks[blocks.size / 2].label)
       )
     }
 

@@ -5,7 +5,7 @@ part proofs/pairs
 
 import parallel
 import ./keys { Keys, Stored, are_ascending, are_strictly_sorted, can_be_sorted, is_transitive }
-import ./order { BlockSize, Order, Renumbering, Span, default_block_size, max_unsorted }
+import ./order { BlockSize, Order, Renumbering, Places, default_block_size, max_unsorted }
 import ./sweep { Sweep }
 
 // How many values ahead of a range read are fetched into the cache.
@@ -203,7 +203,7 @@ pub type Pairs<K: Key + Ordered + Copy + Owned, V: Owned> {
   values: [V],
   store: read Store<K, V>,
   // The places that are left after the run.
-  rest: Span,
+  rest: Places,
   // The range's unsorted slots that are left, by their indexes among those. The one with the least
   // key is last. The others aren't sorted until they're needed, in case the caller stops early.
   late: [u16; max_unsorted] = [0; max_unsorted],
@@ -232,7 +232,7 @@ pub fn Store.between(self, low: K, high: K) -> Pairs<K, V> {
     run: [],
     values: @values,
     store: self,
-    rest: @order.span_of(@keys, low, high),
+    rest: @order.places_between(@keys, low, high),
   }
 
   pairs.late_count = @find_late(low, high, edit pairs.late)
@@ -294,7 +294,7 @@ fn Store.find_pause(self, late: [u16], end: Int) -> Int {
 
   if late.is_empty() { return end }
   key = @keys.at(@order.unsorted[late[late.size - 1]])
-  @order.span_of(@keys, key, key).start
+  @order.places_between(@keys, key, key).start
 }
 
 pub Pairs<K, V> is Iterator {
@@ -350,7 +350,7 @@ fn Pairs.start_run(edit self) -> Bool {
   while @rest.start < pause {
     invariant @run.is_empty() and @rest.start >= 0 and @rest.end == old @rest.end
 
-    (run, end) = store.order.first_run(Span { start: @rest.start, end: pause })
+    (run, end) = store.order.first_run(Places { start: @rest.start, end: pause })
     proof store.run_comes_first(run, @rest, end, @late[..@late_count], pause)
     @rest.start = end
     if not run.is_empty() {

@@ -1,5 +1,6 @@
 // The marking half of a collection. It follows references, a batch at a time, until nothing more is
-// reached. A range of keys becomes a span of places, and only its uncovered parts are visited.
+// reached. A range of keys becomes the places between its bounds, and only the uncovered ones are
+// visited.
 
 part proofs/tracer
 
@@ -7,7 +8,7 @@ import parallel
 import ./coverage { Coverage }
 import ./keys { Keys }
 import ./marks { Marks, bit_in, marked_in, word_size }
-import ./order { Order, Span }
+import ./order { Order, Places }
 import ./rangegc { Object, Reference, names }
 import ./scanner {
   Findings, Guesses, Task, any_has, any_names, guesses_per_object, references_in, scan,
@@ -160,7 +161,7 @@ internal fn trace<K: Key + Ordered + Copy + Owned, V: Owned>(
   }
 }
 
-// Vacant places start out covered, so that spans can join across blocks.
+// Vacant places start out covered, so that covered places can join across blocks.
 internal fn vacant_places<K: Key + Ordered + Copy + Owned>(order: Order<K>) -> Coverage {
   proved require order.has_places()
   claim result.size == order.blocks.size * order.block_size
@@ -181,9 +182,9 @@ fn Tracer.cover_outside(edit self, span: Reference<K>) {
   claim @only_finds(old self)
   claim every slot, stored in @store.keys.list { @is_covered(slot) or span.contains(stored.key) }
 
-  inside = @store.order.span_of(@store.keys, span.low, span.high)
-  @cover(Span { start: 0, end: inside.start })
-  @cover(Span { start: inside.end, end: @coverage.size })
+  inside = @store.order.places_between(@store.keys, span.low, span.high)
+  @cover(Places { start: 0, end: inside.start })
+  @cover(Places { start: inside.end, end: @coverage.size })
 }
 
 // Goes on until the queue and the batch are both empty.
@@ -294,7 +295,7 @@ fn Tracer.covered_but_not_reached(edit self) -> Marks {
       flag == (not @reached.flags[slot] and (@is_covered(slot) or order.place_of(slot) >= start))
     }
 
-    (slots, end) = uncovered_run(order, @coverage, Span { start, end: order.size() })
+    (slots, end) = uncovered_run(order, @coverage, Places { start, end: order.size() })
     spec before = waiting.flags
     for at, slot in slots {
       invariant every other, flag in waiting.flags {
@@ -525,43 +526,43 @@ fn Tracer.apply(edit self, findings: Findings) {
   @references += findings.references
   @reach_all(findings.slots)
   spec start = self
-  for at, span in findings.spans {
+  for at, places in findings.places {
     invariant @only_finds(start)
     invariant every slot in 0..@reached.size {
-      @is_covered(slot) or not any_has(findings.spans[..at], @store.order.place_of(slot))
+      @is_covered(slot) or not any_has(findings.places[..at], @store.order.place_of(slot))
     }
 
-    @cover(span)
+    @cover(places)
   }
 
   for better in findings.corrections { @guesses[better.holder][better.guess] = better.label }
 }
 
-// Covers the parts of a span that are still uncovered.
-fn Tracer.cover(edit self, span: Span) {
+// Covers those of the places that are still uncovered.
+fn Tracer.cover(edit self, places: Places) {
   proved require every slot in 0..@reached.size {
-    @live[slot] or not span.has(@store.order.place_of(slot))
+    @live[slot] or not places.has(@store.order.place_of(slot))
   }
 
   claim @has_done(old self, 0, 0)
   claim @only_finds(old self)
   claim every slot in 0..@reached.size {
-    @is_covered(slot) or not span.has(@store.order.place_of(slot))
+    @is_covered(slot) or not places.has(@store.order.place_of(slot))
   }
 
-  var start = @coverage.first_uncovered(span.start)
-  while start < span.end {
-    invariant @only_finds(old self) and span.start <= start
-    invariant every place in span.start..start { @coverage.has(place) }
+  var start = @coverage.first_uncovered(places.start)
+  while start < places.end {
+    invariant @only_finds(old self) and places.start <= start
+    invariant every place in places.start..start { @coverage.has(place) }
 
-    (slots, end) = uncovered_run(@store.order, @coverage, Span { start, end: span.end })
-    @cover_run(slots, Span { start, end })
+    (slots, end) = uncovered_run(@store.order, @coverage, Places { start, end: places.end })
+    @cover_run(slots, Places { start, end })
     start = @coverage.first_uncovered(end)
   }
 }
 
 // Covers some places in one block. A sample of their slots is reached now, and the others later.
-inline fn Tracer.cover_run(edit self, slots: [Int], places: Span) {
+inline fn Tracer.cover_run(edit self, slots: [Int], places: Places) {
   from slots
   proved require @store.order.is_run(slots, places.start, places.end)
   proved require every slot in slots { @live.get(slot) == true }
@@ -583,20 +584,20 @@ inline fn Tracer.cover_run(edit self, slots: [Int], places: Span) {
   }
 }
 
-// Returns the uncovered slots at the start of a span, and the place after them. Each block ends
-// with a vacant place, so they're all in one block.
+// Returns the uncovered slots at the start of some places, and the place after them. Each block
+// ends with a vacant place, so they're all in one block.
 fn uncovered_run<K: Key + Ordered + Copy + Owned>(
   order: Order<K>,
   coverage: Coverage,
-  span: Span,
+  places: Places,
 ) -> ([Int], Int) {
   from order
   proved require order.has_places()
-  claim span.start <= result.1 <= span.end and order.is_run(result.0, span.start, result.1)
-  claim every place in span.start..result.1 { not coverage.has(place) }
+  claim places.start <= result.1 <= places.end and order.is_run(result.0, places.start, result.1)
+  claim every place in places.start..result.1 { not coverage.has(place) }
 
-  end = coverage.first_covered(span.start, span.end)
-  order.first_run(Span { start: span.start, end })
+  end = coverage.first_covered(places.start, places.end)
+  order.first_run(Places { start: places.start, end })
 }
 
 inline fn Tracer.reach_all(edit self, slots: [Int]) {

@@ -54,7 +54,7 @@ spec fn Store.is_pause(self, late: [u16], end: Int, pause: Int) -> Bool {
 }
 
 // Whether a run's keys ascend, and are less than all the others that are left.
-spec fn Store.comes_first(self, run: [Int], rest: Span, late: [u16]) -> Bool {
+spec fn Store.comes_first(self, run: [Int], rest: Places, late: [u16]) -> Bool {
   are_ascending(@keys.list, run) and every slot in run {
     every other in 0..@keys.size {
       @is_before(slot, other) or not (rest.has(@order.place_of(other)) or @is_late(late, other))
@@ -69,17 +69,17 @@ proof fn Store.late_keys_are_an_order(self, late: [u16]) {
 }
 
 // A range's unsorted slots belong before the end of its places.
-proof fn Store.range_can_merge(self, late: [u16], span: Span, low: K, high: K) {
-  require @are_late(late), @order.is_span_of(@keys.list, span, low, high)
+proof fn Store.range_can_merge(self, late: [u16], places: Places, low: K, high: K) {
+  require @are_late(late), @order.are_places_between(@keys.list, places, low, high)
   require every slot, stored in @keys.list { not @is_late(late, slot) or stored.key <= high }
-  claim @can_merge(late, span.end)
+  claim @can_merge(late, places.end)
 }
 
 // The places before the pause come next.
-proof fn Store.run_comes_first(self, run: [Int], rest: Span, end: Int, late: [u16], pause: Int) {
+proof fn Store.run_comes_first(self, run: [Int], rest: Places, end: Int, late: [u16], pause: Int) {
   require @can_merge(late, rest.end), @is_pause(late, rest.end, pause)
   require 0 <= rest.start <= end <= pause, @order.is_run(run, rest.start, end)
-  claim @comes_first(run, Span { start: end, end: rest.end }, late)
+  claim @comes_first(run, Places { start: end, end: rest.end }, late)
   claim every slot in run { @order.place_of(slot) < rest.end }
 
   prove every slot in run {
@@ -100,7 +100,7 @@ proof fn Store.run_comes_first(self, run: [Int], rest: Span, end: Int, late: [u1
 }
 
 // Once there are none of those, the least unsorted slot does.
-proof fn Store.least_comes_first(self, rest: Span, late: [u16], pause: Int) {
+proof fn Store.least_comes_first(self, rest: Places, late: [u16], pause: Int) {
   require late.size > 0,
     @can_merge(late, rest.end),
     @is_pause(late, rest.end, pause),
