@@ -102,7 +102,7 @@ fn main() {
 A span with no objects in it frees nothing. `would_free` and `why_kept` always speak of a collection of the whole model, which can still free what a span left.
 
 ## Speed
-Objects stay in the order that they arrived, and a hash table finds them (keys.stet). Their key order is kept beside them, and new keys join it in batches (order.stet and arrivals.stet). A collection remembers which spans of that order it has covered (coverage.stet). It scans a sample of the objects first, which finds nearly all of the long spans (spans.stet). It then scans the rest in memory order, and a reference that's inside a span usually costs two comparisons (scanner.stet). So the time grows with the number of objects and references, and not with the ranges' lengths. A large store sorts and collects on several cores, and gives the same answers on any number.
+Objects stay in the order that they arrived, and a hash table finds them (keys.stet). Their key order is kept beside them, and new keys join it in batches (order.stet and arrivals.stet). A collection remembers which spans of that order it has covered (coverage.stet). It scans a sample of the objects first, which finds nearly all of the long spans (covered_ranges.stet). It then scans the rest in memory order, and a reference that's inside a span usually costs two comparisons (scanner.stet). So the time grows with the number of objects and references, and not with the ranges' lengths. A large store sorts and collects on several cores, and gives the same answers on any number.
 
 test/life.stet times the whole life of a reporting model: a million objects and a million references, and then 40 rounds of 20,000 puts, 20,000 gets, 100 range reads and a collection. These times are from a busy machine, where they vary by a third.
 
@@ -213,7 +213,7 @@ slow/importers.sh releases programs that rely on each call's claims with those k
 ## What's only tested
 - **That calls end and don't panic.** Indexes and arithmetic that aren't proved safe are checked at run time. tests/model.tests compares the collector with a plain version, on generated steps and on stores of thousands of objects. test/agree.stet does so on stores of over 100,000, which use several cores.
 - **Speed, and that a reference scans only the parts of its range that haven't been seen.** test/million.stet fails if a collection of a million references takes more than 10 seconds, so by itself it would miss a slowdown of ten times. test/history.stet fails if a much-used collector takes three times as long as a new one. The remembered spans and guesses are proved never to give a wrong answer, but not to save any time.
-- **That a collection doesn't work out its covered spans too often.** tracer.tests counts those steps and doesn't time them, so a slow or busy machine gives the same result. It fails above 32 steps for each reference, on a million ranges that each reach one key further, on ranges that advance three keys at a time, and on thousands of short spans that never join. The first takes 16. Without the line in spans.stet that adds to `found.cost`, it takes over 1,000 and runs about six times slower, and all three fail. A slowdown in other work isn't counted.
+- **That a collection doesn't work out its covered spans too often.** tracer.tests counts those steps and doesn't time them, so a slow or busy machine gives the same result. It fails above 32 steps for each reference, on a million ranges that each reach one key further, on ranges that advance three keys at a time, and on thousands of short spans that never join. The first takes 16. Without the line in covered_ranges.stet that adds to `found.cost`, it takes over 1,000 and runs about six times slower, and all three fail. A slowdown in other work isn't counted.
 - **That opening or closing a root doesn't slow down as more are open.** test/roots.stet fails if reopening some roots takes three times as long among a million as it does alone. Names are in a hash table, so in a large one a name that the cache doesn't hold also costs a wait for memory.
 - **That a copy's roots are its own,** which the language ensures, and no claim repeats. tests/roots.tests opens, closes and copies at random in three collectors.
 - **That a freed value's cleanup runs during `collect`,** and that one which is handed back isn't copied, or cleaned up until the caller lets go of it (tests/values.tests).

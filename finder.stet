@@ -5,7 +5,7 @@ import ./keys { Keys, are_ascending, is_transitive, lesser_come_first }
 import ./marks { Marks }
 import ./order { Order }
 import ./rangegc { Reference, names }
-import ./spans { Spans }
+import ./covered_ranges { CoveredRanges }
 import ./store { Store }
 import ./tracer { vacant_places }
 
@@ -18,8 +18,8 @@ pub type Finder<K: Key + Ordered + Copy + Owned> {
   // The places that ranges have named, so that no later range visits them again.
   coverage: Coverage,
   // A range that's inside one of these has nothing to add, and so needs no search.
-  spans: Spans<K> = Spans.none_yet(),
-  // How many searches have found nothing since the spans were found.
+  covered_ranges: CoveredRanges<K> = CoveredRanges.none_yet(),
+  // How many searches have found nothing since the covered ranges were found.
   wasted: Int = 0,
 }
   claim @order.is_valid(@keys.list) and @order.is_laid_out(@keys.size)
@@ -30,7 +30,7 @@ pub type Finder<K: Key + Ordered + Copy + Owned> {
     if @coverage.has(place) or place < 0 and not @late.has(slot) {
       @found.flags[slot]
     } else {
-      not @spans.hold(stored.key)
+      not @covered_ranges.hold(stored.key)
     }
   }
 
@@ -85,12 +85,12 @@ fn Finder.add_range(
     @found.flags[slot] == ((old @found).flags[slot] or range.contains(stored.key))
   }
 
-  if @wasted >= @spans.cost {
-    @spans = Spans.of(edit @coverage, @keys, @order).without(@keys, @late)
+  if @wasted >= @covered_ranges.cost {
+    @covered_ranges = CoveredRanges.of(edit @coverage, @keys, @order).without(@keys, @late)
     @wasted = 0
   }
 
-  if @spans.find(range) is not none { return }
+  if @covered_ranges.find(range) is not none { return }
   size_before = slots.size
   @add_late(range, edit slots, start)
   @add_sorted(range.low, range.high, edit slots, start)

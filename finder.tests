@@ -1,8 +1,8 @@
 import random
 import ./store { Store }
 
-// With small blocks, a few hundred keys are enough for many long spans, and for some unsorted
-// slots.
+// With small blocks, a few hundred keys are enough for many long covered ranges, and for some
+// unsorted slots.
 test "each slot is given once, when it's first named" (seed: u64) {
   var rng = random.new(seed), store = Store<Int, ()>.new(4 + rng.below(13))
   for _ in 0..rng.below(300) { store.put(rng.below(500), ()) }

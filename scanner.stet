@@ -6,13 +6,13 @@ import ./marks { Marks }
 import ./order { Label, Order, Places }
 import ./rangegc { Reference, names }
 import ./search { Search, run_searches }
-import ./spans { Spans }
+import ./covered_ranges { CoveredRanges }
 
 // How many tasks' references are fetched into the cache together.
 const group_size = 64
 
 // For each of an object's first few references, the label of a block that was in the same covered
-// span when it was last scanned. The last stands for any further references too. A caller can edit
+// range when it was last scanned. The last stands for any further references too. A caller can edit
 // references unseen, so a guess is always checked, and a wrong one costs only time.
 pub type Guesses = [Label; guesses_per_object]
 
@@ -23,7 +23,7 @@ pub data Task<K: Key + Ordered + Copy + Owned> { references: [Reference<K>], hol
 
 pub data Correction { holder: Int, guess: u8, label: Label }
 
-// What some references name outside the long covered spans.
+// What some references name outside the long covered ranges.
 pub data Findings {
   // The slots of single keys, apart from those that were already reached.
   slots: List<Int> = [],
@@ -33,7 +33,7 @@ pub data Findings {
   singles: Int = 0,
   // How many references were looked at.
   references: Int = 0,
-  // Better guesses, for references that were inside a span after all.
+  // Better guesses, for references that were inside a covered range after all.
   corrections: List<Correction> = [],
 }
 
@@ -42,17 +42,17 @@ data Miss<K: Key + Ordered + Copy + Owned> { reference: read Reference<K>, holde
 internal fn scan<K: Key + Ordered + Copy + Owned>(
   keys: Keys<K>,
   order: Order<K>,
-  spans: Spans<K>,
+  covered: CoveredRanges<K>,
   reached: Marks,
   guesses: [Guesses],
   batch: [Task<K>],
 ) -> Findings {
   proved require order.is_valid(keys.list) and order.unsorted.is_empty()
   claim result.references == references_in(batch)
-  claim result.is_right(keys.list, order, spans, reached, batch)
+  claim result.is_right(keys.list, order, covered, reached, batch)
 
   var findings = Findings {}
-  misses = find_misses(spans, guesses, batch, edit findings.singles, edit findings.references)
+  misses = find_misses(covered, guesses, batch, edit findings.singles, edit findings.references)
   var searches = List<Search<K>>()
   spec var ranges = List<Reference<K>>()
   for at, miss in misses {
@@ -61,13 +61,13 @@ internal fn scan<K: Key + Ordered + Copy + Owned>(
         has_missed(misses, stored.key)
       } else {
         reached.flags.get(slot) == true
-          or spans.hold(stored.key)
+          or covered.hold(stored.key)
           or not has_missed(misses[..at], stored.key)
       }
     }
 
     reference = miss.reference
-    if spans.find(reference) is some(label) {
+    if covered.find(reference) is some(label) {
       findings.corrections.push(Correction { holder: miss.holder, guess: miss.guess, label })
     } else if reference.low != reference.high {
       searches.push(order.search(reference.low))
@@ -82,9 +82,9 @@ internal fn scan<K: Key + Ordered + Copy + Owned>(
   findings
 }
 
-// Returns the references that aren't inside the span that their guess is for.
+// Returns the references that aren't inside the covered range that their guess is for.
 inline fn find_misses<K: Key + Ordered + Copy + Owned>(
-  spans: Spans<K>,
+  covered: CoveredRanges<K>,
   guesses: [Guesses],
   batch: [Task<K>],
   edit singles: Int,
@@ -96,7 +96,7 @@ inline fn find_misses<K: Key + Ordered + Copy + Owned>(
     if has_missed(result, key) {
       any_names(batch, key)
     } else {
-      spans.hold(key) or not any_names(batch, key)
+      covered.hold(key) or not any_names(batch, key)
     }
   }
 
@@ -110,7 +110,7 @@ inline fn find_misses<K: Key + Ordered + Copy + Owned>(
         if has_missed(misses, key) {
           any_names(batch, key)
         } else {
-          spans.hold(key) or not any_names(batch[..start + at], key)
+          covered.hold(key) or not any_names(batch[..start + at], key)
         }
       }
 
@@ -119,7 +119,7 @@ inline fn find_misses<K: Key + Ordered + Copy + Owned>(
         later.references.prefetch(1)
       }
 
-      check_guesses(spans, guesses[task.holder], task, edit misses)
+      check_guesses(covered, guesses[task.holder], task, edit misses)
       references += task.references.size
     }
   }
@@ -128,7 +128,7 @@ inline fn find_misses<K: Key + Ordered + Copy + Owned>(
 }
 
 inline fn check_guesses<K: Key + Ordered + Copy + Owned>(
-  spans: Spans<K>,
+  covered: CoveredRanges<K>,
   labels: Guesses,
   task: Task<K>,
   edit misses: List<Miss<K>>,
@@ -139,7 +139,7 @@ inline fn check_guesses<K: Key + Ordered + Copy + Owned>(
     if has_missed(misses, key) {
       is_owed
     } else {
-      not has_missed(old misses, key) and (spans.hold(key) or not is_owed)
+      not has_missed(old misses, key) and (covered.hold(key) or not is_owed)
     }
   }
 
@@ -149,12 +149,12 @@ inline fn check_guesses<K: Key + Ordered + Copy + Owned>(
       if has_missed(misses, key) {
         is_owed
       } else {
-        not has_missed(old misses, key) and (spans.hold(key) or not is_owed)
+        not has_missed(old misses, key) and (covered.hold(key) or not is_owed)
       }
     }
 
     guess = min(number, guesses_per_object - 1)
-    if not spans.is_good_guess(labels[guess], reference) {
+    if not covered.is_good_guess(labels[guess], reference) {
       misses.push(Miss { reference, holder: task.holder, guess: u8(guess) })
     }
   }
@@ -230,7 +230,7 @@ pub spec fn Findings.is_right<K: Key + Ordered + Copy + Owned>(
   self,
   keys: [Stored<K>],
   order: Order<K>,
-  spans: Spans<K>,
+  covered: CoveredRanges<K>,
   reached: Marks,
   batch: [Task<K>],
 ) -> Bool {
@@ -238,7 +238,9 @@ pub spec fn Findings.is_right<K: Key + Ordered + Copy + Owned>(
     if @has(order, slot) {
       any_names(batch, stored.key)
     } else {
-      reached.flags.get(slot) == true or spans.hold(stored.key) or not any_names(batch, stored.key)
+      reached.flags.get(slot) == true
+        or covered.hold(stored.key)
+        or not any_names(batch, stored.key)
     }
   }
 }

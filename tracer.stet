@@ -13,7 +13,7 @@ import ./rangegc { Object, Reference, names }
 import ./scanner {
   Findings, Guesses, Task, any_has, any_names, guesses_per_object, references_in, scan,
 }
-import ./spans { Spans }
+import ./covered_ranges { CoveredRanges }
 import ./store { View }
 
 // A batch learns nothing from itself, so the first ones, which have the most to learn, are small.
@@ -24,7 +24,7 @@ const max_batch = 65_536
 const parts_per_batch = 16
 const min_part = 64
 
-// A longer list of references is cut into pieces, so that it can span parts and batches.
+// A longer list of references is cut into pieces, so that it can be shared among parts and batches.
 const max_list = 16
 
 // How many objects ahead in the queue are fetched into the cache.
@@ -42,9 +42,9 @@ const first_stretch = 16_384
 pub type Tracer<K: Key + Ordered + Copy + Owned, V: Owned> {
   store: View<K, Object<K, V>>,
   coverage: Coverage,
-  spans: Spans<K> = Spans.none_yet(),
-  // Whether the coverage has grown since the spans were found, and how many lists of references
-  // have been followed since then.
+  covered_ranges: CoveredRanges<K> = CoveredRanges.none_yet(),
+  // Whether the coverage has grown since the covered ranges were found, and how many lists of
+  // references have been followed since then.
   has_grown: Bool = false,
   followed: Int = 0,
   // The objects that have been scanned, or are in the queue. None is marked twice.
@@ -63,7 +63,7 @@ pub type Tracer<K: Key + Ordered + Copy + Owned, V: Owned> {
   // shows.
   scanned: Int = 0,
   references: Int = 0,
-  span_steps: Int = 0,
+  range_steps: Int = 0,
   // Some slots that have all that their objects name. The tracer never strays outside them.
   live: ProofOnly<List<Bool>>,
 }
@@ -72,7 +72,7 @@ pub type Tracer<K: Key + Ordered + Copy + Owned, V: Owned> {
   claim @reached.size == @store.values.size and is_self_contained(@store, @live)
   claim every slot, stored in @store.keys.list {
     is_covered = @coverage.has(@store.order.place_of(slot))
-    (is_covered or not @spans.hold(stored.key))
+    (is_covered or not @covered_ranges.hold(stored.key))
       and (@live[slot] or not (is_covered or @reached.flags[slot] or any_names(@batch, stored.key)))
   }
   claim every slot in @queue.items() { @live.get(slot) == true }
@@ -81,8 +81,8 @@ pub type Tracer<K: Key + Ordered + Copy + Owned, V: Owned> {
   }
 
 // The slots that the roots reach, how many objects were scanned, how many references were followed,
-// including the roots', and how many steps it took to find the spans each time, in all.
-pub data Trace { reached: Marks, scanned: Int, references: Int, span_steps: Int }
+// including the roots', and how many steps it took to find the covered ranges each time, in all.
+pub data Trace { reached: Marks, scanned: Int, references: Int, range_steps: Int }
 
 // It leaves out each root whose position is true in `closed`, which may be shorter than the roots.
 // If it's given a span to collect within, it also starts from every object outside that.
@@ -157,7 +157,7 @@ internal fn trace<K: Key + Ordered + Copy + Owned, V: Owned>(
     reached: take tracer.reached,
     scanned: tracer.scanned,
     references: tracer.references,
-    span_steps: tracer.span_steps,
+    range_steps: tracer.range_steps,
   }
 }
 
@@ -445,18 +445,18 @@ fn Tracer.follow(edit self, batch: [Task<K>]) {
   keys = @store.keys
   order = @store.order
   @followed += batch.size
-  if @has_grown and @followed >= @spans.cost {
-    @spans = Spans.of(edit @coverage, keys, order)
-    @span_steps += @spans.steps
+  if @has_grown and @followed >= @covered_ranges.cost {
+    @covered_ranges = CoveredRanges.of(edit @coverage, keys, order)
+    @range_steps += @covered_ranges.steps
     (@has_grown, @followed) = (false, 0)
   }
 
   if batch.size <= min_part {
-    @apply(scan(keys, order, @spans, @reached, @guesses, batch))
+    @apply(scan(keys, order, @covered_ranges, @reached, @guesses, batch))
     return
   }
 
-  all_findings = scan_in_parts(keys, order, @spans, @reached, @guesses, batch)
+  all_findings = scan_in_parts(keys, order, @covered_ranges, @reached, @guesses, batch)
   spec start = self
   for at, findings in all_findings {
     invariant @has_done(start, 0, all_findings[..at].sum(each => each.references))
@@ -470,7 +470,7 @@ fn Tracer.follow(edit self, batch: [Task<K>]) {
 inline fn scan_in_parts<K: Key + Ordered + Copy + Owned>(
   keys: Keys<K>,
   order: Order<K>,
-  spans: Spans<K>,
+  covered: CoveredRanges<K>,
   reached: Marks,
   guesses: [Guesses],
   batch: [Task<K>],
@@ -485,18 +485,18 @@ inline fn scan_in_parts<K: Key + Ordered + Copy + Owned>(
 
   claim every slot, stored in keys.list {
     reached.flags.get(slot) == true
-      or spans.hold(stored.key)
+      or covered.hold(stored.key)
       or not any_names(batch, stored.key)
       or any findings in result { findings.has(order, slot) }
   }
 
   part_size = max(batch.size.ceil_div(parts_per_batch), min_part)
   all_findings = parallel.filled_by(batch.size.ceil_div(part_size), part => {
-    scan(keys, order, spans, reached, guesses, part_of(batch, part, part_size))
+    scan(keys, order, covered, reached, guesses, part_of(batch, part, part_size))
   })
 
   prove every part, findings in all_findings {
-    findings.is_right(keys.list, order, spans, reached, nth_part(batch, part, part_size))
+    findings.is_right(keys.list, order, covered, reached, nth_part(batch, part, part_size))
   }
 
   proof parts_have_the_same(batch, part_size, all_findings)

@@ -78,7 +78,7 @@ test "a span at the edges of blocks leaves out exactly its keys" {
   }
 }
 
-test "a range that starts in a covered block, outside the longest span, is followed past it" {
+test "a range that starts in a covered block, outside the longest covered range, is followed past it" {
   roots = [Reference.between(200, 402), Reference.between(0, 126), Reference.between(50, 130)]
   expect traced_keys(store_of_test_keys(), roots)
     == test_keys.filter(key => key <= 130 or key >= 200)
@@ -111,7 +111,7 @@ fn plain_trace(store: Objects, roots: [Reference<Int>]) -> List<Int> {
 
 const key_limit = 1000
 
-// Ranges stay in the first part of each hundred keys, so that the covered spans don't all join.
+// Ranges stay in the first part of each hundred keys, so that the covered ranges don't all join.
 fn random_reference(edit rng: random.Rng, max_width: Int) -> Reference<Int> {
   low = rng.below(key_limit)
   room = max(80 - low % 100, 0)
@@ -147,33 +147,35 @@ test "it agrees with a plain trace while the store changes" (seed: u64) {
   }
 }
 
-// Finding the spans takes about 16 steps for each reference. If it's done too often, that grows
-// with the store, to hundreds. Steps are counted and not timed, so any machine gives the same.
-const max_span_steps = 32
+// Finding the covered ranges takes about 16 steps for each reference. If it's done too often, that
+// grows with the store, to hundreds. Steps are counted and not timed, so any machine gives the
+// same.
+const max_range_steps = 32
 
 // Stores objects in a random order, and traces from key 0.
-fn expect_few_span_steps<E>(size: Size, kept: Int, reference: fn(Int) -> Reference<Int> fails E) {
+fn expect_few_range_steps<E>(size: Size, kept: Int, reference: fn(Int) -> Reference<Int> fails E) {
   var rng = random.new(1), keys = List.filled_by(size, key => key), store = Objects.new()
   rng.shuffle(edit keys)
   for key in keys { add(edit store, key, [reference(key)]) }
   store.sort()
 
   var guesses = List<Guesses>()
-  Trace { scanned, references, span_steps, .. } = trace_from(store, [Reference.to(0)], edit guesses)
+  Trace { scanned, references, range_steps, .. } =
+    trace_from(store, [Reference.to(0)], edit guesses)
   expect scanned == kept
-  expect 0 < span_steps <= max_span_steps * references
+  expect 0 < range_steps <= max_range_steps * references
 }
 
-test "the spans are found seldom when each of a million ranges is one longer than the last" {
+test "the covered ranges are found seldom when each of a million ranges is one longer than the last" {
   set_time_limit(10m)
-  expect_few_span_steps(1_000_000, 1_000_000, key => Reference.between(0, key + 1))
+  expect_few_range_steps(1_000_000, 1_000_000, key => Reference.between(0, key + 1))
 }
 
-test "the spans are found seldom when ranges advance three keys at a time" {
+test "the covered ranges are found seldom when ranges advance three keys at a time" {
   set_time_limit(120s)
-  expect_few_span_steps(200_000, 200_000, key => Reference.between(key - 1000, key / 3 * 3 + 3))
+  expect_few_range_steps(200_000, 200_000, key => Reference.between(key - 1000, key / 3 * 3 + 3))
 }
 
-test "the spans are found seldom when thousands of short ones never join" {
-  expect_few_span_steps(9000, 5999, key => Reference.between(key / 3 * 3 + 3, key / 3 * 3 + 4))
+test "the covered ranges are found seldom when thousands of short ones never join" {
+  expect_few_range_steps(9000, 5999, key => Reference.between(key / 3 * 3 + 3, key / 3 * 3 + 4))
 }
