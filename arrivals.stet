@@ -1,7 +1,7 @@
 // Inserts a batch of slots into the order's blocks. The searches all run first, so that their waits
 // for memory overlap.
 
-import ./keys { Keys, Stored, are_ascending, is_transitive }
+import ./keys { Keys, Stored, are_ascending }
 import ./order { Block, default_block_size }
 import ./search { Search, run_searches }
 
@@ -204,7 +204,7 @@ inline fn insert_at<K: Key + Ordered + Copy + Owned>(
 }
 
 // Whether the blocks are in order, aren't too long, and have none of the slots.
-pub spec fn can_take_in<K: Key + Ordered + Copy + Owned>(
+spec fn can_take_in<K: Key + Ordered + Copy + Owned>(
   keys: [Stored<K>],
   blocks: [Block],
   slots: [Int],

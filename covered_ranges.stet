@@ -9,6 +9,10 @@ import ./rangegc { Reference }
 // What it takes to find the ranges of the smallest store.
 const min_cost = 4
 
+// A step to the next block or covered range reads memory in sequence, where a search waits for it.
+// So about this many steps take as long as one search. tracer.tests limits the steps that result.
+const steps_per_search = 16
+
 // With this many entries for each block, few blocks' labels share one.
 const entries_per_block = 16
 
@@ -111,7 +115,7 @@ internal fn CoveredRanges.of(
   }
 
   found.steps = all_ranges + order.blocks.size
-  found.cost += found.ranges.size + (all_ranges + order.blocks.size) / 16
+  found.cost += found.ranges.size + (all_ranges + order.blocks.size) / steps_per_search
   found
 }
 

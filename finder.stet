@@ -7,7 +7,6 @@ import ./order { Order }
 import ./rangegc { Reference, names }
 import ./covered_ranges { CoveredRanges }
 import ./store { Store }
-import ./tracer { vacant_places }
 
 pub type Finder<K: Key + Ordered + Copy + Owned> {
   pub readonly keys: read Keys<K>,
@@ -44,7 +43,7 @@ pub fn Finder.new<K, V: Owned>(store: Store<K, V>) -> Finder<K> {
     order: store.order,
     found: Marks.new(store.keys.size),
     late: store.keys.in_key_order(store.order.unsorted),
-    coverage: vacant_places(store.order),
+    coverage: store.order.new_coverage(),
   }
 }
 

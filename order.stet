@@ -3,7 +3,8 @@
 
 part proofs/order, proofs/places
 
-import ./arrivals { can_take_in, has_taken_in, insert_all }
+import ./arrivals { has_taken_in, insert_all }
+import ./coverage { Coverage }
 import ./groups { Groups }
 import ./keys { Keys, Stored, are_ascending, is_transitive, lesser_come_first, swap_removed }
 import ./marks { Marks }
@@ -241,6 +242,21 @@ pub fn Order.slot_at(self, place: Int) -> Int {
   claim if @has_places() { @place_of(result) == place and place >= 0 }
 
   @blocks[place / @block_size].slots[place % @block_size]
+}
+
+// Returns a coverage in which no slot is covered. The vacant places are, so that covered places can
+// join across blocks.
+internal fn Order.new_coverage(self) -> Coverage {
+  proved require @has_places()
+  claim result.size == @blocks.size * @block_size
+  claim every slot: Int { not result.has(@place_of(slot)) }
+
+  var vacant = Coverage.new(@size())
+  for number, block in @blocks {
+    vacant.cover(number * @block_size + block.slots.size, (number + 1) * @block_size)
+  }
+
+  vacant
 }
 
 // Returns a search that's ready to run.

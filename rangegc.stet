@@ -9,7 +9,7 @@ import ./keys { are_ascending }
 import ./scanner { Guesses }
 import ./store { Store, View, are_pairs_of }
 import ./sweep { Sweep }
-import ./tracer { Trace, has_named, have_rooted, is_self_contained }
+import ./tracer { Trace }
 
 // Names every key from low to high, including both, whether or not an object has that key yet.
 pub type Reference<K: Key + Ordered + Copy + Owned> { pub readonly low: K, pub readonly high: K }

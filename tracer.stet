@@ -117,7 +117,7 @@ internal fn trace<K: Key + Ordered + Copy + Owned, V: Owned>(
   guesses.grow_to(size + 1, [0; guesses_per_object])
   var tracer = Tracer {
     store,
-    coverage: vacant_places(store.order),
+    coverage: store.order.new_coverage(),
     reached: Marks.new(size),
     guesses: guesses.take(),
     live,
@@ -159,20 +159,6 @@ internal fn trace<K: Key + Ordered + Copy + Owned, V: Owned>(
     references: tracer.references,
     range_steps: tracer.range_steps,
   }
-}
-
-// Vacant places start out covered, so that covered places can join across blocks.
-internal fn vacant_places<K: Key + Ordered + Copy + Owned>(order: Order<K>) -> Coverage {
-  proved require order.has_places()
-  claim result.size == order.blocks.size * order.block_size
-  claim every slot: Int { not result.has(order.place_of(slot)) }
-
-  var coverage = Coverage.new(order.size())
-  for number, block in order.blocks {
-    coverage.cover(number * order.block_size + block.slots.size, (number + 1) * order.block_size)
-  }
-
-  coverage
 }
 
 // Covers the places before and after a span of keys, as if a root held those two ranges.

@@ -56,8 +56,6 @@ pub proof fn blocks_rise<K: Key + Ordered + Copy + Owned>(
       and block < other_block {
     key < other
   }
-
-  if not (0 <= block < other_block <= fences.size) { return }
 }
 
 proof fn Order.search_finds_place(self, keys: [Stored<K>], search: Search<K>) {
