@@ -1,8 +1,11 @@
 // A collector for keyed objects, in which one reference can hold every key between two bounds.
+//
+// This file has the public types and calls. Their steps are in collection.stet and chains.stet, and
+// the terms that their claims use are in terms.stet.
 
 pub module
 
-part chains, proofs/chains, proofs/reach
+part chains, collection, terms, proofs/chains, proofs/reach
 
 import ./finder { Finder }
 import ./keys { are_ascending }
@@ -42,14 +45,6 @@ pub fn Reference.between(take low: K, take high: K) -> Reference<K> fails Revers
 }
 
 pub fn Reference.contains(self, key: K) -> Bool { @low <= key <= @high }
-
-// Whether one of the references names this key, or a range that contains it.
-internal spec fn names<K: Key + Ordered + Copy + Owned>(
-  references: [Reference<K>],
-  key: K,
-) -> Bool {
-  any reference in references { reference.contains(key) }
-}
 
 // A stored value, and the references by which it keeps other objects alive.
 pub data Object<K: Key + Ordered + Copy + Owned, V: Owned> {
@@ -191,15 +186,6 @@ pub fn Collector.remove_root(edit self, name: Str) -> ignorable Bool {
   @roots.swap_remove(name) is not none
 }
 
-// Whether a root of this name is open.
-pub spec fn Collector.has_root(self, name: Str) -> Bool { @roots.has(name) }
-
-// The first of these names that no open root has.
-pub spec fn Collector.first_not_open(self, listed: [Text]) -> Text? {
-  at = try listed.find_where(name => not @has_root(name))
-  listed[at]
-}
-
 // Returns the keys, in key order, that a collection would free if these roots were closed first.
 pub fn Collector.would_free(self, closing: [Text] = []) -> List<K> fails RootNotOpen {
   claim fails == (@first_not_open(closing) is not none)
@@ -221,27 +207,6 @@ pub fn Collector.would_free(self, closing: [Text] = []) -> List<K> fails RootNot
   @objects.with_view(view => @unreached(view, closed, listed))
 }
 
-// Returns the keys that a trace doesn't reach, in key order.
-fn Collector.unreached(
-  self,
-  view: View<K, Object<K, V>>,
-  closed: [Bool],
-  closing: ProofOnly<List<Text>>,
-) -> List<K> {
-  proved require @has_objects_of(view) and @are_positions_of(closed, closing)
-  claim every key: K {
-    result.has(key) == (@has(key) and not @reaches_without(key, closing))
-  }
-
-  claim every j in 0..result.size {
-    every i in 0..j { result[i] < result[j] }
-  }
-
-  var guesses = copy @guesses
-  reached = @trace(view, closed, none, edit guesses, closing).reached
-  view.order.unmarked(reached, view.keys.list).map(slot => copy view.keys.at(slot))
-}
-
 // Why a key stays. The root holds the chain's first object, each holds the next, and the last holds
 // the key. If the root holds the key itself, the chain is empty.
 pub data Reason<K> { root: Text, chain: List<K> }
@@ -256,72 +221,6 @@ pub fn Collector.why_kept(self, key: K, closing: [Text] = []) -> Reason<K>? fail
   claim if succeeds and result is some(reason) { @is_best(reason.root, reason.chain, key, closing) }
 
   @best_chain(@positions_of(closing), key, proof_only(closing))
-}
-
-// Whether the root holds the chain's first object, each holds the next, and the last holds the key.
-pub spec fn Collector.is_chain(self, root: Str, chain: [K], key: K) -> Bool {
-  decreases chain.size
-
-  last = chain.last() else return @roots.get(root) is some(references) and names(references, key)
-  @get(last) is some(object)
-    and names(object.references, key)
-    and @is_chain(root, chain[..chain.size - 1], last)
-}
-
-// Whether it's a chain from a root that isn't listed, and is better than any other.
-pub spec fn Collector.is_best(self, root: Str, chain: [K], key: K, closing: [Text]) -> Bool {
-  not closing.has(root) and @is_chain(root, chain, key) and every other_root: Text {
-    every other: List<K> {
-      if not closing.has(other_root) and @is_chain(other_root, other, key) {
-        is_at_least_as_good(root, chain, other_root, other)
-      }
-    }
-  }
-}
-
-spec fn is_at_least_as_good<K: Key + Ordered + Copy + Owned>(
-  root: Str,
-  chain: [K],
-  other_root: Str,
-  other: [K],
-) -> Bool {
-  root == other_root and chain == other or is_better(root, chain, other_root, other)
-}
-
-// Whether it's shorter, or else has the lesser name, or else the lesser key where they first
-// differ.
-spec fn is_better<K: Key + Ordered + Copy + Owned>(
-  root: Str,
-  chain: [K],
-  other_root: Str,
-  other: [K],
-) -> Bool {
-  if chain.size != other.size { return chain.size < other.size }
-  if root != other_root { return root < other_root }
-  any at in 0..chain.size {
-    chain[at] < other[at] and every same in 0..at { chain[same] == other[same] }
-  }
-}
-
-// Returns whether the root at each position is listed. A name that isn't open is refused, since a
-// mistyped one would make it seem that nothing would go.
-fn Collector.positions_of(self, listed: [Text]) -> List<Bool> fails RootNotOpen {
-  claim fails == (@first_not_open(listed) is not none)
-  claim if fails RootNotOpen(error) { error.name == @first_not_open(listed) }
-  claim if succeeds {
-    result.size == @roots.size and @are_positions_of(result, listed)
-  }
-
-  var is_listed = List.filled(@roots.size, false)
-  for done, name in listed {
-    invariant is_listed.size == @roots.size and @are_positions_of(is_listed, listed[..done])
-    invariant every earlier in listed[..done] { @has_root(earlier) }
-
-    at = @roots.position(name) else fail RootNotOpen { name }
-    is_listed[at] = true
-  }
-
-  is_listed
 }
 
 // What one collection did, in numbers of objects. Scanning an object means following its
@@ -457,223 +356,4 @@ pub fn Collector.collect_within(edit self, span: Reference<K>) -> Collected<K, V
   }
 
   collected
-}
-
-// Collects within a span, or else the whole model, and returns what it frees.
-inline fn Collector.hand_back(edit self, within: Reference<K>?) -> Collected<K, V> {
-  Trace { reached, scanned, .. } = @mark(within)
-  objects = @take_out(Sweep.new(reached))
-  Collected { summary: Summary { kept: @count(), freed: objects.size, scanned }, objects }
-}
-
-// Starts a collection, by finding the slots that survive it.
-fn Collector.mark(edit self, within: Reference<K>?) -> Trace {
-  claim identical(@roots, old @roots)
-    and identical(@objects.keys, old @objects.keys)
-    and identical(@objects.values, old @objects.values)
-  claim result.reached.size == @count()
-  claim every slot, stored in @objects.keys.list {
-    result.reached.flags[slot] == (old self).reaches_from(stored.key, Start { within })
-  }
-
-  claim result.scanned == result.reached.flags.count(flag => flag)
-  claim if within is none { result.scanned == (old self).count_reached() }
-
-  spec before = self
-  @objects.sort()
-  var guesses = @guesses.take()
-  proof before.keeps_reaching(self, Start { within }, Start { within })
-  proof @keeps_reaching(before, Start { within }, Start { within })
-  no_names: ProofOnly<List<Text>> = proof_only([])
-  found = @objects.with_view(view => @trace(view, [], within, edit guesses, no_names))
-  @guesses = guesses
-  found
-}
-
-// Finds the slots that the roots reach, apart from the roots whose positions are true in `closed`.
-// Given a span, it also finds those outside it, and all that they reach.
-fn Collector.trace(
-  self,
-  view: View<K, Object<K, V>>,
-  closed: [Bool],
-  within: Reference<K>?,
-  edit guesses: List<Guesses>,
-  closing: ProofOnly<List<Text>>,
-) -> Trace {
-  spec start = Start { closing, within }
-  proved require @has_objects_of(view) and @are_positions_of(closed, closing)
-  claim result.reached.size == @count()
-  claim every slot, stored in @objects.keys.list {
-    result.reached.flags[slot] == @reaches_from(stored.key, start)
-  }
-
-  claim result.scanned == result.reached.flags.count(flag => flag)
-
-  spec live = @objects.keys.list.map(stored => @reaches_from(stored.key, start))
-  prove every key: K { @reaches_from(key, start) == @is_one_step_on(key, start) } by {
-    @reaches_by_a_step(key, start)
-  }
-
-  found = tracer.trace(view, @roots, closed, within, edit guesses, proof_only(live))
-
-  // The trace stays inside the live slots, and being self-contained, it has all of them.
-  proof @self_contained_have_reached(found.reached.flags, start)
-  found
-}
-
-fn Collector.sweep(edit self, sweep: Sweep) {
-  require sweep.kept.size == @count()
-  claim identical(@roots, old @roots) and @count() == sweep.size
-  claim every key: K { not @has(key) or identical(@get(key), (old self).get(key)) }
-  claim every slot, stored in old @objects.keys.list { @has(stored.key) == sweep.kept.flags[slot] }
-
-  // The references can be freed while another core removes the keys. The values can't, since one
-  // may have a cleanup that waits.
-  var garbage = sweep.freed.map(slot => {
-    invariant every other in 0..@count() {
-      not sweep.kept.flags[other] or identical(@objects.values[other], (old @objects.values)[other])
-    }
-
-    @objects.value_in(slot).references.take()
-  })
-
-  proof sweep.origins_are_kept()
-  prove every slot in 0..sweep.kept.size {
-    not sweep.kept.flags[slot] or sweep.origins[sweep.destination(slot)] == slot
-  }
-
-  @objects.sweep(sweep, () => garbage.clear())
-  sweep.apply(edit @guesses)
-}
-
-// Carries out a sweep, and returns the keys and objects that it takes out, in key order.
-fn Collector.take_out(edit self, sweep: Sweep) -> List<(K, Object<K, V>)> {
-  require sweep.kept.size == @count()
-  claim identical(@roots, old @roots) and @count() == sweep.size and result.size == sweep.freed.size
-  claim every key: K { not @has(key) or identical(@get(key), (old self).get(key)) }
-  claim every slot, stored in old @objects.keys.list { @has(stored.key) == sweep.kept.flags[slot] }
-  claim are_pairs_of(result, old @objects.keys.list, old @objects.values, sweep.kept.flags)
-  claim every j in 0..result.size {
-    every i in 0..j { result[i].0 < result[j].0 }
-  }
-
-  proof sweep.origins_are_kept()
-  prove every slot in 0..sweep.kept.size {
-    not sweep.kept.flags[slot] or sweep.origins[sweep.destination(slot)] == slot
-  }
-
-  sweep.apply(edit @guesses)
-  @objects.take_out(sweep)
-}
-
-// How many objects the roots reach.
-pub spec fn Collector.count_reached(self) -> Int {
-  @objects.keys.list.count(stored => @reaches(stored.key))
-}
-
-// Whether a chain of references leads from a root to this key, through stored objects.
-pub spec fn Collector.reaches(self, key: K) -> Bool { @reaches_without(key, []) }
-
-// The same, from a root that isn't listed.
-pub spec fn Collector.reaches_without(self, key: K, closing: [Text]) -> Bool {
-  @reaches_from(key, Start { closing })
-}
-
-// Whether a collection within the span spares this key. It does if the key has an object outside
-// the span, or a chain of references leads to it from one of those or from a root.
-pub spec fn Collector.spares(self, key: K, span: Reference<K>) -> Bool {
-  @reaches_from(key, Start { within: span })
-}
-
-// Where chains start: at the roots that aren't listed, and at the objects outside the span, if any.
-spec data Start<K: Key + Ordered + Copy + Owned> {
-  closing: List<Text> = [],
-  within: Reference<K>? = none,
-}
-
-spec fn Collector.starts_at(self, key: K, start: Start<K>) -> Bool {
-  @is_rooted(key, start.closing)
-    or start.within is some(span)
-      and not span.contains(key)
-      and any stored in @objects.keys.list { stored.key == key }
-}
-
-spec fn Collector.reaches_from(self, key: K, start: Start<K>) -> Bool {
-  opaque
-  any length: Length { @reaches_within(key, length.objects, start) }
-}
-
-// A key is reached if a reached object names it, whether or not it has an object of its own yet.
-pub proof fn Collector.reaches_through(self, holder: K, key: K) {
-  claim if @reaches(holder) and @get(holder) is some(object) and names(object.references, key) {
-    @reaches(key)
-  }
-
-  @reaches_by_a_step(key, Start {})
-}
-
-// Whether it's the other collector, with just the listed roots closed.
-pub spec fn Collector.has_closed(self, before: Collector<K, V>, closing: [Text]) -> Bool {
-  identical(@objects, before.objects) and every name: Text {
-    @roots.get(name) == if closing.has(name) { none } else { before.roots.get(name) }
-  }
-}
-
-// Closing some roots leaves just what the others reach.
-pub proof fn Collector.reaches_after_closing(self, before: Collector<K, V>, closing: [Text]) {
-  claim if @has_closed(before, closing) {
-    every key: K { @reaches(key) == before.reaches_without(key, closing) }
-  }
-
-  if not @has_closed(before, closing) { return }
-
-  // Each reaches all that the other does.
-  @keeps_reaching(before, Start {}, Start { closing })
-  before.keeps_reaching(self, Start { closing }, Start {})
-}
-
-// A span that contains every stored key spares just what the roots reach.
-pub proof fn Collector.spares_only_reached(self, span: Reference<K>) {
-  claim if every key: K { span.contains(key) or not @has(key) } {
-    every key: K { @spares(key, span) == @reaches(key) }
-  }
-
-  @gets_each_slot()
-
-  if any stored in @objects.keys.list { not span.contains(stored.key) } { return }
-  @keeps_reaching(self, Start {}, Start { within: span })
-  @keeps_reaching(self, Start { within: span }, Start {})
-}
-
-// A chain's length, which has no limit.
-spec data Length { objects: Int }
-
-// Whether a chain leads to the key through at most this many objects.
-spec fn Collector.reaches_within(self, key: K, objects: Int, start: Start<K>) -> Bool {
-  decreases objects
-
-  @starts_at(key, start)
-    or objects > 0 and any slot, holder in @objects.keys.list {
-      names(@objects.values[slot].references, key)
-        and @reaches_within(holder.key, objects - 1, start)
-    }
-}
-
-// Whether a root that isn't listed names this key, or a range that contains it.
-spec fn Collector.is_rooted(self, key: K, closing: [Text]) -> Bool {
-  any name, references in @roots { not closing.has(name) and names(references, key) }
-}
-
-// Whether any root or a stored object does.
-spec fn Collector.is_named(self, key: K) -> Bool {
-  @is_rooted(key, []) or any object in @objects.values { names(object.references, key) }
-}
-
-// Whether no root names any of these keys, and nor does any object outside the group.
-spec fn Collector.is_cut_off(self, group: Set<K>) -> Bool {
-  every key in group {
-    not @is_rooted(key, []) and every slot, holder in @objects.keys.list {
-      group.has(holder.key) or not names(@objects.values[slot].references, key)
-    }
-  }
 }
