@@ -15,20 +15,15 @@ data Holder<K: Key + Ordered + Copy + Owned> {
   parent: Int?,
 }
 
-// It leaves out each root whose position is true in `closed`.
-fn Collector.best_chain(
-  self,
-  closed: [Bool],
-  key: K,
-  closing: ProofOnly<List<Text>>,
-) -> Reason<K>? {
-  proved require @are_positions_of(closed, closing)
+fn Collector.best_chain(self, starts: Roots<K>, key: K) -> Reason<K>? {
+  spec closing = starts.closing
+  proved require identical(starts.open, @roots)
   claim (result is not none) == @reaches_without(key, closing)
   claim if result is some(reason) { @is_best(reason.root, reason.chain, key, closing) }
 
   // The roots in the order of their names, and then the objects that each holder was the first to
   // name, in key order. So a holder has a better chain than any that comes after it.
-  var holders = @open_roots(closed, closing)
+  var holders = @root_holders(starts)
   if first_to_name(holders, 0, key) is some(best) {
     proof @first_holder_is_best(
       holders,
@@ -87,16 +82,16 @@ inline fn first_to_name<K: Key + Ordered + Copy + Owned>(
   none
 }
 
-// Returns the roots that aren't closed, in the order of their names. Texts compare by their UTF-8
+// Returns the roots that aren't listed, in the order of their names. Texts compare by their UTF-8
 // bytes, which is also the order of their code points.
-fn Collector.open_roots(self, closed: [Bool], closing: ProofOnly<List<Text>>) -> List<Holder<K>> {
+fn Collector.root_holders(self, starts: Roots<K>) -> List<Holder<K>> {
   from self
-  proved require @are_positions_of(closed, closing)
+  proved require identical(starts.open, @roots)
   claim every holder in result { holder.parent is none }
-  claim @are_linked(result) and @are_in_turn(result) and @has_open_roots(result, closing)
+  claim @are_linked(result) and @are_in_turn(result) and @has_open_roots(result, starts.closing)
 
   var positions = List.filled_by(@roots.size, at => at)
-  positions.retain(at => not closed[at])
+  positions.retain(at => not starts.is_listed(at))
   positions.sort_by(at => @roots.key_at(at)[..])
   positions.map(at => Holder { references: @roots.value_at(at), source: at, parent: none })
 }

@@ -28,24 +28,22 @@ fn Collector.mark(edit self, within: Reference<K>?) -> Trace {
   var guesses = @guesses.take()
   proof before.keeps_reaching(self, Start { within }, Start { within })
   proof @keeps_reaching(before, Start { within }, Start { within })
-  no_names: ProofOnly<List<Text>> = proof_only([])
-  found = @objects.with_view(view => @trace(view, [], within, edit guesses, no_names))
+  found = @objects.with_view(view => @trace(view, Roots.all(@roots), within, edit guesses))
   @guesses = guesses
   found
 }
 
-// Finds the slots that the roots reach, apart from the roots whose positions are true in `closed`.
-// Given a span, it also finds those outside it, and all that they reach.
+// Finds the slots that the roots reach. Given a span, it also finds those outside it, and all that
+// they reach.
 fn Collector.trace(
   self,
   view: View<K, Object<K, V>>,
-  closed: [Bool],
+  starts: Roots<K>,
   within: Reference<K>?,
   edit guesses: List<Guesses>,
-  closing: ProofOnly<List<Text>>,
 ) -> Trace {
-  spec start = Start { closing, within }
-  proved require @has_objects_of(view) and @are_positions_of(closed, closing)
+  spec start = Start { closing: starts.closing, within }
+  proved require @has_objects_of(view) and identical(starts.open, @roots)
   claim result.reached.size == @count()
   claim every slot, stored in @objects.keys.list {
     result.reached.flags[slot] == @reaches_from(stored.key, start)
@@ -58,7 +56,7 @@ fn Collector.trace(
     @reaches_by_a_step(key, start)
   }
 
-  found = tracer.trace(view, @roots, closed, within, edit guesses, proof_only(live))
+  found = tracer.trace(view, starts, within, edit guesses, proof_only(live))
 
   // The trace stays inside the live slots, and being self-contained, it has all of them.
   proof @self_contained_have_reached(found.reached.flags, start)
@@ -111,15 +109,10 @@ fn Collector.take_out(edit self, sweep: Sweep) -> List<(K, Object<K, V>)> {
 }
 
 // Returns the keys that a trace doesn't reach, in key order.
-fn Collector.unreached(
-  self,
-  view: View<K, Object<K, V>>,
-  closed: [Bool],
-  closing: ProofOnly<List<Text>>,
-) -> List<K> {
-  proved require @has_objects_of(view) and @are_positions_of(closed, closing)
+fn Collector.unreached(self, view: View<K, Object<K, V>>, starts: Roots<K>) -> List<K> {
+  proved require @has_objects_of(view) and identical(starts.open, @roots)
   claim every key: K {
-    result.has(key) == (@has(key) and not @reaches_without(key, closing))
+    result.has(key) == (@has(key) and not @reaches_without(key, starts.closing))
   }
 
   claim every j in 0..result.size {
@@ -127,27 +120,6 @@ fn Collector.unreached(
   }
 
   var guesses = copy @guesses
-  reached = @trace(view, closed, none, edit guesses, closing).reached
+  reached = @trace(view, starts, none, edit guesses).reached
   view.order.unmarked(reached, view.keys.list).map(slot => copy view.keys.at(slot))
-}
-
-// Returns whether the root at each position is listed. A name that isn't open is refused, since a
-// mistyped one would make it seem that nothing would go.
-fn Collector.positions_of(self, listed: [Text]) -> List<Bool> fails RootNotOpen {
-  claim fails == (@first_not_open(listed) is not none)
-  claim if fails RootNotOpen(error) { error.name == @first_not_open(listed) }
-  claim if succeeds {
-    result.size == @roots.size and @are_positions_of(result, listed)
-  }
-
-  var is_listed = List.filled(@roots.size, false)
-  for done, name in listed {
-    invariant is_listed.size == @roots.size and @are_positions_of(is_listed, listed[..done])
-    invariant every earlier in listed[..done] { @has_root(earlier) }
-
-    at = @roots.position(name) else fail RootNotOpen { name }
-    is_listed[at] = true
-  }
-
-  is_listed
 }

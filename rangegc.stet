@@ -9,6 +9,7 @@ part chains, collection, terms, proofs/chains, proofs/reach
 
 import ./finder { Finder }
 import ./keys { are_ascending }
+import ./roots { Roots }
 import ./scanner { Guesses }
 import ./store { Store, View, are_pairs_of }
 import ./sweep { Sweep }
@@ -202,9 +203,8 @@ pub fn Collector.would_free(self, closing: [Text] = []) -> List<K> fails RootNot
     }
   }
 
-  closed = @positions_of(closing)
-  listed: ProofOnly<List<Text>> = proof_only(closing)
-  @objects.with_view(view => @unreached(view, closed, listed))
+  starts = Roots.without(@roots, closing)
+  @objects.with_view(view => @unreached(view, starts))
 }
 
 // Why a key stays. The root holds the chain's first object, each holds the next, and the last holds
@@ -220,7 +220,7 @@ pub fn Collector.why_kept(self, key: K, closing: [Text] = []) -> Reason<K>? fail
   claim if succeeds { (result is not none) == @reaches_without(key, closing) }
   claim if succeeds and result is some(reason) { @is_best(reason.root, reason.chain, key, closing) }
 
-  @best_chain(@positions_of(closing), key, proof_only(closing))
+  @best_chain(Roots.without(@roots, closing), key)
 }
 
 // What one collection did, in numbers of objects. Scanning an object means following its

@@ -10,6 +10,7 @@ import ./keys { Keys }
 import ./marks { Marks, bit_in, marked_in, word_size }
 import ./order { Order, Places }
 import ./rangegc { Object, Reference, names }
+import ./roots { Roots }
 import ./scanner {
   Findings, Guesses, Task, any_has, any_names, guesses_per_object, references_in, scan,
 }
@@ -84,24 +85,22 @@ pub type Tracer<K: Key + Ordered + Copy + Owned, V: Owned> {
 // including the roots', and how many steps it took to find the covered ranges each time, in all.
 pub data Trace { reached: Marks, scanned: Int, references: Int, range_steps: Int }
 
-// It leaves out each root whose position is true in `closed`, which may be shorter than the roots.
-// If it's given a span to collect within, it also starts from every object outside that.
+// It starts from the roots that aren't listed, and from every object outside the span, if any.
 // The guesses are for each slot's object, and are first made as many as those.
 internal fn trace<K: Key + Ordered + Copy + Owned, V: Owned>(
   store: View<K, Object<K, V>>,
-  roots: Map<Text, List<Reference<K>>>,
-  closed: [Bool],
+  roots: Roots<K>,
   within: Reference<K>?,
   edit guesses: List<Guesses>,
   live: ProofOnly<List<Bool>>,
 ) -> Trace {
-  proved require is_self_contained(store, live) and have_rooted(store, live, roots, closed)
+  proved require is_self_contained(store, live) and have_rooted(store, live, roots)
   proved require have_outside(store, live, within)
 
   // It reaches all that the roots and the reached objects name, and all that's outside the span. It
   // stays inside the live slots, which can be any that have all of those.
   claim is_self_contained(store, result.reached.flags)
-  claim have_rooted(store, result.reached.flags, roots, closed)
+  claim have_rooted(store, result.reached.flags, roots)
   claim have_outside(store, result.reached.flags, within)
   claim every slot, flag in result.reached.flags { live[slot] or not flag }
 
@@ -109,7 +108,7 @@ internal fn trace<K: Key + Ordered + Copy + Owned, V: Owned>(
   // have, so nothing is queued twice.
   claim result.scanned == result.reached.flags.count(flag => flag)
   claim result.references
-    == open_references(roots, closed, roots.size)
+    == open_references(roots, roots.open.size)
       + references_of(store.values, result.reached.flags, store.values.size)
 
   proof store.order.lays_out(store.keys.list)
@@ -127,22 +126,22 @@ internal fn trace<K: Key + Ordered + Copy + Owned, V: Owned>(
   proof none_have_no_references(store.values, tracer.reached.flags, size)
   if within is some(span) { tracer.cover_outside(span) }
   spec covered = tracer
-  for at in 0..roots.size {
-    invariant tracer.has_done(start, 0, open_references(roots, closed, at))
+  for at in 0..roots.open.size {
+    invariant tracer.has_done(start, 0, open_references(roots, at))
     invariant tracer.follows(covered) and tracer.is_on_track()
-    invariant every earlier, root in roots.values()[..at] {
-      closed.get(earlier) == true or tracer.has_promised(root)
+    invariant every earlier, root in roots.open.values()[..at] {
+      roots.leaves_out(earlier) or tracer.has_promised(root)
     }
 
-    if closed.get(at) != true { tracer.add_to_batch(roots.value_at(at), size) }
+    if not roots.is_listed(at) { tracer.add_to_batch(roots.open.value_at(at), size) }
   }
 
   tracer.scan_queue()
   while not tracer.backlog.is_empty() {
-    invariant tracer.has_done(start, 0, open_references(roots, closed, roots.size))
+    invariant tracer.has_done(start, 0, open_references(roots, roots.open.size))
     invariant tracer.follows(covered) and tracer.is_on_track() and tracer.is_idle()
-    invariant every at, root in roots.values() {
-      closed.get(at) == true or tracer.has_promised(root)
+    invariant every at, root in roots.open.values() {
+      roots.leaves_out(at) or tracer.has_promised(root)
     }
 
     tracer.scan_backlog()
@@ -631,15 +630,14 @@ pub spec fn has_named<K: Key + Ordered + Copy + Owned, V: Owned>(
   }
 }
 
-// Whether they include every one that a root names, unless that root is closed.
+// Whether they include every one that a root names, unless that root is listed.
 pub spec fn have_rooted<K: Key + Ordered + Copy + Owned, V: Owned>(
   store: View<K, Object<K, V>>,
   slots: [Bool],
-  roots: Map<Text, List<Reference<K>>>,
-  closed: [Bool],
+  roots: Roots<K>,
 ) -> Bool {
-  every at, references in roots.values() {
-    closed.get(at) == true or has_named(store, slots, references)
+  every at, references in roots.open.values() {
+    roots.leaves_out(at) or has_named(store, slots, references)
   }
 }
 
@@ -653,22 +651,18 @@ pub spec fn have_outside<K: Key + Ordered + Copy + Owned, V: Owned>(
   every slot, stored in store.keys.list { slots.get(slot) == true or span.contains(stored.key) }
 }
 
-// How many references the roots before this end have, unless they're closed.
-pub spec fn open_references<K: Key + Ordered + Copy + Owned>(
-  roots: Map<Text, List<Reference<K>>>,
-  closed: [Bool],
-  end: Int,
-) -> Int {
+// How many references the roots before this end have, unless they're listed.
+pub spec fn open_references<K: Key + Ordered + Copy + Owned>(roots: Roots<K>, end: Int) -> Int {
   decreases end
 
   if end <= 0 { return 0 }
-  own = if closed.get(end - 1) != true and roots.values().get(end - 1) is some(references) {
+  own = if not roots.leaves_out(end - 1) and roots.open.values().get(end - 1) is some(references) {
     references.size
   } else {
     0
   }
 
-  open_references(roots, closed, end - 1) + own
+  open_references(roots, end - 1) + own
 }
 
 // How many references the marked objects before this end have.

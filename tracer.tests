@@ -16,7 +16,7 @@ fn trace_from(
 ) -> Trace {
   named = Map.of_pairs([(Text("report"), copy roots)])
   live: ProofOnly<List<Bool>> = proof_only(store.values.map(_ => true))
-  store.with_view(view => trace(view, named, [], within, edit guesses, live))
+  store.with_view(view => trace(view, Roots.all(named), within, edit guesses, live))
 }
 
 // Returns the keys that the roots reach, in order, and checks that each was scanned once.

@@ -7,11 +7,6 @@ spec fn Collector.has_objects_of(self, store: View<K, Object<K, V>>) -> Bool {
   identical(store.keys, @objects.keys) and identical(store.values, @objects.values[..])
 }
 
-// Whether a root's position is true just when its name is listed.
-spec fn Collector.are_positions_of(self, closed: [Bool], listed: [Text]) -> Bool {
-  every at, name in @roots.keys() { (closed.get(at) == true) == listed.has(name) }
-}
-
 // Whether chains start at the key, or a reached object names it.
 spec fn Collector.is_one_step_on(self, key: K, start: Start<K>) -> Bool {
   @starts_at(key, start) or any slot, holder in @objects.keys.list {
