@@ -63,6 +63,7 @@ fn Collector.trace(
   found
 }
 
+// Carries out a sweep, and drops the objects that it takes out.
 fn Collector.sweep(edit self, sweep: Sweep) {
   require sweep.kept.size == @count()
   claim identical(@roots, old @roots) and @count() == sweep.size
@@ -80,10 +81,6 @@ fn Collector.sweep(edit self, sweep: Sweep) {
   })
 
   proof sweep.origins_are_kept()
-  prove every slot in 0..sweep.kept.size {
-    not sweep.kept.flags[slot] or sweep.origins[sweep.destination(slot)] == slot
-  }
-
   @objects.sweep(sweep, () => garbage.clear())
   sweep.apply(edit @guesses)
 }
@@ -100,10 +97,6 @@ fn Collector.take_out(edit self, sweep: Sweep) -> List<(K, Object<K, V>)> {
   }
 
   proof sweep.origins_are_kept()
-  prove every slot in 0..sweep.kept.size {
-    not sweep.kept.flags[slot] or sweep.origins[sweep.destination(slot)] == slot
-  }
-
   sweep.apply(edit @guesses)
   @objects.take_out(sweep)
 }

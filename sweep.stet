@@ -196,12 +196,16 @@ pub proof fn Sweep.removals_are_freed(self) {
   }
 }
 
-// The new slots come from just the kept ones.
+// The new slots come from just the kept ones, and from each of those.
 pub proof fn Sweep.origins_are_kept(self) {
   claim every slot in 0..@size {
     0 <= @origins[slot] < @kept.size
       and @kept.flags[@origins[slot]]
       and @destination(@origins[slot]) == slot
+  }
+
+  claim every slot in 0..@kept.size {
+    not @kept.flags[slot] or @origins[@destination(slot)] == slot
   }
 }
 
