@@ -24,17 +24,27 @@ fn Collector.best_chain(self, starts: Roots<K>, key: K) -> Reason<K>? {
   // The roots in the order of their names, and then the objects that each holder was the first to
   // name, in key order. So a holder has a better chain than any that comes after it.
   var holders = @root_holders(starts)
-  if first_to_name(holders, 0, key) is some(best) {
-    proof @first_holder_is_best(
-      holders,
-      0,
-      best,
-      range_list(0, @count()).map(_ => false),
-      key,
-      closing,
-    )
-    return @chain_to(holders, best)
-  }
+  by_root = first_to_name(holders, 0, key)
+  proof if by_root is some(at) { @first_root_is_best(holders, at, key, closing) }
+
+  // A finder's cost grows with the store, so there's none unless the objects have to be searched.
+  best = by_root else try @search_objects(edit holders, key, starts.closing)
+  @chain_to(holders, best)
+}
+
+// Adds the objects that each holder names in turn, and returns the index of the first that names
+// the key. The holders start as the roots, none of which does.
+fn Collector.search_objects(
+  self,
+  edit holders: List<Holder<K>>,
+  key: K,
+  closing: ProofOnly<List<Text>>,
+) -> Int? {
+  from self
+  proved require @are_just_roots(holders, closing)
+  proved require every holder in holders { not names(holder.references, key) }
+  claim (result is not none) == @reaches_without(key, closing)
+  claim if result is some(best) { @has_best_chain(holders, best, key, closing) }
 
   var finder = Finder.new(@objects), next = 0
   while next < holders.size {
@@ -54,7 +64,7 @@ fn Collector.best_chain(self, starts: Roots<K>, key: K) -> Reason<K>? {
     // the holders before it name.
     if first_to_name(holders, first_child, key) is some(best) {
       proof @first_holder_is_best(holders, next, best, finder.found.flags, key, closing)
-      return @chain_to(holders, best)
+      return best
     }
   }
 
@@ -87,8 +97,7 @@ inline fn first_to_name<K: Key + Ordered + Copy + Owned>(
 fn Collector.root_holders(self, starts: Roots<K>) -> List<Holder<K>> {
   from self
   proved require identical(starts.open, @roots)
-  claim every holder in result { holder.parent is none }
-  claim @are_linked(result) and @are_in_turn(result) and @has_open_roots(result, starts.closing)
+  claim @are_just_roots(result, starts.closing)
 
   var positions = List.filled_by(@roots.size, at => at)
   positions.retain(at => not starts.is_listed(at))

@@ -44,6 +44,14 @@ spec fn Collector.has_open_roots(self, holders: [Holder<K>], closing: [Text]) ->
   }
 }
 
+// Whether they're the roots that aren't listed, by their names, with no objects yet.
+spec fn Collector.are_just_roots(self, holders: [Holder<K>], closing: [Text]) -> Bool {
+  (every holder in holders { holder.parent is none })
+    and @are_linked(holders)
+    and @are_in_turn(holders)
+    and @has_open_roots(holders, closing)
+}
+
 // Whether the objects among the holders are those that the ones before `next` name, and each one's
 // parent is the first to name it.
 spec fn Collector.has_searched(
@@ -138,6 +146,17 @@ spec fn Collector.chain_of(self, holders: [Holder<K>], at: Int) -> [K] {
   } else {
     []
   }
+}
+
+// Whether a holder's chain is the best one to the key.
+spec fn Collector.has_best_chain(
+  self,
+  holders: [Holder<K>],
+  at: Int,
+  key: K,
+  closing: [Text],
+) -> Bool {
+  @are_linked(holders) and @is_best(@root_of(holders, at), @chain_of(holders, at), key, closing)
 }
 
 // Whether a holder's chain is this one, or a better one.
@@ -295,8 +314,7 @@ proof fn Collector.first_holder_is_best(
   require @has_searched(holders, next, found, closing), 0 <= best < holders.size
   require names(holders[best].references, key),
     every holder in holders[..best] { not names(holder.references, key) }
-  claim @are_linked(holders) and @reaches_without(key, closing)
-  claim @is_best(@root_of(holders, best), @chain_of(holders, best), key, closing)
+  claim @reaches_without(key, closing) and @has_best_chain(holders, best, key, closing)
 
   @chain_is_real(holders, best, key, closing)
   prove every root: Text {
@@ -308,6 +326,23 @@ proof fn Collector.first_holder_is_best(
   } by {
     @matches_chain(holders, next, best, found, closing, root, chain, key)
   }
+}
+
+proof fn Collector.first_root_is_best(
+  self,
+  holders: [Holder<K>],
+  best: Int,
+  key: K,
+  closing: [Text],
+) {
+  require @are_just_roots(holders, closing), 0 <= best < holders.size
+  require names(holders[best].references, key),
+    every holder in holders[..best] { not names(holder.references, key) }
+  claim @reaches_without(key, closing) and @has_best_chain(holders, best, key, closing)
+
+  // The roots alone are a search that has taken no step, and so has found no slot.
+  none_found = range_list(0, @count()).map(_ => false)
+  @first_holder_is_best(holders, 0, best, none_found, key, closing)
 }
 
 proof fn Collector.no_holder_is_left(
