@@ -13,7 +13,7 @@ pub type Finder<K: Key + Ordered + Copy + Owned> {
   order: read Order<K>,
   pub readonly found: Marks,
   // The unsorted slots that no range has named yet, in key order. They have no places to cover.
-  late: List<Int>,
+  unsorted: List<Int>,
   // The places that ranges have named, so that no later range visits them again.
   coverage: Coverage,
   // A range that's inside one of these has nothing to add, and so needs no search.
@@ -22,11 +22,11 @@ pub type Finder<K: Key + Ordered + Copy + Owned> {
   wasted: Int = 0,
 }
   claim @order.is_valid(@keys.list) and @order.is_laid_out(@keys.size)
-  claim are_ascending(@keys.list, @late)
+  claim are_ascending(@keys.list, @unsorted)
   claim @found.size == @keys.size and @coverage.size == @order.blocks.size * @order.block_size
   claim every slot, stored in @keys.list {
     place = @order.place_of(slot)
-    if @coverage.has(place) or place < 0 and not @late.has(slot) {
+    if @coverage.has(place) or place < 0 and not @unsorted.has(slot) {
       @found.flags[slot]
     } else {
       not @covered_ranges.hold(stored.key)
@@ -42,7 +42,7 @@ pub fn Finder.new<K, V: Owned>(store: Store<K, V>) -> Finder<K> {
     keys: store.keys,
     order: store.order,
     found: Marks.new(store.keys.size),
-    late: store.keys.in_key_order(store.order.unsorted),
+    unsorted: store.keys.in_key_order(store.order.unsorted),
     coverage: store.order.new_coverage(),
   }
 }
@@ -85,20 +85,20 @@ fn Finder.add_range(
   }
 
   if @wasted >= @covered_ranges.cost {
-    @covered_ranges = CoveredRanges.of(edit @coverage, @keys, @order).without(@keys, @late)
+    @covered_ranges = CoveredRanges.of(edit @coverage, @keys, @order).without(@keys, @unsorted)
     @wasted = 0
   }
 
   if @covered_ranges.find(range) is not none { return }
   size_before = slots.size
-  @add_late(range, edit slots, start)
+  @add_unsorted(range, edit slots, start)
   @add_sorted(range.low, range.high, edit slots, start)
   if slots.size == size_before { @wasted += 1 }
 }
 
 // Adds the range's unsorted slots, each after the sorted ones before it. A range's slots then come
 // in key order, which makes them much quicker to sort.
-fn Finder.add_late(
+fn Finder.add_unsorted(
   edit self,
   range: Reference<K>,
   edit slots: List<Int>,
@@ -106,20 +106,20 @@ fn Finder.add_late(
 ) {
   proved require are_new(slots, start, @found.flags)
   claim @has_added_within(old self, range) and are_new(slots, start, @found.flags)
-  claim every slot in old @late {
+  claim every slot in old @unsorted {
     @found.flags[slot] or not range.contains(@keys.list[slot].key)
   }
 
   keys = @keys
-  proof lesser_come_first(keys.list, @late, range.low)
-  proof lesser_come_first(keys.list, @late, range.high)
-  first = @late.partition_point(slot => keys.at(slot) < range.low)
-  prove every at, slot in @late { (at < first) == (keys.list[slot].key < range.low) }
+  proof lesser_come_first(keys.list, @unsorted, range.low)
+  proof lesser_come_first(keys.list, @unsorted, range.high)
+  first = @unsorted.partition_point(slot => keys.at(slot) < range.low)
+  prove every at, slot in @unsorted { (at < first) == (keys.list[slot].key < range.low) }
   var end = first
-  while @late.get(end) is some(slot) and keys.at(slot) <= range.high {
-    invariant @has_added_within(old self, range) and @late == old @late
-    invariant first <= end <= @late.size and are_new(slots, start, @found.flags)
-    invariant every at in first..end { @found.flags[@late[at]] }
+  while @unsorted.get(end) is some(slot) and keys.at(slot) <= range.high {
+    invariant @has_added_within(old self, range) and @unsorted == old @unsorted
+    invariant first <= end <= @unsorted.size and are_new(slots, start, @found.flags)
+    invariant every at in first..end { @found.flags[@unsorted[at]] }
 
     prove range.contains(keys.list[slot].key)
     prove every stored in keys.list {
@@ -133,8 +133,8 @@ fn Finder.add_late(
     end += 1
   }
 
-  prove every at in end..@late.size { range.high < keys.list[@late[at]].key }
-  if end > first { @late.remove_range(first, end) }
+  prove every at in end..@unsorted.size { range.high < keys.list[@unsorted[at]].key }
+  if end > first { @unsorted.remove_range(first, end) }
 }
 
 // Adds the slots that have places, from low to high.
@@ -146,7 +146,7 @@ fn Finder.add_sorted(
   start: ProofOnly<List<Bool>>,
 ) {
   proved require are_new(slots, start, @found.flags)
-  claim identical(@keys, old @keys) and identical(@order, old @order) and @late == old @late
+  claim identical(@keys, old @keys) and identical(@order, old @order) and @unsorted == old @unsorted
   claim are_new(slots, start, @found.flags)
   claim every slot, stored in @keys.list {
     @found.flags[slot]

@@ -1,5 +1,6 @@
 // Keeps the slots in the order of their keys. A search in a large store is mostly waiting for
 // memory, so new slots are sorted in batches, whose searches wait together and share the cores.
+// Until its batch is full, a new slot and its key are *unsorted*, and have no place in the order.
 
 part proofs/order, proofs/places
 

@@ -76,7 +76,7 @@ pub type View<K: Key + Ordered + Copy + Owned, V: Owned> {
   claim @values.size == @keys.size and @order.is_valid(@keys.list) and @order.unsorted.is_empty()
 
 // Calls a function with a view of the store. A reader can't sort the store's own order, so if any
-// slots are waiting for their batch, it sorts a copy.
+// slots are unsorted, it sorts a copy.
 pub inline fn Store.with_view<K, V, R: Owned>(self, use: fn(View<K, V>) -> R) -> R {
   if @order.unsorted.is_empty() {
     return use(View { keys: @keys, values: @values, order: @order })

@@ -131,7 +131,7 @@ test "it agrees with a plain trace while the store changes" (seed: u64) {
       add(edit store, rng.below(key_limit), references)
     }
 
-    // Some slots may still be waiting for their batch.
+    // Some slots may still be unsorted.
     roots = List.filled_by(rng.below(30), _ => random_reference(edit rng, max_width))
     expect traced_keys_by(store, roots, edit guesses) == plain_trace(store, roots)
 

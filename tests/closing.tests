@@ -104,7 +104,7 @@ test "names sort by their code points" {
   for at, name in names { expect model.why_kept(1, names[..at])?.root == name }
 }
 
-// Only a store of thousands leaves keys waiting for their batch.
+// Only a store of thousands leaves any keys unsorted.
 test "the answers include keys that were only just put in a large store" {
   var model = Model.new()
   for key in 0..10_000 { model.put(key * 2, "") }

@@ -104,7 +104,7 @@ test "objects that hold each other across a bound both stay" {
   expect collect_between(edit model, 1, 2) == ([1, 2], 0)
 }
 
-// Only a store of thousands leaves keys waiting for their batch.
+// Only a store of thousands leaves any keys unsorted.
 test "keys that were only just put in a large store are on the right side of each bound" {
   var model = Model.new()
   for key in 0..10_000 { model.put(key * 2, "") }
