@@ -1,15 +1,13 @@
 // A map that can be read in key order. The values stay in the order that they arrived, which is
 // roughly that of the memory that they own, so a pass over all of them reads memory in sequence.
 
-part proofs/pairs
+part pairs, proofs/pairs
 
 import parallel
 import ./keys { Keys, Stored, are_ascending, are_strictly_sorted, can_be_sorted, is_transitive }
-import ./order { BlockSize, Order, Renumbering, Places, default_block_size, max_unsorted }
+import ./order { BlockSize, Order, Places, Renumbering, default_block_size }
 import ./sweep { Sweep }
-
-// How many values ahead of a range read are fetched into the cache.
-const read_ahead = 32
+import ./unsorted_queue { UnsortedQueue }
 
 // Removing one slot from the order takes about as long as renumbering this many blocks.
 const blocks_per_removal = 8
@@ -193,205 +191,4 @@ fn Store.release_spare_memory(edit self, earlier_size: Size) {
   @keys.shrink_to_fit()
   @values.shrink_to_fit()
   @peak = @values.size
-}
-
-// An iterator over the keys in a range, and their values, in key order. It has to own nothing, or
-// a caller couldn't use one twice without writing `copy`.
-pub type Pairs<K: Key + Ordered + Copy + Owned, V: Owned> {
-  // The slots that come next.
-  run: [Int],
-  values: [V],
-  store: read Store<K, V>,
-  // The places that are left after the run.
-  rest: Places,
-  // The range's unsorted slots that are left, by their indexes among those. The one with the least
-  // key is last. The others aren't sorted until they're needed, in case the caller stops early.
-  late: [u16; max_unsorted] = [0; max_unsorted],
-  late_count: Int = 0,
-  is_late_sorted: Bool = false,
-  // The place that the least of those belongs before, or else the end of the range. It's none when
-  // one has just been taken.
-  pause: Int? = none,
-}
-  claim identical(@values, @store.values[..])
-    and @rest.start >= 0
-    and 0 <= @late_count <= max_unsorted
-  claim @store.can_merge(@late[..@late_count], @rest.end)
-  claim if @is_late_sorted { @store.are_descending(@late[..@late_count]) }
-  claim if @pause is some(pause) { @store.is_pause(@late[..@late_count], @rest.end, pause) }
-  claim @store.comes_first(@run, @rest, @late[..@late_count])
-
-// Returns an iterator over the keys from low to high, including both.
-pub fn Store.between(self, low: K, high: K) -> Pairs<K, V> {
-  from self
-  claim every key: K {
-    identical(result.left_at(key), if low <= key <= high { @get(key) } else { none })
-  }
-
-  var pairs = Pairs {
-    run: [],
-    values: @values,
-    store: self,
-    rest: @order.places_between(@keys, low, high),
-  }
-
-  pairs.late_count = @find_late(low, high, edit pairs.late)
-  proof @range_can_merge(pairs.late[..pairs.late_count], pairs.rest, low, high)
-  @move_least_last(edit pairs.late[..pairs.late_count])
-  pairs.pause = @find_pause(pairs.late[..pairs.late_count], pairs.rest.end)
-  prove every slot, stored in @keys.list { pairs.has_left(slot) == (low <= stored.key <= high) }
-  pairs
-}
-
-// Writes the indexes of the unsorted slots whose keys are in the range, and returns their number.
-inline fn Store.find_late(self, low: K, high: K, edit late: [u16; max_unsorted]) -> Int {
-  claim 0 <= result <= max_unsorted and @are_late(late[..result])
-  claim every slot, stored in @keys.list {
-    @is_late(late[..result], slot) == (@order.unsorted.has(slot) and low <= stored.key <= high)
-  }
-
-  @order.groups.find(@keys, @order.unsorted, low, high, edit late)
-}
-
-inline fn Store.move_least_last(self, edit late: [u16]) {
-  proved require @are_late(late)
-  claim @are_late(late) and @ends_with_least(late)
-  claim every slot: Int { @is_late(late, slot) == @is_late(old late, slot) }
-
-  if late.is_empty() { return }
-  var least = 0
-  for at in 1..late.size {
-    invariant 0 <= least < at and every index in late[..at] { not @is_less(index, late[least]) }
-
-    if @is_late_less(late[at], late[least]) { least = at }
-  }
-
-  late.swap(least, late.size - 1)
-}
-
-fn Store.sort_late(self, edit late: [u16]) {
-  proved require @are_late(late)
-  claim @are_late(late) and @are_descending(late)
-  claim every slot: Int { @is_late(late, slot) == @is_late(old late, slot) }
-
-  proof @late_keys_are_an_order(late)
-  prove is_strict_weak_order(late, (a, b) => @is_late_less(b, a))
-  late.sort_with((a, b) => @is_late_less(b, a))
-  prove @are_late(late) and late.sorted((a, b) => @is_late_less(b, a))
-}
-
-fn Store.is_late_less(self, first: u16, second: u16) -> Bool {
-  require first < @order.unsorted.size and second < @order.unsorted.size
-  claim result == @is_less(first, second)
-
-  @keys.is_less(@order.unsorted[first], @order.unsorted[second])
-}
-
-// Returns the place that the last of these belongs before, or else the end.
-fn Store.find_pause(self, late: [u16], end: Int) -> Int {
-  proved require @are_late(late) and @ends_with_least(late)
-  claim @is_pause(late, end, result)
-
-  if late.is_empty() { return end }
-  key = @keys.at(@order.unsorted[late[late.size - 1]])
-  @order.places_between(@keys, key, key).start
-}
-
-pub Pairs<K, V> is Iterator {
-  inline fn next(edit self) -> (read K, read V)? {
-    // It takes out the least key that's left, along with its value, and leaves all the others.
-    claim if result is some((key, value)) {
-      identical((old self).left_at(key), some(value))
-        and every other: K {
-          if other <= key {
-            @left_at(other) is none
-          } else {
-            identical(@left_at(other), (old self).left_at(other))
-          }
-        }
-        and every other: K { other >= key or (old self).left_at(other) is none }
-    } else {
-      every key: K { (old self).left_at(key) is none and @left_at(key) is none }
-    }
-
-    if @run.is_empty() and not @start_run() { return none }
-
-    slot = @take_from_run()
-    (@store.keys.at(slot), @values[slot])
-  }
-}
-
-inline fn Pairs.take_from_run(edit self) -> Int {
-  claim identical(@store, old @store)
-    and 0 <= result < @store.keys.size
-    and (old self).has_left(result)
-  claim every slot, stored in @store.keys.list {
-    @has_left(slot) == ((old self).has_left(slot) and slot != result)
-      and (not @has_left(slot) or @store.keys.list[result].key < stored.key)
-  }
-
-  slot = @run[0]
-  if @run.size > read_ahead { @values.prefetch(@run[read_ahead]) }
-  @run = @run[1..]
-  slot
-}
-
-// Returns false if there are no slots left.
-fn Pairs.start_run(edit self) -> Bool {
-  proved require @run.is_empty()
-  claim identical(@store, old @store)
-  claim every slot in 0..@store.keys.size {
-    @has_left(slot) == (old self).has_left(slot) and (result or not @has_left(slot))
-  }
-
-  store = @store
-  proof store.order.lays_out(store.keys.list)
-  pause = @next_pause()
-  while @rest.start < pause {
-    invariant @run.is_empty() and @rest.start >= 0 and @rest.end == old @rest.end
-
-    (run, end) = store.order.first_run(Places { start: @rest.start, end: pause })
-    proof store.run_comes_first(run, @rest, end, @late[..@late_count], pause)
-    @rest.start = end
-    if not run.is_empty() {
-      for slot in run.first_items(read_ahead) { @values.prefetch(slot) }
-      @run = run
-      return true
-    }
-  }
-
-  if @late_count == 0 { return false }
-  proof store.least_comes_first(@rest, @late[..@late_count], pause)
-  @late_count -= 1
-  at = Int(@late[@late_count])
-  @run = store.order.unsorted[at..at + 1]
-  @pause = none
-  true
-}
-
-inline fn Pairs.next_pause(edit self) -> Int {
-  claim @pause == result and identical(@store, old @store)
-  claim every slot: Int { @has_left(slot) == (old self).has_left(slot) }
-
-  if @pause is some(pause) { return pause }
-  if not @is_late_sorted {
-    @store.sort_late(edit @late[..@late_count])
-    @is_late_sorted = true
-  }
-
-  pause = @store.find_pause(@late[..@late_count], @rest.end)
-  @pause = pause
-  pause
-}
-
-// The value that it will give for a key, or none if it won't give that key.
-pub spec fn Pairs.left_at(self, key: K) -> V? {
-  slot = try @store.keys.list.find_where(stored => stored.key == key)
-  if @has_left(slot) { @store.values[slot] } else { none }
-}
-
-spec fn Pairs.has_left(self, slot: Int) -> Bool {
-  @run.has(slot)
-    or @rest.has(@store.order.place_of(slot))
-    or @store.is_late(@late[..@late_count], slot)
 }

@@ -1,15 +1,6 @@
-// What the proof of a range read says about the unsorted slots that it merges in. In each of these,
-// `late` lists some of those slots by their indexes among the unsorted ones.
+// Why a range read merges its unsorted slots in at the right places.
 
 part of store
-
-spec fn Store.are_late(self, late: [u16]) -> Bool {
-  late.all_distinct(index => index) and every index in late { index < @order.unsorted.size }
-}
-
-spec fn Store.is_late(self, late: [u16], slot: Int) -> Bool {
-  any index in late { @order.unsorted.get(index) == slot }
-}
 
 // Whether both slots have keys, and the first one's is less.
 spec fn Store.is_before(self, first: Int, second: Int) -> Bool {
@@ -18,70 +9,105 @@ spec fn Store.is_before(self, first: Int, second: Int) -> Bool {
     and @keys.list[first].key < @keys.list[second].key
 }
 
-// The same, for two unsorted slots' indexes.
-spec fn Store.is_less(self, first: u16, second: u16) -> Bool {
-  first < @order.unsorted.size
-    and second < @order.unsorted.size
-    and @is_before(@order.unsorted[first], @order.unsorted[second])
-}
-
-spec fn Store.ends_with_least(self, late: [u16]) -> Bool {
-  every index in late { not @is_less(index, late[late.size - 1]) }
-}
-
-spec fn Store.are_descending(self, late: [u16]) -> Bool {
-  every j in 0..late.size {
-    every i in 0..j { not @is_less(late[i], late[j]) }
+// Whether the queue's slots have no places, and all belong before those from this end on.
+spec fn Store.can_merge(self, queue: UnsortedQueue<K>, end: Int) -> Bool {
+  every other in 0..@keys.size {
+    not queue.has(other)
+      or @order.place_of(other) < 0 and every slot in 0..@keys.size {
+        @order.place_of(slot) < max(end, 0) or not @is_before(slot, other)
+      }
   }
 }
 
-// Whether they all belong before the places from this end on.
-spec fn Store.can_merge(self, late: [u16], end: Int) -> Bool {
-  @are_late(late) and every other: Int {
-    not @is_late(late, other) or every slot in 0..@keys.size {
-      @order.place_of(slot) < max(end, 0) or not @is_before(slot, other)
-    }
-  }
-}
-
-// Whether the last is the least, and belongs just before this place.
-spec fn Store.is_pause(self, late: [u16], end: Int, pause: Int) -> Bool {
-  index = late.last() else return pause == end
-  index < @order.unsorted.size and @ends_with_least(late) and every slot in 0..@keys.size {
+// Whether the places before the pause come before all of the queue, and the others after its least.
+spec fn Store.is_pause(self, queue: UnsortedQueue<K>, end: Int, pause: Int) -> Bool {
+  (queue.size > 0 or pause == end) and every slot in 0..@keys.size {
     place = @order.place_of(slot)
-    place < 0 or (place < pause) == @is_before(slot, @order.unsorted[index])
+    place < 0
+      or if place < pause {
+        place < end
+          and every other in 0..@keys.size { not queue.has(other) or @is_before(slot, other) }
+      } else {
+        every least in 0..@keys.size { not queue.is_least(least) or @is_before(least, slot) }
+      }
   }
 }
 
 // Whether a run's keys ascend, and are less than all the others that are left.
-spec fn Store.comes_first(self, run: [Int], rest: Places, late: [u16]) -> Bool {
+spec fn Store.comes_first(self, run: [Int], rest: Places, queue: UnsortedQueue<K>) -> Bool {
   are_ascending(@keys.list, run) and every slot in run {
     every other in 0..@keys.size {
-      @is_before(slot, other) or not (rest.has(@order.place_of(other)) or @is_late(late, other))
+      @is_before(slot, other) or not (rest.has(@order.place_of(other)) or queue.has(other))
     }
   }
 }
 
-proof fn Store.late_keys_are_an_order(self, late: [u16]) {
-  require @are_late(late)
-  claim is_strict_weak_order(late, (a, b) => @is_less(b, a))
-  claim every slot in @order.unsorted { 0 <= slot < @keys.size }
+// A range's unsorted slots belong before the end of its places.
+proof fn Store.range_can_merge(self, queue: UnsortedQueue<K>, places: Places, low: K, high: K) {
+  require @order.are_places_between(@keys.list, places, low, high)
+  require every slot, stored in @keys.list {
+    not queue.has(slot) or @order.unsorted.has(slot) and stored.key <= high
+  }
+
+  claim @can_merge(queue, places.end)
+
+  @order.lays_out(@keys.list)
+
+  // Without this step, keys that are lists take a long search.
+  prove every other in 0..@keys.size {
+    every slot in 0..@keys.size {
+      if queue.has(other) and @is_before(slot, other) { @keys.list[slot].key <= high }
+    }
+  } by {
+    is_transitive(@keys.list[slot].key, @keys.list[other].key, high)
+  }
 }
 
-// A range's unsorted slots belong before the end of its places.
-proof fn Store.range_can_merge(self, late: [u16], places: Places, low: K, high: K) {
-  require @are_late(late), @order.are_places_between(@keys.list, places, low, high)
-  require every slot, stored in @keys.list { not @is_late(late, slot) or stored.key <= high }
-  claim @can_merge(late, places.end)
+// The pause is where the places of the queue's least key would start.
+proof fn Store.least_gives_pause(
+  self,
+  least: Int,
+  places: Places,
+  queue: UnsortedQueue<K>,
+  end: Int,
+) {
+  require identical(queue.keys, @keys),
+    queue.size > 0,
+    queue.is_least(least),
+    @can_merge(queue, end)
+  require @order.are_places_between(
+    @keys.list,
+    places,
+    @keys.list[least].key,
+    @keys.list[least].key,
+  )
+  claim @is_pause(queue, end, places.start)
+
+  // Keys that are lists inside lists need this step.
+  prove every slot in 0..@keys.size {
+    every other in 0..@keys.size {
+      if @is_before(slot, least) and queue.has(other) { @is_before(slot, other) }
+    }
+  } by {
+    is_transitive(@keys.list[slot].key, @keys.list[least].key, @keys.list[other].key)
+  }
 }
 
 // The places before the pause come next.
-proof fn Store.run_comes_first(self, run: [Int], rest: Places, end: Int, late: [u16], pause: Int) {
-  require @can_merge(late, rest.end), @is_pause(late, rest.end, pause)
+proof fn Store.run_comes_first(
+  self,
+  run: [Int],
+  rest: Places,
+  end: Int,
+  queue: UnsortedQueue<K>,
+  pause: Int,
+) {
+  require @is_pause(queue, rest.end, pause)
   require 0 <= rest.start <= end <= pause, @order.is_run(run, rest.start, end)
-  claim @comes_first(run, Places { start: end, end: rest.end }, late)
+  claim @comes_first(run, Places { start: end, end: rest.end }, queue)
   claim every slot in run { @order.place_of(slot) < rest.end }
 
+  @order.lays_out(@keys.list)
   prove every slot in run {
     0 <= slot < @keys.size and every other in 0..@keys.size {
       @order.place_of(other) <= @order.place_of(slot) or @is_before(slot, other)
@@ -89,21 +115,19 @@ proof fn Store.run_comes_first(self, run: [Int], rest: Places, end: Int, late: [
   } by {
     @order.places_rise(@keys.list, slot)
   }
-
-  // Keys that are lists inside lists need this step.
-  prove every slot in run {
-    every index in late { @is_before(slot, @order.unsorted[index]) }
-  } by {
-    (least, other) = (@order.unsorted[late[late.size - 1]], @order.unsorted[index])
-    is_transitive(@keys.list[slot].key, @keys.list[least].key, @keys.list[other].key)
-  }
 }
 
 // Once there are none of those, the least unsorted slot does.
-proof fn Store.least_comes_first(self, rest: Places, late: [u16], pause: Int) {
-  require late.size > 0,
-    @can_merge(late, rest.end),
-    @is_pause(late, rest.end, pause),
-    max(pause, 0) <= rest.start
-  claim @comes_first([@order.unsorted[late[late.size - 1]]], rest, late[..late.size - 1])
+proof fn Store.least_comes_first(
+  self,
+  least: Int,
+  rest: Places,
+  before: UnsortedQueue<K>,
+  after: UnsortedQueue<K>,
+  pause: Int,
+) {
+  require identical(before.keys, @keys), before.is_least(least)
+  require every slot: Int { after.has(slot) == (before.has(slot) and slot != least) }
+  require @is_pause(before, rest.end, pause), max(pause, 0) <= rest.start
+  claim @comes_first([least], rest, after)
 }
