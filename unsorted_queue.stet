@@ -194,6 +194,4 @@ proof fn reordered_are_the_same<K: Key + Ordered + Copy + Owned>(
   claim every slot: Int {
     lists(after, unsorted, slot) == lists(before, unsorted, slot)
   }
-
-  permutation_distinct(after, before, index => index)
 }

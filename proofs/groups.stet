@@ -56,6 +56,7 @@ proof fn part_is_group<K: Key + Ordered + Copy + Owned>(
   require is_part_of(whole, part, keys, after[group], at == group)
   claim is_group(part, after, at, keys)
 
+  // The part is between its fences, and any key that is belonged to the whole.
   unfold is_group(whole, fences, group, keys)
   prove every index in part {
     0 <= index < keys.size and is_between(after, at, keys[index].key)

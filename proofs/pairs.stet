@@ -51,9 +51,7 @@ proof fn Store.range_can_merge(self, queue: UnsortedQueue<K>, places: Places, lo
 
   claim @can_merge(queue, places.end)
 
-  @order.lays_out(@keys.list)
-
-  // Without this step, keys that are lists take a long search.
+  // What comes before one of the queue's slots is within the high bound too.
   prove every other in 0..@keys.size {
     every slot in 0..@keys.size {
       if queue.has(other) and @is_before(slot, other) { @keys.list[slot].key <= high }
@@ -83,7 +81,7 @@ proof fn Store.least_gives_pause(
   )
   claim @is_pause(queue, end, places.start)
 
-  // Keys that are lists inside lists need this step.
+  // What comes before the least comes before all the others.
   prove every slot in 0..@keys.size {
     every other in 0..@keys.size {
       if @is_before(slot, least) and queue.has(other) { @is_before(slot, other) }
@@ -107,7 +105,6 @@ proof fn Store.run_comes_first(
   claim @comes_first(run, Places { start: end, end: rest.end }, queue)
   claim every slot in run { @order.place_of(slot) < rest.end }
 
-  @order.lays_out(@keys.list)
   prove every slot in run {
     0 <= slot < @keys.size and every other in 0..@keys.size {
       @order.place_of(other) <= @order.place_of(slot) or @is_before(slot, other)
