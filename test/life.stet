@@ -1,5 +1,5 @@
-// Times the whole life of a reporting model, as README.md describes it, once with Int keys and once
-// with keys that are an account's name and a date. Pass "ints" or "accounts" to run just one.
+// Times the whole life of a reporting model, as INTERNALS.md describes it, once with Int keys and
+// once with keys that are an account's name and a date. Pass "ints" or "accounts" to run just one.
 
 import random
 import rangegc { Collector, Reference }
