@@ -86,7 +86,7 @@ fn main() {
 }
 ```
 
-**An object outside the span keeps what it holds inside, even if no open report needs either.** Here the deposit stays because its refund does, so nothing that's still stored loses an entry. In the same way, a closed report's entries stay while its total is stored outside the span. A cycle inside the span also stays while an object outside holds it. To free them, include the total in the span, or `remove` it first.
+**An object outside the span keeps what it holds inside, even if no open report needs either.** Here the deposit stays because its refund does, so nothing that's still stored loses an entry. In the same way, a closed report's entries stay while its total is stored outside the span. To free them, include the total in the span, or `remove` it first. A cycle inside the span also stays while an object outside holds it.
 
 A span with no objects in it frees nothing. `would_free` and `why_kept` always speak of a collection of the whole model, which can still free what a span left.
 
@@ -128,7 +128,7 @@ A collection's time grows with the number of objects and references, and not wit
 - You needn't collect to read quickly after late entries, as long as your reads give few of them. With up to about one late entry in five, a pass of short reads takes at most three times as long as usual. **Each late entry that a read gives adds to its time.** In a ledger of a million entries, a read of five that are all late takes about six times as long, or 2 microseconds against 0.3, until the next collection at the latest.
 
 ## What's proved
-Stet's prover has checked each of these statements for every input.
+Stet's prover has checked each of these statements for every input, within [the limits that follow them](#where-the-proofs-stop).
 
 **Collecting the whole model**
 - A collection keeps exactly the objects that a chain of references reaches from a root, through single keys and through ranges. It frees all the rest, including cycles that no root reaches. That holds whatever was put, removed or edited through `get` before it.
@@ -181,7 +181,7 @@ We release a program that relies on each call's claims with those keys. The same
 - **Calls end, and don't panic.** Indexes and arithmetic that aren't proved safe are checked at run time. Tests compare the collector with a plain version, on generated steps and on stores of over 100,000 objects, which use several cores.
 - **Collections and questions are quick.** The tests fail if a call on a million references takes more than 10 seconds, so by themselves they would miss a slowdown of ten times. They also fail if a much-used collector takes three times as long as a new one, or if `why_kept` takes over a twentieth as long through a tree of totals as it does to search the whole model.
 - **A reference scans only the parts of its range that haven't been seen.** What a collection remembers about that is proved never to give a wrong answer, but not to save any time. Besides timing it, tests count the steps that it takes to keep that up to date.
-- **Late entries don't slow down much else.** The tests fail if questions that a root answers itself, or short reads that give few late entries, take three times as long. No test limits a read that gives many.
+- **Late entries cost little, unless a read gives them.** The tests fail if questions that a root answers itself, or short reads that give few late entries, take three times as long. Their reads give far fewer than one in five, so that figure and the one for five in five are only measured.
 - **Opening or closing a root doesn't slow down as more are open.** The test fails if reopening some roots takes three times as long among a million as it does alone. In a large table, a name that isn't in the processor's cache also costs a wait for memory.
 - **A copy's roots are its own.** The language ensures that, and no claim repeats it.
 - **A freed value's cleanup runs during `collect`.** A value that's handed back isn't copied, and isn't cleaned up until you let go of it.
