@@ -5,8 +5,8 @@ import ./rangegc { Reference, RootNotOpen }
 
 pub type Roots<K: Key + Ordered + Copy + Owned> {
   pub readonly open: read Map<Text, List<Reference<K>>>,
-  // Whether the root at each position is listed. `all` leaves it out, which saves each collection
-  // an allocation.
+  // Whether the root at each position is listed. With no names there's no list, which saves each
+  // collection and most questions an allocation.
   listed: List<Bool>?,
   // The names that are listed, which is all that other modules' proofs know about that.
   pub readonly closing: ProofOnly<List<Text>>,
@@ -33,6 +33,7 @@ pub fn Roots.without(open: Map<Text, List<Reference<K>>>, closing: [Text]) -> Ro
   claim if fails RootNotOpen(error) { first_missing is some(at) and error.name == closing[at] }
   claim if succeeds { identical(result.open, open) and result.closing == closing }
 
+  if closing.is_empty() { return Roots.all(open) }
   var listed = List.filled(open.size, false)
   for done, name in closing {
     invariant are_listed(listed, open, closing[..done])

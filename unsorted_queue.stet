@@ -88,13 +88,13 @@ inline fn move_least_last<K: Key + Ordered + Copy + Owned>(
   }
 
   if indexes.is_empty() { return }
-  var least = 0
+  var least = 0, least_key: read K = keys.at(unsorted[indexes[0]])
   for at in 1..indexes.size {
-    invariant 0 <= least < at and every index in indexes[..at] {
-      keys.list[unsorted[indexes[least]]].key <= keys.list[unsorted[index]].key
-    }
+    invariant 0 <= least < at and least_key == keys.list[unsorted[indexes[least]]].key
+    invariant every index in indexes[..at] { least_key <= keys.list[unsorted[index]].key }
 
-    if has_lesser_key(indexes[at], indexes[least], unsorted, keys) { least = at }
+    key = keys.at(unsorted[indexes[at]])
+    if key < least_key { (least, least_key) = (at, key) }
   }
 
   indexes.swap(least, indexes.size - 1)
